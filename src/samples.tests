@@ -1,0 +1,89 @@
+// Small satellites for the tests of other modules.
+import random
+import ./block { Block, vec }
+import ./craft { Craft, Fixture, Panel, Seat, Side }
+import ./track { Angle, Step, Track }
+
+pub fn body() -> Fixture {
+  Fixture { name: "body", block: Block.upright(vec(0, 0, 0), [100.0, 100.0, 100.0]) }
+}
+
+// A square panel that lies on the +x face at 0°, and is level with the top of the body at 90°.
+pub fn flap(open: Angle) -> Panel {
+  seat = Seat { face: Side { axis: 0, sign: 1 }, edge: Side { axis: 2, sign: 1 } }
+  Panel {
+    name: "flap",
+    parent: none,
+    mount: seat.mount(body().block),
+    shape: craft.panel_shape(100, 100, 2, false),
+    stowed: 0,
+    open,
+    cells: :front,
+  }
+}
+
+fn between(edit rng: random.Rng, low: F64, high: F64) -> F64 { low + rng.float() * (high - low) }
+
+fn random_side(edit rng: random.Rng, axis: Int) -> Side {
+  Side { axis, sign: if rng.below(2) == 0 { 1 } else { -1 } }
+}
+
+fn random_angle(edit rng: random.Rng) -> Angle { track.Degrees.units(rng.below(73) * 2500) }
+
+fn random_panel(edit rng: random.Rng, earlier: [Panel]) -> Panel {
+  choice = rng.below(earlier.size + 2)
+  parent: Size? = if choice < earlier.size { choice } else { none }
+  face_axis = if parent is none { rng.below(2) * 2 } else { 2 }
+  seat = Seat {
+    face: Side { axis: face_axis, sign: 1 },
+    edge: random_side(edit rng, (face_axis + 1 + rng.below(2)) % 3),
+    lift: F64(rng.below(2) * 3),
+    shift: between(edit rng, -20, 20),
+  }
+
+  width = between(edit rng, 20, 70)
+  length = between(edit rng, 40, 110)
+  Panel {
+    name: "panel {earlier.size}",
+    parent,
+    mount: seat.mount(if parent is some(index) { earlier[index].shape } else { body().block }),
+    shape: craft.panel_shape(width, length, 3, rng.below(2) == 0),
+    stowed: random_angle(edit rng),
+    open: random_angle(edit rng),
+    cells: :front,
+  }
+}
+
+pub fn stowed_tracks(satellite: Craft, step: Step) -> List<Track> {
+  satellite.panels.map(panel => Track { stowed: panel.stowed, open: panel.open, step })
+}
+
+// Tries every pair of parts, apart from two fixtures.
+pub fn has_clash(satellite: Craft, tracks: [Track], tick: Int) -> Bool {
+  blocks = satellite.pose(tracks, tick)
+  for a in 0..satellite.panels.size {
+    for b in a + 1..blocks.size {
+      if block.overlap(blocks[a], blocks[b]) { return true }
+    }
+  }
+
+  false
+}
+
+// A crowded satellite that's clear when it's stowed and when it's open, but maybe not in between.
+pub fn random_craft(seed: u32, panel_count: Int) -> Craft {
+  var rng = random.new(seed)
+  tip = vec(between(edit rng, -150, 150), between(edit rng, -150, 150), 150)
+  whip = Block.rod(vec(-40, 0, 50), tip, 2) else panic("the tip is above the body")
+  fixtures: List<Fixture> = [body(), Fixture { name: "whip", block: whip }]
+  var panels = List<Panel>()
+  while panels.size < panel_count {
+    larger = Craft { panels: panels + [random_panel(edit rng, panels)], fixtures }
+    open = larger.panels.map(panel => Track.held(panel.open))
+    if not has_clash(larger, stowed_tracks(larger, 1), 0) and not has_clash(larger, open, 0) {
+      panels = larger.panels
+    }
+  }
+
+  Craft { panels, fixtures }
+}
