@@ -1,0 +1,139 @@
+// Reads a team's JSON description of their satellite. README.md lists its fields.
+import json { Json }
+import ./block { Block, Vec }
+import ./craft { Cells, Craft, Fixture, Panel, Seat, Side }
+import ./track { Angle }
+
+// Within these ranges, rounding stays far below the tolerance for contact.
+type Length = F64 where 0.01 <= it <= 100_000, "must be 0.01 to 100000 mm"
+type Offset = F64 where -100_000 <= it <= 100_000, "must be -100000 to 100000 mm"
+
+type Speed = F64 where 0.001 <= it <= 100_000, "must be 0.001 to 100000"
+pub type Motors = Int where it >= 1, "must be at least 1"
+type Name = Text where is_name(it), "can't be blank, or have control characters"
+
+fn is_name(text: Str) -> Bool {
+  not text.is_blank() and not text.char_list().any(c => c.is_unsafe_to_print())
+}
+
+data AntennaEntry is Json { name: Name, from: [Offset; 3], to: [Offset; 3], thickness: Length }
+
+data PanelEntry is Json {
+  name: Name,
+  parent: Name = "body",
+  face: Name,
+  edge: Name,
+  width: Length,
+  length: Length,
+  thickness: Length,
+  stowed: Angle,
+  open: Angle,
+  lift: Offset = 0,
+  inset: Offset = 0,
+  shift: Offset = 0,
+  cells: Cells = :front,
+}
+
+data DesignFile is Json {
+  name: Name = "Satellite",
+  motors: Motors,
+  degrees_per_second: Speed = 30,
+  sun: [F64; 3] = [0.0, 0.0, 1.0],
+  body: [Length; 3],
+  antennas: List<AntennaEntry> = [],
+  panels: List<PanelEntry>,
+}
+
+pub data Design {
+  name: Text,
+  satellite: Craft,
+  motors: Motors,
+  degrees_per_second: F64,
+  sun: Vec,  // A unit vector toward the sun.
+}
+
+pub data InvalidDesign { message: Text }
+
+// The names of a part's sides: the positive and then the negative one, on each axis in turn.
+const body_sides: List<Text> = ["+x", "-x", "+y", "-y", "+z", "-z"]
+const panel_sides: List<Text> = ["right", "left", "tip", "root", "front", "back"]
+
+fn PanelEntry.invalid(self, problem: Str) -> InvalidDesign {
+  InvalidDesign { message: "panel {@name}: {problem}" }
+}
+
+fn PanelEntry.side(self, word: Str) -> Side {
+  names = if @parent == "body" { body_sides } else { panel_sides }
+  index = names.find_where(name => name == word)
+    else fail @invalid("{@parent} has no side called {word}, only {names.join(", ")}")
+  Side { axis: index / 2, sign: if index % 2 == 0 { 1 } else { -1 } }
+}
+
+// A parent has to come before its children, which rules out loops.
+fn PanelEntry.build(self, body: Block, earlier: [Panel]) -> Panel {
+  parent = earlier.find_where(panel => panel.name == @parent)
+  if parent is none and @parent != "body" {
+    fail @invalid("its parent, {@parent}, must be the body or a panel that's listed before it")
+  }
+
+  face = @side(@face)
+  edge = @side(@edge)
+  if face.axis == edge.axis { fail @invalid("the sides {@face} and {@edge} don't meet") }
+  seat = Seat { face, edge, lift: @lift, inset: @inset, shift: @shift }
+
+  // At 180°, a panel's front faces the same way as that of the panel that it's hinged to.
+  faces_in = @face == "front"
+  Panel {
+    name: @name,
+    parent,
+    mount: seat.mount(if parent is some(index) { earlier[index].shape } else { body }),
+    shape: craft.panel_shape(@width, @length, @thickness, faces_in),
+    stowed: @stowed,
+    open: @open,
+    cells: @cells,
+  }
+}
+
+fn AntennaEntry.build(self) -> Fixture {
+  from = block.vec(@from[0], @from[1], @from[2])
+  to = block.vec(@to[0], @to[1], @to[2])
+  if (to - from).length() < 0.01 {
+    fail InvalidDesign { message: "antenna {@name}: its ends must be at least 0.01 mm apart" }
+  }
+
+  Fixture { name: @name, block: Block.rod(from, to, @thickness) else panic("the ends are apart") }
+}
+
+fn check_names_differ(file: DesignFile) {
+  var names = Set<Text>()
+  names.add("body")
+  for name in file.panels.map(panel => panel.name) + file.antennas.map(antenna => antenna.name) {
+    if names.has(name) {
+      fail InvalidDesign { message: "two parts are called {name}" }
+    }
+
+    names.add(name)
+  }
+}
+
+pub fn parse(source: [u8]) -> Design {
+  file = json.decode_strict<DesignFile>(source) catch e { fail InvalidDesign { message: "{e}" } }
+  if file.panels.is_empty() { fail InvalidDesign { message: "there are no panels" } }
+  check_names_differ(file)
+  sun = block.vec(file.sun[0], file.sun[1], file.sun[2]).normalize()
+    else fail InvalidDesign { message: "the sun must be a direction, such as [0, 0, 1]" }
+
+  body = Block.upright(block.vec(0, 0, 0), [file.body[0], file.body[1], file.body[2]])
+  var fixtures: List<Fixture> = [Fixture { name: "body", block: body }]
+  for antenna in file.antennas { fixtures.push(antenna.build()) }
+  var panels = List<Panel>()
+  for entry in file.panels { panels.push(entry.build(body, panels)) }
+
+  Design {
+    name: file.name,
+    satellite: Craft { panels, fixtures },
+    motors: file.motors,
+    degrees_per_second: file.degrees_per_second,
+    sun,
+  }
+}
