@@ -1,0 +1,146 @@
+// Finds the first sampled step at which two parts clash, without having to look at every step.
+import ./block { Block }
+import ./craft { Craft }
+import ./track { Step, Track }
+
+// Planning is stricter than the final check, so that rounding can't make that refuse a plan.
+const tolerance = block.contact_tolerance / 2
+
+pub data Clash { tick: Int, a: Size, b: Size }
+
+// Two parts, and the hinges from each up to the nearest part that carries both. No other hinge
+// changes where they are relative to each other.
+pub data Pair { a: Size, b: Size, above_a: List<Size>, above_b: List<Size> }
+
+pub fn Pair.hinges(self) -> List<Size> { @above_a + @above_b }
+
+pub type Sweeper {
+  pub readonly satellite: Craft,
+  pub readonly pairs: List<Pair>,
+  pub readonly pairs_across: List<List<Size>>,  // For each hinge, the pairs that it's between.
+  reaches: List<F64>,
+}
+
+fn hinges_above(satellite: Craft, part: Size) -> List<Size> {
+  var hinges = List<Size>()
+  var next: Size? = if part < satellite.panels.size { part } else { none }
+  while next is some(hinge) {
+    hinges.push(hinge)
+    next = satellite.panels[hinge].parent
+  }
+
+  hinges
+}
+
+fn Pair.new(satellite: Craft, a: Size, b: Size) -> Pair {
+  var above_a = hinges_above(satellite, a), above_b = hinges_above(satellite, b)
+  while not above_a.is_empty() and above_a.last() == above_b.last() {
+    _ = above_a.pop()
+    _ = above_b.pop()
+  }
+
+  Pair { a, b, above_a, above_b }
+}
+
+// For each hinge, a distance from its middle that nothing it carries can exceed, at any angles.
+fn hinge_reaches(satellite: Craft) -> List<F64> {
+  var reaches = List.filled(satellite.panels.size, 0.0)
+  for hinge, panel in reverse satellite.panels {
+    for corner in panel.shape.corners() { reaches[hinge] = max(reaches[hinge], corner.length()) }
+    if panel.parent is some(parent) {
+      reaches[parent] = max(reaches[parent], panel.mount.at.length() + reaches[hinge])
+    }
+  }
+
+  reaches
+}
+
+pub fn Sweeper.new(satellite: Craft) -> Sweeper {
+  var pairs = List<Pair>(), pairs_across = List.filled(satellite.panels.size, List<Size>())
+  for a in 0..satellite.panels.size {
+    for b in a + 1..satellite.part_count() {
+      pair = Pair(satellite, a, b)
+      for hinge in pair.hinges() { pairs_across[hinge].push(pairs.size) }
+      pairs.push(pair)
+    }
+  }
+
+  Sweeper { satellite, pairs, pairs_across, reaches: hinge_reaches(satellite) }
+}
+
+fn Sweeper.place(self, part: Size, hinges: [Size], tracks: [Track], tick: Int) -> Block {
+  var placed = @satellite.shape(part)
+  for hinge in hinges {
+    placed = placed.moved(@satellite.panels[hinge].placement(tracks[hinge].angle_at(tick)))
+  }
+
+  placed
+}
+
+// Returns the first tick, at or after `from`, at which the pair clashes. It skips the ticks in
+// which the gap between them couldn't close even at full speed.
+pub fn Sweeper.first_clash(self, pair: Pair, tracks: [Track], from: Int) -> Clash? {
+  hinges = pair.hinges()
+  var tick = from
+  loop {
+    gap = block.gap(
+      @place(pair.a, pair.above_a, tracks, tick),
+      @place(pair.b, pair.above_b, tracks, tick),
+    )
+    if gap < -tolerance { return Clash { tick, a: pair.a, b: pair.b } }
+
+    var speed = 0.0  // In millimeters a tick, until another hinge starts.
+    var next_start: Int? = none
+    for hinge in hinges {
+      motion = tracks[hinge]
+      if motion.is_moving(tick) {
+        speed += @reaches[hinge] * track.as_float(motion.step).to_radians()
+      } else if motion.start is some(start) and start > tick {
+        next_start = min(start, next_start else start)
+      }
+    }
+
+    if speed == 0 {
+      tick = try next_start
+    } else {
+      safe_until = tick + (gap / speed).to_int_clamped(1, 1_000_000)
+      tick = min(safe_until, next_start else safe_until)
+    }
+  }
+}
+
+pub fn Sweeper.clash_at_rest(self, tracks: [Track]) -> Clash? {
+  require tracks.all(motion => motion.start is none)
+
+  for pair in @pairs {
+    if @first_clash(pair, tracks, 0) is some(clash) { return clash }
+  }
+
+  none
+}
+
+// The largest step, in degrees, with which no part can get from one side of another to the far side
+// between two samples. A corner could still graze one.
+pub fn Sweeper.largest_safe_step(self, motors: Int) -> F64 {
+  thicknesses = List.filled_by(@satellite.part_count(), part => {
+    half = @satellite.shape(part).half
+    2 * min(half[0], min(half[1], half[2]))
+  })
+
+  var largest = F64.infinity()
+  for pair in @pairs {
+    reaches = pair.hinges().map(hinge => @reaches[hinge]).sorted_by(reach => -reach)
+    speed = reaches.first_items(min(motors, reaches.size)).sum()
+    largest = min(largest, ((thicknesses[pair.a] + thicknesses[pair.b]) / speed).to_degrees())
+  }
+
+  largest
+}
+
+const round_steps: List<Step> = [1, 0.5, 0.25, 0.1, 0.05, 0.025, 0.01, 0.005, 0.002, 0.001]
+
+// The largest round step that's safe, or else the finest that there is.
+pub fn Sweeper.default_step(self, motors: Int) -> Step {
+  safe = @largest_safe_step(motors)
+  round_steps.first_where(step => track.as_float(step) <= safe) else 0.001
+}
