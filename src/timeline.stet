@@ -1,0 +1,83 @@
+// When each hinge moves. A Timeline that breaks the motor limit can't be made.
+import ./craft { Panel }
+import ./track { Step, Track }
+
+pub type Motors = Int where it >= 1, "must be at least 1"
+
+pub type Timeline { pub readonly tracks: List<Track>, pub readonly motors: Motors }
+  claim every tick: Int { moving_at(@tracks, tick) <= @motors }
+
+pub fn moving_at(tracks: [Track], tick: Int) -> Int {
+  tracks.count(motion => motion.is_moving(tick))
+}
+
+// Whether the tracks are those of these panels' hinges, whenever they start.
+pub spec fn drives(tracks: [Track], panels: [Panel], step: Step) -> Bool {
+  tracks.size == panels.size and every hinge, motion in tracks {
+    motion.stowed == panels[hinge].stowed
+      and motion.open == panels[hinge].open
+      and motion.step == step
+  }
+}
+
+// Every hinge stays stowed.
+pub fn Timeline.new(panels: [Panel], step: Step, motors: Motors) -> Timeline {
+  claim drives(result.tracks, panels, step) and result.motors == motors
+  claim every motion in result.tracks { motion.start is none }
+
+  tracks = panels.map(panel => Track { stowed: panel.stowed, open: panel.open, step })
+  Timeline { tracks, motors }
+}
+
+// The tick at which the last hinge comes to rest.
+pub fn Timeline.end(self) -> Int {
+  claim result >= 0
+  claim every motion in @tracks { motion.end() <= result }
+
+  var last = 0
+  for motion in @tracks { last = max(last, motion.end()) }
+  last
+}
+
+// Returns the timeline with this hinge starting then, or none if that would need another motor.
+pub fn Timeline.with_start(self, hinge: Size, start: Size) -> Timeline? {
+  require hinge < @tracks.size
+
+  spec wanted = @tracks.with_item_at(hinge, Track { ..@tracks[hinge], start })
+  claim if result is some(next) { next.tracks == wanted and next.motors == @motors }
+  claim if result is none {
+    any tick: Int { moving_at(wanted, tick) > @motors }
+  }
+
+  var tracks = @tracks
+  tracks[hinge].start = start
+  for motion in tracks {
+    if motion.start is some(tick) and moving_at(tracks, tick) > @motors { return none }
+  }
+
+  prove every tick: Int { moving_at(tracks, tick) <= @motors } by {
+    busiest_at_a_start(tracks, @motors, tick)
+  }
+
+  Timeline { tracks, motors: @motors }
+}
+
+// The number that are moving only rises when one starts, so those are the only ticks to look at.
+proof fn busiest_at_a_start(tracks: [Track], motors: Motors, tick: Int) {
+  require every motion in tracks {
+    if motion.start is some(start) { moving_at(tracks, start) <= motors }
+  }
+
+  claim moving_at(tracks, tick) <= motors
+  decreases tick + 1
+
+  if tick >= 0 { busiest_at_a_start(tracks, motors, tick - 1) }
+}
+
+// The motor limit as someone watching would see it, from the angles alone.
+pub proof fn few_angles_change_at_once(timeline: Timeline, tick: Size) {
+  claim timeline.tracks.count(motion => motion.angle_at(tick + 1) != motion.angle_at(tick))
+    <= timeline.motors
+
+  prove moving_at(timeline.tracks, tick) <= timeline.motors
+}
