@@ -49,7 +49,7 @@ pub fn Timeline.with_start(self, hinge: Size, start: Size) -> Timeline? {
     any tick: Int { moving_at(wanted, tick) > @motors }
   }
 
-  var tracks = @tracks
+  var tracks = copy @tracks
   tracks[hinge].start = start
   for motion in tracks {
     if motion.start is some(tick) and moving_at(tracks, tick) > @motors { return none }

@@ -1,0 +1,32 @@
+import ./craft { Craft }
+import ./design
+import ./samples
+
+fn starts(satellite: Craft, order: [Size], motors: Motors) -> List<Size> {
+  overlap_moves(Sweeper(satellite), order, 1, motors).tracks.filter_map(motion => motion.start)
+}
+
+test "moves that are out of each other's way share the motors" {
+  var panels = [samples.flap(90), samples.flap(33), samples.flap(90)]
+  for index in 0..3 { panels[index].mount.at.y = F64(index) * 100 }
+  satellite = Craft { panels: copy panels[..], fixtures: [samples.body()] }
+  expect starts(satellite, [0, 1, 2], 1) == [0, 90, 123]
+  expect starts(satellite, [0, 1, 2], 2) == [0, 0, 33]
+  expect starts(satellite, [0, 1, 2], 3) == [0, 0, 0]
+}
+
+const kestrel: Str = embed "../examples/kestrel.json"
+
+test "a move waits only until there's room, and not until the one in its way has ended" {
+  // The tip is trapped behind the east panel. The flap would hit a whip if it went alone, but the
+  // east panel lifts it clear in time.
+  satellite = design.parse(kestrel).satellite
+  ticks = List.filled_by(270, tick => tick)
+  var tracks = overlap_moves(Sweeper(satellite), [0, 1, 2], 1, 3).tracks
+  expect tracks[0].start == 0 and tracks[2].start == 0
+  expect tracks[1].start is some(tip) and 0 < tip < 90
+  expect ticks.all(tick => not samples.has_clash(satellite, tracks, tick))
+
+  tracks[1].start = 0
+  expect ticks.any(tick => samples.has_clash(satellite, tracks, tick))
+}
