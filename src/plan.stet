@@ -1,0 +1,96 @@
+// Plans a deployment. The search and the schedule propose one, and a plain check of every pair of
+// parts at every sampled step decides.
+import ./block { Block }
+import ./craft { Craft }
+import ./schedule
+import ./search { DeadEnd }
+import ./sweep { Clash, Sweeper }
+import ./timeline { Motors, Timeline }
+import ./track { Step, Track }
+
+pub data Deployment { order: List<Size>, timeline: Timeline }
+
+pub type Outcome =
+  | clear(Deployment)
+  | stowed_overlap(Clash)
+  | open_overlap(Clash)
+  | blocked(DeadEnd)
+
+// Panels come first among the parts. Two fixtures may overlap, as an antenna's foot does the body.
+fn panels_are_clear(blocks: [Block], panel_count: Size) -> Bool {
+  require panel_count <= blocks.size
+
+  claim result == every a in 0..panel_count {
+    every b in a + 1..blocks.size { not block.overlap(blocks[a], blocks[b]) }
+  }
+
+  for a in 0..panel_count {
+    for b in a + 1..blocks.size {
+      if block.overlap(blocks[a], blocks[b]) { return false }
+    }
+  }
+
+  true
+}
+
+fn is_clear_at(satellite: Craft, tracks: [Track], tick: Int) -> Bool {
+  panels_are_clear(satellite.pose(tracks, tick), satellite.panels.size)
+}
+
+fn is_clear(satellite: Craft, planned: Timeline) -> Bool {
+  claim if result {
+    every tick in 0..=planned.end() { is_clear_at(satellite, planned.tracks, tick) }
+  }
+
+  for tick in 0..planned.end() + 1 {
+    if not is_clear_at(satellite, planned.tracks, tick) { return false }
+  }
+
+  true
+}
+
+pub fn stowed_tracks(satellite: Craft) -> List<Track> {
+  satellite.panels.map(panel => Track.held(panel.stowed))
+}
+
+pub fn open_tracks(satellite: Craft) -> List<Track> {
+  satellite.panels.map(panel => Track.held(panel.open))
+}
+
+pub fn plan(sweeper: Sweeper, step: Step, motors: Motors) -> Outcome {
+  // Nothing overlaps at any sampled step.
+  claim if result is :clear(found) {
+    every tick in 0..=found.timeline.end() {
+      is_clear_at(sweeper.satellite, found.timeline.tracks, tick)
+    }
+  }
+
+  // Every hinge goes from its stowed angle to its open one, by the step that was asked for.
+  claim if result is :clear(found) {
+    every hinge, panel in sweeper.satellite.panels {
+      found.timeline.tracks[hinge].angle_at(0) == panel.stowed
+        and found.timeline.tracks[hinge].angle_at(found.timeline.end()) == panel.open
+        and found.timeline.tracks[hinge].step == step
+    }
+  }
+
+  // The motor limit is never exceeded.
+  claim if result is :clear(found) {
+    every tick: Int { timeline.moving_at(found.timeline.tracks, tick) <= motors }
+  }
+
+  satellite = sweeper.satellite
+  if sweeper.clash_at_rest(stowed_tracks(satellite)) is some(clash) {
+    return :stowed_overlap(clash)
+  }
+
+  if sweeper.clash_at_rest(open_tracks(satellite)) is some(clash) { return :open_overlap(clash) }
+  order = match search.find_order(sweeper, step) {
+    :order(found) => found
+    :dead_end(dead_end) => return :blocked(dead_end)
+  }
+
+  planned = schedule.overlap_moves(sweeper, order, step, motors)
+  if not is_clear(satellite, planned) { panic("the schedule let two parts overlap") }
+  :clear(Deployment { order, timeline: planned })
+}
