@@ -1,20 +1,70 @@
 // These tests run the real main on a simulated machine.
-import server/scenarios { CommandResult, run_command }
+import server/scenarios { CommandResult, run_command, write_file }
 
 const kestrel: Str = embed "../examples/kestrel.json"
+const snagged: Str = embed "../examples/snagged.json"
 
 fn with_tool(scene: fn()) {
-  scenarios.run(
-    main,
-    autostart: false,
-    files: [("kestrel.json", kestrel), ("bad.json", "[")],
-    scene,
-  )
+  files = [("kestrel.json", kestrel), ("snagged.json", snagged)]
+  scenarios.run(main, autostart: false, files: files.map(x => (x.0, x.1.bytes)), scene)
 }
 
-test "a design is read" with scenarios {
+const kestrel_report = """
+  Kestrel 3U
+  Clear: it opens in 14.00 s with 3 motors.
+  One at a time, it takes 36.00 s: east, east tip, east flap, west, west tip, west flap, north, south.
+
+      start       end    from      to  hinge
+     0.00 s    3.00 s      0°     90°  east
+     0.00 s    6.00 s      0°    180°  east flap
+     2.00 s    8.00 s      0°    180°  east tip
+     3.00 s    6.00 s      0°     90°  west
+     6.00 s   12.00 s      0°    180°  west tip
+     6.00 s   12.00 s      0°    180°  west flap
+     8.00 s   11.00 s      0°     90°  north
+    11.00 s   14.00 s      0°     90°  south
+
+  Nothing overlaps at any of 4,201 steps, 0.1° apart.
+
+  """
+
+test "a clear design prints its order and its schedule" with scenarios {
   with_tool(() => {
-    expect run_command("kestrel.json") == CommandResult { stdout: "Kestrel 3U: 8 panels\n" }
+    expect run_command("kestrel.json") == CommandResult { stdout: kestrel_report }
+  })
+}
+
+test "the motor limit and the step can be chosen" with scenarios {
+  with_tool(() => {
+    printed = run_command("kestrel.json --motors 1 --step 5").stdout
+    expect printed.contains("Clear: it opens in 36.00 s with 1 motor.")
+    expect printed.contains("any of 217 steps, 5° apart.\nCareful:")
+  })
+}
+
+const snagged_report = """
+  Snagged 2U
+  Blocked: tip and boom clash as tip reaches 10°.
+  That's after opening wing.
+  No order is clear. The hinges involved: wing, tip.
+
+  """
+
+test "a blocked design names the clash, and exits with 1" with scenarios {
+  with_tool(() => {
+    expect run_command("snagged.json") == CommandResult { exit_code: 1, stdout: snagged_report }
+
+    write_file("stowed.json", kestrel.replace(`"lift": 4`, `"lift": 2`))
+    expect run_command("stowed.json") == CommandResult {
+      exit_code: 1,
+      stdout: "Kestrel 3U\nBlocked: east tip and body overlap while stowed.\n",
+    }
+
+    write_file("open.json", snagged.replace(`"open": 180`, `"open": 10`))
+    expect run_command("open.json") == CommandResult {
+      exit_code: 1,
+      stdout: "Snagged 2U\nBlocked: tip and boom overlap when fully open.\n",
+    }
   })
 }
 
@@ -22,6 +72,9 @@ test "bad input exits with 2" with scenarios {
   with_tool(() => {
     expect run_command("x")
       == CommandResult { exit_code: 2, stderr: "wings: x: no such file or folder\n" }
+    write_file("bad.json", "[")
     expect run_command("bad.json").exit_code == 2
+    expect run_command("kestrel.json --motors 0").exit_code == 2
+    expect run_command("kestrel.json --step 0").exit_code == 2
   })
 }

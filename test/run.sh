@@ -21,7 +21,7 @@ expect_text() {
 examples=$(dirname "$0")/../examples
 
 expect_exit 0 "$PROGRAM" "$examples/kestrel.json"
-expect_text out 'Kestrel 3U: 8 panels'
+expect_text out 'Clear: it opens in 14.00 s'
 
 expect_exit 2 "$PROGRAM" missing
 expect_text err 'no such file or folder'
