@@ -2,6 +2,8 @@
 import cli
 import io
 import system
+import ./animation
+import ./camera { View }
 import ./design { Design }
 import ./plan
 import ./report
@@ -9,15 +11,21 @@ import ./sweep { Sweeper }
 import ./timeline { Motors }
 import ./track { Step }
 
-// Finds an order for opening a satellite's panels without a clash.
+// Finds an order for opening a satellite's panels without a clash, and animates it.
 data Options {
   design: cli.File,  // the satellite, described in JSON
-  motors: Motors?,   // how many hinges may move at once, in place of the design's limit
-  step: Step?,       // degrees between samples, in place of a step that no part can be missed in
+  picture: cli.File,  // where to write the animation
+  motors: Motors?,  // how many hinges may move at once, in place of the design's limit
+  step: Step?,  // degrees between samples, in place of a step that no part can be missed in
+  azimuth: Azimuth?,  // look from this many degrees around z, from +x toward +y
+  elevation: Elevation?,  // look from this many degrees toward +z
 }
 
+type Azimuth = F64 where -360 <= it <= 360
+type Elevation = F64 where -90 <= it <= 90
+
 Options is cli.Cli {
-  design as "DESIGN", motors as "--motors N", step as "--step DEGREES"
+  design as "DESIGN", picture as "SVG", motors as "--motors N", step as "--step DEGREES"
 }
 
 type Failure = bad_input(Text) | write_failed(Text)
@@ -29,10 +37,28 @@ fn read_design(path: Path) -> Design {
 
 fn run(options: Options) -> u8 {
   var described = read_design(options.design.path())
+  is_overwrite = io.is_same_file(options.design.path(), options.picture.path()) catch e {
+    fail Failure.write_failed(e.unquoted())
+  }
+
+  if is_overwrite {
+    fail Failure.bad_input("the animation would overwrite the design")
+  }
+
   if options.motors is some(motors) { described.motors = motors }
   sweeper = Sweeper(described.satellite)
   step = options.step else sweeper.default_step(described.motors)
   outcome = plan.plan(sweeper, step, described.motors)
+
+  usual = View {}
+  view = View {
+    azimuth: options.azimuth else usual.azimuth,
+    elevation: options.elevation else usual.elevation,
+  }
+
+  io.save(options.picture.path(), animation.svg(described, step, outcome, view)) catch e {
+    fail Failure.write_failed(e.unquoted())
+  }
 
   summary = report.text(described, step, sweeper.largest_safe_step(described.motors), outcome)
   io.write_stdout(summary) catch e { fail Failure.write_failed(e.unquoted()) }

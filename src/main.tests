@@ -1,5 +1,5 @@
 // These tests run the real main on a simulated machine.
-import server/scenarios { CommandResult, run_command, write_file }
+import server/scenarios { CommandResult, read_file, run_command, write_file }
 
 const kestrel: Str = embed "../examples/kestrel.json"
 const snagged: Str = embed "../examples/snagged.json"
@@ -30,13 +30,14 @@ const kestrel_report = """
 
 test "a clear design prints its order and its schedule" with scenarios {
   with_tool(() => {
-    expect run_command("kestrel.json") == CommandResult { stdout: kestrel_report }
+    expect run_command("kestrel.json out.svg") == CommandResult { stdout: kestrel_report }
+    expect read_file("out.svg") is some(picture) and picture.contains("Clear: it opens in 14.00 s")
   })
 }
 
 test "the motor limit and the step can be chosen" with scenarios {
   with_tool(() => {
-    printed = run_command("kestrel.json --motors 1 --step 5").stdout
+    printed = run_command("kestrel.json out.svg --motors 1 --step 5").stdout
     expect printed.contains("Clear: it opens in 36.00 s with 1 motor.")
     expect printed.contains("any of 217 steps, 5° apart.\nCareful:")
   })
@@ -52,16 +53,17 @@ const snagged_report = """
 
 test "a blocked design names the clash, and exits with 1" with scenarios {
   with_tool(() => {
-    expect run_command("snagged.json") == CommandResult { exit_code: 1, stdout: snagged_report }
+    expect run_command("snagged.json out.svg")
+      == CommandResult { exit_code: 1, stdout: snagged_report }
 
     write_file("stowed.json", kestrel.replace(`"lift": 4`, `"lift": 2`))
-    expect run_command("stowed.json") == CommandResult {
+    expect run_command("stowed.json out.svg") == CommandResult {
       exit_code: 1,
       stdout: "Kestrel 3U\nBlocked: east tip and body overlap while stowed.\n",
     }
 
     write_file("open.json", snagged.replace(`"open": 180`, `"open": 10`))
-    expect run_command("open.json") == CommandResult {
+    expect run_command("open.json out.svg") == CommandResult {
       exit_code: 1,
       stdout: "Snagged 2U\nBlocked: tip and boom overlap when fully open.\n",
     }
@@ -70,11 +72,20 @@ test "a blocked design names the clash, and exits with 1" with scenarios {
 
 test "bad input exits with 2" with scenarios {
   with_tool(() => {
-    expect run_command("x")
+    expect run_command("x out.svg")
       == CommandResult { exit_code: 2, stderr: "wings: x: no such file or folder\n" }
     write_file("bad.json", "[")
-    expect run_command("bad.json").exit_code == 2
-    expect run_command("kestrel.json --motors 0").exit_code == 2
-    expect run_command("kestrel.json --step 0").exit_code == 2
+    expect run_command("bad.json out.svg").exit_code == 2
+    expect run_command("kestrel.json out.svg --motors 0").exit_code == 2
+    expect run_command("kestrel.json out.svg --step 0").exit_code == 2
+  })
+}
+
+test "the design is never overwritten, and an animation that's lost exits with 3" with scenarios {
+  with_tool(() => {
+    expect run_command("snagged.json ./snagged.json")
+      == CommandResult { exit_code: 2, stderr: "wings: the animation would overwrite the design\n" }
+    expect read_file("snagged.json") == snagged
+    expect run_command("snagged.json nowhere/out.svg").exit_code == 3
   })
 }

@@ -20,10 +20,10 @@ expect_text() {
 
 examples=$(dirname "$0")/../examples
 
-expect_exit 0 "$PROGRAM" "$examples/kestrel.json"
+expect_exit 0 "$PROGRAM" "$examples/kestrel.json" kestrel.svg
 expect_text out 'Clear: it opens in 14.00 s'
 
-expect_exit 2 "$PROGRAM" missing
+expect_exit 2 "$PROGRAM" missing out.svg
 expect_text err 'no such file or folder'
 
 expect_exit 0 "$PROGRAM" --help

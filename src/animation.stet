@@ -1,0 +1,82 @@
+// The SVG file. It's a flip book: each frame is drawn whole, and CSS shows them in turn.
+import markup
+import random
+import vectors
+import ./camera { Camera, View }
+import ./design { Design }
+import ./film { Film, Frame }
+import ./plan { Outcome }
+import ./report
+import ./scene
+import ./track { Step }
+
+// The loop has 200 slots of 50 ms. The first frame takes 20 of them, and the last takes 40. The
+// percentages in `style` follow from these.
+const frame_count = 142
+const slot_ms = 50
+const first_frame_slots = 20
+
+// A viewer that can't animate shows the last frame.
+const style: Html = """
+  <style>
+  text \{ font-family: system-ui, sans-serif; font-size: 13px; fill: #9aa8c4 \}
+  .title \{ font-size: 24px; font-weight: 600; fill: #f2f5fb \}
+  .verdict \{ font-size: 15px; fill: #7fe0a8 \}
+  .first, .middle, .last \{ animation: 10s step-end infinite \}
+  .first \{ visibility: hidden; animation-name: first \}
+  .middle \{ visibility: hidden; animation-name: middle \}
+  .last \{ animation-name: last \}
+  @keyframes first \{ 0% \{ visibility: visible \} 10%, 100% \{ visibility: hidden \} \}
+  @keyframes middle \{ 0% \{ visibility: visible \} 0.5%, 100% \{ visibility: hidden \} \}
+  @keyframes last \{ 0% \{ visibility: hidden \} 80%, 100% \{ visibility: visible \} \}
+  </style>
+  """
+
+fn shown_in_turn(index: Int, count: Int, content: Html) -> Html {
+  if count == 1 { return "<g>{content}</g>\n" }
+  if index == 0 { return "<g class='first'>{content}</g>\n" }
+  if index == count - 1 { return "<g class='last'>{content}</g>\n" }
+  delay = (first_frame_slots + index - 1) * slot_ms
+  "<g class='middle' style='animation-delay:{delay}ms'>{content}</g>\n"
+}
+
+fn night_sky() -> Html {
+  var rng = random.new(7)
+  stars = List.filled_by(110, _ => star(edit rng))
+  "<rect width='1000' height='620' fill='#0a0f1f'/><g fill='#dfe8ff'>{stars}</g>"
+}
+
+fn star(edit rng: random.Rng) -> Html {
+  x = rng.below(1000)
+  y = 84 + rng.below(536)
+  "<circle cx='{x}' cy='{y}' r='0.9' opacity='{scene.number(0.1 + rng.float() * 0.5, 2)}'/>"
+}
+
+fn draw_frame(described: Design, step: Step, frame: Frame, lens: Camera) -> Html {
+  picture = scene.draw(described.satellite, frame.parts, described.sun, lens)
+  "{picture}<text x='28' y='598'>{report.seconds(described, step, frame.tick)}</text>"
+}
+
+pub fn svg(described: Design, step: Step, outcome: Outcome, view: View) -> Text {
+  frames = Film(described.satellite, step, outcome).frames(described.satellite, frame_count)
+  corners = frames.flat_map(frame => frame.parts.flat_map(part => part.corners()))
+  lens = Camera.fit(view, corners, vectors.vec2(360, 336), vectors.vec2(660, 480))
+  var pages = List<Html>()
+  for index, frame in frames {
+    pages.push(shown_in_turn(index, frames.size, draw_frame(described, step, frame, lens)))
+  }
+
+  verdict = report.verdict(described, step, outcome)
+  page: Html = """
+    <svg xmlns='http://www.w3.org/2000/svg' viewBox='0 0 1000 620'>
+    <title>{described.name}. {verdict}</title>
+    {style}
+    <defs>{scene.cell_pattern}</defs>
+    {night_sky()}
+    <text class='title' x='28' y='44'>{described.name}</text>
+    <text class='verdict' x='28' y='68'>{verdict}</text>
+    {pages}</svg>
+
+    """
+  page.xml()
+}
