@@ -3,11 +3,13 @@ import markup
 import random
 import vectors
 import ./camera { Camera, View }
+import ./dashboard
 import ./design { Design }
-import ./film { Film, Frame }
+import ./film { Film }
 import ./plan { Outcome }
 import ./report
 import ./scene
+import ./sunlight
 import ./track { Step }
 
 // The loop has 200 slots of 50 ms. The first frame takes 20 of them, and the last takes 40. The
@@ -22,6 +24,10 @@ const style: Html = """
   text \{ font-family: system-ui, sans-serif; font-size: 13px; fill: #9aa8c4 \}
   .title \{ font-size: 24px; font-weight: 600; fill: #f2f5fb \}
   .verdict \{ font-size: 15px; fill: #7fe0a8 \}
+  .heading \{ font-size: 14px; font-weight: 600; fill: #f2f5fb \}
+  .share \{ font-size: 36px; font-weight: 600; fill: #f2f5fb; text-anchor: middle \}
+  .value \{ fill: #f2f5fb; text-anchor: end \}
+  .small \{ font-size: 11px \}
   .first, .middle, .last \{ animation: 10s step-end infinite \}
   .first \{ visibility: hidden; animation-name: first \}
   .middle \{ visibility: hidden; animation-name: middle \}
@@ -52,18 +58,21 @@ fn star(edit rng: random.Rng) -> Html {
   "<circle cx='{x}' cy='{y}' r='0.9' opacity='{scene.number(0.1 + rng.float() * 0.5, 2)}'/>"
 }
 
-fn draw_frame(described: Design, step: Step, frame: Frame, lens: Camera) -> Html {
-  picture = scene.draw(described.satellite, frame.parts, described.sun, lens)
-  "{picture}<text x='28' y='598'>{report.seconds(described, step, frame.tick)}</text>"
-}
-
 pub fn svg(described: Design, step: Step, outcome: Outcome, view: View) -> Text {
-  frames = Film(described.satellite, step, outcome).frames(described.satellite, frame_count)
+  satellite = described.satellite
+  shown = Film(satellite, step, outcome)
+  frames = shown.frames(satellite, frame_count)
+  lights = frames.map(frame => sunlight.measure(satellite, frame.parts, described.sun))
   corners = frames.flat_map(frame => frame.parts.flat_map(part => part.corners()))
   lens = Camera.fit(view, corners, vectors.vec2(360, 336), vectors.vec2(660, 480))
   var pages = List<Html>()
   for index, frame in frames {
-    pages.push(shown_in_turn(index, frames.size, draw_frame(described, step, frame, lens)))
+    content: Html = """
+      {scene.draw(satellite, frame.parts, described.sun, lens)}
+      {dashboard.readings(satellite, shown, frame.tick, lights[index], described.motors)}
+      <text x='28' y='598'>{report.seconds(described, step, frame.tick)}</text>
+      """
+    pages.push(shown_in_turn(index, frames.size, content))
   }
 
   verdict = report.verdict(described, step, outcome)
@@ -75,6 +84,7 @@ pub fn svg(described: Design, step: Step, outcome: Outcome, view: View) -> Text 
     {night_sky()}
     <text class='title' x='28' y='44'>{described.name}</text>
     <text class='verdict' x='28' y='68'>{verdict}</text>
+    {dashboard.backdrop(satellite, shown, lights)}
     {pages}</svg>
 
     """

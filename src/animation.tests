@@ -24,3 +24,13 @@ test "a name can't add markup" {
   expect not drawn(kestrel.replace("Kestrel", "<script>").replace("north", "<script>"))
     .contains("<script>")
 }
+
+test "the gauge goes from nothing to all of the area, under a sun that's straight overhead" {
+  (early, some(last)) = drawn(kestrel.replace("0.35, -0.25, 1", "0, 0, 1")).cut_text("class='last'")
+    else panic("there's a last frame")
+  expect early.contains(">0%<") and early.contains(">3 moving, limit 3<")
+
+  // Four panels of 96 by 290 mm, two of 96 by 280 and two of 280 by 94.
+  expect last.contains(">100%<") and last.count(">2178 cm²<") == 2
+  expect last.contains(">0 moving, limit 3<")
+}
