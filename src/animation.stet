@@ -5,11 +5,13 @@ import vectors
 import ./camera { Camera, View }
 import ./dashboard
 import ./design { Design }
-import ./film { Film }
+import ./film { Film, Frame }
 import ./plan { Outcome }
 import ./report
 import ./scene
+import ./spotlight
 import ./sunlight
+import ./sweep { Clash }
 import ./track { Step }
 
 // The loop has 200 slots of 50 ms. The first frame takes 20 of them, and the last takes 40. The
@@ -23,7 +25,8 @@ const style: Html = """
   <style>
   text \{ font-family: system-ui, sans-serif; font-size: 13px; fill: #9aa8c4 \}
   .title \{ font-size: 24px; font-weight: 600; fill: #f2f5fb \}
-  .verdict \{ font-size: 15px; fill: #7fe0a8 \}
+  .clear \{ font-size: 15px; fill: #7fe0a8 \}
+  .blocked \{ font-size: 15px; fill: #ff7d86 \}
   .heading \{ font-size: 14px; font-weight: 600; fill: #f2f5fb \}
   .share \{ font-size: 36px; font-weight: 600; fill: #f2f5fb; text-anchor: middle \}
   .value \{ fill: #f2f5fb; text-anchor: end \}
@@ -58,17 +61,38 @@ fn star(edit rng: random.Rng) -> Html {
   "<circle cx='{x}' cy='{y}' r='0.9' opacity='{scene.number(0.1 + rng.float() * 0.5, 2)}'/>"
 }
 
-pub fn svg(described: Design, step: Step, outcome: Outcome, view: View) -> Text {
+// What the user asked for. The rest is chosen to suit the picture.
+pub data ViewChoice { azimuth: F64? = none, elevation: F64? = none }
+
+fn choose_view(choice: ViewChoice, last: Frame, clash: Clash?) -> View {
+  suited = if clash is some(found) { spotlight.best_view(last.parts, found) } else { View {} }
+  View {
+    azimuth: choice.azimuth else suited.azimuth,
+    elevation: choice.elevation else suited.elevation,
+  }
+}
+
+fn picture(described: Design, frame: Frame, clash: Clash?, lens: Camera) -> Html {
+  if clash is some(found) and found.tick == frame.tick {
+    parts = scene.draw(described.satellite, frame.parts, described.sun, lens, [found.a, found.b])
+    return "{parts}{spotlight.ring(frame.parts, found, lens)}"
+  }
+
+  scene.draw(described.satellite, frame.parts, described.sun, lens)
+}
+
+pub fn svg(described: Design, step: Step, outcome: Outcome, choice: ViewChoice) -> Text {
   satellite = described.satellite
   shown = Film(satellite, step, outcome)
   frames = shown.frames(satellite, frame_count)
   lights = frames.map(frame => sunlight.measure(satellite, frame.parts, described.sun))
   corners = frames.flat_map(frame => frame.parts.flat_map(part => part.corners()))
+  view = choose_view(choice, frames[frames.size - 1], shown.clash)
   lens = Camera.fit(view, corners, vectors.vec2(360, 336), vectors.vec2(660, 480))
   var pages = List<Html>()
   for index, frame in frames {
     content: Html = """
-      {scene.draw(satellite, frame.parts, described.sun, lens)}
+      {picture(described, frame, shown.clash, lens)}
       {dashboard.readings(satellite, shown, frame.tick, lights[index], described.motors)}
       <text x='28' y='598'>{report.seconds(described, step, frame.tick)}</text>
       """
@@ -76,6 +100,7 @@ pub fn svg(described: Design, step: Step, outcome: Outcome, view: View) -> Text 
   }
 
   verdict = report.verdict(described, step, outcome)
+  tone: Literal = if shown.clash is none { "clear" } else { "blocked" }
   page: Html = """
     <svg xmlns='http://www.w3.org/2000/svg' viewBox='0 0 1000 620'>
     <title>{described.name}. {verdict}</title>
@@ -83,7 +108,7 @@ pub fn svg(described: Design, step: Step, outcome: Outcome, view: View) -> Text 
     <defs>{scene.cell_pattern}</defs>
     {night_sky()}
     <text class='title' x='28' y='44'>{described.name}</text>
-    <text class='verdict' x='28' y='68'>{verdict}</text>
+    <text class='{tone}' x='28' y='68'>{verdict}</text>
     {dashboard.backdrop(satellite, shown, lights)}
     {pages}</svg>
 

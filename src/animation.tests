@@ -1,10 +1,14 @@
-import ./sweep { Sweeper }
-
 const kestrel: Str = embed "../examples/kestrel.json"
+const snagged: Str = embed "../examples/snagged.json"
 
 fn drawn(source: Str) -> Text {
   described = design.parse(source)
-  svg(described, 1, plan.plan(Sweeper(described.satellite), 1, described.motors), View {})
+  svg(
+    described,
+    1,
+    plan.plan(sweep.Sweeper(described.satellite), 1, described.motors),
+    ViewChoice {},
+  )
 }
 
 test "the frames follow each other, from 10% of the loop to 80%" {
@@ -33,4 +37,12 @@ test "the gauge goes from nothing to all of the area, under a sun that's straigh
   // Four panels of 96 by 290 mm, two of 96 by 280 and two of 280 by 94.
   expect last.contains(">100%<") and last.count(">2178 cm²<") == 2
   expect last.contains(">0 moving, limit 3<")
+}
+
+test "a clash is tinted and ringed, in the last frame alone" {
+  (early, some(last)) = drawn(snagged).cut_text("class='last'") else panic("there's a last frame")
+  expect early.contains(">Blocked: tip and boom clash as tip reaches 10°.<")
+  expect not early.contains("#ff2d3d") and not early.contains("r='17'")
+  expect last.contains("#ff2d3d") and last.contains("r='17'")
+  expect not drawn(kestrel).contains("#ff2d3d")
 }

@@ -3,7 +3,6 @@ import cli
 import io
 import system
 import ./animation
-import ./camera { View }
 import ./design { Design }
 import ./plan
 import ./report
@@ -50,12 +49,7 @@ fn run(options: Options) -> u8 {
   step = options.step else sweeper.default_step(described.motors)
   outcome = plan.plan(sweeper, step, described.motors)
 
-  usual = View {}
-  view = View {
-    azimuth: options.azimuth else usual.azimuth,
-    elevation: options.elevation else usual.elevation,
-  }
-
+  view = animation.ViewChoice { azimuth: options.azimuth, elevation: options.elevation }
   io.save(options.picture.path(), animation.svg(described, step, outcome, view)) catch e {
     fail Failure.write_failed(e.unquoted())
   }

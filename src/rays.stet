@@ -67,6 +67,17 @@ fn Plane.cut(self, polygon: [Vec]) -> (Polygon, Polygon) {
   (below, above)
 }
 
+// The part of a polygon that's in a block or on its surface.
+pub fn inside(polygon: [Vec], part: Block) -> Polygon {
+  var kept = copy polygon
+  for axis in part.axes {
+    kept = Plane.touching(part, axis, -least_depth).cut(kept).0
+    kept = Plane.touching(part, -axis, -least_depth).cut(kept).0
+  }
+
+  kept
+}
+
 // A block's shadow is what's below all of these: behind its lit faces, and inside its outline.
 fn shadow_planes(part: Block, source: Vec) -> List<Plane> {
   var planes =

@@ -81,7 +81,14 @@ fn cell_unit(panel: Block, axis: Int, pitch: F64) -> Vec {
   panel.axes[axis] * (size / (max((size / pitch).round(), 1) * cell_size))
 }
 
-pub fn draw(satellite: Craft, parts: [Block], sun: Vec, lens: Camera) -> Html {
+// The parts in `alarming` are tinted red.
+pub fn draw(
+  satellite: Craft,
+  parts: [Block],
+  sun: Vec,
+  lens: Camera,
+  alarming: [Size] = [],
+) -> Html {
   sight = Rays(parts, lens.toward)
   light = Rays(parts, sun)
   var shapes = List<Html>()
@@ -99,14 +106,22 @@ pub fn draw(satellite: Craft, parts: [Block], sun: Vec, lens: Camera) -> Html {
         shapes.push(darkened(seen, lens, brightness))
       } else {
         outline = path_data(seen, point => lens.project(point))
-        shapes.push("<path d='{outline}' fill='{material(satellite, index).color(brightness)}'/>")
+        color = material(satellite, index).color(brightness)
+
+        // The stroke closes the hairlines that rounding leaves between the pieces.
+        shapes.push("<path d='{outline}' fill='{color}' stroke='{color}'/>")
       }
 
       if brightness > ambient {
         shapes.push(darkened(light.split(seen, index).shaded, lens, ambient / brightness))
       }
+
+      if alarming.has(index) {
+        outline = path_data(seen, point => lens.project(point))
+        shapes.push("<path d='{outline}' fill='#ff2d3d' fill-opacity='0.55'/>")
+      }
     }
   }
 
-  Html.join(shapes)
+  "<g stroke-width='0.4' stroke-linejoin='round'>{shapes}</g>"
 }
