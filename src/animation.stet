@@ -20,6 +20,10 @@ const frame_count = 142
 const slot_ms = 50
 const first_frame_slots = 20
 
+// Browsers draw at multiples of 50 ms, and on the very edge of a slot they may show two frames. So
+// every slot starts this much early, here and in `style`.
+const lead_ms = 5
+
 // A viewer that can't animate shows the last frame.
 const style: Html = """
   <style>
@@ -31,7 +35,7 @@ const style: Html = """
   .share \{ font-size: 36px; font-weight: 600; fill: #f2f5fb; text-anchor: middle \}
   .value \{ fill: #f2f5fb; text-anchor: end \}
   .small \{ font-size: 11px \}
-  .first, .middle, .last \{ animation: 10s step-end infinite \}
+  .first, .middle, .last \{ animation: 10s step-end -5ms infinite \}
   .first \{ visibility: hidden; animation-name: first \}
   .middle \{ visibility: hidden; animation-name: middle \}
   .last \{ animation-name: last \}
@@ -45,7 +49,7 @@ fn shown_in_turn(index: Int, count: Int, content: Html) -> Html {
   if count == 1 { return "<g>{content}</g>\n" }
   if index == 0 { return "<g class='first'>{content}</g>\n" }
   if index == count - 1 { return "<g class='last'>{content}</g>\n" }
-  delay = (first_frame_slots + index - 1) * slot_ms
+  delay = (first_frame_slots + index - 1) * slot_ms - lead_ms
   "<g class='middle' style='animation-delay:{delay}ms'>{content}</g>\n"
 }
 

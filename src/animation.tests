@@ -15,7 +15,7 @@ test "the frames follow each other, from 10% of the loop to 80%" {
   picture = drawn(kestrel)
   expect picture.count("class='first'") == 1 and picture.count("class='last'") == 1
   expect picture.count("class='middle'") == 140
-  for slot in 20..160 { expect picture.contains("animation-delay:{slot * 50}ms") }
+  for slot in 20..160 { expect picture.contains("animation-delay:{slot * 50 - 5}ms") }
   expect picture.contains(">0.00 s<") and picture.contains(">14.00 s<")
 }
 
