@@ -28,9 +28,9 @@ const lead_ms = 5
 const style: Html = """
   <style>
   text \{ font-family: system-ui, sans-serif; font-size: 13px; fill: #9aa8c4 \}
-  .title \{ font-size: 24px; font-weight: 600; fill: #f2f5fb \}
-  .clear \{ font-size: 15px; fill: #7fe0a8 \}
-  .blocked \{ font-size: 15px; fill: #ff7d86 \}
+  .title \{ font-weight: 600; fill: #f2f5fb \}
+  .clear \{ fill: #7fe0a8 \}
+  .blocked \{ fill: #ff7d86 \}
   .heading \{ font-size: 14px; font-weight: 600; fill: #f2f5fb \}
   .share \{ font-size: 36px; font-weight: 600; fill: #f2f5fb; text-anchor: middle \}
   .value \{ fill: #f2f5fb; text-anchor: end \}
@@ -51,6 +51,11 @@ fn shown_in_turn(index: Int, count: Int, content: Html) -> Html {
   if index == count - 1 { return "<g class='last'>{content}</g>\n" }
   delay = (first_frame_slots + index - 1) * slot_ms - lead_ms
   "<g class='middle' style='animation-delay:{delay}ms'>{content}</g>\n"
+}
+
+// A font size at which a line of typical letters stops short of the dashboard.
+fn fitted_size(line: Str, largest: Int) -> Int {
+  (1150 / max(line.char_count(), 1)).clamp(6, largest)
 }
 
 fn night_sky() -> Html {
@@ -111,8 +116,8 @@ pub fn svg(described: Design, step: Step, outcome: Outcome, choice: ViewChoice) 
     {style}
     <defs>{scene.cell_pattern}</defs>
     {night_sky()}
-    <text class='title' x='28' y='44'>{described.name}</text>
-    <text class='{tone}' x='28' y='68'>{verdict}</text>
+    <text class='title' x='28' y='44' style='font-size:{fitted_size(described.name, 24)}px'>{described.name}</text>
+    <text class='{tone}' x='28' y='68' style='font-size:{fitted_size(verdict, 15)}px'>{verdict}</text>
     {dashboard.backdrop(satellite, shown, lights)}
     {pages}</svg>
 

@@ -46,3 +46,9 @@ test "a clash is tinted and ringed, in the last frame alone" {
   expect last.contains("#ff2d3d") and last.contains("r='17'")
   expect not drawn(kestrel).contains("#ff2d3d")
 }
+
+test "long names get smaller type" {
+  expect drawn(snagged).contains("font-size:15px'>Blocked")
+  expect drawn(snagged.replace(`"name": "tip"`, `"name": "the outer panel on the starboard wing"`))
+    .contains("font-size:10px'>Blocked")
+}
