@@ -22,6 +22,10 @@ examples=$(dirname "$0")/../examples
 
 expect_exit 0 "$PROGRAM" "$examples/kestrel.json" kestrel.svg
 expect_text out 'Clear: it opens in 14.00 s'
+expect_text kestrel.svg 'Sunlit panel area'
+
+expect_exit 1 "$PROGRAM" "$examples/snagged.json" snagged.svg
+expect_text snagged.svg 'tip and boom clash'
 
 expect_exit 2 "$PROGRAM" missing out.svg
 expect_text err 'no such file or folder'

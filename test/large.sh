@@ -1,0 +1,24 @@
+#!/bin/sh
+# Plans a far larger satellite than a student team would build: four wings of ten panels, each
+# folded like an accordion.
+set -eu
+
+size='"width": 96, "length": 290, "thickness": 2, "stowed": 0'
+
+wing() {
+  printf '{"name": "%s 1", "face": "%s", "edge": "+z", %s, "open": 90}' "$1" "$1" "$size"
+  for n in 2 3 4 5 6 7 8 9 10; do
+    if [ $((n % 2)) = 0 ]; then face=front; else face=back; fi
+    printf ', {"name": "%s %s", "parent": "%s %s", "face": "%s", "edge": "tip", %s, "open": 180}' \
+      "$1" "$n" "$1" $((n - 1)) "$face" "$size"
+  done
+}
+
+cat > large.json <<END
+{"motors": 4, "body": [100, 100, 300], "panels": [$(wing +x), $(wing -x), $(wing +y), $(wing -y)]}
+END
+
+"$PROGRAM" large.json large.svg > out
+grep -F 'Clear: it opens in 60.00 s with 4 motors.' out
+grep -F 'Nothing overlaps at any of 180,001 steps' out
+grep -qF '>100%<' large.svg
