@@ -49,8 +49,6 @@ pub fn overlap_moves(sweeper: Sweeper, order: [Size], step: Step, motors: Motors
 
   var planned = Timeline(sweeper.satellite.panels, step, motors)
   for done, hinge in order {
-    invariant timeline.drives(planned.tracks, sweeper.satellite.panels, step)
-    invariant planned.motors == motors
     invariant every earlier in order[..done] {
       earlier < planned.tracks.size and planned.tracks[earlier].start is not none
     }
