@@ -59,7 +59,7 @@ each panel in the chain: about half a minute for one wing of sixteen that snags 
 
 **Proved,** of every plan that the planner accepts:
 - Every hinge starts at its stowed angle and finishes exactly at its open one. It never turns back,
-  or by more than one step at a time.
+  and never moves more than one step at a time.
 - No more hinges move at once than the motor limit.
 
 **Checked on every run:** before a plan is accepted, each panel is tested against every other part
