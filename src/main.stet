@@ -15,7 +15,7 @@ data Options {
   design: cli.File,  // the satellite, described in JSON
   picture: cli.File,  // where to write the animation
   motors: Motors?,  // how many hinges may move at once, in place of the design's limit
-  step: Step?,  // degrees between samples, in place of a step that no part can be missed in
+  step: Step?,  // degrees between samples, in place of a step chosen from the parts' sizes
   azimuth: Azimuth?,  // look from this many degrees around z, from +x toward +y
   elevation: Elevation?,  // look from this many degrees toward +z
 }
