@@ -88,6 +88,8 @@ pub fn Craft.shape(self, part: Int) -> Block {
 
 // Every part, in the body's frame.
 pub fn Craft.pose(self, tracks: [Track], tick: Int) -> List<Block> {
+  claim result.size == @panels.size + @fixtures.size
+
   var placements = List<Placement>(), blocks = List<Block>()
   for hinge, panel in @panels {
     local = panel.placement(tracks[hinge].angle_at(tick))

@@ -16,6 +16,15 @@ pub type Outcome =
   | open_overlap(Clash)
   | blocked(DeadEnd)
 
+// The rule that the final check answers to. It's stated apart from that check, so that a part which
+// the check leaves out isn't left out here too.
+pub spec fn no_panel_overlaps(satellite: Craft, parts: [Block]) -> Bool {
+  parts.size == satellite.panels.size + satellite.fixtures.size
+    and every panel in 0..satellite.panels.size {
+      every other in panel + 1..parts.size { not block.overlap(parts[panel], parts[other]) }
+    }
+}
+
 // Panels come first among the parts. Two fixtures may overlap, as an antenna's foot does the body.
 fn panels_are_clear(blocks: [Block], panel_count: Size) -> Bool {
   require panel_count <= blocks.size
@@ -34,12 +43,16 @@ fn panels_are_clear(blocks: [Block], panel_count: Size) -> Bool {
 }
 
 fn is_clear_at(satellite: Craft, tracks: [Track], tick: Int) -> Bool {
+  claim result == no_panel_overlaps(satellite, satellite.pose(tracks, tick))
+
   panels_are_clear(satellite.pose(tracks, tick), satellite.panels.size)
 }
 
 fn is_clear(satellite: Craft, planned: Timeline) -> Bool {
   claim if result {
-    every tick in 0..=planned.end() { is_clear_at(satellite, planned.tracks, tick) }
+    every tick in 0..=planned.end() {
+      no_panel_overlaps(satellite, satellite.pose(planned.tracks, tick))
+    }
   }
 
   for tick in 0..planned.end() + 1 {
@@ -61,7 +74,7 @@ pub fn plan(sweeper: Sweeper, step: Step, motors: Motors) -> Outcome {
   // Nothing overlaps at any sampled step.
   claim if result is :clear(found) {
     every tick in 0..=found.timeline.end() {
-      is_clear_at(sweeper.satellite, found.timeline.tracks, tick)
+      no_panel_overlaps(sweeper.satellite, sweeper.satellite.pose(found.timeline.tracks, tick))
     }
   }
 

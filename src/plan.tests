@@ -21,6 +21,47 @@ test "the final check refuses a clash partway, or at the very last step" {
   expect not is_clear(satellite, swing)
 }
 
+// Three flaps in a row, and two posts that are out of their way.
+fn spread_out() -> Craft {
+  panels = List.filled_by(3, index => {
+    var panel = samples.flap(90)
+    panel.mount.at.y = F64(index) * 200
+    panel
+  })
+
+  fixtures = List.filled_by(2, index => {
+    center = block.vec(51, F64(index + 3) * 200, 0)
+    Fixture { name: "post", block: Block.upright(center, [4.0, 4.0, 4.0]) }
+  })
+
+  Craft { panels, fixtures }
+}
+
+test "the final check refuses a clash between any panel and any other part" {
+  var satellite = spread_out()
+  stowed = stowed_tracks(satellite)
+  expect is_clear_at(satellite, stowed, 0)
+
+  panel = each(0..3)
+  other = each(0..5)
+  satellite.panels[panel].mount.at.y = F64(other) * 200
+  expect is_clear_at(satellite, stowed, 0) == (panel == other)
+}
+
+// The flap is pressed this far into the body while it's stowed.
+fn pressed_flap(depth: F64) -> Craft {
+  var panel = samples.flap(90)
+  panel.mount.at.x -= depth
+  Craft { panels: [panel], fixtures: [samples.body()] }
+}
+
+test "up to 0.0005 mm of overlap is touching, and over 0.001 mm is never accepted" {
+  expect plan(Sweeper(pressed_flap(0.00049)), 1, 1) is :clear(_)
+  pressed = pressed_flap(0.00101)
+  expect plan(Sweeper(pressed), 1, 1) is :stowed_overlap(_)
+  expect not is_clear_at(pressed, stowed_tracks(pressed), 0)
+}
+
 type FewMotors = Int where 1 <= it <= 4
 
 // This looks only at the angles, and at where they put the parts.
