@@ -1,3 +1,4 @@
+import ./drafts { Draft, Leaf }
 import ./track { Track }
 
 const wing = """
@@ -28,6 +29,77 @@ test "left and right are as seen from the front, with the tip up" {
 }
 
 expect parse(wing).sun == block.vec(0, 0, 1)
+
+fn is_same_block(a: Block, b: Block) -> Bool {
+  (a.center - b.center).length() < 1e-9
+    and a.half == b.half
+    and [0, 1, 2].all(axis => (a.axes[axis] - b.axes[axis]).length() < 1e-12)
+}
+
+fn expect_as_drafted(draft: Draft, angles: [Angle]) {
+  parts = parse(draft.file()).satellite.pose(angles.map(angle => Track.held(angle)), 0)
+  expected = draft.parts(angles.map(angle => drafts.as_float(angle)))
+  expect parts.size == expected.size
+  for index, part in parts { expect is_same_block(part, expected[index]) }
+}
+
+test "every part is where the README says, at any angles" (seed: u32, angles: [Angle; 8]) {
+  expect_as_drafted(drafts.any_draft(seed, 8), angles)
+}
+
+test "a hinge may be on any edge of any face, of the body or a panel" {
+  var draft = drafts.any_draft(1, 3)
+  for index, parent in ["body", "p0", "p1"] {
+    draft.panels[index] = Leaf { ..draft.panels[index], parent, lift: 1, inset: 2, shift: 4 }
+  }
+
+  // The last panel's parent has its front turned in or out, by the face that it's on.
+  draft.panels[1] = Leaf { ..draft.panels[1], face: each("front", "back"), edge: "tip" }
+  for face in 0..6 {
+    for edge in 0..6 {
+      if not drafts.sides_meet(drafts.body_sides[face], drafts.body_sides[edge]) { continue }
+      draft.panels[0].face = drafts.body_sides[face]
+      draft.panels[0].edge = drafts.body_sides[edge]
+      draft.panels[2].face = drafts.panel_sides[face]
+      draft.panels[2].edge = drafts.panel_sides[edge]
+      expect_as_drafted(draft, [70, 130, 25])
+    }
+  }
+}
+
+test "a hinge is lifted, inset and shifted by the fields of those names" {
+  moved = wing.replace(`"width": 90`, `"lift": 1, "inset": 20, "shift": 300, "width": 90`)
+  expect open_pose(moved)[0].center == block.vec(150 + 1, 300, 101 - 20)
+}
+
+test "each field is read as what it's called" (seed: u32, is_fast: Bool) {
+  draft = Draft { ..drafts.any_draft(seed, 6), degrees_per_second: if is_fast { 75.5 } else { 30 } }
+  described = parse(draft.file())
+  expect described.name == "Satellite" and described.motors == draft.motors
+  expect described.degrees_per_second == draft.degrees_per_second
+  expect (described.sun * drafts.point(draft.sun).length() - drafts.point(draft.sun)).length()
+    < 1e-9
+
+  satellite = described.satellite
+  expect satellite.fixtures.map(part => part.name) == ["body"] + draft.antennas.map(rod => rod.name)
+  for index, leaf in draft.panels {
+    panel = satellite.panels[index]
+    expect (panel.name, panel.stowed, panel.open) == (leaf.name, leaf.stowed, leaf.open)
+    expect panel.cells.on_front == (leaf.cells != "back")
+    expect panel.cells.on_back == (leaf.cells != "front")
+  }
+
+  for index, antenna in draft.antennas {
+    rod = satellite.fixtures[index + 1].block
+    expect (rod.point(0, 0, -1) - drafts.point(antenna.from)).length() < 1e-9
+    expect (rod.point(0, 0, 1) - drafts.point(antenna.to)).length() < 1e-9
+    expect (rod.point(1, 1, 0) - rod.point(-1, 1, 0)).length().is_near(antenna.thickness, 1e-9)
+    expect (rod.point(1, 1, 0) - rod.point(1, -1, 0)).length().is_near(antenna.thickness, 1e-9)
+    expect [0, 1, 2].all(axis => rod.axes[axis].dot(rod.axes[(axis + 1) % 3]).abs() < 1e-12)
+  }
+}
+
+expect parse(wing.replace(`"sun": [0, 0, 5],`, "")).sun == block.vec(0, 0, 1)
 
 fn complaint(old_text: Str, new_text: Str) -> Text {
   _ = parse(wing.replace(old_text, new_text)) catch e { return e.message }
