@@ -63,6 +63,9 @@ pub fn panel_shape(width: F64, length: F64, thickness: F64, faces_in: Bool) -> B
 
 // From the hinge's frame at this angle to the frame of the parent's hinge.
 pub fn Panel.placement(self, angle: Degrees) -> Placement {
+  // The hinge's middle and its line stay where they're mounted, whatever the angle.
+  claim identical(result.at, @mount.at) and identical(result.linear.x, @mount.linear.x)
+
   turn = space.direction_from_degrees(track.as_float(angle))
   axes = @mount.linear
   space.Affine {
@@ -86,19 +89,55 @@ pub fn Craft.shape(self, part: Int) -> Block {
   if part < @panels.size { @panels[part].shape } else { @fixtures[part - @panels.size].block }
 }
 
+// From a hinge's frame to the body's: turned by its own angle, and then carried by its parent.
+spec fn Craft.hinge_frame(self, tracks: [Track], tick: Int, hinge: Size) -> Placement {
+  require hinge < @panels.size, hinge < tracks.size
+  decreases hinge
+
+  panel = @panels[hinge]
+  turned = panel.placement(tracks[hinge].angle_at(tick))
+  parent = panel.parent else return turned
+  @hinge_frame(tracks, tick, parent).times(turned)
+}
+
 // Every part, in the body's frame.
 pub fn Craft.pose(self, tracks: [Track], tick: Int) -> List<Block> {
+  require tracks.size == @panels.size
+
   claim result.size == @panels.size + @fixtures.size
+
+  // A panel moves as one piece with its hinge, and keeps its size.
+  claim every hinge, panel in @panels {
+    identical(result[hinge], panel.shape.moved(@hinge_frame(tracks, tick, hinge)))
+  }
+
+  claim every hinge, panel in @panels { identical(result[hinge].half, panel.shape.half) }
+  claim every index, fixture in @fixtures { identical(result[@panels.size + index], fixture.block) }
 
   var placements = List<Placement>(), blocks = List<Block>()
   for hinge, panel in @panels {
+    invariant placements.size == hinge and blocks.size == hinge
+    invariant every done in 0..hinge {
+      identical(placements[done], @hinge_frame(tracks, tick, done))
+    }
+
+    invariant every done in 0..hinge {
+      identical(blocks[done], @panels[done].shape.moved(placements[done]))
+    }
+
     local = panel.placement(tracks[hinge].angle_at(tick))
     placement = if panel.parent is some(parent) { placements[parent].times(local) } else { local }
     placements.push(placement)
     blocks.push(panel.shape.moved(placement))
   }
 
-  for fixture in @fixtures { blocks.push(fixture.block) }
+  spec panel_blocks = blocks
+  for index, fixture in @fixtures {
+    invariant blocks.size == @panels.size + index
+    invariant every hinge, placed in panel_blocks { identical(blocks[hinge], placed) }
+
+    blocks.push(fixture.block)
+  }
 
   blocks
 }
