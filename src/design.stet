@@ -69,8 +69,24 @@ fn PanelEntry.side(self, word: Str) -> Side {
   Side { axis: index / 2, sign: if index % 2 == 0 { 1 } else { -1 } }
 }
 
+// Whether the panel has all that the entry gives, apart from where its hinge is on its parent.
+spec fn PanelEntry.describes(self, panel: Panel, panels: [Panel]) -> Bool {
+  panel.name == @name
+    and panel.stowed == @stowed
+    and panel.open == @open
+    and panel.cells == @cells
+    and identical(panel.shape.half, [@width / 2, @length / 2, @thickness / 2])
+    and if panel.parent is some(index) {
+      index < panels.size and panels[index].name == @parent
+    } else {
+      @parent == "body"
+    }
+}
+
 // A parent has to come before its children, which rules out loops.
 fn PanelEntry.build(self, body: Block, earlier: [Panel]) -> Panel {
+  claim if succeeds { @describes(result, earlier) }
+
   parent = earlier.find_where(panel => panel.name == @parent)
   if parent is none and @parent != "body" {
     fail @invalid("its parent, {@parent}, must be the body or a panel that's listed before it")
@@ -116,7 +132,23 @@ fn check_names_differ(file: DesignFile) {
   }
 }
 
+spec fn DesignFile.describes(self, described: Design) -> Bool {
+  panels = described.satellite.panels
+  described.motors == @motors
+    and identical(described.degrees_per_second, @degrees_per_second)
+    and described.satellite.fixtures.size == 1 + @antennas.size
+    and panels.size == @panels.size
+    and every index, entry in @panels { entry.describes(panels[index], panels) }
+}
+
 pub fn parse(source: [u8]) -> Design {
+  // No part is left out, and the limit, the speed, the angles and the sizes are the file's own.
+  claim if succeeds {
+    any json.decode_strict<DesignFile>(decoded, _, _) returned file {
+      decoded == source and file.describes(result)
+    }
+  }
+
   file = json.decode_strict<DesignFile>(source) catch e { fail InvalidDesign { message: "{e}" } }
   if file.panels.is_empty() { fail InvalidDesign { message: "there are no panels" } }
   check_names_differ(file)
@@ -125,9 +157,19 @@ pub fn parse(source: [u8]) -> Design {
 
   body = Block.upright(block.vec(0, 0, 0), [file.body[0], file.body[1], file.body[2]])
   var fixtures: List<Fixture> = [Fixture { name: "body", block: body }]
-  for antenna in file.antennas { fixtures.push(antenna.build()) }
+  for done, antenna in file.antennas {
+    invariant fixtures.size == 1 + done
+
+    fixtures.push(antenna.build())
+  }
+
   var panels = List<Panel>()
-  for entry in file.panels { panels.push(entry.build(body, panels)) }
+  for done, entry in file.panels {
+    invariant panels.size == done
+    invariant every index in 0..done { file.panels[index].describes(panels[index], panels) }
+
+    panels.push(entry.build(body, panels))
+  }
 
   Design {
     name: file.name,
