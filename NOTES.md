@@ -27,6 +27,9 @@
 - Where several orders are clear, the search leans toward the order in the file.
 - Each move, in the order found, gets the earliest clear start, trying every 5° of turning and the
   end of each other move. That isn't always the shortest schedule.
+- Times have two decimal places, or as many more as it takes for every start and end in the schedule
+  to be within a quarter of a step of the one that was checked. A move's end is the first sampled
+  step at which it's open.
 - The default step is a round number from 1° down to 0.001°. If the step in use is coarse enough
   for a part to jump through another, a clear report ends with a warning.
 - A blocked design shows the attempt that got furthest among the hinges to blame. If parts overlap

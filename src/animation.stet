@@ -98,12 +98,13 @@ pub fn svg(described: Design, step: Step, outcome: Outcome, choice: ViewChoice) 
   corners = frames.flat_map(frame => frame.parts.flat_map(part => part.corners()))
   view = choose_view(choice, frames[frames.size - 1], shown.clash)
   lens = Camera.fit(view, corners, vectors.vec2(360, 336), vectors.vec2(660, 480))
+  watch = report.Stopwatch(described, step, outcome)
   var pages = List<Html>()
   for index, frame in frames {
     content: Html = """
       {picture(described, frame, shown.clash, lens)}
       {dashboard.readings(satellite, shown, frame.tick, lights[index], described.motors)}
-      <text x='28' y='598'>{report.seconds(described, step, frame.tick)}</text>
+      <text x='28' y='598'>{watch.seconds(frame.tick)}</text>
       """
     pages.push(shown_in_turn(index, frames.size, content))
   }

@@ -95,6 +95,20 @@ pub fn Draft.parts(self, angles: [F64]) -> List<Block> {
   placed.values() + [body] + rods
 }
 
+// The names of the panels that overlap another part, each with that part's.
+pub fn Draft.overlaps(self, angles: [F64], depth: F64 = 0.001) -> List<(Text, Text)> {
+  names = @panels.map(leaf => leaf.name) + ["body"] + @antennas.map(rod => rod.name)
+  parts = @parts(angles)
+  var pairs = List<(Text, Text)>()
+  for a in 0..@panels.size {
+    for b in a + 1..parts.size {
+      if block.gap(parts[a], parts[b]) < -depth { pairs.push((names[a], names[b])) }
+    }
+  }
+
+  pairs
+}
+
 fn between(edit rng: random.Rng, low: F64, high: F64) -> F64 { low + rng.float() * (high - low) }
 
 fn pick(edit rng: random.Rng, words: [Text]) -> Text { words[rng.below(words.size)] }
@@ -162,6 +176,19 @@ pub fn any_draft(seed: u32, panel_count: Int, scale: F64 = 1) -> Draft {
   var draft = bare_draft(edit rng, scale)
   for _ in 0..panel_count {
     draft.panels.push(random_leaf(edit rng, draft.panels, scale))
+  }
+
+  draft
+}
+
+// A crowded design that's clear when it's stowed and when it's open, but maybe not in between.
+pub fn crowded_draft(seed: u32, panel_count: Int) -> Draft {
+  var rng = random.new(seed)
+  var draft = bare_draft(edit rng, 1)
+  while draft.panels.size < panel_count {
+    draft.panels.push(random_leaf(edit rng, draft.panels, 1))
+    is_clear = [draft.stowed(), draft.open()].all(angles => draft.overlaps(angles, 1e-6).is_empty())
+    if not is_clear { _ = draft.panels.pop() }
   }
 
   draft

@@ -43,6 +43,17 @@ test "the motor limit and the step can be chosen" with scenarios {
   })
 }
 
+test "fast hinges get as many decimal places as it takes to tell their steps apart" with scenarios {
+  with_tool(() => {
+    write_file("fast.json", kestrel.replace(`"motors"`, `"degrees_per_second": 100000, "motors"`))
+    printed = run_command("fast.json out.svg").stdout
+    expect printed.contains("Clear: it opens in 0.0042 s with 3 motors.")
+    expect printed.contains("One at a time, it takes 0.0108 s:")
+    expect printed.contains("\n 0.0006 s  0.0024 s      0°    180°  east tip\n")
+    expect read_file("out.svg") is some(picture) and picture.contains(">0.0042 s<")
+  })
+}
+
 const snagged_report = """
   Snagged 2U
   Blocked: tip and boom clash as tip reaches 10°.

@@ -8,9 +8,28 @@ import ./track { Degrees, Step, Track }
 
 pub fn degrees(angle: Degrees) -> Text { "{angle.text().without_trailing_zeros()}°" }
 
-pub fn seconds(described: Design, step: Step, ticks: Int) -> Text {
-  "{(F64(ticks) * track.as_float(step) / described.degrees_per_second).to_fixed(2)} s"
+// Writes ticks as seconds, all with the same number of decimal places.
+pub type Stopwatch { step: Step, degrees_per_second: F64, places: Size }
+
+// A team starts each hinge at its printed time, so rounding mustn't move that to another step. This
+// has the fewest places, from two up, that keep every start and end within a quarter of a step.
+pub fn Stopwatch.new(described: Design, step: Step, outcome: Outcome) -> Stopwatch {
+  var watch = Stopwatch { step, degrees_per_second: described.degrees_per_second, places: 2 }
+  :clear(found) = outcome else return watch
+  ticks = found.timeline.tracks.flat_map(motion => [motion.start else 0, motion.end()])
+  while ticks.any(tick => watch.rounding(tick) > watch.exact(1) / 4) { watch.places += 1 }
+  watch
 }
+
+fn Stopwatch.exact(self, ticks: Int) -> F64 {
+  F64(ticks) * track.as_float(@step) / @degrees_per_second
+}
+
+fn Stopwatch.rounding(self, ticks: Int) -> F64 {
+  (@exact(ticks).round_to(@places) - @exact(ticks)).abs()
+}
+
+pub fn Stopwatch.seconds(self, ticks: Int) -> Text { "{@exact(ticks).to_fixed(@places)} s" }
 
 fn names(satellite: Craft, parts: [Size]) -> Text {
   parts.map(part => satellite.name(part)).join(", ")
@@ -32,7 +51,7 @@ pub fn verdict(described: Design, step: Step, outcome: Outcome) -> Text {
   satellite = described.satellite
   match outcome {
     :clear(found) => {
-      time = seconds(described, step, found.timeline.end())
+      time = Stopwatch(described, step, outcome).seconds(found.timeline.end())
       "Clear: it opens in {time} with {described.motors.with_noun("motor", "motors")}."
     }
     :stowed_overlap(clash) => "Blocked: {both_names(satellite, clash)} overlap while stowed."
@@ -41,22 +60,23 @@ pub fn verdict(described: Design, step: Step, outcome: Outcome) -> Text {
   }
 }
 
-fn deployment_lines(described: Design, step: Step, found: Deployment) -> List<Text> {
-  satellite = described.satellite
+fn deployment_lines(satellite: Craft, watch: Stopwatch, found: Deployment) -> List<Text> {
   tracks = found.timeline.tracks
-  alone = seconds(described, step, tracks.sum(motion => motion.duration()))
+  alone = watch.seconds(tracks.sum(motion => motion.duration()))
+  width = max(9, watch.seconds(found.timeline.end()).size)
   var lines: List<Text> = [
     "One at a time, it takes {alone}: {names(satellite, found.order)}.",
     "",
-    row("start", "end", "from", "to", "hinge"),
+    row(width, "start", "end", "from", "to", "hinge"),
   ]
 
   for hinge in found.order.sorted_by(hinge => tracks[hinge].end() - tracks[hinge].duration()) {
     motion = tracks[hinge]
     lines.push(
       row(
-        seconds(described, step, motion.end() - motion.duration()),
-        seconds(described, step, motion.end()),
+        width,
+        watch.seconds(motion.end() - motion.duration()),
+        watch.seconds(motion.end()),
         degrees(motion.stowed),
         degrees(motion.open),
         satellite.name(hinge),
@@ -65,11 +85,11 @@ fn deployment_lines(described: Design, step: Step, found: Deployment) -> List<Te
   }
 
   samples = (found.timeline.end() + 1).with_noun("step", "steps")
-  lines + ["", "Nothing overlaps at any of {samples}, {degrees(step)} apart."]
+  lines + ["", "Nothing overlaps at any of {samples}, {degrees(watch.step)} apart."]
 }
 
-fn row(start: Str, end: Str, from: Str, to: Str, hinge: Str) -> Text {
-  "{start.pad_start(9)} {end.pad_start(9)} {from.pad_start(7)} {to.pad_start(7)}  {hinge}"
+fn row(time_width: Size, start: Str, end: Str, from: Str, to: Str, hinge: Str) -> Text {
+  "{start.pad_start(time_width)} {end.pad_start(time_width)} {from.pad_start(7)} {to.pad_start(7)}  {hinge}"
 }
 
 fn dead_end_lines(satellite: Craft, dead_end: DeadEnd) -> List<Text> {
@@ -89,7 +109,7 @@ pub fn text(described: Design, step: Step, safe_step: F64, outcome: Outcome) -> 
   var lines: List<Text> = [described.name, verdict(described, step, outcome)]
   match outcome {
     :clear(found) => {
-      lines += deployment_lines(described, step, found)
+      lines += deployment_lines(described.satellite, Stopwatch(described, step, outcome), found)
       if track.as_float(step) > safe_step {
         lines.push("Careful: at this step, a thin part could pass through another between samples.")
       }

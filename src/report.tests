@@ -1,0 +1,118 @@
+// These tests read the report back as a team would, and follow it on the model of their design.
+import json
+import ./drafts { Draft }
+import ./sweep { Sweeper }
+
+fn planned(draft: Draft, step: Step) -> (Outcome, List<Text>) {
+  described = design.parse(draft.file())
+  outcome = plan.plan(Sweeper(described.satellite), step, described.motors)
+  (outcome, text(described, step, F64.infinity(), outcome).lines().map(line => "{line}"))
+}
+
+// One row of the schedule. Its times are turned back into ticks.
+data Printed { hinge: Size, start: Int, end: Int, from: Degrees, to: Degrees }
+
+fn hinge_named(draft: Draft, name: Str) -> Size {
+  draft.panels.find_where(leaf => leaf.name == name) else panic("a panel has that name")
+}
+
+fn read_angle(word: Str) -> Degrees {
+  Degrees.read(word.trim_suffix("°")) else panic("it's an angle")
+}
+
+fn read_tick(draft: Draft, step: Step, word: Str) -> Int {
+  time = word.to_float() else panic("it's a time")
+  ticks = time * draft.degrees_per_second / drafts.as_float(step)
+  expect (ticks - ticks.round()).abs() <= 0.2501
+  ticks.round().to_int() else panic("it's finite")
+}
+
+fn read_schedule(draft: Draft, step: Step, lines: [Text]) -> List<Printed> {
+  expect lines[4].words().list() == ["start", "end", "from", "to", "hinge"]
+  lines[5..lines.size - 2].map(line => {
+    words = line.words().list()
+    [start, "s", end, "s", from, to, ..] = words else panic("it's a row")
+    Printed {
+      hinge: hinge_named(draft, words[6..].join(" ")),
+      start: read_tick(draft, step, start),
+      end: read_tick(draft, step, end),
+      from: read_angle(from),
+      to: read_angle(to),
+    }
+  })
+}
+
+// The angle of a hinge that has been turning for this many ticks, if that's more than none.
+fn turned(from: Degrees, to: Degrees, step: Step, ticks: Int) -> F64 {
+  travel = step * max(ticks, 0)
+  drafts.as_float(if to > from { min(from + travel, to) } else { max(from - travel, to) })
+}
+
+// Nothing here comes from the plan. `rows` are in the order of the panels.
+fn expect_safe_to_follow(draft: Draft, step: Step, rows: [Printed], end: Int) {
+  var before = draft.stowed()
+  for tick in 0..=end {
+    angles = rows.map(move => turned(move.from, move.to, step, tick - move.start))
+    expect draft.overlaps(angles) == []
+    expect rows.count(move => angles[move.hinge] != before[move.hinge]) <= draft.motors
+    expect rows.all(move => (angles[move.hinge] == drafts.as_float(move.to)) == (tick >= move.end))
+    before = angles
+  }
+
+  expect before == draft.open()
+}
+
+fn expect_true_schedule(draft: Draft, step: Step, found: Deployment, lines: [Text]) {
+  printed = read_schedule(draft, step, lines)
+  expect printed.map(move => move.start).is_sorted()
+  rows = printed.sorted_by(move => move.hinge)
+  expect rows.size == draft.panels.size
+  for hinge, leaf in draft.panels {
+    motion = found.timeline.tracks[hinge]
+    start = motion.start else panic("every hinge starts")
+    expect rows[hinge]
+      == Printed { hinge, start, end: motion.end(), from: leaf.stowed, to: leaf.open }
+  }
+
+  end = rows.map(move => move.end).max() else panic("there are panels")
+  expect read_tick(draft, step, lines[1].words().list()[4]) == end
+  expect lines[1].contains(" s with {draft.motors} motor")
+  last = lines[lines.size - 1].words().list()
+  expect last[5] == (end + 1).with_commas() and read_angle(last[7]) == step
+  expect_safe_to_follow(draft, step, rows, end)
+}
+
+const speeds: List<F64> = [30, 0.001, 7, 400, 100_000]
+const steps: List<Step> = [1, 2.5, 7, 0.625]
+
+test "the printed schedule is the plan that was checked, and following it keeps every rule" {
+  set_time_limit(120s)
+  var clear = 0, delayed = 0
+  for seed in 0..80 {
+    draft = Draft { ..drafts.crowded_draft(u32(seed), 4), degrees_per_second: speeds[seed % 5] }
+    step = steps[seed % 4]
+    (:clear(found), lines) = planned(draft, step) else continue
+    expect_true_schedule(draft, step, found, lines)
+    clear += 1
+    if found.timeline.tracks.count(motion => motion.start == 0) < draft.motors { delayed += 1 }
+  }
+
+  // Otherwise the samples would be too easy to show anything.
+  expect clear >= 20 and delayed >= 2
+}
+
+const kestrel: Str = embed "../examples/kestrel.json"
+
+// Its tips start as soon as there's room, so a start that's printed too early would be a clash.
+test "the example's schedule can be followed at any speed, step and motor limit" {
+  index = each(0..10)
+  draft = Draft {
+    ..json.decode<Draft>(kestrel),
+    degrees_per_second: speeds[index % 5],
+    motors: [1, 3, 8][index % 3],
+  }
+
+  step = steps[index % 4]
+  (:clear(found), lines) = planned(draft, step) else panic("the example is clear")
+  expect_true_schedule(draft, step, found, lines)
+}
