@@ -8,7 +8,10 @@ import ./sweep { Clash, Sweeper }
 import ./timeline { Motors, Timeline }
 import ./track { Step, Track }
 
-pub data Deployment { order: List<Size>, timeline: Timeline }
+// `order` is the one that the search found, before its moves were overlapped.
+pub type Deployment { pub readonly order: List<Size>, pub readonly timeline: Timeline }
+  claim search.is_order_of(@order, @timeline.tracks.size)
+  claim every motion in @timeline.tracks { motion.start is not none }
 
 pub type Outcome =
   | clear(Deployment)

@@ -15,6 +15,12 @@ pub data DeadEnd { blamed: List<Size>, furthest: Attempt }
 
 pub type Finding = order(List<Size>) | dead_end(DeadEnd)
 
+// Whether the order has each hinge once, and nothing else.
+pub spec fn is_order_of(order: [Size], hinge_count: Int) -> Bool {
+  every hinge in order { hinge < hinge_count }
+    and every hinge in 0..hinge_count { order.count_of(hinge) == 1 }
+}
+
 type Memory {
   // By the pair, the hinge that moves, and which of the pair's hinges are open.
   clashes: Map<(Size, Size, List<Size>), Clash?> = Map(),
@@ -50,6 +56,8 @@ fn Memory.try_move(
   opened: [Size],
   hinge: Size,
 ) -> DeadEnd? {
+  require hinge < sweeper.satellite.panels.size
+
   var tracks = sweeper.satellite.panels.map(panel => Track.held(panel.stowed))
   for done in opened {
     tracks[done] = Track.held(sweeper.satellite.panels[done].open)
@@ -72,9 +80,11 @@ fn Memory.try_move(
 }
 
 fn explore(edit memory: Memory, sweeper: Sweeper, step: Step, opened: [Size]) -> Finding {
-  claim if result is :order(order) {
-    every hinge in 0..sweeper.satellite.panels.size { order.has(hinge) }
+  proved require every hinge in opened {
+    hinge < sweeper.satellite.panels.size and opened.count_of(hinge) == 1
   }
+
+  claim if result is :order(order) { is_order_of(order, sweeper.satellite.panels.size) }
 
   first = first_unopened(sweeper.satellite.panels.size, opened) else return :order(copy opened)
   if memory.recall(opened) is some(known) { return :dead_end(known) }
@@ -120,9 +130,7 @@ fn first_unopened(hinge_count: Size, opened: [Size]) -> Size? {
 
 // The stowed parts mustn't overlap.
 pub fn find_order(sweeper: Sweeper, step: Step) -> Finding {
-  claim if result is :order(order) {
-    every hinge in 0..sweeper.satellite.panels.size { order.has(hinge) }
-  }
+  claim if result is :order(order) { is_order_of(order, sweeper.satellite.panels.size) }
 
   var memory = Memory {}
   explore(edit memory, sweeper, step, [])
