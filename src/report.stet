@@ -4,7 +4,7 @@ import ./design { Design }
 import ./plan { Deployment, Outcome }
 import ./search { Attempt, DeadEnd }
 import ./sweep { Clash }
-import ./track { Degrees, Step, Track }
+import ./track { Angle, Degrees, Step, Track }
 
 pub fn degrees(angle: Degrees) -> Text { "{angle.text().without_trailing_zeros()}°" }
 
@@ -60,6 +60,41 @@ pub fn verdict(described: Design, step: Step, outcome: Outcome) -> Text {
   }
 }
 
+// One row of the printed schedule, with its times in ticks.
+data Move { hinge: Size, start: Int, end: Int, from: Angle, to: Angle }
+
+// Moves that start together keep the order that the search found.
+fn moves(found: Deployment) -> List<Move> {
+  spec tracks = found.timeline.tracks
+
+  // Each hinge has one row, with the times and the angles that were checked.
+  claim result.size == tracks.size
+  claim every hinge, motion in tracks {
+    any move in result {
+      move.hinge == hinge
+        and motion.start == move.start
+        and motion.end() == move.end
+        and motion.angle_at(move.start) == move.from
+        and motion.angle_at(move.end) == move.to
+    }
+  }
+
+  claim every i in 1..result.size { result[i - 1].start <= result[i].start }
+
+  // Someone who follows the rows never needs another motor.
+  claim every tick: Int {
+    result.count(move => move.start <= tick < move.end) <= found.timeline.motors
+  }
+
+  by_hinge = List.filled_by(found.timeline.tracks.size, hinge => {
+    motion = found.timeline.tracks[hinge]
+    start = motion.start else panic("every hinge of a deployment starts")
+    Move { hinge, start, end: motion.end(), from: motion.stowed, to: motion.open }
+  })
+
+  by_hinge.sorted_by(move => (move.start, found.order.find(move.hinge) else panic("it's there")))
+}
+
 fn deployment_lines(satellite: Craft, watch: Stopwatch, found: Deployment) -> List<Text> {
   tracks = found.timeline.tracks
   alone = watch.seconds(tracks.sum(motion => motion.duration()))
@@ -70,16 +105,15 @@ fn deployment_lines(satellite: Craft, watch: Stopwatch, found: Deployment) -> Li
     row(width, "start", "end", "from", "to", "hinge"),
   ]
 
-  for hinge in found.order.sorted_by(hinge => tracks[hinge].end() - tracks[hinge].duration()) {
-    motion = tracks[hinge]
+  for move in moves(found) {
     lines.push(
       row(
         width,
-        watch.seconds(motion.end() - motion.duration()),
-        watch.seconds(motion.end()),
-        degrees(motion.stowed),
-        degrees(motion.open),
-        satellite.name(hinge),
+        watch.seconds(move.start),
+        watch.seconds(move.end),
+        degrees(move.from),
+        degrees(move.to),
+        satellite.name(move.hinge),
       )
     )
   }
