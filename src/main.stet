@@ -34,7 +34,56 @@ fn read_design(path: Path) -> Design {
   design.parse(source) catch e { fail Failure.bad_input(e.message) }
 }
 
+// Whether the outcome is the planner's, for the design that was read and for this step.
+spec fn was_planned(described: Design, step: Step, outcome: plan.Outcome) -> Bool {
+  any plan.plan(sweeper, planned_step, motors) returned planned {
+    identical(described.satellite, sweeper.satellite)
+      and described.motors == motors
+      and step == planned_step
+      and identical(outcome, planned)
+  }
+    and any design.parse(_) returned parsed {
+      identical(described, Design { ..parsed, motors: described.motors })
+    }
+}
+
 fn run(options: Options) -> u8 {
+  claim before design.parse(source) {
+    any io.read(path, _) returned contents { path == options.design.path() and contents == source }
+  }
+
+  // What's planned is the satellite in the file, with the limit and the step that were asked for.
+  claim before plan.plan(sweeper, step, motors) {
+    any design.parse(_) returned parsed {
+      identical(sweeper.satellite, parsed.satellite)
+        and motors == (options.motors else parsed.motors)
+        and step == (options.step else sweeper.default_step(motors))
+    }
+  }
+
+  // The report and the picture are of that plan.
+  claim before report.text(described, step, _, outcome) { was_planned(described, step, outcome) }
+  claim before animation.svg(described, step, outcome, _) { was_planned(described, step, outcome) }
+
+  // It only succeeds once they've both been written, and 0 means that the plan is clear.
+  claim if succeeds {
+    any report.text(_, _, _, outcome) returned summary {
+      io.printed() == summary.bytes and (result == 0) == (outcome is :clear(_))
+    }
+  }
+
+  claim if succeeds {
+    any animation.svg(_, _, _, _) returned drawn {
+      any io.save(path, saved, _) returned _ {
+        path == options.picture.path() and saved == drawn.bytes
+      }
+    }
+  }
+
+  // The design is never overwritten.
+  claim before io.save(path, _, _) { io.is_same_file(options.design.path(), path) returned false }
+  claim never uses files except [files.read, io.is_same_file, io.save]
+
   var described = read_design(options.design.path())
   is_overwrite = io.is_same_file(options.design.path(), options.picture.path()) catch e {
     fail Failure.write_failed(e.unquoted())

@@ -54,6 +54,18 @@ test "fast hinges get as many decimal places as it takes to tell their steps apa
   })
 }
 
+test "the view can be chosen, and doesn't change the plan" with scenarios {
+  with_tool(() => {
+    views = ["", " --azimuth -55 --elevation 28", " --azimuth 28", " --elevation -55"]
+    pictures = views.map(view => {
+      expect run_command("snagged.json out.svg{view}").stdout == snagged_report
+      read_file("out.svg") else panic("it was written")
+    })
+
+    expect pictures[1] == pictures[0] and Set.of(pictures).size == 3
+  })
+}
+
 const snagged_report = """
   Snagged 2U
   Blocked: tip and boom clash as tip reaches 10°.
