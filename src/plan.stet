@@ -3,7 +3,7 @@
 import ./block { Block }
 import ./craft { Craft }
 import ./schedule
-import ./search { DeadEnd }
+import ./search { Attempt, DeadEnd }
 import ./sweep { Clash, Sweeper }
 import ./timeline { Motors, Timeline }
 import ./track { Step, Track }
@@ -73,6 +73,34 @@ pub fn open_tracks(satellite: Craft) -> List<Track> {
   satellite.panels.map(panel => Track.held(panel.open))
 }
 
+// The attempt's last move, with the hinges that went before it already open.
+fn attempt_tracks(satellite: Craft, step: Step, attempt: Attempt) -> List<Track> {
+  List.filled_by(satellite.panels.size, hinge => {
+    panel = satellite.panels[hinge]
+    if hinge == attempt.hinge {
+      Track { stowed: panel.stowed, open: panel.open, step, start: 0 }
+    } else {
+      Track.held(if attempt.opened.has(hinge) { panel.open } else { panel.stowed })
+    }
+  })
+}
+
+// Whether the clash is of a panel and another part, which do more than touch.
+spec fn is_real(clash: Clash, satellite: Craft, parts: [Block]) -> Bool {
+  clash.a < satellite.panels.size
+    and clash.a < clash.b < parts.size
+    and block.gap(parts[clash.a], parts[clash.b]) < 0
+}
+
+// The search skips steps and reuses old answers, so its clash is looked for again in a whole pose.
+fn confirm_clash(satellite: Craft, tracks: [Track], clash: Clash) {
+  parts = satellite.pose(tracks, clash.tick)
+  is_pair = clash.a < min(clash.b, satellite.panels.size)
+  if not (is_pair and block.gap(parts[clash.a], parts[clash.b]) < 0) {
+    panic("the search found a clash that isn't there")
+  }
+}
+
 pub fn plan(sweeper: Sweeper, step: Step, motors: Motors) -> Outcome {
   // Nothing overlaps at any sampled step.
   claim if result is :clear(found) {
@@ -95,15 +123,37 @@ pub fn plan(sweeper: Sweeper, step: Step, motors: Motors) -> Outcome {
     every tick: Int { timeline.moving_at(found.timeline.tracks, tick) <= motors }
   }
 
+  // A clash that's reported is there, in the pose that it's reported for.
+  spec given = sweeper.satellite
+  claim match result {
+    :clear(_) => true
+    :stowed_overlap(clash) => is_real(clash, given, given.pose(stowed_tracks(given), clash.tick))
+    :open_overlap(clash) => is_real(clash, given, given.pose(open_tracks(given), clash.tick))
+    :blocked(DeadEnd { furthest, .. }) => is_real(
+      furthest.clash,
+      given,
+      given.pose(attempt_tracks(given, step, furthest), furthest.clash.tick),
+    )
+  }
+
   satellite = sweeper.satellite
   if sweeper.clash_at_rest(stowed_tracks(satellite)) is some(clash) {
+    confirm_clash(satellite, stowed_tracks(satellite), clash)
     return :stowed_overlap(clash)
   }
 
-  if sweeper.clash_at_rest(open_tracks(satellite)) is some(clash) { return :open_overlap(clash) }
+  if sweeper.clash_at_rest(open_tracks(satellite)) is some(clash) {
+    confirm_clash(satellite, open_tracks(satellite), clash)
+    return :open_overlap(clash)
+  }
+
   order = match search.find_order(sweeper, step) {
     :order(found) => found
-    :dead_end(dead_end) => return :blocked(dead_end)
+    :dead_end(dead_end) => {
+      attempt = dead_end.furthest
+      confirm_clash(satellite, attempt_tracks(satellite, step, attempt), attempt.clash)
+      return :blocked(dead_end)
+    }
   }
 
   planned = schedule.overlap_moves(sweeper, order, step, motors)

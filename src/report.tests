@@ -16,6 +16,10 @@ fn hinge_named(draft: Draft, name: Str) -> Size {
   draft.panels.find_where(leaf => leaf.name == name) else panic("a panel has that name")
 }
 
+fn read_hinges(draft: Draft, names: Str) -> List<Size> {
+  names.trim_suffix(".").split_text(", ").map(name => hinge_named(draft, name))
+}
+
 fn read_angle(word: Str) -> Degrees {
   Degrees.read(word.trim_suffix("°")) else panic("it's an angle")
 }
@@ -62,6 +66,37 @@ fn expect_safe_to_follow(draft: Draft, step: Step, rows: [Printed], end: Int) {
   expect before == draft.open()
 }
 
+// The first clash as one hinge opens after those: the angle that it has reached, and the pairs.
+fn first_clash(
+  draft: Draft,
+  step: Step,
+  opened: [Size],
+  hinge: Size,
+) -> (F64, List<(Text, Text)>)? {
+  var angles = draft.stowed()
+  for done in opened { angles[done] = draft.open()[done] }
+  leaf = draft.panels[hinge]
+  var tick = 0
+  while angles[hinge] != drafts.as_float(leaf.open) {
+    tick += 1
+    angles[hinge] = turned(leaf.stowed, leaf.open, step, tick)
+    pairs = draft.overlaps(angles, 0.0005)
+    if not pairs.is_empty() { return (angles[hinge], pairs) }
+  }
+
+  none
+}
+
+// Reads a list of hinges, and checks that they can open in that order.
+fn read_clear_order(draft: Draft, step: Step, names: Str) -> List<Size> {
+  order = read_hinges(draft, names)
+  for done, hinge in order {
+    expect not order[..done].has(hinge) and first_clash(draft, step, order[..done], hinge) is none
+  }
+
+  order
+}
+
 fn expect_true_schedule(draft: Draft, step: Step, found: Deployment, lines: [Text]) {
   printed = read_schedule(draft, step, lines)
   expect printed.map(move => move.start).is_sorted()
@@ -80,6 +115,12 @@ fn expect_true_schedule(draft: Draft, step: Step, found: Deployment, lines: [Tex
   last = lines[lines.size - 1].words().list()
   expect last[5] == (end + 1).with_commas() and read_angle(last[7]) == step
   expect_safe_to_follow(draft, step, rows, end)
+
+  (total, some(names)) = lines[2].cut_text(" s: ") else panic("there's an order")
+  expect read_clear_order(draft, step, names).size == draft.panels.size
+  alone = F64(rows.sum(move => move.end - move.start)) * drafts.as_float(step)
+  expect total.trim_prefix("One at a time, it takes ").to_float() is some(time)
+    and time.is_near(alone / draft.degrees_per_second, 0.00501)
 }
 
 const speeds: List<F64> = [30, 0.001, 7, 400, 100_000]
@@ -115,4 +156,63 @@ test "the example's schedule can be followed at any speed, step and motor limit"
   step = steps[index % 4]
   (:clear(found), lines) = planned(draft, step) else panic("the example is clear")
   expect_true_schedule(draft, step, found, lines)
+}
+
+// Every set of hinges that some order of clear moves can open.
+fn reachable(draft: Draft, step: Step) -> List<List<Size>> {
+  var reached: List<List<Size>> = [[]], next = 0
+  while next < reached.size {
+    opened = reached[next]
+    next += 1
+    for hinge in 0..draft.panels.size {
+      after = (opened + [hinge]).sorted()
+      if opened.has(hinge) or reached.has(after) { continue }
+      if first_clash(draft, step, opened, hinge) is none { reached.push(after) }
+    }
+  }
+
+  reached
+}
+
+test "a printed clash happens as it's told, and no order opens all of the hinges that it blames" {
+  set_time_limit(120s)
+  var at_first = 0, later = 0
+  for seed in 0..100 {
+    draft = drafts.crowded_draft(u32(seed), 5)
+    (:blocked(_), lines) = planned(draft, 7) else continue
+    ["Blocked:", a, "and", b, "clash", "as", moving, "reaches", angle] =
+      lines[1].words().list() else panic("it names a clash")
+    var opened = List<Size>()
+    if lines[2] == "That's the first move." {
+      at_first += 1
+    } else {
+      opened = read_clear_order(draft, 7, lines[2].trim_prefix("That's after opening "))
+      later += 1
+    }
+
+    hinge = hinge_named(draft, moving)
+    expect first_clash(draft, 7, opened, hinge) is some((reached, pairs))
+      and reached == drafts.as_float(read_angle(angle.trim_suffix(".")))
+      and pairs.has((a, b))
+
+    blamed = read_hinges(draft, lines[3].trim_prefix("No order is clear. The hinges involved: "))
+    expect blamed.has(hinge)
+    expect not reachable(draft, 7).any(open => blamed.all(each_hinge => open.has(each_hinge)))
+  }
+
+  expect at_first >= 5 and later >= 5
+}
+
+test "a design is refused at rest just when the parts that are named overlap there" (seed: u32) {
+  draft = drafts.any_draft(seed, 3)
+  stowed = draft.overlaps(draft.stowed(), 0.0005)
+  open = draft.overlaps(draft.open(), 0.0005)
+  sentence = planned(draft, 7).1[1]
+  if not stowed.is_empty() {
+    expect stowed.any(((a, b)) => sentence == "Blocked: {a} and {b} overlap while stowed.")
+  } else if not open.is_empty() {
+    expect open.any(((a, b)) => sentence == "Blocked: {a} and {b} overlap when fully open.")
+  } else {
+    expect not sentence.contains("overlap")
+  }
 }
