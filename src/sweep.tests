@@ -1,4 +1,6 @@
 import ./craft { Fixture }
+import ./design
+import ./drafts { Draft }
 import ./samples
 
 type Delay = Size where it <= 120
@@ -37,6 +39,78 @@ test "a longer or thinner panel gets a finer step" {
   expect flap_and_wire(50).default_step(1) == 1
   long = craft.Panel { ..samples.flap(90), shape: craft.panel_shape(100, 2000, 2, false) }
   expect Sweeper(Craft { ..flap_and_wire(50).satellite, panels: [long] }).default_step(1) == 0.05
+}
+
+fn carries(draft: Draft, hinge: Size, part: Size) -> Bool {
+  leaf = draft.panels.get(part) else return false
+  parent = draft.panels.find_where(other => other.name == leaf.parent)
+  hinge == part or (parent is some(index) and carries(draft, hinge, index))
+}
+
+fn furthest_travel(before: Block, after: Block) -> F64 {
+  ends = after.corners()
+  var furthest = 0.0
+  for index, corner in before.corners() {
+    furthest = max(furthest, (ends[index] - corner).length())
+  }
+
+  furthest
+}
+
+// To pass through each other, two parts have to close by both of their thicknesses in one step.
+// This tries every choice of the hinges between them that the motors could turn together.
+fn expect_no_jump(draft: Draft, angles: [F64]) {
+  sweeper = Sweeper(design.parse(draft.file()).satellite)
+  step = sweeper.largest_safe_step(draft.motors)
+  expect drafts.as_float(sweeper.default_step(draft.motors)) <= step
+
+  before = draft.parts(angles)
+  thicknesses = before.map(part => 2 * (part.half.min() else panic("it has three")))
+  for choice in 0..(1 << angles.size) {
+    moving =
+      List.filled_by(angles.size, hinge => hinge).filter(hinge => ((choice >> hinge) & 1) == 1)
+    if moving.size > draft.motors { continue }
+    var turned = copy angles
+    for hinge in moving { turned[hinge] += step }
+    after = draft.parts(turned)
+    for a in 0..angles.size {
+      for b in a + 1..before.size {
+        if moving.any(hinge => carries(draft, hinge, a) == carries(draft, hinge, b)) { continue }
+        expect furthest_travel(before[a], after[a]) + furthest_travel(before[b], after[b])
+          <= thicknesses[a] + thicknesses[b]
+      }
+    }
+  }
+}
+
+test "in a safe step, no two parts move far enough to pass through each other" (seed: u32) {
+  draft = drafts.any_draft(seed, 4)
+  expect_no_jump(draft, draft.open())
+}
+
+test "a safe step allows for every motor swinging the tip of a straight wing" {
+  leaf = drafts.Leaf {
+    name: "1",
+    face: "+x",
+    edge: "+z",
+    width: 10,
+    length: 200,
+    thickness: 2,
+    stowed: 0,
+    open: 180,
+  }
+
+  second = drafts.Leaf { ..leaf, name: "2", parent: "1", face: "front", edge: "tip" }
+  third = drafts.Leaf { ..second, name: "3", parent: "2" }
+  wire = drafts.Antenna { name: "wire", from: [0.0; 3], to: [0.0, 0.0, 900.0], thickness: 0.1 }
+  draft = Draft {
+    motors: each(1..5),
+    body: [100.0; 3],
+    antennas: [wire],
+    panels: [leaf, second, third],
+  }
+
+  expect_no_jump(draft, draft.open())
 }
 
 test "parts that overlap at rest are found" {
