@@ -39,6 +39,35 @@ test "the gauge goes from nothing to all of the area, under a sun that's straigh
   expect last.contains(">0 moving, limit 3<")
 }
 
+// The wing swings 90° in 3 s, from under the body's top to level with it. The sun is 30° from
+// overhead, so it only lights the front once the wing has passed 30°.
+const lone_wing = """
+  \{"motors": 1, "body": [100, 100, 200], "sun": [-1, 0, 1.7320508075688772],
+   "panels": [\{"name": "wing", "face": "+x", "edge": "+z",
+     "width": 100, "length": 200, "thickness": 2, "stowed": 0, "open": 90}]}
+  """
+
+// The text of the first element whose tag ends like this.
+fn text_after(frame: Str, tag_end: Str) -> Text {
+  (_, some(rest)) = frame.cut_text(tag_end) else panic("the frame has that element")
+  rest.cut('<').0
+}
+
+test "each frame's gauge and clock are those of its own moment" {
+  frames = drawn(lone_wing).split_text("<g class=").list()[1..]
+  expect frames.size == 142
+  for index, frame in frames {
+    angle = index * 90 / 141
+    expect text_after(frame, "y='598'>") == "{(F64(angle) / 30).to_fixed(2)} s"
+
+    facing = 200 * max(F64(angle - 30).to_radians().sin(), 0)
+    shown = text_after(frame, "x='968' y='230'>").trim_suffix(" cm²").to_float()
+    expect shown is some(area) and area.is_near(facing, 0.5)
+    expect text_after(frame, "y='168'>") == if angle > 30 { "100%" } else { "0%" }
+    expect text_after(frame, "x='968' y='208'>") == if angle > 30 { "200 cm²" } else { "0.0 cm²" }
+  }
+}
+
 test "a clash is tinted and ringed, in the last frame alone" {
   (early, some(last)) = drawn(snagged).cut_text("class='last'") else panic("there's a last frame")
   expect early.contains(">Blocked: tip and boom clash as tip reaches 10°.<")

@@ -1,5 +1,7 @@
 import random
 import ./craft { Cells, Fixture }
+import ./design
+import ./drafts
 import ./samples
 import ./track { Track }
 
@@ -68,5 +70,36 @@ test "the lit area matches a count of rays" {
     }
 
     expect measure(satellite, parts, sun).lit.is_near(expected, panel_area(satellite) * 0.008)
+  }
+}
+
+test "a design file's cells are lit as a count of rays says, whichever sides they're on" {
+  set_time_limit(120s)
+  for seed in 0..30 {
+    var rng = random.new(seed)
+    draft = drafts.crowded_draft(u32(seed), 5)
+    sun = sun_at(draft.sun[0], draft.sun[1], draft.sun[2])
+    parts = draft.parts(draft.open())
+    var expected = Sunlight {}, whole = 0.0
+    for index, leaf in draft.panels {
+      area = leaf.width * leaf.length
+      whole += area
+      cosine = parts[index].axes[2].dot(sun)
+      if leaf.cells != "both" and (leaf.cells == "front") != (cosine > 0) { continue }
+      for _ in 0..10_000 {
+        point = parts[index].point(2 * rng.float() - 1, 2 * rng.float() - 1, cosine.sign())
+        if parts.any(other => ray_hits(point, sun, other)) { continue }
+        expected.lit += area / 10_000
+        expected.facing += area / 10_000 * cosine.abs()
+      }
+    }
+
+    described = design.parse(draft.file())
+    satellite = described.satellite
+    pose = satellite.pose(satellite.panels.map(panel => Track.held(panel.open)), 0)
+    light = measure(satellite, pose, described.sun)
+    expect panel_area(satellite).is_near(whole, 1e-6)
+    expect light.lit.is_near(expected.lit, whole * 0.008)
+    expect light.facing.is_near(expected.facing, whole * 0.008)
   }
 }
