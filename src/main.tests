@@ -43,6 +43,15 @@ test "the motor limit and the step can be chosen" with scenarios {
   })
 }
 
+test "a step is warned of just when it's too coarse for the motors in use" with scenarios {
+  with_tool(() => {
+    is_warned = ["--step 0.2", "--step 0.3", "--step 0.3 --motors 1"].map(
+      flags => run_command("kestrel.json out.svg {flags}").stdout.contains("Careful:")
+    )
+    expect is_warned == [false, true, false]
+  })
+}
+
 test "fast hinges get as many decimal places as it takes to tell their steps apart" with scenarios {
   with_tool(() => {
     write_file("fast.json", kestrel.replace(`"motors"`, `"degrees_per_second": 100000, "motors"`))

@@ -62,6 +62,12 @@ test "up to 0.0005 mm of overlap is touching, and over 0.001 mm is never accepte
   expect not is_clear_at(pressed, stowed_tracks(pressed), 0)
 }
 
+test "planning is stricter than the final check, which leaves room for rounding" {
+  pressed = pressed_flap(each(0.00051, 0.00099))
+  expect plan(Sweeper(pressed), 1, 1) is :stowed_overlap(_)
+  expect is_clear_at(pressed, stowed_tracks(pressed), 0)
+}
+
 type FewMotors = Int where 1 <= it <= 4
 
 // This looks only at the angles, and at where they put the parts.

@@ -30,3 +30,16 @@ test "a move waits only until there's room, and not until the one in its way has
   tracks[1].start = 0
   expect ticks.any(tick => samples.has_clash(satellite, tracks, tick))
 }
+
+test "a move starts at the first multiple of 5° that's clear" {
+  length = each("200", "230", "260", "280")
+  satellite = design.parse(kestrel.replace(`"length": 280`, "\"length\": {length}")).satellite
+  var tracks = overlap_moves(Sweeper(satellite), [0, 1], 1, 2).tracks
+  found = tracks[1].start else panic("it was given a start")
+  expect found % 5 == 0
+  for start in 0..=found by 5 {
+    tracks[1].start = start
+    clashes = List.filled_by(270, tick => samples.has_clash(satellite, tracks, tick))
+    expect clashes.has(true) == (start < found)
+  }
+}

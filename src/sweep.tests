@@ -41,6 +41,16 @@ test "a longer or thinner panel gets a finer step" {
   expect Sweeper(Craft { ..flap_and_wire(50).satellite, panels: [long] }).default_step(1) == 0.05
 }
 
+test "a part counts as thin whichever way it's thin, and the finest step is the last resort" {
+  var size = [50.0; 3]
+  size[each(0..3)] = 0.01
+  sheet = Fixture { name: "sheet", block: Block.upright(block.vec(0, 0, 500), size) }
+  for (length, step) in [(200.0, Step(0.5)), (100_000.0, Step(0.001)), (200_000.0, Step(0.001))] {
+    panel = craft.Panel { ..samples.flap(90), shape: craft.panel_shape(100, length, 2, false) }
+    expect Sweeper(Craft { panels: [panel], fixtures: [sheet] }).default_step(1) == step
+  }
+}
+
 fn carries(draft: Draft, hinge: Size, part: Size) -> Bool {
   leaf = draft.panels.get(part) else return false
   parent = draft.panels.find_where(other => other.name == leaf.parent)

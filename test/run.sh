@@ -30,5 +30,10 @@ expect_text snagged.svg 'tip and boom clash'
 expect_exit 2 "$PROGRAM" missing out.svg
 expect_text err 'no such file or folder'
 
+# A schedule that couldn't be printed mustn't pass for a clear one.
+if [ -c /dev/full ]; then
+  expect_exit 3 sh -c '"$PROGRAM" "$1" lost.svg > /dev/full' sh "$examples/kestrel.json"
+fi
+
 expect_exit 0 "$PROGRAM" --help
 expect_text out usage
