@@ -68,6 +68,54 @@ test "each frame's gauge and clock are those of its own moment" {
   }
 }
 
+test "each frame draws the pose of its own moment" {
+  described = design.parse(lone_wing)
+  poses = List.filled_by(142, index => {
+    described.satellite.pose([track.Track.held(track.Degrees.units(index * 90 / 141 * 1000))], 0)
+  })
+
+  corners = poses.flat_map(parts => parts.flat_map(part => part.corners()))
+  lens = Camera.fit(View {}, corners, vectors.vec2(360, 336), vectors.vec2(660, 480))
+  for index, frame in drawn(lone_wing).split_text("<g class=").list()[1..] {
+    expect frame.contains(scene.draw(described.satellite, poses[index], described.sun, lens).text())
+  }
+}
+
+test "the dials and the history show the lit area in yellow, and the face-on one in orange" {
+  (backdrop, some(frames)) = drawn(lone_wing).cut_text("<g class=") else panic("there are frames")
+  (_, some(last)) = frames.cut_text("'last'") else panic("there's a last frame")
+
+  // At the end it's all lit, at a cosine of 0.866. That's 156° around the inner dial.
+  expect last.contains("A96 96 0 0 1 946 172' fill='none' stroke='#ffd257'")
+  expect last.contains("A81 81 0 0 1 923.9 138.9' fill='none' stroke='#ff9648'")
+  expect backdrop.contains(" 968 260' fill='none' stroke='#ffd257'")
+  expect backdrop.contains(" 968 267.5' fill='none' stroke='#ff9648'")
+  expect backdrop.count("d='M812 316 ") == 2
+}
+
+test "the chart has a bar from each move's start to its end" {
+  // Its 14 s run from x = 812 to 968. These are the east panel, its tip, and the south panel.
+  picture = drawn(kestrel)
+  for bar in ["M812 370H845.4", "M834.3 394H901.1", "M934.6 538H968"] {
+    expect picture.contains("'{bar}' stroke='#5b8cff'")
+  }
+}
+
+test "both parts of a clash are tinted, and no others" {
+  described = design.parse(snagged)
+  frame = Frame {
+    tick: 0,
+    parts: described.satellite.pose(plan.open_tracks(described.satellite), 0),
+  }
+
+  lens = Camera.fit(View {}, frame.parts[3].corners(), vectors.vec2(0, 0), vectors.vec2(99, 99))
+
+  // The boom's foot is in the body.
+  expect picture(described, frame, Clash { tick: 0, a: 3, b: 4 }, lens)
+    .text()
+    .starts_with(scene.draw(described.satellite, frame.parts, described.sun, lens, [3, 4]).text())
+}
+
 test "a clash is tinted and ringed, in the last frame alone" {
   (early, some(last)) = drawn(snagged).cut_text("class='last'") else panic("there's a last frame")
   expect early.contains(">Blocked: tip and boom clash as tip reaches 10°.<")
