@@ -114,6 +114,8 @@ fn report_error(exit_code: u8, message: Str) -> u8 {
 }
 
 fn main() -> u8 {
+  claim if run called { (result == 0) == run(_) returned 0 }
+
   options = cli.read<Options>("wings") catch e { return cli.report(e) }
   run(options) catch failure {
     match failure {
