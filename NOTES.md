@@ -14,6 +14,7 @@
 4. Panels stay rigid, and joined at their hinges.
 5. We're told that we're blocked only if no order is clear, and the clash that we're shown is real.
 6. The gauge counts only cells that the sun really reaches.
+7. The schedule that's printed is the plan that was checked.
 
 ## Other rules
 - Parts may touch. Up to 0.0005 mm of overlap counts as touching, and over 0.001 mm is never accepted.
@@ -21,7 +22,8 @@
 - A hinge turns through every angle between its two, so 350° to 10° goes the long way around.
 - Angles are -360° to 360°, with at most three decimal places. Sizes are 0.01 mm to 100 m, and
   positions are within 100 m, which keeps rounding far below the tolerance for touching.
-- A positive `shift` is toward +x, +y or +z on the body, and toward the right or the tip on a panel.
+- A positive `shift` is toward +x, +y or +z on the body, and toward the right, the tip or the front
+  on a panel.
 - An unknown field, a repeated name and a design with no panels are refused.
 - All hinges turn at one speed, and a moving hinge takes one motor.
 - Where several orders are clear, the search leans toward the order in the file.

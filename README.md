@@ -49,8 +49,9 @@ You may also give `sun`, the direction toward it (by default `[0, 0, 1]`), and t
 
 The body's sides are `+x`, `-x`, `+y`, `-y`, `+z` and `-z`. A panel's are `front`, `back`, `root` (at
 its hinge), `tip`, and `left` and `right` as seen from the front with the tip up. On the body, a
-panel's front faces outward at 0°. On another panel, it faces the same way as that one's at 180°.
-Use `lift` to leave room for a panel that's folded underneath, as examples/kestrel.json does.
+panel's front faces outward at 0°, as it does on one of another panel's four thin sides. On that
+panel's front or back, it faces the same way as that one's at 180°. Use `lift` to leave room for a
+panel that's folded underneath, as examples/kestrel.json does.
 
 Forty panels take a few seconds. Showing that a long chain is blocked can take twice as long for
 each panel in the chain: about half a minute for one wing of sixteen that snags at the very end.
@@ -61,15 +62,39 @@ each panel in the chain: about half a minute for one wing of sixteen that snags 
 - Every hinge starts at its stowed angle and finishes exactly at its open one. It never turns back,
   and never moves more than one step at a time.
 - No more hinges move at once than the motor limit.
+- The schedule has one row for each hinge, in order of starting, with the steps and the angles of the
+  plan that was checked. Its rows keep the motor limit too. This stops before the rows are turned
+  into text, with names and seconds.
 
-**Checked on every run:** before a plan is accepted, each panel is tested against every other part
-at every sampled step. It's proved that this check can't be skipped, and leaves out no step or pair.
+**Proved,** of the rest of the command:
+- What's planned is the file that you named. No panel or antenna is left out, and the speed and each
+  panel's parent, size and two angles are the file's. So is the motor limit, unless `--motors` is
+  given. This starts from the decoded JSON, and doesn't cover where a hinge or an antenna is put.
+- In every pose, a panel keeps its width, length and thickness, and is placed by its own hinge and
+  those that carry it. A hinge's line stays where it's mounted, and the body and antennas stay still.
+  This doesn't cover the arithmetic that turns a panel, so its staying rigid and joined is tested.
+- The report and the picture are made from the planner's answer for that design. A run exits with 0
+  just when the plan is clear and both have been written, apart from one that only prints the help.
+- The picture is only saved once its file has been found not to be the design.
+
+**Checked on every run.** It's proved that neither of these checks can be skipped. If one failed, the
+program would stop with an error and write nothing.
+- Before a plan is accepted, each panel is tested against every other part at every sampled step.
+  It's proved that no step, panel or other part is left out.
+- Before a clash is reported, its two parts are found to overlap in that pose.
 
 **Only tested:**
-- The geometry under that check: where the parts are, and whether two of them overlap.
-- That panels stay rigid, and joined at their hinges.
-- That an order is found whenever there is one, and that a clash that's shown is real. Both are
-  compared with an exhaustive search.
-- That the default step doesn't jump over a thin part.
-- The sunlit area, which is compared with a count of rays.
-- Reading the design and the options, the printed schedule, and the picture.
+- The geometry under those checks. Where the parts are is compared with a separate model of this
+  page, on drawn design files that use every field, face and edge. Whether two overlap is compared
+  with a test of their edges.
+- That panels stay rigid, and joined at their hinges, on those files and on a chain of 300 panels.
+- That an order is found whenever there is one, that a clash can be reached by the moves that are
+  printed, and that no order opens all of the hinges that are blamed. These are compared with an
+  exhaustive search, on designs of five or six panels.
+- The printed text. The schedule is read back, compared with the plan, and followed on the model, at
+  speeds from the slowest to the fastest.
+- That the default step doesn't jump over a thin part, and that a coarser one is warned of.
+- The sunlit area, which is compared with a count of rays, with cells on either side or both.
+- Decoding the JSON and the options, refusing bad ones, and what the picture shows.
+
+Nothing checks the motion between two sampled steps, or plays the animation in a browser.
