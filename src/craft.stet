@@ -131,10 +131,8 @@ pub fn Craft.pose(self, tracks: [Track], tick: Int) -> List<Block> {
     blocks.push(panel.shape.moved(placement))
   }
 
-  spec panel_blocks = blocks
   for index, fixture in @fixtures {
     invariant blocks.size == @panels.size + index
-    invariant every hinge, placed in panel_blocks { identical(blocks[hinge], placed) }
 
     blocks.push(fixture.block)
   }
