@@ -74,7 +74,7 @@ each panel in the chain: about half a minute for one wing of sixteen that snags 
   those that carry it. A hinge's line stays where it's mounted, and the body and antennas stay still.
   This doesn't cover the arithmetic that turns a panel, so its staying rigid and joined is tested.
 - The report and the picture are made from the planner's answer for that design. A run exits with 0
-  just when the plan is clear and both have been written, apart from one that only prints the help.
+  only when the plan is clear and both have been written, apart from one that only prints the help.
 - The picture is only saved once its file has been found not to be the design.
 
 **Checked on every run.** It's proved that neither of these checks can be skipped. If one failed, the

@@ -119,6 +119,7 @@ pub fn plan(sweeper: Sweeper, step: Step, motors: Motors) -> Outcome {
   }
 
   // The motor limit is never exceeded.
+  claim if result is :clear(found) { found.timeline.motors == motors }
   claim if result is :clear(found) {
     every tick: Int { timeline.moving_at(found.timeline.tracks, tick) <= motors }
   }
