@@ -121,3 +121,20 @@ test "the design is never overwritten, and an animation that's lost exits with 3
     expect run_command("snagged.json nowhere/out.svg").exit_code == 3
   })
 }
+
+// The wire is halfway between two samples that are 0.001° apart, and the panel only touches it at
+// each of them.
+const foil_and_wire = """
+  \{"motors": 1, "body": [100, 100, 100],
+   "antennas": [\{"name": "wire", "thickness": 0.01,
+     "from": [859.294309, 0, -759.273113], "to": [865.658325, 0, -765.637019]}],
+   "panels": [\{"name": "foil", "face": "+x", "edge": "+z",
+     "width": 10, "length": 1145, "thickness": 0.01, "stowed": 0, "open": 90}]}
+  """
+
+test "if even the finest step lets a panel through a wire, the report warns of it" with scenarios {
+  with_tool(() => {
+    write_file("foil.json", foil_and_wire)
+    expect run_command("foil.json out.svg").stdout.contains("0.001° apart.\nCareful:")
+  })
+}
