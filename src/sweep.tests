@@ -1,3 +1,4 @@
+import random
 import ./craft { Fixture }
 import ./design
 import ./drafts { Draft }
@@ -33,6 +34,46 @@ test "a coarse step jumps over a thin wire, and the default step doesn't" {
   expect not hits_wire(flap_and_wire(95), 10)
   sweeper = flap_and_wire(F64(each(1..20) * 5))
   expect hits_wire(sweeper, sweeper.default_step(1))
+}
+
+// A narrow panel, with a wire that pokes half a millimeter into its tip when it's at this angle.
+fn strip_and_wire(length: F64, thickness: F64, wire_thickness: F64, angle: F64) -> Sweeper {
+  strip = drafts.Leaf {
+    name: "strip",
+    face: "+x",
+    edge: "+z",
+    width: 1,
+    length,
+    thickness,
+    stowed: 0,
+    open: 90,
+  }
+
+  var draft = Draft { motors: 1, body: [100.0; 3], panels: [strip] }
+  placed = draft.parts([angle])[0]
+  ends = [-0.5, 10.0]
+    .map(out => placed.point(0, 1, 0) + placed.axes[1] * out)
+    .map(end => [end.x, end.y, end.z])
+  draft.antennas.push(drafts.Antenna {
+    name: "wire",
+    from: ends[0],
+    to: ends[1],
+    thickness: wire_thickness,
+  })
+
+  Sweeper(design.parse(draft.file()).satellite)
+}
+
+test "the coarsest safe step finds a wire, even halfway between two samples" (seed: u32) {
+  var rng = random.new(seed)
+  length = 50 + rng.float() * 500
+  thickness = 0.01 * F64(100).pow(rng.float())
+  wire_thickness = 0.01 * F64(100).pow(rng.float())
+  safe = strip_and_wire(length, thickness, wire_thickness, 45).largest_safe_step(1)
+  step = Step(track.Degrees.units((safe * 1000).floor().to_int() else panic("it's finite")))
+
+  angle = (F64(rng.between(5, 30)) + 0.5) * drafts.as_float(step)
+  expect hits_wire(strip_and_wire(length, thickness, wire_thickness, angle), step)
 }
 
 test "a longer or thinner panel gets a finer step" {
