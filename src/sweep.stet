@@ -131,7 +131,10 @@ pub fn Sweeper.largest_safe_step(self, motors: Int) -> F64 {
   for pair in @pairs {
     reaches = pair.hinges().map(hinge => @reaches[hinge]).sorted_by(reach => -reach)
     speed = reaches.first_items(min(motors, reaches.size)).sum()
-    largest = min(largest, ((thicknesses[pair.a] + thicknesses[pair.b]) / speed).to_degrees())
+
+    // Going in and coming out, there's a stretch in which they only count as touching.
+    crossing = thicknesses[pair.a] + thicknesses[pair.b] - 2 * block.contact_tolerance
+    largest = min(largest, (crossing / speed).to_degrees())
   }
 
   largest
