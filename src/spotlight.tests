@@ -21,3 +21,14 @@ test "the view moves below a roof that hides the clash, and otherwise stays" {
   expect best_view(parts, clash) == View {}
   expect best_view(parts + [roof], clash).elevation < 0
 }
+
+test "the view moves when a small part hides the contact, though both parts show around it" {
+  rods = [
+    Block.upright(vec(0, 0, 0), [400.0, 4.0, 4.0]),
+    Block.upright(vec(0, 0, 3), [4.0, 400.0, 4.0]),
+  ]
+  shield = cube(View {}.toward() * 60, 30)
+  clash = Clash { tick: 0, a: 0, b: 1 }
+  expect best_view(rods, clash) == View {}
+  expect best_view(rods + [shield], clash) != View {}
+}
