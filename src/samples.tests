@@ -1,6 +1,6 @@
 // Small satellites for the tests of other modules.
 import random
-import ./block { Block, vec }
+import ./block { Block, Vec, vec }
 import ./craft { Craft, Fixture, Panel, Seat, Side }
 import ./track { Angle, Step, Track }
 
@@ -86,4 +86,24 @@ pub fn random_craft(seed: u32, panel_count: Int) -> Craft {
   }
 
   Craft { panels, fixtures }
+}
+
+// The multiples of `direction` at which a line enters a block and leaves it, if it does.
+pub fn line_crossings(from: Vec, direction: Vec, part: Block) -> (F64, F64)? {
+  var first = -F64.infinity(), last = F64.infinity()
+  for axis in 0..3 {
+    start = (from - part.center).dot(part.axes[axis])
+    rate = direction.dot(part.axes[axis])
+    low = (-part.half[axis] - start) / rate
+    high = (part.half[axis] - start) / rate
+    first = max(first, min(low, high))
+    last = min(last, max(low, high))
+  }
+
+  if first < last { (first, last) } else { none }
+}
+
+// A ray may start on a surface, and doesn't hit it by leaving it.
+pub fn ray_hits(from: Vec, direction: Vec, part: Block) -> Bool {
+  line_crossings(from, direction, part) is some((_, last)) and last > 1e-4
 }

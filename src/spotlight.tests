@@ -1,4 +1,10 @@
 import ./block { vec }
+import ./design
+import ./drafts
+import ./film { Film }
+import ./plan
+import ./samples
+import ./sweep { Sweeper }
 
 fn cube(center: Vec, size: F64) -> Block { Block.upright(center, [size, size, size]) }
 
@@ -31,4 +37,52 @@ test "the view moves when a small part hides the contact, though both parts show
   clash = Clash { tick: 0, a: 0, b: 1 }
   expect best_view(rods, clash) == View {}
   expect best_view(rods + [shield], clash) != View {}
+}
+
+// Where the edges of one block go through the surface of another.
+fn piercings(part: Block, other: Block) -> List<Vec> {
+  corners = part.corners()
+  var points = List<Vec>()
+  for index, from in corners {
+    for bit in [1, 2, 4].filter(bit => (index & bit) == 0) {
+      edge = corners[index + bit] - from
+      (first, last) = samples.line_crossings(from, edge, other) else continue
+      points += [first, last].filter(share => 0 <= share <= 1).map(share => from + edge * share)
+    }
+  }
+
+  points
+}
+
+fn can_see_contact(parts: [Block], clash: Clash, view: View) -> Bool {
+  points = piercings(parts[clash.a], parts[clash.b]) + piercings(parts[clash.b], parts[clash.a])
+  points.any(point => not parts.any(part => samples.ray_hits(point, view.toward(), part)))
+}
+
+test "the place where two parts meet is in view, if it is from any side" {
+  set_time_limit(120s)
+  sides = [-55.0, 35.0, 125.0, 215.0].flat_map(azimuth => [
+    View { azimuth, elevation: 28 },
+    View { azimuth, elevation: -28 },
+  ])
+  var hidden_at_first = 0
+  for seed in 0..300 {
+    // Some clash while they move, and the others overlap at rest.
+    draft = if seed < 200 {
+      drafts.crowded_draft(u32(seed), 6)
+    } else {
+      drafts.any_draft(u32(seed), 6)
+    }
+
+    satellite = design.parse(draft.file()).satellite
+    shown = Film(satellite, 1, plan.plan(Sweeper(satellite), 1, 1))
+    clash = shown.clash else continue
+    parts = satellite.pose(shown.tracks, shown.end)
+    if not sides.any(view => can_see_contact(parts, clash, view)) { continue }
+    expect can_see_contact(parts, clash, best_view(parts, clash))
+    if not can_see_contact(parts, clash, View {}) { hidden_at_first += 1 }
+  }
+
+  // Otherwise the samples would be too easy to show anything.
+  expect hidden_at_first >= 20
 }

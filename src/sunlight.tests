@@ -37,20 +37,6 @@ test "where two shadows cross, the area is only lost once" {
   expect flap_light(:front, sun_at(0, 0, 1), bars).lit.is_near(90 * 90, 1e-6)
 }
 
-fn ray_hits(from: Vec, direction: Vec, part: Block) -> Bool {
-  var first = 1e-4, last = F64.infinity()
-  for axis in 0..3 {
-    start = (from - part.center).dot(part.axes[axis])
-    rate = direction.dot(part.axes[axis])
-    low = (-part.half[axis] - start) / rate
-    high = (part.half[axis] - start) / rate
-    first = max(first, min(low, high))
-    last = min(last, max(low, high))
-  }
-
-  first < last
-}
-
 test "the lit area matches a count of rays" {
   for seed in 0..40 {
     var rng = random.new(seed)
@@ -63,7 +49,7 @@ test "the lit area matches a count of rays" {
     for part in parts[..6] {
       for _ in 0..10_000 {
         point = part.point(2 * rng.float() - 1, 2 * rng.float() - 1, 1)
-        if not parts.any(other => ray_hits(point, sun, other)) {
+        if not parts.any(other => samples.ray_hits(point, sun, other)) {
           expected += 4 * part.half[0] * part.half[1] / 10_000
         }
       }
@@ -88,7 +74,7 @@ test "a design file's cells are lit as a count of rays says, whichever sides the
       if leaf.cells != "both" and (leaf.cells == "front") != (cosine > 0) { continue }
       for _ in 0..10_000 {
         point = parts[index].point(2 * rng.float() - 1, 2 * rng.float() - 1, cosine.sign())
-        if parts.any(other => ray_hits(point, sun, other)) { continue }
+        if parts.any(other => samples.ray_hits(point, sun, other)) { continue }
         expected.lit += area / 10_000
         expected.facing += area / 10_000 * cosine.abs()
       }
