@@ -36,7 +36,9 @@
   for a part to jump through another, a clear report ends with a warning.
 - A blocked design shows the attempt that got furthest among the hinges to blame. If parts overlap
   while stowed or when fully open, the picture is a still of that pose.
-- Unless `--azimuth` or `--elevation` says otherwise, a clash is shown from a side where it's in view.
+- Unless `--azimuth` or `--elevation` says otherwise, a clash is shown from one of eight sides, above
+  and below, where the place that the parts meet is in view. If it's hidden from all eight, a ring
+  still marks it.
 - The gauge's 100% is one side of every panel. "Face-on equivalent" weighs the lit area by the
   cosine of the sun's angle to it.
 - The animation is a 10 s loop of 142 frames, however long the deployment takes. Its clock shows the

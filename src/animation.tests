@@ -124,6 +124,14 @@ test "a clash is tinted and ringed, in the last frame alone" {
   expect not drawn(kestrel).contains("#ff2d3d")
 }
 
+test "a clash that's under a wing is drawn from below" {
+  post = `"antennas": [{"name": "post", "from": [200, 0, 0], "to": [200, 0, 101], "thickness": 4}],`
+  described = design.parse(lone_wing.replace(`"panels"`, "{post} \"panels\""))
+  outcome = plan.plan(sweep.Sweeper(described.satellite), 1, 1)
+  expect svg(described, 1, outcome, ViewChoice {})
+    == svg(described, 1, outcome, ViewChoice { azimuth: -55, elevation: -28 })
+}
+
 test "long names get smaller type" {
   expect drawn(snagged).contains("font-size:15px'>Blocked")
   expect drawn(snagged.replace(`"name": "tip"`, `"name": "the outer panel on the starboard wing"`))

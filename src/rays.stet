@@ -103,6 +103,11 @@ pub fn Rays.new(parts: [Block], source: Vec) -> Rays {
   Rays { source, shadows: parts.map(part => shadow_planes(part, source)) }
 }
 
+// A point on a lit face is reached, and one inside a part isn't.
+pub fn Rays.reaches(self, point: Vec) -> Bool {
+  @shadows.all(shadow => shadow.any(plane => plane.height(point) >= 0))
+}
+
 fn Split.add(edit self, piece: [Vec], shadow: [Plane]) {
   var inside = copy piece, outside = List<Polygon>()
   for plane in shadow {

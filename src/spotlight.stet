@@ -19,9 +19,12 @@ fn corners_inside(part: Block, other: Block) -> List<Vec> {
   corners
 }
 
+// The corners of the space that's in both blocks.
+fn shared_corners(a: Block, b: Block) -> List<Vec> { corners_inside(a, b) + corners_inside(b, a) }
+
 // A point that's in both blocks, which have to overlap.
 fn contact_point(a: Block, b: Block) -> Vec {
-  corners = corners_inside(a, b) + corners_inside(b, a)
+  corners = shared_corners(a, b)
   if corners.is_empty() { panic("the parts of a clash overlap") }
   var total = block.vec(0, 0, 0)
   for corner in corners { total += corner }
@@ -38,19 +41,34 @@ fn area_in_view(sight: Rays, parts: [Block], index: Int) -> F64 {
   total
 }
 
-// Of eight views, from above and below, the first that shows both parts about as well as any.
-pub fn best_view(parts: [Block], clash: Clash) -> View {
+// Four from above and four from below, with the usual one first.
+fn views_around() -> List<View> {
   usual = View {}
-  var best = usual, best_score = 0.0
-  for elevation in [usual.elevation, -usual.elevation] {
-    for turn in [0.0, 90.0, -90.0, 180.0] {
-      view = View { azimuth: usual.azimuth + turn, elevation }
-      sight = Rays(parts, view.toward())
-      score = area_in_view(sight, parts, clash.a) * area_in_view(sight, parts, clash.b)
-      if score > 2 * best_score {
-        best = view
-        best_score = score
-      }
+  [usual.elevation, -usual.elevation].flat_map(
+    elevation => [0.0, 90.0, -90.0, 180.0].map(turn => View {
+      azimuth: usual.azimuth + turn,
+      elevation,
+    })
+  )
+}
+
+// Of the views that show where the parts meet, the first that shows both about as well as any. If
+// that place is buried, it's of all the views.
+pub fn best_view(parts: [Block], clash: Clash) -> View {
+  contact = shared_corners(parts[clash.a], parts[clash.b])
+  var views = views_around().filter(view => {
+    sight = Rays(parts, view.toward())
+    contact.any(corner => sight.reaches(corner))
+  })
+
+  if views.is_empty() { views = views_around() }
+  var best = views[0], best_score = 0.0
+  for view in views {
+    sight = Rays(parts, view.toward())
+    score = area_in_view(sight, parts, clash.a) * area_in_view(sight, parts, clash.b)
+    if score > 2 * best_score {
+      best = view
+      best_score = score
     }
   }
 
