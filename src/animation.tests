@@ -39,6 +39,13 @@ test "the gauge goes from nothing to all of the area, under a sun that's straigh
   expect last.contains(">0 moving, limit 3<")
 }
 
+test "the gauge goes by the sun's direction, however small the numbers that give it" {
+  (_, some(last)) = drawn(kestrel.replace("0.35, -0.25, 1", "0, 0, 2.7e-162"))
+      .cut_text("class='last'")
+    else panic("there's a last frame")
+  expect last.count(">2178 cm²<") == 2
+}
+
 // The wing swings 90° in 3 s, from under the body's top to level with it. The sun is 30° from
 // overhead, so it only lights the front once the wing has passed 30°.
 const lone_wing = """
