@@ -17,6 +17,16 @@ test "blocks overlap even when no corner of one is in the other" {
   expect overlap(cube(1, 2, 3), cube(1, 2, 3))
 }
 
+test "the gap between two blocks doesn't depend on a tilt that's too slight to measure" {
+  for power in -320..=-20 {
+    for digit in 1..10 {
+      tilt = F64(digit) * F64(10).pow(F64(power))
+      leaning = rod(vec(0, 0, 0), vec(tilt, 0, 1))
+      expect gap(cube(0, 105.5, 0), leaning).is_near(100, 1e-9)
+    }
+  }
+}
+
 expect Block.rod(vec(1, 2, 3), vec(1, 2, 3), 1) is none
 
 fn random_block(edit rng: random.Rng) -> Block {

@@ -30,6 +30,13 @@ test "left and right are as seen from the front, with the tip up" {
 
 expect parse(wing).sun == block.vec(0, 0, 1)
 
+test "the sun is the same direction at any scale" {
+  for power in -300..=300 {
+    sun = parse(wing.replace("[0, 0, 5]", "[2e{power}, -3e{power}, 6e{power}]")).sun
+    expect (sun - block.vec(2, -3, 6) / 7).length() < 1e-12
+  }
+}
+
 fn is_same_block(a: Block, b: Block) -> Bool {
   (a.center - b.center).length() < 1e-9
     and a.half == b.half
