@@ -71,6 +71,9 @@ fn gap_along(a: Block, b: Block, direction: Vec) -> F64 {
   (b.center - a.center).dot(direction).abs() - a.extent(direction) - b.extent(direction)
 }
 
+// Edges within this many radians are parallel, and the faces' normals are enough to part them.
+const parallel = 1e-12
+
 // If the blocks are apart, they're at least this far apart. If they aren't, it's negative, and is
 // how far one would have to move to be free. By the separating axis theorem, it's enough to look
 // along each face's normal, and at right angles to each pair of edges.
@@ -79,9 +82,9 @@ pub fn gap(a: Block, b: Block) -> F64 {
   for axis in 0..3 {
     widest = max(widest, max(gap_along(a, b, a.axes[axis]), gap_along(a, b, b.axes[axis])))
     for other in b.axes {
-      if a.axes[axis].cross(other).normalize() is some(direction) {
-        widest = max(widest, gap_along(a, b, direction))
-      }
+      across = a.axes[axis].cross(other)
+      sine = across.length()
+      if sine > parallel { widest = max(widest, gap_along(a, b, across / sine)) }
     }
   }
 

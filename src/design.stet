@@ -152,7 +152,10 @@ pub fn parse(source: [u8]) -> Design {
   file = json.decode_strict<DesignFile>(source) catch e { fail InvalidDesign { message: "{e}" } }
   if file.panels.is_empty() { fail InvalidDesign { message: "there are no panels" } }
   check_names_differ(file)
-  sun = block.vec(file.sun[0], file.sun[1], file.sun[2]).normalize()
+
+  // It's scaled first because `normalize` squares it, and a tiny number's square loses its digits.
+  toward_sun = block.vec(file.sun[0], file.sun[1], file.sun[2])
+  sun = (toward_sun / toward_sun.max_abs_component()).normalize()
     else fail InvalidDesign { message: "the sun must be a direction, such as [0, 0, 1]" }
 
   body = Block.upright(block.vec(0, 0, 0), [file.body[0], file.body[1], file.body[2]])
