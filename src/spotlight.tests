@@ -1,3 +1,4 @@
+import arrays
 import ./block { vec }
 import ./design
 import ./drafts
@@ -39,15 +40,18 @@ test "the view moves when a small part hides the contact, though both parts show
   expect best_view(rods + [shield], clash) != View {}
 }
 
-// Where the edges of one block go through the surface of another.
-fn piercings(part: Block, other: Block) -> List<Vec> {
+// The ends of the stretches of one block's edges that are in another, or flush with its surface.
+fn contact_ends(part: Block, other: Block) -> List<Vec> {
+  padded = Block { ..other, half: arrays.map(other.half, half => half + 1e-6) }
   corners = part.corners()
   var points = List<Vec>()
   for index, from in corners {
     for bit in [1, 2, 4].filter(bit => (index & bit) == 0) {
       edge = corners[index + bit] - from
-      (first, last) = samples.line_crossings(from, edge, other) else continue
-      points += [first, last].filter(share => 0 <= share <= 1).map(share => from + edge * share)
+      (first, last) = samples.line_crossings(from, edge, padded) else continue
+      if first < 1 and last > 0 {
+        points += [from + edge * max(first, 0), from + edge * min(last, 1)]
+      }
     }
   }
 
@@ -55,7 +59,8 @@ fn piercings(part: Block, other: Block) -> List<Vec> {
 }
 
 fn can_see_contact(parts: [Block], clash: Clash, view: View) -> Bool {
-  points = piercings(parts[clash.a], parts[clash.b]) + piercings(parts[clash.b], parts[clash.a])
+  points =
+    contact_ends(parts[clash.a], parts[clash.b]) + contact_ends(parts[clash.b], parts[clash.a])
   points.any(point => not parts.any(part => samples.ray_hits(point, view.toward(), part)))
 }
 
