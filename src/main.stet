@@ -114,7 +114,13 @@ fn report_error(exit_code: u8, message: Str) -> u8 {
 }
 
 fn main() -> u8 {
+  // What's run is the command line as it was given, and nothing else can pass for a clear plan.
+  claim before run(given) {
+    any cli.read<Options>(_) returned parsed { identical(given, parsed) }
+  }
+
   claim if run called { (result == 0) == run(_) returned 0 }
+  claim if result == 0 { run(_) returned 0 or cli.report(_) returned 0 }
 
   options = cli.read<Options>("wings") catch e { return cli.report(e) }
   run(options) catch failure {
