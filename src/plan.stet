@@ -85,18 +85,19 @@ fn attempt_tracks(satellite: Craft, step: Step, attempt: Attempt) -> List<Track>
   })
 }
 
-// Whether the clash is of a panel and another part, which do more than touch.
+// Whether the clash is of a panel and another part, which do more than touch. The limit for
+// touching is 0.0005 mm, and this leaves room for rounding.
 spec fn is_real(clash: Clash, satellite: Craft, parts: [Block]) -> Bool {
   clash.a < satellite.panels.size
     and clash.a < clash.b < parts.size
-    and block.gap(parts[clash.a], parts[clash.b]) < 0
+    and block.gap(parts[clash.a], parts[clash.b]) < -0.0004
 }
 
 // The search skips steps and reuses old answers, so its clash is looked for again in a whole pose.
 fn confirm_clash(satellite: Craft, tracks: [Track], clash: Clash) {
   parts = satellite.pose(tracks, clash.tick)
   is_pair = clash.a < min(clash.b, satellite.panels.size)
-  if not (is_pair and block.gap(parts[clash.a], parts[clash.b]) < 0) {
+  if not (is_pair and block.gap(parts[clash.a], parts[clash.b]) < -0.0004) {
     panic("the search found a clash that isn't there")
   }
 }
