@@ -110,7 +110,16 @@ fn PanelEntry.build(self, body: Block, earlier: [Panel]) -> Panel {
   }
 }
 
+// Whether the fixture has all that the entry gives, apart from where its ends are.
+spec fn AntennaEntry.describes(self, fixture: Fixture) -> Bool {
+  fixture.name == @name
+    and identical(fixture.block.half[0], @thickness / 2)
+    and identical(fixture.block.half[1], @thickness / 2)
+}
+
 fn AntennaEntry.build(self) -> Fixture {
+  claim if succeeds { @describes(result) }
+
   from = block.vec(@from[0], @from[1], @from[2])
   to = block.vec(@to[0], @to[1], @to[2])
   if (to - from).length() < 0.01 {
@@ -134,9 +143,12 @@ fn check_names_differ(file: DesignFile) {
 
 spec fn DesignFile.describes(self, described: Design) -> Bool {
   panels = described.satellite.panels
+  fixtures = described.satellite.fixtures
   described.motors == @motors
     and identical(described.degrees_per_second, @degrees_per_second)
-    and described.satellite.fixtures.size == 1 + @antennas.size
+    and fixtures.size == 1 + @antennas.size
+    and identical(fixtures[0].block.half, [@body[0] / 2, @body[1] / 2, @body[2] / 2])
+    and every index, entry in @antennas { entry.describes(fixtures[1 + index]) }
     and panels.size == @panels.size
     and every index, entry in @panels { entry.describes(panels[index], panels) }
 }
@@ -161,7 +173,8 @@ pub fn parse(source: [u8]) -> Design {
   body = Block.upright(block.vec(0, 0, 0), [file.body[0], file.body[1], file.body[2]])
   var fixtures: List<Fixture> = [Fixture { name: "body", block: body }]
   for done, antenna in file.antennas {
-    invariant fixtures.size == 1 + done
+    invariant fixtures.size == 1 + done and identical(fixtures[0].block, body)
+    invariant every index in 0..done { file.antennas[index].describes(fixtures[1 + index]) }
 
     fixtures.push(antenna.build())
   }
