@@ -1,11 +1,27 @@
 # Notes
 
 ## Open questions
+- **Is a design blocked if it only opens with two hinges turning together?** Here it is, since the
+  spec finds a sequence first and overlaps its moves afterward. examples/snagged.json is such a
+  design: it's reported as blocked, but opens if `wing` and `tip` start together, which its two
+  motors allow. The alternative is to search overlapped moves too, which is a much larger search.
 - **May a hinge stop partway, or turn back?** I took it that it can't, as with a spring that a burn
-  wire releases. So "blocked" means that no order of whole moves, one at a time, is clear. A design
-  that only opens if two hinges turn together is reported as blocked.
-- **Do panels need other outlines?** The spec says only "flat". Here they're rectangles with a
-  thickness, and each hinge is parallel to an edge of the part that it's on.
+  wire releases.
+- **Should "clear" cover the motion between samples?** The spec asks only about sampled steps. At the
+  default step, a 300 mm panel that's 1.6 mm thick can cut 1.3 mm into the corner of a 6 mm antenna
+  and be called clear, with no warning. `--step 0.05` finds that clash. The alternatives are to check
+  the whole motion, or to let a team ask for a clearance.
+- **Should a motor rest between moves?** Here the next move may start as the last one ends, and the
+  printed times are rounded. So a team that follows them to the letter can have one hinge too many
+  moving for under half a step: 4 ms for examples/kestrel.json at 7° a second with one motor. The
+  alternative is to leave a step between them, which makes schedules a little longer.
+- **Should the SVG replace a file that isn't one?** Here it does, so `wings *.json` in a folder with
+  two designs destroys the second. The alternative is to refuse a name that ends in .json.
+- **Should the search give up?** Here it never does, and its time can double with each panel in a
+  chain (README.md has figures). The alternative is a time limit, with a third answer, "unknown".
+- **Do parts need other shapes?** The spec says only "flat". Here panels are rectangles with a
+  thickness, and each hinge is parallel to an edge of the part that it's on. A design can't say how a
+  square antenna is turned about its length, which moves its sides by up to a fifth of its thickness.
 
 ## Rules that always hold
 1. A plan that's accepted never has two parts overlapping at any sampled step.
@@ -18,7 +34,8 @@
 
 ## Other rules
 - Parts may touch. Up to 0.0005 mm of overlap counts as touching, and over 0.001 mm is never accepted.
-- Antennas may overlap the body and each other.
+- Antennas may overlap the body and each other. One that runs along an axis has its sides toward the
+  other two.
 - A hinge turns through every angle between its two, so 350° to 10° goes the long way around.
 - Angles are -360° to 360°, with at most three decimal places. Sizes are 0.01 mm to 100 m, and
   positions are within 100 m, which keeps rounding far below the tolerance for touching.
@@ -43,4 +60,5 @@
   cosine of the sun's angle to it.
 - The animation is a 10 s loop of 142 frames, however long the deployment takes. Its clock shows the
   real time.
-- The SVG replaces any file of that name, unless that's the design.
+- The SVG replaces any file of that name, unless that's the design. Bad input leaves an earlier SVG
+  as it was.

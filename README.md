@@ -3,6 +3,7 @@
 `wings` finds an order for opening a satellite's hinged panels without a clash, and overlaps the
 moves where the motors allow. It prints the schedule, and writes a shaded SVG animation with a gauge
 of sunlit panel area. If no order is clear, the animation runs as far as a clash and marks it in red.
+An order opens one hinge at a time, so a design that needs two to turn together counts as blocked.
 
     stet release -o out/wings
     out/wings examples/kestrel.json /tmp/kestrel.svg
@@ -13,7 +14,8 @@ Open the SVG in a browser. The exit code is 0 if the design is clear, 1 if it's 
 input, and 3 if the output can't be written.
 
 The motion is sampled at a step that's chosen from the parts' sizes, so that one can't jump through
-another between samples, though a corner could still graze. `--step DEGREES` sets your own.
+another between samples, though a corner could still graze. On a 300 mm panel, that can be over a
+millimeter deep, so try a tight design with a finer step too. `--step DEGREES` sets your own.
 
 ## Describing a satellite
 
@@ -53,8 +55,9 @@ panel's front faces outward at 0°, as it does on one of another panel's four th
 panel's front or back, it faces the same way as that one's at 180°. Use `lift` to leave room for a
 panel that's folded underneath, as examples/kestrel.json does.
 
-Forty panels take a few seconds. Showing that a long chain is blocked can take twice as long for
-each panel in the chain: about half a minute for one wing of sixteen that snags at the very end.
+Forty panels take a few seconds. A long chain that snags at the very end can take twice as long for
+each panel in the chain, even if another order turns out to be clear: about 10 s for one wing of
+fourteen, and 40 s for sixteen.
 
 ## How sure it is
 
@@ -67,9 +70,10 @@ each panel in the chain: about half a minute for one wing of sixteen that snags 
   into text, with names and seconds.
 
 **Proved,** of the rest of the command:
-- What's planned is the file that you named. No panel or antenna is left out, and the speed and each
-  panel's parent, size and two angles are the file's. So is the motor limit, unless `--motors` is
-  given. This starts from the decoded JSON, and doesn't cover where a hinge or an antenna is put.
+- What's planned is the file that you named. No panel or antenna is left out. The speed, the body's
+  size, each antenna's thickness, and each panel's parent, size and two angles are the file's. So is
+  the motor limit, unless `--motors` is given. This starts from the decoded JSON and options, and
+  doesn't cover the sun, or where a hinge or an antenna's ends are put.
 - In every pose, a panel keeps its width, length and thickness, and is placed by its own hinge and
   those that carry it. A hinge's line stays where it's mounted, and the body and antennas stay still.
   This doesn't cover the arithmetic that turns a panel, so its staying rigid and joined is tested.
@@ -79,22 +83,24 @@ each panel in the chain: about half a minute for one wing of sixteen that snags 
 
 **Checked on every run.** It's proved that neither of these checks can be skipped. If one failed, the
 program would stop with an error and write nothing.
-- Before a plan is accepted, each panel is tested against every other part at every sampled step.
-  It's proved that no step, panel or other part is left out.
-- Before a clash is reported, its two parts are found to overlap in that pose.
+- Before a plan is accepted, each panel is tested against every other part at every sampled step of
+  the schedule. It's proved that no step, panel or other part is left out. This doesn't cover the
+  order that's printed after "One at a time".
+- Before a clash is reported, its two parts are found to overlap in that pose, by over 0.0004 mm.
 
 **Only tested:**
 - The geometry under those checks. Where the parts are is compared with a separate model of this
   page, on drawn design files that use every field, face and edge. Whether two overlap is compared
   with a test of their edges.
 - That panels stay rigid, and joined at their hinges, on those files and on a chain of 300 panels.
-- That an order is found whenever there is one, that a clash can be reached by the moves that are
-  printed, and that no order opens all of the hinges that are blamed. These are compared with an
-  exhaustive search, on designs of five or six panels.
+- That an order is found whenever there is one, that it's clear one move at a time, that a clash can
+  be reached by the moves that are printed, and that no order opens all of the hinges that are blamed.
+  These are compared with an exhaustive search, on designs of five or six panels.
 - The printed text. The schedule is read back, compared with the plan, and followed on the model, at
   speeds from the slowest to the fastest.
 - That the default step doesn't jump over a thin part, and that a coarser one is warned of.
 - The sunlit area, which is compared with a count of rays, with cells on either side or both.
-- Decoding the JSON and the options, refusing bad ones, and what the picture shows.
+- Decoding the JSON and the options, refusing bad ones, and what the picture shows, including that
+  a clash is in view.
 
 Nothing checks the motion between two sampled steps, or plays the animation in a browser.
