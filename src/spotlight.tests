@@ -1,4 +1,3 @@
-import arrays
 import ./block { vec }
 import ./design
 import ./drafts
@@ -42,7 +41,11 @@ test "the view moves when a small part hides the contact, though both parts show
 
 // The ends of the stretches of one block's edges that are in another, or flush with its surface.
 fn contact_ends(part: Block, other: Block) -> List<Vec> {
-  padded = Block { ..other, half: arrays.map(other.half, half => half + 1e-6) }
+  padded = Block {
+    ..other,
+    half: [other.half[0] + 1e-6, other.half[1] + 1e-6, other.half[2] + 1e-6],
+  }
+
   corners = part.corners()
   var points = List<Vec>()
   for index, from in corners {
