@@ -138,3 +138,100 @@ test "if even the finest step lets a panel through a wire, the report warns of i
     expect run_command("foil.json out.svg").stdout.contains("0.001° apart.\nCareful:")
   })
 }
+
+// A wing that's 300 mm long, and a bar across its way.
+fn wing_and_bar(x: Int, z: Int) -> Text {
+  """
+    \{"name": "Graze", "motors": 1, "body": [100, 100, 300],
+     "antennas": [\{"name": "bar", "from": [{x}, -80, {z}], "to": [{x}, 80, {z}], "thickness": 6}],
+     "panels": [\{"name": "wing", "face": "+x", "edge": "+z",
+       "width": 96, "length": 300, "thickness": 1.6, "stowed": 0, "open": 90}]}
+    """
+}
+
+test "a wing that cuts into a bar between two samples is blocked" with scenarios {
+  with_tool(() => {
+    for (x, z, angle) in [(259, -69, "43.5"), (253, -76, "41.75")] {
+      write_file("d.json", wing_and_bar(x, z))
+      stdout = """
+        Graze
+        Blocked: wing and bar clash as wing reaches {angle}°.
+        That's the first move.
+        No order is clear. The hinges involved: wing.
+
+        """
+      expect run_command("d.json d.svg") == CommandResult { exit_code: 1, stdout }
+    }
+  })
+}
+
+const graze_report = """
+  Graze
+  Clear: it opens in 3.00 s with 1 motor.
+  One at a time, it takes 3.00 s: wing.
+
+      start       end    from      to  hinge
+     0.00 s    3.00 s      0°     90°  wing
+
+  Nothing overlaps at any of 91 steps, 1° apart.
+
+  """
+
+test "the step isn't made finer for a near miss, or if it was asked for" with scenarios {
+  with_tool(() => {
+    write_file("miss.json", wing_and_bar(261, -70))
+    expect run_command("miss.json d.svg") == CommandResult { stdout: graze_report }
+    write_file("hit.json", wing_and_bar(259, -69))
+    expect run_command("hit.json d.svg --step 1") == CommandResult { stdout: graze_report }
+  })
+}
+
+const detour = """
+  \{"name": "Detour", "motors": 2, "body": [100, 100, 300],
+   "antennas": [\{"name": "bar", "from": [137, -80, 354], "to": [137, 80, 354], "thickness": 10}],
+   "panels": [
+     \{"name": "wing", "face": "+x", "edge": "+z",
+      "width": 96, "length": 290, "thickness": 1.6, "stowed": 0, "open": 90},
+     \{"name": "tip", "parent": "wing", "face": "front", "edge": "tip",
+      "width": 96, "length": 280, "thickness": 1.6, "stowed": 0, "open": 180}]}
+  """
+
+const detour_report = """
+  Detour
+  Clear: it opens in 6.00 s with 2 motors.
+  One at a time, it takes 9.00 s: tip, wing.
+
+      start       end    from      to  hinge
+     0.00 s    6.00 s      0°    180°  tip
+     0.00 s    3.00 s      0°     90°  wing
+
+  Nothing overlaps at any of 721 steps, 0.25° apart.
+
+  """
+
+test "an order that cuts into a bar gives way to one that's clear" with scenarios {
+  with_tool(() => {
+    write_file("d.json", detour)
+    expect run_command("d.json d.svg") == CommandResult { stdout: detour_report }
+  })
+}
+
+// The bar's corner is 0.4 mm inside the tip's path, halfway between two samples that are 0.001°
+// apart. The parts are thick enough for that step to count as safe.
+const boom_and_bar = """
+  \{"motors": 1, "body": [100, 100, 100],
+   "antennas": [\{"name": "bar", "thickness": 10,
+     "from": [70766.012, -80, -70664.778], "to": [70766.012, 80, -70664.778]}],
+   "panels": [\{"name": "boom", "face": "+x", "edge": "+z",
+     "width": 10, "length": 100000, "thickness": 0.1, "stowed": 44, "open": 46}]}
+  """
+
+test "if a corner is cut even at the finest step, the report warns of it" with scenarios {
+  with_tool(() => {
+    write_file("d.json", boom_and_bar)
+    asked = run_command("d.json d.svg --step 0.001").stdout
+    expect asked.ends_with("Nothing overlaps at any of 2,001 steps, 0.001° apart.\n")
+    warning = "Careful: at this step, a thin part could pass through another between samples.\n"
+    expect run_command("d.json d.svg") == CommandResult { stdout: asked + warning }
+  })
+}
