@@ -193,3 +193,74 @@ pub fn crowded_draft(seed: u32, panel_count: Int) -> Draft {
 
   draft
 }
+
+// A motion is given by each hinge's start. Times are in degrees: as far as a hinge turns in them.
+pub fn Draft.angles_at(self, starts: [F64], time: F64) -> List<F64> {
+  List.filled_by(@panels.size, hinge => {
+    from = as_float(@panels[hinge].stowed)
+    to = as_float(@panels[hinge].open)
+    turned = max(time - starts[hinge], 0)
+    if to > from { min(from + turned, to) } else { max(from - turned, to) }
+  })
+}
+
+pub fn Draft.travel(self, hinge: Size) -> F64 { (@open()[hinge] - @stowed()[hinge]).abs() }
+
+// The starts if each hinge waits for the one before it to be open.
+pub fn Draft.in_turn(self, order: [Size]) -> List<F64> {
+  var starts = List.filled(@panels.size, 0.0)
+  for done, hinge in order {
+    starts[hinge] = order[..done].sum(earlier => @travel(earlier))
+  }
+
+  starts
+}
+
+// The furthest that a panel goes into an antenna at any moment, to within 0.01 mm. It creeps ahead
+// by less than the gap could close, if every hinge swung all of the panels end to end.
+pub fn Draft.deepest_cut(self, starts: [F64]) -> F64 {
+  speed = (F64(@panels.size) * @panels.sum(leaf => leaf.length + leaf.width)).to_radians()
+  var deepest = 0.0, time = 0.0
+  while @angles_at(starts, time) != @open() {
+    parts = @parts(@angles_at(starts, time))
+    var gap = F64.infinity()
+    for panel in parts[..@panels.size] {
+      for antenna in parts[@panels.size + 1..] { gap = min(gap, block.gap(panel, antenna)) }
+    }
+
+    deepest = max(deepest, -gap)
+    time += (gap + deepest + 0.01) / speed
+  }
+
+  deepest
+}
+
+// Two or three long panels that are folded like an accordion, with nothing in their way. Only the
+// last is thin, so it moves by several times its thickness in a step.
+pub fn folded_wing(edit rng: random.Rng) -> Draft {
+  count = rng.between(2, 3)
+  panels = List.filled_by(count, index => Leaf {
+    name: "p{index}",
+    parent: if index == 0 { "body" } else { "p{index - 1}" },
+    face: ["+x", "front", "back"][index],
+    edge: if index == 0 { "+z" } else { "tip" },
+    width: 96,
+    length: between(edit rng, 250, 300) - F64(index) * 50,
+    thickness: if index == count - 1 { between(edit rng, 0.3, 1) } else { 10 },
+    stowed: 0,
+    open: Degrees.units(rng.between(60_000, 150_000)),
+  })
+
+  Draft { motors: rng.between(2, 3), body: [100.0, 100.0, 300.0], panels }
+}
+
+// A thick bar, about parallel to the panel's tip, whose nearest corner is `depth` into that tip.
+pub fn bar_at_tip(edit rng: random.Rng, panel: Block, depth: F64) -> Antenna {
+  along = panel.axes[0] * 20 + point(random_point(edit rng, -1, 1))
+  thickness = between(edit rng, 20, 30)
+  bar = Block.rod(vec(0, 0, 0), along, thickness) else panic("it has a length")
+  corner = bar.corners().min_by(corner => corner.dot(panel.axes[1])) else panic("it has eight")
+  from = panel.point(0, 1, 0) - panel.axes[1] * depth - corner
+  to = from + along
+  Antenna { name: "bar", from: [from.x, from.y, from.z], to: [to.x, to.y, to.z], thickness }
+}

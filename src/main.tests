@@ -1,5 +1,7 @@
 // These tests run the real main on a simulated machine.
+import random
 import server/scenarios { CommandResult, read_file, run_command, write_file }
+import ./drafts { Draft }
 
 const kestrel: Str = embed "../examples/kestrel.json"
 const snagged: Str = embed "../examples/snagged.json"
@@ -234,4 +236,79 @@ test "if a corner is cut even at the finest step, the report warns of it" with s
     warning = "Careful: at this step, a thin part could pass through another between samples.\n"
     expect run_command("d.json d.svg") == CommandResult { stdout: asked + warning }
   })
+}
+
+// A clear report, read back as motions of the model.
+data Told { step: F64, schedule: List<F64>, one_at_a_time: List<F64> }
+
+fn read_clear_report(draft: Draft, printed: Str) -> Told? {
+  lines = printed.lines()
+  if not lines[1].starts_with("Clear:") { return none }
+  number = lines[lines.size - 1].words().list()[7].trim_suffix("°")
+  step = number.to_float() else panic("the last line has the step, and isn't a warning")
+  schedule = draft.panels.map(leaf => {
+    row = lines[5..].first_where(line => line.ends_with(leaf.name)) else panic("it has a row")
+    seconds = row.words().list()[0].to_float() else panic("it's a time")
+    (seconds * draft.degrees_per_second / step).round() * step
+  })
+
+  order: List<Size> = List
+    .filled_by(draft.panels.size, hinge => Size(hinge))
+    .sorted_by(hinge => lines[2].find_bytes(draft.panels[hinge].name) else panic("it's listed"))
+  Told { step, schedule, one_at_a_time: draft.in_turn(order) }
+}
+
+fn run_draft(draft: Draft, flags: Str = "") -> (CommandResult, Text?) {
+  write_file("d.json", draft.file())
+  (run_command("d.json d.svg {flags}"), read_file("d.svg"))
+}
+
+// A wing, and a bar that its last panel just misses or just hits, halfway between two samples of
+// either the schedule or the order.
+fn wing_and_close_bar(seed: Int) -> Draft {
+  var rng = random.new(u32(seed))
+  var draft = drafts.folded_wing(edit rng)
+  told = read_clear_report(draft, run_draft(draft).0.stdout) else panic("nothing is in its way")
+  starts = if rng.chance(0.5) { told.schedule[..] } else { told.one_at_a_time[..] }
+  last = draft.panels.size - 1
+  time = starts[last] + (F64(rng.between(20, 55)) / told.step).round() * told.step + told.step / 2
+  panel = draft.parts(draft.angles_at(starts, time))[last]
+  draft.antennas.push(drafts.bar_at_tip(edit rng, panel, rng.float() * 0.5 - 0.1))
+  draft
+}
+
+const round_steps: List<Step> = [1, 0.5, 0.25, 0.1, 0.05, 0.025, 0.01, 0.005, 0.002, 0.001]
+
+test "the default is the first round step at which a design is blocked, or clear throughout"
+    with scenarios {
+  set_time_limit(120s)
+  var kept = 0, schedule_cuts = 0, order_cuts = 0
+  with_tool(() => {
+    for seed in 0..60 {
+      draft = wing_and_close_bar(seed)
+      chosen = run_draft(draft)
+      first = Sweeper(design.parse(draft.file()).satellite).default_step(draft.motors)
+      var is_found = false
+      for step in round_steps.filter(step => step <= first) {
+        asked = run_draft(draft, "--step {step}")
+        is_found = asked == chosen
+        told = read_clear_report(draft, asked.0.stdout) else break
+        cuts = [draft.deepest_cut(told.schedule), draft.deepest_cut(told.one_at_a_time)]
+        if is_found {
+          expect cuts.all(depth => depth <= 0.1)
+          if step == first { kept += 1 }
+          break
+        }
+
+        expect cuts.any(depth => depth > 0.08)
+        if cuts[1] == 0 { schedule_cuts += 1 }
+        if cuts[0] == 0 { order_cuts += 1 }
+      }
+
+      expect is_found
+    }
+  })
+
+  // Otherwise the samples would be too easy to show anything.
+  expect kept >= 10 and schedule_cuts >= 2 and order_cuts >= 2
 }
