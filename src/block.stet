@@ -67,12 +67,17 @@ pub fn Block.extent(self, direction: Vec) -> F64 {
     + @axes[2].dot(direction).abs() * @half[2]
 }
 
-fn gap_along(a: Block, b: Block, direction: Vec) -> F64 {
+// How far its furthest corner is from the origin.
+pub fn Block.radius(self) -> F64 {
+  @corners().map(corner => corner.length()).max() else panic("there are eight")
+}
+
+pub fn gap_along(a: Block, b: Block, direction: Vec) -> F64 {
   (b.center - a.center).dot(direction).abs() - a.extent(direction) - b.extent(direction)
 }
 
 // Edges within this many radians are parallel, and the faces' normals are enough to part them.
-const parallel = 1e-12
+pub const parallel = 1e-12
 
 // If the blocks are apart, they're at least this far apart. If they aren't, it's negative, and is
 // how far one would have to move to be free. By the separating axis theorem, it's enough to look
@@ -89,6 +94,28 @@ pub fn gap(a: Block, b: Block) -> F64 {
   }
 
   widest
+}
+
+// One of the directions that `gap` looks along, pointing from a toward b, and the gap that way.
+pub data Parting { direction: Vec, gap: F64 }
+
+pub const parting_count = 15
+
+// Each `way` stands for the same face or pair of edges, wherever the blocks are. Returns none for
+// edges that are parallel.
+pub fn parting(a: Block, b: Block, way: Size) -> Parting? {
+  require way < parting_count
+
+  across = match way {
+    0..=2 => a.axes[way]
+    3..=5 => b.axes[way - 3]
+    else => a.axes[way / 3 - 2].cross(b.axes[way % 3])
+  }
+
+  length = across.length()
+  if length <= parallel { return none }
+  direction = across / if (b.center - a.center).dot(across) < 0 { -length } else { length }
+  Parting { direction, gap: gap_along(a, b, direction) }
 }
 
 pub fn overlap(a: Block, b: Block) -> Bool {

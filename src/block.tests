@@ -66,3 +66,12 @@ test "two blocks overlap just when an edge of one enters the other" (seed: u32) 
     expect a.corners().all(p => b.corners().all(q => (p - q).length() >= gap(a, b)))
   }
 }
+
+test "the widest parting is the gap, and each points from one block toward the other" (seed: u32) {
+  var rng = random.new(seed)
+  a = random_block(edit rng)
+  b = random_block(edit rng)
+  partings = List.filled_by(parting_count, way => parting(a, b, way)).filter_map(found => found)
+  expect partings.map(found => found.gap).max() is some(widest) and widest.is_near(gap(a, b), 1e-9)
+  expect partings.all(found => found.direction.dot(b.center - a.center) >= 0)
+}

@@ -66,7 +66,12 @@ pub fn Panel.placement(self, angle: Degrees) -> Placement {
   // The hinge's middle and its line stay where they're mounted, whatever the angle.
   claim identical(result.at, @mount.at) and identical(result.linear.x, @mount.linear.x)
 
-  turn = space.direction_from_degrees(track.as_float(angle))
+  @turned_to(track.as_float(angle))
+}
+
+// The same, for an angle that may be between two samples.
+pub fn Panel.turned_to(self, degrees: F64) -> Placement {
+  turn = space.direction_from_degrees(degrees)
   axes = @mount.linear
   space.Affine {
     linear: space.Mat3 {

@@ -32,7 +32,7 @@ fn hinges_above(satellite: Craft, part: Size) -> List<Size> {
   hinges
 }
 
-fn Pair.new(satellite: Craft, a: Size, b: Size) -> Pair {
+pub fn Pair.new(satellite: Craft, a: Size, b: Size) -> Pair {
   var above_a = hinges_above(satellite, a), above_b = hinges_above(satellite, b)
   while not above_a.is_empty() and above_a.last() == above_b.last() {
     _ = above_a.pop()
@@ -46,7 +46,7 @@ fn Pair.new(satellite: Craft, a: Size, b: Size) -> Pair {
 fn hinge_reaches(satellite: Craft) -> List<F64> {
   var reaches = List.filled(satellite.panels.size, 0.0)
   for hinge, panel in reverse satellite.panels {
-    for corner in panel.shape.corners() { reaches[hinge] = max(reaches[hinge], corner.length()) }
+    reaches[hinge] = max(reaches[hinge], panel.shape.radius())
     if panel.parent is some(parent) {
       reaches[parent] = max(reaches[parent], panel.mount.at.length() + reaches[hinge])
     }

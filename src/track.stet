@@ -36,6 +36,19 @@ pub fn Track.angle_at(self, tick: Int) -> Degrees {
   if @open > @stowed { @stowed + turned } else { @stowed - turned }
 }
 
+// When the hinge starts and stops, in ticks. It stops between two, if its last step is a short one.
+pub fn Track.turning_time(self) -> (F64, F64)? {
+  start = F64(try @start)
+  (start, start + as_float(@open - @stowed).abs() / as_float(@step))
+}
+
+// The angle in degrees at any time, in ticks, with the hinge turning steadily until it's open.
+pub fn Track.steady_angle(self, time: F64) -> F64 {
+  (start, end) = @turning_time() else return as_float(@stowed)
+  turned = as_float(@step) * (time.clamp(start, end) - start)
+  if @open > @stowed { as_float(@stowed) + turned } else { as_float(@stowed) - turned }
+}
+
 // A hinge never jumps or turns back, and its angle changes just when it counts as moving.
 pub proof fn turns_smoothly(track: Track, tick: Size) {
   spec before = track.angle_at(tick)

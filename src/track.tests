@@ -13,3 +13,14 @@ test "a hinge that isn't started, or has nowhere to go, never moves" (tick: Size
   fixed = Track { ..Track.held(45), start: 0 }
   expect fixed.angle_at(tick) == 45 and not fixed.is_moving(tick)
 }
+
+test "a steady hinge is at its sampled angle at every tick" (motion: Track, ticks: u16) {
+  early = Track { ..motion, start: motion.start.map(start => start % 100) }
+  expect early.steady_angle(F64(ticks)).is_near(as_float(early.angle_at(ticks)), 1e-9)
+}
+
+test "a hinge takes a short last step at full speed, and is open before the next tick" {
+  motion = Track { stowed: 10, open: 5, step: 2, start: 3 }
+  expect motion.turning_time() == (3.0, 5.5)
+  expect [2.5, 3.5, 5.25, 5.75].map(time => motion.steady_angle(time)) == [10.0, 9.0, 5.5, 5.0]
+}
