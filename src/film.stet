@@ -12,14 +12,8 @@ pub data Film { tracks: List<Track>, end: Size, clash: Clash? }
 pub data Frame { tick: Int, parts: List<Block> }
 
 fn replay(satellite: Craft, step: Step, attempt: Attempt) -> Film {
-  var tracks = satellite.panels.map(panel => Track { stowed: panel.stowed, open: panel.open, step })
-  var start = 0
-  for hinge in attempt.opened {
-    tracks[hinge].start = start
-    start = tracks[hinge].end()
-  }
-
-  tracks[attempt.hinge].start = start
+  tracks = plan.one_at_a_time(satellite, step, attempt.opened + [attempt.hinge])
+  start = tracks[attempt.hinge].start else panic("it's last in the order")
   end = start + attempt.clash.tick
   Film { tracks, end, clash: Clash { ..attempt.clash, tick: end } }
 }

@@ -3,6 +3,7 @@ import cli
 import io
 import system
 import ./animation
+import ./answer { Answer }
 import ./design { Design }
 import ./plan
 import ./report
@@ -53,17 +54,29 @@ fn run(options: Options) -> u8 {
   }
 
   // What's planned is the satellite in the file, with the limit and the step that were asked for.
-  claim before plan.plan(sweeper, step, motors) {
+  claim before answer.find(sweeper, asked, motors) {
     any design.parse(_) returned parsed {
       identical(sweeper.satellite, parsed.satellite)
         and motors == (options.motors else parsed.motors)
-        and step == (options.step else sweeper.default_step(motors))
+        and asked == options.step
     }
   }
 
   // The report and the picture are of that plan.
   claim before report.text(described, step, _, outcome) { was_planned(described, step, outcome) }
   claim before animation.svg(described, step, outcome, _) { was_planned(described, step, outcome) }
+  claim before report.text(_, step, is_warned, outcome) {
+    any answer.find(_, _, _) returned found {
+      identical(found, Answer { step, outcome, is_too_coarse: is_warned })
+    }
+  }
+
+  // Unless the user chose the step or is warned, what's called clear has no graze.
+  claim before report.text(described, step, is_warned, outcome) {
+    options.step is not none
+      or is_warned
+      or not answer.is_falsely_clear(described.satellite, step, outcome)
+  }
 
   // It only succeeds once they've both been written, and 0 means that the plan is clear.
   claim if succeeds {
@@ -94,16 +107,15 @@ fn run(options: Options) -> u8 {
   }
 
   if options.motors is some(motors) { described.motors = motors }
-  sweeper = Sweeper(described.satellite)
-  step = options.step else sweeper.default_step(described.motors)
-  outcome = plan.plan(sweeper, step, described.motors)
+  Answer { step, outcome, is_too_coarse } =
+    answer.find(Sweeper(described.satellite), options.step, described.motors)
 
   view = animation.ViewChoice { azimuth: options.azimuth, elevation: options.elevation }
   io.save(options.picture.path(), animation.svg(described, step, outcome, view)) catch e {
     fail Failure.write_failed(e.unquoted())
   }
 
-  summary = report.text(described, step, sweeper.largest_safe_step(described.motors), outcome)
+  summary = report.text(described, step, is_too_coarse, outcome)
   io.write_stdout(summary) catch e { fail Failure.write_failed(e.unquoted()) }
 
   if outcome is :clear(_) { 0 } else { 1 }

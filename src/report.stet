@@ -138,15 +138,17 @@ fn dead_end_lines(satellite: Craft, dead_end: DeadEnd) -> List<Text> {
   ]
 }
 
-// `safe_step` is the largest with which one part can't jump through another.
-pub fn text(described: Design, step: Step, safe_step: F64, outcome: Outcome) -> Text {
+const warning: Str =
+  "Careful: at this step, a thin part could pass through another between samples."
+
+pub fn text(described: Design, step: Step, is_too_coarse: Bool, outcome: Outcome) -> Text {
+  claim if is_too_coarse and outcome is :clear(_) { result.ends_with("{warning}\n") }
+
   var lines: List<Text> = [described.name, verdict(described, step, outcome)]
   match outcome {
     :clear(found) => {
       lines += deployment_lines(described.satellite, Stopwatch(described, step, outcome), found)
-      if track.as_float(step) > safe_step {
-        lines.push("Careful: at this step, a thin part could pass through another between samples.")
-      }
+      if is_too_coarse { lines.push(warning) }
     }
     :blocked(dead_end) => lines += dead_end_lines(described.satellite, dead_end)
     :stowed_overlap(_) | :open_overlap(_) => {}

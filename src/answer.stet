@@ -1,0 +1,64 @@
+// Chooses the step, and plans with it. Unless the step was asked for, it's made finer until what's
+// called clear is clear between the samples too.
+import ./craft { Craft }
+import ./graze
+import ./plan { Outcome }
+import ./sweep { Sweeper }
+import ./timeline { Motors }
+import ./track { Step }
+
+// If the step `is_too_coarse`, a clear outcome may hide a clash, and has to come with a warning.
+pub data Answer { step: Step, outcome: Outcome, is_too_coarse: Bool }
+
+// Whether the outcome is clear, though its schedule or its order has a graze.
+pub spec fn is_falsely_clear(satellite: Craft, step: Step, outcome: Outcome) -> Bool {
+  outcome is :clear(found)
+    and not (graze.no_panel_grazes(satellite, found.timeline.tracks)
+      and graze.no_panel_grazes(satellite, plan.one_at_a_time(satellite, step, found.order)))
+}
+
+fn hides_graze(satellite: Craft, step: Step, outcome: Outcome) -> Bool {
+  claim result == is_falsely_clear(satellite, step, outcome)
+
+  :clear(found) = outcome else return false
+  graze.has_graze(satellite, found.timeline.tracks)
+    or graze.has_graze(satellite, plan.one_at_a_time(satellite, step, found.order))
+}
+
+pub fn find(sweeper: Sweeper, asked: Step?, motors: Motors) -> Answer {
+  claim before plan.plan(planned_sweeper, _, limit) {
+    identical(planned_sweeper, sweeper) and limit == motors
+  }
+
+  claim if asked is some(step) { result.step == step }
+
+  // Otherwise the step is a round one, and each that was passed over had a graze.
+  claim if asked is none {
+    sweep.round_steps.has(result.step) and result.step <= sweeper.default_step(motors)
+  }
+
+  claim if asked is none {
+    every step in sweep.round_steps {
+      if result.step < step <= sweeper.default_step(motors) {
+        is_falsely_clear(sweeper.satellite, step, plan.plan(sweeper, step, motors))
+      }
+    }
+  }
+
+  // A graze is only left at the finest step, and with a warning.
+  claim if asked is none and is_falsely_clear(sweeper.satellite, result.step, result.outcome) {
+    result.step == 0.001 and result.is_too_coarse
+  }
+
+  var step = asked else sweeper.default_step(motors)
+  loop {
+    outcome = plan.plan(sweeper, step, motors)
+    grazes = asked is none and hides_graze(sweeper.satellite, step, outcome)
+    if grazes and sweep.finer_step(step) is some(finer) {
+      step = finer
+    } else {
+      can_jump = track.as_float(step) > sweeper.largest_safe_step(motors)
+      return Answer { step, outcome, is_too_coarse: grazes or can_jump }
+    }
+  }
+}
