@@ -34,12 +34,12 @@ pub fn find(sweeper: Sweeper, asked: Step?, motors: Motors) -> Answer {
 
   // Otherwise the step is a round one, and each that was passed over had a graze.
   claim if asked is none {
-    sweep.round_steps.has(result.step) and result.step <= sweeper.default_step(motors)
+    sweep.round_steps.has(result.step) and result.step <= sweeper.starting_step(motors)
   }
 
   claim if asked is none {
     every step in sweep.round_steps {
-      if result.step < step <= sweeper.default_step(motors) {
+      if result.step < step <= sweeper.starting_step(motors) {
         is_falsely_clear(sweeper.satellite, step, plan.plan(sweeper, step, motors))
       }
     }
@@ -50,7 +50,7 @@ pub fn find(sweeper: Sweeper, asked: Step?, motors: Motors) -> Answer {
     result.step == 0.001 and result.is_too_coarse
   }
 
-  var step = asked else sweeper.default_step(motors)
+  var step = asked else sweeper.starting_step(motors)
   loop {
     outcome = plan.plan(sweeper, step, motors)
     grazes = asked is none and hides_graze(sweeper.satellite, step, outcome)

@@ -287,7 +287,7 @@ test "the default is the first round step at which a design is blocked, or clear
     for seed in 0..60 {
       draft = wing_and_close_bar(seed)
       chosen = run_draft(draft)
-      first = Sweeper(design.parse(draft.file()).satellite).default_step(draft.motors)
+      first = Sweeper(design.parse(draft.file()).satellite).starting_step(draft.motors)
       var is_found = false
       for step in round_steps.filter(step => step <= first) {
         asked = run_draft(draft, "--step {step}")

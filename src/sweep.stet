@@ -142,8 +142,8 @@ pub fn Sweeper.largest_safe_step(self, motors: Int) -> F64 {
 
 pub const round_steps: List<Step> = [1, 0.5, 0.25, 0.1, 0.05, 0.025, 0.01, 0.005, 0.002, 0.001]
 
-// The largest round step that's safe, or else the finest that there is.
-pub fn Sweeper.default_step(self, motors: Int) -> Step {
+// The first step to try: the largest round one that's safe, or else the finest that there is.
+pub fn Sweeper.starting_step(self, motors: Int) -> Step {
   safe = @largest_safe_step(motors)
   round_steps.first_where(step => track.as_float(step) <= safe) else 0.001
 }

@@ -33,7 +33,7 @@ fn hits_wire(sweeper: Sweeper, step: Step) -> Bool {
 test "a coarse step jumps over a thin wire, and the default step doesn't" {
   expect not hits_wire(flap_and_wire(95), 10)
   sweeper = flap_and_wire(F64(each(1..20) * 5))
-  expect hits_wire(sweeper, sweeper.default_step(1))
+  expect hits_wire(sweeper, sweeper.starting_step(1))
 }
 
 // A narrow panel, with a wire that pokes half a millimeter into its tip when it's at this angle.
@@ -77,9 +77,9 @@ test "the coarsest safe step finds a wire, even halfway between two samples" (se
 }
 
 test "a longer or thinner panel gets a finer step" {
-  expect flap_and_wire(50).default_step(1) == 1
+  expect flap_and_wire(50).starting_step(1) == 1
   long = craft.Panel { ..samples.flap(90), shape: craft.panel_shape(100, 2000, 2, false) }
-  expect Sweeper(Craft { ..flap_and_wire(50).satellite, panels: [long] }).default_step(1) == 0.05
+  expect Sweeper(Craft { ..flap_and_wire(50).satellite, panels: [long] }).starting_step(1) == 0.05
 }
 
 test "a part counts as thin whichever way it's thin, and the finest step is the last resort" {
@@ -88,7 +88,7 @@ test "a part counts as thin whichever way it's thin, and the finest step is the 
   sheet = Fixture { name: "sheet", block: Block.upright(block.vec(0, 0, 500), size) }
   for (length, step) in [(200.0, Step(0.5)), (100_000.0, Step(0.001)), (200_000.0, Step(0.001))] {
     panel = craft.Panel { ..samples.flap(90), shape: craft.panel_shape(100, length, 2, false) }
-    expect Sweeper(Craft { panels: [panel], fixtures: [sheet] }).default_step(1) == step
+    expect Sweeper(Craft { panels: [panel], fixtures: [sheet] }).starting_step(1) == step
   }
 }
 
@@ -113,7 +113,7 @@ fn furthest_travel(before: Block, after: Block) -> F64 {
 fn expect_no_jump(draft: Draft, angles: [F64]) {
   sweeper = Sweeper(design.parse(draft.file()).satellite)
   step = sweeper.largest_safe_step(draft.motors)
-  expect drafts.as_float(sweeper.default_step(draft.motors)) <= step
+  expect drafts.as_float(sweeper.starting_step(draft.motors)) <= step
 
   before = draft.parts(angles)
   thicknesses = before.map(part => 2 * (part.half.min() else panic("it has three")))
