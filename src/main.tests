@@ -124,6 +124,31 @@ test "the design is never overwritten, and an animation that's lost exits with 3
   })
 }
 
+const json_refusal = CommandResult {
+  exit_code: 2,
+  stderr: "wings: the animation's name can't end in .json\n",
+}
+
+fn one_wing(name: Str) -> Text {
+  """
+    \{"name": "{name}", "motors": 1, "body": [100, 100, 200],
+     "panels": [\{"name": "wing", "face": "+x", "edge": "+z",
+       "width": 96, "length": 196, "thickness": 2, "stowed": 0, "open": 90}]}
+    """
+}
+
+test "a second design isn't replaced by the first one's animation" with scenarios {
+  with_tool(() => {
+    write_file("a.json", one_wing("First"))
+    write_file("b.json", one_wing("Second"))
+    expect run_command("a.json b.json") == json_refusal
+    expect run_command("b.json b.json.svg")
+      == CommandResult { stdout: graze_report.replace("Graze", "Second") }
+    expect run_command("a.json NEW.Json") == json_refusal
+    expect read_file("b.json") == one_wing("Second") and read_file("NEW.Json") is none
+  })
+}
+
 // The wire is halfway between two samples that are 0.001° apart, and the panel only touches it at
 // each of them.
 const foil_and_wire = """
