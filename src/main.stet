@@ -95,6 +95,9 @@ fn run(options: Options) -> u8 {
 
   // The design is never overwritten.
   claim before io.save(path, _, _) { io.is_same_file(options.design.path(), path) returned false }
+
+  // Nor is anything else whose name ends as a design's does.
+  claim before io.save(path, _, _) { not path.display().lower_ascii().ends_with(".json") }
   claim never uses files except [files.read, io.is_same_file, io.save]
 
   var described = read_design(options.design.path())

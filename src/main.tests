@@ -1,4 +1,5 @@
 // These tests run the real main on a simulated machine.
+import file_details
 import random
 import server/scenarios { CommandResult, read_file, run_command, write_file }
 import ./drafts { Draft }
@@ -146,6 +147,59 @@ test "a second design isn't replaced by the first one's animation" with scenario
       == CommandResult { stdout: graze_report.replace("Graze", "Second") }
     expect run_command("a.json NEW.Json") == json_refusal
     expect read_file("b.json") == one_wing("Second") and read_file("NEW.Json") is none
+  })
+}
+
+fn all_files() -> Map<Text, List<u8>> { scenarios.main_host().edit_disk(disk => copy disk.files) }
+
+test "a run writes the file that its name leads to, unless that ends in .json" with scenarios {
+  (name, is_refused) = each(
+    ("b.json", true),
+    ("B.JSON", true),
+    ("b.svg.jSoN", true),
+    (".json", true),
+    ("b.json.svg", false),
+    ("bjson", false),
+    ("b.jsonl", false),
+  )
+
+  exists = each(true, false)
+  links = each(0..3)
+  with_tool(() => {
+    write_file("a.json", one_wing("First"))
+    if exists { write_file(name, "a design") }
+    var given: Text = name
+    for index in 0..links {
+      scenarios.main_host().edit_disk(disk => {
+        with Fs, Disk, FileInfo, FileControl = edit disk {
+          file_details.make_symlink(system.any_path(given), "link{index}.svg")
+        }
+      })
+
+      given = "link{index}.svg"
+    }
+
+    before = all_files()
+    ran = run_command("a.json {given}")
+    if is_refused {
+      expect ran == json_refusal and all_files() == before
+    } else {
+      expect ran.exit_code == 0 and read_file(name) is some(picture) and picture.starts_with("<svg")
+    }
+  })
+}
+
+test "a name that ends in .json is refused as that, whatever else is wrong" with scenarios {
+  with_tool(() => {
+    write_file("bad.json", "[")
+    for arguments in [
+      "bad.json b.json",
+      "missing b.json",
+      "snagged.json nowhere/b.json",
+      "snagged.json kestrel.json/b.json",
+    ] {
+      expect run_command(arguments) == json_refusal
+    }
   })
 }
 
