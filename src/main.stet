@@ -1,5 +1,6 @@
 // The command line. This is the only module that reads or writes anything.
 import cli
+import file_details
 import io
 import system
 import ./animation
@@ -33,6 +34,19 @@ type Failure = bad_input(Text) | write_failed(Text)
 fn read_design(path: Path) -> Design {
   source = io.read(path) catch e { fail Failure.bad_input(e.unquoted()) }
   design.parse(source) catch e { fail Failure.bad_input(e.message) }
+}
+
+const overwrites_design: Str = "the animation would overwrite the design"
+
+// A name that ends in .json is likely another design, as in `wings *.json`.
+fn refuse_json_name(design_path: Path, name: Path) {
+  if not name.display().lower_ascii().ends_with(".json") { return }
+
+  // It's refused either way, so a name that can't be looked up just gets the general message.
+  is_design = io.is_same_file(design_path, name) catch _ { false }
+  fail Failure.bad_input(
+    if is_design { overwrites_design } else { "the animation's name can't end in .json" }
+  )
 }
 
 // Whether the outcome is the planner's, for the design that was read and for this step.
@@ -96,18 +110,30 @@ fn run(options: Options) -> u8 {
   // The design is never overwritten.
   claim before io.save(path, _, _) { io.is_same_file(options.design.path(), path) returned false }
 
-  // Nor is anything else whose name ends as a design's does.
+  // Nor is anything else whose name ends as a design's does, even through a link.
   claim before io.save(path, _, _) { not path.display().lower_ascii().ends_with(".json") }
+  claim before io.save(path, _, _) {
+    any file_details.resolve_link(link) returned target {
+      link == path and not target.display().lower_ascii().ends_with(".json")
+    }
+  }
+
   claim never uses files except [files.read, io.is_same_file, io.save]
 
+  refuse_json_name(options.design.path(), options.picture.path())
   var described = read_design(options.design.path())
   is_overwrite = io.is_same_file(options.design.path(), options.picture.path()) catch e {
     fail Failure.write_failed(e.unquoted())
   }
 
-  if is_overwrite {
-    fail Failure.bad_input("the animation would overwrite the design")
+  if is_overwrite { fail Failure.bad_input(overwrites_design) }
+
+  // A save replaces the file that a link leads to.
+  target = file_details.resolve_link(options.picture.path()) catch e {
+    fail Failure.write_failed(e.unquoted())
   }
+
+  refuse_json_name(options.design.path(), target)
 
   if options.motors is some(motors) { described.motors = motors }
   Answer { step, outcome, is_too_coarse } =

@@ -121,6 +121,10 @@ test "the design is never overwritten, and an animation that's lost exits with 3
     expect run_command("snagged.json ./snagged.json")
       == CommandResult { exit_code: 2, stderr: "wings: the animation would overwrite the design\n" }
     expect read_file("snagged.json") == snagged
+    write_file("plain", snagged)
+    expect run_command("plain ./plain").stderr
+      == "wings: the animation would overwrite the design\n"
+    expect read_file("plain") == snagged
     expect run_command("snagged.json nowhere/out.svg").exit_code == 3
   })
 }

@@ -30,6 +30,15 @@ expect_text snagged.svg 'tip and boom clash'
 expect_exit 2 "$PROGRAM" missing out.svg
 expect_text err 'no such file or folder'
 
+# A second design is left alone, whether it's named or linked to.
+cp "$examples/snagged.json" second.json
+ln -s second.json link.svg
+for name in second.json link.svg; do
+  expect_exit 2 "$PROGRAM" "$examples/kestrel.json" "$name"
+  expect_text err "the animation's name can't end in .json"
+  cmp second.json "$examples/snagged.json"
+done
+
 # A schedule that couldn't be printed mustn't pass for a clear one.
 if [ -c /dev/full ]; then
   expect_exit 3 sh -c '"$PROGRAM" "$1" lost.svg > /dev/full' sh "$examples/kestrel.json"
