@@ -22,3 +22,17 @@ END
 grep -F 'Clear: it opens in 60.00 s with 4 motors.' out
 grep -F 'Nothing overlaps at any of 180,001 steps' out
 grep -qF '>100%<' large.svg
+
+# The largest parts that are allowed, side by side, so that each slides along its neighbors. Looking
+# between the samples mustn't take these a tenth of a millimeter at a time, or make the step finer.
+slab() {
+  printf '{"name": "slab %s", "face": "+x", "edge": "+z", "shift": %s, ' "$1" $((($1 - 20) * 2000))
+  printf '"width": 2000, "length": 100000, "thickness": 4000, "stowed": 0, "open": 180}'
+}
+
+slabs=$(slab 1)
+for n in $(seq 2 40); do slabs="$slabs, $(slab "$n")"; done
+echo "{\"motors\": 1, \"body\": [100000, 100000, 100000], \"panels\": [$slabs]}" > slabs.json
+
+"$PROGRAM" slabs.json slabs.svg > out
+tail -n 1 out | grep -F 'Nothing overlaps at any of 7,201 steps, 1° apart.'
