@@ -1,27 +1,7 @@
 # Notes
 
 ## Open questions
-- **Is a design blocked if it only opens with two hinges turning together?** Here it is, since the
-  spec finds a sequence first and overlaps its moves afterward. examples/snagged.json is such a
-  design: it's reported as blocked, but opens if `wing` and `tip` start together, which its two
-  motors allow. The alternative is to search overlapped moves too, which is a much larger search.
-- **May a hinge stop partway, or turn back?** I took it that it can't, as with a spring that a burn
-  wire releases.
-- **Should "clear" cover the motion between samples?** The spec asks only about sampled steps. At the
-  default step, a 300 mm panel that's 1.6 mm thick can cut 1.3 mm into the corner of a 6 mm antenna
-  and be called clear, with no warning. `--step 0.05` finds that clash. The alternatives are to check
-  the whole motion, or to let a team ask for a clearance.
-- **Should a motor rest between moves?** Here the next move may start as the last one ends, and the
-  printed times are rounded. So a team that follows them to the letter can have one hinge too many
-  moving for under half a step: 4 ms for examples/kestrel.json at 7° a second with one motor. The
-  alternative is to leave a step between them, which makes schedules a little longer.
-- **Should the SVG replace a file that isn't one?** Here it does, so `wings *.json` in a folder with
-  two designs destroys the second. The alternative is to refuse a name that ends in .json.
-- **Should the search give up?** Here it never does, and its time can double with each panel in a
-  chain (README.md has figures). The alternative is a time limit, with a third answer, "unknown".
-- **Do parts need other shapes?** The spec says only "flat". Here panels are rectangles with a
-  thickness, and each hinge is parallel to an edge of the part that it's on. A design can't say how a
-  square antenna is turned about its length, which moves its sides by up to a fifth of its thickness.
+None.
 
 ## Rules that always hold
 1. A plan that's accepted never has two parts overlapping at any sampled step.
@@ -31,9 +11,15 @@
 5. We're told that we're blocked only if no order is clear, and the clash that we're shown is real.
 6. The gauge counts only cells that the sun really reaches.
 7. The schedule that's printed is the plan that was checked.
+8. Unless we set the step ourselves or are warned, nothing that's called clear has one part more than
+   0.1 mm into another at any moment.
+9. A run never writes to a name that ends in .json.
 
 ## Other rules
-- Parts may touch. Up to 0.0005 mm of overlap counts as touching, and over 0.001 mm is never accepted.
+- Parts may touch. At a sampled step, up to 0.0005 mm of overlap counts as touching, and over
+  0.001 mm is never accepted. An overlap's depth is how far one part would have to move to be free.
+- Between samples, each hinge turns steadily from its start, so it may be open before its move's last
+  sample. An overlap there of less than 0.0999 mm doesn't make the step finer.
 - Antennas may overlap the body and each other. One that runs along an axis has its sides toward the
   other two.
 - A hinge turns through every angle between its two, so 350° to 10° goes the long way around.
@@ -49,8 +35,9 @@
 - Times have two decimal places, or as many more as it takes for every start and end in the schedule
   to be within a quarter of a step of the one that was checked. A move's end is the first sampled
   step at which it's open.
-- The default step is a round number from 1° down to 0.001°. If the step in use is coarse enough
-  for a part to jump through another, a clear report ends with a warning.
+- The round steps are 1°, 0.5°, 0.25°, 0.1°, 0.05°, 0.025°, 0.01°, 0.005°, 0.002° and 0.001°. The
+  first that's tried is the largest at which no part can jump through another, or else the finest.
+  If the step in use is coarse enough for such a jump, a clear report ends with a warning.
 - A blocked design shows the attempt that got furthest among the hinges to blame. If parts overlap
   while stowed or when fully open, the picture is a still of that pose.
 - Unless `--azimuth` or `--elevation` says otherwise, a clash is shown from one of eight sides, above
@@ -60,5 +47,7 @@
   cosine of the sun's angle to it.
 - The animation is a 10 s loop of 142 frames, however long the deployment takes. Its clock shows the
   real time.
-- The SVG replaces any file of that name, unless that's the design. Bad input leaves an earlier SVG
-  as it was.
+- The SVG replaces any file of that name, unless that's the design or the name ends in .json. Bad
+  input leaves an earlier SVG as it was.
+- A name for the SVG that ends in .json is refused before the design is read. A link that leads to
+  such a name is refused too, with the same message.

@@ -3,7 +3,6 @@
 `wings` finds an order for opening a satellite's hinged panels without a clash, and overlaps the
 moves where the motors allow. It prints the schedule, and writes a shaded SVG animation with a gauge
 of sunlit panel area. If no order is clear, the animation runs as far as a clash and marks it in red.
-An order opens one hinge at a time, so a design that needs two to turn together counts as blocked.
 
     stet release -o out/wings
     out/wings examples/kestrel.json /tmp/kestrel.svg
@@ -11,11 +10,14 @@ An order opens one hinge at a time, so a design that needs two to turn together 
     out/wings examples/snagged.json /tmp/snagged.svg
 
 Open the SVG in a browser. The exit code is 0 if the design is clear, 1 if it's blocked, 2 for bad
-input, and 3 if the output can't be written.
+input, and 3 if the output can't be written. The animation's name can't end in `.json`, so that
+`wings *.json` can't replace a design.
 
-The motion is sampled at a step that's chosen from the parts' sizes, so that one can't jump through
-another between samples, though a corner could still graze. On a 300 mm panel, that can be over a
-millimeter deep, so try a tight design with a finer step too. `--step DEGREES` sets your own.
+The motion is sampled, but "Clear" covers what's between the samples too: at no moment is one part
+more than 0.1 mm into another, in the schedule or in the order after "One at a time". The step starts
+from the parts' sizes, and gets finer (1°, 0.5°, 0.25°, 0.1° and so on) until that holds or the design
+is blocked. If even 0.001° isn't enough, the report ends with a line that begins "Careful".
+`--step DEGREES` sets your own step, and then only the samples are looked at.
 
 ## Describing a satellite
 
@@ -55,9 +57,17 @@ panel's front faces outward at 0°, as it does on one of another panel's four th
 panel's front or back, it faces the same way as that one's at 180°. Use `lift` to leave room for a
 panel that's folded underneath, as examples/kestrel.json does.
 
+## Limits
+
+- A design that only opens with two hinges turning together is blocked, as examples/snagged.json is.
+- A hinge makes one whole move, and never stops partway or turns back.
+- A move may start as another ends, with no rest for the motor, and the printed times are rounded.
+- The search never gives up, however long it takes.
+- Panels are rectangles, and a design can't say how an antenna is turned about its length.
+
 Forty panels take a few seconds. A long chain that snags at the very end can take twice as long for
 each panel in the chain, even if another order turns out to be clear: about 10 s for one wing of
-fourteen, and 40 s for sixteen.
+fourteen, and 40 s for sixteen. Each time that the step gets finer, the design is planned again.
 
 ## How sure it is
 
@@ -79,19 +89,27 @@ fourteen, and 40 s for sixteen.
   This doesn't cover the arithmetic that turns a panel, so its staying rigid and joined is tested.
 - The report and the picture are made from the planner's answer for that design. A run exits with 0
   only when the plan is clear and both have been written, apart from one that only prints the help.
-- The picture is only saved once its file has been found not to be the design.
+- The step is the one that you asked for. If you gave none, it's a round one, and is only finer than
+  the first that's tried if the check between samples failed at every round step on the way.
+- The picture is only saved once its file has been found not to be the design, and neither its name
+  nor that of the file that it links to ends in `.json`, in capitals or not.
 
-**Checked on every run.** It's proved that neither of these checks can be skipped. If one failed, the
-program would stop with an error and write nothing.
+**Checked on every run.** It's proved that none of these checks can be skipped. If either of the first
+two failed, the program would stop with an error and write nothing.
 - Before a plan is accepted, each panel is tested against every other part at every sampled step of
   the schedule. It's proved that no step, panel or other part is left out. This doesn't cover the
   order that's printed after "One at a time".
 - Before a clash is reported, its two parts are found to overlap in that pose, by over 0.0004 mm.
+- Without `--step`, each panel is tested against every other part between the samples, both in the
+  schedule and with the order's moves made one after another. It's proved that a plan which fails is
+  only called clear at 0.001°, and that its report then ends with the warning.
 
 **Only tested:**
 - The geometry under those checks. Where the parts are is compared with a separate model of this
   page, on drawn design files that use every field, face and edge. Whether two overlap is compared
   with a test of their edges.
+- That the check between samples finds every overlap of more than 0.1 mm, and none that's much less.
+  It's compared with the model, followed in tiny steps, on drawn designs that just hit or just miss.
 - That panels stay rigid, and joined at their hinges, on those files and on a chain of 300 panels.
 - That an order is found whenever there is one, that it's clear one move at a time, that a clash can
   be reached by the moves that are printed, and that no order opens all of the hinges that are blamed.
@@ -103,4 +121,4 @@ program would stop with an error and write nothing.
 - Decoding the JSON and the options, refusing bad ones, and what the picture shows, including that
   a clash is in view.
 
-Nothing checks the motion between two sampled steps, or plays the animation in a browser.
+Nothing plays the animation in a browser.
