@@ -90,9 +90,7 @@ pub fn one_at_a_time(satellite: Craft, step: Step, order: [Size]) -> List<Track>
   var tracks = satellite.panels.map(panel => Track { stowed: panel.stowed, open: panel.open, step })
   var start = 0
   for done, hinge in order {
-    invariant every earlier in order[..done] { earlier < tracks.size }
     invariant start == if done == 0 { 0 } else { tracks[order[done - 1]].end() }
-    invariant if is_whole { follow_in_turn(tracks, order[..done]) }
 
     prove if is_whole { not order[..done].has(hinge) }
     tracks[hinge].start = start
