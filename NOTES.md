@@ -1,25 +1,32 @@
 # Notes
 
 ## Open questions
-None.
+- A slower hinge is sampled at angles that the search skips, so an order that's clear at one speed may
+  overlap at a sample, by however little. Is that an order which "needs" a finer step? We take it to
+  be, since nothing may overlap at a sample. So a design that's clear at one speed, with an overlap of
+  under 0.1 mm between samples, may be blocked at different speeds. At 0.001° there's no finer step,
+  so the search is run again on the hinges' own samples, and a clash's angle may have more places.
 
 ## Rules that always hold
-1. A plan that's accepted never has two parts overlapping at any sampled step.
+1. A plan that's accepted never has two parts overlapping at any sampled step, at the stated speeds.
 2. Every hinge starts at its stowed angle and finishes at its open angle, with no jump on the way.
-3. No more hinges move at once than the motor limit allows.
+3. At any speeds within the tolerance, no more hinges move at once than the motor limit allows, and
+   each is open by its end.
 4. Panels stay rigid, and joined at their hinges.
-5. We're told that we're blocked only if no order is clear, and the clash that we're shown is real.
+5. Whatever the speeds, we're told that we're blocked only if no order is clear, and the clash that
+   we're shown is real.
 6. The gauge counts only cells that the sun really reaches.
 7. The schedule that's printed is the plan that was checked.
 8. Unless we set the step ourselves or are warned, nothing that's called clear has one part more than
-   0.1 mm into another at any moment.
+   0.1 mm into another at any moment, at any speeds within the tolerance.
 9. A run never writes to a name that ends in .json.
 
 ## Other rules
 - Parts may touch. At a sampled step, up to 0.0005 mm of overlap counts as touching, and over
   0.001 mm is never accepted. An overlap's depth is how far one part would have to move to be free.
 - Between samples, each hinge turns steadily from its start, so it may be open before its move's last
-  sample. An overlap there of less than 0.0999 mm doesn't make the step finer.
+  sample. An overlap there of less than 0.0999 mm doesn't make the step finer. With a tolerance or
+  different speeds, only the order can make it finer, and never the schedule.
 - Antennas may overlap the body and each other. One that runs along an axis has its sides toward the
   other two.
 - A hinge turns through every angle between its two, so 350° to 10° goes the long way around.
@@ -28,13 +35,19 @@ None.
 - A positive `shift` is toward +x, +y or +z on the body, and toward the right, the tip or the front
   on a panel.
 - An unknown field, a repeated name and a design with no panels are refused.
-- All hinges turn at one speed, and a moving hinge takes one motor.
+- Time is sampled as often as the fastest hinge, at its stated speed, turns one step. That may be a
+  hinge with nowhere to go, but not the design's own speed if every panel replaces it.
+- Speeds are compared as the decimals that were written, so 29 is exactly 100 times 0.29.
+- A move takes one motor from its start to its end, which is the first sample at which it would be
+  open at its slowest.
 - Where several orders are clear, the search leans toward the order in the file.
-- Each move, in the order found, gets the earliest clear start, trying every 5° of turning and the
-  end of each other move. That isn't always the shortest schedule.
+- Each move, in the order found, gets the earliest start that works, trying every 5° of the fastest
+  hinge's turning and the end of each other move. That isn't always the shortest schedule.
+- With a tolerance or different speeds, a start works if a motor is free and parts only touch, at any
+  mix of speeds. It doesn't if they overlap at a sample at the stated speeds, or by over 0.1 mm at
+  any. In between, it may go either way.
 - Times have two decimal places, or as many more as it takes for every start and end in the schedule
-  to be within a quarter of a step of the one that was checked. A move's end is the first sampled
-  step at which it's open.
+  to be within a quarter of a step of the one that was checked.
 - The round steps are 1°, 0.5°, 0.25°, 0.1°, 0.05°, 0.025°, 0.01°, 0.005°, 0.002° and 0.001°. The
   first that's tried is the largest at which no part can jump through another, or else the finest.
   If the step in use is coarse enough for such a jump, a clear report ends with a warning.
@@ -46,7 +59,10 @@ None.
 - The gauge's 100% is one side of every panel. "Face-on equivalent" weighs the lit area by the
   cosine of the sun's angle to it.
 - The animation is a 10 s loop of 142 frames, however long the deployment takes. Its clock shows the
-  real time.
+  real time, up to the last end. Hinges turn at their stated speeds, and only count as moving until
+  they're open.
+- With a tolerance, a hinge's bar is solid until it could first be open, and paler from there to its
+  end. A blocked design's moves are shown in the same way, each starting at the end of the last.
 - The SVG replaces any file of that name, unless that's the design or the name ends in .json. Bad
   input leaves an earlier SVG as it was.
 - A name for the SVG that ends in .json is refused before the design is read. A link that leads to
