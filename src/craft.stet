@@ -5,7 +5,8 @@
 // panel lies on at 0°.
 import extra/space
 import ./block { Block, Placement, Vec, vec }
-import ./track { Angle, Degrees, Track }
+import ./pace { Pace }
+import ./track { Angle, FineDegrees, Step, Track }
 
 pub table Cells | on_front: Bool | on_back: Bool {
   front         | true           | false
@@ -21,6 +22,12 @@ pub data Panel {
   stowed: Angle,
   open: Angle,
   cells: Cells,
+  pace: Pace = Pace {},
+}
+
+// The hinge's move, before it has been given a start.
+pub fn Panel.track(self, step: Step) -> Track {
+  Track { stowed: @stowed, open: @open, step, pace: @pace }
 }
 
 // The body or an antenna.
@@ -62,11 +69,11 @@ pub fn panel_shape(width: F64, length: F64, thickness: F64, faces_in: Bool) -> B
 }
 
 // From the hinge's frame at this angle to the frame of the parent's hinge.
-pub fn Panel.placement(self, angle: Degrees) -> Placement {
+pub fn Panel.placement(self, angle: FineDegrees) -> Placement {
   // The hinge's middle and its line stay where they're mounted, whatever the angle.
   claim identical(result.at, @mount.at) and identical(result.linear.x, @mount.linear.x)
 
-  @turned_to(track.as_float(angle))
+  @turned_to(F64(angle.units) / 1e12)
 }
 
 // The same, for an angle that may be between two samples.

@@ -1,6 +1,7 @@
 import ./design
 import ./drafts
 import ./samples
+import ./track { Degrees }
 
 fn is_near(a: Vec, b: Vec) -> Bool { (a - b).length() < 1e-9 }
 

@@ -2,6 +2,7 @@
 import json { Json }
 import ./block { Block, Vec }
 import ./craft { Cells, Craft, Fixture, Panel, Seat, Side }
+import ./pace { Speed }
 import ./timeline { Motors }
 import ./track { Angle }
 
@@ -9,7 +10,6 @@ import ./track { Angle }
 type Length = F64 where 0.01 <= it <= 100_000, "must be 0.01 to 100000 mm"
 type Offset = F64 where -100_000 <= it <= 100_000, "must be -100000 to 100000 mm"
 
-type Speed = F64 where 0.001 <= it <= 100_000, "must be 0.001 to 100000"
 type Name = Text where is_name(it), "can't be blank, or have control characters"
 
 fn is_name(text: Str) -> Bool {

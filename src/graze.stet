@@ -60,7 +60,7 @@ fn Encounter.turns_above(self, part: Size, hinges: [Size], time: F64) -> List<Tu
     if @tracks[hinge].turning_time() is some((start, end)) and start <= time < end {
       turns.push(Turn {
         line: @place(hinge, hinges[index..], time).axes[0],
-        radians_per_tick: track.as_float(@tracks[hinge].step).to_radians(),
+        radians_per_tick: @tracks[hinge].degrees_per_tick().to_radians(),
         reach,
       })
     }

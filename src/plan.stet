@@ -87,7 +87,7 @@ pub fn one_at_a_time(satellite: Craft, step: Step, order: [Size]) -> List<Track>
   claim timeline.drives(result, satellite.panels, step)
   claim if is_whole { follow_in_turn(result, order) }
 
-  var tracks = satellite.panels.map(panel => Track { stowed: panel.stowed, open: panel.open, step })
+  var tracks = satellite.panels.map(panel => panel.track(step))
   var start = 0
   for done, hinge in order {
     invariant start == if done == 0 { 0 } else { tracks[order[done - 1]].end() }
@@ -137,12 +137,14 @@ pub fn plan(sweeper: Sweeper, step: Step, motors: Motors) -> Outcome {
     }
   }
 
-  // Every hinge goes from its stowed angle to its open one, by the step that was asked for.
+  // Every hinge goes from its stowed angle to its open one, by the step that was asked for, and
+  // at its own pace.
   claim if result is :clear(found) {
     every hinge, panel in sweeper.satellite.panels {
-      found.timeline.tracks[hinge].angle_at(0) == panel.stowed
-        and found.timeline.tracks[hinge].angle_at(found.timeline.end()) == panel.open
+      found.timeline.tracks[hinge].angle_at(0) == track.fine(panel.stowed)
+        and found.timeline.tracks[hinge].angle_at(found.timeline.end()) == track.fine(panel.open)
         and found.timeline.tracks[hinge].step == step
+        and found.timeline.tracks[hinge].pace == panel.pace
     }
   }
 

@@ -77,7 +77,8 @@ test "a plan keeps every rule" (seed: u32, motors: FewMotors) {
   tracks = found.timeline.tracks
   end = found.timeline.end()
   expect end <= tracks.sum(motion => motion.duration())
-  expect tracks.map(motion => motion.angle_at(end)) == satellite.panels.map(panel => panel.open)
+  expect tracks.map(motion => motion.angle_at(end))
+    == satellite.panels.map(panel => track.fine(panel.open))
   for tick in 0..=end {
     expect not samples.has_clash(satellite, tracks, tick)
     expect tracks.count(motion => motion.angle_at(tick) != motion.angle_at(tick + 1)) <= motors

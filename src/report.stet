@@ -4,9 +4,9 @@ import ./design { Design }
 import ./plan { Deployment, Outcome }
 import ./search { Attempt, DeadEnd }
 import ./sweep { Clash }
-import ./track { Angle, Degrees, Step, Track }
+import ./track { Angle, Step, Track }
 
-pub fn degrees(angle: Degrees) -> Text { "{angle.text().without_trailing_zeros()}°" }
+pub fn degrees<D: Decimal>(angle: D) -> Text { "{angle.text().without_trailing_zeros()}°" }
 
 // Writes ticks as seconds, all with the same number of decimal places.
 pub type Stopwatch { step: Step, degrees_per_second: F64, places: Size }
@@ -74,8 +74,8 @@ fn moves(found: Deployment) -> List<Move> {
       move.hinge == hinge
         and motion.start == move.start
         and motion.end() == move.end
-        and motion.angle_at(move.start) == move.from
-        and motion.angle_at(move.end) == move.to
+        and motion.angle_at(move.start) == track.fine(move.from)
+        and motion.angle_at(move.end) == track.fine(move.to)
     }
   }
 

@@ -2,6 +2,7 @@
 import json
 import ./drafts { Draft }
 import ./sweep { Sweeper }
+import ./track { Degrees }
 
 fn planned(draft: Draft, step: Step) -> (Outcome, List<Text>) {
   described = design.parse(draft.file())

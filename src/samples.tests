@@ -2,6 +2,7 @@
 import random
 import ./block { Block, Vec, vec }
 import ./craft { Craft, Fixture, Panel, Seat, Side }
+import ./pace { Pace }
 import ./track { Angle, Step, Track }
 
 pub fn body() -> Fixture {
@@ -55,7 +56,7 @@ fn random_panel(edit rng: random.Rng, earlier: [Panel]) -> Panel {
 }
 
 pub fn stowed_tracks(satellite: Craft, step: Step) -> List<Track> {
-  satellite.panels.map(panel => Track { stowed: panel.stowed, open: panel.open, step })
+  satellite.panels.map(panel => panel.track(step))
 }
 
 // Tries every pair of parts, apart from two fixtures.
@@ -106,4 +107,11 @@ pub fn line_crossings(from: Vec, direction: Vec, part: Block) -> (F64, F64)? {
 // A ray may start on a surface, and doesn't hit it by leaving it.
 pub fn ray_hits(from: Vec, direction: Vec, part: Block) -> Bool {
   line_crossings(from, direction, part) is some((_, last)) and last > 1e-4
+}
+
+// A hinge that's this many hundredths as fast as the fastest.
+pub type Hundredths = Int where 1 <= it <= 100
+
+pub fn pace_of(speed: Hundredths, tolerance: pace.Tolerance = 0) -> Pace {
+  Pace { speed, fastest: 100, tolerance }
 }

@@ -93,8 +93,8 @@ pub fn Sweeper.first_clash(self, pair: Pair, tracks: [Track], from: Int) -> Clas
     var next_start: Int? = none
     for hinge in hinges {
       motion = tracks[hinge]
-      if motion.is_moving(tick) {
-        speed += @reaches[hinge] * track.as_float(motion.step).to_radians()
+      if motion.is_turning(tick) {
+        speed += @reaches[hinge] * motion.degrees_per_tick().to_radians()
       } else if motion.start is some(start) and start > tick {
         next_start = min(start, next_start else start)
       }

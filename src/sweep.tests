@@ -8,9 +8,15 @@ type Delay = Size where it <= 120
 
 test "skipping ahead finds the same clash as trying every tick" (seed: u32, starts: [Delay?; 5]) {
   satellite = samples.random_craft(seed, 5)
-  var tracks = samples.stowed_tracks(satellite, 2)
-  for hinge, start in starts { tracks[hinge].start = start }
-  poses = List.filled_by(120 + 90 + 1, tick => satellite.pose(tracks, tick))
+  var tracks = samples.stowed_tracks(satellite, 2), rng = random.new(seed)
+  for hinge, start in starts {
+    tracks[hinge].start = start
+    if rng.chance(0.5) {
+      tracks[hinge].pace = samples.pace_of(rng.between(30, 100), 20)
+    }
+  }
+
+  poses = List.filled_by(120 + 300 + 1, tick => satellite.pose(tracks, tick))
   sweeper = Sweeper(satellite)
   for pair in sweeper.pairs {
     expected = poses.find_where(blocks => block.gap(blocks[pair.a], blocks[pair.b]) < -tolerance)

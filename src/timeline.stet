@@ -17,6 +17,7 @@ pub spec fn drives(tracks: [Track], panels: [Panel], step: Step) -> Bool {
     motion.stowed == panels[hinge].stowed
       and motion.open == panels[hinge].open
       and motion.step == step
+      and motion.pace == panels[hinge].pace
   }
 }
 
@@ -25,7 +26,7 @@ pub fn Timeline.new(panels: [Panel], step: Step, motors: Motors) -> Timeline {
   claim drives(result.tracks, panels, step) and result.motors == motors
   claim every motion in result.tracks { motion.start is none }
 
-  tracks = panels.map(panel => Track { stowed: panel.stowed, open: panel.open, step })
+  tracks = panels.map(panel => panel.track(step))
   Timeline { tracks, motors }
 }
 

@@ -1,59 +1,90 @@
-// How one hinge turns over time. Angles are exact, and time is counted in sampled steps, or ticks.
+// How one hinge turns over time. Angles are decimals, and time is in sampled steps, or ticks.
+import ./pace { Pace }
 
 pub type Degrees = Decimal(3)
 pub type Angle = Degrees where -360 <= it <= 360
 
-// How far a moving hinge turns from one tick to the next.
+// A slower hinge turns by a fraction of a step, so its sampled angles need more places.
+pub type FineDegrees = Decimal(12)
+
+// How far the fastest hinge turns from one tick to the next, at its stated speed.
 pub type Step = Degrees where 0.001 <= it <= 360
 
 // A hinge with no start stays stowed.
-pub data Track { stowed: Angle, open: Angle, step: Step, start: Size? = none }
+pub data Track { stowed: Angle, open: Angle, step: Step, pace: Pace = Pace {}, start: Size? = none }
 
 pub fn Track.held(angle: Angle) -> Track { Track { stowed: angle, open: angle, step: 1 } }
 
 pub fn as_float(angle: Degrees) -> F64 { F64(angle.units) / 1000 }
 
-// The number of ticks that the move takes. The last may be less than a whole step.
-pub fn Track.duration(self) -> Size { (@open.units - @stowed.units).abs().ceil_div(@step.units) }
+pub fn fine(angle: Degrees) -> FineDegrees { FineDegrees.units(angle.units * 1_000_000_000) }
 
-// The tick at which the hinge comes to rest.
+fn Track.travel(self) -> Degrees { (@open - @stowed).abs() }
+
+// The number of ticks until the hinge is open, if it turns at this percentage of its stated speed.
+// The last may be less than a whole step.
+fn Track.ticks_at(self, percent: Int) -> Size {
+  require 50 <= percent <= 100
+
+  distance = @pace.fastest * @travel().units * 100
+  per_tick = @pace.speed * @step.units * percent
+  Size((distance + per_tick - 1) / per_tick)
+}
+
+// The number of ticks that the move takes at its slowest.
+pub fn Track.duration(self) -> Size { @ticks_at(100 - @pace.tolerance) }
+
+// The tick by which the hinge has come to rest, whatever its speed.
 pub fn Track.end(self) -> Int {
   if @start is some(start) { start + @duration() } else { 0 }
 }
 
-// Whether the hinge turns between this tick and the next.
+// Whether the hinge may turn between this tick and the next, and so needs a motor.
 pub fn Track.is_moving(self, tick: Int) -> Bool { @start is some(start) and start <= tick < @end() }
 
-pub fn Track.angle_at(self, tick: Int) -> Degrees {
-  claim if tick <= 0 or @start is none { result == @stowed }
-  claim if @start is not none and tick >= @end() { result == @open }
-  claim min(@stowed, @open) <= result <= max(@stowed, @open)
-
-  start = @start else return @stowed
-  if tick <= start { return @stowed }
-  if tick >= @end() { return @open }
-  turned = @step * (tick - start)
-  if @open > @stowed { @stowed + turned } else { @stowed - turned }
+// Whether it does turn then, at its stated speed.
+pub fn Track.is_turning(self, tick: Int) -> Bool {
+  @start is some(start) and start <= tick < start + @ticks_at(100)
 }
 
-// When the hinge starts and stops, in ticks. It stops between two, if its last step is a short one.
-pub fn Track.turning_time(self) -> (F64, F64)? {
+// The angle at the stated speed.
+pub fn Track.angle_at(self, tick: Int) -> FineDegrees {
+  claim if tick <= 0 or @start is none { result == fine(@stowed) }
+  claim if @start is not none and tick >= @end() { result == fine(@open) }
+  claim fine(min(@stowed, @open)) <= result <= fine(max(@stowed, @open))
+
+  start = @start else return fine(@stowed)
+  if tick <= start { return fine(@stowed) }
+  if not @is_turning(tick) { return fine(@open) }
+  turned = FineDegrees.units(Int(@pace.speed * fine(@step).units * (tick - start) / @pace.fastest))
+  if @open > @stowed { fine(@stowed) + turned } else { fine(@stowed) - turned }
+}
+
+// At the stated speed.
+pub fn Track.degrees_per_tick(self) -> F64 { as_float(@step) * @pace.share() }
+
+// When the hinge starts and stops, in ticks, if it turns at `factor` times its stated speed. It
+// stops between two, if its last step is a short one.
+pub fn Track.turning_time(self, factor: F64 = 1) -> (F64, F64)? {
   start = F64(try @start)
-  (start, start + as_float(@open - @stowed).abs() / as_float(@step))
+  (start, start + as_float(@travel()) / (@degrees_per_tick() * factor))
 }
 
 // The angle in degrees at any time, in ticks, with the hinge turning steadily until it's open.
-pub fn Track.steady_angle(self, time: F64) -> F64 {
-  (start, end) = @turning_time() else return as_float(@stowed)
-  turned = as_float(@step) * (time.clamp(start, end) - start)
+pub fn Track.steady_angle(self, time: F64, factor: F64 = 1) -> F64 {
+  (start, end) = @turning_time(factor) else return as_float(@stowed)
+  turned = @degrees_per_tick() * factor * (time.clamp(start, end) - start)
   if @open > @stowed { as_float(@stowed) + turned } else { as_float(@stowed) - turned }
 }
 
-// A hinge never jumps or turns back, and its angle changes just when it counts as moving.
+// A hinge never jumps or turns back. Its angle changes just when it counts as turning, and it has a
+// motor then.
 pub proof fn turns_smoothly(track: Track, tick: Size) {
   spec before = track.angle_at(tick)
   spec after = track.angle_at(tick + 1)
-  claim (after.units - before.units).abs() <= track.step.units
+  claim (after.units - before.units).abs() <= fine(track.step).units
   claim if track.open >= track.stowed { after >= before } else { after <= before }
-  claim (after != before) == track.is_moving(tick)
+  claim (after != before) == track.is_turning(tick)
+  claim if track.is_turning(tick) { track.is_moving(tick) }
+  claim if track.pace.tolerance == 0 { track.is_turning(tick) == track.is_moving(tick) }
 }

@@ -1,6 +1,9 @@
+import ./pace { Tolerance }
+import ./samples { Hundredths }
+
 test "a hinge waits, turns a step at a time, and stops exactly at its open angle" {
   track = Track { stowed: 10, open: -12.5, step: 10, start: 2 }
-  angles: List<Degrees> = [10, 10, 10, 0, -10, -12.5, -12.5]
+  angles: List<FineDegrees> = [10, 10, 10, 0, -10, -12.5, -12.5]
   expect List.filled_by(7, tick => track.angle_at(tick)) == angles
   expect track.end() == 5
   expect not track.is_moving(1) and track.is_moving(2) and track.is_moving(4)
@@ -16,11 +19,36 @@ test "a hinge that isn't started, or has nowhere to go, never moves" (tick: Size
 
 test "a steady hinge is at its sampled angle at every tick" (motion: Track, ticks: u16) {
   early = Track { ..motion, start: motion.start.map(start => start % 100) }
-  expect early.steady_angle(F64(ticks)).is_near(as_float(early.angle_at(ticks)), 1e-9)
+  expect early.steady_angle(F64(ticks)).is_near(F64(early.angle_at(ticks)), 1e-9)
 }
 
 test "a hinge takes a short last step at full speed, and is open before the next tick" {
   motion = Track { stowed: 10, open: 5, step: 2, start: 3 }
   expect motion.turning_time() == (3.0, 5.5)
   expect [2.5, 3.5, 5.25, 5.75].map(time => motion.steady_angle(time)) == [10.0, 9.0, 5.5, 5.0]
+}
+
+test "a slower hinge turns by its share of a step, and holds its motor until it's surely open" {
+  motion = Track { stowed: 0, open: 1, step: 1, pace: samples.pace_of(40, 50), start: 1 }
+  angles: List<FineDegrees> = [0, 0, 0.4, 0.8, 1, 1]
+  expect List.filled_by(6, tick => motion.angle_at(tick)) == angles
+  expect motion.is_turning(3) and not motion.is_turning(4)
+  expect motion.end() == 6 and motion.is_moving(5) and not motion.is_moving(6)
+}
+
+test "a move that's open right on a sample ends there" {
+  third = Pace.of(0.1, 0.3, 10) else panic("they're close enough")
+  expect Track { stowed: 0, open: 90, step: 0.1, pace: third }.duration() == 3000
+  expect Track { stowed: 0, open: 90.001, step: 0.1, pace: third }.duration() == 3001
+}
+
+test "a hinge is open by its end at its slowest, and not a tick before" (
+  motion: Track,
+  speed: Hundredths,
+  tolerance: Tolerance,
+) {
+  paced = Track { ..motion, pace: samples.pace_of(speed, tolerance), start: 0 }
+  per_tick = motion.step * speed * (100 - tolerance)
+  travel = (motion.open - motion.stowed).abs() * 10_000
+  expect per_tick * (paced.end() - 1) < travel <= per_tick * paced.end()
 }
