@@ -73,7 +73,8 @@ pub fn Track.turning_time(self, factor: F64 = 1) -> (F64, F64)? {
 // The angle in degrees at any time, in ticks, with the hinge turning steadily until it's open.
 pub fn Track.steady_angle(self, time: F64, factor: F64 = 1) -> F64 {
   (start, end) = @turning_time(factor) else return as_float(@stowed)
-  turned = @degrees_per_tick() * factor * (time.clamp(start, end) - start)
+  if time >= end { return as_float(@open) }
+  turned = @degrees_per_tick() * factor * max(time - start, 0)
   if @open > @stowed { as_float(@stowed) + turned } else { as_float(@stowed) - turned }
 }
 

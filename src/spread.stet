@@ -1,0 +1,272 @@
+// Looks for an overlap between two parts at every moment, and at every mix of speeds in range.
+//
+// The hinges are independent, so at one moment each may be anywhere between its slowest angle and
+// its fastest. A cell is a part of those ranges, over a stretch of time. It's halved until the
+// parts are found to overlap in its middle, or a bound shows that they don't anywhere in it.
+import ./block { Block, Placement, Vec }
+import ./craft { Craft }
+import ./sweep { Pair }
+import ./track { Track }
+
+// An overlap that's deeper than `always_found` is, and one that's shallower than `never_found`
+// isn't. Without a margin between them, a cell could be halved forever.
+pub data Depths { never_found: F64, always_found: F64 } where never_found < always_found
+
+pub type Finding = clear | overlap | unsettled
+
+// Angles, in degrees.
+data Span { middle: F64, half: F64 }
+
+fn Span.new(one_end: F64, other_end: F64) -> Span {
+  Span { middle: (one_end + other_end) / 2, half: (other_end - one_end).abs() / 2 }
+}
+
+// One of its halves: the lower if `side` is -1, and the upper if it's 1.
+fn Span.halved(self, side: F64) -> Span {
+  Span { middle: @middle + side * @half / 2, half: @half / 2 }
+}
+
+// Where a hinge may be as a cell's time begins and as it ends. The span changes steadily between.
+data Range { first: Span, last: Span }
+
+fn Range.halfway(self) -> Span {
+  Span { middle: (@first.middle + @last.middle) / 2, half: (@first.half + @last.half) / 2 }
+}
+
+// A range for each of the pair's hinges, in the order of `Pair.hinges`.
+type Cell = List<Range>
+
+// A hinge whose angle varies within a cell. Angles are in radians from the middle of the cell.
+data Swing {
+  index: Size,  // Its place in the cell.
+  at: Vec,
+  line: Vec,        // A larger angle turns b counterclockwise about this, relative to a.
+  advance: F64,     // The middle of its span goes from minus this to this.
+  slack: [F64; 2],  // Half of its span, as the time begins and as it ends.
+  most: F64,
+}
+
+fn Swing.new(index: Size, frame: Placement, sign: F64, range: Range) -> Swing {
+  advance = ((range.last.middle - range.first.middle) / 2).to_radians()
+  slack = [range.first.half.to_radians(), range.last.half.to_radians()]
+  most = advance.abs() + max(slack[0], slack[1])
+  Swing { index, at: frame.at, line: frame.linear.x * sign, advance, slack, most }
+}
+
+// The middle of a cell, in the frame of the nearest part that carries both. The swings are in order
+// along the chain from a to b, and the first `a_side` of them carry a.
+data Middle { a: Block, b: Block, swings: List<Swing>, a_side: Size }
+
+fn place(satellite: Craft, part: Size, hinges: [Size], cell: [Range]) -> (Block, List<Placement>) {
+  var placed = satellite.shape(part), frames = List<Placement>()
+  for index, hinge in reverse hinges {
+    turned = satellite.panels[hinge].turned_to(cell[index].halfway().middle)
+    frames.push(if frames.last() is some(above) { above.times(turned) } else { turned })
+  }
+
+  if frames.last() is some(own) { placed = placed.moved(own) }
+  frames.reverse()
+  (placed, frames)
+}
+
+fn Middle.new(satellite: Craft, pair: Pair, cell: [Range]) -> Middle {
+  count = pair.above_a.size
+  (a, frames_a) = place(satellite, pair.a, pair.above_a, cell[..count])
+  (b, frames_b) = place(satellite, pair.b, pair.above_b, cell[count..])
+  var swings = List<Swing>()
+  for index, frame in frames_a { swings.push(Swing(index, frame, -1, cell[index])) }
+  for index, frame in reverse frames_b {
+    swings.push(Swing(count + index, frame, 1, cell[count + index]))
+  }
+
+  swings.retain(swing => swing.most > 0)
+  Middle { a, b, swings, a_side: swings.count(swing => swing.index < count) }
+}
+
+// A limit on how far the part reaches in this direction, as the cell's time begins and as it ends.
+// The swings turn it by `sign`, and each carries those that come after it.
+//
+// A corner's movement is the sum of what each swing alone would do, once that has been turned by
+// the swings that carry it. Turning it back instead leaves the direction off by at most `drift`. A
+// swing that's parallel to the direction adds nothing, so parts may slide along each other at no
+// cost.
+fn furthest(part: Block, direction: Vec, swings: [Swing], sign: F64) -> [F64; 2] {
+  var furthest = [-F64.infinity(); 2]
+  for corner in part.corners() {
+    var reach = [corner.dot(direction); 2], drift = 0.0
+    for swing in swings {
+      velocity = swing.line.cross(corner - swing.at) * sign
+      rate = velocity.dot(direction)
+      curve = max(swing.line.cross(velocity).dot(direction) * sign, 0)
+      angle = swing.most
+      rest = angle * (drift * velocity.length() + angle * (curve / 2 + angle * rate.abs() / 6))
+      reach[0] += rest + rate.abs() * swing.slack[0] - rate * swing.advance
+      reach[1] += rest + rate.abs() * swing.slack[1] + rate * swing.advance
+      drift += angle * swing.line.cross(direction).length()
+    }
+
+    furthest = [max(furthest[0], reach[0]), max(furthest[1], reach[1])]
+  }
+
+  furthest
+}
+
+// A limit on how small the gap gets in the cell, along a direction from a toward b. The direction
+// is fixed to the link of the chain that has `pivot` swings between it and a.
+fn Middle.least_gap(self, direction: Vec, pivot: Size) -> F64 {
+  a = furthest(@a, direction, @swings[..pivot].reversed(), -1)
+  b = furthest(@b, -direction, @swings[pivot..], 1)
+  -max(a[0] + b[0], a[1] + b[1])
+}
+
+// A limit on how far a point of the part is from the swing's line.
+fn Swing.radius(self, part: Block) -> F64 {
+  @line.cross(part.center - @at).length()
+    + [0, 1, 2].sum(axis => @line.cross(part.axes[axis]).length() * part.half[axis])
+}
+
+// How many millimeters of `least_gap` may hang on a radian of each swing.
+fn Middle.leverages(self, direction: Vec, pivot: Size) -> List<F64> {
+  tilts = @swings.map(swing => swing.line.cross(direction).length())
+  List.filled_by(@swings.size, place => {
+    var drift = 0.0
+    for outer in min(place + 1, pivot)..max(place, pivot) {
+      drift += @swings[outer].most * tilts[outer]
+    }
+
+    (tilts[place] + drift) * @swings[place].radius(if place < pivot { @a } else { @b })
+  })
+}
+
+// The two halves of the cell, by time or by one hinge's range, whichever makes most difference.
+fn Middle.halves(self, cell: Cell, direction: Vec, pivot: Size) -> [Cell; 2] {
+  leverages = @leverages(direction, pivot)
+  var by_time = 0.0, by_range = 0.0, widest: Size = 0
+  for place, swing in @swings {
+    by_time += leverages[place] * swing.advance.abs()
+    share = leverages[place] * max(swing.slack[0], swing.slack[1])
+    if share > by_range {
+      by_range = share
+      widest = swing.index
+    }
+  }
+
+  if by_time >= by_range {
+    return [
+      cell.map(range => Range { ..range, last: range.halfway() }),
+      cell.map(range => Range { ..range, first: range.halfway() }),
+    ]
+  }
+
+  var halves = [copy cell, copy cell]
+  for index, side in [-1.0, 1.0] {
+    halves[index][widest] = Range {
+      first: cell[widest].first.halved(side),
+      last: cell[widest].last.halved(side),
+    }
+  }
+
+  halves
+}
+
+// If the cell is in doubt, this has the direction and the pivot that came closest to clearing it.
+type Verdict = clear | overlap | in_doubt(Vec, Size)
+
+fn Middle.verdict(self, depths: Depths) -> Verdict {
+  var verdict: Verdict = :overlap, best_gap = -F64.infinity()
+  for way in 0..block.parting_count {
+    parting = block.parting(@a, @b, way) else continue
+    if parting.gap < -depths.never_found { continue }
+    own = if way < 3 { 0 } else if way < 6 { @swings.size } else { @swings.size / 2 }
+    for pivot in [own, @a_side] {
+      least = @least_gap(parting.direction, pivot)
+      if least > -depths.always_found { return :clear }
+      if least > best_gap {
+        verdict = :in_doubt(parting.direction, pivot)
+        best_gap = least
+      }
+    }
+  }
+
+  verdict
+}
+
+fn settle(
+  satellite: Craft,
+  pair: Pair,
+  take whole: Cell,
+  depths: Depths,
+  edit allowance: Int,
+) -> Finding {
+  var cells: List<Cell> = [whole]
+  while cells.pop() is some(cell) {
+    middle = Middle(satellite, pair, cell)
+    match middle.verdict(depths) {
+      :clear => {}
+      :overlap => return :overlap
+      :in_doubt(direction, pivot) => {
+        if allowance <= 0 { return :unsettled }
+        allowance -= 1
+        for half in middle.halves(cell, direction, pivot) { cells.push(half) }
+      }
+    }
+  }
+
+  :clear
+}
+
+// What the stated speed is multiplied by, at its slowest and at its fastest.
+fn factors(motion: Track) -> [F64; 2] {
+  [F64(100 - motion.pace.tolerance) / 100, F64(100 + motion.pace.tolerance) / 100]
+}
+
+fn span_at(motion: Track, time: F64) -> Span {
+  [slowest, fastest] = factors(motion)
+  Span(motion.steady_angle(time, slowest), motion.steady_angle(time, fastest))
+}
+
+fn whole_cell(motions: [Track], from: F64, to: F64) -> Cell {
+  cell = motions.map(motion => Range { first: span_at(motion, from), last: span_at(motion, to) })
+  if cell.count(range => range.first != range.last) > 1 { return cell }
+
+  // A hinge that turns alone passes the same angles at any speed, so they're only looked at once.
+  cell.map(range => {
+    all_angles = Span(
+      min(range.first.middle - range.first.half, range.last.middle - range.last.half),
+      max(range.first.middle + range.first.half, range.last.middle + range.last.half),
+    )
+    Range { first: all_angles, last: all_angles }
+  })
+}
+
+// Looks at every moment from the tick `from` on. Each halving uses up one of the allowance.
+pub fn examine(
+  satellite: Craft,
+  tracks: [Track],
+  pair: Pair,
+  from: Int,
+  depths: Depths,
+  edit allowance: Int,
+) -> Finding {
+  motions = pair.hinges().map(hinge => tracks[hinge])
+
+  // From each of these times to the next, every span changes at a steady rate.
+  var times: List<F64> = [F64(from)]
+  for motion in motions {
+    for factor in factors(motion) {
+      (start, end) = motion.turning_time(factor) else continue
+      times += [start, end].filter(time => time > F64(from))
+    }
+  }
+
+  times = times.sorted_by(time => time)
+  times.dedup()
+  var before = times[0]
+  for time in times {
+    finding = settle(satellite, pair, whole_cell(motions, before, time), depths, edit allowance)
+    if finding is not :clear { return finding }
+    before = time
+  }
+
+  :clear
+}
