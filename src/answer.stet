@@ -10,11 +10,14 @@ import ./track { Step }
 // If the step `is_too_coarse`, a clear outcome may hide a clash, and has to come with a warning.
 pub data Answer { step: Step, outcome: Outcome, is_too_coarse: Bool }
 
-// Whether the outcome is clear, though its schedule or its order has a graze.
+// Whether the outcome is clear, though its schedule or its order has a graze. The order's
+// moves take the same path at any speeds, but the schedule's don't.
 pub spec fn is_falsely_clear(satellite: Craft, step: Step, outcome: Outcome) -> Bool {
   outcome is :clear(found)
     and not (graze.no_panel_grazes(satellite, found.timeline.tracks)
-      and graze.no_panel_grazes(satellite, plan.one_at_a_time(satellite, step, found.order)))
+      and graze.no_panel_grazes(satellite, plan.one_at_a_time(satellite, step, found.order))
+      and (satellite.panels.all(panel => panel.pace.tolerance == 0)
+        or graze.no_panel_may_graze(satellite, found.timeline.tracks)))
 }
 
 fn hides_graze(satellite: Craft, step: Step, outcome: Outcome) -> Bool {
@@ -23,6 +26,8 @@ fn hides_graze(satellite: Craft, step: Step, outcome: Outcome) -> Bool {
   :clear(found) = outcome else return false
   graze.has_graze(satellite, found.timeline.tracks)
     or graze.has_graze(satellite, plan.one_at_a_time(satellite, step, found.order))
+    or (satellite.panels.any(panel => panel.pace.tolerance > 0)
+      and graze.may_graze(satellite, found.timeline.tracks))
 }
 
 pub fn find(sweeper: Sweeper, asked: Step?, motors: Motors) -> Answer {

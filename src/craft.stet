@@ -92,6 +92,9 @@ pub fn Panel.turned_to(self, degrees: F64) -> Placement {
 
 pub fn Craft.part_count(self) -> Int { @panels.size + @fixtures.size }
 
+// Whether the hinges have one speed, and no tolerance.
+pub fn Craft.has_exact_speed(self) -> Bool { @panels.all(panel => panel.pace.is_exact()) }
+
 pub fn Craft.name(self, part: Int) -> Str {
   if part < @panels.size { @panels[part].name } else { @fixtures[part - @panels.size].name }
 }

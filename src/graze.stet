@@ -2,6 +2,7 @@
 // 0.1 mm into another. Times are in ticks, and may be any fraction of one.
 import ./block { Block, Parting, Vec }
 import ./craft { Craft }
+import ./spread { Depths }
 import ./sweep { Pair }
 import ./track { Track }
 
@@ -155,6 +156,33 @@ pub fn has_graze(satellite: Craft, tracks: [Track]) -> Bool {
   for a in 0..satellite.panels.size {
     for b in a + 1..satellite.part_count() {
       if parts_graze(satellite, tracks, a, b) { return true }
+    }
+  }
+
+  false
+}
+
+fn parts_may_graze(satellite: Craft, tracks: [Track], a: Size, b: Size) -> Bool {
+  depths = Depths { never_found: depth_to_report, always_found: depth_limit }
+  var allowance = Int.max_value()
+  spread.examine(satellite, tracks, Pair(satellite, a, b), 0, depths, edit allowance) != :clear
+}
+
+// The checks above are at the stated speeds, and these are at every mix of speeds in range.
+pub spec fn no_panel_may_graze(satellite: Craft, tracks: [Track]) -> Bool {
+  every panel in 0..satellite.panels.size {
+    every other in panel + 1..satellite.panels.size + satellite.fixtures.size {
+      not parts_may_graze(satellite, tracks, panel, other)
+    }
+  }
+}
+
+pub fn may_graze(satellite: Craft, tracks: [Track]) -> Bool {
+  claim result == not no_panel_may_graze(satellite, tracks)
+
+  for a in 0..satellite.panels.size {
+    for b in a + 1..satellite.part_count() {
+      if parts_may_graze(satellite, tracks, a, b) { return true }
     }
   }
 

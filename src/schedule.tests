@@ -1,5 +1,6 @@
 import ./craft { Craft }
 import ./design
+import ./graze
 import ./samples
 
 fn starts(satellite: Craft, order: [Size], motors: Motors) -> List<Size> {
@@ -42,4 +43,32 @@ test "a move starts at the first multiple of 5° that's clear" {
     clashes = List.filled_by(270, tick => samples.has_clash(satellite, tracks, tick))
     expect clashes.has(true) == (start < found)
   }
+}
+
+// The example's east panel and its tip, with these speeds out of 100.
+fn east_wing(east: Int, tip: Int, tolerance: Int) -> Craft {
+  satellite = design.parse(kestrel).satellite
+  var panels = copy satellite.panels[..2]
+  panels[0].pace = samples.pace_of(east, tolerance)
+  panels[1].pace = samples.pace_of(tip, tolerance)
+  Craft { ..satellite, panels }
+}
+
+test "a tip waits longer for a slower panel, or one that may be slower" {
+  expect starts(east_wing(100, 100, 0), [0, 1], 2) == [0, 60]
+  expect starts(east_wing(60, 100, 0), [0, 1], 2) == [0, 110]
+  expect starts(east_wing(100, 100, 10), [0, 1], 2) == [0, 70]
+}
+
+test "a motor is held until its hinge would be open at its slowest" {
+  expect starts(east_wing(100, 100, 10), [0, 1], 1) == [0, 100]
+  expect starts(east_wing(30, 100, 50), [0, 1], 1) == [0, 600]
+}
+
+test "the final check refuses a schedule that's only clear at the stated speeds" {
+  satellite = east_wing(100, 100, 2)
+  var tracks = overlap_moves(Sweeper(satellite), [0, 1], 1, 2).tracks
+  expect not graze.may_graze(satellite, tracks)
+  tracks[1].start = 60
+  expect graze.may_graze(satellite, tracks) and not graze.has_graze(satellite, tracks)
 }
