@@ -31,13 +31,16 @@ fn hides_graze(satellite: Craft, step: Step, outcome: Outcome) -> Bool {
 }
 
 pub fn find(sweeper: Sweeper, asked: Step?, motors: Motors) -> Answer {
+  require asked is none or sweeper.satellite.has_exact_speed()
+
   claim before plan.plan(planned_sweeper, _, limit) {
     identical(planned_sweeper, sweeper) and limit == motors
   }
 
   claim if asked is some(step) { result.step == step }
 
-  // Otherwise the step is a round one, and each that was passed over had a graze.
+  // Otherwise the step is a round one, and each that was passed over had a graze, or an order
+  // that overlaps at a slower hinge's samples.
   claim if asked is none {
     sweep.round_steps.has(result.step) and result.step <= sweeper.starting_step(motors)
   }
@@ -45,7 +48,8 @@ pub fn find(sweeper: Sweeper, asked: Step?, motors: Motors) -> Answer {
   claim if asked is none {
     every step in sweep.round_steps {
       if result.step < step <= sweeper.starting_step(motors) {
-        is_falsely_clear(sweeper.satellite, step, plan.plan(sweeper, step, motors))
+        plan.plan(sweeper, step, motors) fails _
+          or is_falsely_clear(sweeper.satellite, step, plan.plan(sweeper, step, motors))
       }
     }
   }
@@ -57,7 +61,11 @@ pub fn find(sweeper: Sweeper, asked: Step?, motors: Motors) -> Answer {
 
   var step = asked else sweeper.starting_step(motors)
   loop {
-    outcome = plan.plan(sweeper, step, motors)
+    outcome = plan.plan(sweeper, step, motors) catch needed {
+      step = needed.step
+      continue
+    }
+
     grazes = asked is none and hides_graze(sweeper.satellite, step, outcome)
     if grazes and sweep.finer_step(step) is some(finer) {
       step = finer

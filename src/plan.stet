@@ -2,8 +2,9 @@
 // parts at every sampled step decides.
 import ./block { Block }
 import ./craft { Craft }
+import ./graze
 import ./schedule
-import ./search { Attempt, DeadEnd }
+import ./search { Attempt, DeadEnd, Finding }
 import ./sweep { Clash, Sweeper }
 import ./timeline { Motors, Timeline }
 import ./track { Step, Track }
@@ -101,11 +102,11 @@ pub fn one_at_a_time(satellite: Craft, step: Step, order: [Size]) -> List<Track>
 }
 
 // The attempt's last move, with the hinges that went before it already open.
-fn attempt_tracks(satellite: Craft, step: Step, attempt: Attempt) -> List<Track> {
+pub fn attempt_tracks(satellite: Craft, step: Step, attempt: Attempt) -> List<Track> {
   List.filled_by(satellite.panels.size, hinge => {
     panel = satellite.panels[hinge]
     if hinge == attempt.hinge {
-      Track { stowed: panel.stowed, open: panel.open, step, start: 0 }
+      attempt.track(satellite, step)
     } else {
       Track.held(if attempt.opened.has(hinge) { panel.open } else { panel.stowed })
     }
@@ -129,9 +130,42 @@ fn confirm_clash(satellite: Craft, tracks: [Track], clash: Clash) {
   }
 }
 
+// With a tolerance or different speeds, the order has to be found again at this step.
+pub data NeedsFinerStep { step: Step }
+
+// A slower hinge is sampled at angles that the search skips.
+fn clashes_at_own_speeds(sweeper: Sweeper, step: Step, order: [Size]) -> Bool {
+  if sweeper.satellite.panels.all(panel => panel.pace.speed == panel.pace.fastest) { return false }
+  tracks = one_at_a_time(sweeper.satellite, step, order)
+  sweeper.pairs.any(pair => sweeper.first_clash(pair, tracks, 0) is not none)
+}
+
+// Whether the order that's found at this step has a graze, or overlaps at a sample.
+pub spec fn has_flawed_order(sweeper: Sweeper, step: Step) -> Bool {
+  search.find_order(sweeper, step) is :order(order)
+    and (clashes_at_own_speeds(sweeper, step, order)
+      or graze.has_graze(sweeper.satellite, one_at_a_time(sweeper.satellite, step, order)))
+}
+
+// The schedule counts on each move being clear after the earlier ones, at its own samples. It can
+// also be slow to make at many speeds, so it isn't begun for an order that has a graze.
+fn find_order(sweeper: Sweeper, step: Step) -> Finding {
+  satellite = sweeper.satellite
+  finding = search.find_order(sweeper, step)
+  if satellite.has_exact_speed() { return finding }
+  :order(order) = finding else return finding
+  clashes = clashes_at_own_speeds(sweeper, step, order)
+  if sweep.finer_step(step) is some(finer)
+      and (clashes or graze.has_graze(satellite, one_at_a_time(satellite, step, order))) {
+    fail NeedsFinerStep { step: finer }
+  }
+
+  if clashes { search.find_order(sweeper, step, :own_speeds) } else { finding }
+}
+
 pub fn plan(sweeper: Sweeper, step: Step, motors: Motors) -> Outcome {
   // Nothing overlaps at any sampled step.
-  claim if result is :clear(found) {
+  claim if succeeds and result is :clear(found) {
     every tick in 0..=found.timeline.end() {
       no_panel_overlaps(sweeper.satellite, sweeper.satellite.pose(found.timeline.tracks, tick))
     }
@@ -139,7 +173,7 @@ pub fn plan(sweeper: Sweeper, step: Step, motors: Motors) -> Outcome {
 
   // Every hinge goes from its stowed angle to its open one, by the step that was asked for, and
   // at its own pace.
-  claim if result is :clear(found) {
+  claim if succeeds and result is :clear(found) {
     every hinge, panel in sweeper.satellite.panels {
       found.timeline.tracks[hinge].angle_at(0) == track.fine(panel.stowed)
         and found.timeline.tracks[hinge].angle_at(found.timeline.end()) == track.fine(panel.open)
@@ -149,22 +183,31 @@ pub fn plan(sweeper: Sweeper, step: Step, motors: Motors) -> Outcome {
   }
 
   // The motor limit is never exceeded.
-  claim if result is :clear(found) { found.timeline.motors == motors }
-  claim if result is :clear(found) {
+  claim if succeeds and result is :clear(found) { found.timeline.motors == motors }
+  claim if succeeds and result is :clear(found) {
     every tick: Int { timeline.moving_at(found.timeline.tracks, tick) <= motors }
   }
 
   // A clash that's reported is there, in the pose that it's reported for.
   spec given = sweeper.satellite
-  claim match result {
-    :clear(_) => true
-    :stowed_overlap(clash) => is_real(clash, given, given.pose(stowed_tracks(given), clash.tick))
-    :open_overlap(clash) => is_real(clash, given, given.pose(open_tracks(given), clash.tick))
-    :blocked(DeadEnd { furthest, .. }) => is_real(
-      furthest.clash,
-      given,
-      given.pose(attempt_tracks(given, step, furthest), furthest.clash.tick),
-    )
+  claim if succeeds {
+    match result {
+      :clear(_) => true
+      :stowed_overlap(clash) => is_real(clash, given, given.pose(stowed_tracks(given), clash.tick))
+      :open_overlap(clash) => is_real(clash, given, given.pose(open_tracks(given), clash.tick))
+      :blocked(DeadEnd { furthest, .. }) => is_real(
+        furthest.clash,
+        given,
+        given.pose(attempt_tracks(given, step, furthest), furthest.clash.tick),
+      )
+    }
+  }
+
+  // It only asks for a finer step where the order needs one.
+  claim if fails NeedsFinerStep { step: finer } {
+    not given.has_exact_speed()
+      and sweep.finer_step(step) == finer
+      and has_flawed_order(sweeper, step)
   }
 
   satellite = sweeper.satellite
@@ -178,7 +221,7 @@ pub fn plan(sweeper: Sweeper, step: Step, motors: Motors) -> Outcome {
     return :open_overlap(clash)
   }
 
-  order = match search.find_order(sweeper, step) {
+  order = match find_order(sweeper, step) {
     :order(found) => found
     :dead_end(dead_end) => {
       attempt = dead_end.furthest

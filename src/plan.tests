@@ -84,3 +84,29 @@ test "a plan keeps every rule" (seed: u32, motors: FewMotors) {
     expect tracks.count(motion => motion.angle_at(tick) != motion.angle_at(tick + 1)) <= motors
   }
 }
+
+// The flap's tip goes about 0.05 mm into the corner of a bar, for a short way around this angle.
+fn flap_and_corner(angle: F64, speed: samples.Hundredths) -> Sweeper {
+  flap = craft.Panel {
+    ..samples.flap(90),
+    shape: craft.panel_shape(100, 100, 0.01, false),
+    pace: samples.pace_of(speed),
+  }
+
+  tip = flap.shape.moved(flap.turned_to(angle))
+  [right, out, front] = tip.axes
+  bar = Block {
+    center: tip.point(0, 1, 0) + out * (F64(2).sqrt() - 0.05),
+    axes: [right, (out + front) / F64(2).sqrt(), (front - out) / F64(2).sqrt()],
+    half: [10.0, 1.0, 1.0],
+  }
+
+  Sweeper(Craft { panels: [flap], fixtures: [samples.body(), Fixture { name: "bar", block: bar }] })
+}
+
+test "a shallow overlap only needs a finer step if a slower hinge is sampled in it" {
+  expect plan(flap_and_corner(43.5, 100), 1, 1) is :clear(_)
+  expect plan(flap_and_corner(43.5, 40), 1, 1) is :clear(_)
+  expect plan(flap_and_corner(43.5, 50), 1, 1) fails NeedsFinerStep { step: 0.5 }
+  expect plan(flap_and_corner(43.5, 50), 0.5, 1) is :blocked(_)
+}

@@ -4,7 +4,7 @@ import ./design { Design }
 import ./plan { Deployment, Outcome }
 import ./search { Attempt, DeadEnd }
 import ./sweep { Clash }
-import ./track { Angle, Step, Track }
+import ./track { Angle, Step }
 
 pub fn degrees<D: Decimal>(angle: D) -> Text { "{angle.text().without_trailing_zeros()}°" }
 
@@ -41,8 +41,7 @@ fn both_names(satellite: Craft, clash: Clash) -> Text {
 
 fn attempt_clash(satellite: Craft, step: Step, attempt: Attempt) -> Text {
   panel = satellite.panels[attempt.hinge]
-  angle =
-    Track { stowed: panel.stowed, open: panel.open, step, start: 0 }.angle_at(attempt.clash.tick)
+  angle = attempt.track(satellite, step).angle_at(attempt.clash.tick)
   "{both_names(satellite, attempt.clash)} clash as {panel.name} reaches {degrees(angle)}"
 }
 

@@ -3,12 +3,22 @@
 // It goes depth first, and remembers which hinges were to blame for each dead end. Opening any
 // other hinge can't get past that dead end, so one stuck panel doesn't cost a search through every
 // order of the rest.
+import ./craft { Craft }
+import ./pace { Pace }
 import ./sweep { Clash, Sweeper }
 import ./track { Step, Track }
 
 // After the hinges in `opened` have moved, in that order, `hinge` clashes. The clash's tick is
-// counted from the start of its move.
-pub data Attempt { opened: List<Size>, hinge: Size, clash: Clash }
+// counted from the start of its move, which was sampled at `pace`.
+pub data Attempt { opened: List<Size>, hinge: Size, pace: Pace, clash: Clash }
+
+// The move that clashed, as it was sampled.
+pub fn Attempt.track(self, satellite: Craft, step: Step) -> Track {
+  Track { ..satellite.panels[@hinge].track(step), pace: @pace, start: 0 }
+}
+
+// A move is looked at after each whole step, or at each tick as it turns at its stated speed.
+pub type Sampling = whole_steps | own_speeds
 
 // The hinges in `blamed` can't all be opened, whatever the others do. `furthest` shows one try.
 pub data DeadEnd { blamed: List<Size>, furthest: Attempt }
@@ -22,6 +32,8 @@ pub spec fn is_order_of(order: [Size], hinge_count: Int) -> Bool {
 }
 
 type Memory {
+  sampling: Sampling,
+
   // By the pair, the hinge that moves, and which of the pair's hinges are open.
   clashes: Map<(Size, Size, List<Size>), Clash?> = Map(),
 
@@ -64,7 +76,8 @@ fn Memory.try_move(
   }
 
   moving = sweeper.satellite.panels[hinge]
-  tracks[hinge] = Track { stowed: moving.stowed, open: moving.open, step, start: 0 }
+  sampled_pace = if @sampling is :own_speeds { moving.pace } else { Pace {} }
+  tracks[hinge] = Track { ..moving.track(step), pace: sampled_pace, start: 0 }
 
   var first: DeadEnd? = none
   for index in sweeper.pairs_across[hinge] {
@@ -73,7 +86,8 @@ fn Memory.try_move(
     found = @clashes.get_or_insert_by(key, () => sweeper.first_clash(pair, tracks, 0))
     clash = found else continue
     if first is some(earlier) and earlier.furthest.clash.tick <= clash.tick { continue }
-    first = DeadEnd { blamed: pair.hinges(), furthest: Attempt { opened, hinge, clash } }
+    furthest = Attempt { opened, hinge, pace: sampled_pace, clash }
+    first = DeadEnd { blamed: pair.hinges(), furthest }
   }
 
   first
@@ -129,9 +143,9 @@ fn first_unopened(hinge_count: Size, opened: [Size]) -> Size? {
 }
 
 // The stowed parts mustn't overlap.
-pub fn find_order(sweeper: Sweeper, step: Step) -> Finding {
+pub fn find_order(sweeper: Sweeper, step: Step, sampling: Sampling = :whole_steps) -> Finding {
   claim if result is :order(order) { is_order_of(order, sweeper.satellite.panels.size) }
 
-  var memory = Memory {}
+  var memory = Memory { sampling }
   explore(edit memory, sweeper, step, [])
 }
