@@ -2,7 +2,7 @@
 import json { Json }
 import ./block { Block, Vec }
 import ./craft { Cells, Craft, Fixture, Panel, Seat, Side }
-import ./pace { Speed }
+import ./pace { Pace, Speed, Tolerance }
 import ./timeline { Motors }
 import ./track { Angle }
 
@@ -32,12 +32,14 @@ data PanelEntry is Json {
   inset: Offset = 0,
   shift: Offset = 0,
   cells: Cells = :front,
+  degrees_per_second: Speed? = none,
 }
 
 data DesignFile is Json {
   name: Name = "Satellite",
   motors: Motors,
   degrees_per_second: Speed = 30,
+  speed_tolerance: Tolerance = 0,
   sun: [F64; 3] = [0.0, 0.0, 1.0],
   body: [Length; 3],
   antennas: List<AntennaEntry> = [],
@@ -48,7 +50,8 @@ pub data Design {
   name: Text,
   satellite: Craft,
   motors: Motors,
-  degrees_per_second: F64,
+  degrees_per_second: Speed,  // The fastest hinge's stated speed.
+  tolerance: Tolerance,
   sun: Vec,  // A unit vector toward the sun.
 }
 
@@ -84,8 +87,8 @@ spec fn PanelEntry.describes(self, panel: Panel, panels: [Panel]) -> Bool {
 }
 
 // A parent has to come before its children, which rules out loops.
-fn PanelEntry.build(self, body: Block, earlier: [Panel]) -> Panel {
-  claim if succeeds { @describes(result, earlier) }
+fn PanelEntry.build(self, body: Block, earlier: [Panel], own_pace: Pace) -> Panel {
+  claim if succeeds { @describes(result, earlier) and result.pace == own_pace }
 
   parent = earlier.find_where(panel => panel.name == @parent)
   if parent is none and @parent != "body" {
@@ -107,6 +110,7 @@ fn PanelEntry.build(self, body: Block, earlier: [Panel]) -> Panel {
     stowed: @stowed,
     open: @open,
     cells: @cells,
+    pace: own_pace,
   }
 }
 
@@ -141,23 +145,44 @@ fn check_names_differ(file: DesignFile) {
   }
 }
 
+fn DesignFile.speed_of(self, entry: PanelEntry) -> Speed {
+  entry.degrees_per_second else @degrees_per_second
+}
+
+// Whether the design has the fastest of the file's speeds, and each hinge's pace compares with
+// that.
+spec fn DesignFile.gives_speeds(self, described: Design) -> Bool {
+  fastest = described.degrees_per_second
+  any entry in @panels {
+    (entry.degrees_per_second else @degrees_per_second) == fastest
+  }
+    and every index, entry in @panels {
+      speed = entry.degrees_per_second else @degrees_per_second
+      speed <= fastest
+        and Pace.of(speed, fastest, described.tolerance) == described.satellite.panels[index].pace
+    }
+}
+
 spec fn DesignFile.describes(self, described: Design) -> Bool {
   panels = described.satellite.panels
   fixtures = described.satellite.fixtures
   described.motors == @motors
-    and identical(described.degrees_per_second, @degrees_per_second)
     and fixtures.size == 1 + @antennas.size
     and identical(fixtures[0].block.half, [@body[0] / 2, @body[1] / 2, @body[2] / 2])
     and every index, entry in @antennas { entry.describes(fixtures[1 + index]) }
     and panels.size == @panels.size
     and every index, entry in @panels { entry.describes(panels[index], panels) }
+    and @gives_speeds(described)
 }
 
-pub fn parse(source: [u8]) -> Design {
-  // No part is left out, and the limit, the speed, the angles and the sizes are the file's own.
+// If a tolerance is `asked` for, it replaces the file's.
+pub fn parse(source: [u8], asked: Tolerance? = none) -> Design {
+  // No part is left out, and the limit, the speeds, the angles and the sizes are the file's own.
   claim if succeeds {
     any json.decode_strict<DesignFile>(decoded, _, _) returned file {
-      decoded == source and file.describes(result)
+      decoded == source
+        and file.describes(result)
+        and result.tolerance == (asked else file.speed_tolerance)
     }
   }
 
@@ -179,19 +204,25 @@ pub fn parse(source: [u8]) -> Design {
     fixtures.push(antenna.build())
   }
 
+  tolerance = asked else file.speed_tolerance
+  fastest = file.panels.map(entry => file.speed_of(entry)).max() else panic("there are panels")
   var panels = List<Panel>()
   for done, entry in file.panels {
     invariant panels.size == done
     invariant every index in 0..done { file.panels[index].describes(panels[index], panels) }
 
-    panels.push(entry.build(body, panels))
+    own_pace = Pace.of(file.speed_of(entry), fastest, tolerance)
+      else fail InvalidDesign { message: "no hinge may be more than 100 times as fast as another" }
+
+    panels.push(entry.build(body, panels, own_pace))
   }
 
   Design {
     name: file.name,
     satellite: Craft { panels, fixtures },
     motors: file.motors,
-    degrees_per_second: file.degrees_per_second,
+    degrees_per_second: fastest,
+    tolerance,
     sun,
   }
 }

@@ -116,6 +116,12 @@ fn complaint(old_text: Str, new_text: Str) -> Text {
 test "each mistake is named" {
   expect complaint(`"motors": 1`, `"motors": 0`) == `"motors": must be at least 1`
   expect complaint(`"width": 80`, `"width": 0`) == `"panels[1].width": must be 0.01 to 100000 mm`
+  for percent in ["-1", "51"] {
+    expect complaint(`"sun"`, "\"speed_tolerance\": {percent}, \"sun\"")
+      == `"speed_tolerance": must be 0 to 50`
+  }
+
+  expect complaint(`"sun"`, `"speed_tolerance": 2.5, "sun"`) != "accepted"
   expect complaint("180", "400") == `"panels[1].open": must be -360 to 360`
   expect complaint("sun", "son") == "line 1: the name at column 40 isn't allowed here"
   expect complaint("outer", " ") == `"panels[1].name": can't be blank, or have control characters`

@@ -6,23 +6,30 @@ import ./search { Attempt }
 import ./sweep { Clash }
 import ./track { Step, Track }
 
-// If there's a clash, it's at the last tick, `end`.
-pub data Film { tracks: List<Track>, end: Size, clash: Clash? }
+// If there's a clash, it's at the last tick, `end`. A slower hinge may pass the angle of its clash
+// just before that tick, so the last frame's parts are kept as they were found.
+pub data Film { tracks: List<Track>, end: Size, last_parts: List<Block>, clash: Clash? }
 
 pub data Frame { tick: Int, parts: List<Block> }
 
 fn replay(satellite: Craft, step: Step, attempt: Attempt) -> Film {
   tracks = plan.one_at_a_time(satellite, step, attempt.opened + [attempt.hinge])
   start = tracks[attempt.hinge].start else panic("it's last in the order")
-  end = start + attempt.clash.tick
-  Film { tracks, end, clash: Clash { ..attempt.clash, tick: end } }
+  tried = plan.attempt_tracks(satellite, step, attempt)
+  end = start + tracks[attempt.hinge].ticks_to(tried[attempt.hinge].angle_at(attempt.clash.tick))
+  last_parts = satellite.pose(tried, attempt.clash.tick)
+  Film { tracks, end, last_parts, clash: Clash { ..attempt.clash, tick: end } }
+}
+
+fn follow(satellite: Craft, tracks: [Track], end: Size, clash: Clash?) -> Film {
+  Film { tracks, end, last_parts: satellite.pose(tracks, end), clash }
 }
 
 pub fn Film.new(satellite: Craft, step: Step, outcome: Outcome) -> Film {
   match outcome {
-    :clear(found) => Film { tracks: found.timeline.tracks, end: found.timeline.end(), clash: none }
-    :stowed_overlap(clash) => Film { tracks: plan.stowed_tracks(satellite), end: 0, clash }
-    :open_overlap(clash) => Film { tracks: plan.open_tracks(satellite), end: 0, clash }
+    :clear(found) => follow(satellite, found.timeline.tracks, found.timeline.end(), none)
+    :stowed_overlap(clash) => follow(satellite, plan.stowed_tracks(satellite), 0, clash)
+    :open_overlap(clash) => follow(satellite, plan.open_tracks(satellite), 0, clash)
     :blocked(dead_end) => replay(satellite, step, dead_end.furthest)
   }
 }
@@ -33,6 +40,6 @@ pub fn Film.frames(self, satellite: Craft, count: Size) -> List<Frame> {
 
   List.filled_by(if @end == 0 { 1 } else { count }, index => {
     tick = index * @end / (count - 1)
-    Frame { tick, parts: satellite.pose(@tracks, tick) }
+    Frame { tick, parts: if tick == @end { @last_parts } else { satellite.pose(@tracks, tick) } }
   })
 }

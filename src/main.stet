@@ -6,6 +6,7 @@ import system
 import ./animation
 import ./answer { Answer }
 import ./design { Design }
+import ./pace { Tolerance }
 import ./plan
 import ./report
 import ./sweep { Sweeper }
@@ -17,6 +18,7 @@ data Options {
   design: cli.File,  // the satellite, described in JSON
   picture: cli.File,  // where to write the animation
   motors: Motors?,  // how many hinges may move at once, in place of the design's limit
+  tolerance: Tolerance?,  // how far each hinge's speed may be off, in place of the design's figure
   step: Step?,  // degrees between samples, in place of a step chosen from the parts' sizes
   azimuth: Azimuth?,  // look from this many degrees around z, from +x toward +y
   elevation: Elevation?,  // look from this many degrees toward +z
@@ -26,14 +28,18 @@ type Azimuth = F64 where -360 <= it <= 360
 type Elevation = F64 where -90 <= it <= 90
 
 Options is cli.Cli {
-  design as "DESIGN", picture as "SVG", motors as "--motors N", step as "--step DEGREES"
+  design as "DESIGN",
+  picture as "SVG",
+  motors as "--motors N",
+  tolerance as "--tolerance PERCENT",
+  step as "--step DEGREES"
 }
 
 type Failure = bad_input(Text) | write_failed(Text)
 
-fn read_design(path: Path) -> Design {
+fn read_design(path: Path, tolerance: Tolerance?) -> Design {
   source = io.read(path) catch e { fail Failure.bad_input(e.unquoted()) }
-  design.parse(source) catch e { fail Failure.bad_input(e.message) }
+  design.parse(source, tolerance) catch e { fail Failure.bad_input(e.message) }
 }
 
 const overwrites_design: Str = "the animation would overwrite the design"
@@ -57,19 +63,21 @@ spec fn was_planned(described: Design, step: Step, outcome: plan.Outcome) -> Boo
       and step == planned_step
       and identical(outcome, planned)
   }
-    and any design.parse(_) returned parsed {
+    and any design.parse(_, _) returned parsed {
       identical(described, Design { ..parsed, motors: described.motors })
     }
 }
 
 fn run(options: Options) -> u8 {
-  claim before design.parse(source) {
-    any io.read(path, _) returned contents { path == options.design.path() and contents == source }
+  claim before design.parse(source, tolerance) {
+    tolerance == options.tolerance and any io.read(path, _) returned contents {
+      path == options.design.path() and contents == source
+    }
   }
 
   // What's planned is the satellite in the file, with the limit and the step that were asked for.
   claim before answer.find(sweeper, asked, motors) {
-    any design.parse(_) returned parsed {
+    any design.parse(_, _) returned parsed {
       identical(sweeper.satellite, parsed.satellite)
         and motors == (options.motors else parsed.motors)
         and asked == options.step
@@ -121,7 +129,11 @@ fn run(options: Options) -> u8 {
   claim never uses files except [files.read, io.is_same_file, io.save]
 
   refuse_json_name(options.design.path(), options.picture.path())
-  var described = read_design(options.design.path())
+  var described = read_design(options.design.path(), options.tolerance)
+  if options.step is not none and not described.satellite.has_exact_speed() {
+    fail Failure.bad_input("--step can't be used with a tolerance or with different speeds")
+  }
+
   is_overwrite = io.is_same_file(options.design.path(), options.picture.path()) catch e {
     fail Failure.write_failed(e.unquoted())
   }

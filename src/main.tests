@@ -395,3 +395,238 @@ test "the default is the first round step at which a design is blocked, or clear
   // Otherwise the samples would be too easy to show anything.
   expect kept >= 10 and schedule_cuts >= 2 and order_cuts >= 2
 }
+
+const loose_kestrel_report = """
+  Kestrel 3U
+  Clear: it opens in at most 15.667 s with 3 motors.
+  One at a time, it takes at most 40.000 s: east, east tip, east flap, west, west tip, west flap, north, south.
+
+      start       end    from      to  hinge
+    0.000 s   3.333 s      0°     90°  east
+    0.000 s   6.667 s      0°    180°  east flap
+    2.333 s   9.000 s      0°    180°  east tip
+    3.333 s   6.667 s      0°     90°  west
+    6.667 s  13.333 s      0°    180°  west tip
+    6.667 s  13.333 s      0°    180°  west flap
+    9.000 s  12.333 s      0°     90°  north
+   12.333 s  15.667 s      0°     90°  south
+
+  Nothing overlaps at any of 4,701 steps, 0.1° apart.
+  That holds with each hinge up to 10% fast or slow.
+
+  """
+
+test "a tolerance leaves a margin, and the report says so" with scenarios {
+  with_tool(() => {
+    expect run_command("kestrel.json d.svg --tolerance 10")
+      == CommandResult { stdout: loose_kestrel_report }
+  })
+}
+
+// The design, with more fields at its top level.
+fn with_fields(source: Str, fields: Str) -> Text {
+  source.replace(`"motors"`, "{fields}, \"motors\"")
+}
+
+test "--tolerance replaces the design's tolerance" with scenarios {
+  with_tool(() => {
+    write_file("d.json", with_fields(kestrel, `"speed_tolerance": 10`))
+    expect run_command("d.json d.svg").stdout == loose_kestrel_report
+    expect run_command("d.json d.svg --tolerance 0").stdout == kestrel_report
+    write_file("d.json", with_fields(kestrel, `"speed_tolerance": 50`))
+    expect run_command("d.json d.svg --tolerance 10").stdout == loose_kestrel_report
+  })
+}
+
+fn tucked(wing_speed: F64, tip_speed: F64) -> Text {
+  """
+    \{"name": "Tucked", "motors": 2, "body": [100, 100, 300], "panels": [
+      \{"name": "wing", "face": "+x", "edge": "+z", "lift": 4, "degrees_per_second": {wing_speed},
+       "width": 96, "length": 290, "thickness": 3, "stowed": 0, "open": 90},
+      \{"name": "tip", "parent": "wing", "face": "back", "edge": "tip",
+       "degrees_per_second": {tip_speed},
+       "width": 96, "length": 280, "thickness": 3, "stowed": 0, "open": 180}]}
+    """
+}
+
+const tucked_report = """
+  Tucked
+  Clear: it opens in 11.60 s with 2 motors.
+  One at a time, it takes 13.20 s: wing, tip.
+
+      start       end    from      to  hinge
+     0.00 s    6.00 s      0°     90°  wing
+     4.40 s   11.60 s      0°    180°  tip
+
+  Nothing overlaps at any of 291 steps, 1° apart.
+
+  """
+
+test "each hinge may have its own speed" with scenarios {
+  with_tool(() => {
+    write_file("d.json", tucked(15, 25))
+    expect run_command("d.json d.svg") == CommandResult { stdout: tucked_report }
+  })
+}
+
+fn pair(west_speed: F64) -> Text {
+  """
+    \{"name": "Pair", "motors": 1, "speed_tolerance": 10, "body": [100, 100, 200], "panels": [
+      \{"name": "east", "face": "+x", "edge": "+z",
+       "width": 96, "length": 196, "thickness": 3, "stowed": 0, "open": 90},
+      \{"name": "west", "face": "-x", "edge": "+z", "degrees_per_second": {west_speed},
+       "width": 96, "length": 196, "thickness": 3, "stowed": 0, "open": 90}]}
+    """
+}
+
+const pair_report = """
+  Pair
+  Clear: it opens in at most 17.63 s with 1 motor.
+  One at a time, it takes at most 17.63 s: east, west.
+
+      start       end    from      to  hinge
+     0.00 s    3.33 s      0°     90°  east
+     3.33 s   17.63 s      0°     90°  west
+
+  Nothing overlaps at any of 530 steps, 1° apart.
+  That holds with each hinge up to 10% fast or slow.
+
+  """
+
+test "a move holds its motor until it would be open at its slowest" with scenarios {
+  with_tool(() => {
+    write_file("d.json", pair(7))
+    expect run_command("d.json d.svg") == CommandResult { stdout: pair_report }
+  })
+}
+
+const boom = """
+  \{"name": "Boom", "motors": 2, "speed_tolerance": 50, "body": [100, 100, 300],
+   "antennas": [\{"name": "bar", "from": [353, -80, -244], "to": [353, 80, -244], "thickness": 4}],
+   "panels": [
+     \{"name": "wing", "face": "+x", "edge": "+z",
+      "width": 96, "length": 290, "thickness": 3, "stowed": 0, "open": 90},
+     \{"name": "tip", "parent": "wing", "face": "front", "edge": "tip", "inset": -5,
+      "width": 96, "length": 200, "thickness": 3, "stowed": 90, "open": 270}]}
+  """
+
+const boom_report = """
+  Boom
+  Clear: it opens in at most 12.67 s with 2 motors.
+  One at a time, it takes at most 18.00 s: wing, tip.
+
+      start       end    from      to  hinge
+     0.00 s    6.00 s      0°     90°  wing
+     0.67 s   12.67 s     90°    270°  tip
+
+  Nothing overlaps at any of 761 steps, 0.5° apart.
+  That holds with each hinge up to 50% fast or slow.
+
+  """
+
+test "a start that only clashes at speeds between the extremes is passed over" with scenarios {
+  with_tool(() => {
+    write_file("d.json", boom)
+    expect run_command("d.json d.svg") == CommandResult { stdout: boom_report }
+  })
+}
+
+const stepped_report = """
+  Tucked
+  Clear: it opens in 16.00 s with 2 motors.
+  One at a time, it takes 18.00 s: wing, tip.
+
+      start       end    from      to  hinge
+     0.00 s    6.00 s      0°     90°  wing
+     4.00 s   16.00 s      0°    180°  tip
+
+  Nothing overlaps at any of 121 steps, 2° apart.
+  Careful: at this step, a thin part could pass through another between samples.
+
+  """
+
+test "one speed on every panel, with no tolerance, is as if it were the design's" with scenarios {
+  with_tool(() => {
+    write_file("d.json", with_fields(tucked(15, 15), `"speed_tolerance": 10`))
+    expect run_command("d.json d.svg --tolerance 0 --step 2")
+      == CommandResult { stdout: stepped_report }
+
+    shared_speed = tucked(15, 15).replace(`"degrees_per_second": 15,`, "")
+    write_file("e.json", with_fields(shared_speed, `"degrees_per_second": 15`))
+    expect run_command("e.json e.svg --step 2").stdout == stepped_report
+    expect read_file("d.svg") == read_file("e.svg")
+  })
+}
+
+test "a blocked report is the same whatever the speeds" with scenarios {
+  with_tool(() => {
+    slow_tip = snagged.replace(`"open": 180`, `"open": 180, "degrees_per_second": 12`)
+    write_file("d.json", with_fields(slow_tip, `"speed_tolerance": 20`))
+    expect run_command("d.json d.svg") == CommandResult { exit_code: 1, stdout: snagged_report }
+  })
+}
+
+fn refusal(message: Str) -> CommandResult {
+  CommandResult { exit_code: 2, stderr: "wings: {message}\n" }
+}
+
+test "speeds and tolerances that can't be planned for are refused, and nothing is written"
+    with scenarios {
+  with_tool(() => {
+    write_file("uneven.json", tucked(15, 25))
+    write_file("loose.json", pair(30))
+    write_file("apart.json", pair(0.29))
+    write_file("stopped.json", pair(0))
+    before = all_files()
+    for arguments in ["uneven.json", "loose.json", "kestrel.json --tolerance 1"] {
+      expect run_command("{arguments} d.svg --step 1")
+        == refusal("--step can't be used with a tolerance or with different speeds")
+    }
+
+    expect run_command("apart.json d.svg")
+      == refusal("no hinge may be more than 100 times as fast as another")
+    expect run_command("stopped.json d.svg")
+      == refusal(`"panels[1].degrees_per_second": must be 0.001 to 100000`)
+    for percent in ["51", "-1", "2.5", "10%"] {
+      expect run_command("kestrel.json d.svg --tolerance {percent}").exit_code == 2
+    }
+
+    expect all_files() == before
+    write_file("d.json", tucked(0.29, 29))
+    expect run_command("d.json d.svg --tolerance 50").exit_code == 0
+  })
+}
+
+// The design, with a small panel that's out of the way, and turns at this speed.
+fn with_petal(source: Str, speed: F64) -> Text {
+  petal = """
+    \{"name": "petal", "face": "-x", "edge": "+z", "degrees_per_second": {speed},
+     "width": 10, "length": 10, "thickness": 3, "stowed": 0, "open": 1}
+    """
+  source.replace("}]}", "}, {petal}]}")
+}
+
+test "the step gets finer for an order that cuts into a bar, whatever the speeds" with scenarios {
+  with_tool(() => {
+    write_file("d.json", with_petal(wing_and_bar(259, -69), 70))
+    expect run_command("d.json d.svg --tolerance 5").stdout.contains("as wing reaches 43.5°.")
+    write_file("d.json", detour)
+    printed = run_command("d.json d.svg --tolerance 5").stdout
+    expect printed.contains(" s: tip, wing.") and printed.contains(" steps, 0.25° apart.")
+  })
+}
+
+test "a cut at the finest step is warned of, unless a slower hinge is sampled in it"
+    with scenarios {
+  with_tool(() => {
+    write_file("d.json", boom_and_bar)
+    expect run_command("d.json d.svg --tolerance 20").stdout.contains(
+      "2,501 steps, 0.001° apart.\nThat holds with each hinge up to 20% fast or slow.\nCareful:"
+    )
+
+    write_file("d.json", with_petal(boom_and_bar, 60))
+    ran = run_command("d.json d.svg")
+    expect ran.exit_code == 1
+      and ran.stdout.contains("boom and bar clash as boom reaches 45.0005°.")
+  })
+}

@@ -45,12 +45,17 @@ fn attempt_clash(satellite: Craft, step: Step, attempt: Attempt) -> Text {
   "{both_names(satellite, attempt.clash)} clash as {panel.name} reaches {degrees(angle)}"
 }
 
+// How long some moves take. With a tolerance, that's at their slowest.
+fn total(described: Design, watch: Stopwatch, ticks: Int) -> Text {
+  if described.tolerance > 0 { "at most {watch.seconds(ticks)}" } else { watch.seconds(ticks) }
+}
+
 // The outcome in one sentence.
 pub fn verdict(described: Design, step: Step, outcome: Outcome) -> Text {
   satellite = described.satellite
   match outcome {
     :clear(found) => {
-      time = Stopwatch(described, step, outcome).seconds(found.timeline.end())
+      time = total(described, Stopwatch(described, step, outcome), found.timeline.end())
       "Clear: it opens in {time} with {described.motors.with_noun("motor", "motors")}."
     }
     :stowed_overlap(clash) => "Blocked: {both_names(satellite, clash)} overlap while stowed."
@@ -94,9 +99,10 @@ fn moves(found: Deployment) -> List<Move> {
   by_hinge.sorted_by(move => (move.start, found.order.find(move.hinge) else panic("it's there")))
 }
 
-fn deployment_lines(satellite: Craft, watch: Stopwatch, found: Deployment) -> List<Text> {
+fn deployment_lines(described: Design, watch: Stopwatch, found: Deployment) -> List<Text> {
+  satellite = described.satellite
   tracks = found.timeline.tracks
-  alone = watch.seconds(tracks.sum(motion => motion.duration()))
+  alone = total(described, watch, tracks.sum(motion => motion.duration()))
   width = max(9, watch.seconds(found.timeline.end()).size)
   var lines: List<Text> = [
     "One at a time, it takes {alone}: {names(satellite, found.order)}.",
@@ -146,7 +152,11 @@ pub fn text(described: Design, step: Step, is_too_coarse: Bool, outcome: Outcome
   var lines: List<Text> = [described.name, verdict(described, step, outcome)]
   match outcome {
     :clear(found) => {
-      lines += deployment_lines(described.satellite, Stopwatch(described, step, outcome), found)
+      lines += deployment_lines(described, Stopwatch(described, step, outcome), found)
+      if described.tolerance > 0 {
+        lines.push("That holds with each hinge up to {described.tolerance}% fast or slow.")
+      }
+
       if is_too_coarse { lines.push(warning) }
     }
     :blocked(dead_end) => lines += dead_end_lines(described.satellite, dead_end)

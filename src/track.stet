@@ -60,6 +60,13 @@ pub fn Track.angle_at(self, tick: Int) -> FineDegrees {
   if @open > @stowed { fine(@stowed) + turned } else { fine(@stowed) - turned }
 }
 
+// The number of ticks until the hinge reaches or passes an angle on its way, at the stated speed.
+pub fn Track.ticks_to(self, angle: FineDegrees) -> Size {
+  distance = @pace.fastest * (angle - fine(@stowed)).abs().units
+  per_tick = @pace.speed * fine(@step).units
+  Size((distance + per_tick - 1) / per_tick)
+}
+
 // At the stated speed.
 pub fn Track.degrees_per_tick(self) -> F64 { as_float(@step) * @pace.share() }
 
