@@ -144,3 +144,56 @@ test "long names get smaller type" {
   expect drawn(snagged.replace(`"name": "tip"`, `"name": "the outer panel on the starboard wing"`))
     .contains("font-size:10px'>Blocked")
 }
+
+// At 20%, the first wing could be open after 2.5 s, and has ended at 3.75 s, or 113 ticks. The
+// second turns half as fast, so it could be open 5 s later, and ends at 338 ticks.
+const two_wings = """
+  \{"motors": 1, "speed_tolerance": 20, "body": [100, 100, 200], "sun": [0, 0, 1], "panels": [
+    \{"name": "east", "face": "+x", "edge": "+z",
+     "width": 100, "length": 200, "thickness": 2, "stowed": 0, "open": 90},
+    \{"name": "west", "face": "-x", "edge": "+z", "degrees_per_second": 15,
+     "width": 100, "length": 200, "thickness": 2, "stowed": 0, "open": 90}]}
+  """
+
+test "hinges are shown at their stated speeds, and the clock runs to the last end" {
+  frames = drawn(two_wings).split_text("<g class=").list()[1..]
+  expect frames.size == 142
+  for index, frame in frames {
+    tick = index * 338 / 141
+    expect text_after(frame, "y='598'>") == "{(F64(tick) / 30).to_fixed(2)} s"
+
+    is_turning = tick < 90 or 113 <= tick < 293
+    expect text_after(frame, "x='968' y='348'>")
+      == "{if is_turning { 1 } else { 0 }} moving, limit 1"
+
+    angles = [F64(tick), F64(tick - 113) / 2].map(angle => angle.clamp(0, 90))
+    shown = text_after(frame, "x='968' y='230'>").trim_suffix(" cm²").to_float()
+    expect shown is some(area)
+      and area.is_near(angles.sum(angle => 200 * angle.to_radians().sin()), 0.5)
+  }
+}
+
+test "with a tolerance, a bar is paler from when its hinge could first be open" {
+  picture = drawn(two_wings)
+  for solid in ["M812 370H846.6", "M864.2 394H933.4"] {
+    expect picture.contains("'{solid}' stroke='#5b8cff' stroke-width='13.2'/>")
+  }
+
+  for pale in ["M846.6 370H864.2", "M933.4 394H968"] {
+    expect picture.contains("'{pale}' stroke='#d3e0ff' stroke-width='13.2' opacity='0.8'/>")
+  }
+
+  exact = drawn(two_wings.replace(`"speed_tolerance": 20,`, ""))
+  expect not exact.contains("#d3e0ff")
+  expect exact.count("stroke='#5b8cff'") == 2 and exact.contains("'M864 394H968' stroke='#5b8cff'")
+}
+
+test "a blocked design is shown at its stated speeds too, and ends on its clash" {
+  slow_tip = snagged.replace(`"open": 180`, `"open": 180, "degrees_per_second": 7`)
+  picture = drawn(slow_tip.replace(`"motors"`, `"speed_tolerance": 20, "motors"`))
+  (_, some(last)) = picture.cut_text("class='last'") else panic("there's a last frame")
+
+  // The wing ends after 113 ticks, and the tip has turned 10° after 43 more.
+  expect text_after(last, "y='598'>") == "5.20 s" and last.contains("r='17'")
+  expect picture.count("stroke='#5b8cff'") == 2 and picture.count("stroke='#d3e0ff'") == 1
+}

@@ -7,7 +7,6 @@ import ./craft { Craft }
 import ./film { Film }
 import ./scene { coordinates, number }
 import ./sunlight { Sunlight }
-import ./timeline
 
 // The history and the moves share an axis of time.
 const time_left: F64 = 812
@@ -19,9 +18,12 @@ const moves_height: F64 = 232
 
 const lit_color = "#ffd257"
 const facing_color = "#ff9648"
+const move_color = "#5b8cff"
+const pale_color = "#d3e0ff"
 
-fn time_x(film: Film, tick: Int) -> F64 {
-  time_left + time_width * F64(tick) / F64(max(film.end, 1))
+// A move that's cut short by a clash stops at the end of the axis.
+fn time_x(film: Film, ticks: F64) -> F64 {
+  time_left + time_width * min(ticks, F64(film.end)) / F64(max(film.end, 1))
 }
 
 fn area_text(square_mm: F64) -> Text {
@@ -66,9 +68,16 @@ fn moves(satellite: Craft, film: Film) -> List<Html> {
       shapes.push("<text class='small' x='732' y='{number(middle + 4)}'>{name}</text>")
     }
 
-    start = motion.start else continue
-    bar = "M{number(time_x(film, start))} {y}H{number(time_x(film, min(motion.end(), film.end)))}"
-    shapes.push("<path d='{bar}' stroke='#5b8cff' stroke-width='{number(row * 0.55, 2)}'/>")
+    (start, first_open) = motion.turning_time(motion.pace.most_factor()) else continue
+    end = F64(motion.end())
+    solid_end = if motion.pace.tolerance > 0 { first_open } else { end }
+    width = number(row * 0.55, 2)
+    solid = "M{number(time_x(film, start))} {y}H{number(time_x(film, solid_end))}"
+    shapes.push("<path d='{solid}' stroke='{move_color}' stroke-width='{width}'/>")
+    if solid_end < min(end, F64(film.end)) {
+      pale = "M{number(time_x(film, solid_end))} {y}H{number(time_x(film, end))}"
+      shapes.push("<path d='{pale}' stroke='{pale_color}' stroke-width='{width}' opacity='0.8'/>")
+    }
   }
 
   shapes
@@ -96,13 +105,14 @@ pub fn backdrop(satellite: Craft, film: Film, lights: [Sunlight]) -> Html {
 
 pub fn readings(satellite: Craft, film: Film, tick: Int, light: Sunlight, motors: Int) -> Html {
   whole = sunlight.panel_area(satellite)
-  x = number(time_x(film, tick))
+  x = number(time_x(film, F64(tick)))
+  turning = film.tracks.count(motion => motion.is_turning(tick))
   """
     {arc(96, light.lit / whole, 16, lit_color)}{arc(81, light.facing / whole, 6, facing_color)}
     <text class='share' x='850' y='168'>{(100 * light.lit / whole).to_fixed(0)}%</text>
     <text class='value' x='968' y='208'>{area_text(light.lit)}</text>
     <text class='value' x='968' y='230'>{area_text(light.facing)}</text>
-    <text class='value' x='968' y='348'>{timeline.moving_at(film.tracks, tick)} moving, limit {motors}</text>
+    <text class='value' x='968' y='348'>{turning} moving, limit {motors}</text>
     <path d='M{x} 256V320M{x} 358V590' stroke='#f2f5fb' opacity='0.7'/>
     """
 }

@@ -14,3 +14,25 @@ test "a film runs from stowed to open, or to its clash and no further" (seed: u3
     expect last.parts == satellite.pose(plan.open_tracks(satellite), 0)
   }
 }
+
+test "at any speed, a film ends on the pose of its clash, at the first tick that reaches it" (
+  seed: u32,
+  speed: samples.Hundredths,
+) {
+  var satellite = samples.random_craft(seed, 5)
+  outcome = plan.plan(Sweeper(satellite), 3, 2)
+  :blocked(dead_end) = outcome else return
+  at_one_speed = Film(satellite, 3, outcome)
+  hinge = dead_end.furthest.hinge
+  satellite.panels[hinge].pace = samples.pace_of(speed)
+  film = Film(satellite, 3, outcome)
+  expect film.frames(satellite, 2)[1].parts == satellite.pose(at_one_speed.tracks, at_one_speed.end)
+
+  motion = film.tracks[hinge]
+  turned = [
+    motion.angle_at(film.end - 1),
+    at_one_speed.tracks[hinge].angle_at(at_one_speed.end),
+    motion.angle_at(film.end),
+  ].map(angle => (angle - track.fine(motion.stowed)).abs())
+  expect turned[0] < turned[1] <= turned[2]
+}

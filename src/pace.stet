@@ -41,3 +41,7 @@ pub fn Pace.of(speed: Speed, fastest: Speed, tolerance: Tolerance) -> Pace? {
 pub fn Pace.is_exact(self) -> Bool { @speed == @fastest and @tolerance == 0 }
 
 pub fn Pace.share(self) -> F64 { F64(@speed) / F64(@fastest) }
+
+// What the stated speed is multiplied by, at either end of its range.
+pub fn Pace.least_factor(self) -> F64 { F64(100 - @tolerance) / 100 }
+pub fn Pace.most_factor(self) -> F64 { F64(100 + @tolerance) / 100 }

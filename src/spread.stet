@@ -215,14 +215,11 @@ fn settle(
   :clear
 }
 
-// What the stated speed is multiplied by, at its slowest and at its fastest.
-fn factors(motion: Track) -> [F64; 2] {
-  [F64(100 - motion.pace.tolerance) / 100, F64(100 + motion.pace.tolerance) / 100]
-}
-
 fn span_at(motion: Track, time: F64) -> Span {
-  [slowest, fastest] = factors(motion)
-  Span(motion.steady_angle(time, slowest), motion.steady_angle(time, fastest))
+  Span(
+    motion.steady_angle(time, motion.pace.least_factor()),
+    motion.steady_angle(time, motion.pace.most_factor()),
+  )
 }
 
 fn whole_cell(motions: [Track], from: F64, to: F64) -> Cell {
@@ -253,7 +250,7 @@ pub fn examine(
   // From each of these times to the next, every span changes at a steady rate.
   var times: List<F64> = [F64(from)]
   for motion in motions {
-    for factor in factors(motion) {
+    for factor in [motion.pace.least_factor(), motion.pace.most_factor()] {
       (start, end) = motion.turning_time(factor) else continue
       times += [start, end].filter(time => time > F64(from))
     }
