@@ -14,8 +14,12 @@ const start_interval: Degrees = 5
 // wide margin is also quicker to settle.
 const depths = Depths { never_found: block.contact_tolerance, always_found: 0.09 }
 
-// How many halvings a start may take to settle, before it's passed over.
-const start_allowance = 100_000
+// The work that a whole schedule may spend on settling starts, as `spread.examine` counts it.
+const schedule_allowance = 40_000_000
+
+// A start that needs more than this is passed over. Hard ones can't use up all that's left, and
+// easy ones are settled even when there's none.
+fn start_allowance(left: Int) -> Int { max(left / 16, 30_000) }
 
 fn next_start(planned: Timeline, step: Step, after: Size) -> Size {
   interval = start_interval.units.ceil_div(step.units)
@@ -35,11 +39,19 @@ fn Suspects.are_clear_at_samples(self, tracks: [Track], start: Size) -> Bool {
   @pairs.all(pair => @sweeper.first_clash(@sweeper.pairs[pair], tracks, start) is none)
 }
 
-fn Suspects.are_clear_at_any_speeds(edit self, tracks: [Track], start: Size) -> Bool {
-  var allowance = start_allowance
+fn Suspects.are_clear_at_any_speeds(
+  edit self,
+  tracks: [Track],
+  start: Size,
+  edit left: Int,
+) -> Bool {
+  var allowance = start_allowance(left)
   for place in 0..@pairs.size {
     pair = @sweeper.pairs[@pairs[place]]
-    if spread.examine(@sweeper.satellite, tracks, pair, start, depths, edit allowance) != :clear {
+    before = allowance
+    finding = spread.examine(@sweeper.satellite, tracks, pair, start, depths, edit allowance)
+    left -= before - allowance
+    if finding != :clear {
       @pairs.insert(0, @pairs.remove(place))
       return false
     }
@@ -49,7 +61,13 @@ fn Suspects.are_clear_at_any_speeds(edit self, tracks: [Track], start: Size) -> 
 }
 
 // The hinges that have no start yet stay stowed, so the timeline is clear after each addition.
-fn add_move(sweeper: Sweeper, planned: Timeline, step: Step, hinge: Size) -> Timeline {
+fn add_move(
+  sweeper: Sweeper,
+  planned: Timeline,
+  step: Step,
+  hinge: Size,
+  edit left: Int,
+) -> Timeline {
   claim result.motors == planned.motors
   claim result.tracks[hinge].start is not none
   claim result.tracks == planned.tracks.with_item_at(hinge, Track {
@@ -63,7 +81,7 @@ fn add_move(sweeper: Sweeper, planned: Timeline, step: Step, hinge: Size) -> Tim
     if planned.with_start(hinge, start) is some(tried) {
       // After all of the others, it's the order's own move, which takes the same path at any speed.
       has_one_path = sweeper.satellite.has_exact_speed() or start >= planned.end()
-      is_clear = (has_one_path or suspects.are_clear_at_any_speeds(tried.tracks, start))
+      is_clear = (has_one_path or suspects.are_clear_at_any_speeds(tried.tracks, start, edit left))
         and suspects.are_clear_at_samples(tried.tracks, start)
       if is_clear { return tried }
     }
@@ -80,13 +98,13 @@ pub fn overlap_moves(sweeper: Sweeper, order: [Size], step: Step, motors: Motors
   claim timeline.drives(result.tracks, sweeper.satellite.panels, step) and result.motors == motors
   claim every hinge in order { result.tracks[hinge].start is not none }
 
-  var planned = Timeline(sweeper.satellite.panels, step, motors)
+  var planned = Timeline(sweeper.satellite.panels, step, motors), left = schedule_allowance
   for done, hinge in order {
     invariant every earlier in order[..done] {
       earlier < planned.tracks.size and planned.tracks[earlier].start is not none
     }
 
-    planned = add_move(sweeper, planned, step, hinge)
+    planned = add_move(sweeper, planned, step, hinge, edit left)
   }
 
   planned

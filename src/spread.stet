@@ -90,22 +90,29 @@ fn Middle.new(satellite: Craft, pair: Pair, cell: [Range]) -> Middle {
 // the swings that carry it. Turning it back instead leaves the direction off by at most `drift`. A
 // swing that's parallel to the direction adds nothing, so parts may slide along each other at no
 // cost.
-fn furthest(part: Block, direction: Vec, swings: [Swing], sign: F64) -> [F64; 2] {
-  var furthest = [-F64.infinity(); 2]
-  for corner in part.corners() {
-    var reach = [corner.dot(direction); 2], drift = 0.0
-    for swing in swings {
-      velocity = swing.line.cross(corner - swing.at) * sign
-      rate = velocity.dot(direction)
-      curve = max(swing.line.cross(velocity).dot(direction) * sign, 0)
-      angle = swing.most
-      rest = angle * (drift * velocity.length() + angle * (curve / 2 + angle * rate.abs() / 6))
-      reach[0] += rest + rate.abs() * swing.slack[0] - rate * swing.advance
-      reach[1] += rest + rate.abs() * swing.slack[1] + rate * swing.advance
-      drift += angle * swing.line.cross(direction).length()
+fn furthest(corners: [Vec], direction: Vec, swings: [Swing], sign: F64) -> [F64; 2] {
+  var first = [0.0; 8], last = [0.0; 8], drift = 0.0
+  for swing in swings {
+    angle = swing.most
+    sideways = direction.cross(swing.line)
+    inward = sideways.cross(swing.line)
+    for index in 0..8 {
+      arm = corners[index] - swing.at
+      rate = arm.dot(sideways) * sign
+      curve = max(arm.dot(inward), 0)
+      radius = swing.line.cross(arm).length()
+      rest = angle * (drift * radius + angle * (curve / 2 + angle * rate.abs() / 6))
+      first[index] += rest + rate.abs() * swing.slack[0] - rate * swing.advance
+      last[index] += rest + rate.abs() * swing.slack[1] + rate * swing.advance
     }
 
-    furthest = [max(furthest[0], reach[0]), max(furthest[1], reach[1])]
+    drift += angle * sideways.length()
+  }
+
+  var furthest = [-F64.infinity(); 2]
+  for index, corner in corners {
+    reach = corner.dot(direction)
+    furthest = [max(furthest[0], reach + first[index]), max(furthest[1], reach + last[index])]
   }
 
   furthest
@@ -114,8 +121,8 @@ fn furthest(part: Block, direction: Vec, swings: [Swing], sign: F64) -> [F64; 2]
 // A limit on how small the gap gets in the cell, along a direction from a toward b. The direction
 // is fixed to the link of the chain that has `pivot` swings between it and a.
 fn Middle.least_gap(self, direction: Vec, pivot: Size) -> F64 {
-  a = furthest(@a, direction, @swings[..pivot].reversed(), -1)
-  b = furthest(@b, -direction, @swings[pivot..], 1)
+  a = furthest(@a.corners(), direction, @swings[..pivot].reversed(), -1)
+  b = furthest(@b.corners(), -direction, @swings[pivot..], 1)
   -max(a[0] + b[0], a[1] + b[1])
 }
 
@@ -174,11 +181,18 @@ type Verdict = clear | overlap | in_doubt(Vec, Size)
 
 fn Middle.verdict(self, depths: Depths) -> Verdict {
   var verdict: Verdict = :overlap, best_gap = -F64.infinity()
+  var tried = List<(Vec, Size)>()
   for way in 0..block.parting_count {
     parting = block.parting(@a, @b, way) else continue
     if parting.gap < -depths.never_found { continue }
     own = if way < 3 { 0 } else if way < 6 { @swings.size } else { @swings.size / 2 }
     for pivot in [own, @a_side] {
+      // Parallel edges give the same direction several times over.
+      if tried.any(((other, link)) => link == pivot and other.dot(parting.direction) > 1 - 1e-15) {
+        continue
+      }
+
+      tried.push((parting.direction, pivot))
       least = @least_gap(parting.direction, pivot)
       if least > -depths.always_found { return :clear }
       if least > best_gap {
@@ -205,8 +219,8 @@ fn settle(
       :clear => {}
       :overlap => return :overlap
       :in_doubt(direction, pivot) => {
-        if allowance <= 0 { return :unsettled }
-        allowance -= 1
+        if allowance < cell.size { return :unsettled }
+        allowance -= cell.size
         for half in middle.halves(cell, direction, pivot) { cells.push(half) }
       }
     }
@@ -236,7 +250,8 @@ fn whole_cell(motions: [Track], from: F64, to: F64) -> Cell {
   })
 }
 
-// Looks at every moment from the tick `from` on. Each halving uses up one of the allowance.
+// Looks at every moment from the tick `from` on. Each halving takes one from the allowance for each
+// hinge between the parts, which is about in step with the time that it takes.
 pub fn examine(
   satellite: Craft,
   tracks: [Track],
