@@ -1,5 +1,6 @@
 // Plans a deployment. The search and the schedule propose one, and a plain check of every pair of
 // parts at every sampled step decides.
+import parallel
 import ./block { Block }
 import ./craft { Craft }
 import ./graze
@@ -52,6 +53,25 @@ fn is_clear_at(satellite: Craft, tracks: [Track], tick: Int) -> Bool {
   panels_are_clear(satellite.pose(tracks, tick), satellite.panels.size)
 }
 
+// The steps are shared among the cores in batches, since a slow hinge can make millions of them.
+const batch_size = 1000
+
+fn batch_is_clear(satellite: Craft, planned: Timeline, batch: Size) -> Bool {
+  claim if result {
+    every tick in 0..=planned.end() {
+      if tick / batch_size == batch {
+        no_panel_overlaps(satellite, satellite.pose(planned.tracks, tick))
+      }
+    }
+  }
+
+  for tick in batch * batch_size..min((batch + 1) * batch_size, planned.end() + 1) {
+    if not is_clear_at(satellite, planned.tracks, tick) { return false }
+  }
+
+  true
+}
+
 fn is_clear(satellite: Craft, planned: Timeline) -> Bool {
   claim if result {
     every tick in 0..=planned.end() {
@@ -59,11 +79,8 @@ fn is_clear(satellite: Craft, planned: Timeline) -> Bool {
     }
   }
 
-  for tick in 0..planned.end() + 1 {
-    if not is_clear_at(satellite, planned.tracks, tick) { return false }
-  }
-
-  true
+  count = planned.end() / batch_size + 1
+  not parallel.filled_by(count, batch => batch_is_clear(satellite, planned, batch)).has(false)
 }
 
 pub fn stowed_tracks(satellite: Craft) -> List<Track> {
@@ -137,7 +154,7 @@ pub data NeedsFinerStep { step: Step }
 fn clashes_at_own_speeds(sweeper: Sweeper, step: Step, order: [Size]) -> Bool {
   if sweeper.satellite.panels.all(panel => panel.pace.speed == panel.pace.fastest) { return false }
   tracks = one_at_a_time(sweeper.satellite, step, order)
-  sweeper.pairs.any(pair => sweeper.first_clash(pair, tracks, 0) is not none)
+  parallel.map(sweeper.pairs, pair => sweeper.first_clash(pair, tracks, 0) is not none).has(true)
 }
 
 // Whether the order that's found at this step has a graze, or overlaps at a sample.

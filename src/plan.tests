@@ -21,6 +21,13 @@ test "the final check refuses a clash partway, or at the very last step" {
   expect not is_clear(satellite, swing)
 }
 
+test "the final check refuses a clash on either side of the end of a batch" {
+  satellite = flap_and_cube(50)
+  start = each(batch_size - 2..batch_size + 1)
+  jump = Timeline(satellite.panels, 90, 1).with_start(0, start) else panic("the motor is free")
+  expect not is_clear(satellite, jump) and is_clear(flap_and_cube(60), jump)
+}
+
 // Three flaps in a row, and two posts that are out of their way.
 fn spread_out() -> Craft {
   panels = List.filled_by(3, index => {
