@@ -21,11 +21,13 @@ pub data Leaf {
   inset: F64 = 0,
   shift: F64 = 0,
   cells: Text = "front",
+  degrees_per_second: F64? = none,
 }
 
 pub data Draft {
   motors: Int,
   degrees_per_second: F64 = 30,
+  speed_tolerance: Int = 0,
   sun: [F64; 3] = [0.0, 0.0, 1.0],
   body: [F64; 3],
   antennas: List<Antenna> = [],
@@ -205,6 +207,15 @@ pub fn Draft.angles_at(self, starts: [F64], time: F64) -> List<F64> {
 }
 
 pub fn Draft.travel(self, hinge: Size) -> F64 { (@open()[hinge] - @stowed()[hinge]).abs() }
+
+pub fn Draft.speeds(self) -> List<F64> {
+  @panels.map(leaf => leaf.degrees_per_second else @degrees_per_second)
+}
+
+// The same at these speeds, with the times in seconds.
+pub fn Draft.angles_after(self, starts: [F64], speeds: [F64], seconds: F64) -> List<F64> {
+  @angles_at(List.filled_by(starts.size, hinge => (starts[hinge] - seconds) * speeds[hinge]), 0)
+}
 
 // The starts if each hinge waits for the one before it to be open.
 pub fn Draft.in_turn(self, order: [Size]) -> List<F64> {

@@ -1,5 +1,6 @@
 import ./craft { Craft }
 import ./design
+import ./drafts { Draft, Leaf }
 import ./graze
 import ./samples
 
@@ -71,4 +72,36 @@ test "the final check refuses a schedule that's only clear at the stated speeds"
   expect not graze.may_graze(satellite, tracks)
   tracks[1].start = 60
   expect graze.may_graze(satellite, tracks) and not graze.has_graze(satellite, tracks)
+}
+
+// Panels that are folded like an accordion. With such a tolerance, they could curl in many ways.
+fn loose_accordion(count: Int) -> Craft {
+  panels = List.filled_by(count, index => Leaf {
+    name: "p{index}",
+    parent: if index == 0 { "body" } else { "p{index - 1}" },
+    face: if index == 0 { "+x" } else { ["back", "front"][index % 2] },
+    edge: if index == 0 { "+z" } else { "tip" },
+    width: 96,
+    length: 290,
+    thickness: 2,
+    stowed: 0,
+    open: if index == 0 { 90 } else { 180 },
+  })
+
+  draft = Draft { motors: count, speed_tolerance: 50, body: [100.0, 100.0, 300.0], panels }
+  design.parse(draft.file()).satellite
+}
+
+test "a start that takes too much work to settle is passed over for a later one" {
+  set_time_limit(120s)
+  sweeper = Sweeper(loose_accordion(8))
+  planned = overlap_moves(sweeper, [0, 1, 2, 3, 4, 5, 6], 1, 8)
+  found = [schedule_allowance, 0].map(allowance => {
+    var left = allowance
+    tracks = add_move(sweeper, planned, 1, 7, edit left).tracks
+    expect not graze.may_graze(sweeper.satellite, tracks)
+    tracks[7].start else panic("it was given a start")
+  })
+
+  expect found[0] < found[1] < planned.end()
 }

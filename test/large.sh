@@ -23,6 +23,11 @@ grep -F 'Clear: it opens in 60.00 s with 4 motors.' out
 grep -F 'Nothing overlaps at any of 180,001 steps' out
 grep -qF '>100%<' large.svg
 
+# With ten motors, a whole wing's hinges are each somewhere in a range at once. Every start is still
+# settled, and it takes just a ninth longer than the 24 s at the stated speeds.
+"$PROGRAM" large.json large.svg --tolerance 10 --motors 10 > out
+grep -F 'Clear: it opens in at most 26.6667 s with 10 motors.' out
+
 # The largest parts that are allowed, side by side, so that each slides along its neighbors. Looking
 # between the samples mustn't take these a tenth of a millimeter at a time, or make the step finer.
 slab() {
@@ -36,3 +41,6 @@ echo "{\"motors\": 1, \"body\": [100000, 100000, 100000], \"panels\": [$slabs]}"
 
 "$PROGRAM" slabs.json slabs.svg > out
 tail -n 1 out | grep -F 'Nothing overlaps at any of 7,201 steps, 1° apart.'
+
+"$PROGRAM" slabs.json slabs.svg --tolerance 50 --motors 40 > out
+grep -F 'Clear: it opens in at most 12.00 s with 40 motors.' out

@@ -1,0 +1,127 @@
+// These tests follow the printed schedule on the model, at speeds that are off by up to the
+// tolerance.
+import json
+import random
+import ./design
+import ./drafts { Draft }
+import ./report
+
+// A clear report. The times are in seconds, for each panel in the file's order.
+data Told { tick: F64, starts: List<F64>, ends: List<F64> }
+
+fn number(word: Str) -> F64 { word.trim_suffix("°").to_float() else panic("it's a number") }
+
+fn report_lines(draft: Draft) -> List<Text> {
+  described = design.parse(draft.file())
+  found = find(Sweeper(described.satellite), none, described.motors)
+  report.text(described, found.step, found.is_too_coarse, found.outcome).lines().map(x => "{x}")
+}
+
+fn read_clear_report(draft: Draft, lines: [Text]) -> Told? {
+  if not lines[1].starts_with("Clear:") { return none }
+  step = number(lines[6 + draft.panels.size].words().list()[7])
+  tick = step / (draft.speeds().max() else panic("there are panels"))
+  rows = draft.panels.map(leaf => {
+    row = lines[5..].first_where(line => line.ends_with(leaf.name)) else panic("it has a row")
+    words = row.words().list()
+    [0, 2].map(column => (number(words[column]) / tick).round() * tick)
+  })
+
+  Told { tick, starts: rows.map(row => row[0]), ends: rows.map(row => row[1]) }
+}
+
+// Often one extreme or the other.
+fn any_speeds(edit rng: random.Rng, draft: Draft) -> List<F64> {
+  draft.speeds().map(speed => {
+    speed * (1 + F64(draft.speed_tolerance) / 100 * (4 * rng.float() - 2).clamp(-1, 1))
+  })
+}
+
+fn expect_safe_to_follow(edit rng: random.Rng, draft: Draft, told: Told) {
+  last_end = told.ends.max() else panic("there are panels")
+  for hinge, speed in draft.speeds() {
+    slowest = speed * F64(100 - draft.speed_tolerance) / 100
+    spare = told.ends[hinge] - told.starts[hinge] - draft.travel(hinge) / slowest
+    expect -1e-9 < spare < told.tick - 1e-9
+  }
+
+  var seconds = 0.0
+  while seconds < last_end {
+    expect draft.overlaps(draft.angles_after(told.starts, draft.speeds(), seconds)) == []
+    seconds += told.tick
+  }
+
+  for _ in 0..1500 {
+    speeds = any_speeds(edit rng, draft)
+    moment = rng.float() * last_end
+    angles = draft.angles_after(told.starts, speeds, moment)
+    expect draft.overlaps(angles, 0.1) == []
+
+    later = draft.angles_after(told.starts, speeds, moment + 1e-7)
+    turns = List.filled_by(angles.size, hinge => (later[hinge] - angles[hinge]).abs())
+    expect turns.count(turn => turn > 0) <= draft.motors
+  }
+}
+
+fn with_any_speeds(edit rng: random.Rng, take draft: Draft) -> Draft {
+  draft.speed_tolerance = [0, 2, 10, 50][rng.below(4)]
+  for edit leaf in draft.panels {
+    if rng.chance(0.5) { leaf.degrees_per_second = [12.5, 21.0, 45.0][rng.below(3)] }
+  }
+
+  draft
+}
+
+test "at any speeds in range, a schedule keeps every rule, and a blocked design is as it was" {
+  set_time_limit(120s)
+  var clear = 0, blocked = 0
+  for seed in 0..60 {
+    var rng = random.new(u32(seed))
+    exact = drafts.crowded_draft(u32(seed), 4)
+    draft = with_any_speeds(edit rng, exact)
+    lines = report_lines(draft)
+    if read_clear_report(draft, lines) is some(told) {
+      expect_safe_to_follow(edit rng, draft, told)
+      clear += 1
+    } else {
+      expect lines == report_lines(exact)
+      blocked += 1
+    }
+  }
+
+  // Otherwise the samples would be too easy to show anything.
+  expect clear >= 15 and blocked >= 15
+}
+
+const kestrel: Str = embed "../examples/kestrel.json"
+
+// Its tips and flaps start as soon as there's room, so a margin that's too small would be a clash.
+test "the example can be followed at any speeds in range" {
+  set_time_limit(120s)
+  var rng = random.new(u32(each(0..4)))
+  draft = with_any_speeds(edit rng, Draft { ..json.decode<Draft>(kestrel), motors: 8 })
+  told = read_clear_report(draft, report_lines(draft)) else panic("the example is clear")
+  expect_safe_to_follow(edit rng, draft, told)
+}
+
+// The tip is trapped behind its wing, so the worst mix is a slow wing and a fast tip.
+test "a tip starts at the first 5° of the fastest hinge that's clear at the worst speeds" {
+  var draft = json.decode<Draft>(kestrel)
+  draft.panels.truncate(2)
+  draft.speed_tolerance = each(0, 2, 25)
+  draft.panels[1].degrees_per_second = each(18.0, 29.0, 50.0)
+  told = read_clear_report(draft, report_lines(draft)) else panic("it's clear")
+
+  [wing, tip] = draft.speeds()[..] else panic("there are two")
+  worst = [
+    wing * F64(100 - draft.speed_tolerance) / 100,
+    tip * F64(100 + draft.speed_tolerance) / 100,
+  ]
+  interval = 5 / max(wing, tip)
+  expect (told.starts[1] / interval).is_near((told.starts[1] / interval).round(), 1e-9)
+  for (start, depth) in [(told.starts[1], 0.1), (told.starts[1] - interval, 0.0005)] {
+    poses = List.filled_by(2000, ms => draft.angles_after([0, start], worst, start + F64(ms) / 500))
+    expect poses.any(angles => not draft.overlaps(angles, depth).is_empty())
+      == (start < told.starts[1])
+  }
+}
