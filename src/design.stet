@@ -210,6 +210,9 @@ pub fn parse(source: [u8], asked: Tolerance? = none) -> Design {
   for done, entry in file.panels {
     invariant panels.size == done
     invariant every index in 0..done { file.panels[index].describes(panels[index], panels) }
+    invariant every index in 0..done {
+      Pace.of(file.speed_of(file.panels[index]), fastest, tolerance) == panels[index].pace
+    }
 
     own_pace = Pace.of(file.speed_of(entry), fastest, tolerance)
       else fail InvalidDesign { message: "no hinge may be more than 100 times as fast as another" }

@@ -84,6 +84,13 @@ fn run(options: Options) -> u8 {
     }
   }
 
+  // A step that was asked for turns off the check between samples, which other speeds depend on.
+  claim before answer.find(sweeper, asked, _) {
+    asked is none or every panel in sweeper.satellite.panels {
+      panel.pace.speed == panel.pace.fastest and panel.pace.tolerance == 0
+    }
+  }
+
   // The report and the picture are of that plan.
   claim before report.text(described, step, _, outcome) { was_planned(described, step, outcome) }
   claim before animation.svg(described, step, outcome, _) { was_planned(described, step, outcome) }

@@ -30,6 +30,8 @@ fn in_units(speed: Speed, places: Size) -> i128 {
 pub fn Pace.of(speed: Speed, fastest: Speed, tolerance: Tolerance) -> Pace? {
   require speed <= fastest
 
+  claim if result is some(found) { found.tolerance == tolerance }
+
   places = max(digits(speed).1, digits(fastest).1)
   own_units = in_units(speed, places)
   fastest_units = in_units(fastest, places)

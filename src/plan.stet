@@ -57,6 +57,8 @@ fn is_clear_at(satellite: Craft, tracks: [Track], tick: Int) -> Bool {
 const batch_size = 1000
 
 fn batch_is_clear(satellite: Craft, planned: Timeline, batch: Size) -> Bool {
+  require planned.tracks.size == satellite.panels.size
+
   claim if result {
     every tick in 0..=planned.end() {
       if tick / batch_size == batch {
@@ -73,6 +75,8 @@ fn batch_is_clear(satellite: Craft, planned: Timeline, batch: Size) -> Bool {
 }
 
 fn is_clear(satellite: Craft, planned: Timeline) -> Bool {
+  require planned.tracks.size == satellite.panels.size
+
   claim if result {
     every tick in 0..=planned.end() {
       no_panel_overlaps(satellite, satellite.pose(planned.tracks, tick))
@@ -80,7 +84,14 @@ fn is_clear(satellite: Craft, planned: Timeline) -> Bool {
   }
 
   count = planned.end() / batch_size + 1
-  not parallel.filled_by(count, batch => batch_is_clear(satellite, planned, batch)).has(false)
+  are_clear = parallel.filled_by(count, batch => batch_is_clear(satellite, planned, batch))
+  prove every tick in 0..=planned.end() {
+    if are_clear[tick / batch_size] {
+      no_panel_overlaps(satellite, satellite.pose(planned.tracks, tick))
+    }
+  }
+
+  not are_clear.has(false)
 }
 
 pub fn stowed_tracks(satellite: Craft) -> List<Track> {

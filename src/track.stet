@@ -26,6 +26,10 @@ fn Track.travel(self) -> Degrees { (@open - @stowed).abs() }
 fn Track.ticks_at(self, percent: Int) -> Size {
   require 50 <= percent <= 100
 
+  spec needed = @pace.fastest * @travel().units * 100
+  spec each_tick = @pace.speed * @step.units * percent
+  claim each_tick * (result - 1) < needed <= each_tick * result
+
   distance = @pace.fastest * @travel().units * 100
   per_tick = @pace.speed * @step.units * percent
   Size((distance + per_tick - 1) / per_tick)
@@ -95,4 +99,53 @@ pub proof fn turns_smoothly(track: Track, tick: Size) {
   claim (after != before) == track.is_turning(tick)
   claim if track.is_turning(tick) { track.is_moving(tick) }
   claim if track.pace.tolerance == 0 { track.is_turning(tick) == track.is_moving(tick) }
+
+  if track.start is some(start) and track.is_turning(tick) {
+    spec rate = track.pace.speed * fine(track.step).units
+    spec done = rate * (tick - start)
+    spec all_units = fine(track.travel()).units
+    mul_monotonic(track.pace.speed, track.pace.fastest, fine(track.step).units)
+    mul_monotonic(100, fine(track.step).units, track.pace.speed)
+    quotient_steps(done, rate, track.pace.fastest, fine(track.step).units)
+    mul_monotonic(tick - start, track.ticks_at(100) - 1, track.pace.speed * track.step.units)
+    prove done < all_units * track.pace.fastest
+    quotient_bound(done, track.pace.fastest, all_units)
+    prove (before.units - fine(track.stowed).units).abs() == done / track.pace.fastest
+    if not track.is_turning(tick + 1) {
+      prove tick + 1 - start == track.ticks_at(100)
+      prove done + rate >= all_units * track.pace.fastest
+      quotient_bound(done + rate, track.pace.fastest, all_units)
+    } else {
+      prove (after.units - fine(track.stowed).units).abs() == (done + rate) / track.pace.fastest
+    }
+  }
+}
+
+proof fn quotient_steps(total: Int, added: Int, divisor: Int, most: Int) {
+  require 0 <= total, 1 <= divisor <= added <= divisor * most
+
+  claim 1 <= (total + added) / divisor - total / divisor <= most
+
+  quotient_bound(total + added, divisor, total / divisor + 1)
+  quotient_bound(total + added, divisor, total / divisor + most + 1)
+}
+
+// Take any speed that's in range, or faster: `parts` out of `whole` of the stated one. From its end
+// on, the hinge has had time to turn all the way. So it only ever turns while it has a motor.
+pub proof fn is_open_by_its_end(track: Track, parts: Size, whole: Size, tick: Size) {
+  require 100 * parts >= (100 - track.pace.tolerance) * whole
+
+  claim if track.start is some(start) and start <= tick and not track.is_moving(tick) {
+    track.step.units * track.pace.speed * parts * (tick - start)
+      >= (track.open - track.stowed).abs().units * track.pace.fastest * whole
+  }
+
+  if track.start is some(start) and start <= tick and not track.is_moving(tick) {
+    spec rate = track.step.units * track.pace.speed
+    spec slowest = 100 - track.pace.tolerance
+    spec needed = track.travel().units * track.pace.fastest
+    mul_monotonic(track.duration(), tick - start, rate * slowest)
+    mul_monotonic(100 * needed, rate * slowest * (tick - start), whole)
+    mul_monotonic(slowest * whole, 100 * parts, rate * (tick - start))
+  }
 }
