@@ -104,20 +104,11 @@ pub proof fn turns_smoothly(track: Track, tick: Size) {
     spec rate = track.pace.speed * fine(track.step).units
     spec done = rate * (tick - start)
     spec all_units = fine(track.travel()).units
-    mul_monotonic(track.pace.speed, track.pace.fastest, fine(track.step).units)
-    mul_monotonic(100, fine(track.step).units, track.pace.speed)
     quotient_steps(done, rate, track.pace.fastest, fine(track.step).units)
     mul_monotonic(tick - start, track.ticks_at(100) - 1, track.pace.speed * track.step.units)
-    prove done < all_units * track.pace.fastest
     quotient_bound(done, track.pace.fastest, all_units)
     prove (before.units - fine(track.stowed).units).abs() == done / track.pace.fastest
-    if not track.is_turning(tick + 1) {
-      prove tick + 1 - start == track.ticks_at(100)
-      prove done + rate >= all_units * track.pace.fastest
-      quotient_bound(done + rate, track.pace.fastest, all_units)
-    } else {
-      prove (after.units - fine(track.stowed).units).abs() == (done + rate) / track.pace.fastest
-    }
+    if not track.is_turning(tick + 1) { quotient_bound(done + rate, track.pace.fastest, all_units) }
   }
 }
 
@@ -125,9 +116,6 @@ proof fn quotient_steps(total: Int, added: Int, divisor: Int, most: Int) {
   require 0 <= total, 1 <= divisor <= added <= divisor * most
 
   claim 1 <= (total + added) / divisor - total / divisor <= most
-
-  quotient_bound(total + added, divisor, total / divisor + 1)
-  quotient_bound(total + added, divisor, total / divisor + most + 1)
 }
 
 // Take any speed that's in range, or faster: `parts` out of `whole` of the stated one. From its end
@@ -146,6 +134,5 @@ pub proof fn is_open_by_its_end(track: Track, parts: Size, whole: Size, tick: Si
     spec needed = track.travel().units * track.pace.fastest
     mul_monotonic(track.duration(), tick - start, rate * slowest)
     mul_monotonic(100 * needed, rate * slowest * (tick - start), whole)
-    mul_monotonic(slowest * whole, 100 * parts, rate * (tick - start))
   }
 }
