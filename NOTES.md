@@ -45,7 +45,7 @@
   hinge's turning and the end of each other move. That isn't always the shortest schedule.
 - With a tolerance or different speeds, a start works if a motor is free and parts only touch, at any
   mix of speeds. It doesn't if they overlap at a sample at the stated speeds, or by over 0.1 mm at
-  any. In between, it may go either way.
+  any. In between, it may go either way. README.md says when a start is passed over unsettled.
 - Times have two decimal places, or as many more as it takes for every start and end in the schedule
   to be within a quarter of a step of the one that was checked.
 - The round steps are 1°, 0.5°, 0.25°, 0.1°, 0.05°, 0.025°, 0.01°, 0.005°, 0.002° and 0.001°. The

@@ -7,6 +7,7 @@ of sunlit panel area. If no order is clear, the animation runs as far as a clash
     stet release -o out/wings
     out/wings examples/kestrel.json /tmp/kestrel.svg
     out/wings examples/kestrel.json /tmp/kestrel.svg --motors 1 --azimuth 120 --elevation -20
+    out/wings examples/kestrel.json /tmp/kestrel.svg --tolerance 10
     out/wings examples/snagged.json /tmp/snagged.svg
 
 Open the SVG in a browser. The exit code is 0 if the design is clear, 1 if it's blocked, 2 for bad
@@ -18,6 +19,28 @@ more than 0.1 mm into another, in the schedule or in the order after "One at a t
 from the parts' sizes, and gets finer (1°, 0.5°, 0.25°, 0.1° and so on) until that holds or the design
 is blocked. If even 0.001° isn't enough, the report ends with a line that begins "Careful".
 `--step DEGREES` sets your own step, and then only the samples are looked at.
+
+## Real hinges
+
+A panel may have its own speed, and `speed_tolerance` or `--tolerance` says by how many percent each
+hinge may be fast or slow. Each starts on time, and turns at a steady speed in its range, whatever the
+others do. "Clear" then holds at every mix of those speeds, and the totals say "at most".
+
+Time is sampled as often as the fastest hinge turns one step. A move ends at the first sample at which
+it would be open at its slowest, and holds its motor until then. The animation shows the stated
+speeds, and a hinge's bar is paler from when it could first be open. `--step` can't be used with a
+tolerance or with different speeds, and no hinge may be more than 100 times as fast as another.
+
+The step only gets finer where the order needs that: if it goes more than 0.1 mm into something, or
+overlaps at all at one of a slower hinge's samples. A start that isn't clear just gives way to a later
+one.
+
+**A start that takes too long to settle is passed over too,** so the schedule is still safe, but may
+be longer than it need be. The ranges of time and speed are halved until each part of them is clear,
+and a halving costs one unit for each hinge between the two parts in question. A schedule has 40
+million units. A start may use a sixteenth of those that are left, or 30,000 if that's more, so the
+answer doesn't depend on the computer's speed. In our trials it took long chains with many hinges
+moving at once: four wings of ten at 10% had no such start with twelve motors, but some with twenty.
 
 ## Describing a satellite
 
@@ -38,8 +61,9 @@ Lengths are in millimeters, and angles in degrees. The body is a box, centered o
 }
 ```
 
-You may also give `sun`, the direction toward it (by default `[0, 0, 1]`), and the hinges' speed,
-`degrees_per_second` (30). An antenna is a square rod that's fixed to the body. A panel has:
+You may also give `sun`, the direction toward it (by default `[0, 0, 1]`), the hinges' speed,
+`degrees_per_second` (30), and `speed_tolerance`, a whole percentage from 0 (the default) to 50. An
+antenna is a square rod that's fixed to the body. A panel has:
 
 | Field | Meaning |
 |-|-|
@@ -50,6 +74,7 @@ You may also give `sun`, the direction toward it (by default `[0, 0, 1]`), and t
 | `stowed`, `open` | At 90° it stands straight out, and at 180° it continues the parent's face |
 | `lift`, `inset`, `shift` | Optional. They move the hinge off the face, in from the edge, and along it |
 | `cells` | The side with solar cells: `front` (the default), `back` or `both` |
+| `degrees_per_second` | Optional. Its hinge's own speed, in place of the design's |
 
 The body's sides are `+x`, `-x`, `+y`, `-y`, `+z` and `-z`. A panel's are `front`, `back`, `root` (at
 its hinge), `tip`, and `left` and `right` as seen from the front with the tip up. On the body, a
@@ -62,6 +87,7 @@ panel that's folded underneath, as examples/kestrel.json does.
 - A design that only opens with two hinges turning together is blocked, as examples/snagged.json is.
 - A hinge makes one whole move, and never stops partway or turns back.
 - A move may start as another ends, with no rest for the motor, and the printed times are rounded.
+- The tolerance covers a hinge's speed, and not a late start or a speed that changes on the way.
 - The search never gives up, however long it takes.
 - Panels are rectangles, and a design can't say how an antenna is turned about its length.
 
@@ -69,39 +95,48 @@ Forty panels take a few seconds. A long chain that snags at the very end can tak
 each panel in the chain, even if another order turns out to be clear: about 10 s for one wing of
 fourteen, and 40 s for sixteen. Each time that the step gets finer, the design is planned again.
 
+Forty panels at 10% take a few seconds too, or up to about 40 s if they all have motors. Every sample
+is checked, so one fast hinge among slow ones costs time. If it's 100 times as fast as the other 39,
+four motors make 19 million samples, which take about a minute on four cores. Fewer motors make more.
+
 ## How sure it is
 
 **Proved,** of every plan that the planner accepts:
 - Every hinge starts at its stowed angle and finishes exactly at its open one. It never turns back,
-  and never moves more than one step at a time.
-- No more hinges move at once than the motor limit.
+  and at its stated speed it never moves more than one step at a time.
+- At any speeds within the tolerance, each hinge is open by its end, and no more hinges move at once
+  than the motor limit.
 - The schedule has one row for each hinge, in order of starting, with the steps and the angles of the
   plan that was checked. Its rows keep the motor limit too. This stops before the rows are turned
   into text, with names and seconds.
 
 **Proved,** of the rest of the command:
-- What's planned is the file that you named. No panel or antenna is left out. The speed, the body's
-  size, each antenna's thickness, and each panel's parent, size and two angles are the file's. So is
-  the motor limit, unless `--motors` is given. This starts from the decoded JSON and options, and
-  doesn't cover the sun, or where a hinge or an antenna's ends are put.
+- What's planned is the file that you named. No panel or antenna is left out. The body's size, each
+  antenna's thickness, and each panel's parent, size, speed and two angles are the file's. So are the
+  motor limit and the tolerance, unless an option replaces them. This starts from the decoded JSON and
+  options. It doesn't cover the sun, where a hinge or an antenna's ends are put, or turning a speed
+  into a fraction of the fastest.
 - In every pose, a panel keeps its width, length and thickness, and is placed by its own hinge and
   those that carry it. A hinge's line stays where it's mounted, and the body and antennas stay still.
   This doesn't cover the arithmetic that turns a panel, so its staying rigid and joined is tested.
 - The report and the picture are made from the planner's answer for that design. A run exits with 0
   only when the plan is clear and both have been written, apart from one that only prints the help.
 - The step is the one that you asked for. If you gave none, it's a round one, and is only finer than
-  the first that's tried if the check between samples failed at every round step on the way.
+  the first that's tried if, at every round step on the way, the check between samples failed or the
+  order overlapped at a slower hinge's sample. Nothing is planned with `--step` unless the hinges have
+  one speed and no tolerance.
 - The picture is only saved once its file has been found not to be the design, and neither its name
   nor that of the file that it links to ends in `.json`, in capitals or not.
 
 **Checked on every run.** It's proved that none of these checks can be skipped. If either of the first
 two failed, the program would stop with an error and write nothing.
 - Before a plan is accepted, each panel is tested against every other part at every sampled step of
-  the schedule. It's proved that no step, panel or other part is left out. This doesn't cover the
-  order that's printed after "One at a time".
+  the schedule, at the stated speeds. It's proved that no step, panel or other part is left out. This
+  doesn't cover the order that's printed after "One at a time".
 - Before a clash is reported, its two parts are found to overlap in that pose, by over 0.0004 mm.
 - Without `--step`, each panel is tested against every other part between the samples, both in the
-  schedule and with the order's moves made one after another. It's proved that a plan which fails is
+  schedule and with the order's moves made one after another. With a tolerance, the schedule is also
+  tested at every mix of speeds, with no limit on the work. It's proved that a plan which fails is
   only called clear at 0.001°, and that its report then ends with the warning.
 
 **Only tested:**
@@ -110,6 +145,9 @@ two failed, the program would stop with an error and write nothing.
   with a test of their edges.
 - That the check between samples finds every overlap of more than 0.1 mm, and none that's much less.
   It's compared with the model, followed in tiny steps, on drawn designs that just hit or just miss.
+- The same of the check at every mix of speeds. It's compared with a search of the model's moments and
+  speeds, and printed schedules are followed on the model at drawn speeds.
+- That a move gets the earliest start that works, and that a blocked design stays so at other speeds.
 - That panels stay rigid, and joined at their hinges, on those files and on a chain of 300 panels.
 - That an order is found whenever there is one, that it's clear one move at a time, that a clash can
   be reached by the moves that are printed, and that no order opens all of the hinges that are blamed.
