@@ -1,11 +1,14 @@
 # Notes
 
 ## Open questions
-- A slower hinge is sampled at angles that the search skips, so an order that's clear at one speed may
-  overlap at a sample, by however little. Is that an order which "needs" a finer step? We take it to
-  be, since nothing may overlap at a sample. So a design that's clear at one speed, with an overlap of
-  under 0.1 mm between samples, may be blocked at different speeds. At 0.001° there's no finer step,
-  so the search is run again on the hinges' own samples, and a clash's angle may have more places.
+- A timer's tick may fall between two samples, as 3.5 s does at 25° a second and 1° a step. The move
+  starts right on the tick, and is checked so. Does it still end on a sample? We take it to, as every
+  move does. So a move of 4 s from 3.50 s ends at 7.52 s, and one that needs its motor misses the tick
+  at 7.50 s. "One at a time" adds up the lengths that the moves have without a timer.
+- Such a move is sampled at angles that the search skips, so it may overlap at a sample though the
+  order is clear. Should that make the step finer, as it does for a slower hinge? We take it not to,
+  since it's the start that's at fault. The move waits for a tick at which no sample overlaps, even
+  if nothing else is moving.
 
 ## Rules that always hold
 1. A plan that's accepted never has two parts overlapping at any sampled step, at the stated speeds.
@@ -20,6 +23,7 @@
 8. Unless we set the step ourselves or are warned, nothing that's called clear has one part more than
    0.1 mm into another at any moment, at any speeds within the tolerance.
 9. A run never writes to a name that ends in .json.
+10. With a timer, every start that's printed is exactly a whole number of its ticks.
 
 ## Other rules
 - Parts may touch. At a sampled step, up to 0.0005 mm of overlap counts as touching, and over
@@ -27,6 +31,10 @@
 - Between samples, each hinge turns steadily from its start, so it may be open before its move's last
   sample. An overlap there of less than 0.0999 mm doesn't make the step finer. With a tolerance or
   different speeds, only the order can make it finer, and never the schedule.
+- A slower hinge is sampled at angles that the search skips. An order that overlaps at one of those,
+  by however little, needs a finer step. So a design that's clear at one speed, with an overlap of
+  under 0.1 mm between samples, may be blocked at different speeds. At 0.001° there's no finer step,
+  so the search is run again on the hinges' own samples, and a clash's angle may have more places.
 - Antennas may overlap the body and each other. One that runs along an axis has its sides toward the
   other two.
 - A hinge turns through every angle between its two, so 350° to 10° goes the long way around.
@@ -43,11 +51,16 @@
 - Where several orders are clear, the search leans toward the order in the file.
 - Each move, in the order found, gets the earliest start that works, trying every 5° of the fastest
   hinge's turning and the end of each other move. That isn't always the shortest schedule.
+- With a timer, each of those starts is put off to the next tick. Once a move could have started but
+  for the timer, it tries every tick. Of several ticks from one sample to the next, it tries the first.
+- A design that's blocked without a timer has the same report and picture with one. A timer changes
+  the schedule, so at one speed it may change the step too. A finer step may then find an overlap of
+  under 0.1 mm that blocks the design.
 - With a tolerance or different speeds, a start works if a motor is free and parts only touch, at any
   mix of speeds. It doesn't if they overlap at a sample at the stated speeds, or by over 0.1 mm at
   any. In between, it may go either way. README.md says when a start is passed over unsettled.
 - Times have two decimal places, or as many more as it takes for every start and end in the schedule
-  to be within a quarter of a step of the one that was checked.
+  to be within a quarter of a step of the one that was checked. With a timer, starts aren't rounded.
 - The round steps are 1°, 0.5°, 0.25°, 0.1°, 0.05°, 0.025°, 0.01°, 0.005°, 0.002° and 0.001°. The
   first that's tried is the largest at which no part can jump through another, or else the finest.
   If the step in use is coarse enough for such a jump, a clear report ends with a warning.
