@@ -3,7 +3,7 @@ import random
 import ./block { Block, Vec, vec }
 import ./craft { Craft, Fixture, Panel, Seat, Side }
 import ./pace { Pace }
-import ./track { Angle, Step, Track }
+import ./track { Angle, Lag, Step, Track }
 
 pub fn body() -> Fixture {
   Fixture { name: "body", block: Block.upright(vec(0, 0, 0), [100.0, 100.0, 100.0]) }
@@ -114,4 +114,9 @@ pub type Hundredths = Int where 1 <= it <= 100
 
 pub fn pace_of(speed: Hundredths, tolerance: pace.Tolerance = 0) -> Pace {
   Pace { speed, fastest: 100, tolerance }
+}
+
+// Often none at all.
+pub fn any_lag(edit rng: random.Rng, step: Step) -> Lag {
+  if rng.chance(0.5) { 0 } else { Lag.units(rng.below(step.units * track.lag_units)) }
 }

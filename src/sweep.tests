@@ -16,7 +16,8 @@ test "skipping ahead finds the same clash as trying every tick" (seed: u32, star
     }
   }
 
-  poses = List.filled_by(120 + 300 + 1, tick => satellite.pose(tracks, tick))
+  for edit motion in tracks { motion.lag = samples.any_lag(edit rng, 2) }
+  poses = List.filled_by(120 + 300 + 2, tick => satellite.pose(tracks, tick))
   sweeper = Sweeper(satellite)
   for pair in sweeper.pairs {
     expected = poses.find_where(blocks => block.gap(blocks[pair.a], blocks[pair.b]) < -tolerance)

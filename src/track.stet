@@ -10,8 +10,22 @@ pub type FineDegrees = Decimal(12)
 // How far the fastest hinge turns from one tick to the next, at its stated speed.
 pub type Step = Degrees where 0.001 <= it <= 360
 
-// A hinge with no start stays stowed.
-pub data Track { stowed: Angle, open: Angle, step: Step, pace: Pace = Pace {}, start: Size? = none }
+// A time, as the degrees that the fastest hinge turns in it. It has two places fewer than an angle,
+// so that even the slowest hinge turns a little in any of them.
+pub type Lag = Decimal(10)
+
+pub const lag_units = 10_000_000  // In one unit of Degrees.
+
+// A hinge with no start stays stowed. One with a lag starts that long after the tick `start`, which
+// is before the next.
+pub data Track {
+  stowed: Angle,
+  open: Angle,
+  step: Step,
+  pace: Pace = Pace {},
+  start: Size? = none,
+  lag: Lag = 0,
+} where 0 <= lag.units < step.units * lag_units
 
 pub fn Track.held(angle: Angle) -> Track { Track { stowed: angle, open: angle, step: 1 } }
 
@@ -21,26 +35,27 @@ pub fn fine(angle: Degrees) -> FineDegrees { FineDegrees.units(angle.units * 1_0
 
 fn Track.travel(self) -> Degrees { (@open - @stowed).abs() }
 
-// The number of ticks until the hinge is open, if it turns at this percentage of its stated speed.
-// The last may be less than a whole step.
-fn Track.ticks_at(self, percent: Int) -> Size {
-  require 50 <= percent <= 100
+// The number of ticks from `start` until the hinge is open, if it waits for this lag and then turns
+// at this percentage of its stated speed. The first and the last may be less than a whole step.
+fn Track.ticks_at(self, percent: Int, lag: Lag) -> Size {
+  require 50 <= percent <= 100, 0 <= lag <= @lag
 
-  spec needed = @pace.fastest * @travel().units * 100
-  spec each_tick = @pace.speed * @step.units * percent
+  spec needed =
+    @pace.fastest * @travel().units * lag_units * 100 + @pace.speed * lag.units * percent
+  spec each_tick = @pace.speed * @step.units * lag_units * percent
   claim each_tick * (result - 1) < needed <= each_tick * result
 
-  distance = @pace.fastest * @travel().units * 100
-  per_tick = @pace.speed * @step.units * percent
+  distance = @pace.fastest * @travel().units * lag_units * 100 + @pace.speed * lag.units * percent
+  per_tick = @pace.speed * @step.units * lag_units * percent
   Size((distance + per_tick - 1) / per_tick)
 }
 
-// The number of ticks that the move takes at its slowest.
-pub fn Track.duration(self) -> Size { @ticks_at(100 - @pace.tolerance) }
+// The number of ticks that the move takes at its slowest, if it starts on one.
+pub fn Track.duration(self) -> Size { @ticks_at(100 - @pace.tolerance, 0) }
 
 // The tick by which the hinge has come to rest, whatever its speed.
 pub fn Track.end(self) -> Int {
-  if @start is some(start) { start + @duration() } else { 0 }
+  if @start is some(start) { start + @ticks_at(100 - @pace.tolerance, @lag) } else { 0 }
 }
 
 // Whether the hinge may turn between this tick and the next, and so needs a motor.
@@ -48,8 +63,12 @@ pub fn Track.is_moving(self, tick: Int) -> Bool { @start is some(start) and star
 
 // Whether it does turn then, at its stated speed.
 pub fn Track.is_turning(self, tick: Int) -> Bool {
-  @start is some(start) and start <= tick < start + @ticks_at(100)
+  @open != @stowed and @start is some(start) and start <= tick < start + @ticks_at(100, @lag)
 }
+
+// How long it has been turning, this many ticks after `start`, as the fastest hinge's turning in
+// units of FineDegrees.
+fn Track.elapsed(self, ticks: Int) -> i128 { i128(fine(@step).units) * ticks - @lag.units * 100 }
 
 // The angle at the stated speed.
 pub fn Track.angle_at(self, tick: Int) -> FineDegrees {
@@ -60,12 +79,14 @@ pub fn Track.angle_at(self, tick: Int) -> FineDegrees {
   start = @start else return fine(@stowed)
   if tick <= start { return fine(@stowed) }
   if not @is_turning(tick) { return fine(@open) }
-  turned = FineDegrees.units(Int(@pace.speed * fine(@step).units * (tick - start) / @pace.fastest))
+  turned = FineDegrees.units(Int(@pace.speed * @elapsed(tick - start) / @pace.fastest))
   if @open > @stowed { fine(@stowed) + turned } else { fine(@stowed) - turned }
 }
 
 // The number of ticks until the hinge reaches or passes an angle on its way, at the stated speed.
 pub fn Track.ticks_to(self, angle: FineDegrees) -> Size {
+  require @lag == 0
+
   distance = @pace.fastest * (angle - fine(@stowed)).abs().units
   per_tick = @pace.speed * fine(@step).units
   Size((distance + per_tick - 1) / per_tick)
@@ -77,7 +98,7 @@ pub fn Track.degrees_per_tick(self) -> F64 { as_float(@step) * @pace.share() }
 // When the hinge starts and stops, in ticks, if it turns at `factor` times its stated speed. It
 // stops between two, if its last step is a short one.
 pub fn Track.turning_time(self, factor: F64 = 1) -> (F64, F64)? {
-  start = F64(try @start)
+  start = F64(try @start) + F64(@lag.units) / F64(@step.units * lag_units)
   (start, start + as_float(@travel()) / (@degrees_per_tick() * factor))
 }
 
@@ -98,14 +119,20 @@ pub proof fn turns_smoothly(track: Track, tick: Size) {
   claim if track.open >= track.stowed { after >= before } else { after <= before }
   claim (after != before) == track.is_turning(tick)
   claim if track.is_turning(tick) { track.is_moving(tick) }
-  claim if track.pace.tolerance == 0 { track.is_turning(tick) == track.is_moving(tick) }
+  claim if track.pace.tolerance == 0 and (track.lag == 0 or track.open != track.stowed) {
+    track.is_turning(tick) == track.is_moving(tick)
+  }
 
   if track.start is some(start) and track.is_turning(tick) {
     spec rate = track.pace.speed * fine(track.step).units
-    spec done = rate * (tick - start)
+    spec done = track.pace.speed * track.elapsed(tick - start)
     spec all_units = fine(track.travel()).units
     quotient_steps(done, rate, track.pace.fastest, fine(track.step).units)
-    mul_monotonic(tick - start, track.ticks_at(100) - 1, track.pace.speed * track.step.units)
+    mul_monotonic(
+      tick - start,
+      track.ticks_at(100, track.lag) - 1,
+      track.pace.speed * track.step.units,
+    )
     quotient_bound(done, track.pace.fastest, all_units)
     prove (before.units - fine(track.stowed).units).abs() == done / track.pace.fastest
     if not track.is_turning(tick + 1) { quotient_bound(done + rate, track.pace.fastest, all_units) }
@@ -124,8 +151,8 @@ pub proof fn is_open_by_its_end(track: Track, parts: Size, whole: Size, tick: Si
   require 100 * parts >= (100 - track.pace.tolerance) * whole
 
   claim if track.start is some(start) and start <= tick and not track.is_moving(tick) {
-    track.step.units * track.pace.speed * parts * (tick - start)
-      >= (track.open - track.stowed).abs().units * track.pace.fastest * whole
+    track.pace.speed * parts * (track.step.units * lag_units * (tick - start) - track.lag.units)
+      >= (track.open - track.stowed).abs().units * lag_units * track.pace.fastest * whole
   }
 
   if track.start is some(start) and start <= tick and not track.is_moving(tick) {

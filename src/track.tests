@@ -48,7 +48,18 @@ test "a hinge is open by its end at its slowest, and not a tick before" (
   tolerance: Tolerance,
 ) {
   paced = Track { ..motion, pace: samples.pace_of(speed, tolerance), start: 0 }
-  per_tick = motion.step * speed * (100 - tolerance)
-  travel = (motion.open - motion.stowed).abs() * 10_000
-  expect per_tick * (paced.end() - 1) < travel <= per_tick * paced.end()
+  slowest = i128(speed * (100 - tolerance))
+  per_tick = slowest * motion.step.units * 10_000_000
+  missed = slowest * motion.lag.units
+  travel = i128((motion.open - motion.stowed).abs().units) * 10_000_000 * 10_000
+  expect per_tick * (paced.end() - 1) - missed < travel <= per_tick * paced.end() - missed
+}
+
+test "a hinge that starts between two ticks turns at the same speed, and ends on a tick" {
+  motion = Track { stowed: 10, open: 4, step: 2, start: 1, lag: 0.5 }
+  angles: List<FineDegrees> = [10, 10, 8.5, 6.5, 4.5, 4, 4]
+  expect List.filled_by(7, tick => motion.angle_at(tick)) == angles
+  expect motion.turning_time() == (1.25, 4.25) and motion.end() == 5 and motion.duration() == 3
+  expect not motion.is_moving(0) and motion.is_moving(1) and motion.is_moving(4)
+  expect Track { ..motion, open: 4.5 }.end() == 4
 }
