@@ -21,7 +21,8 @@ fn digits(speed: Speed) -> (Text, Size) {
   (whole + (fraction else ""), fraction?.size else 0)
 }
 
-fn in_units(speed: Speed, places: Size) -> i128 {
+// The speed as it's written, times ten to this power.
+pub fn in_units(speed: Speed, places: Size) -> i128 {
   (written, own_places) = digits(speed)
   i128.parse(written + "0".repeat(places - own_places)) catch _ { panic("they're digits") }
 }

@@ -1,0 +1,53 @@
+// The flight computer's timer. Its ticks are called beats here, since a tick is a sampled step. A
+// beat may fall anywhere between two of those.
+import ./pace { Speed }
+import ./track { Lag, Step, Track, lag_units }
+
+pub type Seconds = Decimal(2)
+pub type Period = Seconds where 0.01 <= it <= 10, "must be 0.01 to 10"
+
+// Any Speed can be written exactly with this many decimal places.
+const speed_places = 19
+type SpeedUnits = i128 where 10_000_000_000_000_000 <= it <= 1_000_000_000_000_000_000_000_000
+
+// Units of Seconds times SpeedUnits, in one unit of Lag.
+const scale = 100_000_000_000
+
+pub data Timer { period: Period, fastest: SpeedUnits }
+
+pub fn Timer.new(period: Period, fastest: Speed) -> Timer {
+  claim result.period == period
+
+  Timer { period, fastest: pace.in_units(fastest, speed_places) }
+}
+
+// A time from the start of the deployment, in units of Lag.
+fn moment(step: Step, tick: Size, lag: Lag) -> i128 {
+  i128(tick) * step.units * lag_units + lag.units
+}
+
+fn Timer.moment_of(self, beat: i128) -> i128 { beat * @period.units * @fastest / scale }
+
+// The first beat that's at this moment or after it.
+fn Timer.beat_from(self, earliest: i128) -> i128 {
+  per_beat = @period.units * @fastest
+  (earliest * scale + per_beat - 1) / per_beat
+}
+
+// The first beat at or after this tick, as a hinge's start and its lag.
+pub fn Timer.start_from(self, step: Step, tick: Size) -> (Size, Lag) {
+  found = @moment_of(@beat_from(moment(step, tick, 0)))
+  per_tick = step.units * lag_units
+  (Size(found / per_tick), Lag.units(Int(found % per_tick)))
+}
+
+// Whether a beat lasts at least this many ticks.
+pub fn Timer.spans(self, step: Step, ticks: Size) -> Bool {
+  @moment_of(1) >= moment(step, ticks, 0)
+}
+
+// The time of the beat on which the hinge starts.
+pub fn Timer.time_of(self, motion: Track) -> Seconds {
+  start = motion.start else panic("the hinge has a start")
+  Seconds.units(Int(@beat_from(moment(motion.step, start, motion.lag))) * @period.units)
+}
