@@ -8,12 +8,20 @@ import ./schedule
 import ./search { Attempt, DeadEnd, Finding }
 import ./sweep { Clash, Sweeper }
 import ./timeline { Motors, Timeline }
+import ./timer { Timer }
 import ./track { Step, Track }
 
 // `order` is the one that the search found, before its moves were overlapped.
-pub type Deployment { pub readonly order: List<Size>, pub readonly timeline: Timeline }
+pub type Deployment {
+  pub readonly order: List<Size>,
+  pub readonly timeline: Timeline,
+  pub readonly flight_timer: Timer?,
+}
   claim search.is_order_of(@order, @timeline.tracks.size)
   claim every motion in @timeline.tracks { motion.start is not none }
+  claim if @flight_timer is some(beats) {
+    every motion in @timeline.tracks { beats.is_on_beat(motion) }
+  }
 
 pub type Outcome =
   | clear(Deployment)
@@ -191,7 +199,7 @@ fn find_order(sweeper: Sweeper, step: Step) -> Finding {
   if clashes { search.find_order(sweeper, step, :own_speeds) } else { finding }
 }
 
-pub fn plan(sweeper: Sweeper, step: Step, motors: Motors) -> Outcome {
+pub fn plan(sweeper: Sweeper, step: Step, motors: Motors, flight_timer: Timer? = none) -> Outcome {
   // Nothing overlaps at any sampled step.
   claim if succeeds and result is :clear(found) {
     every tick in 0..=found.timeline.end() {
@@ -215,6 +223,9 @@ pub fn plan(sweeper: Sweeper, step: Step, motors: Motors) -> Outcome {
   claim if succeeds and result is :clear(found) {
     every tick: Int { timeline.moving_at(found.timeline.tracks, tick) <= motors }
   }
+
+  // The starts are on the beats of the timer that was asked for.
+  claim if succeeds and result is :clear(found) { found.flight_timer == flight_timer }
 
   // A clash that's reported is there, in the pose that it's reported for.
   spec given = sweeper.satellite
@@ -258,7 +269,7 @@ pub fn plan(sweeper: Sweeper, step: Step, motors: Motors) -> Outcome {
     }
   }
 
-  planned = schedule.overlap_moves(sweeper, order, step, motors)
+  planned = schedule.overlap_moves(sweeper, order, step, motors, flight_timer)
   if not is_clear(satellite, planned) { panic("the schedule let two parts overlap") }
-  :clear(Deployment { order, timeline: planned })
+  :clear(Deployment { order, timeline: planned, flight_timer })
 }

@@ -117,3 +117,17 @@ test "a shallow overlap only needs a finer step if a slower hinge is sampled in 
   expect plan(flap_and_corner(43.5, 50), 1, 1) fails NeedsFinerStep { step: 0.5 }
   expect plan(flap_and_corner(43.5, 50), 0.5, 1) is :blocked(_)
 }
+
+// Another flap holds the only motor for 91 samples. The next beat is at 3.05 s, or 91.5 samples, so
+// the second flap would be sampled at 43.5°. Of short beats, it doesn't wait for the next 5°.
+test "a move that a beat would put in an overlap at a sample waits for the first that doesn't" {
+  var satellite = copy flap_and_corner(43.5, 100).satellite
+  var first = samples.flap(91)
+  first.mount.at.y = 200
+  satellite.panels.insert(0, first)
+
+  (period, start): (timer.Period, timer.Seconds) = each((0.05, 3.1), (0.61, 3.66), (3.05, 6.1))
+  beats = Timer(period, 30)
+  :clear(found) = plan(Sweeper(satellite), 1, 1, beats) else panic("it's clear without a timer")
+  expect beats.time_of(found.timeline.tracks[1]) == start
+}

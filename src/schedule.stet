@@ -1,10 +1,12 @@
 // Overlaps the moves of a clear order. Each in turn gets the earliest start at which a motor is
-// free and nothing clashes, which may be before moves that came earlier in the order.
+// free and nothing clashes, which may be before moves that came earlier in the order. With a timer,
+// each start that's tried is put off to a beat.
 import ./block
 import ./spread { Depths }
 import ./sweep { Sweeper }
 import ./timeline { Motors, Timeline }
-import ./track { Degrees, Step, Track }
+import ./timer { Timer }
+import ./track { Degrees, Lag, Step, Track }
 
 // A move may start when another ends, or at intervals of about this much of the fastest hinge's
 // turning.
@@ -21,9 +23,10 @@ const schedule_allowance = 40_000_000
 // easy ones are settled even when there's none.
 fn start_allowance(left: Int) -> Int { max(left / 16, 30_000) }
 
+fn interval_ticks(step: Step) -> Size { start_interval.units.ceil_div(step.units) }
+
 fn next_start(planned: Timeline, step: Step, after: Size) -> Size {
-  interval = start_interval.units.ceil_div(step.units)
-  var next = (after + 1).round_up(interval)
+  var next = (after + 1).round_up(interval_ticks(step))
   for motion in planned.tracks {
     if motion.end() > after { next = min(next, motion.end()) }
   }
@@ -60,6 +63,24 @@ fn Suspects.are_clear_at_any_speeds(
   true
 }
 
+// Returns the timeline with the hinge starting then, if a motor is free and nothing clashes.
+fn Suspects.try_start(
+  edit self,
+  planned: Timeline,
+  hinge: Size,
+  start: Size,
+  lag: Lag,
+  edit left: Int,
+) -> Timeline? {
+  tried = try planned.with_start(hinge, start, lag)
+
+  // After all of the others, it's the order's own move, which takes the same path at any speed.
+  has_one_path = @sweeper.satellite.has_exact_speed() or start >= planned.end()
+  is_clear = (has_one_path or @are_clear_at_any_speeds(tried.tracks, start, edit left))
+    and @are_clear_at_samples(tried.tracks, start)
+  if is_clear { tried } else { none }
+}
+
 // The hinges that have no start yet stay stowed, so the timeline is clear after each addition.
 fn add_move(
   sweeper: Sweeper,
@@ -67,36 +88,52 @@ fn add_move(
   step: Step,
   hinge: Size,
   edit left: Int,
+  flight_timer: Timer? = none,
 ) -> Timeline {
   claim result.motors == planned.motors
   claim result.tracks[hinge].start is not none
   claim result.tracks == planned.tracks.with_item_at(hinge, Track {
     ..planned.tracks[hinge],
     start: result.tracks[hinge].start,
+    lag: result.tracks[hinge].lag,
   })
 
-  var suspects = Suspects { sweeper, pairs: sweeper.pairs_across[hinge] }
-  var start: Size = 0
-  loop {
-    if planned.with_start(hinge, start) is some(tried) {
-      // After all of the others, it's the order's own move, which takes the same path at any speed.
-      has_one_path = sweeper.satellite.has_exact_speed() or start >= planned.end()
-      is_clear = (has_one_path or suspects.are_clear_at_any_speeds(tried.tracks, start, edit left))
-        and suspects.are_clear_at_samples(tried.tracks, start)
-      if is_clear { return tried }
-    }
+  claim if flight_timer is some(beats) { beats.is_on_beat(result.tracks[hinge]) }
 
-    if start >= planned.end() {
+  var suspects = Suspects { sweeper, pairs: sweeper.pairs_across[hinge] }
+  var due: Size = 0
+
+  // Long beats are all tried. Short ones only are once the move could have started but for them.
+  var tries_each_beat = flight_timer is some(beats) and beats.spans(step, interval_ticks(step))
+  loop {
+    (start, lag) = flight_timer?.start_from(step, due) else (due, Lag(0))
+    if suspects.try_start(planned, hinge, start, lag, edit left) is some(tried) { return tried }
+
+    // With a lag, the move is sampled at angles that the search skipped. Some beat has none.
+    if start >= planned.end() and lag == 0 {
       panic("the search found this move clear after the earlier ones")
     }
 
-    start = next_start(planned, step, start)
+    if not tries_each_beat and (start > due or lag > 0) {
+      tries_each_beat = suspects.try_start(planned, hinge, due, 0, edit left) is not none
+    }
+
+    due = if tries_each_beat { start + 1 } else { next_start(planned, step, due) }
   }
 }
 
-pub fn overlap_moves(sweeper: Sweeper, order: [Size], step: Step, motors: Motors) -> Timeline {
+pub fn overlap_moves(
+  sweeper: Sweeper,
+  order: [Size],
+  step: Step,
+  motors: Motors,
+  flight_timer: Timer? = none,
+) -> Timeline {
   claim timeline.drives(result.tracks, sweeper.satellite.panels, step) and result.motors == motors
   claim every hinge in order { result.tracks[hinge].start is not none }
+  claim if flight_timer is some(beats) {
+    every hinge in order { beats.is_on_beat(result.tracks[hinge]) }
+  }
 
   var planned = Timeline(sweeper.satellite.panels, step, motors), left = schedule_allowance
   for done, hinge in order {
@@ -104,7 +141,7 @@ pub fn overlap_moves(sweeper: Sweeper, order: [Size], step: Step, motors: Motors
       earlier < planned.tracks.size and planned.tracks[earlier].start is not none
     }
 
-    planned = add_move(sweeper, planned, step, hinge, edit left)
+    planned = add_move(sweeper, planned, step, hinge, edit left, flight_timer)
   }
 
   planned

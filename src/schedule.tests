@@ -3,6 +3,7 @@ import ./design
 import ./drafts { Draft, Leaf }
 import ./graze
 import ./samples
+import ./timer { Period, Seconds }
 
 fn starts(satellite: Craft, order: [Size], motors: Motors) -> List<Size> {
   overlap_moves(Sweeper(satellite), order, 1, motors).tracks.filter_map(motion => motion.start)
@@ -104,4 +105,43 @@ test "a start that takes too much work to settle is passed over for a later one"
   })
 
   expect found[0] < found[1] < planned.end()
+}
+
+// At 30° a second, with a step of 1°.
+fn timed_starts(satellite: Craft, order: [Size], motors: Motors, period: Period) -> List<Seconds> {
+  beats = Timer(period, 30)
+  planned = overlap_moves(Sweeper(satellite), order, 1, motors, beats)
+  order.map(hinge => beats.time_of(planned.tracks[hinge]))
+}
+
+fn flaps_in_a_row(angles: [track.Angle]) -> Craft {
+  var panels = angles.map(angle => samples.flap(angle))
+  for index in 0..panels.size { panels[index].mount.at.y = F64(index) * 100 }
+  Craft { panels, fixtures: [samples.body()] }
+}
+
+test "a move waits for the first beat after its motor is freed, even one between two samples" {
+  satellite = flaps_in_a_row([100, 90])
+  (period, start): (Period, Seconds) =
+    each((1, 4), (0.5, 3.5), (0.25, 3.5), (0.35, 3.5), (0.11, 3.41), (0.01, 3.34), (10, 10))
+  expect timed_starts(satellite, [0, 1], 1, period) == [0, start]
+}
+
+test "a timer doesn't move a start that's already on a beat" {
+  expect starts(east_wing(100, 100, 0), [0, 1], 2) == [0, 60]
+  expect timed_starts(east_wing(100, 100, 0), [0, 1], 2, each(0.01, 0.1, 0.4, 2)) == [0, 2]
+}
+
+test "a move that no longer fits before another, once it has waited, goes after that one" {
+  // The tip has the second motor from 2 s, and the two flaps need all of the time until then.
+  var satellite = east_wing(100, 100, 0)
+  for index, angle in [9, 51] {
+    var flap = samples.flap(track.Degrees.units(angle * 1000))
+    flap.mount.at.y = F64(index + 1) * 200
+    satellite.panels.push(flap)
+  }
+
+  expect starts(satellite, [0, 1, 2, 3], 2) == [0, 60, 0, 9]
+  expect timed_starts(satellite, [0, 1, 2, 3], 2, 0.1) == [0, 2, 0, 0.3]
+  expect timed_starts(satellite, [0, 1, 2, 3], 2, 0.04) == [0, 2, 0, 3]
 }

@@ -1,12 +1,14 @@
 // When each hinge moves. A Timeline that breaks the motor limit can't be made.
 import ./craft { Panel }
-import ./track { Step, Track }
+import ./track { Lag, Step, Track }
 
 pub type Motors = Int where it >= 1, "must be at least 1"
 
 pub type Timeline { pub readonly tracks: List<Track>, pub readonly motors: Motors }
   claim every tick: Int { moving_at(@tracks, tick) <= @motors }
 
+// Moves end on ticks, so the busiest moment between two is just before the second. These are the
+// hinges that have a motor then.
 pub fn moving_at(tracks: [Track], tick: Int) -> Int {
   tracks.count(motion => motion.is_moving(tick))
 }
@@ -41,17 +43,17 @@ pub fn Timeline.end(self) -> Int {
 }
 
 // Returns the timeline with this hinge starting then, or none if that would need another motor.
-pub fn Timeline.with_start(self, hinge: Size, start: Size) -> Timeline? {
+pub fn Timeline.with_start(self, hinge: Size, start: Size, lag: Lag = 0) -> Timeline? {
   require hinge < @tracks.size
 
-  spec wanted = @tracks.with_item_at(hinge, Track { ..@tracks[hinge], start })
+  spec wanted = @tracks.with_item_at(hinge, Track { ..@tracks[hinge], start, lag })
   claim if result is some(next) { next.tracks == wanted and next.motors == @motors }
   claim if result is none {
     any tick: Int { moving_at(wanted, tick) > @motors }
   }
 
   var tracks = copy @tracks
-  tracks[hinge].start = start
+  tracks[hinge] = Track { ..tracks[hinge], start, lag }
   for motion in tracks {
     if motion.start is some(tick) and moving_at(tracks, tick) > @motors { return none }
   }

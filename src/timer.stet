@@ -46,6 +46,17 @@ pub fn Timer.spans(self, step: Step, ticks: Size) -> Bool {
   @moment_of(1) >= moment(step, ticks, 0)
 }
 
+// Whether the hinge starts at this time, and that's a whole number of beats.
+pub spec fn Timer.starts_at(self, motion: Track, time: Seconds) -> Bool {
+  time.units % @period.units == 0
+    and motion.start is some(start)
+    and start * motion.step.units * lag_units + motion.lag.units == time.units * @fastest / scale
+}
+
+pub spec fn Timer.is_on_beat(self, motion: Track) -> Bool {
+  motion.start is not none and @starts_at(motion, @time_of(motion))
+}
+
 // The time of the beat on which the hinge starts.
 pub fn Timer.time_of(self, motion: Track) -> Seconds {
   start = motion.start else panic("the hinge has a start")
