@@ -1,3 +1,5 @@
+import ./timer { Timer }
+
 const kestrel: Str = embed "../examples/kestrel.json"
 const snagged: Str = embed "../examples/snagged.json"
 
@@ -196,4 +198,24 @@ test "a blocked design is shown at its stated speeds too, and ends on its clash"
   // The wing ends after 113 ticks, and the tip has turned 10° after 43 more.
   expect text_after(last, "y='598'>") == "5.20 s" and last.contains("r='17'")
   expect picture.count("stroke='#5b8cff'") == 2 and picture.count("stroke='#d3e0ff'") == 1
+}
+
+// The east wing ends at 3 s, and the west one waits until 4.05 s, or 121.5 ticks. It takes 180.
+test "the clock, the hinges and their bars all wait for a timer's beat" {
+  described = design.parse(two_wings.replace(`"speed_tolerance": 20,`, ""))
+  outcome = plan.plan(sweep.Sweeper(described.satellite), 1, 1, Timer(4.05, 30))
+  (backdrop, some(rest)) =
+    svg(described, 1, outcome, ViewChoice {}).cut_text("<g class=") else panic("there are frames")
+  expect backdrop.contains("'M812 370H858.5'") and backdrop.contains("'M874.8 394H968'")
+  for index, frame in rest.split_text("<g class=").list() {
+    tick = index * 302 / 141
+    expect text_after(frame, "y='598'>") == "{(F64(tick) / 30).to_fixed(2)} s"
+    expect text_after(frame, "x='968' y='348'>")
+      == "{if 90 <= tick < 121 or tick == 302 { 0 } else { 1 }} moving, limit 1"
+
+    angles = [F64(tick), (F64(tick) - 121.5) / 2].map(angle => angle.clamp(0, 90))
+    shown = text_after(frame, "x='968' y='230'>").trim_suffix(" cm²").to_float()
+    expect shown is some(area)
+      and area.is_near(angles.sum(angle => 200 * angle.to_radians().sin()), 0.5)
+  }
 }

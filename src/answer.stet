@@ -5,6 +5,7 @@ import ./graze
 import ./plan { Outcome }
 import ./sweep { Sweeper }
 import ./timeline { Motors }
+import ./timer { Timer }
 import ./track { Step }
 
 // If the step `is_too_coarse`, a clear outcome may hide a clash, and has to come with a warning.
@@ -30,12 +31,14 @@ fn hides_graze(satellite: Craft, step: Step, outcome: Outcome) -> Bool {
       and graze.may_graze(satellite, found.timeline.tracks))
 }
 
-pub fn find(sweeper: Sweeper, asked: Step?, motors: Motors) -> Answer {
+pub fn find(sweeper: Sweeper, asked: Step?, motors: Motors, flight_timer: Timer? = none) -> Answer {
   require asked is none or sweeper.satellite.has_exact_speed()
 
-  claim before plan.plan(planned_sweeper, _, limit) {
+  claim before plan.plan(planned_sweeper, _, limit, _) {
     identical(planned_sweeper, sweeper) and limit == motors
   }
+
+  claim if result.outcome is :clear(found) { found.flight_timer == flight_timer }
 
   claim if asked is some(step) { result.step == step }
 
@@ -48,8 +51,12 @@ pub fn find(sweeper: Sweeper, asked: Step?, motors: Motors) -> Answer {
   claim if asked is none {
     every step in sweep.round_steps {
       if result.step < step <= sweeper.starting_step(motors) {
-        plan.plan(sweeper, step, motors) fails _
-          or is_falsely_clear(sweeper.satellite, step, plan.plan(sweeper, step, motors))
+        plan.plan(sweeper, step, motors, flight_timer) fails _
+          or is_falsely_clear(
+            sweeper.satellite,
+            step,
+            plan.plan(sweeper, step, motors, flight_timer),
+          )
       }
     }
   }
@@ -61,7 +68,7 @@ pub fn find(sweeper: Sweeper, asked: Step?, motors: Motors) -> Answer {
 
   var step = asked else sweeper.starting_step(motors)
   loop {
-    outcome = plan.plan(sweeper, step, motors) catch needed {
+    outcome = plan.plan(sweeper, step, motors, flight_timer) catch needed {
       step = needed.step
       continue
     }

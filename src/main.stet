@@ -11,6 +11,7 @@ import ./plan
 import ./report
 import ./sweep { Sweeper }
 import ./timeline { Motors }
+import ./timer { Period, Timer }
 import ./track { Step }
 
 // Finds an order for opening a satellite's panels without a clash, and animates it.
@@ -20,6 +21,7 @@ data Options {
   motors: Motors?,  // how many hinges may move at once, in place of the design's limit
   tolerance: Tolerance?,  // how far each hinge's speed may be off, in place of the design's figure
   step: Step?,  // degrees between samples, in place of a step chosen from the parts' sizes
+  timer: Period?,  // start hinges only on the ticks of a timer, this far apart (0.01 to 10)
   azimuth: Azimuth?,  // look from this many degrees around z, from +x toward +y
   elevation: Elevation?,  // look from this many degrees toward +z
 }
@@ -32,7 +34,8 @@ Options is cli.Cli {
   picture as "SVG",
   motors as "--motors N",
   tolerance as "--tolerance PERCENT",
-  step as "--step DEGREES"
+  step as "--step DEGREES",
+  timer as "--timer SECONDS"
 }
 
 type Failure = bad_input(Text) | write_failed(Text)
@@ -57,7 +60,7 @@ fn refuse_json_name(design_path: Path, name: Path) {
 
 // Whether the outcome is the planner's, for the design that was read and for this step.
 spec fn was_planned(described: Design, step: Step, outcome: plan.Outcome) -> Bool {
-  any plan.plan(sweeper, planned_step, motors) returned planned {
+  any plan.plan(sweeper, planned_step, motors, _) returned planned {
     identical(described.satellite, sweeper.satellite)
       and described.motors == motors
       and step == planned_step
@@ -75,17 +78,19 @@ fn run(options: Options) -> u8 {
     }
   }
 
-  // What's planned is the satellite in the file, with the limit and the step that were asked for.
-  claim before answer.find(sweeper, asked, motors) {
+  // What's planned is the satellite in the file, with the limit, step and timer that were asked
+  // for.
+  claim before answer.find(sweeper, asked, motors, flight_timer) {
     any design.parse(_, _) returned parsed {
       identical(sweeper.satellite, parsed.satellite)
         and motors == (options.motors else parsed.motors)
         and asked == options.step
+        and flight_timer == options.timer.map(period => Timer(period, parsed.degrees_per_second))
     }
   }
 
   // A step that was asked for turns off the check between samples, which other speeds depend on.
-  claim before answer.find(sweeper, asked, _) {
+  claim before answer.find(sweeper, asked, _, _) {
     asked is none or every panel in sweeper.satellite.panels {
       panel.pace.speed == panel.pace.fastest and panel.pace.tolerance == 0
     }
@@ -95,7 +100,7 @@ fn run(options: Options) -> u8 {
   claim before report.text(described, step, _, outcome) { was_planned(described, step, outcome) }
   claim before animation.svg(described, step, outcome, _) { was_planned(described, step, outcome) }
   claim before report.text(_, step, is_warned, outcome) {
-    any answer.find(_, _, _) returned found {
+    any answer.find(_, _, _, _) returned found {
       identical(found, Answer { step, outcome, is_too_coarse: is_warned })
     }
   }
@@ -155,8 +160,9 @@ fn run(options: Options) -> u8 {
   refuse_json_name(options.design.path(), target)
 
   if options.motors is some(motors) { described.motors = motors }
+  flight_timer = options.timer.map(period => Timer(period, described.degrees_per_second))
   Answer { step, outcome, is_too_coarse } =
-    answer.find(Sweeper(described.satellite), options.step, described.motors)
+    answer.find(Sweeper(described.satellite), options.step, described.motors, flight_timer)
 
   view = animation.ViewChoice { azimuth: options.azimuth, elevation: options.elevation }
   io.save(options.picture.path(), animation.svg(described, step, outcome, view)) catch e {

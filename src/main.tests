@@ -630,3 +630,145 @@ test "a cut at the finest step is warned of, unless a slower hinge is sampled in
       and ran.stdout.contains("boom and bar clash as boom reaches 45.0005°.")
   })
 }
+
+// With no tolerance, and an east panel that opens to 100°, at this speed.
+fn wide_pair(speed: F64 = 30) -> Text {
+  pair(speed)
+    .replace(`"speed_tolerance": 10`, "\"degrees_per_second\": {speed}")
+    .replace(`"open": 90},`, `"open": 100},`)
+}
+
+const timed_pair_report = """
+  Pair
+  Clear: it opens in 7.00 s with 1 motor.
+  One at a time, it takes 6.33 s: east, west.
+
+      start       end    from      to  hinge
+     0.00 s    3.33 s      0°    100°  east
+     4.00 s    7.00 s      0°     90°  west
+
+  Nothing overlaps at any of 211 steps, 1° apart.
+  Every start is on a tick of the 1 s timer.
+
+  """
+
+const timed_loose_pair_report = """
+  Pair
+  Clear: it opens in at most 17.80 s with 1 motor.
+  One at a time, it takes at most 17.63 s: east, west.
+
+      start       end    from      to  hinge
+     0.00 s    3.33 s      0°     90°  east
+     3.50 s   17.80 s      0°     90°  west
+
+  Nothing overlaps at any of 535 steps, 1° apart.
+  That holds with each hinge up to 10% fast or slow.
+  Every start is on a tick of the 0.5 s timer.
+
+  """
+
+const timed_tucked_report = """
+  Tucked
+  Clear: it opens in 12.20 s with 2 motors.
+  One at a time, it takes 13.20 s: wing, tip.
+
+      start       end    from      to  hinge
+     0.00 s    6.00 s      0°     90°  wing
+     5.00 s   12.20 s      0°    180°  tip
+
+  Nothing overlaps at any of 306 steps, 1° apart.
+  Every start is on a tick of the 1 s timer.
+
+  """
+
+const timed_stepped_report = """
+  Tucked
+  Clear: it opens in 16.80 s with 2 motors.
+  One at a time, it takes 18.00 s: wing, tip.
+
+      start       end    from      to  hinge
+     0.00 s    6.00 s      0°     90°  wing
+     4.80 s   16.80 s      0°    180°  tip
+
+  Nothing overlaps at any of 127 steps, 2° apart.
+  Every start is on a tick of the 1.2 s timer.
+  Careful: at this step, a thin part could pass through another between samples.
+
+  """
+
+test "with a timer, each move waits for a tick, and the report says so" with scenarios {
+  with_tool(() => {
+    for (source, flags, stdout) in [
+      (wide_pair(), "--timer 1", timed_pair_report),
+      (pair(7), "--timer 0.5", timed_loose_pair_report),
+      (tucked(15, 25), "--timer 1", timed_tucked_report),
+      (
+        with_fields(tucked(15, 15), `"speed_tolerance": 10`),
+        "--tolerance 0 --step 2 --timer 1.2",
+        timed_stepped_report,
+      ),
+    ] {
+      write_file("d.json", source)
+      expect run_command("d.json d.svg {flags}") == CommandResult { stdout }
+    }
+
+    expect run_command("kestrel.json d.svg --timer 1")
+      == CommandResult { stdout: kestrel_report + "Every start is on a tick of the 1 s timer.\n" }
+  })
+}
+
+// Samples are 0.04 s apart, so the tick at 4.1 s is halfway between two.
+const between_samples_report = """
+  Pair
+  Clear: it opens in 7.72 s with 1 motor.
+  One at a time, it takes 7.60 s: east, west.
+
+      start       end    from      to  hinge
+     0.00 s    4.00 s      0°    100°  east
+     4.10 s    7.72 s      0°     90°  west
+
+  Nothing overlaps at any of 194 steps, 1° apart.
+  Every start is on a tick of the 2.05 s timer.
+
+  """
+
+test "a move starts right on a tick that's between two samples" with scenarios {
+  with_tool(() => {
+    write_file("d.json", wide_pair(25))
+    expect run_command("d.json d.svg --timer 2.05")
+      == CommandResult { stdout: between_samples_report }
+  })
+}
+
+test "a start on a tick has as many places as the other times" with scenarios {
+  with_tool(() => {
+    printed = run_command("kestrel.json d.svg --tolerance 10 --timer 1").stdout
+    expect printed.contains("\n  3.000 s   9.667 s      0°    180°  east tip\n")
+  })
+}
+
+test "a timer is 0.01 to 10 s, with at most two places, or else nothing is written" with scenarios {
+  with_tool(() => {
+    write_file("d.json", wide_pair())
+    before = all_files()
+    for seconds in ["0", "0.125", "0.009", "10.01", "-1", "1s", "nan", ""] {
+      ran = run_command("d.json d.svg --timer {seconds}")
+      expect ran.exit_code == 2 and ran.stdout == "" and ran.stderr.contains("--timer")
+    }
+
+    expect all_files() == before
+    for (seconds, shown) in [("0.01", "0.01"), ("0.50", "0.5"), ("10", "10"), ("10.00", "10")] {
+      expect run_command("d.json d.svg --timer {seconds}").stdout.ends_with(" {shown} s timer.\n")
+    }
+  })
+}
+
+test "a blocked design's report and picture are the same with a timer" with scenarios {
+  with_tool(() => {
+    slow_tip = snagged.replace(`"open": 180`, `"open": 180, "degrees_per_second": 12`)
+    write_file("d.json", with_fields(slow_tip, `"speed_tolerance": 20`))
+    blocked = CommandResult { exit_code: 1, stdout: snagged_report }
+    expect run_command("d.json d.svg --timer 0.5") == blocked
+    expect run_command("d.json e.svg") == blocked and read_file("d.svg") == read_file("e.svg")
+  })
+}

@@ -4,7 +4,8 @@ import ./design { Design }
 import ./plan { Deployment, Outcome }
 import ./search { Attempt, DeadEnd }
 import ./sweep { Clash }
-import ./track { Angle, Step }
+import ./timer { Seconds }
+import ./track { Angle, Lag, Step }
 
 pub fn degrees<D: Decimal>(angle: D) -> Text { "{angle.text().without_trailing_zeros()}°" }
 
@@ -13,10 +14,15 @@ pub type Stopwatch { step: Step, degrees_per_second: F64, places: Size }
 
 // A team starts each hinge at its printed time, so rounding mustn't move that to another step. This
 // has the fewest places, from two up, that keep every start and end within a quarter of a step.
+// A start that's on a timer's beat is exact with two.
 pub fn Stopwatch.new(described: Design, step: Step, outcome: Outcome) -> Stopwatch {
   var watch = Stopwatch { step, degrees_per_second: described.degrees_per_second, places: 2 }
   :clear(found) = outcome else return watch
-  ticks = found.timeline.tracks.flat_map(motion => [motion.start else 0, motion.end()])
+  var ticks = found.timeline.tracks.map(motion => motion.end())
+  if found.flight_timer is none {
+    ticks += found.timeline.tracks.map(motion => motion.start else 0)
+  }
+
   while ticks.any(tick => watch.rounding(tick) > watch.exact(1) / 4) { watch.places += 1 }
   watch
 }
@@ -30,6 +36,8 @@ fn Stopwatch.rounding(self, ticks: Int) -> F64 {
 }
 
 pub fn Stopwatch.seconds(self, ticks: Int) -> Text { "{@exact(ticks).to_fixed(@places)} s" }
+
+fn Stopwatch.unrounded(self, time: Seconds) -> Text { "{time}{"0".repeat(@places - 2)} s" }
 
 fn names(satellite: Craft, parts: [Size]) -> Text {
   parts.map(part => satellite.name(part)).join(", ")
@@ -64,8 +72,8 @@ pub fn verdict(described: Design, step: Step, outcome: Outcome) -> Text {
   }
 }
 
-// One row of the printed schedule, with its times in ticks.
-data Move { hinge: Size, start: Int, end: Int, from: Angle, to: Angle }
+// One row of the printed schedule, with its times in ticks. With a timer, `beat` is its start.
+data Move { hinge: Size, start: Int, lag: Lag, beat: Seconds?, end: Int, from: Angle, to: Angle }
 
 // Moves that start together keep the order that the search found.
 fn moves(found: Deployment) -> List<Move> {
@@ -77,13 +85,23 @@ fn moves(found: Deployment) -> List<Move> {
     any move in result {
       move.hinge == hinge
         and motion.start == move.start
+        and motion.lag == move.lag
         and motion.end() == move.end
         and motion.angle_at(move.start) == track.fine(move.from)
         and motion.angle_at(move.end) == track.fine(move.to)
     }
   }
 
-  claim every i in 1..result.size { result[i - 1].start <= result[i].start }
+  claim every i in 1..result.size {
+    (result[i - 1].start, result[i - 1].lag.units) <= (result[i].start, result[i].lag.units)
+  }
+
+  // With a timer, a row starts at a whole number of beats, and that's the start that was checked.
+  claim if found.flight_timer is some(beats) {
+    every move in result {
+      move.beat is some(time) and beats.starts_at(tracks[move.hinge], time)
+    }
+  }
 
   // Someone who follows the rows never needs another motor.
   claim every tick: Int {
@@ -93,10 +111,21 @@ fn moves(found: Deployment) -> List<Move> {
   by_hinge = List.filled_by(found.timeline.tracks.size, hinge => {
     motion = found.timeline.tracks[hinge]
     start = motion.start else panic("every hinge of a deployment starts")
-    Move { hinge, start, end: motion.end(), from: motion.stowed, to: motion.open }
+    beat = found.flight_timer?.time_of(motion)
+    Move {
+      hinge,
+      start,
+      lag: motion.lag,
+      beat,
+      end: motion.end(),
+      from: motion.stowed,
+      to: motion.open,
+    }
   })
 
-  by_hinge.sorted_by(move => (move.start, found.order.find(move.hinge) else panic("it's there")))
+  by_hinge.sorted_by(
+    move => (move.start, move.lag.units, found.order.find(move.hinge) else panic("it's there"))
+  )
 }
 
 fn deployment_lines(described: Design, watch: Stopwatch, found: Deployment) -> List<Text> {
@@ -114,7 +143,7 @@ fn deployment_lines(described: Design, watch: Stopwatch, found: Deployment) -> L
     lines.push(
       row(
         width,
-        watch.seconds(move.start),
+        if move.beat is some(time) { watch.unrounded(time) } else { watch.seconds(move.start) },
         watch.seconds(move.end),
         degrees(move.from),
         degrees(move.to),
@@ -155,6 +184,11 @@ pub fn text(described: Design, step: Step, is_too_coarse: Bool, outcome: Outcome
       lines += deployment_lines(described, Stopwatch(described, step, outcome), found)
       if described.tolerance > 0 {
         lines.push("That holds with each hinge up to {described.tolerance}% fast or slow.")
+      }
+
+      if found.flight_timer is some(beats) {
+        period = beats.period.text().without_trailing_zeros()
+        lines.push("Every start is on a tick of the {period} s timer.")
       }
 
       if is_too_coarse { lines.push(warning) }
