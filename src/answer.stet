@@ -31,7 +31,7 @@ fn hides_graze(satellite: Craft, step: Step, outcome: Outcome) -> Bool {
       and graze.may_graze(satellite, found.timeline.tracks))
 }
 
-pub fn find(sweeper: Sweeper, asked: Step?, motors: Motors, flight_timer: Timer? = none) -> Answer {
+fn choose_step(sweeper: Sweeper, asked: Step?, motors: Motors, flight_timer: Timer?) -> Answer {
   require asked is none or sweeper.satellite.has_exact_speed()
 
   claim before plan.plan(planned_sweeper, _, limit, _) {
@@ -81,4 +81,24 @@ pub fn find(sweeper: Sweeper, asked: Step?, motors: Motors, flight_timer: Timer?
       return Answer { step, outcome, is_too_coarse: grazes or can_jump }
     }
   }
+}
+
+// At one speed, a graze in the schedule makes the step finer, and the search may then be blocked. A
+// timer changes the schedule, but mustn't make such a design clear.
+pub fn find(sweeper: Sweeper, asked: Step?, motors: Motors, flight_timer: Timer? = none) -> Answer {
+  require asked is none or sweeper.satellite.has_exact_speed()
+
+  claim before choose_step(chosen_sweeper, step, limit, _) {
+    identical(chosen_sweeper, sweeper) and step == asked and limit == motors
+  }
+
+  claim any choose_step(_, _, _, _) returned chosen { identical(result, chosen) }
+  claim if result.outcome is :clear(found) { found.flight_timer == flight_timer }
+
+  if flight_timer is not none and asked is none and sweeper.satellite.has_exact_speed() {
+    untimed = choose_step(sweeper, asked, motors, none)
+    if untimed.outcome is not :clear(_) { return untimed }
+  }
+
+  choose_step(sweeper, asked, motors, flight_timer)
 }

@@ -763,6 +763,32 @@ test "a timer is 0.01 to 10 s, with at most two places, or else nothing is writt
   })
 }
 
+// The schedule cuts into the bar, unless the tip waits for a timer. That makes the step fine enough
+// to find the petal a little way into the post.
+const bar_and_post = """
+  \{"motors": 2, "body": [100, 100, 300],
+   "antennas": [\{"name": "bar", "from": [295, -80, -29], "to": [295, 80, -29], "thickness": 10},
+     \{"name": "post", "from": [-263, -80, -57], "to": [-263, 80, -57], "thickness": 10}],
+   "panels": [
+     \{"name": "wing", "face": "+x", "edge": "+z",
+      "width": 96, "length": 290, "thickness": 10, "stowed": 0, "open": 90},
+     \{"name": "tip", "parent": "wing", "face": "front", "edge": "tip",
+      "width": 96, "length": 280, "thickness": 10, "stowed": 0, "open": 180},
+     \{"name": "petal", "face": "-x", "edge": "+z",
+      "width": 96, "length": 290, "thickness": 1, "stowed": 0, "open": 90}]}
+  """
+
+test "a timer doesn't clear a design that its schedule's finer step shows to be blocked"
+    with scenarios {
+  with_tool(() => {
+    write_file("d.json", bar_and_post)
+    blocked = run_command("d.json e.svg")
+    expect blocked.stdout.contains("Blocked: petal and post clash as petal reaches 45.75°.")
+    expect run_command("d.json d.svg --timer 1") == blocked
+    expect read_file("d.svg") == read_file("e.svg")
+  })
+}
+
 test "a blocked design's report and picture are the same with a timer" with scenarios {
   with_tool(() => {
     slow_tip = snagged.replace(`"open": 180`, `"open": 180, "degrees_per_second": 12`)
