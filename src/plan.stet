@@ -82,6 +82,25 @@ fn batch_is_clear(satellite: Craft, planned: Timeline, batch: Size) -> Bool {
   true
 }
 
+// The first batch, and each in which a hinge may turn. A timer can leave billions of steps between
+// them, which all have the pose of the last that was checked.
+fn busy_batches(tracks: [Track]) -> List<Size> {
+  claim result.has(0)
+  claim every motion in tracks {
+    every tick: Size {
+      if motion.is_moving(tick - 1) { result.has(tick / batch_size) }
+    }
+  }
+
+  var batches: Set<Size> = Set.of([0])
+  for motion in tracks {
+    start = motion.start else continue
+    for batch in start / batch_size..=motion.end() / batch_size { batches.add(batch) }
+  }
+
+  batches.keys()
+}
+
 fn is_clear(satellite: Craft, planned: Timeline) -> Bool {
   require planned.tracks.size == satellite.panels.size
 
@@ -91,14 +110,8 @@ fn is_clear(satellite: Craft, planned: Timeline) -> Bool {
     }
   }
 
-  count = planned.end() / batch_size + 1
-  are_clear = parallel.filled_by(count, batch => batch_is_clear(satellite, planned, batch))
-  prove every tick in 0..=planned.end() {
-    if are_clear[tick / batch_size] {
-      no_panel_overlaps(satellite, satellite.pose(planned.tracks, tick))
-    }
-  }
-
+  batches = busy_batches(planned.tracks)
+  are_clear = parallel.map(batches, batch => batch_is_clear(satellite, planned, batch))
   not are_clear.has(false)
 }
 

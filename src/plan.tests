@@ -28,6 +28,18 @@ test "the final check refuses a clash on either side of the end of a batch" {
   expect not is_clear(satellite, jump) and is_clear(flap_and_cube(60), jump)
 }
 
+test "the final check passes over a long wait, and refuses a clash after it" {
+  satellite = flap_and_cube(each(0.0, 50.0))
+  start = 1_000_000_000_000 - each(0, 1, 9, 18)
+  late = Timeline(satellite.panels, 5, 1).with_start(0, start) else panic("the motor is free")
+  expect not is_clear(satellite, late) and is_clear(flap_and_cube(60), late)
+}
+
+test "the final check refuses a clash while stowed, though nothing moves" {
+  pressed = pressed_flap(0.002)
+  expect not is_clear(pressed, Timeline(pressed.panels, 5, 1))
+}
+
 // Three flaps in a row, and two posts that are out of their way.
 fn spread_out() -> Craft {
   panels = List.filled_by(3, index => {

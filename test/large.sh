@@ -28,6 +28,16 @@ grep -qF '>100%<' large.svg
 "$PROGRAM" large.json large.svg --tolerance 10 --motors 10 > out
 grep -F 'Clear: it opens in at most 26.6667 s with 10 motors.' out
 
+# A tick is about 233.3 samples long, so most hinges start between two samples.
+sed 's/"motors"/"degrees_per_second": 33.3333, &/' large.json > uneven.json
+"$PROGRAM" uneven.json large.svg --tolerance 10 --timer 0.07 > out
+tail -n 1 out | grep -F 'Every start is on a tick of the 0.07 s timer.'
+
+# The fastest hinges and the slowest timer make 780 million samples, nearly all of them at rest.
+sed 's/"motors"/"degrees_per_second": 100000, &/' large.json > quick.json
+"$PROGRAM" quick.json large.svg --motors 1 --timer 10 > out
+grep -F 'Clear: it opens in 390.0018 s with 1 motor.' out
+
 # The largest parts that are allowed, side by side, so that each slides along its neighbors. Looking
 # between the samples mustn't take these a tenth of a millimeter at a time, or make the step finer.
 slab() {
