@@ -5,15 +5,17 @@ import random
 import ./design
 import ./drafts { Draft }
 import ./report
+import ./timer { Period, Seconds }
 
 // A clear report. The times are in seconds, for each panel in the file's order.
 data Told { tick: F64, starts: List<F64>, ends: List<F64> }
 
 fn number(word: Str) -> F64 { word.trim_suffix("°").to_float() else panic("it's a number") }
 
-fn report_lines(draft: Draft) -> List<Text> {
+fn report_lines(draft: Draft, period: Period? = none) -> List<Text> {
   described = design.parse(draft.file())
-  found = find(Sweeper(described.satellite), none, described.motors)
+  beats = period.map(seconds => Timer(seconds, described.degrees_per_second))
+  found = find(Sweeper(described.satellite), none, described.motors, beats)
   report.text(described, found.step, found.is_too_coarse, found.outcome).lines().map(x => "{x}")
 }
 
@@ -123,5 +125,82 @@ test "a tip starts at the first 5° of the fastest hinge that's clear at the wor
     poses = List.filled_by(2000, ms => draft.angles_after([0, start], worst, start + F64(ms) / 500))
     expect poses.any(angles => not draft.overlaps(angles, depth).is_empty())
       == (start < told.starts[1])
+  }
+}
+
+// Each start is taken just as it's printed, and has to be a whole number of ticks.
+fn read_timed_report(draft: Draft, period: Period, lines: [Text]) -> Told? {
+  told = try read_clear_report(draft, lines)
+  starts = draft.panels.map(leaf => {
+    row = lines[5..].first_where(line => line.ends_with(leaf.name)) else panic("it has a row")
+    start = Seconds.read(row.words().list()[0]) else panic("it's in hundredths")
+    expect start.units % period.units == 0
+    F64(start)
+  })
+
+  expect lines[5..5 + draft.panels.size].map(row => number(row.words().list()[0]))
+    == starts.sorted_by(start => start)
+  Told { ..told, starts }
+}
+
+const periods: List<Period> = [0.01, 0.07, 0.25, 0.33, 1, 1.21, 3.33]
+
+fn is_between_samples(told: Told, start: F64) -> Bool {
+  not (start / told.tick).is_near((start / told.tick).round(), 1e-6)
+}
+
+test "with a timer, a schedule keeps every rule as it's printed, and a blocked design is as it was" {
+  set_time_limit(120s)
+  var between = 0, blocked = 0
+  for seed in 0..60 {
+    var rng = random.new(u32(seed))
+    var draft = Draft { ..drafts.crowded_draft(u32(seed), 4), degrees_per_second: 23 }
+    if seed % 2 == 0 { draft = with_any_speeds(edit rng, draft) }
+    period = periods[seed % periods.size]
+    lines = report_lines(draft, period)
+    if read_timed_report(draft, period, lines) is some(told) {
+      expect_safe_to_follow(edit rng, draft, told)
+      expect total_alone(lines).is_near(total_alone(report_lines(draft)), 0.01)
+      if told.starts.any(start => is_between_samples(told, start)) { between += 1 }
+    } else {
+      expect lines == report_lines(draft)
+      blocked += 1
+    }
+  }
+
+  // Otherwise the samples would be too easy to show anything.
+  expect between >= 10 and blocked >= 15
+}
+
+fn total_alone(lines: [Text]) -> F64 {
+  number(lines[2].cut_text(" s: ").0.cut_last(' ').1 else panic("there's a time"))
+}
+
+test "with a timer, the example can be followed at any speeds in range" {
+  set_time_limit(120s)
+  seed = each(0..4)
+  var rng = random.new(u32(seed))
+  draft = with_any_speeds(edit rng, Draft { ..json.decode<Draft>(kestrel), motors: 3 + seed })
+  lines = report_lines(draft, periods[seed])
+  told = read_timed_report(draft, periods[seed], lines) else panic("the example is clear")
+  expect_safe_to_follow(edit rng, draft, told)
+}
+
+test "a tip starts on the first tick that's clear, or the first after its start without a timer" {
+  var draft = json.decode<Draft>(kestrel)
+  draft.panels.truncate(2)
+  draft.panels[1].degrees_per_second = each(23.0, 30.0, 47.0)
+  period = each(periods)
+  untimed = read_clear_report(draft, report_lines(draft)) else panic("it's clear")
+  told = read_timed_report(draft, period, report_lines(draft, period)) else panic("it's clear")
+
+  earlier = told.starts[1] - F64(period)
+  expect earlier < untimed.starts[1] - 1e-9
+  if F64(period) * draft.speeds()[0] >= 5 {
+    poses = List.filled_by(
+      2000,
+      ms => draft.angles_after([0, earlier], draft.speeds(), earlier + F64(ms) / 500),
+    )
+    expect poses.any(angles => not draft.overlaps(angles, 0.0005).is_empty())
   }
 }
