@@ -35,7 +35,8 @@ pub data Fixture { name: Text, block: Block }
 
 // Parts are numbered with the panels first, and then the fixtures.
 pub data Craft { panels: List<Panel>, fixtures: List<Fixture> }
-  where every index, panel in panels { panel.parent is not some(parent) or parent < index }
+  where every index, panel in panels { panel.parent is not some(parent) or parent < index },
+    panels.size + fixtures.size <= 1 << 48  // A pose has to fit in a list.
 
 // One of a block's six faces.
 pub data Side { axis: Int where 0 <= it <= 2, sign: F64 }
@@ -119,6 +120,8 @@ spec fn Craft.hinge_frame(self, tracks: [Track], tick: Int, hinge: Size) -> Plac
 pub fn Craft.pose(self, tracks: [Track], tick: Int) -> List<Block> {
   require tracks.size == @panels.size
 
+  claim never panics
+  claim terminates
   claim result.size == @panels.size + @fixtures.size
 
   // A panel moves as one piece with its hinge, and keeps its size.
@@ -153,4 +156,36 @@ pub fn Craft.pose(self, tracks: [Track], tick: Int) -> List<Block> {
   }
 
   blocks
+}
+
+// A pose depends on nothing but the angles.
+pub proof fn same_angles_same_pose(satellite: Craft, tracks: [Track], tick: Int, other: Int) {
+  require tracks.size == satellite.panels.size
+  require every motion in tracks { motion.angle_at(tick) == motion.angle_at(other) }
+
+  claim identical(satellite.pose(tracks, tick), satellite.pose(tracks, other))
+
+  prove every hinge in 0..tracks.size {
+    identical(
+      satellite.hinge_frame(tracks, tick, hinge),
+      satellite.hinge_frame(tracks, other, hinge),
+    )
+  } by {
+    same_frame(satellite, tracks, tick, other, hinge)
+  }
+}
+
+proof fn same_frame(satellite: Craft, tracks: [Track], tick: Int, other: Int, hinge: Size) {
+  require hinge < tracks.size, tracks.size == satellite.panels.size
+  require every motion in tracks { motion.angle_at(tick) == motion.angle_at(other) }
+
+  claim identical(
+    satellite.hinge_frame(tracks, tick, hinge),
+    satellite.hinge_frame(tracks, other, hinge),
+  )
+  decreases hinge
+
+  if satellite.panels[hinge].parent is some(parent) {
+    same_frame(satellite, tracks, tick, other, parent)
+  }
 }

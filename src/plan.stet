@@ -61,6 +61,11 @@ fn is_clear_at(satellite: Craft, tracks: [Track], tick: Int) -> Bool {
   panels_are_clear(satellite.pose(tracks, tick), satellite.panels.size)
 }
 
+spec fn is_checked(satellite: Craft, tracks: [Track], tick: Int) -> Bool {
+  satellite.pose(tracks, tick) returns _
+    and no_panel_overlaps(satellite, satellite.pose(tracks, tick))
+}
+
 // The steps are shared among the cores in batches, since a slow hinge can make millions of them.
 const batch_size = 1000
 
@@ -69,9 +74,7 @@ fn batch_is_clear(satellite: Craft, planned: Timeline, batch: Size) -> Bool {
 
   claim if result {
     every tick in 0..=planned.end() {
-      if tick / batch_size == batch {
-        no_panel_overlaps(satellite, satellite.pose(planned.tracks, tick))
-      }
+      if tick / batch_size == batch { is_checked(satellite, planned.tracks, tick) }
     }
   }
 
@@ -82,23 +85,62 @@ fn batch_is_clear(satellite: Craft, planned: Timeline, batch: Size) -> Bool {
   true
 }
 
+spec fn covers_move(batches: Set<Size>, motion: Track) -> Bool {
+  motion.start is not some(start)
+    or every batch in start / batch_size..=motion.end() / batch_size { batches.has(batch) }
+}
+
 // The first batch, and each in which a hinge may turn. A timer can leave billions of steps between
 // them, which all have the pose of the last that was checked.
-fn busy_batches(tracks: [Track]) -> List<Size> {
+fn busy_batches(tracks: [Track]) -> Set<Size> {
   claim result.has(0)
-  claim every motion in tracks {
-    every tick: Size {
-      if motion.is_moving(tick - 1) { result.has(tick / batch_size) }
+  claim every motion in tracks { covers_move(result, motion) }
+
+  var batches: Set<Size> = Set.of([0])
+  for done, motion in tracks {
+    invariant batches.has(0)
+    invariant every earlier in tracks[..done] { covers_move(batches, earlier) }
+
+    start = motion.start else continue
+    first = start / batch_size
+    spec before = batches
+    for batch in first..motion.end() / batch_size + 1 {
+      invariant every other: Size {
+        if before.has(other) or first <= other < batch { batches.has(other) }
+      }
+
+      batches.add(batch)
     }
   }
 
-  var batches: Set<Size> = Set.of([0])
-  for motion in tracks {
-    start = motion.start else continue
-    for batch in start / batch_size..=motion.end() / batch_size { batches.add(batch) }
-  }
+  batches
+}
 
-  batches.keys()
+// The last step so far that some hinge may have turned to reach, or else the first.
+spec fn last_busy(tracks: [Track], tick: Int) -> Int {
+  require tick >= 0
+
+  claim 0 <= result <= tick
+  claim result == 0 or any motion in tracks { motion.is_moving(result - 1) }
+  claim every motion in tracks { motion.angle_at(result) == motion.angle_at(tick) }
+  decreases tick
+
+  if tick == 0 or any motion in tracks { motion.is_moving(tick - 1) } { return tick }
+  last_busy(tracks, tick - 1)
+}
+
+proof fn is_in_a_busy_batch(tracks: [Track], batches: Set<Size>, tick: Int) {
+  require batches.has(0), every motion in tracks { covers_move(batches, motion) }
+  require tick == 0 or any motion in tracks { motion.is_moving(tick - 1) }
+
+  claim batches.has(tick / batch_size)
+
+  prove every motion in tracks {
+    if motion.start is some(start) and start <= tick <= motion.end() {
+      start / batch_size <= tick / batch_size <= motion.end() / batch_size
+        and batches.has(tick / batch_size)
+    }
+  }
 }
 
 fn is_clear(satellite: Craft, planned: Timeline) -> Bool {
@@ -110,9 +152,25 @@ fn is_clear(satellite: Craft, planned: Timeline) -> Bool {
     }
   }
 
-  batches = busy_batches(planned.tracks)
-  are_clear = parallel.map(batches, batch => batch_is_clear(satellite, planned, batch))
-  not are_clear.has(false)
+  busy = busy_batches(planned.tracks)
+  batches = busy.keys()
+  are_clear =
+    parallel.filled_by(batches.size, at => batch_is_clear(satellite, planned, batches[at]))
+  if are_clear.has(false) { return false }
+
+  prove every tick in 0..=planned.end() {
+    no_panel_overlaps(satellite, satellite.pose(planned.tracks, tick))
+  } by {
+    spec checked = last_busy(planned.tracks, tick)
+    is_in_a_busy_batch(planned.tracks, busy, checked)
+    prove batches.has(checked / batch_size)
+    spec place = batches.find(checked / batch_size) else 0
+    prove are_clear[place]
+    prove is_checked(satellite, planned.tracks, checked)
+    craft.same_angles_same_pose(satellite, planned.tracks, tick, checked)
+  }
+
+  true
 }
 
 pub fn stowed_tracks(satellite: Craft) -> List<Track> {

@@ -90,6 +90,8 @@ fn add_move(
   edit left: Int,
   flight_timer: Timer? = none,
 ) -> Timeline {
+  require planned.tracks[hinge].step == step
+
   claim result.motors == planned.motors
   claim result.tracks[hinge].start is not none
   claim result.tracks == planned.tracks.with_item_at(hinge, Track {

@@ -36,8 +36,21 @@ fn Timer.beat_from(self, earliest: i128) -> i128 {
 
 // The first beat at or after this tick, as a hinge's start and its lag.
 pub fn Timer.start_from(self, step: Step, tick: Size) -> (Size, Lag) {
-  found = @moment_of(@beat_from(moment(step, tick, 0)))
+  spec chosen = result.0 * step.units * lag_units + result.1.units
+  spec earliest = tick * step.units * lag_units
+  claim result.0 >= tick
+  claim @has_beat_at(chosen)
+
+  // No beat is passed over.
+  claim every other: Size {
+    not (earliest <= other * @period.units * @fastest / scale < chosen)
+  }
+
+  beat = @beat_from(moment(step, tick, 0))
+  found = @moment_of(beat)
   per_tick = step.units * lag_units
+  proof is_a_beat(self, beat)
+  prove found / per_tick * step.units * lag_units + found % per_tick == found
   (Size(found / per_tick), Lag.units(Int(found % per_tick)))
 }
 
@@ -54,11 +67,26 @@ pub spec fn Timer.starts_at(self, motion: Track, time: Seconds) -> Bool {
 }
 
 pub spec fn Timer.is_on_beat(self, motion: Track) -> Bool {
-  motion.start is not none and @starts_at(motion, @time_of(motion))
+  motion.start is some(start)
+    and @has_beat_at(start * motion.step.units * lag_units + motion.lag.units)
+}
+
+spec fn Timer.has_beat_at(self, time: Int) -> Bool {
+  any beat: i128 {
+    beat >= 0 and time == beat * @period.units * @fastest / scale
+  }
+}
+
+proof fn is_a_beat(beats: Timer, beat: i128) {
+  require beat >= 0
+
+  claim beats.has_beat_at(beat * beats.period.units * beats.fastest / scale)
 }
 
 // The time of the beat on which the hinge starts.
 pub fn Timer.time_of(self, motion: Track) -> Seconds {
+  claim if @is_on_beat(motion) { @starts_at(motion, result) }
+
   start = motion.start else panic("the hinge has a start")
   Seconds.units(Int(@beat_from(moment(motion.step, start, motion.lag))) * @period.units)
 }

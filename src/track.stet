@@ -124,18 +124,40 @@ pub proof fn turns_smoothly(track: Track, tick: Size) {
   }
 
   if track.start is some(start) and track.is_turning(tick) {
-    spec rate = track.pace.speed * fine(track.step).units
-    spec done = track.pace.speed * track.elapsed(tick - start)
+    spec speed = track.pace.speed
+    spec time = max(track.elapsed(tick - start), 0)
+    spec more = track.elapsed(tick + 1 - start) - time
+    spec done = speed * time
+    spec rate = speed * more
     spec all_units = fine(track.travel()).units
+    prove 100 <= more <= fine(track.step).units
+    mul_monotonic(100, more, speed)
+    mul_monotonic(more, fine(track.step).units, speed)
     quotient_steps(done, rate, track.pace.fastest, fine(track.step).units)
-    mul_monotonic(
-      tick - start,
-      track.ticks_at(100, track.lag) - 1,
-      track.pace.speed * track.step.units,
-    )
+    open_in_time(track, 100, tick - start)
+    open_in_time(track, 100, tick + 1 - start)
     quotient_bound(done, track.pace.fastest, all_units)
     prove (before.units - fine(track.stowed).units).abs() == done / track.pace.fastest
-    if not track.is_turning(tick + 1) { quotient_bound(done + rate, track.pace.fastest, all_units) }
+    prove done + rate == speed * track.elapsed(tick + 1 - start)
+    quotient_bound(done + rate, track.pace.fastest, all_units)
+  }
+}
+
+// The hinge has had time to turn all the way just when it has had `ticks_at` ticks.
+proof fn open_in_time(track: Track, percent: Int, ticks: Int) {
+  require 50 <= percent <= 100
+
+  spec time = track.step.units * lag_units * ticks - track.lag.units
+  claim (ticks >= track.ticks_at(percent, track.lag))
+    == (track.pace.speed * percent * time
+      >= track.pace.fastest * track.travel().units * lag_units * 100)
+
+  spec each_tick = track.pace.speed * track.step.units * lag_units * percent
+  spec needed = track.ticks_at(percent, track.lag)
+  if ticks >= needed {
+    mul_monotonic(needed, ticks, each_tick)
+  } else {
+    mul_monotonic(ticks, needed - 1, each_tick)
   }
 }
 
@@ -156,10 +178,19 @@ pub proof fn is_open_by_its_end(track: Track, parts: Size, whole: Size, tick: Si
   }
 
   if track.start is some(start) and start <= tick and not track.is_moving(tick) {
-    spec rate = track.step.units * track.pace.speed
     spec slowest = 100 - track.pace.tolerance
-    spec needed = track.travel().units * track.pace.fastest
-    mul_monotonic(track.duration(), tick - start, rate * slowest)
-    mul_monotonic(100 * needed, rate * slowest * (tick - start), whole)
+    spec time = track.step.units * lag_units * (tick - start) - track.lag.units
+    spec needed = track.travel().units * lag_units * track.pace.fastest
+    open_in_time(track, slowest, tick - start)
+    faster_goes_further(track.pace.speed * time, needed, slowest, parts, whole)
   }
+}
+
+proof fn faster_goes_further(turned: Int, needed: Int, percent: Int, parts: Size, whole: Size) {
+  require needed >= 0, percent > 0, turned * percent >= needed * 100, 100 * parts >= percent * whole
+
+  claim turned * parts >= needed * whole
+
+  mul_monotonic(100 * needed, turned * percent, whole)
+  mul_monotonic(percent * whole, 100 * parts, turned)
 }
