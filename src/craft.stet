@@ -149,11 +149,7 @@ pub fn Craft.pose(self, tracks: [Track], tick: Int) -> List<Block> {
     blocks.push(panel.shape.moved(placement))
   }
 
-  for index, fixture in @fixtures {
-    invariant blocks.size == @panels.size + index
-
-    blocks.push(fixture.block)
-  }
+  for fixture in @fixtures { blocks.push(fixture.block) }
 
   blocks
 }

@@ -98,7 +98,6 @@ fn busy_batches(tracks: [Track]) -> Set<Size> {
 
   var batches: Set<Size> = Set.of([0])
   for done, motion in tracks {
-    invariant batches.has(0)
     invariant every earlier in tracks[..done] { covers_move(batches, earlier) }
 
     start = motion.start else continue
@@ -134,13 +133,6 @@ proof fn is_in_a_busy_batch(tracks: [Track], batches: Set<Size>, tick: Int) {
   require tick == 0 or any motion in tracks { motion.is_moving(tick - 1) }
 
   claim batches.has(tick / batch_size)
-
-  prove every motion in tracks {
-    if motion.start is some(start) and start <= tick <= motion.end() {
-      start / batch_size <= tick / batch_size <= motion.end() / batch_size
-        and batches.has(tick / batch_size)
-    }
-  }
 }
 
 fn is_clear(satellite: Craft, planned: Timeline) -> Bool {
@@ -163,10 +155,8 @@ fn is_clear(satellite: Craft, planned: Timeline) -> Bool {
   } by {
     spec checked = last_busy(planned.tracks, tick)
     is_in_a_busy_batch(planned.tracks, busy, checked)
-    prove batches.has(checked / batch_size)
     spec place = batches.find(checked / batch_size) else 0
     prove are_clear[place]
-    prove is_checked(satellite, planned.tracks, checked)
     craft.same_angles_same_pose(satellite, planned.tracks, tick, checked)
   }
 

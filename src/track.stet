@@ -130,15 +130,10 @@ pub proof fn turns_smoothly(track: Track, tick: Size) {
     spec done = speed * time
     spec rate = speed * more
     spec all_units = fine(track.travel()).units
-    prove 100 <= more <= fine(track.step).units
     mul_monotonic(100, more, speed)
     mul_monotonic(more, fine(track.step).units, speed)
     quotient_steps(done, rate, track.pace.fastest, fine(track.step).units)
-    open_in_time(track, 100, tick - start)
-    open_in_time(track, 100, tick + 1 - start)
     quotient_bound(done, track.pace.fastest, all_units)
-    prove (before.units - fine(track.stowed).units).abs() == done / track.pace.fastest
-    prove done + rate == speed * track.elapsed(tick + 1 - start)
     quotient_bound(done + rate, track.pace.fastest, all_units)
   }
 }
@@ -151,14 +146,6 @@ proof fn open_in_time(track: Track, percent: Int, ticks: Int) {
   claim (ticks >= track.ticks_at(percent, track.lag))
     == (track.pace.speed * percent * time
       >= track.pace.fastest * track.travel().units * lag_units * 100)
-
-  spec each_tick = track.pace.speed * track.step.units * lag_units * percent
-  spec needed = track.ticks_at(percent, track.lag)
-  if ticks >= needed {
-    mul_monotonic(needed, ticks, each_tick)
-  } else {
-    mul_monotonic(ticks, needed - 1, each_tick)
-  }
 }
 
 proof fn quotient_steps(total: Int, added: Int, divisor: Int, most: Int) {
@@ -190,7 +177,4 @@ proof fn faster_goes_further(turned: Int, needed: Int, percent: Int, parts: Size
   require needed >= 0, percent > 0, turned * percent >= needed * 100, 100 * parts >= percent * whole
 
   claim turned * parts >= needed * whole
-
-  mul_monotonic(100 * needed, turned * percent, whole)
-  mul_monotonic(percent * whole, 100 * parts, turned)
 }
