@@ -8,6 +8,7 @@ of sunlit panel area. If no order is clear, the animation runs as far as a clash
     out/wings examples/kestrel.json /tmp/kestrel.svg
     out/wings examples/kestrel.json /tmp/kestrel.svg --motors 1 --azimuth 120 --elevation -20
     out/wings examples/kestrel.json /tmp/kestrel.svg --tolerance 10
+    out/wings examples/kestrel.json /tmp/kestrel.svg --tolerance 10 --timer 1
     out/wings examples/snagged.json /tmp/snagged.svg
 
 Open the SVG in a browser. The exit code is 0 if the design is clear, 1 if it's blocked, 2 for bad
@@ -41,6 +42,18 @@ and a halving costs one unit for each hinge between the two parts in question. A
 million units. A start may use a sixteenth of those that are left, or 30,000 if that's more, so the
 answer doesn't depend on the computer's speed. In our trials it took long chains with many hinges
 moving at once: four wings of ten at 10% had no such start with twelve motors, but some with twenty.
+
+## A flight timer
+
+`--timer SECONDS` starts each hinge on a tick of a timer, which ticks at 0 s and every SECONDS after
+that. It takes 0.01 to 10, with at most two decimal places, and works with every other option. A move
+that would start between two ticks waits for the first that works. Starts are printed exactly, so the
+table can be copied as it stands.
+
+A tick needn't fall on a sample. The hinge is checked as starting right on the tick, and its move
+still ends on a sample, so its row may be up to one sample longer or shorter than without a timer.
+The table, the time that it opens in, the count of samples and the animation include the waits. "One
+at a time" doesn't, so it may be the shorter. A blocked design is reported as it is without a timer.
 
 ## Describing a satellite
 
@@ -86,7 +99,8 @@ panel that's folded underneath, as examples/kestrel.json does.
 
 - A design that only opens with two hinges turning together is blocked, as examples/snagged.json is.
 - A hinge makes one whole move, and never stops partway or turns back.
-- A move may start as another ends, with no rest for the motor, and the printed times are rounded.
+- A move may start as another ends, with no rest for the motor, and the printed times are rounded,
+  apart from starts on a timer.
 - The tolerance covers a hinge's speed, and not a late start or a speed that changes on the way.
 - The search never gives up, however long it takes.
 - Panels are rectangles, and a design can't say how an antenna is turned about its length.
@@ -99,6 +113,9 @@ Forty panels at 10% take a few seconds too, or up to about 40 s if they all have
 is checked, so one fast hinge among slow ones costs time. If it's 100 times as fast as the other 39,
 four motors make 19 million samples, which take about a minute on four cores. Fewer motors make more.
 
+A timer's waits cost next to nothing, however many samples they add. But a design with one speed and
+no tolerance is first planned without its timer, to see if it's blocked, so it takes twice as long.
+
 ## How sure it is
 
 **Proved,** of every plan that the planner accepts:
@@ -109,13 +126,16 @@ four motors make 19 million samples, which take about a minute on four cores. Fe
 - The schedule has one row for each hinge, in order of starting, with the steps and the angles of the
   plan that was checked. Its rows keep the motor limit too. This stops before the rows are turned
   into text, with names and seconds.
+- With a timer, each row's start is a whole number of its ticks, and is the start that was checked, to
+  within the time in which the fastest hinge turns a ten-billionth of a degree. This stops before the
+  text too, and doesn't cover reading that hinge's speed as a decimal.
 
 **Proved,** of the rest of the command:
 - What's planned is the file that you named. No panel or antenna is left out. The body's size, each
   antenna's thickness, and each panel's parent, size, speed and two angles are the file's. So are the
-  motor limit and the tolerance, unless an option replaces them. This starts from the decoded JSON and
-  options. It doesn't cover the sun, where a hinge or an antenna's ends are put, or turning a speed
-  into a fraction of the fastest.
+  motor limit and the tolerance, unless an option replaces them, and the timer is the one that you
+  asked for. This starts from the decoded JSON and options. It doesn't cover the sun, where a hinge or
+  an antenna's ends are put, or turning a speed into a fraction of the fastest.
 - In every pose, a panel keeps its width, length and thickness, and is placed by its own hinge and
   those that carry it. A hinge's line stays where it's mounted, and the body and antennas stay still.
   This doesn't cover the arithmetic that turns a panel, so its staying rigid and joined is tested.
@@ -124,14 +144,15 @@ four motors make 19 million samples, which take about a minute on four cores. Fe
 - The step is the one that you asked for. If you gave none, it's a round one, and is only finer than
   the first that's tried if, at every round step on the way, the check between samples failed or the
   order overlapped at a slower hinge's sample. Nothing is planned with `--step` unless the hinges have
-  one speed and no tolerance.
+  one speed and no tolerance. If a design is blocked without its timer, this is said of that plan.
 - The picture is only saved once its file has been found not to be the design, and neither its name
   nor that of the file that it links to ends in `.json`, in capitals or not.
 
 **Checked on every run.** It's proved that none of these checks can be skipped. If either of the first
 two failed, the program would stop with an error and write nothing.
 - Before a plan is accepted, each panel is tested against every other part at every sampled step of
-  the schedule, at the stated speeds. It's proved that no step, panel or other part is left out. This
+  the schedule, at the stated speeds. It's proved that no step, panel or other part is left out. While
+  every hinge waits, one test stands for many steps, which are proved to have the same pose. This
   doesn't cover the order that's printed after "One at a time".
 - Before a clash is reported, its two parts are found to overlap in that pose, by over 0.0004 mm.
 - Without `--step`, each panel is tested against every other part between the samples, both in the
@@ -148,6 +169,8 @@ two failed, the program would stop with an error and write nothing.
 - The same of the check at every mix of speeds. It's compared with a search of the model's moments and
   speeds, and printed schedules are followed on the model at drawn speeds.
 - That a move gets the earliest start that works, and that a blocked design stays so at other speeds.
+- That a move waits for a timer no longer than it has to, and that a blocked design's report and
+  picture are the same with one. Timed schedules are followed on the model, from their printed starts.
 - That panels stay rigid, and joined at their hinges, on those files and on a chain of 300 panels.
 - That an order is found whenever there is one, that it's clear one move at a time, that a clash can
   be reached by the moves that are printed, and that no order opens all of the hinges that are blamed.
