@@ -19,7 +19,8 @@ The motion is sampled, but "Clear" covers what's between the samples too: at no 
 more than 0.1 mm into another, in the schedule or in the order after "One at a time". The step starts
 from the parts' sizes, and gets finer (1°, 0.5°, 0.25°, 0.1° and so on) until that holds or the design
 is blocked. If even 0.001° isn't enough, the report ends with a line that begins "Careful".
-`--step DEGREES` sets your own step, and then only the samples are looked at.
+`--step DEGREES` sets your own step, and then only the samples are looked at. "Clear" is said of the
+schedule before its times are rounded for printing: see "How sure it is".
 
 ## Real hinges
 
@@ -118,47 +119,51 @@ no tolerance is first planned without its timer, to see if it's blocked, so it t
 
 ## How sure it is
 
-**Proved,** of every plan that the planner accepts:
+Two gaps apply to all that follows.
+- **The proofs and checks are of the exact schedule, and not of the printed one.** Without a timer, a
+  printed start may be rounded by up to a quarter of a step. If you start a hinge at that time, it may
+  go more than 0.1 mm into something, or begin just before a motor is free. With `--timer`, starts are
+  printed exactly.
+- **The proofs count time in samples.** Converting between those and your seconds and speeds is only
+  tested, as are the report's text and what the picture shows.
+
+**Proved,** of every plan that's called clear:
 - Every hinge starts at its stowed angle and finishes exactly at its open one. It never turns back,
   and at its stated speed it never moves more than one step at a time.
 - At any speeds within the tolerance, each hinge is open by its end, and no more hinges move at once
   than the motor limit.
-- The schedule has one row for each hinge, in order of starting, with the steps and the angles of the
-  plan that was checked. Its rows keep the motor limit too. This stops before the rows are turned
-  into text, with names and seconds.
-- With a timer, each row's start is a whole number of its ticks, and is the start that was checked, to
-  within the time in which the fastest hinge turns a ten-billionth of a degree. This stops before the
-  text too, and doesn't cover reading that hinge's speed as a decimal.
+- The schedule has one row for each hinge, in order of starting, with the start, the end and the
+  angles that were checked.
+- With a timer, each row's start is a whole number of its ticks.
 
 **Proved,** of the rest of the command:
-- What's planned is the file that you named. No panel or antenna is left out. The body's size, each
-  antenna's thickness, and each panel's parent, size, speed and two angles are the file's. So are the
-  motor limit and the tolerance, unless an option replaces them, and the timer is the one that you
-  asked for. This starts from the decoded JSON and options. It doesn't cover the sun, where a hinge or
-  an antenna's ends are put, or turning a speed into a fraction of the fastest.
-- In every pose, a panel keeps its width, length and thickness, and is placed by its own hinge and
-  those that carry it. A hinge's line stays where it's mounted, and the body and antennas stay still.
-  This doesn't cover the arithmetic that turns a panel, so its staying rigid and joined is tested.
-- The report and the picture are made from the planner's answer for that design. A run exits with 0
-  only when the plan is clear and both have been written, apart from one that only prints the help.
-- The step is the one that you asked for. If you gave none, it's a round one, and is only finer than
-  the first that's tried if, at every round step on the way, the check between samples failed or the
-  order overlapped at a slower hinge's sample. Nothing is planned with `--step` unless the hinges have
-  one speed and no tolerance. If a design is blocked without its timer, this is said of that plan.
+- What's planned is the file that you named, with the motor limit, tolerance and timer that you asked
+  for. No panel or antenna is left out. The body's size, each antenna's thickness, and each panel's
+  parent, size and two angles are the file's. Where the hinges, the antennas' ends and the sun are put
+  is only tested.
+- A panel keeps its size, and is placed by its own hinge and those that carry it. A hinge's line stays
+  where it's mounted, and the body and antennas stay still. The arithmetic that turns a panel is only
+  tested, and so is its staying rigid and joined.
+- The report and the picture are made from the planner's answer for that design. Apart from `--help`,
+  a run exits with 0 only when the plan is clear and both have been written.
+- `--step` is used as you gave it, and never with a tolerance or different speeds. Without it, the
+  step is a round one. It only gets finer when the check between samples fails, or the order overlaps
+  at a slower hinge's sample.
 - The picture is only saved once its file has been found not to be the design, and neither its name
   nor that of the file that it links to ends in `.json`, in capitals or not.
 
-**Checked on every run.** It's proved that none of these checks can be skipped. If either of the first
-two failed, the program would stop with an error and write nothing.
-- Before a plan is accepted, each panel is tested against every other part at every sampled step of
-  the schedule, at the stated speeds. It's proved that no step, panel or other part is left out. While
-  every hinge waits, one test stands for many steps, which are proved to have the same pose. This
-  doesn't cover the order that's printed after "One at a time".
-- Before a clash is reported, its two parts are found to overlap in that pose, by over 0.0004 mm.
+**Checked on every run.** That parts don't overlap isn't proved outright. What's proved is that none
+of these checks can be skipped, and that they leave out no panel or other part. The geometry that they
+rely on is only tested.
+- Before a plan is called clear, each panel is tested against every other part at every sample of the
+  schedule, at the stated speeds. While every hinge waits, one test stands for many samples, which are
+  proved to have the same pose. An overlap here would stop the program, with nothing written.
+- Before a clash is reported, its two parts are found to overlap in that pose, by over 0.0004 mm. If
+  they didn't, the program would stop in the same way.
 - Without `--step`, each panel is tested against every other part between the samples, both in the
-  schedule and with the order's moves made one after another. With a tolerance, the schedule is also
-  tested at every mix of speeds, with no limit on the work. It's proved that a plan which fails is
-  only called clear at 0.001°, and that its report then ends with the warning.
+  schedule and in the order after "One at a time". With a tolerance, the schedule is also tested at
+  every mix of speeds, however long that takes. A plan that fails is only called clear at 0.001°, and
+  its report then ends with the "Careful" line.
 
 **Only tested:**
 - The geometry under those checks. Where the parts are is compared with a separate model of this
@@ -172,9 +177,9 @@ two failed, the program would stop with an error and write nothing.
 - That a move waits for a timer no longer than it has to, and that a blocked design's report and
   picture are the same with one. Timed schedules are followed on the model, from their printed starts.
 - That panels stay rigid, and joined at their hinges, on those files and on a chain of 300 panels.
-- That an order is found whenever there is one, that it's clear one move at a time, that a clash can
-  be reached by the moves that are printed, and that no order opens all of the hinges that are blamed.
-  These are compared with an exhaustive search, on designs of five or six panels.
+- That an order is found whenever there is one, that it's clear at its samples one move at a time, that
+  a clash can be reached by the moves that are printed, and that no order opens all of the hinges that
+  are blamed. These are compared with an exhaustive search, on designs of five or six panels.
 - The printed text. The schedule is read back, compared with the plan, and followed on the model, at
   speeds from the slowest to the fastest.
 - That the default step doesn't jump over a thin part, and that a coarser one is warned of.
