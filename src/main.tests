@@ -798,3 +798,66 @@ test "a blocked design's report and picture are the same with a timer" with scen
     expect run_command("d.json e.svg") == blocked and read_file("d.svg") == read_file("e.svg")
   })
 }
+
+const four = """
+  \{"name": "Four", "motors": 4, "body": [100, 100, 100],
+   "panels": [
+     \{"name": "a", "face": "+x", "edge": "-z", "lift": 4,
+      "width": 40, "length": 190, "thickness": 3, "stowed": 90, "open": 0},
+     \{"name": "b", "face": "-x", "edge": "+z",
+      "width": 190, "length": 60, "thickness": 2, "stowed": 90, "open": 180},
+     \{"name": "b flap", "parent": "b", "face": "front", "edge": "right",
+      "width": 100, "length": 290, "thickness": 3, "stowed": 0, "open": 100},
+     \{"name": "a tip", "parent": "a", "face": "back", "edge": "tip",
+      "width": 96, "length": 60, "thickness": 1, "stowed": 0, "open": 180}]}
+  """
+
+const four_report = """
+  Four
+  Clear: it opens in at most 7.000 s with 4 motors.
+  One at a time, it takes at most 17.040 s: a, b flap, b, a tip.
+
+      start       end    from      to  hinge
+    0.000 s   3.333 s     90°      0°  a
+    0.000 s   3.707 s      0°    100°  b flap
+    0.333 s   7.000 s      0°    180°  a tip
+    1.500 s   4.833 s     90°    180°  b
+
+  Nothing overlaps at any of 2,101 steps, 0.1° apart.
+  That holds with each hinge up to 10% fast or slow.
+
+  """
+
+const trio = """
+  \{"name": "Trio", "motors": 3, "body": [100, 100, 200],
+   "panels": [
+     \{"name": "a", "face": "-x", "edge": "+y", "lift": 10, "shift": -21,
+      "width": 190, "length": 190, "thickness": 2, "stowed": 90, "open": 180},
+     \{"name": "b", "parent": "a", "face": "back", "edge": "left",
+      "width": 40, "length": 290, "thickness": 8, "stowed": 90, "open": 14},
+     \{"name": "c", "face": "-x", "edge": "-z", "lift": 4,
+      "width": 100, "length": 190, "thickness": 1, "stowed": 0, "open": 90}]}
+  """
+
+const trio_report = """
+  Trio
+  Clear: it opens in at most 4.417 s with 3 motors.
+  One at a time, it takes at most 10.667 s: a, b, c.
+
+      start       end    from      to  hinge
+    0.000 s   3.750 s     90°    180°  a
+    0.000 s   3.167 s     90°     14°  b
+    0.667 s   4.417 s      0°     90°  c
+
+  Nothing overlaps at any of 531 steps, 0.25° apart.
+  That holds with each hinge up to 20% fast or slow.
+
+  """
+
+test "a small design with a tolerance is answered without a long wait" with scenarios {
+  (source, percent, stdout) = each((four, 10, four_report), (trio, 20, trio_report))
+  with_tool(() => {
+    write_file("d.json", source)
+    expect run_command("d.json d.svg --tolerance {percent}") == CommandResult { stdout }
+  })
+}
