@@ -184,6 +184,45 @@ test "two parts are found to overlap whenever the model has them over 0.1 mm dee
   expect overlapping >= 50 and clear >= 50
 }
 
+// Real designs are full of right angles, so their parts' sides often line up though they're far
+// apart.
+fn square_scene(edit rng: random.Rng) -> Scene {
+  var scene = any_scene(edit rng, 4, 2)
+  for edit leaf in scene.draft.panels {
+    leaf.stowed = track.Degrees.units(rng.below(3) * 90_000)
+    leaf.open = track.Degrees.units((leaf.stowed.units + rng.between(1, 2) * 90_000) % 270_000)
+  }
+
+  scene.satellite = design.parse(scene.draft.file()).satellite
+  for hinge, panel in scene.satellite.panels {
+    scene.tracks[hinge] = Track { ..scene.tracks[hinge], stowed: panel.stowed, open: panel.open }
+  }
+
+  scene
+}
+
+test "two parts only take long to settle if they come within 2 mm of just touching" {
+  set_time_limit(120s)
+  var clear = 0
+  for seed in 0..600 {
+    var rng = random.new(u32(seed))
+    scene = square_scene(edit rng)
+    for pair in sweep.Sweeper(scene.satellite).pairs {
+      var allowance = 100_000
+      match examine(scene.satellite, scene.tracks, pair, 0, depths, edit allowance) {
+        :clear => clear += 1
+        :overlap => {}
+        :unsettled => {
+          expect scene.least(edit rng, parts => block.gap(parts[pair.a], parts[pair.b])).abs() < 2
+        }
+      }
+    }
+  }
+
+  // Otherwise the samples would be too easy to show anything.
+  expect clear >= 1000
+}
+
 test "a pair that needs more halvings than are allowed is unsettled, and not clear" {
   satellite = Craft { panels: [samples.flap(180)], fixtures: [samples.body()] }
   tracks = [Track { stowed: 0, open: 180, step: 1, pace: samples.pace_of(100, 10), start: 0 }]
