@@ -110,6 +110,9 @@ Forty panels take a few seconds. A long chain that snags at the very end can tak
 each panel in the chain, even if another order turns out to be clear: about 10 s for one wing of
 fourteen, and 40 s for sixteen. Each time that the step gets finer, the design is planned again.
 
+With a tolerance, four or five panels usually take well under a second. Of 8,000 drawn designs, at up
+to 50%, the slowest took about 5 s. Those are the ones with two edges that nearly touch for a long way.
+
 Forty panels at 10% take a few seconds too, or up to about 40 s if they all have motors. Every sample
 is checked, so one fast hinge among slow ones costs time. If it's 100 times as fast as the other 39,
 four motors make 19 million samples, which take about a minute on four cores. Fewer motors make more.
@@ -172,7 +175,8 @@ rely on is only tested.
 - That the check between samples finds every overlap of more than 0.1 mm, and none that's much less.
   It's compared with the model, followed in tiny steps, on drawn designs that just hit or just miss.
 - The same of the check at every mix of speeds. It's compared with a search of the model's moments and
-  speeds, and printed schedules are followed on the model at drawn speeds.
+  speeds, and printed schedules are followed on the model at drawn speeds. On drawn designs of four
+  panels, it's only slow for parts that come within 2 mm of just touching.
 - That a move gets the earliest start that works, and that a blocked design stays so at other speeds.
 - That a move waits for a timer no longer than it has to, and that a blocked design's report and
   picture are the same with one. Timed schedules are followed on the model, from their printed starts.

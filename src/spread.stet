@@ -176,10 +176,15 @@ fn Middle.halves(self, cell: Cell, direction: Vec, pivot: Size) -> [Cell; 2] {
   halves
 }
 
-// If the cell is in doubt, this has the direction and the pivot that came closest to clearing it.
-type Verdict = clear | overlap | in_doubt(Vec, Size)
+// The direction and the pivot that came closest to clearing a cell, and their `least_gap`.
+data Doubt { direction: Vec, pivot: Size, least: F64 }
 
-fn Middle.verdict(self, depths: Depths) -> Verdict {
+type Verdict = clear | overlap | in_doubt(Doubt)
+
+// A doubt says how to halve the cell. Its direction has at least `room_share` of the room that the
+// parts have in their widest gap.
+fn Middle.verdict(self, depths: Depths, room_share: F64) -> Verdict {
+  room = if room_share > 0 { room_share * (block.gap(@a, @b) + depths.always_found) } else { 0 }
   var verdict: Verdict = :overlap, best_gap = -F64.infinity()
   var tried = List<(Vec, Size)>()
   for way in 0..block.parting_count {
@@ -195,8 +200,8 @@ fn Middle.verdict(self, depths: Depths) -> Verdict {
       tried.push((parting.direction, pivot))
       least = @least_gap(parting.direction, pivot)
       if least > -depths.always_found { return :clear }
-      if least > best_gap {
-        verdict = :in_doubt(parting.direction, pivot)
+      if least > best_gap and parting.gap + depths.always_found >= room {
+        verdict = :in_doubt(Doubt { direction: parting.direction, pivot, least })
         best_gap = least
       }
     }
@@ -205,6 +210,17 @@ fn Middle.verdict(self, depths: Depths) -> Verdict {
   verdict
 }
 
+// A direction in which the parts barely miss may come closest to clearing a cell, though they're
+// far apart in another. That's often a shortcut, but it can also lead to ever smaller cells, along
+// the edge of where they miss. So after this many halvings, only one with room is followed.
+const shortcut_halvings = 2000
+
+// A cell that's yet to be looked at, and the `least_gap` of the one that it's half of.
+data Pending { cell: Cell, least: F64 }
+
+// Taking the worst first finds a deep overlap before any time goes on the near misses around it.
+fn is_worse(one: Pending, other: Pending) -> Bool { one.least < other.least }
+
 fn settle(
   satellite: Craft,
   pair: Pair,
@@ -212,16 +228,20 @@ fn settle(
   depths: Depths,
   edit allowance: Int,
 ) -> Finding {
-  var cells: List<Cell> = [whole]
-  while cells.pop() is some(cell) {
+  var cells = Heap<Pending>(), halvings = 0
+  cells.push(Pending { cell: whole, least: 0 }, is_worse)
+  while cells.pop(is_worse) is some(Pending { cell, .. }) {
     middle = Middle(satellite, pair, cell)
-    match middle.verdict(depths) {
+    match middle.verdict(depths, if halvings < shortcut_halvings { 0 } else { 0.25 }) {
       :clear => {}
       :overlap => return :overlap
-      :in_doubt(direction, pivot) => {
+      :in_doubt(Doubt { direction, pivot, least }) => {
         if allowance < cell.size { return :unsettled }
         allowance -= cell.size
-        for half in middle.halves(cell, direction, pivot) { cells.push(half) }
+        halvings += 1
+        for half in middle.halves(cell, direction, pivot) {
+          cells.push(Pending { cell: half, least }, is_worse)
+        }
       }
     }
   }
