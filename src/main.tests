@@ -861,3 +861,66 @@ test "a small design with a tolerance is answered without a long wait" with scen
     expect run_command("d.json d.svg --tolerance {percent}") == CommandResult { stdout }
   })
 }
+
+const petal_report = """
+  Petal
+  Blocked: petal and post clash as petal reaches 45.75°.
+  That's after opening wing, tip.
+  No order is clear. The hinges involved: petal.
+
+  """
+
+const brush = """
+  \{"name": "Brush", "motors": 2, "degrees_per_second": 7, "body": [100, 200, 200],
+   "antennas": [
+     \{"name": "rod", "from": [-80, -181.917, 30.628], "to": [80, -181.917, 30.628], "thickness": 10}],
+   "panels": [
+     \{"name": "a", "face": "+y", "edge": "+z",
+      "width": 100, "length": 100, "thickness": 2, "stowed": 90, "open": 45},
+     \{"name": "b", "parent": "a", "face": "back", "edge": "right", "lift": 10,
+      "width": 40, "length": 190, "thickness": 8, "stowed": 0, "open": 135},
+     \{"name": "c", "face": "-y", "edge": "+z",
+      "width": 96, "length": 100, "thickness": 8, "stowed": 0, "open": 90}]}
+  """
+
+const brush_report = """
+  Brush
+  Blocked: c and rod clash as c reaches 45.5°.
+  That's after opening b, a.
+  No order is clear. The hinges involved: c.
+
+  """
+
+const rod = """
+  \{"name": "Rod", "motors": 1, "degrees_per_second": 25, "body": [100, 100, 200],
+   "antennas": [
+     \{"name": "rod", "from": [190.837, -80, -40.353], "to": [190.837, 80, -40.353], "thickness": 4}],
+   "panels": [
+     \{"name": "a", "face": "-x", "edge": "+z",
+      "width": 96, "length": 196, "thickness": 3, "stowed": 0, "open": 85},
+     \{"name": "b", "face": "+x", "edge": "+z",
+      "width": 96, "length": 196, "thickness": 3, "stowed": 0, "open": 90}]}
+  """
+
+const rod_report = """
+  Rod
+  Blocked: b and rod clash as b reaches 44.5°.
+  That's after opening a.
+  No order is clear. The hinges involved: b.
+
+  """
+
+test "a panel that goes 0.02 to 0.06 mm into an antenna is blocked, whatever the options"
+    with scenarios {
+  (source, stdout) = each(
+    (with_fields(bar_and_post, `"name": "Petal"`), petal_report),
+    (brush, brush_report),
+    (rod, rod_report),
+  )
+
+  flags = each("", "--tolerance 10", "--timer 0.5", "--motors 1")
+  with_tool(() => {
+    write_file("d.json", source)
+    expect run_command("d.json d.svg {flags}") == CommandResult { exit_code: 1, stdout }
+  })
+}
