@@ -204,3 +204,50 @@ test "a tip starts on the first tick that's clear, or the first after its start 
     expect poses.any(angles => not draft.overlaps(angles, 0.0005).is_empty())
   }
 }
+
+// The order that's printed, unless the design is blocked.
+fn read_order(draft: Draft, lines: [Text]) -> List<Size>? {
+  if not lines[1].starts_with("Clear:") { return none }
+  expect not lines.any(line => line.starts_with("Careful"))
+  List
+    .filled_by(draft.panels.size, hinge => Size(hinge))
+    .sorted_by(hinge => lines[2].find_bytes(draft.panels[hinge].name) else panic("it's listed"))
+}
+
+// A wing, and a bar that its last panel brushes by 0.002 to 0.1 mm in the first order, or misses by
+// as much.
+fn brushed_wing(edit rng: random.Rng) -> Draft {
+  var draft = drafts.folded_wing(edit rng)
+  order = read_order(draft, report_lines(draft)) else panic("nothing is in its way")
+  starts = draft.in_turn(order)
+  last = draft.panels.size - 1
+  panel = draft.parts(draft.angles_at(starts, starts[last] + 20 + 35 * rng.float()))[last]
+  depth = 0.002 * F64(50).pow(rng.float()) * if rng.chance(0.75) { 1 } else { -1 }
+  draft.antennas.push(drafts.bar_at_tip(edit rng, panel, depth))
+  draft
+}
+
+test "no motor limit, speed, tolerance or timer changes a verdict, and a clear order only touches" {
+  set_time_limit(120s)
+  var clear = 0, blocked = 0
+  for seed in 0..40 {
+    var rng = random.new(u32(seed))
+    draft = brushed_wing(edit rng)
+    orders = [
+      report_lines(draft),
+      report_lines(Draft { ..draft, motors: 1 }),
+      report_lines(with_any_speeds(edit rng, draft)),
+      report_lines(Draft { ..draft, degrees_per_second: 23 }, periods[seed % periods.size]),
+    ].map(lines => read_order(draft, lines))
+
+    expect orders.all(order => (order is none) == (orders[0] is none))
+    for order in orders {
+      if order is some(hinges) { expect draft.deepest_cut(draft.in_turn(hinges)) <= 0.001 }
+    }
+
+    if orders[0] is none { blocked += 1 } else { clear += 1 }
+  }
+
+  // Otherwise the samples would be too easy to show anything.
+  expect clear >= 10 and blocked >= 10
+}

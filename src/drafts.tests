@@ -227,8 +227,9 @@ pub fn Draft.in_turn(self, order: [Size]) -> List<F64> {
   starts
 }
 
-// The furthest that a panel goes into an antenna at any moment, to within 0.01 mm. It creeps ahead
-// by less than the gap could close, if every hinge swung all of the panels end to end.
+// The furthest that a panel goes into an antenna at any moment, to within 0.01 mm, or 0.0003 mm if
+// it's about touching. It creeps ahead by less than the gap could close, if every hinge swung all
+// of the panels end to end.
 pub fn Draft.deepest_cut(self, starts: [F64]) -> F64 {
   speed = (F64(@panels.size) * @panels.sum(leaf => leaf.length + leaf.width)).to_radians()
   var deepest = 0.0, time = 0.0
@@ -240,7 +241,7 @@ pub fn Draft.deepest_cut(self, starts: [F64]) -> F64 {
     }
 
     deepest = max(deepest, -gap)
-    time += (gap + deepest + 0.01) / speed
+    time += (gap + deepest + min(0.0002 + deepest / 10, 0.01)) / speed
   }
 
   deepest
