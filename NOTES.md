@@ -5,10 +5,6 @@
   starts right on the tick, and is checked so. Does it still end on a sample? We take it to, as every
   move does. So a move of 4 s from 3.50 s ends at 7.52 s, and one that needs its motor misses the tick
   at 7.50 s. "One at a time" adds up the lengths that the moves have without a timer.
-- Such a move is sampled at angles that the search skips, so it may overlap at a sample though the
-  order is clear. Should that make the step finer, as it does for a slower hinge? We take it not to,
-  since it's the start that's at fault. The move waits for a tick at which no sample overlaps, even
-  if nothing else is moving.
 
 ## Rules that always hold
 1. A plan that's accepted never has two parts overlapping at any sampled step, at the stated speeds.
@@ -24,17 +20,19 @@
    0.1 mm into another at any moment, at any speeds within the tolerance.
 9. A run never writes to a name that ends in .json.
 10. With a timer, every start that's printed is exactly a whole number of its ticks.
+11. Unless we set the step ourselves or are warned, parts only touch in an order that's called clear.
+12. Unless we set the step, no motor limit, speed, tolerance or timer changes whether a design is
+    blocked. The exceptions are an overlap of 0.0005 to 0.001 mm, and one that 0.001° can't show.
 
 ## Other rules
 - Parts may touch. At a sampled step, up to 0.0005 mm of overlap counts as touching, and over
   0.001 mm is never accepted. An overlap's depth is how far one part would have to move to be free.
 - Between samples, each hinge turns steadily from its start, so it may be open before its move's last
-  sample. An overlap there of less than 0.0999 mm doesn't make the step finer. With a tolerance or
-  different speeds, only the order can make it finer, and never the schedule.
-- A slower hinge is sampled at angles that the search skips. An order that overlaps at one of those,
-  by however little, needs a finer step. So a design that's clear at one speed, with an overlap of
-  under 0.1 mm between samples, may be blocked at different speeds. At 0.001° there's no finer step,
-  so the search is run again on the hinges' own samples, and a clash's angle may have more places.
+  sample. An overlap there doesn't make the step finer if it's less than 0.0999 mm in the schedule, or
+  0.0009 mm in the order. With a tolerance or different speeds, only the order can make it finer.
+- A slower hinge is sampled at angles that the search skips. An order that overlaps at one of those
+  needs a finer step. At 0.001° there's none, and rule 1 still holds, so the search is run again on
+  the hinges' own samples. A clash's angle may then have more places.
 - Antennas may overlap the body and each other. One that runs along an axis has its sides toward the
   other two.
 - A hinge turns through every angle between its two, so 350° to 10° goes the long way around.
@@ -53,9 +51,10 @@
   hinge's turning and the end of each other move. That isn't always the shortest schedule.
 - With a timer, each of those starts is put off to the next tick. Once a move could have started but
   for the timer, it tries every tick. Of several ticks from one sample to the next, it tries the first.
+- A move that starts between samples is sampled at angles that the search skips. It waits for a tick
+  at which no sample overlaps, even if nothing else is moving.
 - A design that's blocked without a timer has the same report and picture with one. A timer changes
-  the schedule, so at one speed it may change the step too. A finer step may then find an overlap of
-  under 0.1 mm that blocks the design.
+  the schedule, so at one speed it may change a clear design's step.
 - With a tolerance or different speeds, a start works if a motor is free and parts only touch, at any
   mix of speeds. It doesn't if they overlap at a sample at the stated speeds, or by over 0.1 mm at
   any. In between, it may go either way. README.md says when a start is passed over unsettled.

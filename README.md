@@ -16,9 +16,16 @@ input, and 3 if the output can't be written. The animation's name can't end in `
 `wings *.json` can't replace a design.
 
 The motion is sampled, but "Clear" covers what's between the samples too: at no moment is one part
-more than 0.1 mm into another, in the schedule or in the order after "One at a time". The step starts
-from the parts' sizes, and gets finer (1°, 0.5°, 0.25°, 0.1° and so on) until that holds or the design
-is blocked. If even 0.001° isn't enough, the report ends with a line that begins "Careful".
+more than 0.1 mm into another in the schedule, and in the order after "One at a time", parts only ever
+touch. Up to 0.0005 mm is touching, over 0.001 mm is an overlap, and in between may go either way. The
+step starts from the parts' sizes, and gets finer (1°, 0.5°, 0.25°, 0.1° and so on) until that holds
+or the design is blocked. If even 0.001° isn't enough, the report ends with a line that begins
+"Careful".
+
+So no motor limit, speed, tolerance or timer changes whether a design is blocked, with two exceptions.
+One is an overlap of 0.0005 to 0.001 mm. The other is one that's too brief for 0.001° to show, which
+gets the "Careful" line, but may block the design if a slower hinge happens to be sampled in it.
+
 `--step DEGREES` sets your own step, and then only the samples are looked at. "Clear" is said of the
 schedule before its times are rounded for printing: see "How sure it is".
 
@@ -33,9 +40,8 @@ it would be open at its slowest, and holds its motor until then. The animation s
 speeds, and a hinge's bar is paler from when it could first be open. `--step` can't be used with a
 tolerance or with different speeds, and no hinge may be more than 100 times as fast as another.
 
-The step only gets finer where the order needs that: if it goes more than 0.1 mm into something, or
-overlaps at all at one of a slower hinge's samples. A start that isn't clear just gives way to a later
-one.
+The step only gets finer where the order needs that: if it does more than touch something. A start
+that isn't clear just gives way to a later one.
 
 **A start that takes too long to settle is passed over too,** so the schedule is still safe, but may
 be longer than it need be. The ranges of time and speed are halved until each part of them is clear,
@@ -117,8 +123,7 @@ Forty panels at 10% take a few seconds too, or up to about 40 s if they all have
 is checked, so one fast hinge among slow ones costs time. If it's 100 times as fast as the other 39,
 four motors make 19 million samples, which take about a minute on four cores. Fewer motors make more.
 
-A timer's waits cost next to nothing, however many samples they add. But a design with one speed and
-no tolerance is first planned without its timer, to see if it's blocked, so it takes twice as long.
+A timer's waits cost next to nothing, however many samples they add.
 
 ## How sure it is
 
@@ -172,12 +177,15 @@ rely on is only tested.
 - The geometry under those checks. Where the parts are is compared with a separate model of this
   page, on drawn design files that use every field, face and edge. Whether two overlap is compared
   with a test of their edges.
-- That the check between samples finds every overlap of more than 0.1 mm, and none that's much less.
-  It's compared with the model, followed in tiny steps, on drawn designs that just hit or just miss.
+- That the check between samples finds every overlap of more than 0.1 mm, or 0.001 mm in the order,
+  and none that's much less. It's compared with the model, followed in tiny steps, on drawn designs
+  that just hit or just miss.
 - The same of the check at every mix of speeds. It's compared with a search of the model's moments and
   speeds, and printed schedules are followed on the model at drawn speeds. On drawn designs of four
   panels, it's only slow for parts that come within 2 mm of just touching.
-- That a move gets the earliest start that works, and that a blocked design stays so at other speeds.
+- That a move gets the earliest start that works.
+- That no motor limit, speed, tolerance or timer changes whether a design is blocked, on drawn designs
+  that brush an antenna by 0.002 to 0.1 mm, or miss it by as much.
 - That a move waits for a timer no longer than it has to, and that a blocked design's report and
   picture are the same with one. Timed schedules are followed on the model, from their printed starts.
 - That panels stay rigid, and joined at their hinges, on those files and on a chain of 300 panels.

@@ -15,8 +15,12 @@ pub data Answer { step: Step, outcome: Outcome, is_too_coarse: Bool }
 // moves take the same path at any speeds, but the schedule's don't.
 pub spec fn is_falsely_clear(satellite: Craft, step: Step, outcome: Outcome) -> Bool {
   outcome is :clear(found)
-    and not (graze.no_panel_grazes(satellite, found.timeline.tracks)
-      and graze.no_panel_grazes(satellite, plan.one_at_a_time(satellite, step, found.order))
+    and not (graze.no_panel_grazes(satellite, found.timeline.tracks, graze.together)
+      and graze.no_panel_grazes(
+        satellite,
+        plan.one_at_a_time(satellite, step, found.order),
+        graze.alone,
+      )
       and (satellite.panels.all(panel => panel.pace.tolerance == 0)
         or graze.no_panel_may_graze(satellite, found.timeline.tracks)))
 }
@@ -25,13 +29,13 @@ fn hides_graze(satellite: Craft, step: Step, outcome: Outcome) -> Bool {
   claim result == is_falsely_clear(satellite, step, outcome)
 
   :clear(found) = outcome else return false
-  graze.has_graze(satellite, found.timeline.tracks)
-    or graze.has_graze(satellite, plan.one_at_a_time(satellite, step, found.order))
+  graze.has_graze(satellite, found.timeline.tracks, graze.together)
+    or graze.has_graze(satellite, plan.one_at_a_time(satellite, step, found.order), graze.alone)
     or (satellite.panels.any(panel => panel.pace.tolerance > 0)
       and graze.may_graze(satellite, found.timeline.tracks))
 }
 
-fn choose_step(sweeper: Sweeper, asked: Step?, motors: Motors, flight_timer: Timer?) -> Answer {
+pub fn find(sweeper: Sweeper, asked: Step?, motors: Motors, flight_timer: Timer? = none) -> Answer {
   require asked is none or sweeper.satellite.has_exact_speed()
 
   claim before plan.plan(planned_sweeper, _, limit, _) {
@@ -81,24 +85,4 @@ fn choose_step(sweeper: Sweeper, asked: Step?, motors: Motors, flight_timer: Tim
       return Answer { step, outcome, is_too_coarse: grazes or can_jump }
     }
   }
-}
-
-// At one speed, a graze in the schedule makes the step finer, and the search may then be blocked. A
-// timer changes the schedule, but mustn't make such a design clear.
-pub fn find(sweeper: Sweeper, asked: Step?, motors: Motors, flight_timer: Timer? = none) -> Answer {
-  require asked is none or sweeper.satellite.has_exact_speed()
-
-  claim before choose_step(chosen_sweeper, step, limit, _) {
-    identical(chosen_sweeper, sweeper) and step == asked and limit == motors
-  }
-
-  claim any choose_step(_, _, _, _) returned chosen { identical(result, chosen) }
-  claim if result.outcome is :clear(found) { found.flight_timer == flight_timer }
-
-  if flight_timer is not none and asked is none and sweeper.satellite.has_exact_speed() {
-    untimed = choose_step(sweeper, asked, motors, none)
-    if untimed.outcome is not :clear(_) { return untimed }
-  }
-
-  choose_step(sweeper, asked, motors, flight_timer)
 }

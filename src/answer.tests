@@ -215,12 +215,21 @@ fn read_order(draft: Draft, lines: [Text]) -> List<Size>? {
 }
 
 // A wing, and a bar that its last panel brushes by 0.002 to 0.1 mm in the first order, or misses by
-// as much.
+// as much. That panel is often moved to the body, where no other order could save it.
 fn brushed_wing(edit rng: random.Rng) -> Draft {
   var draft = drafts.folded_wing(edit rng)
+  last = draft.panels.size - 1
+  if rng.chance(0.5) {
+    draft.panels[last] = drafts.Leaf {
+      ..draft.panels[last],
+      parent: "body",
+      face: "-x",
+      edge: "+z",
+    }
+  }
+
   order = read_order(draft, report_lines(draft)) else panic("nothing is in its way")
   starts = draft.in_turn(order)
-  last = draft.panels.size - 1
   panel = draft.parts(draft.angles_at(starts, starts[last] + 20 + 35 * rng.float()))[last]
   depth = 0.002 * F64(50).pow(rng.float()) * if rng.chance(0.75) { 1 } else { -1 }
   draft.antennas.push(drafts.bar_at_tip(edit rng, panel, depth))

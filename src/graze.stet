@@ -1,15 +1,14 @@
-// Looks at the whole of a motion, between its samples too, for a graze: one part going more than
-// 0.1 mm into another. Times are in ticks, and may be any fraction of one.
+// Looks at the whole of a motion, between its samples too, for a graze: one part going further
+// into another than is allowed. Times are in ticks, and may be any fraction of one.
 import ./block { Block, Parting, Vec }
 import ./craft { Craft }
 import ./spread { Depths }
 import ./sweep { Pair }
 import ./track { Track }
 
-// An overlap that's deeper than `depth_limit` is always found, and one that's shallower than
-// `depth_to_report` never is. Without that margin, a stretch of time could be halved forever.
-const depth_limit: F64 = 0.1
-const depth_to_report: F64 = 0.0999
+// Moves that are made together may go 0.1 mm deep. One at a time, parts may only touch.
+pub const together = Depths { never_found: 0.0999, always_found: 0.1 }
+pub const alone = Depths { never_found: 0.0009, always_found: block.contact_tolerance }
 
 // Where two parts are at one time.
 data Moment { time: F64, a: Block, b: Block, gap: F64 }
@@ -85,7 +84,7 @@ fn only_slide(from: Moment, turns: [Turn]) -> Bool {
 // derivative, to which the points' acceleration and the swing each add a term.
 fn Travel.dip(self, swing: F64) -> F64 { @millimeters * (@radians + 2 * swing) / 8 }
 
-fn stays_parted(first: Parting, last: Parting, travel: Travel) -> Bool {
+fn stays_parted(first: Parting, last: Parting, travel: Travel, depth_limit: F64) -> Bool {
   least = min(first.gap, last.gap) - travel.dip((last.direction - first.direction).length())
 
   // On the way from one unit vector to the other the direction is shorter, and so is what it
@@ -94,7 +93,7 @@ fn stays_parted(first: Parting, last: Parting, travel: Travel) -> Bool {
 }
 
 // Whether the two moments are enough to rule out a graze between them.
-fn is_surely_clear(from: Moment, to: Moment, travel: Travel) -> Bool {
+fn is_surely_clear(from: Moment, to: Moment, travel: Travel, depth_limit: F64) -> Bool {
   if (from.gap + to.gap - travel.millimeters) / 2 > -depth_limit { return true }
 
   // That alone would take parts that touch 0.2 mm at a time, and a panel always touches its parent.
@@ -104,22 +103,22 @@ fn is_surely_clear(from: Moment, to: Moment, travel: Travel) -> Bool {
     first = block.parting(from.a, from.b, way) else continue
     if first.gap < needed { continue }
     last = block.parting(to.a, to.b, way) else continue
-    if stays_parted(first, last, travel) { return true }
+    if stays_parted(first, last, travel, depth_limit) { return true }
   }
 
   false
 }
 
 // The same hinges have to be turning for all of the time between the two moments.
-fn Encounter.grazes_between(self, from: Moment, to: Moment, turns: [Turn]) -> Bool {
-  if min(from.gap, to.gap) < -depth_to_report { return true }
+fn Encounter.grazes_between(self, from: Moment, to: Moment, turns: [Turn], depths: Depths) -> Bool {
+  if min(from.gap, to.gap) < -depths.never_found { return true }
   ticks = to.time - from.time
-  if is_surely_clear(from, to, Travel(turns, ticks)) { return false }
+  if is_surely_clear(from, to, Travel(turns, ticks), depths.always_found) { return false }
   middle = @at(from.time + ticks / 2)
-  @grazes_between(from, middle, turns) or @grazes_between(middle, to, turns)
+  @grazes_between(from, middle, turns, depths) or @grazes_between(middle, to, turns, depths)
 }
 
-fn parts_graze(satellite: Craft, tracks: [Track], a: Size, b: Size) -> Bool {
+fn parts_graze(satellite: Craft, tracks: [Track], a: Size, b: Size, depths: Depths) -> Bool {
   pair = Pair(satellite, a, b)
   encounter = Encounter { satellite, tracks, pair }
   starts_and_stops = pair.hinges()
@@ -127,14 +126,17 @@ fn parts_graze(satellite: Craft, tracks: [Track], a: Size, b: Size) -> Bool {
     .flat_map(((start, end)) => [start, end])
 
   var from = encounter.at(0)
-  if from.gap < -depth_to_report { return true }
+  if from.gap < -depths.never_found { return true }
 
   // From each of those times to the next, every angle changes at a steady rate.
   for time in starts_and_stops.sorted_by(time => time) {
     if time == from.time { continue }
     to = encounter.at(time)
     turns = encounter.turns(from.time)
-    if not only_slide(from, turns) and encounter.grazes_between(from, to, turns) { return true }
+    if not only_slide(from, turns) and encounter.grazes_between(from, to, turns, depths) {
+      return true
+    }
+
     from = to
   }
 
@@ -142,20 +144,20 @@ fn parts_graze(satellite: Craft, tracks: [Track], a: Size, b: Size) -> Bool {
 }
 
 // Panels come first among the parts. Two fixtures may overlap, as an antenna's foot does the body.
-pub spec fn no_panel_grazes(satellite: Craft, tracks: [Track]) -> Bool {
+pub spec fn no_panel_grazes(satellite: Craft, tracks: [Track], depths: Depths) -> Bool {
   every panel in 0..satellite.panels.size {
     every other in panel + 1..satellite.panels.size + satellite.fixtures.size {
-      not parts_graze(satellite, tracks, panel, other)
+      not parts_graze(satellite, tracks, panel, other, depths)
     }
   }
 }
 
-pub fn has_graze(satellite: Craft, tracks: [Track]) -> Bool {
-  claim result == not no_panel_grazes(satellite, tracks)
+pub fn has_graze(satellite: Craft, tracks: [Track], depths: Depths) -> Bool {
+  claim result == not no_panel_grazes(satellite, tracks, depths)
 
   for a in 0..satellite.panels.size {
     for b in a + 1..satellite.part_count() {
-      if parts_graze(satellite, tracks, a, b) { return true }
+      if parts_graze(satellite, tracks, a, b, depths) { return true }
     }
   }
 
@@ -163,12 +165,12 @@ pub fn has_graze(satellite: Craft, tracks: [Track]) -> Bool {
 }
 
 fn parts_may_graze(satellite: Craft, tracks: [Track], a: Size, b: Size) -> Bool {
-  depths = Depths { never_found: depth_to_report, always_found: depth_limit }
   var allowance = Int.max_value()
-  spread.examine(satellite, tracks, Pair(satellite, a, b), 0, depths, edit allowance) != :clear
+  spread.examine(satellite, tracks, Pair(satellite, a, b), 0, together, edit allowance) != :clear
 }
 
-// The checks above are at the stated speeds, and these are at every mix of speeds in range.
+// The checks above are at the stated speeds, and these are at every mix of speeds in range. That
+// only matters for moves that are made together.
 pub spec fn no_panel_may_graze(satellite: Craft, tracks: [Track]) -> Bool {
   every panel in 0..satellite.panels.size {
     every other in panel + 1..satellite.panels.size + satellite.fixtures.size {

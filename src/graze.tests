@@ -31,7 +31,7 @@ fn Scene.furthest(self, panel: Size, direction: Vec) -> F64 {
   distances.max() else panic("there are times")
 }
 
-test "a panel that goes just over 0.1 mm into a wall is found, and one that's just under isn't" {
+test "a panel that goes just too far into a wall is found, and one that stops just short isn't" {
   set_time_limit(120s)
   for seed in 0..120 {
     var rng = random.new(u32(seed))
@@ -47,11 +47,12 @@ test "a panel that goes just over 0.1 mm into a wall is found, and one that's ju
     }
 
     furthest = scene.furthest(panel, direction)
-    for depth in [0.0, 0.095, 0.1001] {
+    for depth in [0.0, 0.0005, 0.00101, 0.095, 0.1001] {
       wall = Block.rod(direction * (furthest - depth), direction * (furthest + 1000), 50_000)
         else panic("its ends are apart")
       walled = Craft { ..scene.satellite, fixtures: [Fixture { name: "wall", block: wall }] }
-      expect parts_graze(walled, scene.tracks, panel, 4) == (depth > 0.1)
+      expect parts_graze(walled, scene.tracks, panel, 4, together) == (depth > 0.1)
+      expect parts_graze(walled, scene.tracks, panel, 4, alone) == (depth > 0.001)
     }
   }
 }
@@ -92,7 +93,7 @@ test "any two parts graze just when the model has them overlap by that much" {
       for b in a + 1..scene.satellite.part_count() {
         least =
           poses.map(parts => block.gap(parts[a], parts[b])).min() else panic("there are poses")
-        if parts_graze(scene.satellite, scene.tracks, a, b) {
+        if parts_graze(scene.satellite, scene.tracks, a, b, together) {
           expect least < -0.08
           grazing += 1
         } else {
@@ -111,5 +112,6 @@ test "shallow overlaps on opposite sides don't rule out a deep one between them"
   entering = Parting { direction: block.vec(1, 0, 0), gap: -0.05 }
   leaving = Parting { ..entering, direction: -entering.direction }
   travel = Travel { radians: 0.001, millimeters: 0.05 }
-  expect stays_parted(entering, entering, travel) and not stays_parted(entering, leaving, travel)
+  expect stays_parted(entering, entering, travel, 0.1)
+  expect not stays_parted(entering, leaving, travel, 0.1)
 }

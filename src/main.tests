@@ -378,12 +378,12 @@ test "the default is the first round step at which a design is blocked, or clear
         told = read_clear_report(draft, asked.0.stdout) else break
         cuts = [draft.deepest_cut(told.schedule), draft.deepest_cut(told.one_at_a_time)]
         if is_found {
-          expect cuts.all(depth => depth <= 0.1)
+          expect cuts[0] <= 0.1 and cuts[1] <= 0.001
           if step == first { kept += 1 }
           break
         }
 
-        expect cuts.any(depth => depth > 0.08)
+        expect cuts[0] > 0.08 or cuts[1] > 0.0005
         if cuts[1] == 0 { schedule_cuts += 1 }
         if cuts[0] == 0 { order_cuts += 1 }
       }
@@ -763,8 +763,8 @@ test "a timer is 0.01 to 10 s, with at most two places, or else nothing is writt
   })
 }
 
-// The schedule cuts into the bar, unless the tip waits for a timer. That makes the step fine enough
-// to find the petal a little way into the post.
+// The schedule cuts into the bar, unless the tip waits for a timer. Whatever the schedule, the
+// petal goes a little way into the post.
 const bar_and_post = """
   \{"motors": 2, "body": [100, 100, 300],
    "antennas": [\{"name": "bar", "from": [295, -80, -29], "to": [295, 80, -29], "thickness": 10},
@@ -778,8 +778,7 @@ const bar_and_post = """
       "width": 96, "length": 290, "thickness": 1, "stowed": 0, "open": 90}]}
   """
 
-test "a timer doesn't clear a design that its schedule's finer step shows to be blocked"
-    with scenarios {
+test "a timer doesn't clear a design that only a finer step shows to be blocked" with scenarios {
   with_tool(() => {
     write_file("d.json", bar_and_post)
     blocked = run_command("d.json e.svg")

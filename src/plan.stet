@@ -241,7 +241,11 @@ fn clashes_at_own_speeds(sweeper: Sweeper, step: Step, order: [Size]) -> Bool {
 pub spec fn has_flawed_order(sweeper: Sweeper, step: Step) -> Bool {
   search.find_order(sweeper, step) is :order(order)
     and (clashes_at_own_speeds(sweeper, step, order)
-      or graze.has_graze(sweeper.satellite, one_at_a_time(sweeper.satellite, step, order)))
+      or graze.has_graze(
+        sweeper.satellite,
+        one_at_a_time(sweeper.satellite, step, order),
+        graze.alone,
+      ))
 }
 
 // The schedule counts on each move being clear after the earlier ones, at its own samples. It can
@@ -253,7 +257,8 @@ fn find_order(sweeper: Sweeper, step: Step) -> Finding {
   :order(order) = finding else return finding
   clashes = clashes_at_own_speeds(sweeper, step, order)
   if sweep.finer_step(step) is some(finer)
-      and (clashes or graze.has_graze(satellite, one_at_a_time(satellite, step, order))) {
+      and (clashes
+        or graze.has_graze(satellite, one_at_a_time(satellite, step, order), graze.alone)) {
     fail NeedsFinerStep { step: finer }
   }
 

@@ -104,8 +104,8 @@ test "a plan keeps every rule" (seed: u32, motors: FewMotors) {
   }
 }
 
-// The flap's tip goes about 0.05 mm into the corner of a bar, for a short way around this angle.
-fn flap_and_corner(angle: F64, speed: samples.Hundredths) -> Sweeper {
+// The flap's tip goes about this far into the corner of a bar, for a short way around this angle.
+fn flap_and_corner(angle: F64, speed: samples.Hundredths, depth: F64 = 0.05) -> Sweeper {
   flap = craft.Panel {
     ..samples.flap(90),
     shape: craft.panel_shape(100, 100, 0.01, false),
@@ -115,7 +115,7 @@ fn flap_and_corner(angle: F64, speed: samples.Hundredths) -> Sweeper {
   tip = flap.shape.moved(flap.turned_to(angle))
   [right, out, front] = tip.axes
   bar = Block {
-    center: tip.point(0, 1, 0) + out * (F64(2).sqrt() - 0.05),
+    center: tip.point(0, 1, 0) + out * (F64(2).sqrt() - depth),
     axes: [right, (out + front) / F64(2).sqrt(), (front - out) / F64(2).sqrt()],
     half: [10.0, 1.0, 1.0],
   }
@@ -123,11 +123,17 @@ fn flap_and_corner(angle: F64, speed: samples.Hundredths) -> Sweeper {
   Sweeper(Craft { panels: [flap], fixtures: [samples.body(), Fixture { name: "bar", block: bar }] })
 }
 
-test "a shallow overlap only needs a finer step if a slower hinge is sampled in it" {
-  expect plan(flap_and_corner(43.5, 100), 1, 1) is :clear(_)
-  expect plan(flap_and_corner(43.5, 40), 1, 1) is :clear(_)
-  expect plan(flap_and_corner(43.5, 50), 1, 1) fails NeedsFinerStep { step: 0.5 }
-  expect plan(flap_and_corner(43.5, 50), 0.5, 1) is :blocked(_)
+test "an overlap that may count as touching only needs a finer step if a hinge is sampled in it" {
+  expect plan(flap_and_corner(43.5, 100, 0.0007), 1, 1) is :clear(_)
+  expect plan(flap_and_corner(43.5, 40, 0.0007), 1, 1) is :clear(_)
+  expect plan(flap_and_corner(43.5, 50, 0.0007), 1, 1) fails NeedsFinerStep { step: 0.5 }
+  expect plan(flap_and_corner(43.5, 50, 0.0007), 0.5, 1) is :blocked(_)
+}
+
+test "a deeper one needs a finer step, wherever a slower hinge is sampled" {
+  sweeper = flap_and_corner(43.5, each(40, 50), each(0.0011, 0.05))
+  expect plan(sweeper, 1, 1) fails NeedsFinerStep { step: 0.5 }
+  expect plan(sweeper, 0.5, 1) is :blocked(_)
 }
 
 // Another flap holds the only motor for 91 samples. The next beat is at 3.05 s, or 91.5 samples, so

@@ -72,7 +72,8 @@ test "the final check refuses a schedule that's only clear at the stated speeds"
   var tracks = overlap_moves(Sweeper(satellite), [0, 1], 1, 2).tracks
   expect not graze.may_graze(satellite, tracks)
   tracks[1].start = 60
-  expect graze.may_graze(satellite, tracks) and not graze.has_graze(satellite, tracks)
+  expect graze.may_graze(satellite, tracks)
+    and not graze.has_graze(satellite, tracks, graze.together)
 }
 
 // Panels that are folded like an accordion. With such a tolerance, they could curl in many ways.
