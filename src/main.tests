@@ -923,3 +923,37 @@ test "a panel that goes 0.02 to 0.06 mm into an antenna is blocked, whatever the
     expect run_command("d.json d.svg {flags}") == CommandResult { exit_code: 1, stdout }
   })
 }
+
+const three = """
+  \{"name": "Three", "motors": 1, "degrees_per_second": 25, "body": [100, 100, 200],
+   "panels": [
+     \{"name": "a", "face": "+x", "edge": "+z",
+      "width": 96, "length": 196, "thickness": 2, "stowed": 0, "open": 80},
+     \{"name": "b", "face": "-x", "edge": "+z",
+      "width": 96, "length": 196, "thickness": 2, "stowed": 0, "open": 100},
+     \{"name": "c", "face": "+y", "edge": "+z",
+      "width": 96, "length": 196, "thickness": 2, "stowed": 0, "open": 100}]}
+  """
+
+const three_report = """
+  Three
+  Clear: it opens in 11.50 s with 1 motor.
+  One at a time, it takes 11.20 s: a, b, c.
+
+      start       end    from      to  hinge
+     0.00 s    3.20 s      0°     80°  a
+     3.50 s    7.50 s      0°    100°  b
+     7.50 s   11.50 s      0°    100°  c
+
+  Nothing overlaps at any of 289 steps, 1° apart.
+  Every start is on a tick of the 0.5 s timer.
+
+  """
+
+test "a move that starts between samples frees its motor for the tick on which it ends"
+    with scenarios {
+  with_tool(() => {
+    write_file("d.json", three)
+    expect run_command("d.json d.svg --timer 0.5") == CommandResult { stdout: three_report }
+  })
+}
