@@ -260,3 +260,52 @@ test "no motor limit, speed, tolerance or timer changes a verdict, and a clear o
   // Otherwise the samples would be too easy to show anything.
   expect clear >= 10 and blocked >= 10
 }
+
+// Each row's start and end, in seconds, just as they're printed.
+fn printed_rows(draft: Draft, lines: [Text]) -> List<(F64, F64)> {
+  lines[5..5 + draft.panels.size].map(row => {
+    words = row.words().list()
+    (number(words[0]), number(words[2]))
+  })
+}
+
+// Small flaps side by side, which only ever wait for a motor.
+fn free_flaps(edit rng: random.Rng) -> Draft {
+  panels = List.filled_by(5, index => drafts.Leaf {
+    name: "p{index}",
+    face: "+x",
+    edge: "+z",
+    shift: F64(index) * 20,
+    width: 10,
+    length: 20,
+    thickness: 5,
+    stowed: 0,
+    open: track.Degrees.units(rng.between(8, 40) * 2500),
+  })
+
+  Draft { motors: rng.between(1, 2), degrees_per_second: 25, body: [100.0, 200.0, 100.0], panels }
+}
+
+test "with a timer, a move lasts as long as without, and waits only until a motor is free" (
+  seed: u32,
+) {
+  var rng = random.new(seed)
+  var draft = free_flaps(edit rng)
+  if rng.chance(0.5) { draft = with_any_speeds(edit rng, draft) }
+  period = Period(Seconds.units([1, 2, 7, 10, 25, 50, 100][rng.below(7)]))
+  untimed = read_clear_report(draft, report_lines(draft)) else panic("nothing is in the way")
+  lines = report_lines(draft, period)
+
+  var free_from = List.filled(draft.motors, 0.0)
+  for hinge, (start, end) in printed_rows(draft, lines) {
+    expect start.is_near((free_from[0] / F64(period) - 1e-6).ceil() * F64(period), 1e-9)
+    free_from[0] = start + untimed.ends[hinge] - untimed.starts[hinge]
+    expect end.is_near(free_from[0], min(0.005, untimed.tick / 4) + 1e-9)
+    free_from = free_from.sorted_by(time => time)
+  }
+
+  last_end = free_from[draft.motors - 1]
+  expect number(lines[1].cut_text(" s with").0.cut_last(' ').1 else "").is_near(last_end, 0.00501)
+  samples = lines[11].words().list()[5].replace(",", "")
+  expect number(samples) == (last_end / untimed.tick - 1e-6).ceil() + 1
+}
