@@ -1,10 +1,7 @@
 # Notes
 
 ## Open questions
-- A timer's tick may fall between two samples, as 3.5 s does at 25° a second and 1° a step. The move
-  starts right on the tick, and is checked so. Does it still end on a sample? We take it to, as every
-  move does. So a move of 4 s from 3.50 s ends at 7.52 s, and one that needs its motor misses the tick
-  at 7.50 s. "One at a time" adds up the lengths that the moves have without a timer.
+None.
 
 ## Rules that always hold
 1. A plan that's accepted never has two parts overlapping at any sampled step, at the stated speeds.
@@ -19,7 +16,8 @@
 8. Unless we set the step ourselves or are warned, nothing that's called clear has one part more than
    0.1 mm into another at any moment, at any speeds within the tolerance.
 9. A run never writes to a name that ends in .json.
-10. With a timer, every start that's printed is exactly a whole number of its ticks.
+10. With a timer, every start that's printed is exactly a whole number of its ticks, and the table as
+    printed never has more hinges moving than motors.
 11. Unless we set the step ourselves or are warned, parts only touch in an order that's called clear.
 12. Unless we set the step, no motor limit, speed, tolerance or timer changes whether a design is
     blocked. The exceptions are an overlap of 0.0005 to 0.001 mm, and one that 0.001° can't show.
@@ -44,13 +42,12 @@
 - Time is sampled as often as the fastest hinge, at its stated speed, turns one step. That may be a
   hinge with nowhere to go, but not the design's own speed if every panel replaces it.
 - Speeds are compared as the decimals that were written, so 29 is exactly 100 times 0.29.
-- A move takes one motor from its start to its end, which is the first sample at which it would be
-  open at its slowest.
 - Where several orders are clear, the search leans toward the order in the file.
 - Each move, in the order found, gets the earliest start that works, trying every 5° of the fastest
   hinge's turning and the end of each other move. That isn't always the shortest schedule.
 - With a timer, each of those starts is put off to the next tick. Once a move could have started but
-  for the timer, it tries every tick. Of several ticks from one sample to the next, it tries the first.
+  for the timer, it tries every tick. Of several ticks from one sample to the next, it tries the first,
+  and the first from the end of any other move.
 - A move that starts between samples is sampled at angles that the search skips. It waits for a tick
   at which no sample overlaps, even if nothing else is moving.
 - A design that's blocked without a timer has the same report and picture with one. A timer changes
@@ -71,8 +68,8 @@
 - The gauge's 100% is one side of every panel. "Face-on equivalent" weighs the lit area by the
   cosine of the sun's angle to it.
 - The animation is a 10 s loop of 142 frames, however long the deployment takes. Its clock shows the
-  real time, up to the last end. Hinges turn at their stated speeds, and only count as moving until
-  they're open.
+  real time, up to the last end. Hinges turn at their stated speeds, and only count as moving from
+  their start until they're open.
 - With a tolerance, a hinge's bar is solid until it could first be open, and paler from there to its
   end. A blocked design's moves are shown in the same way, each starting at the end of the last.
 - The SVG replaces any file of that name, unless that's the design or the name ends in .json. Bad

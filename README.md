@@ -35,8 +35,8 @@ A panel may have its own speed, and `speed_tolerance` or `--tolerance` says by h
 hinge may be fast or slow. Each starts on time, and turns at a steady speed in its range, whatever the
 others do. "Clear" then holds at every mix of those speeds, and the totals say "at most".
 
-Time is sampled as often as the fastest hinge turns one step. A move ends at the first sample at which
-it would be open at its slowest, and holds its motor until then. The animation shows the stated
+Time is sampled as often as the fastest hinge turns one step. A move lasts for the fewest whole samples
+in which it would open at its slowest, and holds its motor until then. The animation shows the stated
 speeds, and a hinge's bar is paler from when it could first be open. `--step` can't be used with a
 tolerance or with different speeds, and no hinge may be more than 100 times as fast as another.
 
@@ -57,8 +57,10 @@ that. It takes 0.01 to 10, with at most two decimal places, and works with every
 that would start between two ticks waits for the first that works. Starts are printed exactly, so the
 table can be copied as it stands.
 
-A tick needn't fall on a sample. The hinge is checked as starting right on the tick, and its move
-still ends on a sample, so its row may be up to one sample longer or shorter than without a timer.
+A tick needn't fall on a sample. The hinge is checked as starting right on the tick. Its move lasts
+just as long as without a timer, and its motor is free from that end, so the table as printed never
+has more hinges moving than motors. The count of samples runs to the first at or after the last end.
+
 The table, the time that it opens in, the count of samples and the animation include the waits. "One
 at a time" doesn't, so it may be the shorter. A blocked design is reported as it is without a timer.
 
@@ -142,7 +144,8 @@ Two gaps apply to all that follows.
   than the motor limit.
 - The schedule has one row for each hinge, in order of starting, with the start, the end and the
   angles that were checked.
-- With a timer, each row's start is a whole number of its ticks.
+- With a timer, each row's start is a whole number of its ticks, and the row lasts as many samples as
+  it would from 0 s.
 
 **Proved,** of the rest of the command:
 - What's planned is the file that you named, with the motor limit, tolerance and timer that you asked

@@ -12,6 +12,7 @@ import ./scene
 import ./spotlight
 import ./sunlight
 import ./sweep { Clash }
+import ./timeline
 import ./track { Step }
 
 // The loop has 200 slots of 50 ms. The first frame takes 20 of them, and the last takes 40. The
@@ -101,10 +102,12 @@ pub fn svg(described: Design, step: Step, outcome: Outcome, choice: ViewChoice) 
   watch = report.Stopwatch(described, step, outcome)
   var pages = List<Html>()
   for index, frame in frames {
+    // The last tick may be a little after the last end.
+    time = min(track.time_at(step, frame.tick), timeline.last_end(shown.tracks))
     content: Html = """
       {picture(described, frame, shown.clash, lens)}
       {dashboard.readings(satellite, shown, frame.tick, lights[index], described.motors)}
-      <text x='28' y='598'>{watch.seconds(frame.tick)}</text>
+      <text x='28' y='598'>{watch.seconds(time)}</text>
       """
     pages.push(shown_in_turn(index, frames.size, content))
   }

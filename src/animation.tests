@@ -1,4 +1,5 @@
 import ./timer { Timer }
+import ./block
 
 const kestrel: Str = embed "../examples/kestrel.json"
 const snagged: Str = embed "../examples/snagged.json"
@@ -206,16 +207,30 @@ test "the clock, the hinges and their bars all wait for a timer's beat" {
   outcome = plan.plan(sweep.Sweeper(described.satellite), 1, 1, Timer(4.05, 30))
   (backdrop, some(rest)) =
     svg(described, 1, outcome, ViewChoice {}).cut_text("<g class=") else panic("there are frames")
-  expect backdrop.contains("'M812 370H858.5'") and backdrop.contains("'M874.8 394H968'")
+  expect backdrop.contains("'M812 370H858.5'") and backdrop.contains("'M874.8 394H967.7'")
   for index, frame in rest.split_text("<g class=").list() {
     tick = index * 302 / 141
-    expect text_after(frame, "y='598'>") == "{(F64(tick) / 30).to_fixed(2)} s"
+    expect text_after(frame, "y='598'>") == "{(min(F64(tick), 301.5) / 30).to_fixed(2)} s"
     expect text_after(frame, "x='968' y='348'>")
-      == "{if 90 <= tick < 121 or tick == 302 { 0 } else { 1 }} moving, limit 1"
+      == "{if 90 <= tick <= 121 or tick == 302 { 0 } else { 1 }} moving, limit 1"
 
     angles = [F64(tick), (F64(tick) - 121.5) / 2].map(angle => angle.clamp(0, 90))
     shown = text_after(frame, "x='968' y='230'>").trim_suffix(" cm²").to_float()
     expect shown is some(area)
       and area.is_near(angles.sum(angle => 200 * angle.to_radians().sin()), 0.5)
   }
+}
+
+test "a hinge that takes over a motor between two ticks isn't counted beside the last one" {
+  tracks = [
+    track.Track { stowed: 0, open: 100, step: 1, start: 87, lag: 0.5 },
+    track.Track { stowed: 0, open: 100, step: 1, start: 187, lag: 0.5 },
+  ]
+
+  satellite = design.parse(two_wings).satellite
+  shown = Film { tracks, end: 288, last_parts: satellite.pose(tracks, 288), clash: none }
+  light = sunlight.measure(satellite, shown.last_parts, block.vec(0, 0, 1))
+  expect dashboard.readings(satellite, shown, each(186..190), light, 1)
+    .text()
+    .contains(">1 moving,")
 }

@@ -140,7 +140,22 @@ fn read_timed_report(draft: Draft, period: Period, lines: [Text]) -> Told? {
 
   expect lines[5..5 + draft.panels.size].map(row => number(row.words().list()[0]))
     == starts.sorted_by(start => start)
-  Told { ..told, starts }
+  rows = printed_rows(draft, lines)
+  for (start, _) in rows {
+    expect rows.count(((from, to)) => from <= start < to) <= draft.motors
+  }
+
+  // A row lasts a whole number of samples, apart from the rounding of its end.
+  ends = List.filled_by(starts.size, hinge => {
+    name = draft.panels[hinge].name
+    (start, end) =
+      rows[lines[5..].find_where(line => line.ends_with(name)) else panic("it's there")]
+    samples = (end - start) / told.tick
+    expect samples.is_near(samples.round(), 0.2501)
+    start + samples.round() * told.tick
+  })
+
+  Told { ..told, starts, ends }
 }
 
 const periods: List<Period> = [0.01, 0.07, 0.25, 0.33, 1, 1.21, 3.33]

@@ -69,7 +69,7 @@ fn moves(satellite: Craft, film: Film) -> List<Html> {
     }
 
     (start, first_open) = motion.turning_time(motion.pace.most_factor()) else continue
-    end = F64(motion.end())
+    end = start + F64(motion.duration())
     solid_end = if motion.pace.tolerance > 0 { first_open } else { end }
     width = number(row * 0.55, 2)
     solid = "M{number(time_x(film, start))} {y}H{number(time_x(film, solid_end))}"
@@ -106,7 +106,7 @@ pub fn backdrop(satellite: Craft, film: Film, lights: [Sunlight]) -> Html {
 pub fn readings(satellite: Craft, film: Film, tick: Int, light: Sunlight, motors: Int) -> Html {
   whole = sunlight.panel_area(satellite)
   x = number(time_x(film, F64(tick)))
-  turning = film.tracks.count(motion => motion.is_turning(tick))
+  turning = film.tracks.count(motion => motion.is_turning_at(tick))
   """
     {arc(96, light.lit / whole, 16, lit_color)}{arc(81, light.facing / whole, 6, facing_color)}
     <text class='share' x='850' y='168'>{(100 * light.lit / whole).to_fixed(0)}%</text>

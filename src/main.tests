@@ -720,12 +720,12 @@ test "with a timer, each move waits for a tick, and the report says so" with sce
 // Samples are 0.04 s apart, so the tick at 4.1 s is halfway between two.
 const between_samples_report = """
   Pair
-  Clear: it opens in 7.72 s with 1 motor.
+  Clear: it opens in 7.70 s with 1 motor.
   One at a time, it takes 7.60 s: east, west.
 
       start       end    from      to  hinge
      0.00 s    4.00 s      0°    100°  east
-     4.10 s    7.72 s      0°     90°  west
+     4.10 s    7.70 s      0°     90°  west
 
   Nothing overlaps at any of 194 steps, 1° apart.
   Every start is on a tick of the 2.05 s timer.

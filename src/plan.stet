@@ -9,7 +9,7 @@ import ./search { Attempt, DeadEnd, Finding }
 import ./sweep { Clash, Sweeper }
 import ./timeline { Motors, Timeline }
 import ./timer { Timer }
-import ./track { Step, Track }
+import ./track { Step, Time, Track }
 
 // `order` is the one that the search found, before its moves were overlapped.
 pub type Deployment {
@@ -287,7 +287,7 @@ pub fn plan(sweeper: Sweeper, step: Step, motors: Motors, flight_timer: Timer? =
   // The motor limit is never exceeded.
   claim if succeeds and result is :clear(found) { found.timeline.motors == motors }
   claim if succeeds and result is :clear(found) {
-    every tick: Int { timeline.moving_at(found.timeline.tracks, tick) <= motors }
+    every time: Time { timeline.moving_at(found.timeline.tracks, time) <= motors }
   }
 
   // The starts are on the beats of the timer that was asked for.

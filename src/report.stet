@@ -4,12 +4,13 @@ import ./design { Design }
 import ./plan { Deployment, Outcome }
 import ./search { Attempt, DeadEnd }
 import ./sweep { Clash }
+import ./timeline
 import ./timer { Seconds }
-import ./track { Angle, Lag, Step }
+import ./track { Angle, Step, Time, Track }
 
 pub fn degrees<D: Decimal>(angle: D) -> Text { "{angle.text().without_trailing_zeros()}°" }
 
-// Writes ticks as seconds, all with the same number of decimal places.
+// Writes times as seconds, all with the same number of decimal places.
 pub type Stopwatch { step: Step, degrees_per_second: F64, places: Size }
 
 // A team starts each hinge at its printed time, so rounding mustn't move that to another step. This
@@ -18,24 +19,26 @@ pub type Stopwatch { step: Step, degrees_per_second: F64, places: Size }
 pub fn Stopwatch.new(described: Design, step: Step, outcome: Outcome) -> Stopwatch {
   var watch = Stopwatch { step, degrees_per_second: described.degrees_per_second, places: 2 }
   :clear(found) = outcome else return watch
-  var ticks = found.timeline.tracks.map(motion => motion.end())
+  var times = found.timeline.tracks.map(motion => motion.end_time())
   if found.flight_timer is none {
-    ticks += found.timeline.tracks.map(motion => motion.start else 0)
+    times += found.timeline.tracks.filter_map(motion => motion.start_time())
   }
 
-  while ticks.any(tick => watch.rounding(tick) > watch.exact(1) / 4) { watch.places += 1 }
+  one_tick = watch.exact(track.time_at(step, 1))
+  while times.any(time => watch.rounding(time) > one_tick / 4) { watch.places += 1 }
   watch
 }
 
-fn Stopwatch.exact(self, ticks: Int) -> F64 {
-  F64(ticks) * track.as_float(@step) / @degrees_per_second
+fn Stopwatch.exact(self, time: Time) -> F64 {
+  (ticks, lag) = track.tick_and_lag(@step, time)
+  (F64(ticks) * track.as_float(@step) + F64(lag)) / @degrees_per_second
 }
 
-fn Stopwatch.rounding(self, ticks: Int) -> F64 {
-  (@exact(ticks).round_to(@places) - @exact(ticks)).abs()
+fn Stopwatch.rounding(self, time: Time) -> F64 {
+  (@exact(time).round_to(@places) - @exact(time)).abs()
 }
 
-pub fn Stopwatch.seconds(self, ticks: Int) -> Text { "{@exact(ticks).to_fixed(@places)} s" }
+pub fn Stopwatch.seconds(self, time: Time) -> Text { "{@exact(time).to_fixed(@places)} s" }
 
 fn Stopwatch.unrounded(self, time: Seconds) -> Text { "{time}{"0".repeat(@places - 2)} s" }
 
@@ -54,8 +57,8 @@ fn attempt_clash(satellite: Craft, step: Step, attempt: Attempt) -> Text {
 }
 
 // How long some moves take. With a tolerance, that's at their slowest.
-fn total(described: Design, watch: Stopwatch, ticks: Int) -> Text {
-  if described.tolerance > 0 { "at most {watch.seconds(ticks)}" } else { watch.seconds(ticks) }
+fn total(described: Design, watch: Stopwatch, time: Time) -> Text {
+  if described.tolerance > 0 { "at most {watch.seconds(time)}" } else { watch.seconds(time) }
 }
 
 // The outcome in one sentence.
@@ -63,7 +66,8 @@ pub fn verdict(described: Design, step: Step, outcome: Outcome) -> Text {
   satellite = described.satellite
   match outcome {
     :clear(found) => {
-      time = total(described, Stopwatch(described, step, outcome), found.timeline.end())
+      last_end = timeline.last_end(found.timeline.tracks)
+      time = total(described, Stopwatch(described, step, outcome), last_end)
       "Clear: it opens in {time} with {described.motors.with_noun("motor", "motors")}."
     }
     :stowed_overlap(clash) => "Blocked: {both_names(satellite, clash)} overlap while stowed."
@@ -72,8 +76,8 @@ pub fn verdict(described: Design, step: Step, outcome: Outcome) -> Text {
   }
 }
 
-// One row of the printed schedule, with its times in ticks. With a timer, `beat` is its start.
-data Move { hinge: Size, start: Int, lag: Lag, beat: Seconds?, end: Int, from: Angle, to: Angle }
+// One row of the printed schedule. With a timer, `beat` is its start.
+data Move { hinge: Size, start: Time, beat: Seconds?, end: Time, from: Angle, to: Angle }
 
 // Moves that start together keep the order that the search found.
 fn moves(found: Deployment) -> List<Move> {
@@ -84,16 +88,19 @@ fn moves(found: Deployment) -> List<Move> {
   claim every hinge, motion in tracks {
     any move in result {
       move.hinge == hinge
-        and motion.start == move.start
-        and motion.lag == move.lag
-        and motion.end() == move.end
-        and motion.angle_at(move.start) == track.fine(move.from)
-        and motion.angle_at(move.end) == track.fine(move.to)
+        and motion.start_time() == move.start
+        and motion.end_time() == move.end
+        and motion.start is some(first_tick)
+        and motion.angle_at(first_tick) == track.fine(move.from)
+        and motion.angle_at(motion.end()) == track.fine(move.to)
     }
   }
 
-  claim every i in 1..result.size {
-    (result[i - 1].start, result[i - 1].lag.units) <= (result[i].start, result[i].lag.units)
+  claim every i in 1..result.size { result[i - 1].start <= result[i].start }
+
+  // A row lasts as long as the move would from time 0, wherever it starts.
+  claim every move in result {
+    move.end - move.start == Track { ..tracks[move.hinge], start: 0, lag: 0 }.end_time()
   }
 
   // With a timer, a row starts at a whole number of beats, and that's the start that was checked.
@@ -104,35 +111,26 @@ fn moves(found: Deployment) -> List<Move> {
   }
 
   // Someone who follows the rows never needs another motor.
-  claim every tick: Int {
-    result.count(move => move.start <= tick < move.end) <= found.timeline.motors
+  claim every time: Time {
+    result.count(move => move.start <= time < move.end) <= found.timeline.motors
   }
 
   by_hinge = List.filled_by(found.timeline.tracks.size, hinge => {
     motion = found.timeline.tracks[hinge]
-    start = motion.start else panic("every hinge of a deployment starts")
+    start = motion.start_time() else panic("every hinge of a deployment starts")
     beat = found.flight_timer?.time_of(motion)
-    Move {
-      hinge,
-      start,
-      lag: motion.lag,
-      beat,
-      end: motion.end(),
-      from: motion.stowed,
-      to: motion.open,
-    }
+    Move { hinge, start, beat, end: motion.end_time(), from: motion.stowed, to: motion.open }
   })
 
-  by_hinge.sorted_by(
-    move => (move.start, move.lag.units, found.order.find(move.hinge) else panic("it's there"))
-  )
+  by_hinge.sorted_by(move => (move.start, found.order.find(move.hinge) else panic("it's there")))
 }
 
 fn deployment_lines(described: Design, watch: Stopwatch, found: Deployment) -> List<Text> {
   satellite = described.satellite
   tracks = found.timeline.tracks
-  alone = total(described, watch, tracks.sum(motion => motion.duration()))
-  width = max(9, watch.seconds(found.timeline.end()).size)
+  alone =
+    total(described, watch, track.time_at(watch.step, tracks.sum(motion => motion.duration())))
+  width = max(9, watch.seconds(timeline.last_end(tracks)).size)
   var lines: List<Text> = [
     "One at a time, it takes {alone}: {names(satellite, found.order)}.",
     "",

@@ -6,7 +6,7 @@ import ./spread { Depths }
 import ./sweep { Sweeper }
 import ./timeline { Motors, Timeline }
 import ./timer { Timer }
-import ./track { Degrees, Lag, Step, Track }
+import ./track { Degrees, Step, Time, Track }
 
 // A move may start when another ends, or at intervals of about this much of the fastest hinge's
 // turning.
@@ -25,10 +25,12 @@ fn start_allowance(left: Int) -> Int { max(left / 16, 30_000) }
 
 fn interval_ticks(step: Step) -> Size { start_interval.units.ceil_div(step.units) }
 
-fn next_start(planned: Timeline, step: Step, after: Size) -> Size {
-  var next = (after + 1).round_up(interval_ticks(step))
+fn round_up(time: Time, interval: Time) -> Time { (time + interval - 1) / interval * interval }
+
+fn next_start(planned: Timeline, interval: Time, after: Time) -> Time {
+  var next = round_up(after + 1, interval)
   for motion in planned.tracks {
-    if motion.end() > after { next = min(next, motion.end()) }
+    if motion.end_time() > after { next = min(next, motion.end_time()) }
   }
 
   next
@@ -68,14 +70,14 @@ fn Suspects.try_start(
   edit self,
   planned: Timeline,
   hinge: Size,
-  start: Size,
-  lag: Lag,
+  time: Time,
   edit left: Int,
 ) -> Timeline? {
+  (start, lag) = track.tick_and_lag(planned.tracks[hinge].step, time)
   tried = try planned.with_start(hinge, start, lag)
 
   // After all of the others, it's the order's own move, which takes the same path at any speed.
-  has_one_path = @sweeper.satellite.has_exact_speed() or start >= planned.end()
+  has_one_path = @sweeper.satellite.has_exact_speed() or time >= timeline.last_end(planned.tracks)
   is_clear = (has_one_path or @are_clear_at_any_speeds(tried.tracks, start, edit left))
     and @are_clear_at_samples(tried.tracks, start)
   if is_clear { tried } else { none }
@@ -103,24 +105,30 @@ fn add_move(
   claim if flight_timer is some(beats) { beats.is_on_beat(result.tracks[hinge]) }
 
   var suspects = Suspects { sweeper, pairs: sweeper.pairs_across[hinge] }
-  var due: Size = 0
+  one_tick = track.time_at(step, 1)
+  var due: Time = 0
 
   // Long beats are all tried. Short ones only are once the move could have started but for them.
   var tries_each_beat = flight_timer is some(beats) and beats.spans(step, interval_ticks(step))
   loop {
-    (start, lag) = flight_timer?.start_from(step, due) else (due, Lag(0))
-    if suspects.try_start(planned, hinge, start, lag, edit left) is some(tried) { return tried }
+    start = flight_timer?.start_from(due) else due
+    if suspects.try_start(planned, hinge, start, edit left) is some(tried) { return tried }
 
     // With a lag, the move is sampled at angles that the search skipped. Some beat has none.
-    if start >= planned.end() and lag == 0 {
+    if start >= timeline.last_end(planned.tracks) and start % one_tick == 0 {
       panic("the search found this move clear after the earlier ones")
     }
 
-    if not tries_each_beat and (start > due or lag > 0) {
-      tries_each_beat = suspects.try_start(planned, hinge, due, 0, edit left) is not none
+    untimed = round_up(due, one_tick)
+    if not tries_each_beat and start != untimed {
+      tries_each_beat = suspects.try_start(planned, hinge, untimed, edit left) is not none
     }
 
-    due = if tries_each_beat { start + 1 } else { next_start(planned, step, due) }
+    due = if tries_each_beat {
+      next_start(planned, one_tick, start)
+    } else {
+      next_start(planned, one_tick * interval_ticks(step), due)
+    }
   }
 }
 

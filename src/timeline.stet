@@ -1,17 +1,17 @@
 // When each hinge moves. A Timeline that breaks the motor limit can't be made.
 import ./craft { Panel }
-import ./track { Lag, Step, Track }
+import ./track { Lag, Step, Time, Track }
 
 pub type Motors = Int where it >= 1, "must be at least 1"
 
 pub type Timeline { pub readonly tracks: List<Track>, pub readonly motors: Motors }
-  claim every tick: Int { moving_at(@tracks, tick) <= @motors }
+  claim every time: Time { moving_at(@tracks, time) <= @motors }
 
-// Moves end on ticks, so the busiest moment between two is just before the second. These are the
-// hinges that have a motor then.
-pub fn moving_at(tracks: [Track], tick: Int) -> Int {
-  tracks.count(motion => motion.is_moving(tick))
+pub fn moving_at(tracks: [Track], time: Time) -> Int {
+  tracks.count(motion => motion.has_motor(time))
 }
+
+pub fn last_end(tracks: [Track]) -> Time { tracks.map(motion => motion.end_time()).max() else 0 }
 
 // Whether the tracks are those of these panels' hinges, whenever they start.
 pub spec fn drives(tracks: [Track], panels: [Panel], step: Step) -> Bool {
@@ -32,7 +32,7 @@ pub fn Timeline.new(panels: [Panel], step: Step, motors: Motors) -> Timeline {
   Timeline { tracks, motors }
 }
 
-// The tick at which the last hinge comes to rest.
+// The first tick at or after the last end.
 pub fn Timeline.end(self) -> Int {
   claim result >= 0
   claim every motion in @tracks { motion.end() <= result }
@@ -49,38 +49,42 @@ pub fn Timeline.with_start(self, hinge: Size, start: Size, lag: Lag = 0) -> Time
   spec wanted = @tracks.with_item_at(hinge, Track { ..@tracks[hinge], start, lag })
   claim if result is some(next) { next.tracks == wanted and next.motors == @motors }
   claim if result is none {
-    any tick: Int { moving_at(wanted, tick) > @motors }
+    any time: Time { moving_at(wanted, time) > @motors }
   }
 
   var tracks = copy @tracks
   tracks[hinge] = Track { ..tracks[hinge], start, lag }
   for motion in tracks {
-    if motion.start is some(tick) and moving_at(tracks, tick) > @motors { return none }
+    if motion.start_time() is some(time) and moving_at(tracks, time) > @motors { return none }
   }
 
-  prove every tick: Int { moving_at(tracks, tick) <= @motors } by {
-    busiest_at_a_start(tracks, @motors, tick)
+  prove every time: Time { moving_at(tracks, time) <= @motors } by {
+    busiest_at_a_start(tracks, @motors, time)
   }
 
   Timeline { tracks, motors: @motors }
 }
 
-// The number that are moving only rises when one starts, so those are the only ticks to look at.
-proof fn busiest_at_a_start(tracks: [Track], motors: Motors, tick: Int) {
+// The number that are moving only rises when one starts, so those are the only times to look at.
+proof fn busiest_at_a_start(tracks: [Track], motors: Motors, time: Time) {
   require every motion in tracks {
-    if motion.start is some(start) { moving_at(tracks, start) <= motors }
+    if motion.start_time() is some(start) { moving_at(tracks, start) <= motors }
   }
 
-  claim moving_at(tracks, tick) <= motors
-  decreases tick + 1
+  claim moving_at(tracks, time) <= motors
+  decreases time + 1
 
-  if tick >= 0 { busiest_at_a_start(tracks, motors, tick - 1) }
+  if time >= 0 { busiest_at_a_start(tracks, motors, time - 1) }
 }
 
-// The motor limit as someone watching would see it, from the angles alone.
-pub proof fn few_angles_change_at_once(timeline: Timeline, tick: Size) {
-  claim timeline.tracks.count(motion => motion.angle_at(tick + 1) != motion.angle_at(tick))
-    <= timeline.motors
+// The motor limit as someone watching would see it, from the angles alone. A hinge that's yet to
+// start at this tick may take over a motor before the next.
+pub proof fn few_angles_change_at_once(timeline: Timeline, step: Step, tick: Size) {
+  require every motion in timeline.tracks { motion.step == step }
 
-  prove moving_at(timeline.tracks, tick) <= timeline.motors
+  claim timeline.tracks.count(motion => {
+    motion.angle_at(tick + 1) != motion.angle_at(tick) and (motion.start != tick or motion.lag == 0)
+  }) <= timeline.motors
+
+  prove moving_at(timeline.tracks, track.time_at(step, tick)) <= timeline.motors
 }

@@ -1,7 +1,7 @@
 // The flight computer's timer. Its ticks are called beats here, since a tick is a sampled step. A
 // beat may fall anywhere between two of those.
 import ./pace { Speed }
-import ./track { Lag, Step, Track, lag_units }
+import ./track { Step, Time, Track, lag_units }
 
 pub type Seconds = Decimal(2)
 pub type Period = Seconds where 0.01 <= it <= 10, "must be 0.01 to 10"
@@ -21,42 +21,34 @@ pub fn Timer.new(period: Period, fastest: Speed) -> Timer {
   Timer { period, fastest: pace.in_units(fastest, speed_places) }
 }
 
-// A time from the start of the deployment, in units of Lag.
-fn moment(step: Step, tick: Size, lag: Lag) -> i128 {
-  i128(tick) * step.units * lag_units + lag.units
-}
-
-fn Timer.moment_of(self, beat: i128) -> i128 { beat * @period.units * @fastest / scale }
+fn Timer.moment_of(self, beat: i128) -> Time { beat * @period.units * @fastest / scale }
 
 // The first beat that's at this moment or after it.
-fn Timer.beat_from(self, earliest: i128) -> i128 {
+fn Timer.beat_from(self, earliest: Time) -> i128 {
   per_beat = @period.units * @fastest
   (earliest * scale + per_beat - 1) / per_beat
 }
 
-// The first beat at or after this tick, as a hinge's start and its lag.
-pub fn Timer.start_from(self, step: Step, tick: Size) -> (Size, Lag) {
-  spec chosen = result.0 * step.units * lag_units + result.1.units
-  spec earliest = tick * step.units * lag_units
-  claim result.0 >= tick
-  claim @has_beat_at(chosen)
+// The time of the first beat at or after this one.
+pub fn Timer.start_from(self, earliest: Time) -> Time {
+  require earliest >= 0
+
+  claim result >= earliest
+  claim @has_beat_at(result)
 
   // No beat is passed over.
   claim every other: Size {
-    not (earliest <= other * @period.units * @fastest / scale < chosen)
+    not (earliest <= other * @period.units * @fastest / scale < result)
   }
 
-  beat = @beat_from(moment(step, tick, 0))
-  found = @moment_of(beat)
-  per_tick = step.units * lag_units
+  beat = @beat_from(earliest)
   proof is_a_beat(self, beat)
-  prove found / per_tick * step.units * lag_units + found % per_tick == found
-  (Size(found / per_tick), Lag.units(Int(found % per_tick)))
+  @moment_of(beat)
 }
 
 // Whether a beat lasts at least this many ticks.
 pub fn Timer.spans(self, step: Step, ticks: Size) -> Bool {
-  @moment_of(1) >= moment(step, ticks, 0)
+  @moment_of(1) >= track.time_at(step, ticks)
 }
 
 // Whether the hinge starts at this time, and that's a whole number of beats.
@@ -87,6 +79,6 @@ proof fn is_a_beat(beats: Timer, beat: i128) {
 pub fn Timer.time_of(self, motion: Track) -> Seconds {
   claim if @is_on_beat(motion) { @starts_at(motion, result) }
 
-  start = motion.start else panic("the hinge has a start")
-  Seconds.units(Int(@beat_from(moment(motion.step, start, motion.lag))) * @period.units)
+  start = motion.start_time() else panic("the hinge has a start")
+  Seconds.units(Int(@beat_from(start)) * @period.units)
 }

@@ -16,6 +16,23 @@ pub type Lag = Decimal(10)
 
 pub const lag_units = 10_000_000  // In one unit of Degrees.
 
+// A time from the start of the deployment, in units of Lag.
+pub type Time = i128
+
+pub fn time_at(step: Step, tick: Int, lag: Lag = 0) -> Time {
+  i128(tick) * step.units * lag_units + lag.units
+}
+
+// The last tick at or before this time, and how long after it the time is.
+pub fn tick_and_lag(step: Step, time: Time) -> (Size, Lag) {
+  require time >= 0
+
+  claim time_at(step, result.0, result.1) == time
+
+  per_tick = step.units * lag_units
+  (Size(time / per_tick), Lag.units(Int(time % per_tick)))
+}
+
 // A hinge with no start stays stowed. One with a lag starts that long after the tick `start`, which
 // is before the next.
 pub data Track {
@@ -50,20 +67,37 @@ fn Track.ticks_at(self, percent: Int, lag: Lag) -> Size {
   Size((distance + per_tick - 1) / per_tick)
 }
 
-// The number of ticks that the move takes at its slowest, if it starts on one.
+// The number of ticks that the move lasts, wherever it starts. That's enough at its slowest.
 pub fn Track.duration(self) -> Size { @ticks_at(100 - @pace.tolerance, 0) }
 
-// The tick by which the hinge has come to rest, whatever its speed.
-pub fn Track.end(self) -> Int {
-  if @start is some(start) { start + @ticks_at(100 - @pace.tolerance, @lag) } else { 0 }
+pub fn Track.start_time(self) -> Time? { time_at(@step, try @start, @lag) }
+
+// When the move ends. The hinge has come to rest by then, whatever its speed.
+pub fn Track.end_time(self) -> Time {
+  if @start is some(start) { time_at(@step, start + @duration(), @lag) } else { 0 }
 }
 
-// Whether the hinge may turn between this tick and the next, and so needs a motor.
+pub fn Track.has_motor(self, time: Time) -> Bool {
+  @start_time() is some(start) and start <= time < @end_time()
+}
+
+// The first tick at or after the move's end.
+pub fn Track.end(self) -> Int {
+  start = @start else return 0
+  start + @duration() + if @lag > 0 { 1 } else { 0 }
+}
+
+// Whether the hinge may turn between this tick and the next.
 pub fn Track.is_moving(self, tick: Int) -> Bool { @start is some(start) and start <= tick < @end() }
 
 // Whether it does turn then, at its stated speed.
 pub fn Track.is_turning(self, tick: Int) -> Bool {
   @open != @stowed and @start is some(start) and start <= tick < start + @ticks_at(100, @lag)
+}
+
+// Whether it's turning right at this tick, and not just before the next.
+pub fn Track.is_turning_at(self, tick: Int) -> Bool {
+  @is_turning(tick) and (@lag == 0 or @start != tick)
 }
 
 // How long it has been turning, this many ticks after `start`, as the fastest hinge's turning in
@@ -110,8 +144,7 @@ pub fn Track.steady_angle(self, time: F64, factor: F64 = 1) -> F64 {
   if @open > @stowed { as_float(@stowed) + turned } else { as_float(@stowed) - turned }
 }
 
-// A hinge never jumps or turns back. Its angle changes just when it counts as turning, and it has a
-// motor then.
+// A hinge never jumps or turns back. Its angle changes just when it counts as turning.
 pub proof fn turns_smoothly(track: Track, tick: Size) {
   spec before = track.angle_at(tick)
   spec after = track.angle_at(tick + 1)
@@ -119,7 +152,8 @@ pub proof fn turns_smoothly(track: Track, tick: Size) {
   claim if track.open >= track.stowed { after >= before } else { after <= before }
   claim (after != before) == track.is_turning(tick)
   claim if track.is_turning(tick) { track.is_moving(tick) }
-  claim if track.pace.tolerance == 0 and (track.lag == 0 or track.open != track.stowed) {
+  claim if track.is_turning_at(tick) { track.has_motor(time_at(track.step, tick)) }
+  claim if track.pace.tolerance == 0 and track.lag == 0 {
     track.is_turning(tick) == track.is_moving(tick)
   }
 
@@ -138,16 +172,6 @@ pub proof fn turns_smoothly(track: Track, tick: Size) {
   }
 }
 
-// The hinge has had time to turn all the way just when it has had `ticks_at` ticks.
-proof fn open_in_time(track: Track, percent: Int, ticks: Int) {
-  require 50 <= percent <= 100
-
-  spec time = track.step.units * lag_units * ticks - track.lag.units
-  claim (ticks >= track.ticks_at(percent, track.lag))
-    == (track.pace.speed * percent * time
-      >= track.pace.fastest * track.travel().units * lag_units * 100)
-}
-
 proof fn quotient_steps(total: Int, added: Int, divisor: Int, most: Int) {
   require 0 <= total, 1 <= divisor <= added <= divisor * most
 
@@ -156,20 +180,19 @@ proof fn quotient_steps(total: Int, added: Int, divisor: Int, most: Int) {
 
 // Take any speed that's in range, or faster: `parts` out of `whole` of the stated one. From its end
 // on, the hinge has had time to turn all the way. So it only ever turns while it has a motor.
-pub proof fn is_open_by_its_end(track: Track, parts: Size, whole: Size, tick: Size) {
+pub proof fn is_open_by_its_end(track: Track, parts: Size, whole: Size, time: Time) {
   require 100 * parts >= (100 - track.pace.tolerance) * whole
 
-  claim if track.start is some(start) and start <= tick and not track.is_moving(tick) {
-    track.pace.speed * parts * (track.step.units * lag_units * (tick - start) - track.lag.units)
+  claim if track.start_time() is some(start) and start <= time and not track.has_motor(time) {
+    track.pace.speed * parts * (time - start)
       >= (track.open - track.stowed).abs().units * lag_units * track.pace.fastest * whole
   }
 
-  if track.start is some(start) and start <= tick and not track.is_moving(tick) {
+  if track.start_time() is some(start) and start <= time and not track.has_motor(time) {
     spec slowest = 100 - track.pace.tolerance
-    spec time = track.step.units * lag_units * (tick - start) - track.lag.units
     spec needed = track.travel().units * lag_units * track.pace.fastest
-    open_in_time(track, slowest, tick - start)
-    faster_goes_further(track.pace.speed * time, needed, slowest, parts, whole)
+    prove time - start >= track.step.units * lag_units * track.duration()
+    faster_goes_further(track.pace.speed * (time - start), needed, slowest, parts, whole)
   }
 }
 

@@ -42,7 +42,7 @@ test "a move that's open right on a sample ends there" {
   expect Track { stowed: 0, open: 90.001, step: 0.1, pace: third }.duration() == 3001
 }
 
-test "a hinge is open by its end at its slowest, and not a tick before" (
+test "a hinge is open by its end at its slowest, and not a tick before, wherever it starts" (
   motion: Track,
   speed: Hundredths,
   tolerance: Tolerance,
@@ -50,16 +50,21 @@ test "a hinge is open by its end at its slowest, and not a tick before" (
   paced = Track { ..motion, pace: samples.pace_of(speed, tolerance), start: 0 }
   slowest = i128(speed * (100 - tolerance))
   per_tick = slowest * motion.step.units * 10_000_000
-  missed = slowest * motion.lag.units
+  (ticks, lag) = tick_and_lag(motion.step, paced.end_time())
   travel = i128((motion.open - motion.stowed).abs().units) * 10_000_000 * 10_000
-  expect per_tick * (paced.end() - 1) - missed < travel <= per_tick * paced.end() - missed
+  expect lag == motion.lag and per_tick * (ticks - 1) < travel <= per_tick * ticks
+  expect time_at(motion.step, paced.end() - 1)
+    < paced.end_time()
+    <= time_at(motion.step, paced.end())
 }
 
-test "a hinge that starts between two ticks turns at the same speed, and ends on a tick" {
+test "a hinge that starts between two ticks turns at the same speed, and for as long" {
   motion = Track { stowed: 10, open: 4, step: 2, start: 1, lag: 0.5 }
   angles: List<FineDegrees> = [10, 10, 8.5, 6.5, 4.5, 4, 4]
   expect List.filled_by(7, tick => motion.angle_at(tick)) == angles
   expect motion.turning_time() == (1.25, 4.25) and motion.end() == 5 and motion.duration() == 3
   expect not motion.is_moving(0) and motion.is_moving(1) and motion.is_moving(4)
-  expect Track { ..motion, open: 4.5 }.end() == 4
+  expect Track { ..motion, open: 4.5 }.end_time() == time_at(2, 4, 0.5)
+  times = [time_at(2, 1, 0.4), time_at(2, 1, 0.5), time_at(2, 4, 0.4), time_at(2, 4, 0.5)]
+  expect times.map(time => motion.has_motor(time)) == [false, true, true, false]
 }
