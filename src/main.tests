@@ -957,3 +957,37 @@ test "a move that starts between samples frees its motor for the tick on which i
     expect run_command("d.json d.svg --timer 0.5") == CommandResult { stdout: three_report }
   })
 }
+
+const post = """
+  \{"name": "Post", "motors": 1, "degrees_per_second": 25, "body": [100, 100, 300],
+   "antennas": [
+     \{"name": "post", "from": [-261.1, -80, -56.9], "to": [-261.1, 80, -56.9], "thickness": 10}],
+   "panels": [
+     \{"name": "a", "face": "+x", "edge": "+z",
+      "width": 96, "length": 290, "thickness": 10, "stowed": 0, "open": 85},
+     \{"name": "b", "face": "-x", "edge": "+z",
+      "width": 96, "length": 290, "thickness": 1, "stowed": 0, "open": 90}]}
+  """
+
+const post_report = """
+  Post
+  Clear: it opens in 7.60 s with 1 motor.
+  One at a time, it takes 7.00 s: a, b.
+
+      start       end    from      to  hinge
+     0.00 s    3.40 s      0°     85°  a
+     4.00 s    7.60 s      0°     90°  b
+
+  Nothing overlaps at any of 191 steps, 1° apart.
+  Every start is on a tick of the 0.5 s timer.
+  Careful: b and post overlap between samples. Try it without --step.
+
+  """
+
+test "with --step, an overlap that a move skips a tick for but can't avoid is warned of"
+    with scenarios {
+  with_tool(() => {
+    write_file("d.json", post)
+    expect run_command("d.json d.svg --step 1 --timer 0.5") == CommandResult { stdout: post_report }
+  })
+}
