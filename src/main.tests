@@ -991,3 +991,69 @@ test "with --step, an overlap that a move skips a tick for but can't avoid is wa
     expect run_command("d.json d.svg --step 1 --timer 0.5") == CommandResult { stdout: post_report }
   })
 }
+
+// The lines after the timer's.
+fn warnings(printed: Str) -> List<Text> {
+  (_, some(rest)) = printed.cut_text(" s timer.\n") else panic("it's clear, with a timer")
+  rest.lines().map(line => "{line}")
+}
+
+// Thin flaps in a row. Each may have a bar that it hits between two samples, though not always
+// where a tick would put a sample.
+fn flaps_and_bars(edit rng: random.Rng) -> Draft {
+  var draft = Draft { motors: 1, degrees_per_second: 25, body: [100.0, 1000.0, 300.0] }
+  for index in 0..rng.between(2, 4) {
+    draft.panels.push(drafts.Leaf {
+      name: "p{index}",
+      face: "+x",
+      edge: "+z",
+      shift: F64(index) * 200 - 300,
+      width: 96,
+      length: 290,
+      thickness: 0.5,
+      stowed: 0,
+      open: track.Degrees.units(rng.between(60, 90) * 1000),
+    })
+
+    if rng.chance(0.3) { continue }
+    panel = draft.parts(draft.panels.map(_ => 45.3 + 0.4 * rng.float()))[index]
+    bar = drafts.bar_at_tip(edit rng, panel, 0.3 * rng.float())
+    draft.antennas.push(drafts.Antenna { ..bar, name: "bar{index}" })
+  }
+
+  draft
+}
+
+// With one motor, a move only passes over a tick for an overlap that it has on its own.
+test "with --step, the first overlap that cost a tick is warned of, and no other" with scenarios {
+  set_time_limit(120s)
+  var warned = 0, unseen = 0
+  with_tool(() => {
+    for seed in 0..60 {
+      var rng = random.new(u32(seed))
+      draft = flaps_and_bars(edit rng)
+      period = [0.25, 0.3, 0.5][seed % 3]
+      ran = run_draft(draft, "--step 1 --timer {period}").0
+      if ran.exit_code == 1 { continue }
+
+      var free_from = 0.0, expected = List<Text>()
+      for hinge, row in ran.stdout.lines()[5..5 + draft.panels.size] {
+        start = row.words().list()[0].to_float() else panic("it's a time")
+        if start - period > free_from - 1e-9 and expected.is_empty() {
+          expected.push(
+            "Careful: p{hinge} and bar{hinge} overlap between samples. Try it without --step."
+          )
+        }
+
+        free_from = start + draft.travel(hinge) / 25
+      }
+
+      thin = "Careful: at this step, a thin part could pass through another between samples."
+      expect ran.exit_code == 0 and warnings(ran.stdout) == expected + [thin]
+      if not expected.is_empty() { warned += 1 } else if draft.antennas.size > 0 { unseen += 1 }
+    }
+  })
+
+  // Otherwise the samples would be too easy to show anything.
+  expect warned >= 5 and unseen >= 5
+}
