@@ -50,6 +50,9 @@ None.
   and the first from the end of any other move.
 - A move that starts between samples is sampled at angles that the search skips. It waits for a tick
   at which no sample overlaps, even if nothing else is moving.
+- With `--step`, a skipped tick is warned of if it had a motor free, and any two parts that overlap at
+  one of its samples also do more than touch, at any moment, when that move is made one at a time. The
+  first is found by the order, then by the tick, and then by the sample.
 - A design that's blocked without a timer has the same report and picture with one. A timer changes
   the schedule, so at one speed it may change a clear design's step.
 - With a tolerance or different speeds, a start works if a motor is free and parts only touch, at any

@@ -64,6 +64,11 @@ has more hinges moving than motors. The count of samples runs to the first at or
 The table, the time that it opens in, the count of samples and the animation include the waits. "One
 at a time" doesn't, so it may be the shorter. A blocked design is reported as it is without a timer.
 
+With `--step`, a move may skip a tick because a sample would have two parts overlap, though they also
+overlap when that move is made one at a time. Waiting only puts that between samples. The schedule is
+kept and the exit code is 0, but a line after the timer's names the first such parts: "Careful: b and
+post overlap between samples. Try it without --step."
+
 ## Describing a satellite
 
 Lengths are in millimeters, and angles in degrees. The body is a box, centered on the origin.
@@ -191,6 +196,7 @@ rely on is only tested.
   that brush an antenna by 0.002 to 0.1 mm, or miss it by as much.
 - That a move waits for a timer no longer than it has to, and that a blocked design's report and
   picture are the same with one. Timed schedules are followed on the model, from their printed starts.
+- That an overlap which a tick was skipped for is warned of, if the move has it one at a time too.
 - That panels stay rigid, and joined at their hinges, on those files and on a chain of 300 panels.
 - That an order is found whenever there is one, that it's clear at its samples one move at a time, that
   a clash can be reached by the moves that are printed, and that no order opens all of the hinges that

@@ -3,13 +3,20 @@
 import ./craft { Craft }
 import ./graze
 import ./plan { Outcome }
-import ./sweep { Sweeper }
+import ./skips
+import ./sweep { Clash, Sweeper }
 import ./timeline { Motors }
 import ./timer { Timer }
 import ./track { Step }
 
 // If the step `is_too_coarse`, a clear outcome may hide a clash, and has to come with a warning.
-pub data Answer { step: Step, outcome: Outcome, is_too_coarse: Bool }
+// A `hidden_overlap` is one that a step which was asked for is known to hide.
+pub data Answer {
+  step: Step,
+  outcome: Outcome,
+  is_too_coarse: Bool = false,
+  hidden_overlap: Clash? = none,
+}
 
 // Whether the outcome is clear, though its schedule or its order has a graze. The order's
 // moves take the same path at any speeds, but the schedule's don't.
@@ -82,7 +89,13 @@ pub fn find(sweeper: Sweeper, asked: Step?, motors: Motors, flight_timer: Timer?
       step = finer
     } else {
       can_jump = track.as_float(step) > sweeper.largest_safe_step(motors)
-      return Answer { step, outcome, is_too_coarse: grazes or can_jump }
+      hidden_overlap = if asked is not none and outcome is :clear(found) {
+        skips.first_hidden_overlap(sweeper, found)
+      } else {
+        none
+      }
+
+      return Answer { step, outcome, is_too_coarse: grazes or can_jump, hidden_overlap }
     }
   }
 }

@@ -16,7 +16,7 @@ fn report_lines(draft: Draft, period: Period? = none) -> List<Text> {
   described = design.parse(draft.file())
   beats = period.map(seconds => Timer(seconds, described.degrees_per_second))
   found = find(Sweeper(described.satellite), none, described.motors, beats)
-  report.text(described, found.step, found.is_too_coarse, found.outcome).lines().map(x => "{x}")
+  report.text(described, found).lines().map(x => "{x}")
 }
 
 fn read_clear_report(draft: Draft, lines: [Text]) -> Told? {

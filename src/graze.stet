@@ -118,7 +118,7 @@ fn Encounter.grazes_between(self, from: Moment, to: Moment, turns: [Turn], depth
   @grazes_between(from, middle, turns, depths) or @grazes_between(middle, to, turns, depths)
 }
 
-fn parts_graze(satellite: Craft, tracks: [Track], a: Size, b: Size, depths: Depths) -> Bool {
+pub fn parts_graze(satellite: Craft, tracks: [Track], a: Size, b: Size, depths: Depths) -> Bool {
   pair = Pair(satellite, a, b)
   encounter = Encounter { satellite, tracks, pair }
   starts_and_stops = pair.hinges()

@@ -4,7 +4,7 @@ import file_details
 import io
 import system
 import ./animation
-import ./answer { Answer }
+import ./answer
 import ./design { Design }
 import ./pace { Tolerance }
 import ./plan
@@ -97,25 +97,23 @@ fn run(options: Options) -> u8 {
   }
 
   // The report and the picture are of that plan.
-  claim before report.text(described, step, _, outcome) { was_planned(described, step, outcome) }
+  claim before report.text(described, given) { was_planned(described, given.step, given.outcome) }
   claim before animation.svg(described, step, outcome, _) { was_planned(described, step, outcome) }
-  claim before report.text(_, step, is_warned, outcome) {
-    any answer.find(_, _, _, _) returned found {
-      identical(found, Answer { step, outcome, is_too_coarse: is_warned })
-    }
+  claim before report.text(_, given) {
+    any answer.find(_, _, _, _) returned found { identical(found, given) }
   }
 
   // Unless the user chose the step or is warned, what's called clear has no graze.
-  claim before report.text(described, step, is_warned, outcome) {
+  claim before report.text(described, given) {
     options.step is not none
-      or is_warned
-      or not answer.is_falsely_clear(described.satellite, step, outcome)
+      or given.is_too_coarse
+      or not answer.is_falsely_clear(described.satellite, given.step, given.outcome)
   }
 
   // It only succeeds once they've both been written, and 0 means that the plan is clear.
   claim if succeeds {
-    any report.text(_, _, _, outcome) returned summary {
-      io.printed() == summary.bytes and (result == 0) == (outcome is :clear(_))
+    any report.text(_, given) returned summary {
+      io.printed() == summary.bytes and (result == 0) == (given.outcome is :clear(_))
     }
   }
 
@@ -161,18 +159,20 @@ fn run(options: Options) -> u8 {
 
   if options.motors is some(motors) { described.motors = motors }
   flight_timer = options.timer.map(period => Timer(period, described.degrees_per_second))
-  Answer { step, outcome, is_too_coarse } =
-    answer.find(Sweeper(described.satellite), options.step, described.motors, flight_timer)
+  found = answer.find(Sweeper(described.satellite), options.step, described.motors, flight_timer)
 
   view = animation.ViewChoice { azimuth: options.azimuth, elevation: options.elevation }
-  io.save(options.picture.path(), animation.svg(described, step, outcome, view)) catch e {
+  io.save(
+    options.picture.path(),
+    animation.svg(described, found.step, found.outcome, view),
+  ) catch e {
     fail Failure.write_failed(e.unquoted())
   }
 
-  summary = report.text(described, step, is_too_coarse, outcome)
+  summary = report.text(described, found)
   io.write_stdout(summary) catch e { fail Failure.write_failed(e.unquoted()) }
 
-  if outcome is :clear(_) { 0 } else { 1 }
+  if found.outcome is :clear(_) { 0 } else { 1 }
 }
 
 fn report_error(exit_code: u8, message: Str) -> u8 {

@@ -1057,3 +1057,28 @@ test "with --step, the first overlap that cost a tick is warned of, and no other
   // Otherwise the samples would be too easy to show anything.
   expect warned >= 5 and unseen >= 5
 }
+
+test "a tick that's skipped for another move, or for a motor, isn't warned of" with scenarios {
+  with_tool(() => {
+    // The tips wait for their wings to get out of the way.
+    printed = run_command("kestrel.json d.svg --step 0.1 --timer 0.33").stdout
+    expect printed.contains(" 2.31 s    8.31 s") and warnings(printed) == []
+
+    // The ticks before 4 s would put a sample in the post, but a has the motor then.
+    write_file("d.json", post.replace(`"open": 85`, `"open": 99`))
+    expect warnings(run_command("d.json d.svg --step 1 --timer 0.5").stdout) == []
+  })
+}
+
+test "an overlap that costs a tick is warned of while another hinge is moving too" with scenarios {
+  slow_flap = """
+    \{"name": "c", "face": "+y", "edge": "+z",
+     "width": 96, "length": 100, "thickness": 10, "stowed": 0, "open": 180}
+    """
+  with_tool(() => {
+    two_motors = post.replace(`"motors": 1`, `"motors": 2`)
+    write_file("d.json", two_motors.replace(`"panels": [`, "\"panels\": [{slow_flap}, "))
+    expect warnings(run_command("d.json d.svg --step 1 --timer 0.5").stdout)
+      == warnings(post_report)
+  })
+}

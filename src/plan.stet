@@ -4,7 +4,7 @@ import parallel
 import ./block { Block }
 import ./craft { Craft }
 import ./graze
-import ./schedule
+import ./schedule { Schedule }
 import ./search { Attempt, DeadEnd, Finding }
 import ./sweep { Clash, Sweeper }
 import ./timeline { Motors, Timeline }
@@ -16,6 +16,7 @@ pub type Deployment {
   pub readonly order: List<Size>,
   pub readonly timeline: Timeline,
   pub readonly flight_timer: Timer?,
+  pub readonly skips: List<List<Track>>,  // As in a Schedule.
 }
   claim search.is_order_of(@order, @timeline.tracks.size)
   claim every motion in @timeline.tracks { motion.start is not none }
@@ -335,7 +336,8 @@ pub fn plan(sweeper: Sweeper, step: Step, motors: Motors, flight_timer: Timer? =
     }
   }
 
-  planned = schedule.overlap_moves(sweeper, order, step, motors, flight_timer)
+  Schedule { timeline: planned, skips } =
+    schedule.overlap_moves(sweeper, order, step, motors, flight_timer)
   if not is_clear(satellite, planned) { panic("the schedule let two parts overlap") }
-  :clear(Deployment { order, timeline: planned, flight_timer })
+  :clear(Deployment { order, timeline: planned, flight_timer, skips })
 }

@@ -1,4 +1,5 @@
 // What the command prints.
+import ./answer { Answer }
 import ./craft { Craft }
 import ./design { Design }
 import ./plan { Deployment, Outcome }
@@ -173,9 +174,10 @@ fn dead_end_lines(satellite: Craft, dead_end: DeadEnd) -> List<Text> {
 const warning: Str =
   "Careful: at this step, a thin part could pass through another between samples."
 
-pub fn text(described: Design, step: Step, is_too_coarse: Bool, outcome: Outcome) -> Text {
-  claim if is_too_coarse and outcome is :clear(_) { result.ends_with("{warning}\n") }
+pub fn text(described: Design, given: Answer) -> Text {
+  claim if given.is_too_coarse and given.outcome is :clear(_) { result.ends_with("{warning}\n") }
 
+  Answer { step, outcome, is_too_coarse, hidden_overlap } = given
   var lines: List<Text> = [described.name, verdict(described, step, outcome)]
   match outcome {
     :clear(found) => {
@@ -187,6 +189,11 @@ pub fn text(described: Design, step: Step, is_too_coarse: Bool, outcome: Outcome
       if found.flight_timer is some(beats) {
         period = beats.period.text().without_trailing_zeros()
         lines.push("Every start is on a tick of the {period} s timer.")
+      }
+
+      if hidden_overlap is some(clash) {
+        parts = both_names(described.satellite, clash)
+        lines.push("Careful: {parts} overlap between samples. Try it without --step.")
       }
 
       if is_too_coarse { lines.push(warning) }

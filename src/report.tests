@@ -7,7 +7,7 @@ import ./track { Degrees }
 fn planned(draft: Draft, step: Step) -> (Outcome, List<Text>) {
   described = design.parse(draft.file())
   outcome = plan.plan(Sweeper(described.satellite), step, described.motors)
-  (outcome, text(described, step, false, outcome).lines().map(line => "{line}"))
+  (outcome, text(described, Answer { step, outcome }).lines().map(line => "{line}"))
 }
 
 // One row of the schedule. Its times are turned back into ticks.

@@ -65,22 +65,23 @@ fn Suspects.are_clear_at_any_speeds(
   true
 }
 
-// Returns the timeline with the hinge starting then, if a motor is free and nothing clashes.
+type Trial = works(Timeline) | no_motor | clashes(Track)
+
 fn Suspects.try_start(
   edit self,
   planned: Timeline,
   hinge: Size,
   time: Time,
   edit left: Int,
-) -> Timeline? {
+) -> Trial {
   (start, lag) = track.tick_and_lag(planned.tracks[hinge].step, time)
-  tried = try planned.with_start(hinge, start, lag)
+  tried = planned.with_start(hinge, start, lag) else return :no_motor
 
   // After all of the others, it's the order's own move, which takes the same path at any speed.
   has_one_path = @sweeper.satellite.has_exact_speed() or time >= timeline.last_end(planned.tracks)
   is_clear = (has_one_path or @are_clear_at_any_speeds(tried.tracks, start, edit left))
     and @are_clear_at_samples(tried.tracks, start)
-  if is_clear { tried } else { none }
+  if is_clear { :works(tried) } else { :clashes(tried.tracks[hinge]) }
 }
 
 // The hinges that have no start yet stay stowed, so the timeline is clear after each addition.
@@ -90,6 +91,7 @@ fn add_move(
   step: Step,
   hinge: Size,
   edit left: Int,
+  edit skips: List<Track>,
   flight_timer: Timer? = none,
 ) -> Timeline {
   require planned.tracks[hinge].step == step
@@ -112,7 +114,11 @@ fn add_move(
   var tries_each_beat = flight_timer is some(beats) and beats.spans(step, interval_ticks(step))
   loop {
     start = flight_timer?.start_from(due) else due
-    if suspects.try_start(planned, hinge, start, edit left) is some(tried) { return tried }
+    match take suspects.try_start(planned, hinge, start, edit left) {
+      :works(tried) => return tried
+      :no_motor => {}
+      :clashes(motion) => if flight_timer is not none { skips.push(motion) }
+    }
 
     // With a lag, the move is sampled at angles that the search skipped. Some beat has none.
     if start >= timeline.last_end(planned.tracks) and start % one_tick == 0 {
@@ -121,7 +127,7 @@ fn add_move(
 
     untimed = round_up(due, one_tick)
     if not tries_each_beat and start != untimed {
-      tries_each_beat = suspects.try_start(planned, hinge, untimed, edit left) is not none
+      tries_each_beat = suspects.try_start(planned, hinge, untimed, edit left) is :works(_)
     }
 
     due = if tries_each_beat {
@@ -132,27 +138,32 @@ fn add_move(
   }
 }
 
+// For each hinge, `skips` has its move from each beat that had a motor free, but wasn't clear.
+pub data Schedule { timeline: Timeline, skips: List<List<Track>> }
+
 pub fn overlap_moves(
   sweeper: Sweeper,
   order: [Size],
   step: Step,
   motors: Motors,
   flight_timer: Timer? = none,
-) -> Timeline {
-  claim timeline.drives(result.tracks, sweeper.satellite.panels, step) and result.motors == motors
-  claim every hinge in order { result.tracks[hinge].start is not none }
+) -> Schedule {
+  claim timeline.drives(result.timeline.tracks, sweeper.satellite.panels, step)
+  claim result.timeline.motors == motors
+  claim every hinge in order { result.timeline.tracks[hinge].start is not none }
   claim if flight_timer is some(beats) {
-    every hinge in order { beats.is_on_beat(result.tracks[hinge]) }
+    every hinge in order { beats.is_on_beat(result.timeline.tracks[hinge]) }
   }
 
   var planned = Timeline(sweeper.satellite.panels, step, motors), left = schedule_allowance
+  var skips = List.filled(planned.tracks.size, List<Track>())
   for done, hinge in order {
     invariant every earlier in order[..done] {
       earlier < planned.tracks.size and planned.tracks[earlier].start is not none
     }
 
-    planned = add_move(sweeper, planned, step, hinge, edit left, flight_timer)
+    planned = add_move(sweeper, planned, step, hinge, edit left, edit skips[hinge], flight_timer)
   }
 
-  planned
+  Schedule { timeline: planned, skips }
 }

@@ -6,7 +6,8 @@ import ./samples
 import ./timer { Period, Seconds }
 
 fn starts(satellite: Craft, order: [Size], motors: Motors) -> List<Size> {
-  overlap_moves(Sweeper(satellite), order, 1, motors).tracks.filter_map(motion => motion.start)
+  overlap_moves(Sweeper(satellite), order, 1, motors).timeline.tracks
+    .filter_map(motion => motion.start)
 }
 
 test "moves that are out of each other's way share the motors" {
@@ -25,7 +26,7 @@ test "a move waits only until there's room, and not until the one in its way has
   // east panel lifts it clear in time.
   satellite = design.parse(kestrel).satellite
   ticks = List.filled_by(270, tick => tick)
-  var tracks = overlap_moves(Sweeper(satellite), [0, 1, 2], 1, 3).tracks
+  var tracks = overlap_moves(Sweeper(satellite), [0, 1, 2], 1, 3).timeline.tracks
   expect tracks[0].start == 0 and tracks[2].start == 0
   expect tracks[1].start is some(tip) and 0 < tip < 90
   expect ticks.all(tick => not samples.has_clash(satellite, tracks, tick))
@@ -37,7 +38,7 @@ test "a move waits only until there's room, and not until the one in its way has
 test "a move starts at the first multiple of 5° that's clear" {
   length = each("200", "230", "260", "280")
   satellite = design.parse(kestrel.replace(`"length": 280`, "\"length\": {length}")).satellite
-  var tracks = overlap_moves(Sweeper(satellite), [0, 1], 1, 2).tracks
+  var tracks = overlap_moves(Sweeper(satellite), [0, 1], 1, 2).timeline.tracks
   found = tracks[1].start else panic("it was given a start")
   expect found % 5 == 0
   for start in 0..=found by 5 {
@@ -69,7 +70,7 @@ test "a motor is held until its hinge would be open at its slowest" {
 
 test "the final check refuses a schedule that's only clear at the stated speeds" {
   satellite = east_wing(100, 100, 2)
-  var tracks = overlap_moves(Sweeper(satellite), [0, 1], 1, 2).tracks
+  var tracks = overlap_moves(Sweeper(satellite), [0, 1], 1, 2).timeline.tracks
   expect not graze.may_graze(satellite, tracks)
   tracks[1].start = 60
   expect graze.may_graze(satellite, tracks)
@@ -97,10 +98,10 @@ fn loose_accordion(count: Int) -> Craft {
 test "a start that takes too much work to settle is passed over for a later one" {
   set_time_limit(120s)
   sweeper = Sweeper(loose_accordion(8))
-  planned = overlap_moves(sweeper, [0, 1, 2, 3, 4, 5, 6], 1, 8)
+  planned = overlap_moves(sweeper, [0, 1, 2, 3, 4, 5, 6], 1, 8).timeline
   found = [schedule_allowance, 0].map(allowance => {
-    var left = allowance
-    tracks = add_move(sweeper, planned, 1, 7, edit left).tracks
+    var left = allowance, skips = List<Track>()
+    tracks = add_move(sweeper, planned, 1, 7, edit left, edit skips).tracks
     expect not graze.may_graze(sweeper.satellite, tracks)
     tracks[7].start else panic("it was given a start")
   })
@@ -111,7 +112,7 @@ test "a start that takes too much work to settle is passed over for a later one"
 // At 30° a second, with a step of 1°.
 fn timed_starts(satellite: Craft, order: [Size], motors: Motors, period: Period) -> List<Seconds> {
   beats = Timer(period, 30)
-  planned = overlap_moves(Sweeper(satellite), order, 1, motors, beats)
+  planned = overlap_moves(Sweeper(satellite), order, 1, motors, beats).timeline
   order.map(hinge => beats.time_of(planned.tracks[hinge]))
 }
 

@@ -1,0 +1,35 @@
+// With a step that was asked for, only the samples are looked at. A move may then skip a timer's
+// beat for an overlap that it has anyway, and so just put that between two samples.
+import ./graze
+import ./plan { Deployment }
+import ./sweep { Clash, Sweeper }
+import ./track { Track }
+
+// The first overlap that a beat was skipped for, of two parts that also overlap when that move is
+// made one at a time.
+pub fn first_hidden_overlap(sweeper: Sweeper, found: Deployment) -> Clash? {
+  satellite = sweeper.satellite
+
+  // Each move was tried with just the ones that come before it in the order.
+  var tried = plan.stowed_tracks(satellite), alone = plan.stowed_tracks(satellite)
+  for hinge in found.order {
+    motion = found.timeline.tracks[hinge]
+    if not found.skips[hinge].is_empty() {
+      alone[hinge] = Track { ..motion, start: 0, lag: 0 }
+      pairs = sweeper.pairs_across[hinge]
+        .map(index => sweeper.pairs[index])
+        .filter(pair => graze.parts_graze(satellite, alone, pair.a, pair.b, graze.alone))
+
+      for skipped in found.skips[hinge] {
+        tried[hinge] = skipped
+        clashes = pairs.filter_map(pair => sweeper.first_clash(pair, tried, 0))
+        if clashes.min_by(clash => clash.tick) is some(first) { return first }
+      }
+    }
+
+    tried[hinge] = motion
+    alone[hinge] = Track.held(motion.open)
+  }
+
+  none
+}
