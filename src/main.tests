@@ -1082,3 +1082,37 @@ test "an overlap that costs a tick is warned of while another hinge is moving to
       == warnings(post_report)
   })
 }
+
+const close = """
+  \{"name": "Close", "motors": 2, "degrees_per_second": 45, "body": [100, 100, 300],
+   "panels": [
+     \{"name": "wing", "face": "+x", "edge": "+z", "lift": 8,
+      "width": 96, "length": 290, "thickness": 8, "stowed": 0, "open": 90},
+     \{"name": "tip", "parent": "wing", "face": "back", "edge": "tip",
+      "width": 96, "length": 207, "thickness": 8, "stowed": 0, "open": 180}]}
+  """
+
+const close_report = """
+  Close
+  Clear: it opens in 4.333 s with 2 motors.
+  One at a time, it takes 6.000 s: wing, tip.
+
+      start       end    from      to  hinge
+    0.000 s   2.000 s      0°     90°  wing
+    0.333 s   4.333 s      0°    180°  tip
+
+  Nothing overlaps at any of 196 steps, 1° apart.
+
+  """
+
+test "a start gets another decimal place if its rounding would cause a collision" with scenarios {
+  with_tool(() => {
+    write_file("d.json", close)
+    expect run_command("d.json d.svg") == CommandResult { stdout: close_report }
+    expect read_file("d.svg") is some(picture)
+      and picture.contains("Clear: it opens in 4.333 s")
+      and picture.contains(">4.333 s<")
+
+    expect run_command("d.json d.svg --step 1").stdout.contains("\n   0.33 s    4.33 s ")
+  })
+}
