@@ -324,3 +324,71 @@ test "with a timer, a move lasts as long as without, and waits only until a moto
   samples = lines[11].words().list()[5].replace(",", "")
   expect number(samples) == (last_end / untimed.tick - 1e-6).ceil() + 1
 }
+
+// A tip that's trapped behind its wing, and is as long as it can be without having to start later.
+fn tight_wing(edit rng: random.Rng) -> Draft {
+  var draft = json.decode<Draft>(kestrel)
+  draft.panels.truncate(2)
+  draft.antennas.clear()
+  draft.degrees_per_second = F64(rng.between(20, 48))
+  draft.speed_tolerance = [0, 0, 5, 20][rng.below(4)]
+  for edit leaf in draft.panels { leaf.thickness = 8 }
+  draft.panels[0].lift = 8
+  draft.panels[1].length = F64(rng.between(200, 250))
+  if rng.chance(0.3) {
+    draft.panels[0].degrees_per_second = draft.degrees_per_second - 3
+  }
+
+  start = tip_start(draft)
+  var more = 16.0
+  for _ in 0..10 {
+    var longer = copy draft
+    longer.panels[1].length += more
+    if tip_start(longer) == start { draft = longer }
+    more /= 2
+  }
+
+  draft
+}
+
+fn tip_start(draft: Draft) -> F64 {
+  told = read_clear_report(draft, report_lines(draft)) else panic("it's clear")
+  told.starts[1]
+}
+
+// Whether a tip that starts then goes this far into something, with a slow wing and a fast tip.
+fn tip_cuts(draft: Draft, start: F64, depth: F64) -> Bool {
+  [wing, tip] = draft.speeds()[..] else panic("there are two")
+  worst = [
+    wing * F64(100 - draft.speed_tolerance) / 100,
+    tip * F64(100 + draft.speed_tolerance) / 100,
+  ]
+
+  List.filled_by(6000, index => start + F64(index) / 100 / tip).any(seconds => {
+    not draft.overlaps(draft.angles_after([0, start], worst, seconds), depth).is_empty()
+  })
+}
+
+test "a start can be followed just as it's printed, and has no more places than it needs" {
+  set_time_limit(120s)
+  var short = 0, lengthened = 0
+  for seed in 0..40 {
+    var rng = random.new(u32(seed))
+    draft = tight_wing(edit rng)
+    lines = report_lines(draft)
+    expect not tip_cuts(draft, printed_rows(draft, lines)[1].0, 0.1)
+
+    told = read_clear_report(draft, lines) else panic("it's clear")
+    places = lines[6].words().list()[0].cut('.').1?.size else panic("it has a point")
+    if places == 2 { short += 1 }
+    for fewer in 2..places {
+      times = told.starts + told.ends
+      if times.any(time => (time.round_to(fewer) - time).abs() > told.tick * 0.2499) { continue }
+      expect tip_cuts(draft, told.starts[1].round_to(fewer), 0.09)
+      lengthened += 1
+    }
+  }
+
+  // Otherwise the samples would be too easy to show anything.
+  expect short >= 5 and lengthened >= 5
+}
