@@ -14,7 +14,8 @@ None.
 6. The gauge counts only cells that the sun really reaches.
 7. The schedule that's printed is the plan that was checked.
 8. Unless we set the step ourselves or are warned, nothing that's called clear has one part more than
-   0.1 mm into another at any moment, at any speeds within the tolerance.
+   0.1 mm into another at any moment, at any speeds within the tolerance. That goes for the starts as
+   they're printed too.
 9. A run never writes to a name that ends in .json.
 10. With a timer, every start that's printed is exactly a whole number of its ticks, and the table as
     printed never has more hinges moving than motors.
@@ -59,7 +60,8 @@ None.
   mix of speeds. It doesn't if they overlap at a sample at the stated speeds, or by over 0.1 mm at
   any. In between, it may go either way. README.md says when a start is passed over unsettled.
 - Times have two decimal places, or as many more as it takes for every start and end in the schedule
-  to be within a quarter of a step of the one that was checked. With a timer, starts aren't rounded.
+  to be within a quarter of a step of the one that was checked, and for rule 8 to hold. The picture's
+  times have as many. With a timer, starts aren't rounded.
 - The round steps are 1°, 0.5°, 0.25°, 0.1°, 0.05°, 0.025°, 0.01°, 0.005°, 0.002° and 0.001°. The
   first that's tried is the largest at which no part can jump through another, or else the finest.
   If the step in use is coarse enough for such a jump, a clear report ends with a warning.

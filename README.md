@@ -26,8 +26,11 @@ So no motor limit, speed, tolerance or timer changes whether a design is blocked
 One is an overlap of 0.0005 to 0.001 mm. The other is one that's too brief for 0.001° to show, which
 gets the "Careful" line, but may block the design if a slower hinge happens to be sampled in it.
 
-`--step DEGREES` sets your own step, and then only the samples are looked at. "Clear" is said of the
-schedule before its times are rounded for printing: see "How sure it is".
+`--step DEGREES` sets your own step, and then only the samples are looked at.
+
+The 0.1 mm holds for the starts just as they're printed, at any speeds in range, and times get more
+decimal places if that takes them. With `--step` or a "Careful" line, a printed start may be off by up
+to a quarter of a step, and isn't checked.
 
 ## Real hinges
 
@@ -113,8 +116,8 @@ panel that's folded underneath, as examples/kestrel.json does.
 
 - A design that only opens with two hinges turning together is blocked, as examples/snagged.json is.
 - A hinge makes one whole move, and never stops partway or turns back.
-- A move may start as another ends, with no rest for the motor, and the printed times are rounded,
-  apart from starts on a timer.
+- A move may start as another ends, with no rest for the motor, and without a timer, rounding may
+  print its start as just before that motor is free.
 - The tolerance covers a hinge's speed, and not a late start or a speed that changes on the way.
 - The search never gives up, however long it takes.
 - Panels are rectangles, and a design can't say how an antenna is turned about its length.
@@ -135,10 +138,9 @@ A timer's waits cost next to nothing, however many samples they add.
 ## How sure it is
 
 Two gaps apply to all that follows.
-- **The proofs and checks are of the exact schedule, and not of the printed one.** Without a timer, a
-  printed start may be rounded by up to a quarter of a step. If you start a hinge at that time, it may
-  go more than 0.1 mm into something, or begin just before a motor is free. With `--timer`, starts are
-  printed exactly.
+- **Apart from the check of the printed starts, the proofs and checks are of the exact schedule.**
+  Without a timer, a printed start may be rounded by up to a quarter of a step, so it may come just
+  before a motor is free. With `--timer`, starts are printed exactly.
 - **The proofs count time in samples.** Converting between those and your seconds and speeds is only
   tested, as are the report's text and what the picture shows.
 
@@ -180,6 +182,8 @@ rely on is only tested.
   schedule and in the order after "One at a time". With a tolerance, the schedule is also tested at
   every mix of speeds, however long that takes. A plan that fails is only called clear at 0.001°, and
   its report then ends with the "Careful" line.
+- Without `--step` or that line, a schedule whose starts are rounded is tested between the samples
+  again, from its starts as printed. Reading those back from their digits is only tested.
 
 **Only tested:**
 - The geometry under those checks. Where the parts are is compared with a separate model of this
@@ -191,7 +195,7 @@ rely on is only tested.
 - The same of the check at every mix of speeds. It's compared with a search of the model's moments and
   speeds, and printed schedules are followed on the model at drawn speeds. On drawn designs of four
   panels, it's only slow for parts that come within 2 mm of just touching.
-- That a move gets the earliest start that works.
+- That a move gets the earliest start that works, and that times have no more places than they need.
 - That no motor limit, speed, tolerance or timer changes whether a design is blocked, on drawn designs
   that brush an antenna by 0.002 to 0.1 mm, or miss it by as much.
 - That a move waits for a timer no longer than it has to, and that a blocked design's report and

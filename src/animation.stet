@@ -7,7 +7,7 @@ import ./dashboard
 import ./design { Design }
 import ./film { Film, Frame }
 import ./plan { Outcome }
-import ./report
+import ./report { Stopwatch }
 import ./scene
 import ./spotlight
 import ./sunlight
@@ -91,7 +91,13 @@ fn picture(described: Design, frame: Frame, clash: Clash?, lens: Camera) -> Html
   scene.draw(described.satellite, frame.parts, described.sun, lens)
 }
 
-pub fn svg(described: Design, step: Step, outcome: Outcome, choice: ViewChoice) -> Text {
+pub fn svg(
+  described: Design,
+  step: Step,
+  outcome: Outcome,
+  watch: Stopwatch,
+  choice: ViewChoice,
+) -> Text {
   satellite = described.satellite
   shown = Film(satellite, step, outcome)
   frames = shown.frames(satellite, frame_count)
@@ -99,7 +105,6 @@ pub fn svg(described: Design, step: Step, outcome: Outcome, choice: ViewChoice) 
   corners = frames.flat_map(frame => frame.parts.flat_map(part => part.corners()))
   view = choose_view(choice, frames[frames.size - 1], shown.clash)
   lens = Camera.fit(view, corners, vectors.vec2(360, 336), vectors.vec2(660, 480))
-  watch = report.Stopwatch(described, step, outcome)
   var pages = List<Html>()
   for index, frame in frames {
     // The last tick may be a little after the last end.
@@ -112,7 +117,7 @@ pub fn svg(described: Design, step: Step, outcome: Outcome, choice: ViewChoice) 
     pages.push(shown_in_turn(index, frames.size, content))
   }
 
-  verdict = report.verdict(described, step, outcome)
+  verdict = report.verdict(described, step, outcome, watch)
   tone: Literal = if shown.clash is none { "clear" } else { "blocked" }
   page: Html = """
     <svg xmlns='http://www.w3.org/2000/svg' viewBox='0 0 1000 620'>

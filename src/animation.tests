@@ -1,17 +1,14 @@
+import ./answer { Answer }
 import ./timer { Timer }
 import ./block
 
 const kestrel: Str = embed "../examples/kestrel.json"
 const snagged: Str = embed "../examples/snagged.json"
 
-fn drawn(source: Str) -> Text {
+fn drawn(source: Str, flight_timer: Timer? = none) -> Text {
   described = design.parse(source)
-  svg(
-    described,
-    1,
-    plan.plan(sweep.Sweeper(described.satellite), 1, described.motors),
-    ViewChoice {},
-  )
+  outcome = plan.plan(sweep.Sweeper(described.satellite), 1, described.motors, flight_timer)
+  svg(described, 1, outcome, Stopwatch(described, Answer { step: 1, outcome }), ViewChoice {})
 }
 
 test "the frames follow each other, from 10% of the loop to 80%" {
@@ -138,8 +135,9 @@ test "a clash that's under a wing is drawn from below" {
   post = `"antennas": [{"name": "post", "from": [200, 0, 0], "to": [200, 0, 101], "thickness": 4}],`
   described = design.parse(lone_wing.replace(`"panels"`, "{post} \"panels\""))
   outcome = plan.plan(sweep.Sweeper(described.satellite), 1, 1)
-  expect svg(described, 1, outcome, ViewChoice {})
-    == svg(described, 1, outcome, ViewChoice { azimuth: -55, elevation: -28 })
+  watch = Stopwatch(described, Answer { step: 1, outcome })
+  expect svg(described, 1, outcome, watch, ViewChoice {})
+    == svg(described, 1, outcome, watch, ViewChoice { azimuth: -55, elevation: -28 })
 }
 
 test "long names get smaller type" {
@@ -203,10 +201,8 @@ test "a blocked design is shown at its stated speeds too, and ends on its clash"
 
 // The east wing ends at 3 s, and the west one waits until 4.05 s, or 121.5 ticks. It takes 180.
 test "the clock, the hinges and their bars all wait for a timer's beat" {
-  described = design.parse(two_wings.replace(`"speed_tolerance": 20,`, ""))
-  outcome = plan.plan(sweep.Sweeper(described.satellite), 1, 1, Timer(4.05, 30))
-  (backdrop, some(rest)) =
-    svg(described, 1, outcome, ViewChoice {}).cut_text("<g class=") else panic("there are frames")
+  picture = drawn(two_wings.replace(`"speed_tolerance": 20,`, ""), Timer(4.05, 30))
+  (backdrop, some(rest)) = picture.cut_text("<g class=") else panic("there are frames")
   expect backdrop.contains("'M812 370H858.5'") and backdrop.contains("'M874.8 394H967.7'")
   for index, frame in rest.split_text("<g class=").list() {
     tick = index * 302 / 141

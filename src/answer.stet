@@ -16,30 +16,27 @@ pub data Answer {
   outcome: Outcome,
   is_too_coarse: Bool = false,
   hidden_overlap: Clash? = none,
+  covers_every_moment: Bool = false,  // Whether "Clear" is said of more than the samples.
 }
 
 // Whether the outcome is clear, though its schedule or its order has a graze. The order's
 // moves take the same path at any speeds, but the schedule's don't.
 pub spec fn is_falsely_clear(satellite: Craft, step: Step, outcome: Outcome) -> Bool {
   outcome is :clear(found)
-    and not (graze.no_panel_grazes(satellite, found.timeline.tracks, graze.together)
+    and not (graze.is_safe_to_follow(satellite, found.timeline.tracks)
       and graze.no_panel_grazes(
         satellite,
         plan.one_at_a_time(satellite, step, found.order),
         graze.alone,
-      )
-      and (satellite.panels.all(panel => panel.pace.tolerance == 0)
-        or graze.no_panel_may_graze(satellite, found.timeline.tracks)))
+      ))
 }
 
 fn hides_graze(satellite: Craft, step: Step, outcome: Outcome) -> Bool {
   claim result == is_falsely_clear(satellite, step, outcome)
 
   :clear(found) = outcome else return false
-  graze.has_graze(satellite, found.timeline.tracks, graze.together)
-    or graze.has_graze(satellite, plan.one_at_a_time(satellite, step, found.order), graze.alone)
-    or (satellite.panels.any(panel => panel.pace.tolerance > 0)
-      and graze.may_graze(satellite, found.timeline.tracks))
+  graze.has_graze(satellite, plan.one_at_a_time(satellite, step, found.order), graze.alone)
+    or graze.schedule_grazes(satellite, found.timeline.tracks)
 }
 
 pub fn find(sweeper: Sweeper, asked: Step?, motors: Motors, flight_timer: Timer? = none) -> Answer {
@@ -77,6 +74,8 @@ pub fn find(sweeper: Sweeper, asked: Step?, motors: Motors, flight_timer: Timer?
     result.step == 0.001 and result.is_too_coarse
   }
 
+  claim result.covers_every_moment == (asked is none and not result.is_too_coarse)
+
   var step = asked else sweeper.starting_step(motors)
   loop {
     outcome = plan.plan(sweeper, step, motors, flight_timer) catch needed {
@@ -95,7 +94,9 @@ pub fn find(sweeper: Sweeper, asked: Step?, motors: Motors, flight_timer: Timer?
         none
       }
 
-      return Answer { step, outcome, is_too_coarse: grazes or can_jump, hidden_overlap }
+      is_too_coarse = grazes or can_jump
+      covers_every_moment = asked is none and not is_too_coarse
+      return Answer { step, outcome, is_too_coarse, hidden_overlap, covers_every_moment }
     }
   }
 }

@@ -7,8 +7,9 @@ import ./drafts { Draft }
 import ./report
 import ./timer { Period, Seconds }
 
-// A clear report. The times are in seconds, for each panel in the file's order.
-data Told { tick: F64, starts: List<F64>, ends: List<F64> }
+// A clear report. The times are in seconds, for each panel in the file's order. Apart from
+// `printed_starts`, their rounding has been undone.
+data Told { tick: F64, printed_starts: List<F64>, starts: List<F64>, ends: List<F64> }
 
 fn number(word: Str) -> F64 { word.trim_suffix("°").to_float() else panic("it's a number") }
 
@@ -16,7 +17,7 @@ fn report_lines(draft: Draft, period: Period? = none) -> List<Text> {
   described = design.parse(draft.file())
   beats = period.map(seconds => Timer(seconds, described.degrees_per_second))
   found = find(Sweeper(described.satellite), none, described.motors, beats)
-  report.text(described, found).lines().map(x => "{x}")
+  report.text(described, found, report.Stopwatch(described, found)).lines().map(x => "{x}")
 }
 
 fn read_clear_report(draft: Draft, lines: [Text]) -> Told? {
@@ -26,10 +27,15 @@ fn read_clear_report(draft: Draft, lines: [Text]) -> Told? {
   rows = draft.panels.map(leaf => {
     row = lines[5..].first_where(line => line.ends_with(leaf.name)) else panic("it has a row")
     words = row.words().list()
-    [0, 2].map(column => (number(words[column]) / tick).round() * tick)
+    [0, 2].map(column => number(words[column]))
   })
 
-  Told { tick, starts: rows.map(row => row[0]), ends: rows.map(row => row[1]) }
+  Told {
+    tick,
+    printed_starts: rows.map(row => row[0]),
+    starts: rows.map(row => (row[0] / tick).round() * tick),
+    ends: rows.map(row => (row[1] / tick).round() * tick),
+  }
 }
 
 // Often one extreme or the other.
@@ -58,6 +64,7 @@ fn expect_safe_to_follow(edit rng: random.Rng, draft: Draft, told: Told) {
     moment = rng.float() * last_end
     angles = draft.angles_after(told.starts, speeds, moment)
     expect draft.overlaps(angles, 0.1) == []
+    expect draft.overlaps(draft.angles_after(told.printed_starts, speeds, moment), 0.1) == []
 
     later = draft.angles_after(told.starts, speeds, moment + 1e-7)
     turns = List.filled_by(angles.size, hinge => (later[hinge] - angles[hinge]).abs())
@@ -376,9 +383,9 @@ test "a start can be followed just as it's printed, and has no more places than 
     var rng = random.new(u32(seed))
     draft = tight_wing(edit rng)
     lines = report_lines(draft)
-    expect not tip_cuts(draft, printed_rows(draft, lines)[1].0, 0.1)
-
     told = read_clear_report(draft, lines) else panic("it's clear")
+    expect not tip_cuts(draft, told.printed_starts[1], 0.1)
+
     places = lines[6].words().list()[0].cut('.').1?.size else panic("it has a point")
     if places == 2 { short += 1 }
     for fewer in 2..places {

@@ -190,3 +190,17 @@ pub fn may_graze(satellite: Craft, tracks: [Track]) -> Bool {
 
   false
 }
+
+// What "Clear" promises of a schedule.
+pub spec fn is_safe_to_follow(satellite: Craft, tracks: [Track]) -> Bool {
+  no_panel_grazes(satellite, tracks, together)
+    and (satellite.panels.all(panel => panel.pace.tolerance == 0)
+      or no_panel_may_graze(satellite, tracks))
+}
+
+pub fn schedule_grazes(satellite: Craft, tracks: [Track]) -> Bool {
+  claim result == not is_safe_to_follow(satellite, tracks)
+
+  has_graze(satellite, tracks, together)
+    or (satellite.panels.any(panel => panel.pace.tolerance > 0) and may_graze(satellite, tracks))
+}

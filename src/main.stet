@@ -6,6 +6,7 @@ import system
 import ./animation
 import ./answer
 import ./design { Design }
+import ./graze
 import ./pace { Tolerance }
 import ./plan
 import ./report
@@ -97,28 +98,44 @@ fn run(options: Options) -> u8 {
   }
 
   // The report and the picture are of that plan.
-  claim before report.text(described, given) { was_planned(described, given.step, given.outcome) }
-  claim before animation.svg(described, step, outcome, _) { was_planned(described, step, outcome) }
-  claim before report.text(_, given) {
+  claim before report.text(described, given, _) {
+    was_planned(described, given.step, given.outcome)
+  }
+
+  claim before animation.svg(described, step, outcome, _, _) {
+    was_planned(described, step, outcome)
+  }
+
+  claim before report.text(_, given, _) {
     any answer.find(_, _, _, _) returned found { identical(found, given) }
   }
 
   // Unless the user chose the step or is warned, what's called clear has no graze.
-  claim before report.text(described, given) {
+  claim before report.text(described, given, _) {
     options.step is not none
       or given.is_too_coarse
       or not answer.is_falsely_clear(described.satellite, given.step, given.outcome)
   }
 
+  // Nor has it from its starts as they're printed. A timer's aren't rounded.
+  claim before report.text(described, given, watch) {
+    if options.step is none
+        and not given.is_too_coarse
+        and given.outcome is :clear(planned)
+        and planned.flight_timer is none {
+      graze.is_safe_to_follow(described.satellite, watch.as_printed(planned.timeline.tracks))
+    }
+  }
+
   // It only succeeds once they've both been written, and 0 means that the plan is clear.
   claim if succeeds {
-    any report.text(_, given) returned summary {
+    any report.text(_, given, _) returned summary {
       io.printed() == summary.bytes and (result == 0) == (given.outcome is :clear(_))
     }
   }
 
   claim if succeeds {
-    any animation.svg(_, _, _, _) returned drawn {
+    any animation.svg(_, _, _, _, _) returned drawn {
       any io.save(path, saved, _) returned _ {
         path == options.picture.path() and saved == drawn.bytes
       }
@@ -161,15 +178,16 @@ fn run(options: Options) -> u8 {
   flight_timer = options.timer.map(period => Timer(period, described.degrees_per_second))
   found = answer.find(Sweeper(described.satellite), options.step, described.motors, flight_timer)
 
+  watch = report.Stopwatch(described, found)
   view = animation.ViewChoice { azimuth: options.azimuth, elevation: options.elevation }
   io.save(
     options.picture.path(),
-    animation.svg(described, found.step, found.outcome, view),
+    animation.svg(described, found.step, found.outcome, watch, view),
   ) catch e {
     fail Failure.write_failed(e.unquoted())
   }
 
-  summary = report.text(described, found)
+  summary = report.text(described, found, watch)
   io.write_stdout(summary) catch e { fail Failure.write_failed(e.unquoted()) }
 
   if found.outcome is :clear(_) { 0 } else { 1 }

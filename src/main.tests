@@ -322,23 +322,24 @@ test "if a corner is cut even at the finest step, the report warns of it" with s
 }
 
 // A clear report, read back as motions of the model.
-data Told { step: F64, schedule: List<F64>, one_at_a_time: List<F64> }
+data Told { step: F64, as_printed: List<F64>, schedule: List<F64>, one_at_a_time: List<F64> }
 
 fn read_clear_report(draft: Draft, printed: Str) -> Told? {
   lines = printed.lines()
   if not lines[1].starts_with("Clear:") { return none }
   number = lines[lines.size - 1].words().list()[7].trim_suffix("°")
   step = number.to_float() else panic("the last line has the step, and isn't a warning")
-  schedule = draft.panels.map(leaf => {
+  as_printed = draft.panels.map(leaf => {
     row = lines[5..].first_where(line => line.ends_with(leaf.name)) else panic("it has a row")
     seconds = row.words().list()[0].to_float() else panic("it's a time")
-    (seconds * draft.degrees_per_second / step).round() * step
+    seconds * draft.degrees_per_second
   })
 
+  schedule = as_printed.map(start => (start / step).round() * step)
   order: List<Size> = List
     .filled_by(draft.panels.size, hinge => Size(hinge))
     .sorted_by(hinge => lines[2].find_bytes(draft.panels[hinge].name) else panic("it's listed"))
-  Told { step, schedule, one_at_a_time: draft.in_turn(order) }
+  Told { step, as_printed, schedule, one_at_a_time: draft.in_turn(order) }
 }
 
 fn run_draft(draft: Draft, flags: Str = "") -> (CommandResult, Text?) {
@@ -376,6 +377,16 @@ test "the default is the first round step at which a design is blocked, or clear
         asked = run_draft(draft, "--step {step}")
         is_found = asked == chosen
         told = read_clear_report(draft, asked.0.stdout) else break
+
+        // Unlike `--step`, the default prints more places where a rounded start would cut too deep.
+        if read_clear_report(draft, chosen.0.stdout) is some(default)
+            and default.step == told.step {
+          expect default.schedule == told.schedule and default.one_at_a_time == told.one_at_a_time
+          expect draft.deepest_cut(default.as_printed) <= 0.1
+          expect is_found or draft.deepest_cut(told.as_printed) > 0.08
+          is_found = true
+        }
+
         cuts = [draft.deepest_cut(told.schedule), draft.deepest_cut(told.one_at_a_time)]
         if is_found {
           expect cuts[0] <= 0.1 and cuts[1] <= 0.001

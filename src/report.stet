@@ -2,6 +2,7 @@
 import ./answer { Answer }
 import ./craft { Craft }
 import ./design { Design }
+import ./graze
 import ./plan { Deployment, Outcome }
 import ./search { Attempt, DeadEnd }
 import ./sweep { Clash }
@@ -14,12 +15,20 @@ pub fn degrees<D: Decimal>(angle: D) -> Text { "{angle.text().without_trailing_z
 // Writes times as seconds, all with the same number of decimal places.
 pub type Stopwatch { step: Step, degrees_per_second: F64, places: Size }
 
-// A team starts each hinge at its printed time, so rounding mustn't move that to another step. This
-// has the fewest places, from two up, that keep every start and end within a quarter of a step.
+// A team starts each hinge at its printed time. So this has the fewest places, from two up, that
+// keep every start and end within a quarter of a step, and keep what was promised of the schedule.
 // A start that's on a timer's beat is exact with two.
-pub fn Stopwatch.new(described: Design, step: Step, outcome: Outcome) -> Stopwatch {
+pub fn Stopwatch.new(described: Design, given: Answer) -> Stopwatch {
+  claim if given.covers_every_moment
+      and given.outcome is :clear(found)
+      and found.flight_timer is none {
+    result.as_printed(found.timeline.tracks) == found.timeline.tracks
+      or graze.is_safe_to_follow(described.satellite, result.as_printed(found.timeline.tracks))
+  }
+
+  step = given.step
   var watch = Stopwatch { step, degrees_per_second: described.degrees_per_second, places: 2 }
-  :clear(found) = outcome else return watch
+  :clear(found) = given.outcome else return watch
   var times = found.timeline.tracks.map(motion => motion.end_time())
   if found.flight_timer is none {
     times += found.timeline.tracks.filter_map(motion => motion.start_time())
@@ -27,7 +36,29 @@ pub fn Stopwatch.new(described: Design, step: Step, outcome: Outcome) -> Stopwat
 
   one_tick = watch.exact(track.time_at(step, 1))
   while times.any(time => watch.rounding(time) > one_tick / 4) { watch.places += 1 }
-  watch
+  if not given.covers_every_moment or found.flight_timer is not none { return watch }
+
+  // With enough places, the starts are the ones that have been checked already.
+  loop {
+    printed = watch.as_printed(found.timeline.tracks)
+    if printed == found.timeline.tracks or not graze.schedule_grazes(described.satellite, printed) {
+      return watch
+    }
+
+    watch.places += 1
+  }
+}
+
+// The moves, if each starts at the time that's read from its row.
+pub fn Stopwatch.as_printed(self, tracks: [Track]) -> List<Track> {
+  tracks.map(motion => {
+    time = motion.start_time() else panic("every hinge of a deployment starts")
+    printed = @number(time).to_float() else panic("it's a number")
+    late = (printed - @exact(time)) * @degrees_per_second * 1000 * F64(track.lag_units)
+    (start, lag) =
+      track.tick_and_lag(@step, time + (late.round().to_int() else panic("it's under a step")))
+    Track { ..motion, start, lag }
+  })
 }
 
 fn Stopwatch.exact(self, time: Time) -> F64 {
@@ -39,7 +70,9 @@ fn Stopwatch.rounding(self, time: Time) -> F64 {
   (@exact(time).round_to(@places) - @exact(time)).abs()
 }
 
-pub fn Stopwatch.seconds(self, time: Time) -> Text { "{@exact(time).to_fixed(@places)} s" }
+fn Stopwatch.number(self, time: Time) -> Text { @exact(time).to_fixed(@places) }
+
+pub fn Stopwatch.seconds(self, time: Time) -> Text { "{@number(time)} s" }
 
 fn Stopwatch.unrounded(self, time: Seconds) -> Text { "{time}{"0".repeat(@places - 2)} s" }
 
@@ -63,12 +96,11 @@ fn total(described: Design, watch: Stopwatch, time: Time) -> Text {
 }
 
 // The outcome in one sentence.
-pub fn verdict(described: Design, step: Step, outcome: Outcome) -> Text {
+pub fn verdict(described: Design, step: Step, outcome: Outcome, watch: Stopwatch) -> Text {
   satellite = described.satellite
   match outcome {
     :clear(found) => {
-      last_end = timeline.last_end(found.timeline.tracks)
-      time = total(described, Stopwatch(described, step, outcome), last_end)
+      time = total(described, watch, timeline.last_end(found.timeline.tracks))
       "Clear: it opens in {time} with {described.motors.with_noun("motor", "motors")}."
     }
     :stowed_overlap(clash) => "Blocked: {both_names(satellite, clash)} overlap while stowed."
@@ -174,14 +206,14 @@ fn dead_end_lines(satellite: Craft, dead_end: DeadEnd) -> List<Text> {
 const warning: Str =
   "Careful: at this step, a thin part could pass through another between samples."
 
-pub fn text(described: Design, given: Answer) -> Text {
+pub fn text(described: Design, given: Answer, watch: Stopwatch) -> Text {
   claim if given.is_too_coarse and given.outcome is :clear(_) { result.ends_with("{warning}\n") }
 
-  Answer { step, outcome, is_too_coarse, hidden_overlap } = given
-  var lines: List<Text> = [described.name, verdict(described, step, outcome)]
+  Answer { step, outcome, is_too_coarse, hidden_overlap, covers_every_moment: _ } = given
+  var lines: List<Text> = [described.name, verdict(described, step, outcome, watch)]
   match outcome {
     :clear(found) => {
-      lines += deployment_lines(described, Stopwatch(described, step, outcome), found)
+      lines += deployment_lines(described, watch, found)
       if described.tolerance > 0 {
         lines.push("That holds with each hinge up to {described.tolerance}% fast or slow.")
       }

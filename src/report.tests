@@ -7,7 +7,8 @@ import ./track { Degrees }
 fn planned(draft: Draft, step: Step) -> (Outcome, List<Text>) {
   described = design.parse(draft.file())
   outcome = plan.plan(Sweeper(described.satellite), step, described.motors)
-  (outcome, text(described, Answer { step, outcome }).lines().map(line => "{line}"))
+  given = Answer { step, outcome }
+  (outcome, text(described, given, Stopwatch(described, given)).lines().map(line => "{line}"))
 }
 
 // One row of the schedule. Its times are turned back into ticks.
