@@ -86,5 +86,15 @@ pub proof fn few_angles_change_at_once(timeline: Timeline, step: Step, tick: Siz
     motion.angle_at(tick + 1) != motion.angle_at(tick) and (motion.start != tick or motion.lag == 0)
   }) <= timeline.motors
 
-  prove moving_at(timeline.tracks, track.time_at(step, tick)) <= timeline.motors
+  spec time = track.time_at(step, tick)
+  prove every motion in timeline.tracks {
+    if motion.angle_at(tick + 1) != motion.angle_at(tick)
+        and (motion.start != tick or motion.lag == 0) {
+      motion.has_motor(time)
+    }
+  } by {
+    track.turns_smoothly(motion, tick)
+  }
+
+  prove moving_at(timeline.tracks, time) <= timeline.motors
 }

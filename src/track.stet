@@ -110,6 +110,7 @@ pub fn Track.angle_at(self, tick: Int) -> FineDegrees {
   claim if @start is not none and tick >= @end() { result == fine(@open) }
   claim fine(min(@stowed, @open)) <= result <= fine(max(@stowed, @open))
 
+  proof turns_within_its_move(self)
   start = @start else return fine(@stowed)
   if tick <= start { return fine(@stowed) }
   if not @is_turning(tick) { return fine(@open) }
@@ -157,6 +158,7 @@ pub proof fn turns_smoothly(track: Track, tick: Size) {
     track.is_turning(tick) == track.is_moving(tick)
   }
 
+  turns_within_its_move(track)
   if track.start is some(start) and track.is_turning(tick) {
     spec speed = track.pace.speed
     spec time = max(track.elapsed(tick - start), 0)
@@ -170,6 +172,17 @@ pub proof fn turns_smoothly(track: Track, tick: Size) {
     quotient_bound(done, track.pace.fastest, all_units)
     quotient_bound(done + rate, track.pace.fastest, all_units)
   }
+}
+
+proof fn turns_within_its_move(track: Track) {
+  claim track.ticks_at(100, track.lag) <= track.duration() + if track.lag > 0 { 1 } else { 0 }
+
+  spec each_tick = track.pace.speed * track.step.units * lag_units
+  spec needed = track.pace.fastest * track.travel().units * lag_units
+  prove needed <= each_tick * track.duration()
+  prove track.pace.speed * track.lag.units < each_tick
+  prove each_tick * (track.ticks_at(100, track.lag) - 1)
+    < needed + track.pace.speed * track.lag.units
 }
 
 proof fn quotient_steps(total: Int, added: Int, divisor: Int, most: Int) {
