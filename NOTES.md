@@ -55,7 +55,8 @@ None.
   one of its samples also do more than touch, at any moment, when that move is made one at a time. The
   first is found by the order, then by the tick, and then by the sample.
 - A design that's blocked without a timer has the same report and picture with one. A timer changes
-  the schedule, so at one speed it may change a clear design's step.
+  the schedule, so at one speed it may change a clear design's step, and with it the whole samples
+  that a move's length is rounded up to.
 - With a tolerance or different speeds, a start works if a motor is free and parts only touch, at any
   mix of speeds. It doesn't if they overlap at a sample at the stated speeds, or by over 0.1 mm at
   any. In between, it may go either way. README.md says when a start is passed over unsettled.

@@ -52,6 +52,7 @@ and a halving costs one unit for each hinge between the two parts in question. A
 million units. A start may use a sixteenth of those that are left, or 30,000 if that's more, so the
 answer doesn't depend on the computer's speed. In our trials it took long chains with many hinges
 moving at once: four wings of ten at 10% had no such start with twelve motors, but some with twenty.
+In a small design, it's rare, and takes two edges that nearly touch for a long way.
 
 ## A flight timer
 
@@ -127,7 +128,7 @@ each panel in the chain, even if another order turns out to be clear: about 10 s
 fourteen, and 40 s for sixteen. Each time that the step gets finer, the design is planned again.
 
 With a tolerance, four or five panels usually take well under a second. Of 8,000 drawn designs, at up
-to 50%, the slowest took about 5 s. Those are the ones with two edges that nearly touch for a long way.
+to 50%, the slowest took about 5 s.
 
 Forty panels at 10% take a few seconds too, or up to about 40 s if they all have motors. Every sample
 is checked, so one fast hinge among slow ones costs time. If it's 100 times as fast as the other 39,
