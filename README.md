@@ -19,17 +19,17 @@ The motion is sampled, but "Clear" covers what's between the samples too: at no 
 more than 0.1 mm into another in the schedule, and in the order after "One at a time", parts only ever
 touch. Up to 0.0005 mm is touching, over 0.001 mm is an overlap, and in between may go either way. The
 step starts from the parts' sizes, and gets finer (1°, 0.5°, 0.25°, 0.1° and so on) until that holds
-or the design is blocked. If even 0.001° isn't enough, the report ends with a line that begins
-"Careful".
+or the design is blocked. If even 0.001° isn't enough, the report ends with the thin-part warning:
+"Careful: at this step, a thin part could pass through another between samples."
 
 So no motor limit, speed, tolerance or timer changes whether a design is blocked, with two exceptions.
 One is an overlap of 0.0005 to 0.001 mm. The other is one that's too brief for 0.001° to show, which
-gets the "Careful" line, but may block the design if a slower hinge happens to be sampled in it.
+gets that warning, but may block the design if a slower hinge happens to be sampled in it.
 
 `--step DEGREES` sets your own step, and then only the samples are looked at.
 
 The 0.1 mm holds for the starts just as they're printed, at any speeds in range, and times get more
-decimal places if that takes them. With `--step` or a "Careful" line, a printed start may be off by up
+decimal places if that takes them. With `--step` or that warning, a printed start may be off by up
 to a quarter of a step, and isn't checked.
 
 ## Real hinges
@@ -66,12 +66,13 @@ just as long as without a timer, and its motor is free from that end, so the tab
 has more hinges moving than motors. The count of samples runs to the first at or after the last end.
 
 The table, the time that it opens in, the count of samples and the animation include the waits. "One
-at a time" doesn't, so it may be the shorter. A blocked design is reported as it is without a timer.
+at a time" doesn't, so it may be the shorter. A blocked design's report and picture are as they are
+without a timer.
 
 With `--step`, a move may skip a tick because a sample would have two parts overlap, though they also
 overlap when that move is made one at a time. Waiting only puts that between samples. The schedule is
-kept and the exit code is 0, but a line after the timer's names the first such parts: "Careful: b and
-post overlap between samples. Try it without --step."
+kept and the exit code is 0, but the hidden-overlap warning, after the timer's line, names the first
+such parts: "Careful: b and post overlap between samples. Try it without --step."
 
 ## Describing a satellite
 
@@ -182,8 +183,8 @@ rely on is only tested.
 - Without `--step`, each panel is tested against every other part between the samples, both in the
   schedule and in the order after "One at a time". With a tolerance, the schedule is also tested at
   every mix of speeds, however long that takes. A plan that fails is only called clear at 0.001°, and
-  its report then ends with the "Careful" line.
-- Without `--step` or that line, a schedule whose starts are rounded is tested between the samples
+  its report then ends with the thin-part warning.
+- Without `--step` or that warning, a schedule whose starts are rounded is tested between the samples
   again, from its starts as printed. Reading those back from their digits is only tested.
 
 **Only tested:**
