@@ -1127,3 +1127,165 @@ test "a start gets another decimal place if its rounding would cause a collision
     expect run_command("d.json d.svg --step 1").stdout.contains("\n   0.33 s    4.33 s ")
   })
 }
+
+const pinched = """
+  \{"name": "Pinched", "motors": 2, "body": [100, 100, 200], "panels": [
+    \{"name": "wing", "face": "+x", "edge": "+z", "lift": 2,
+     "width": 96, "length": 196, "thickness": 2, "stowed": 0, "open": 90},
+    \{"name": "tip", "parent": "wing", "face": "back", "edge": "tip",
+     "width": 96, "length": 190, "thickness": 3, "stowed": 0, "open": 180}]}
+  """
+
+const crossed = """
+  \{"name": "Crossed", "motors": 1, "body": [100, 100, 200],
+   "antennas": [\{"name": "post", "from": [200, 0, 90], "to": [200, 0, 150], "thickness": 4}],
+   "panels": [\{"name": "wing", "face": "+x", "edge": "+z",
+     "width": 96, "length": 196, "thickness": 2, "stowed": 0, "open": 90}]}
+  """
+
+test "parts that overlap at rest are shown in a still picture" with scenarios {
+  (source, flags, stdout) = each(
+    (pinched, "", "Pinched\nBlocked: tip and body overlap while stowed.\n"),
+    (crossed, "--timer 1", "Crossed\nBlocked: wing and post overlap when fully open.\n"),
+  )
+
+  with_tool(() => {
+    write_file("d.json", source)
+    expect run_command("d.json d.svg {flags}") == CommandResult { exit_code: 1, stdout }
+    expect read_file("d.svg") is some(picture)
+      and picture.contains("r='17'")
+      and not picture.contains("<g class=")
+  })
+}
+
+const with_fixed_panel = """
+  \{"motors": 1, "body": [100, 100, 200], "panels": [
+    \{"name": "east", "face": "+x", "edge": "+z",
+     "width": 96, "length": 196, "thickness": 3, "stowed": 135, "open": 47.5},
+    \{"name": "fixed", "face": "+y", "edge": "+z",
+     "width": 96, "length": 196, "thickness": 3, "stowed": 90, "open": 90},
+    \{"name": "west", "face": "-x", "edge": "+z",
+     "width": 96, "length": 196, "thickness": 3, "stowed": 0, "open": 90},
+    \{"name": "south", "face": "-y", "edge": "+z",
+     "width": 96, "length": 196, "thickness": 3, "stowed": 0, "open": 60}]}
+  """
+
+const fixed_panel_report = """
+  Satellite
+  Clear: it opens in 4.92 s with 2 motors.
+  One at a time, it takes 7.92 s: east, fixed, west, south.
+
+      start       end    from      to  hinge
+     0.00 s    2.92 s    135°   47.5°  east
+     0.00 s    0.00 s     90°     90°  fixed
+     0.00 s    3.00 s      0°     90°  west
+     2.92 s    4.92 s      0°     60°  south
+
+  Nothing overlaps at any of 296 steps, 0.5° apart.
+
+  """
+
+test "a hinge with nowhere to go has a row, but takes no time and no motor" with scenarios {
+  with_tool(() => {
+    write_file("d.json", with_fixed_panel)
+    expect run_command("d.json d.svg --motors 2") == CommandResult { stdout: fixed_panel_report }
+  })
+}
+
+const snap = """
+  \{"name": "Snap", "motors": 1, "degrees_per_second": 7000, "body": [100, 100, 200], "panels": [
+    \{"name": "east", "face": "+x", "edge": "+z",
+     "width": 96, "length": 196, "thickness": 3, "stowed": 0, "open": 100},
+    \{"name": "west", "face": "-x", "edge": "+z",
+     "width": 96, "length": 196, "thickness": 3, "stowed": 0, "open": 90}]}
+  """
+
+const snap_report = """
+  Snap
+  Clear: it opens in 0.02714 s with 1 motor.
+  One at a time, it takes 0.02714 s: east, west.
+
+      start       end    from      to  hinge
+  0.00000 s 0.01429 s      0°    100°  east
+  0.01429 s 0.02714 s      0°     90°  west
+
+  Nothing overlaps at any of 191 steps, 1° apart.
+
+  """
+
+test "times with five decimal places still line up with their headings" with scenarios {
+  with_tool(() => {
+    write_file("d.json", snap)
+    expect run_command("d.json d.svg") == CommandResult { stdout: snap_report }
+  })
+}
+
+const thin_part_warning =
+  "Careful: at this step, a thin part could pass through another between samples."
+
+const long_boom_report = """
+  Long boom
+  Clear: it opens in 0.06667 s with 1 motor.
+  One at a time, it takes 0.06667 s: boom.
+
+      start       end    from      to  hinge
+  0.00000 s 0.06667 s     44°     46°  boom
+
+  Nothing overlaps at any of 2,001 steps, 0.001° apart.
+  Careful: at this step, a thin part could pass through another between samples.
+
+  """
+
+test "a design that's warned of at the finest step still gets its schedule" with scenarios {
+  with_tool(() => {
+    write_file("d.json", with_fields(boom_and_bar, `"name": "Long boom"`))
+    expect run_command("d.json d.svg") == CommandResult { stdout: long_boom_report }
+  })
+}
+
+const thin_post = """
+  \{"name": "Thin post", "motors": 1, "degrees_per_second": 25, "body": [100, 100, 300],
+   "antennas": [
+     \{"name": "post", "from": [-255.8, -80, -51.7], "to": [-255.8, 80, -51.7], "thickness": 1}],
+   "panels": [
+     \{"name": "a", "face": "+x", "edge": "+z",
+      "width": 96, "length": 290, "thickness": 10, "stowed": 0, "open": 85},
+     \{"name": "b", "face": "-x", "edge": "+z",
+      "width": 96, "length": 290, "thickness": 1, "stowed": 0, "open": 90}]}
+  """
+
+test "if both warnings are due, the one about a thin part comes last" with scenarios {
+  with_tool(() => {
+    write_file("d.json", thin_post)
+    stdout = "Thin post{post_report.trim_prefix("Post")}{thin_part_warning}\n"
+    expect run_command("d.json d.svg --step 1 --timer 0.5") == CommandResult { stdout }
+  })
+}
+
+const tip_first = """
+  \{"motors": 1, "body": [100, 100, 200], "panels": [
+    \{"name": "tip", "parent": "wing", "face": "front", "edge": "tip",
+     "width": 96, "length": 190, "thickness": 2, "stowed": 0, "open": 180},
+    \{"name": "wing", "face": "+x", "edge": "+z",
+     "width": 96, "length": 196, "thickness": 2, "stowed": 0, "open": 90}]}
+  """
+
+test "a panel that's listed before its parent is refused, and nothing is written" with scenarios {
+  with_tool(() => {
+    write_file("d.json", tip_first)
+    before = all_files()
+    expect run_command("d.json d.svg")
+      == refusal("panel tip: its parent, wing, must be the body or a panel that's listed before it")
+    expect all_files() == before
+  })
+}
+
+test "if the animation's folder is missing, nothing is printed or written" with scenarios {
+  with_tool(() => {
+    write_file("d.json", one_wing("Satellite"))
+    before = all_files()
+    ran = run_command("d.json nowhere/d.svg")
+    expect ran.exit_code == 3 and ran.stdout == "" and ran.stderr.contains("no such file or folder")
+    expect all_files() == before
+  })
+}
