@@ -83,7 +83,7 @@ fn choose_view(choice: ViewChoice, last: Frame, clash: Clash?) -> View {
 }
 
 fn picture(described: Design, frame: Frame, clash: Clash?, lens: Camera) -> Html {
-  if clash is some(found) and found.tick == frame.tick {
+  if clash is some(found) and found.sample == frame.sample {
     parts = scene.draw(described.satellite, frame.parts, described.sun, lens, [found.a, found.b])
     return "{parts}{spotlight.ring(frame.parts, found, lens)}"
   }
@@ -107,11 +107,11 @@ pub fn svg(
   lens = Camera.fit(view, corners, vectors.vec2(360, 336), vectors.vec2(660, 480))
   var pages = List<Html>()
   for index, frame in frames {
-    // The last tick may be a little after the last end.
-    time = min(track.time_at(step, frame.tick), timeline.last_end(shown.tracks))
+    // The last sample may be a little after the last end.
+    time = min(track.time_at(step, frame.sample), timeline.last_end(shown.tracks))
     content: Html = """
       {picture(described, frame, shown.clash, lens)}
-      {dashboard.readings(satellite, shown, frame.tick, lights[index], described.motors)}
+      {dashboard.readings(satellite, shown, frame.sample, lights[index], described.motors)}
       <text x='28' y='598'>{watch.seconds(time)}</text>
       """
     pages.push(shown_in_turn(index, frames.size, content))

@@ -111,14 +111,14 @@ test "the chart has a bar from each move's start to its end" {
 test "both parts of a clash are tinted, and no others" {
   described = design.parse(snagged)
   frame = Frame {
-    tick: 0,
+    sample: 0,
     parts: described.satellite.pose(plan.open_tracks(described.satellite), 0),
   }
 
   lens = Camera.fit(View {}, frame.parts[3].corners(), vectors.vec2(0, 0), vectors.vec2(99, 99))
 
   // The boom's foot is in the body.
-  expect picture(described, frame, Clash { tick: 0, a: 3, b: 4 }, lens)
+  expect picture(described, frame, Clash { sample: 0, a: 3, b: 4 }, lens)
     .text()
     .starts_with(scene.draw(described.satellite, frame.parts, described.sun, lens, [3, 4]).text())
 }
@@ -146,8 +146,8 @@ test "long names get smaller type" {
     .contains("font-size:10px'>Blocked")
 }
 
-// At 20%, the first wing could be open after 2.5 s, and has ended at 3.75 s, or 113 ticks. The
-// second turns half as fast, so it could be open 5 s later, and ends at 338 ticks.
+// At 20%, the first wing could be open after 2.5 s, and has ended at 3.75 s, or 113 samples. The
+// second turns half as fast, so it could be open 5 s later, and ends at 338 samples.
 const two_wings = """
   \{"motors": 1, "speed_tolerance": 20, "body": [100, 100, 200], "sun": [0, 0, 1], "panels": [
     \{"name": "east", "face": "+x", "edge": "+z",
@@ -160,14 +160,14 @@ test "hinges are shown at their stated speeds, and the clock runs to the last en
   frames = drawn(two_wings).split_text("<g class=").list()[1..]
   expect frames.size == 142
   for index, frame in frames {
-    tick = index * 338 / 141
-    expect text_after(frame, "y='598'>") == "{(F64(tick) / 30).to_fixed(2)} s"
+    sample = index * 338 / 141
+    expect text_after(frame, "y='598'>") == "{(F64(sample) / 30).to_fixed(2)} s"
 
-    is_turning = tick < 90 or 113 <= tick < 293
+    is_turning = sample < 90 or 113 <= sample < 293
     expect text_after(frame, "x='968' y='348'>")
       == "{if is_turning { 1 } else { 0 }} moving, limit 1"
 
-    angles = [F64(tick), F64(tick - 113) / 2].map(angle => angle.clamp(0, 90))
+    angles = [F64(sample), F64(sample - 113) / 2].map(angle => angle.clamp(0, 90))
     shown = text_after(frame, "x='968' y='230'>").trim_suffix(" cm²").to_float()
     expect shown is some(area)
       and area.is_near(angles.sum(angle => 200 * angle.to_radians().sin()), 0.5)
@@ -194,30 +194,30 @@ test "a blocked design is shown at its stated speeds too, and ends on its clash"
   picture = drawn(slow_tip.replace(`"motors"`, `"speed_tolerance": 20, "motors"`))
   (_, some(last)) = picture.cut_text("class='last'") else panic("there's a last frame")
 
-  // The wing ends after 113 ticks, and the tip has turned 10° after 43 more.
+  // The wing ends after 113 samples, and the tip has turned 10° after 43 more.
   expect text_after(last, "y='598'>") == "5.20 s" and last.contains("r='17'")
   expect picture.count("stroke='#5b8cff'") == 2 and picture.count("stroke='#d3e0ff'") == 1
 }
 
-// The east wing ends at 3 s, and the west one waits until 4.05 s, or 121.5 ticks. It takes 180.
-test "the clock, the hinges and their bars all wait for a timer's beat" {
+// The east wing ends at 3 s, and the west one waits until 4.05 s, or 121.5 samples. It takes 180.
+test "the clock, the hinges and their bars all wait for a timer's tick" {
   picture = drawn(two_wings.replace(`"speed_tolerance": 20,`, ""), Timer(4.05, 30))
   (backdrop, some(rest)) = picture.cut_text("<g class=") else panic("there are frames")
   expect backdrop.contains("'M812 370H858.5'") and backdrop.contains("'M874.8 394H967.7'")
   for index, frame in rest.split_text("<g class=").list() {
-    tick = index * 302 / 141
-    expect text_after(frame, "y='598'>") == "{(min(F64(tick), 301.5) / 30).to_fixed(2)} s"
+    sample = index * 302 / 141
+    expect text_after(frame, "y='598'>") == "{(min(F64(sample), 301.5) / 30).to_fixed(2)} s"
     expect text_after(frame, "x='968' y='348'>")
-      == "{if 90 <= tick <= 121 or tick == 302 { 0 } else { 1 }} moving, limit 1"
+      == "{if 90 <= sample <= 121 or sample == 302 { 0 } else { 1 }} moving, limit 1"
 
-    angles = [F64(tick), (F64(tick) - 121.5) / 2].map(angle => angle.clamp(0, 90))
+    angles = [F64(sample), (F64(sample) - 121.5) / 2].map(angle => angle.clamp(0, 90))
     shown = text_after(frame, "x='968' y='230'>").trim_suffix(" cm²").to_float()
     expect shown is some(area)
       and area.is_near(angles.sum(angle => 200 * angle.to_radians().sin()), 0.5)
   }
 }
 
-test "a hinge that takes over a motor between two ticks isn't counted beside the last one" {
+test "a hinge that takes over a motor between two samples isn't counted beside the last one" {
   tracks = [
     track.Track { stowed: 0, open: 100, step: 1, start: 87, lag: 0.5 },
     track.Track { stowed: 0, open: 100, step: 1, start: 187, lag: 0.5 },

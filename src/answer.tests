@@ -9,21 +9,21 @@ import ./timer { Period, Seconds }
 
 // A clear report. The times are in seconds, for each panel in the file's order. Apart from
 // `printed_starts`, their rounding has been undone.
-data Told { tick: F64, printed_starts: List<F64>, starts: List<F64>, ends: List<F64> }
+data Told { sample_seconds: F64, printed_starts: List<F64>, starts: List<F64>, ends: List<F64> }
 
 fn number(word: Str) -> F64 { word.trim_suffix("°").to_float() else panic("it's a number") }
 
 fn report_lines(draft: Draft, period: Period? = none) -> List<Text> {
   described = design.parse(draft.file())
-  beats = period.map(seconds => Timer(seconds, described.degrees_per_second))
-  found = find(Sweeper(described.satellite), none, described.motors, beats)
+  clock = period.map(seconds => Timer(seconds, described.degrees_per_second))
+  found = find(Sweeper(described.satellite), none, described.motors, clock)
   report.text(described, found, report.Stopwatch(described, found)).lines().map(x => "{x}")
 }
 
 fn read_clear_report(draft: Draft, lines: [Text]) -> Told? {
   if not lines[1].starts_with("Clear:") { return none }
   step = number(lines[6 + draft.panels.size].words().list()[7])
-  tick = step / (draft.speeds().max() else panic("there are panels"))
+  sample_seconds = step / (draft.speeds().max() else panic("there are panels"))
   rows = draft.panels.map(leaf => {
     row = lines[5..].first_where(line => line.ends_with(leaf.name)) else panic("it has a row")
     words = row.words().list()
@@ -31,10 +31,10 @@ fn read_clear_report(draft: Draft, lines: [Text]) -> Told? {
   })
 
   Told {
-    tick,
+    sample_seconds,
     printed_starts: rows.map(row => row[0]),
-    starts: rows.map(row => (row[0] / tick).round() * tick),
-    ends: rows.map(row => (row[1] / tick).round() * tick),
+    starts: rows.map(row => (row[0] / sample_seconds).round() * sample_seconds),
+    ends: rows.map(row => (row[1] / sample_seconds).round() * sample_seconds),
   }
 }
 
@@ -50,13 +50,13 @@ fn expect_safe_to_follow(edit rng: random.Rng, draft: Draft, told: Told) {
   for hinge, speed in draft.speeds() {
     slowest = speed * F64(100 - draft.speed_tolerance) / 100
     spare = told.ends[hinge] - told.starts[hinge] - draft.travel(hinge) / slowest
-    expect -1e-9 < spare < told.tick - 1e-9
+    expect -1e-9 < spare < told.sample_seconds - 1e-9
   }
 
   var seconds = 0.0
   while seconds < last_end {
     expect draft.overlaps(draft.angles_after(told.starts, draft.speeds(), seconds)) == []
-    seconds += told.tick
+    seconds += told.sample_seconds
   }
 
   for _ in 0..1500 {
@@ -98,7 +98,7 @@ test "at any speeds in range, a schedule keeps every rule, and a blocked design 
     }
   }
 
-  // Otherwise the samples would be too easy to show anything.
+  // Otherwise the drawn designs would be too easy to show anything.
   expect clear >= 15 and blocked >= 15
 }
 
@@ -157,9 +157,9 @@ fn read_timed_report(draft: Draft, period: Period, lines: [Text]) -> Told? {
     name = draft.panels[hinge].name
     (start, end) =
       rows[lines[5..].find_where(line => line.ends_with(name)) else panic("it's there")]
-    samples = (end - start) / told.tick
+    samples = (end - start) / told.sample_seconds
     expect samples.is_near(samples.round(), 0.2501)
-    start + samples.round() * told.tick
+    start + samples.round() * told.sample_seconds
   })
 
   Told { ..told, starts, ends }
@@ -168,7 +168,7 @@ fn read_timed_report(draft: Draft, period: Period, lines: [Text]) -> Told? {
 const periods: List<Period> = [0.01, 0.07, 0.25, 0.33, 1, 1.21, 3.33]
 
 fn is_between_samples(told: Told, start: F64) -> Bool {
-  not (start / told.tick).is_near((start / told.tick).round(), 1e-6)
+  not (start / told.sample_seconds).is_near((start / told.sample_seconds).round(), 1e-6)
 }
 
 test "with a timer, a schedule keeps every rule as it's printed, and a blocked design is as it was" {
@@ -190,7 +190,7 @@ test "with a timer, a schedule keeps every rule as it's printed, and a blocked d
     }
   }
 
-  // Otherwise the samples would be too easy to show anything.
+  // Otherwise the drawn designs would be too easy to show anything.
   expect between >= 10 and blocked >= 15
 }
 
@@ -279,7 +279,7 @@ test "no motor limit, speed, tolerance or timer changes a verdict, and a clear o
     if orders[0] is none { blocked += 1 } else { clear += 1 }
   }
 
-  // Otherwise the samples would be too easy to show anything.
+  // Otherwise the drawn designs would be too easy to show anything.
   expect clear >= 10 and blocked >= 10
 }
 
@@ -322,14 +322,14 @@ test "with a timer, a move lasts as long as without, and waits only until a moto
   for hinge, (start, end) in printed_rows(draft, lines) {
     expect start.is_near((free_from[0] / F64(period) - 1e-6).ceil() * F64(period), 1e-9)
     free_from[0] = start + untimed.ends[hinge] - untimed.starts[hinge]
-    expect end.is_near(free_from[0], min(0.005, untimed.tick / 4) + 1e-9)
+    expect end.is_near(free_from[0], min(0.005, untimed.sample_seconds / 4) + 1e-9)
     free_from = free_from.sorted_by(time => time)
   }
 
   last_end = free_from[draft.motors - 1]
   expect number(lines[1].cut_text(" s with").0.cut_last(' ').1 else "").is_near(last_end, 0.00501)
   samples = lines[11].words().list()[5].replace(",", "")
-  expect number(samples) == (last_end / untimed.tick - 1e-6).ceil() + 1
+  expect number(samples) == (last_end / untimed.sample_seconds - 1e-6).ceil() + 1
 }
 
 // A tip that's trapped behind its wing, and is as long as it can be without having to start later.
@@ -390,12 +390,15 @@ test "a start can be followed just as it's printed, and has no more places than 
     if places == 2 { short += 1 }
     for fewer in 2..places {
       times = told.starts + told.ends
-      if times.any(time => (time.round_to(fewer) - time).abs() > told.tick * 0.2499) { continue }
+      if times.any(time => (time.round_to(fewer) - time).abs() > told.sample_seconds * 0.2499) {
+        continue
+      }
+
       expect tip_cuts(draft, told.starts[1].round_to(fewer), 0.09)
       lengthened += 1
     }
   }
 
-  // Otherwise the samples would be too easy to show anything.
+  // Otherwise the drawn designs would be too easy to show anything.
   expect short >= 5 and lengthened >= 5
 }

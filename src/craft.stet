@@ -106,18 +106,18 @@ pub fn Craft.shape(self, part: Int) -> Block {
 }
 
 // From a hinge's frame to the body's: turned by its own angle, and then carried by its parent.
-spec fn Craft.hinge_frame(self, tracks: [Track], tick: Int, hinge: Size) -> Placement {
+spec fn Craft.hinge_frame(self, tracks: [Track], sample: Int, hinge: Size) -> Placement {
   require hinge < @panels.size, hinge < tracks.size
   decreases hinge
 
   panel = @panels[hinge]
-  turned = panel.placement(tracks[hinge].angle_at(tick))
+  turned = panel.placement(tracks[hinge].angle_at(sample))
   parent = panel.parent else return turned
-  @hinge_frame(tracks, tick, parent).times(turned)
+  @hinge_frame(tracks, sample, parent).times(turned)
 }
 
 // Every part, in the body's frame.
-pub fn Craft.pose(self, tracks: [Track], tick: Int) -> List<Block> {
+pub fn Craft.pose(self, tracks: [Track], sample: Int) -> List<Block> {
   require tracks.size == @panels.size
 
   claim never panics
@@ -126,7 +126,7 @@ pub fn Craft.pose(self, tracks: [Track], tick: Int) -> List<Block> {
 
   // A panel moves as one piece with its hinge, and keeps its size.
   claim every hinge, panel in @panels {
-    identical(result[hinge], panel.shape.moved(@hinge_frame(tracks, tick, hinge)))
+    identical(result[hinge], panel.shape.moved(@hinge_frame(tracks, sample, hinge)))
   }
 
   claim every hinge, panel in @panels { identical(result[hinge].half, panel.shape.half) }
@@ -136,14 +136,14 @@ pub fn Craft.pose(self, tracks: [Track], tick: Int) -> List<Block> {
   for hinge, panel in @panels {
     invariant placements.size == hinge and blocks.size == hinge
     invariant every done in 0..hinge {
-      identical(placements[done], @hinge_frame(tracks, tick, done))
+      identical(placements[done], @hinge_frame(tracks, sample, done))
     }
 
     invariant every done in 0..hinge {
       identical(blocks[done], @panels[done].shape.moved(placements[done]))
     }
 
-    local = panel.placement(tracks[hinge].angle_at(tick))
+    local = panel.placement(tracks[hinge].angle_at(sample))
     placement = if panel.parent is some(parent) { placements[parent].times(local) } else { local }
     placements.push(placement)
     blocks.push(panel.shape.moved(placement))
@@ -155,33 +155,33 @@ pub fn Craft.pose(self, tracks: [Track], tick: Int) -> List<Block> {
 }
 
 // A pose depends on nothing but the angles.
-pub proof fn same_angles_same_pose(satellite: Craft, tracks: [Track], tick: Int, other: Int) {
+pub proof fn same_angles_same_pose(satellite: Craft, tracks: [Track], sample: Int, other: Int) {
   require tracks.size == satellite.panels.size
-  require every motion in tracks { motion.angle_at(tick) == motion.angle_at(other) }
+  require every motion in tracks { motion.angle_at(sample) == motion.angle_at(other) }
 
-  claim identical(satellite.pose(tracks, tick), satellite.pose(tracks, other))
+  claim identical(satellite.pose(tracks, sample), satellite.pose(tracks, other))
 
   prove every hinge in 0..tracks.size {
     identical(
-      satellite.hinge_frame(tracks, tick, hinge),
+      satellite.hinge_frame(tracks, sample, hinge),
       satellite.hinge_frame(tracks, other, hinge),
     )
   } by {
-    same_frame(satellite, tracks, tick, other, hinge)
+    same_frame(satellite, tracks, sample, other, hinge)
   }
 }
 
-proof fn same_frame(satellite: Craft, tracks: [Track], tick: Int, other: Int, hinge: Size) {
+proof fn same_frame(satellite: Craft, tracks: [Track], sample: Int, other: Int, hinge: Size) {
   require hinge < tracks.size, tracks.size == satellite.panels.size
-  require every motion in tracks { motion.angle_at(tick) == motion.angle_at(other) }
+  require every motion in tracks { motion.angle_at(sample) == motion.angle_at(other) }
 
   claim identical(
-    satellite.hinge_frame(tracks, tick, hinge),
+    satellite.hinge_frame(tracks, sample, hinge),
     satellite.hinge_frame(tracks, other, hinge),
   )
   decreases hinge
 
   if satellite.panels[hinge].parent is some(parent) {
-    same_frame(satellite, tracks, tick, other, parent)
+    same_frame(satellite, tracks, sample, other, parent)
   }
 }

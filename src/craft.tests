@@ -1,12 +1,12 @@
 import ./design
 import ./drafts
-import ./samples
+import ./specimens
 import ./track { Degrees }
 
 fn is_near(a: Vec, b: Vec) -> Bool { (a - b).length() < 1e-9 }
 
 fn flap_at(angle: Angle) -> Block {
-  satellite = Craft { panels: [samples.flap(90)], fixtures: [samples.body()] }
+  satellite = Craft { panels: [specimens.flap(90)], fixtures: [specimens.body()] }
   satellite.pose([Track.held(angle)], 0)[0]
 }
 
@@ -17,15 +17,15 @@ test "a panel lies on its face at 0°, stands out at 90°, and continues the fac
 }
 
 test "a panel is clear of its parent from 0° to 180°, and no further" {
-  expect not block.overlap(flap_at(Degrees.units(each(0..13) * 15_000)), samples.body().block)
-  expect block.overlap(flap_at(-1), samples.body().block)
-  expect block.overlap(flap_at(181), samples.body().block)
+  expect not block.overlap(flap_at(Degrees.units(each(0..13) * 15_000)), specimens.body().block)
+  expect block.overlap(flap_at(-1), specimens.body().block)
+  expect block.overlap(flap_at(181), specimens.body().block)
 }
 
 test "a hinge is lifted, inset and shifted from its edge" {
   face = Side { axis: 1, sign: -1 }
   seat = Seat { face, edge: Side { axis: 2, sign: -1 }, lift: 1, inset: 2, shift: 3 }
-  expect is_near(seat.mount(samples.body().block).at, vec(3, -51, -48))
+  expect is_near(seat.mount(specimens.body().block).at, vec(3, -51, -48))
 }
 
 // A point in space, as measured from a block's own center along its own axes.
@@ -35,8 +35,8 @@ fn seen_from(part: Block, point: Vec) -> Vec {
 }
 
 test "panels stay rigid, and joined at both ends of their hinges" (seed: u32, angles: [Angle; 6]) {
-  satellite = samples.random_craft(seed, 6)
-  before = satellite.pose(samples.stowed_tracks(satellite, 1), 0)
+  satellite = specimens.random_craft(seed, 6)
+  before = satellite.pose(specimens.unstarted_tracks(satellite, 1), 0)
   after = satellite.pose(angles.map(angle => Track.held(angle)), 0)
   for index, panel in satellite.panels {
     corners = panel.shape.corners()

@@ -22,8 +22,8 @@ const move_color = "#5b8cff"
 const pale_color = "#d3e0ff"
 
 // A move that's cut short by a clash stops at the end of the axis.
-fn time_x(film: Film, ticks: F64) -> F64 {
-  time_left + time_width * min(ticks, F64(film.end)) / F64(max(film.end, 1))
+fn time_x(film: Film, samples: F64) -> F64 {
+  time_left + time_width * min(samples, F64(film.end)) / F64(max(film.end, 1))
 }
 
 fn area_text(square_mm: F64) -> Text {
@@ -103,10 +103,10 @@ pub fn backdrop(satellite: Craft, film: Film, lights: [Sunlight]) -> Html {
     """
 }
 
-pub fn readings(satellite: Craft, film: Film, tick: Int, light: Sunlight, motors: Int) -> Html {
+pub fn readings(satellite: Craft, film: Film, sample: Int, light: Sunlight, motors: Int) -> Html {
   whole = sunlight.panel_area(satellite)
-  x = number(time_x(film, F64(tick)))
-  turning = film.tracks.count(motion => motion.is_turning_at(tick))
+  x = number(time_x(film, F64(sample)))
+  turning = film.tracks.count(motion => motion.is_turning_at(sample))
   """
     {arc(96, light.lit / whole, 16, lit_color)}{arc(81, light.facing / whole, 6, facing_color)}
     <text class='share' x='850' y='168'>{(100 * light.lit / whole).to_fixed(0)}%</text>

@@ -6,19 +6,20 @@ import ./search { Attempt }
 import ./sweep { Clash }
 import ./track { Step, Track }
 
-// If there's a clash, it's at the last tick, `end`. A slower hinge may pass the angle of its clash
-// just before that tick, so the last frame's parts are kept as they were found.
+// If there's a clash, it's at the last sample, `end`. A slower hinge may pass the angle of its
+// clash just before that sample, so the last frame's parts are kept as they were found.
 pub data Film { tracks: List<Track>, end: Size, last_parts: List<Block>, clash: Clash? }
 
-pub data Frame { tick: Int, parts: List<Block> }
+pub data Frame { sample: Int, parts: List<Block> }
 
 fn replay(satellite: Craft, step: Step, attempt: Attempt) -> Film {
   tracks = plan.one_at_a_time(satellite, step, attempt.opened + [attempt.hinge])
   start = tracks[attempt.hinge].start else panic("it's last in the order")
   tried = plan.attempt_tracks(satellite, step, attempt)
-  end = start + tracks[attempt.hinge].ticks_to(tried[attempt.hinge].angle_at(attempt.clash.tick))
-  last_parts = satellite.pose(tried, attempt.clash.tick)
-  Film { tracks, end, last_parts, clash: Clash { ..attempt.clash, tick: end } }
+  end = start
+    + tracks[attempt.hinge].samples_to(tried[attempt.hinge].angle_at(attempt.clash.sample))
+  last_parts = satellite.pose(tried, attempt.clash.sample)
+  Film { tracks, end, last_parts, clash: Clash { ..attempt.clash, sample: end } }
 }
 
 fn follow(satellite: Craft, tracks: [Track], end: Size, clash: Clash?) -> Film {
@@ -34,12 +35,15 @@ pub fn Film.new(satellite: Craft, step: Step, outcome: Outcome) -> Film {
   }
 }
 
-// Sampled steps, evenly spaced from the first to the last. If nothing moves, there's just one.
+// Samples, evenly spaced from the first to the last. If nothing moves, there's just one.
 pub fn Film.frames(self, satellite: Craft, count: Size) -> List<Frame> {
   require count >= 2
 
   List.filled_by(if @end == 0 { 1 } else { count }, index => {
-    tick = index * @end / (count - 1)
-    Frame { tick, parts: if tick == @end { @last_parts } else { satellite.pose(@tracks, tick) } }
+    sample = index * @end / (count - 1)
+    Frame {
+      sample,
+      parts: if sample == @end { @last_parts } else { satellite.pose(@tracks, sample) },
+    }
   })
 }

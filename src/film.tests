@@ -1,13 +1,16 @@
-import ./samples
+import ./specimens
 import ./sweep { Sweeper }
 
 test "a film runs from stowed to open, or to its clash and no further" (seed: u32) {
-  satellite = samples.random_craft(seed, 5)
+  satellite = specimens.random_craft(seed, 5)
   film = Film(satellite, 3, plan.plan(Sweeper(satellite), 3, 2))
   frames = film.frames(satellite, 10)
   last = frames[frames.size - 1]
   expect frames[0].parts == satellite.pose(plan.stowed_tracks(satellite), 0)
-  for tick in 0..film.end { expect not samples.has_clash(satellite, film.tracks, tick) }
+  for sample in 0..film.end {
+    expect not specimens.has_clash(satellite, film.tracks, sample)
+  }
+
   if film.clash is some(clash) {
     expect block.gap(last.parts[clash.a], last.parts[clash.b]) < 0
   } else {
@@ -15,16 +18,16 @@ test "a film runs from stowed to open, or to its clash and no further" (seed: u3
   }
 }
 
-test "at any speed, a film ends on the pose of its clash, at the first tick that reaches it" (
+test "at any speed, a film ends on the pose of its clash, at the first sample that reaches it" (
   seed: u32,
-  speed: samples.Hundredths,
+  speed: specimens.Hundredths,
 ) {
-  var satellite = samples.random_craft(seed, 5)
+  var satellite = specimens.random_craft(seed, 5)
   outcome = plan.plan(Sweeper(satellite), 3, 2)
   :blocked(dead_end) = outcome else return
   at_one_speed = Film(satellite, 3, outcome)
   hinge = dead_end.furthest.hinge
-  satellite.panels[hinge].pace = samples.pace_of(speed)
+  satellite.panels[hinge].pace = specimens.pace_of(speed)
   film = Film(satellite, 3, outcome)
   expect film.frames(satellite, 2)[1].parts == satellite.pose(at_one_speed.tracks, at_one_speed.end)
 

@@ -1,5 +1,5 @@
 // Looks at the whole of a motion, between its samples too, for a graze: one part going further
-// into another than is allowed. Times are in ticks, and may be any fraction of one.
+// into another than is allowed. Times are in samples, and may be any fraction of one.
 import ./block { Block, Parting, Vec }
 import ./craft { Craft }
 import ./spread { Depths }
@@ -16,7 +16,7 @@ data Moment { time: F64, a: Block, b: Block, gap: F64 }
 // A hinge between two parts, while it's turning.
 data Turn {
   line: Vec,  // The hinge's direction when the stretch of time begins.
-  radians_per_tick: F64,
+  radians_per_sample: F64,
   reach: F64,  // The part that it carries is never further than this from its middle.
 }
 
@@ -24,10 +24,10 @@ data Turn {
 // one part moves by `millimeters` relative to a point of the other.
 data Travel { radians: F64, millimeters: F64 }
 
-fn Travel.new(turns: [Turn], ticks: F64) -> Travel {
+fn Travel.new(turns: [Turn], samples: F64) -> Travel {
   Travel {
-    radians: ticks * turns.sum(turn => turn.radians_per_tick),
-    millimeters: ticks * turns.sum(turn => turn.radians_per_tick * turn.reach),
+    radians: samples * turns.sum(turn => turn.radians_per_sample),
+    millimeters: samples * turns.sum(turn => turn.radians_per_sample * turn.reach),
   }
 }
 
@@ -60,7 +60,7 @@ fn Encounter.turns_above(self, part: Size, hinges: [Size], time: F64) -> List<Tu
     if @tracks[hinge].turning_time() is some((start, end)) and start <= time < end {
       turns.push(Turn {
         line: @place(hinge, hinges[index..], time).axes[0],
-        radians_per_tick: @tracks[hinge].degrees_per_tick().to_radians(),
+        radians_per_sample: @tracks[hinge].degrees_per_sample().to_radians(),
         reach,
       })
     }
@@ -112,9 +112,9 @@ fn is_surely_clear(from: Moment, to: Moment, travel: Travel, depth_limit: F64) -
 // The same hinges have to be turning for all of the time between the two moments.
 fn Encounter.grazes_between(self, from: Moment, to: Moment, turns: [Turn], depths: Depths) -> Bool {
   if min(from.gap, to.gap) < -depths.never_found { return true }
-  ticks = to.time - from.time
-  if is_surely_clear(from, to, Travel(turns, ticks), depths.always_found) { return false }
-  middle = @at(from.time + ticks / 2)
+  samples = to.time - from.time
+  if is_surely_clear(from, to, Travel(turns, samples), depths.always_found) { return false }
+  middle = @at(from.time + samples / 2)
   @grazes_between(from, middle, turns, depths) or @grazes_between(middle, to, turns, depths)
 }
 

@@ -2,7 +2,7 @@ import random
 import ./craft { Fixture }
 import ./design
 import ./drafts { Draft }
-import ./samples
+import ./specimens
 
 const step: track.Step = 7
 
@@ -13,10 +13,10 @@ fn any_scene(seed: u32, scale: F64) -> Scene {
   var rng = random.new(seed)
   draft = drafts.any_draft(seed, 4, scale)
   satellite = design.parse(draft.file()).satellite
-  var tracks = samples.stowed_tracks(satellite, step)
-  ticks = tracks.map(_ => rng.below(3) * rng.below(10))
-  for hinge, tick in ticks { tracks[hinge].start = tick }
-  Scene { draft, satellite, tracks, starts: ticks.map(tick => drafts.as_float(step * tick)) }
+  var tracks = specimens.unstarted_tracks(satellite, step)
+  samples = tracks.map(_ => rng.below(3) * rng.below(10))
+  for hinge, sample in samples { tracks[hinge].start = sample }
+  Scene { draft, satellite, tracks, starts: samples.map(sample => drafts.as_float(step * sample)) }
 }
 
 // The furthest that the panel ever gets in this direction, on the model.
@@ -104,7 +104,7 @@ test "any two parts graze just when the model has them overlap by that much" {
     }
   }
 
-  // Otherwise the samples would be too easy to show anything.
+  // Otherwise the drawn designs would be too easy to show anything.
   expect grazing >= 100 and clear >= 100
 }
 

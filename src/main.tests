@@ -403,7 +403,7 @@ test "the default is the first round step at which a design is blocked, or clear
     }
   })
 
-  // Otherwise the samples would be too easy to show anything.
+  // Otherwise the drawn designs would be too easy to show anything.
   expect kept >= 10 and schedule_cuts >= 2 and order_cuts >= 2
 }
 
@@ -1065,7 +1065,7 @@ test "with --step, the first overlap that cost a tick is warned of, and no other
     }
   })
 
-  // Otherwise the samples would be too easy to show anything.
+  // Otherwise the drawn designs would be too easy to show anything.
   expect warned >= 5 and unseen >= 5
 }
 

@@ -1,5 +1,5 @@
 // Plans a deployment. The search and the schedule propose one, and a plain check of every pair of
-// parts at every sampled step decides.
+// parts at every sample decides.
 import parallel
 import ./block { Block }
 import ./craft { Craft }
@@ -20,8 +20,8 @@ pub type Deployment {
 }
   claim search.is_order_of(@order, @timeline.tracks.size)
   claim every motion in @timeline.tracks { motion.start is not none }
-  claim if @flight_timer is some(beats) {
-    every motion in @timeline.tracks { beats.is_on_beat(motion) }
+  claim if @flight_timer is some(clock) {
+    every motion in @timeline.tracks { clock.is_on_tick(motion) }
   }
 
 pub type Outcome =
@@ -56,15 +56,15 @@ fn panels_are_clear(blocks: [Block], panel_count: Size) -> Bool {
   true
 }
 
-fn is_clear_at(satellite: Craft, tracks: [Track], tick: Int) -> Bool {
-  claim result == no_panel_overlaps(satellite, satellite.pose(tracks, tick))
+fn is_clear_at(satellite: Craft, tracks: [Track], sample: Int) -> Bool {
+  claim result == no_panel_overlaps(satellite, satellite.pose(tracks, sample))
 
-  panels_are_clear(satellite.pose(tracks, tick), satellite.panels.size)
+  panels_are_clear(satellite.pose(tracks, sample), satellite.panels.size)
 }
 
-spec fn is_checked(satellite: Craft, tracks: [Track], tick: Int) -> Bool {
-  satellite.pose(tracks, tick) returns _
-    and no_panel_overlaps(satellite, satellite.pose(tracks, tick))
+spec fn is_checked(satellite: Craft, tracks: [Track], sample: Int) -> Bool {
+  satellite.pose(tracks, sample) returns _
+    and no_panel_overlaps(satellite, satellite.pose(tracks, sample))
 }
 
 // The steps are shared among the cores in batches, since a slow hinge can make millions of them.
@@ -74,13 +74,13 @@ fn batch_is_clear(satellite: Craft, planned: Timeline, batch: Size) -> Bool {
   require planned.tracks.size == satellite.panels.size
 
   claim if result {
-    every tick in 0..=planned.end() {
-      if tick / batch_size == batch { is_checked(satellite, planned.tracks, tick) }
+    every sample in 0..=planned.end() {
+      if sample / batch_size == batch { is_checked(satellite, planned.tracks, sample) }
     }
   }
 
-  for tick in batch * batch_size..min((batch + 1) * batch_size, planned.end() + 1) {
-    if not is_clear_at(satellite, planned.tracks, tick) { return false }
+  for sample in batch * batch_size..min((batch + 1) * batch_size, planned.end() + 1) {
+    if not is_clear_at(satellite, planned.tracks, sample) { return false }
   }
 
   true
@@ -117,31 +117,31 @@ fn busy_batches(tracks: [Track]) -> Set<Size> {
 }
 
 // The last step so far that some hinge may have turned to reach, or else the first.
-spec fn last_busy(tracks: [Track], tick: Int) -> Int {
-  require tick >= 0
+spec fn last_busy(tracks: [Track], sample: Int) -> Int {
+  require sample >= 0
 
-  claim 0 <= result <= tick
+  claim 0 <= result <= sample
   claim result == 0 or any motion in tracks { motion.is_moving(result - 1) }
-  claim every motion in tracks { motion.angle_at(result) == motion.angle_at(tick) }
-  decreases tick
+  claim every motion in tracks { motion.angle_at(result) == motion.angle_at(sample) }
+  decreases sample
 
-  if tick == 0 or any motion in tracks { motion.is_moving(tick - 1) } { return tick }
-  last_busy(tracks, tick - 1)
+  if sample == 0 or any motion in tracks { motion.is_moving(sample - 1) } { return sample }
+  last_busy(tracks, sample - 1)
 }
 
-proof fn is_in_a_busy_batch(tracks: [Track], batches: Set<Size>, tick: Int) {
+proof fn is_in_a_busy_batch(tracks: [Track], batches: Set<Size>, sample: Int) {
   require batches.has(0), every motion in tracks { covers_move(batches, motion) }
-  require tick == 0 or any motion in tracks { motion.is_moving(tick - 1) }
+  require sample == 0 or any motion in tracks { motion.is_moving(sample - 1) }
 
-  claim batches.has(tick / batch_size)
+  claim batches.has(sample / batch_size)
 }
 
 fn is_clear(satellite: Craft, planned: Timeline) -> Bool {
   require planned.tracks.size == satellite.panels.size
 
   claim if result {
-    every tick in 0..=planned.end() {
-      no_panel_overlaps(satellite, satellite.pose(planned.tracks, tick))
+    every sample in 0..=planned.end() {
+      no_panel_overlaps(satellite, satellite.pose(planned.tracks, sample))
     }
   }
 
@@ -151,14 +151,14 @@ fn is_clear(satellite: Craft, planned: Timeline) -> Bool {
     parallel.filled_by(batches.size, at => batch_is_clear(satellite, planned, batches[at]))
   if are_clear.has(false) { return false }
 
-  prove every tick in 0..=planned.end() {
-    no_panel_overlaps(satellite, satellite.pose(planned.tracks, tick))
+  prove every sample in 0..=planned.end() {
+    no_panel_overlaps(satellite, satellite.pose(planned.tracks, sample))
   } by {
-    spec checked = last_busy(planned.tracks, tick)
+    spec checked = last_busy(planned.tracks, sample)
     is_in_a_busy_batch(planned.tracks, busy, checked)
     spec place = batches.find(checked / batch_size) else 0
     prove are_clear[place]
-    craft.same_angles_same_pose(satellite, planned.tracks, tick, checked)
+    craft.same_angles_same_pose(satellite, planned.tracks, sample, checked)
   }
 
   true
@@ -221,7 +221,7 @@ spec fn is_real(clash: Clash, satellite: Craft, parts: [Block]) -> Bool {
 
 // The search skips steps and reuses old answers, so its clash is looked for again in a whole pose.
 fn confirm_clash(satellite: Craft, tracks: [Track], clash: Clash) {
-  parts = satellite.pose(tracks, clash.tick)
+  parts = satellite.pose(tracks, clash.sample)
   is_pair = clash.a < min(clash.b, satellite.panels.size)
   if not (is_pair and block.gap(parts[clash.a], parts[clash.b]) < -0.0004) {
     panic("the search found a clash that isn't there")
@@ -267,10 +267,10 @@ fn find_order(sweeper: Sweeper, step: Step) -> Finding {
 }
 
 pub fn plan(sweeper: Sweeper, step: Step, motors: Motors, flight_timer: Timer? = none) -> Outcome {
-  // Nothing overlaps at any sampled step.
+  // Nothing overlaps at any sample.
   claim if succeeds and result is :clear(found) {
-    every tick in 0..=found.timeline.end() {
-      no_panel_overlaps(sweeper.satellite, sweeper.satellite.pose(found.timeline.tracks, tick))
+    every sample in 0..=found.timeline.end() {
+      no_panel_overlaps(sweeper.satellite, sweeper.satellite.pose(found.timeline.tracks, sample))
     }
   }
 
@@ -291,7 +291,7 @@ pub fn plan(sweeper: Sweeper, step: Step, motors: Motors, flight_timer: Timer? =
     every time: Time { timeline.moving_at(found.timeline.tracks, time) <= motors }
   }
 
-  // The starts are on the beats of the timer that was asked for.
+  // The starts are on the ticks of the timer that was asked for.
   claim if succeeds and result is :clear(found) { found.flight_timer == flight_timer }
 
   // A clash that's reported is there, in the pose that it's reported for.
@@ -299,12 +299,13 @@ pub fn plan(sweeper: Sweeper, step: Step, motors: Motors, flight_timer: Timer? =
   claim if succeeds {
     match result {
       :clear(_) => true
-      :stowed_overlap(clash) => is_real(clash, given, given.pose(stowed_tracks(given), clash.tick))
-      :open_overlap(clash) => is_real(clash, given, given.pose(open_tracks(given), clash.tick))
+      :stowed_overlap(clash) =>
+        is_real(clash, given, given.pose(stowed_tracks(given), clash.sample))
+      :open_overlap(clash) => is_real(clash, given, given.pose(open_tracks(given), clash.sample))
       :blocked(DeadEnd { furthest, .. }) => is_real(
         furthest.clash,
         given,
-        given.pose(attempt_tracks(given, step, furthest), furthest.clash.tick),
+        given.pose(attempt_tracks(given, step, furthest), furthest.clash.sample),
       )
     }
   }

@@ -1,17 +1,17 @@
 import ./craft { Fixture }
-import ./samples
+import ./specimens
 
 // A flap, with a small cube at this height, halfway out along where the flap opens to.
 fn flap_and_cube(height: F64) -> Craft {
   cube = Fixture { name: "cube", block: Block.upright(block.vec(100, 0, height), [4.0, 4.0, 4.0]) }
-  Craft { panels: [samples.flap(90)], fixtures: [samples.body(), cube] }
+  Craft { panels: [specimens.flap(90)], fixtures: [specimens.body(), cube] }
 }
 
 test "each way of being blocked is told apart" {
   expect plan(Sweeper(flap_and_cube(60)), 1, 1) is :clear(_)
   expect plan(Sweeper(flap_and_cube(50)), 1, 1) is :open_overlap(Clash { a: 0, b: 2, .. })
   expect plan(Sweeper(flap_and_cube(0)), 1, 1) is :blocked(_)
-  twins = Craft { panels: [samples.flap(90), samples.flap(45)], fixtures: [samples.body()] }
+  twins = Craft { panels: [specimens.flap(90), specimens.flap(45)], fixtures: [specimens.body()] }
   expect plan(Sweeper(twins), 1, 1) is :stowed_overlap(Clash { a: 0, b: 1, .. })
 }
 
@@ -43,7 +43,7 @@ test "the final check refuses a clash while stowed, though nothing moves" {
 // Three flaps in a row, and two posts that are out of their way.
 fn spread_out() -> Craft {
   panels = List.filled_by(3, index => {
-    var panel = samples.flap(90)
+    var panel = specimens.flap(90)
     panel.mount.at.y = F64(index) * 200
     panel
   })
@@ -69,9 +69,9 @@ test "the final check refuses a clash between any panel and any other part" {
 
 // The flap is pressed this far into the body while it's stowed.
 fn pressed_flap(depth: F64) -> Craft {
-  var panel = samples.flap(90)
+  var panel = specimens.flap(90)
   panel.mount.at.x -= depth
-  Craft { panels: [panel], fixtures: [samples.body()] }
+  Craft { panels: [panel], fixtures: [specimens.body()] }
 }
 
 test "up to 0.0005 mm of overlap is touching, and over 0.001 mm is never accepted" {
@@ -91,25 +91,25 @@ type FewMotors = Int where 1 <= it <= 4
 
 // This looks only at the angles, and at where they put the parts.
 test "a plan keeps every rule" (seed: u32, motors: FewMotors) {
-  satellite = samples.random_craft(seed, 6)
+  satellite = specimens.random_craft(seed, 6)
   :clear(found) = plan(Sweeper(satellite), 2, motors) else return
   tracks = found.timeline.tracks
   end = found.timeline.end()
   expect end <= tracks.sum(motion => motion.duration())
   expect tracks.map(motion => motion.angle_at(end))
     == satellite.panels.map(panel => track.fine(panel.open))
-  for tick in 0..=end {
-    expect not samples.has_clash(satellite, tracks, tick)
-    expect tracks.count(motion => motion.angle_at(tick) != motion.angle_at(tick + 1)) <= motors
+  for sample in 0..=end {
+    expect not specimens.has_clash(satellite, tracks, sample)
+    expect tracks.count(motion => motion.angle_at(sample) != motion.angle_at(sample + 1)) <= motors
   }
 }
 
 // The flap's tip goes about this far into the corner of a bar, for a short way around this angle.
-fn flap_and_corner(angle: F64, speed: samples.Hundredths, depth: F64 = 0.05) -> Sweeper {
+fn flap_and_corner(angle: F64, speed: specimens.Hundredths, depth: F64 = 0.05) -> Sweeper {
   flap = craft.Panel {
-    ..samples.flap(90),
+    ..specimens.flap(90),
     shape: craft.panel_shape(100, 100, 0.01, false),
-    pace: samples.pace_of(speed),
+    pace: specimens.pace_of(speed),
   }
 
   tip = flap.shape.moved(flap.turned_to(angle))
@@ -120,7 +120,10 @@ fn flap_and_corner(angle: F64, speed: samples.Hundredths, depth: F64 = 0.05) -> 
     half: [10.0, 1.0, 1.0],
   }
 
-  Sweeper(Craft { panels: [flap], fixtures: [samples.body(), Fixture { name: "bar", block: bar }] })
+  Sweeper(Craft {
+    panels: [flap],
+    fixtures: [specimens.body(), Fixture { name: "bar", block: bar }],
+  })
 }
 
 test "an overlap that may count as touching only needs a finer step if a hinge is sampled in it" {
@@ -136,16 +139,16 @@ test "a deeper one needs a finer step, wherever a slower hinge is sampled" {
   expect plan(sweeper, 0.5, 1) is :blocked(_)
 }
 
-// Another flap holds the only motor for 91 samples. The next beat is at 3.05 s, or 91.5 samples, so
-// the second flap would be sampled at 43.5°. Of short beats, it doesn't wait for the next 5°.
-test "a move that a beat would put in an overlap at a sample waits for the first that doesn't" {
+// Another flap holds the only motor for 91 samples. The next tick is at 3.05 s, or 91.5 samples, so
+// the second flap would be sampled at 43.5°. Of short ticks, it doesn't wait for the next 5°.
+test "a move that a tick would put in an overlap at a sample waits for the first that doesn't" {
   var satellite = copy flap_and_corner(43.5, 100).satellite
-  var first = samples.flap(91)
+  var first = specimens.flap(91)
   first.mount.at.y = 200
   satellite.panels.insert(0, first)
 
   (period, start): (timer.Period, timer.Seconds) = each((0.05, 3.1), (0.61, 3.66), (3.05, 6.1))
-  beats = Timer(period, 30)
-  :clear(found) = plan(Sweeper(satellite), 1, 1, beats) else panic("it's clear without a timer")
-  expect beats.time_of(found.timeline.tracks[1]) == start
+  clock = Timer(period, 30)
+  :clear(found) = plan(Sweeper(satellite), 1, 1, clock) else panic("it's clear without a timer")
+  expect clock.time_of(found.timeline.tracks[1]) == start
 }

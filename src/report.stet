@@ -17,7 +17,7 @@ pub type Stopwatch { step: Step, degrees_per_second: F64, places: Size }
 
 // A team starts each hinge at its printed time. So this has the fewest places, from two up, that
 // keep every start and end within a quarter of a step, and keep what was promised of the schedule.
-// A start that's on a timer's beat is exact with two.
+// A start that's on a timer's tick is exact with two.
 pub fn Stopwatch.new(described: Design, given: Answer) -> Stopwatch {
   claim if given.covers_every_moment
       and given.outcome is :clear(found)
@@ -34,8 +34,8 @@ pub fn Stopwatch.new(described: Design, given: Answer) -> Stopwatch {
     times += found.timeline.tracks.filter_map(motion => motion.start_time())
   }
 
-  one_tick = watch.exact(track.time_at(step, 1))
-  while times.any(time => watch.rounding(time) > one_tick / 4) { watch.places += 1 }
+  one_sample = watch.exact(track.time_at(step, 1))
+  while times.any(time => watch.rounding(time) > one_sample / 4) { watch.places += 1 }
   if not given.covers_every_moment or found.flight_timer is not none { return watch }
 
   // With enough places, the starts are the ones that have been checked already.
@@ -56,14 +56,14 @@ pub fn Stopwatch.as_printed(self, tracks: [Track]) -> List<Track> {
     printed = @number(time).to_float() else panic("it's a number")
     late = (printed - @exact(time)) * @degrees_per_second * 1000 * F64(track.lag_units)
     (start, lag) =
-      track.tick_and_lag(@step, time + (late.round().to_int() else panic("it's under a step")))
+      track.sample_and_lag(@step, time + (late.round().to_int() else panic("it's under a step")))
     Track { ..motion, start, lag }
   })
 }
 
 fn Stopwatch.exact(self, time: Time) -> F64 {
-  (ticks, lag) = track.tick_and_lag(@step, time)
-  (F64(ticks) * track.as_float(@step) + F64(lag)) / @degrees_per_second
+  (samples, lag) = track.sample_and_lag(@step, time)
+  (F64(samples) * track.as_float(@step) + F64(lag)) / @degrees_per_second
 }
 
 fn Stopwatch.rounding(self, time: Time) -> F64 {
@@ -86,7 +86,7 @@ fn both_names(satellite: Craft, clash: Clash) -> Text {
 
 fn attempt_clash(satellite: Craft, step: Step, attempt: Attempt) -> Text {
   panel = satellite.panels[attempt.hinge]
-  angle = attempt.track(satellite, step).angle_at(attempt.clash.tick)
+  angle = attempt.track(satellite, step).angle_at(attempt.clash.sample)
   "{both_names(satellite, attempt.clash)} clash as {panel.name} reaches {degrees(angle)}"
 }
 
@@ -109,8 +109,8 @@ pub fn verdict(described: Design, step: Step, outcome: Outcome, watch: Stopwatch
   }
 }
 
-// One row of the printed schedule. With a timer, `beat` is its start.
-data Move { hinge: Size, start: Time, beat: Seconds?, end: Time, from: Angle, to: Angle }
+// One row of the printed schedule. With a timer, `tick` is its start.
+data Move { hinge: Size, start: Time, tick: Seconds?, end: Time, from: Angle, to: Angle }
 
 // Moves that start together keep the order that the search found.
 fn moves(found: Deployment) -> List<Move> {
@@ -123,8 +123,8 @@ fn moves(found: Deployment) -> List<Move> {
       move.hinge == hinge
         and motion.start_time() == move.start
         and motion.end_time() == move.end
-        and motion.start is some(first_tick)
-        and motion.angle_at(first_tick) == track.fine(move.from)
+        and motion.start is some(first_sample)
+        and motion.angle_at(first_sample) == track.fine(move.from)
         and motion.angle_at(motion.end()) == track.fine(move.to)
     }
   }
@@ -136,10 +136,10 @@ fn moves(found: Deployment) -> List<Move> {
     move.end - move.start == Track { ..tracks[move.hinge], start: 0, lag: 0 }.end_time()
   }
 
-  // With a timer, a row starts at a whole number of beats, and that's the start that was checked.
-  claim if found.flight_timer is some(beats) {
+  // With a timer, a row starts at a whole number of ticks, and that's the start that was checked.
+  claim if found.flight_timer is some(clock) {
     every move in result {
-      move.beat is some(time) and beats.starts_at(tracks[move.hinge], time)
+      move.tick is some(time) and clock.starts_at(tracks[move.hinge], time)
     }
   }
 
@@ -151,8 +151,8 @@ fn moves(found: Deployment) -> List<Move> {
   by_hinge = List.filled_by(found.timeline.tracks.size, hinge => {
     motion = found.timeline.tracks[hinge]
     start = motion.start_time() else panic("every hinge of a deployment starts")
-    beat = found.flight_timer?.time_of(motion)
-    Move { hinge, start, beat, end: motion.end_time(), from: motion.stowed, to: motion.open }
+    tick = found.flight_timer?.time_of(motion)
+    Move { hinge, start, tick, end: motion.end_time(), from: motion.stowed, to: motion.open }
   })
 
   by_hinge.sorted_by(move => (move.start, found.order.find(move.hinge) else panic("it's there")))
@@ -174,7 +174,7 @@ fn deployment_lines(described: Design, watch: Stopwatch, found: Deployment) -> L
     lines.push(
       row(
         width,
-        if move.beat is some(time) { watch.unrounded(time) } else { watch.seconds(move.start) },
+        if move.tick is some(time) { watch.unrounded(time) } else { watch.seconds(move.start) },
         watch.seconds(move.end),
         degrees(move.from),
         degrees(move.to),
@@ -218,8 +218,8 @@ pub fn text(described: Design, given: Answer, watch: Stopwatch) -> Text {
         lines.push("That holds with each hinge up to {described.tolerance}% fast or slow.")
       }
 
-      if found.flight_timer is some(beats) {
-        period = beats.period.text().without_trailing_zeros()
+      if found.flight_timer is some(clock) {
+        period = clock.period.text().without_trailing_zeros()
         lines.push("Every start is on a tick of the {period} s timer.")
       }
 

@@ -11,7 +11,7 @@ fn planned(draft: Draft, step: Step) -> (Outcome, List<Text>) {
   (outcome, text(described, given, Stopwatch(described, given)).lines().map(line => "{line}"))
 }
 
-// One row of the schedule. Its times are turned back into ticks.
+// One row of the schedule. Its times are turned back into samples.
 data Printed { hinge: Size, start: Int, end: Int, from: Degrees, to: Degrees }
 
 fn hinge_named(draft: Draft, name: Str) -> Size {
@@ -26,11 +26,11 @@ fn read_angle(word: Str) -> Degrees {
   Degrees.read(word.trim_suffix("°")) else panic("it's an angle")
 }
 
-fn read_tick(draft: Draft, step: Step, word: Str) -> Int {
+fn read_sample(draft: Draft, step: Step, word: Str) -> Int {
   time = word.to_float() else panic("it's a time")
-  ticks = time * draft.degrees_per_second / drafts.as_float(step)
-  expect (ticks - ticks.round()).abs() <= 0.2501
-  ticks.round().to_int() else panic("it's finite")
+  samples = time * draft.degrees_per_second / drafts.as_float(step)
+  expect (samples - samples.round()).abs() <= 0.2501
+  samples.round().to_int() else panic("it's finite")
 }
 
 fn read_schedule(draft: Draft, step: Step, lines: [Text]) -> List<Printed> {
@@ -40,28 +40,30 @@ fn read_schedule(draft: Draft, step: Step, lines: [Text]) -> List<Printed> {
     [start, "s", end, "s", from, to, ..] = words else panic("it's a row")
     Printed {
       hinge: hinge_named(draft, words[6..].join(" ")),
-      start: read_tick(draft, step, start),
-      end: read_tick(draft, step, end),
+      start: read_sample(draft, step, start),
+      end: read_sample(draft, step, end),
       from: read_angle(from),
       to: read_angle(to),
     }
   })
 }
 
-// The angle of a hinge that has been turning for this many ticks, if that's more than none.
-fn turned(from: Degrees, to: Degrees, step: Step, ticks: Int) -> F64 {
-  travel = step * max(ticks, 0)
+// The angle of a hinge that has been turning for this many samples, if that's more than none.
+fn turned(from: Degrees, to: Degrees, step: Step, samples: Int) -> F64 {
+  travel = step * max(samples, 0)
   drafts.as_float(if to > from { min(from + travel, to) } else { max(from - travel, to) })
 }
 
 // Nothing here comes from the plan. `rows` are in the order of the panels.
 fn expect_safe_to_follow(draft: Draft, step: Step, rows: [Printed], end: Int) {
   var before = draft.stowed()
-  for tick in 0..=end {
-    angles = rows.map(move => turned(move.from, move.to, step, tick - move.start))
+  for sample in 0..=end {
+    angles = rows.map(move => turned(move.from, move.to, step, sample - move.start))
     expect draft.overlaps(angles) == []
     expect rows.count(move => angles[move.hinge] != before[move.hinge]) <= draft.motors
-    expect rows.all(move => (angles[move.hinge] == drafts.as_float(move.to)) == (tick >= move.end))
+    expect rows.all(
+      move => (angles[move.hinge] == drafts.as_float(move.to)) == (sample >= move.end)
+    )
     before = angles
   }
 
@@ -78,10 +80,10 @@ fn first_clash(
   var angles = draft.stowed()
   for done in opened { angles[done] = draft.open()[done] }
   leaf = draft.panels[hinge]
-  var tick = 0
+  var sample = 0
   while angles[hinge] != drafts.as_float(leaf.open) {
-    tick += 1
-    angles[hinge] = turned(leaf.stowed, leaf.open, step, tick)
+    sample += 1
+    angles[hinge] = turned(leaf.stowed, leaf.open, step, sample)
     pairs = draft.overlaps(angles, 0.0005)
     if not pairs.is_empty() { return (angles[hinge], pairs) }
   }
@@ -112,7 +114,7 @@ fn expect_true_schedule(draft: Draft, step: Step, found: Deployment, lines: [Tex
   }
 
   end = rows.map(move => move.end).max() else panic("there are panels")
-  expect read_tick(draft, step, lines[1].words().list()[4]) == end
+  expect read_sample(draft, step, lines[1].words().list()[4]) == end
   expect lines[1].contains(" s with {draft.motors} motor")
   last = lines[lines.size - 1].words().list()
   expect last[5] == (end + 1).with_commas() and read_angle(last[7]) == step
@@ -140,7 +142,7 @@ test "the printed schedule is the plan that was checked, and following it keeps 
     if found.timeline.tracks.count(motion => motion.start == 0) < draft.motors { delayed += 1 }
   }
 
-  // Otherwise the samples would be too easy to show anything.
+  // Otherwise the drawn designs would be too easy to show anything.
   expect clear >= 20 and delayed >= 2
 }
 

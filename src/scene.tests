@@ -1,10 +1,10 @@
 import ./camera { View }
-import ./samples
+import ./specimens
 import ./track { Track }
 
 // The body and an open flap, at one pixel to the millimeter, with the body's center at 0, 0.
 fn drawn(view: View, sun: Vec) -> Text {
-  satellite = Craft { panels: [samples.flap(90)], fixtures: [samples.body()] }
+  satellite = Craft { panels: [specimens.flap(90)], fixtures: [specimens.body()] }
   parts = satellite.pose([Track.held(90)], 0)
   lens = Camera.fit(view, parts[1].corners(), vectors.vec2(0, 0), vectors.vec2(100, 100))
   draw(satellite, parts, sun, lens).into_text()
@@ -25,8 +25,8 @@ test "the flap's edge casts a shadow on the body only when the sun is on its sid
 }
 
 test "the faces that are drawn cover the outline once, with nothing hidden among them" (seed: u32) {
-  satellite = samples.random_craft(seed, 5)
-  parts = satellite.pose(samples.stowed_tracks(satellite, 1), 0)
+  satellite = specimens.random_craft(seed, 5)
+  parts = satellite.pose(specimens.unstarted_tracks(satellite, 1), 0)
   toward = View {}.toward()
   sight = Rays(parts, toward)
   var seen = 0.0

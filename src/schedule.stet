@@ -1,6 +1,6 @@
 // Overlaps the moves of a clear order. Each in turn gets the earliest start at which a motor is
 // free and nothing clashes, which may be before moves that came earlier in the order. With a timer,
-// each start that's tried is put off to a beat.
+// each start that's tried is put off to a tick.
 import ./block
 import ./spread { Depths }
 import ./sweep { Sweeper }
@@ -23,7 +23,7 @@ const schedule_allowance = 40_000_000
 // easy ones are settled even when there's none.
 fn start_allowance(left: Int) -> Int { max(left / 16, 30_000) }
 
-fn interval_ticks(step: Step) -> Size { start_interval.units.ceil_div(step.units) }
+fn interval_samples(step: Step) -> Size { start_interval.units.ceil_div(step.units) }
 
 fn round_up(time: Time, interval: Time) -> Time { (time + interval - 1) / interval * interval }
 
@@ -74,7 +74,7 @@ fn Suspects.try_start(
   time: Time,
   edit left: Int,
 ) -> Trial {
-  (start, lag) = track.tick_and_lag(planned.tracks[hinge].step, time)
+  (start, lag) = track.sample_and_lag(planned.tracks[hinge].step, time)
   tried = planned.with_start(hinge, start, lag) else return :no_motor
 
   // After all of the others, it's the order's own move, which takes the same path at any speed.
@@ -104,14 +104,14 @@ fn add_move(
     lag: result.tracks[hinge].lag,
   })
 
-  claim if flight_timer is some(beats) { beats.is_on_beat(result.tracks[hinge]) }
+  claim if flight_timer is some(clock) { clock.is_on_tick(result.tracks[hinge]) }
 
   var suspects = Suspects { sweeper, pairs: sweeper.pairs_across[hinge] }
-  one_tick = track.time_at(step, 1)
+  one_sample = track.time_at(step, 1)
   var due: Time = 0
 
-  // Long beats are all tried. Short ones only are once the move could have started but for them.
-  var tries_each_beat = flight_timer is some(beats) and beats.spans(step, interval_ticks(step))
+  // Long ticks are all tried. Short ones only are once the move could have started but for them.
+  var tries_each_tick = flight_timer is some(clock) and clock.spans(step, interval_samples(step))
   loop {
     start = flight_timer?.start_from(due) else due
     match take suspects.try_start(planned, hinge, start, edit left) {
@@ -120,25 +120,25 @@ fn add_move(
       :clashes(motion) => if flight_timer is not none { skips.push(motion) }
     }
 
-    // With a lag, the move is sampled at angles that the search skipped. Some beat has none.
-    if start >= timeline.last_end(planned.tracks) and start % one_tick == 0 {
+    // With a lag, the move is sampled at angles that the search skipped. Some tick has none.
+    if start >= timeline.last_end(planned.tracks) and start % one_sample == 0 {
       panic("the search found this move clear after the earlier ones")
     }
 
-    untimed = round_up(due, one_tick)
-    if not tries_each_beat and start != untimed {
-      tries_each_beat = suspects.try_start(planned, hinge, untimed, edit left) is :works(_)
+    untimed = round_up(due, one_sample)
+    if not tries_each_tick and start != untimed {
+      tries_each_tick = suspects.try_start(planned, hinge, untimed, edit left) is :works(_)
     }
 
-    due = if tries_each_beat {
-      next_start(planned, one_tick, start)
+    due = if tries_each_tick {
+      next_start(planned, one_sample, start)
     } else {
-      next_start(planned, one_tick * interval_ticks(step), due)
+      next_start(planned, one_sample * interval_samples(step), due)
     }
   }
 }
 
-// For each hinge, `skips` has its move from each beat that had a motor free, but wasn't clear.
+// For each hinge, `skips` has its move from each tick that had a motor free, but wasn't clear.
 pub data Schedule { timeline: Timeline, skips: List<List<Track>> }
 
 pub fn overlap_moves(
@@ -151,8 +151,8 @@ pub fn overlap_moves(
   claim timeline.drives(result.timeline.tracks, sweeper.satellite.panels, step)
   claim result.timeline.motors == motors
   claim every hinge in order { result.timeline.tracks[hinge].start is not none }
-  claim if flight_timer is some(beats) {
-    every hinge in order { beats.is_on_beat(result.timeline.tracks[hinge]) }
+  claim if flight_timer is some(clock) {
+    every hinge in order { clock.is_on_tick(result.timeline.tracks[hinge]) }
   }
 
   var planned = Timeline(sweeper.satellite.panels, step, motors), left = schedule_allowance

@@ -2,7 +2,7 @@ import ./craft { Craft }
 import ./design
 import ./drafts { Draft, Leaf }
 import ./graze
-import ./samples
+import ./specimens
 import ./timer { Period, Seconds }
 
 fn starts(satellite: Craft, order: [Size], motors: Motors) -> List<Size> {
@@ -11,9 +11,9 @@ fn starts(satellite: Craft, order: [Size], motors: Motors) -> List<Size> {
 }
 
 test "moves that are out of each other's way share the motors" {
-  var panels = [samples.flap(90), samples.flap(33), samples.flap(90)]
+  var panels = [specimens.flap(90), specimens.flap(33), specimens.flap(90)]
   for index in 0..3 { panels[index].mount.at.y = F64(index) * 100 }
-  satellite = Craft { panels: copy panels[..], fixtures: [samples.body()] }
+  satellite = Craft { panels: copy panels[..], fixtures: [specimens.body()] }
   expect starts(satellite, [0, 1, 2], 1) == [0, 90, 123]
   expect starts(satellite, [0, 1, 2], 2) == [0, 0, 33]
   expect starts(satellite, [0, 1, 2], 3) == [0, 0, 0]
@@ -25,14 +25,14 @@ test "a move waits only until there's room, and not until the one in its way has
   // The tip is trapped behind the east panel. The flap would hit a whip if it went alone, but the
   // east panel lifts it clear in time.
   satellite = design.parse(kestrel).satellite
-  ticks = List.filled_by(270, tick => tick)
+  samples = List.filled_by(270, sample => sample)
   var tracks = overlap_moves(Sweeper(satellite), [0, 1, 2], 1, 3).timeline.tracks
   expect tracks[0].start == 0 and tracks[2].start == 0
   expect tracks[1].start is some(tip) and 0 < tip < 90
-  expect ticks.all(tick => not samples.has_clash(satellite, tracks, tick))
+  expect samples.all(sample => not specimens.has_clash(satellite, tracks, sample))
 
   tracks[1].start = 0
-  expect ticks.any(tick => samples.has_clash(satellite, tracks, tick))
+  expect samples.any(sample => specimens.has_clash(satellite, tracks, sample))
 }
 
 test "a move starts at the first multiple of 5° that's clear" {
@@ -43,7 +43,7 @@ test "a move starts at the first multiple of 5° that's clear" {
   expect found % 5 == 0
   for start in 0..=found by 5 {
     tracks[1].start = start
-    clashes = List.filled_by(270, tick => samples.has_clash(satellite, tracks, tick))
+    clashes = List.filled_by(270, sample => specimens.has_clash(satellite, tracks, sample))
     expect clashes.has(true) == (start < found)
   }
 }
@@ -52,8 +52,8 @@ test "a move starts at the first multiple of 5° that's clear" {
 fn east_wing(east: Int, tip: Int, tolerance: Int) -> Craft {
   satellite = design.parse(kestrel).satellite
   var panels = copy satellite.panels[..2]
-  panels[0].pace = samples.pace_of(east, tolerance)
-  panels[1].pace = samples.pace_of(tip, tolerance)
+  panels[0].pace = specimens.pace_of(east, tolerance)
+  panels[1].pace = specimens.pace_of(tip, tolerance)
   Craft { ..satellite, panels }
 }
 
@@ -111,25 +111,25 @@ test "a start that takes too much work to settle is passed over for a later one"
 
 // At 30° a second, with a step of 1°.
 fn timed_starts(satellite: Craft, order: [Size], motors: Motors, period: Period) -> List<Seconds> {
-  beats = Timer(period, 30)
-  planned = overlap_moves(Sweeper(satellite), order, 1, motors, beats).timeline
-  order.map(hinge => beats.time_of(planned.tracks[hinge]))
+  clock = Timer(period, 30)
+  planned = overlap_moves(Sweeper(satellite), order, 1, motors, clock).timeline
+  order.map(hinge => clock.time_of(planned.tracks[hinge]))
 }
 
 fn flaps_in_a_row(angles: [track.Angle]) -> Craft {
-  var panels = angles.map(angle => samples.flap(angle))
+  var panels = angles.map(angle => specimens.flap(angle))
   for index in 0..panels.size { panels[index].mount.at.y = F64(index) * 100 }
-  Craft { panels, fixtures: [samples.body()] }
+  Craft { panels, fixtures: [specimens.body()] }
 }
 
-test "a move waits for the first beat after its motor is freed, even one between two samples" {
+test "a move waits for the first tick after its motor is freed, even one between two samples" {
   satellite = flaps_in_a_row([100, 90])
   (period, start): (Period, Seconds) =
     each((1, 4), (0.5, 3.5), (0.25, 3.5), (0.35, 3.5), (0.11, 3.41), (0.01, 3.34), (10, 10))
   expect timed_starts(satellite, [0, 1], 1, period) == [0, start]
 }
 
-test "a timer doesn't move a start that's already on a beat" {
+test "a timer doesn't move a start that's already on a tick" {
   expect starts(east_wing(100, 100, 0), [0, 1], 2) == [0, 60]
   expect timed_starts(east_wing(100, 100, 0), [0, 1], 2, each(0.01, 0.1, 0.4, 2)) == [0, 2]
 }
@@ -138,7 +138,7 @@ test "a move that no longer fits before another, once it has waited, goes after 
   // The tip has the second motor from 2 s, and the two flaps need all of the time until then.
   var satellite = east_wing(100, 100, 0)
   for index, angle in [9, 51] {
-    var flap = samples.flap(track.Degrees.units(angle * 1000))
+    var flap = specimens.flap(track.Degrees.units(angle * 1000))
     flap.mount.at.y = F64(index + 1) * 200
     satellite.panels.push(flap)
   }

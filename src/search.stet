@@ -8,7 +8,7 @@ import ./pace { Pace }
 import ./sweep { Clash, Sweeper }
 import ./track { Step, Track }
 
-// After the hinges in `opened` have moved, in that order, `hinge` clashes. The clash's tick is
+// After the hinges in `opened` have moved, in that order, `hinge` clashes. The clash's sample is
 // counted from the start of its move, which was sampled at `pace`.
 pub data Attempt { opened: List<Size>, hinge: Size, pace: Pace, clash: Clash }
 
@@ -17,7 +17,7 @@ pub fn Attempt.track(self, satellite: Craft, step: Step) -> Track {
   Track { ..satellite.panels[@hinge].track(step), pace: @pace, start: 0 }
 }
 
-// A move is looked at after each whole step, or at each tick as it turns at its stated speed.
+// A move is looked at after each whole step, or at each sample as it turns at its stated speed.
 pub type Sampling = whole_steps | own_speeds
 
 // The hinges in `blamed` can't all be opened, whatever the others do. `furthest` shows one try.
@@ -85,7 +85,7 @@ fn Memory.try_move(
     key = (index, hinge, open_among(pair.hinges(), opened))
     found = @clashes.get_or_insert_by(key, () => sweeper.first_clash(pair, tracks, 0))
     clash = found else continue
-    if first is some(earlier) and earlier.furthest.clash.tick <= clash.tick { continue }
+    if first is some(earlier) and earlier.furthest.clash.sample <= clash.sample { continue }
     furthest = Attempt { opened, hinge, pace: sampled_pace, clash }
     first = DeadEnd { blamed: pair.hinges(), furthest }
   }

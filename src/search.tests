@@ -1,16 +1,16 @@
 import ./block { Block }
 import ./craft { Craft, Fixture, Panel }
-import ./samples
+import ./specimens
 
 const step: Step = 5
 
-// The model: the first tick at which anything overlaps, if this hinge moves after those.
+// The model: the first sample at which anything overlaps, if this hinge moves after those.
 fn model_clash(satellite: Craft, opened: [Size], hinge: Size) -> Int? {
-  var tracks = samples.stowed_tracks(satellite, step)
+  var tracks = specimens.unstarted_tracks(satellite, step)
   for done in opened { tracks[done] = Track.held(satellite.panels[done].open) }
   tracks[hinge].start = 0
-  for tick in 0..=tracks[hinge].end() {
-    if samples.has_clash(satellite, tracks, tick) { return tick }
+  for sample in 0..=tracks[hinge].end() {
+    if specimens.has_clash(satellite, tracks, sample) { return sample }
   }
 
   none
@@ -42,7 +42,7 @@ test "an order is found just when there is one, and a clash that's shown is real
   set_time_limit(120s)
   var reordered = 0, blocked = 0
   for seed in 0..150 {
-    satellite = samples.random_craft(u32(seed), 6)
+    satellite = specimens.random_craft(u32(seed), 6)
     match find_order(Sweeper(satellite), step) {
       :order(order) => {
         expect order.size == 6
@@ -52,26 +52,26 @@ test "an order is found just when there is one, and a clash that's shown is real
       :dead_end(DeadEnd { blamed, furthest }) => {
         expect not model_can_open(satellite)
         expect_clear(satellite, furthest.opened)
-        expect model_clash(satellite, furthest.opened, furthest.hinge) == furthest.clash.tick
+        expect model_clash(satellite, furthest.opened, furthest.hinge) == furthest.clash.sample
         expect blamed.has(furthest.hinge)
         blocked += 1
       }
     }
   }
 
-  // Otherwise the samples would be too easy to show anything.
+  // Otherwise the drawn designs would be too easy to show anything.
   expect reordered >= 20 and blocked >= 20
 }
 
 test "one stuck panel among forty is blamed alone, without trying every order of the rest" {
   var panels = List<Panel>()
   for index in 0..40 {
-    var panel = samples.flap(90)
+    var panel = specimens.flap(90)
     panel.mount.at.y = F64(index) * 100
     panels.push(panel)
   }
 
   post = Fixture { name: "post", block: Block.upright(block.vec(100, 3900, 0), [9.0, 9.0, 9.0]) }
-  satellite = Craft { panels, fixtures: [samples.body(), post] }
+  satellite = Craft { panels, fixtures: [specimens.body(), post] }
   expect find_order(Sweeper(satellite), step) is :dead_end(dead_end) and dead_end.blamed == [39]
 }

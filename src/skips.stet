@@ -1,11 +1,11 @@
 // With a step that was asked for, only the samples are looked at. A move may then skip a timer's
-// beat for an overlap that it has anyway, and so just put that between two samples.
+// tick for an overlap that it has anyway, and so just put that between two samples.
 import ./graze
 import ./plan { Deployment }
 import ./sweep { Clash, Sweeper }
 import ./track { Track }
 
-// The first overlap that a beat was skipped for, of two parts that also overlap when that move is
+// The first overlap that a tick was skipped for, of two parts that also overlap when that move is
 // made one at a time.
 pub fn first_hidden_overlap(sweeper: Sweeper, found: Deployment) -> Clash? {
   satellite = sweeper.satellite
@@ -23,7 +23,7 @@ pub fn first_hidden_overlap(sweeper: Sweeper, found: Deployment) -> Clash? {
       for skipped in found.skips[hinge] {
         tried[hinge] = skipped
         clashes = pairs.filter_map(pair => sweeper.first_clash(pair, tried, 0))
-        if clashes.min_by(clash => clash.tick) is some(first) { return first }
+        if clashes.min_by(clash => clash.sample) is some(first) { return first }
       }
     }
 

@@ -3,7 +3,7 @@ import ./design
 import ./drafts
 import ./film { Film }
 import ./plan
-import ./samples
+import ./specimens
 import ./sweep { Sweeper }
 
 fn cube(center: Vec, size: F64) -> Block { Block.upright(center, [size, size, size]) }
@@ -23,7 +23,7 @@ test "the contact is in both parts, however they overlap" {
 test "the view moves below a roof that hides the clash, and otherwise stays" {
   parts = [cube(vec(0, 0, 0), 10), cube(vec(9, 0, 0), 10)]
   roof = Block.upright(vec(0, 0, 10), [500.0, 500.0, 1.0])
-  clash = Clash { tick: 0, a: 0, b: 1 }
+  clash = Clash { sample: 0, a: 0, b: 1 }
   expect best_view(parts, clash) == View {}
   expect best_view(parts + [roof], clash).elevation < 0
 }
@@ -34,7 +34,7 @@ test "the view moves when a small part hides the contact, though both parts show
     Block.upright(vec(0, 0, 3), [4.0, 400.0, 4.0]),
   ]
   shield = cube(View {}.toward() * 60, 30)
-  clash = Clash { tick: 0, a: 0, b: 1 }
+  clash = Clash { sample: 0, a: 0, b: 1 }
   expect best_view(rods, clash) == View {}
   expect best_view(rods + [shield], clash) != View {}
 }
@@ -51,7 +51,7 @@ fn contact_ends(part: Block, other: Block) -> List<Vec> {
   for index, from in corners {
     for bit in [1, 2, 4].filter(bit => (index & bit) == 0) {
       edge = corners[index + bit] - from
-      (first, last) = samples.line_crossings(from, edge, padded) else continue
+      (first, last) = specimens.line_crossings(from, edge, padded) else continue
       if first < 1 and last > 0 {
         points += [from + edge * max(first, 0), from + edge * min(last, 1)]
       }
@@ -64,7 +64,7 @@ fn contact_ends(part: Block, other: Block) -> List<Vec> {
 fn can_see_contact(parts: [Block], clash: Clash, view: View) -> Bool {
   points =
     contact_ends(parts[clash.a], parts[clash.b]) + contact_ends(parts[clash.b], parts[clash.a])
-  points.any(point => not parts.any(part => samples.ray_hits(point, view.toward(), part)))
+  points.any(point => not parts.any(part => specimens.ray_hits(point, view.toward(), part)))
 }
 
 test "the place where two parts meet is in view, if it is from any side" {
@@ -91,6 +91,6 @@ test "the place where two parts meet is in view, if it is from any side" {
     if not can_see_contact(parts, clash, View {}) { hidden_at_first += 1 }
   }
 
-  // Otherwise the samples would be too easy to show anything.
+  // Otherwise the drawn designs would be too easy to show anything.
   expect hidden_at_first >= 20
 }

@@ -270,8 +270,8 @@ fn whole_cell(motions: [Track], from: F64, to: F64) -> Cell {
   })
 }
 
-// Looks at every moment from the tick `from` on. Each halving takes one from the allowance for each
-// hinge between the parts, which is about in step with the time that it takes.
+// Looks at every moment from the sample `from` on. Each halving takes one from the allowance for
+// each hinge between the parts, which is about in step with the time that it takes.
 pub fn examine(
   satellite: Craft,
   tracks: [Track],

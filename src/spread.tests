@@ -2,7 +2,7 @@ import random
 import ./craft { Fixture }
 import ./design
 import ./drafts { Draft }
-import ./samples
+import ./specimens
 
 const depths = Depths { never_found: 0.0999, always_found: 0.1 }
 
@@ -13,10 +13,10 @@ fn any_scene(edit rng: random.Rng, panel_count: Int, scale: F64) -> Scene {
   draft = drafts.any_draft(u32(rng.below(1_000_000)), panel_count, scale)
   satellite = design.parse(draft.file()).satellite
   tolerance = [0, 1, 10, 50][rng.below(4)]
-  var tracks = samples.stowed_tracks(satellite, 7)
+  var tracks = specimens.unstarted_tracks(satellite, 7)
   for edit motion in tracks {
     motion.start = rng.below(3) * rng.below(10)
-    motion.pace = samples.pace_of(rng.between(30, 100), tolerance)
+    motion.pace = specimens.pace_of(rng.between(30, 100), tolerance)
   }
 
   Scene { draft, satellite, tracks }
@@ -180,7 +180,7 @@ test "two parts are found to overlap whenever the model has them over 0.1 mm dee
     }
   }
 
-  // Otherwise the samples would be too easy to show anything.
+  // Otherwise the drawn designs would be too easy to show anything.
   expect overlapping >= 50 and clear >= 50
 }
 
@@ -219,13 +219,13 @@ test "two parts only take long to settle if they come within 2 mm of just touchi
     }
   }
 
-  // Otherwise the samples would be too easy to show anything.
+  // Otherwise the drawn designs would be too easy to show anything.
   expect clear >= 1000
 }
 
 test "a pair that needs more halvings than are allowed is unsettled, and not clear" {
-  satellite = Craft { panels: [samples.flap(180)], fixtures: [samples.body()] }
-  tracks = [Track { stowed: 0, open: 180, step: 1, pace: samples.pace_of(100, 10), start: 0 }]
+  satellite = Craft { panels: [specimens.flap(180)], fixtures: [specimens.body()] }
+  tracks = [Track { stowed: 0, open: 180, step: 1, pace: specimens.pace_of(100, 10), start: 0 }]
   var allowance = 1
   expect examine(satellite, tracks, Pair(satellite, 0, 1), 0, depths, edit allowance) == :unsettled
   expect allowance == 0 and finding(satellite, tracks, 0, 1) == :clear

@@ -2,15 +2,15 @@ import random
 import ./craft { Cells, Fixture }
 import ./design
 import ./drafts
-import ./samples
+import ./specimens
 import ./track { Track }
 
 fn sun_at(x: F64, y: F64, z: F64) -> Vec { block.vec(x, y, z).normalize() else panic("it isn't 0") }
 
 fn flap_light(cells: Cells, sun: Vec, extras: [Fixture] = []) -> Sunlight {
   satellite = Craft {
-    panels: [Panel { ..samples.flap(90), cells }],
-    fixtures: [samples.body()] + extras,
+    panels: [Panel { ..specimens.flap(90), cells }],
+    fixtures: [specimens.body()] + extras,
   }
 
   measure(satellite, satellite.pose([Track.held(90)], 0), sun)
@@ -41,15 +41,15 @@ test "the lit area matches a count of rays" {
   for seed in 0..40 {
     var rng = random.new(seed)
     sun = sun_at(rng.float() - 0.5, rng.float() - 0.5, rng.float() - 0.5)
-    satellite = samples.random_craft(u32(seed), 6)
-    parts = satellite.pose(samples.stowed_tracks(satellite, 1), 0)
+    satellite = specimens.random_craft(u32(seed), 6)
+    parts = satellite.pose(specimens.unstarted_tracks(satellite, 1), 0)
 
     // The points are scattered, since a grid could line up with a shadow's edge.
     var expected = 0.0
     for part in parts[..6] {
       for _ in 0..10_000 {
         point = part.point(2 * rng.float() - 1, 2 * rng.float() - 1, 1)
-        if not parts.any(other => samples.ray_hits(point, sun, other)) {
+        if not parts.any(other => specimens.ray_hits(point, sun, other)) {
           expected += 4 * part.half[0] * part.half[1] / 10_000
         }
       }
@@ -74,7 +74,7 @@ test "a design file's cells are lit as a count of rays says, whichever sides the
       if leaf.cells != "both" and (leaf.cells == "front") != (cosine > 0) { continue }
       for _ in 0..10_000 {
         point = parts[index].point(2 * rng.float() - 1, 2 * rng.float() - 1, cosine.sign())
-        if parts.any(other => samples.ray_hits(point, sun, other)) { continue }
+        if parts.any(other => specimens.ray_hits(point, sun, other)) { continue }
         expected.lit += area / 10_000
         expected.facing += area / 10_000 * cosine.abs()
       }

@@ -1,4 +1,4 @@
-// Finds the first sampled step at which two parts clash, without having to look at every step.
+// Finds the first sample at which two parts clash, without having to look at every step.
 import ./block { Block }
 import ./craft { Craft }
 import ./track { Step, Track }
@@ -6,7 +6,7 @@ import ./track { Step, Track }
 // Planning is stricter than the final check, so that rounding can't make that refuse a plan.
 const tolerance = block.contact_tolerance / 2
 
-pub data Clash { tick: Int, a: Size, b: Size }
+pub data Clash { sample: Int, a: Size, b: Size }
 
 // Two parts, and the hinges from each up to the nearest part that carries both. No other hinge
 // changes where they are relative to each other.
@@ -68,43 +68,43 @@ pub fn Sweeper.new(satellite: Craft) -> Sweeper {
   Sweeper { satellite, pairs, pairs_across, reaches: hinge_reaches(satellite) }
 }
 
-fn Sweeper.place(self, part: Size, hinges: [Size], tracks: [Track], tick: Int) -> Block {
+fn Sweeper.place(self, part: Size, hinges: [Size], tracks: [Track], sample: Int) -> Block {
   var placed = @satellite.shape(part)
   for hinge in hinges {
-    placed = placed.moved(@satellite.panels[hinge].placement(tracks[hinge].angle_at(tick)))
+    placed = placed.moved(@satellite.panels[hinge].placement(tracks[hinge].angle_at(sample)))
   }
 
   placed
 }
 
-// Returns the first tick, at or after `from`, at which the pair clashes. It skips the ticks in
+// Returns the first sample, at or after `from`, at which the pair clashes. It skips the samples in
 // which the gap between them couldn't close even at full speed.
 pub fn Sweeper.first_clash(self, pair: Pair, tracks: [Track], from: Int) -> Clash? {
   hinges = pair.hinges()
-  var tick = from
+  var sample = from
   loop {
     gap = block.gap(
-      @place(pair.a, pair.above_a, tracks, tick),
-      @place(pair.b, pair.above_b, tracks, tick),
+      @place(pair.a, pair.above_a, tracks, sample),
+      @place(pair.b, pair.above_b, tracks, sample),
     )
-    if gap < -tolerance { return Clash { tick, a: pair.a, b: pair.b } }
+    if gap < -tolerance { return Clash { sample, a: pair.a, b: pair.b } }
 
-    var speed = 0.0  // In millimeters a tick, until another hinge starts.
+    var speed = 0.0  // In millimeters a sample, until another hinge starts.
     var next_start: Int? = none
     for hinge in hinges {
       motion = tracks[hinge]
-      if motion.is_turning(tick) {
-        speed += @reaches[hinge] * motion.degrees_per_tick().to_radians()
-      } else if motion.start is some(start) and start > tick {
+      if motion.is_turning(sample) {
+        speed += @reaches[hinge] * motion.degrees_per_sample().to_radians()
+      } else if motion.start is some(start) and start > sample {
         next_start = min(start, next_start else start)
       }
     }
 
     if speed == 0 {
-      tick = try next_start
+      sample = try next_start
     } else {
-      safe_until = tick + (gap / speed).to_int_clamped(1, 1_000_000)
-      tick = min(safe_until, next_start else safe_until)
+      safe_until = sample + (gap / speed).to_int_clamped(1, 1_000_000)
+      sample = min(safe_until, next_start else safe_until)
     }
   }
 }

@@ -2,26 +2,26 @@ import random
 import ./craft { Fixture }
 import ./design
 import ./drafts { Draft }
-import ./samples
+import ./specimens
 
 type Delay = Size where it <= 120
 
-test "skipping ahead finds the same clash as trying every tick" (seed: u32, starts: [Delay?; 5]) {
-  satellite = samples.random_craft(seed, 5)
-  var tracks = samples.stowed_tracks(satellite, 2), rng = random.new(seed)
+test "skipping ahead finds the same clash as trying every sample" (seed: u32, starts: [Delay?; 5]) {
+  satellite = specimens.random_craft(seed, 5)
+  var tracks = specimens.unstarted_tracks(satellite, 2), rng = random.new(seed)
   for hinge, start in starts {
     tracks[hinge].start = start
     if rng.chance(0.5) {
-      tracks[hinge].pace = samples.pace_of(rng.between(30, 100), 20)
+      tracks[hinge].pace = specimens.pace_of(rng.between(30, 100), 20)
     }
   }
 
-  for edit motion in tracks { motion.lag = samples.any_lag(edit rng, 2) }
-  poses = List.filled_by(120 + 300 + 2, tick => satellite.pose(tracks, tick))
+  for edit motion in tracks { motion.lag = specimens.any_lag(edit rng, 2) }
+  poses = List.filled_by(120 + 300 + 2, sample => satellite.pose(tracks, sample))
   sweeper = Sweeper(satellite)
   for pair in sweeper.pairs {
     expected = poses.find_where(blocks => block.gap(blocks[pair.a], blocks[pair.b]) < -tolerance)
-    expect sweeper.first_clash(pair, tracks, 0)?.tick == expected
+    expect sweeper.first_clash(pair, tracks, 0)?.sample == expected
   }
 }
 
@@ -29,7 +29,7 @@ test "skipping ahead finds the same clash as trying every tick" (seed: u32, star
 fn flap_and_wire(distance: F64) -> Sweeper {
   center = block.vec(50 + distance * 0.7, 0, 50 - distance * 0.7)
   wire = Fixture { name: "wire", block: Block.upright(center, [0.1, 200.0, 0.1]) }
-  Sweeper(Craft { panels: [samples.flap(90)], fixtures: [samples.body(), wire] })
+  Sweeper(Craft { panels: [specimens.flap(90)], fixtures: [specimens.body(), wire] })
 }
 
 fn hits_wire(sweeper: Sweeper, step: Step) -> Bool {
@@ -85,7 +85,7 @@ test "the coarsest safe step finds a wire, even halfway between two samples" (se
 
 test "a longer or thinner panel gets a finer step" {
   expect flap_and_wire(50).starting_step(1) == 1
-  long = craft.Panel { ..samples.flap(90), shape: craft.panel_shape(100, 2000, 2, false) }
+  long = craft.Panel { ..specimens.flap(90), shape: craft.panel_shape(100, 2000, 2, false) }
   expect Sweeper(Craft { ..flap_and_wire(50).satellite, panels: [long] }).starting_step(1) == 0.05
 }
 
@@ -94,7 +94,7 @@ test "a part counts as thin whichever way it's thin, and the finest step is the 
   size[each(0..3)] = 0.01
   sheet = Fixture { name: "sheet", block: Block.upright(block.vec(0, 0, 500), size) }
   for (length, step) in [(200.0, Step(0.5)), (100_000.0, Step(0.001)), (200_000.0, Step(0.001))] {
-    panel = craft.Panel { ..samples.flap(90), shape: craft.panel_shape(100, length, 2, false) }
+    panel = craft.Panel { ..specimens.flap(90), shape: craft.panel_shape(100, length, 2, false) }
     expect Sweeper(Craft { panels: [panel], fixtures: [sheet] }).starting_step(1) == step
   }
 }
@@ -174,5 +174,5 @@ test "a safe step allows for every motor swinging the tip of a straight wing" {
 test "parts that overlap at rest are found" {
   sweeper = flap_and_wire(50)
   expect sweeper.clash_at_rest([Track.held(0)]) is none
-  expect sweeper.clash_at_rest([Track.held(44)]) == Clash { tick: 0, a: 0, b: 2 }
+  expect sweeper.clash_at_rest([Track.held(44)]) == Clash { sample: 0, a: 0, b: 2 }
 }

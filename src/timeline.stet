@@ -32,7 +32,7 @@ pub fn Timeline.new(panels: [Panel], step: Step, motors: Motors) -> Timeline {
   Timeline { tracks, motors }
 }
 
-// The first tick at or after the last end.
+// The first sample at or after the last end.
 pub fn Timeline.end(self) -> Int {
   claim result >= 0
   claim every motion in @tracks { motion.end() <= result }
@@ -78,22 +78,23 @@ proof fn busiest_at_a_start(tracks: [Track], motors: Motors, time: Time) {
 }
 
 // The motor limit as someone watching would see it, from the angles alone. A hinge that's yet to
-// start at this tick may take over a motor before the next.
-pub proof fn few_angles_change_at_once(timeline: Timeline, step: Step, tick: Size) {
+// start at this sample may take over a motor before the next.
+pub proof fn few_angles_change_at_once(timeline: Timeline, step: Step, sample: Size) {
   require every motion in timeline.tracks { motion.step == step }
 
   claim timeline.tracks.count(motion => {
-    motion.angle_at(tick + 1) != motion.angle_at(tick) and (motion.start != tick or motion.lag == 0)
+    motion.angle_at(sample + 1) != motion.angle_at(sample)
+      and (motion.start != sample or motion.lag == 0)
   }) <= timeline.motors
 
-  spec time = track.time_at(step, tick)
+  spec time = track.time_at(step, sample)
   prove every motion in timeline.tracks {
-    if motion.angle_at(tick + 1) != motion.angle_at(tick)
-        and (motion.start != tick or motion.lag == 0) {
+    if motion.angle_at(sample + 1) != motion.angle_at(sample)
+        and (motion.start != sample or motion.lag == 0) {
       motion.has_motor(time)
     }
   } by {
-    track.turns_smoothly(motion, tick)
+    track.turns_smoothly(motion, sample)
   }
 
   prove moving_at(timeline.tracks, time) <= timeline.motors

@@ -1,7 +1,7 @@
-import ./samples
+import ./specimens
 
 test "a move needs a free motor for all of its time, and may take one as it's freed" {
-  flaps = [samples.flap(90), samples.flap(30), samples.flap(10)]
+  flaps = [specimens.flap(90), specimens.flap(30), specimens.flap(10)]
   one = Timeline(flaps, 1, 2).with_start(0, 0) else panic("both motors are free")
   two = one.with_start(1, 20) else panic("one motor is free")
   expect two.end() == 90

@@ -1,5 +1,4 @@
-// The flight computer's timer. Its ticks are called beats here, since a tick is a sampled step. A
-// beat may fall anywhere between two of those.
+// The flight computer's timer. A tick may fall anywhere between two samples.
 import ./pace { Speed }
 import ./track { Step, Time, Track, lag_units }
 
@@ -21,64 +20,64 @@ pub fn Timer.new(period: Period, fastest: Speed) -> Timer {
   Timer { period, fastest: pace.in_units(fastest, speed_places) }
 }
 
-fn Timer.moment_of(self, beat: i128) -> Time { beat * @period.units * @fastest / scale }
+fn Timer.moment_of(self, tick: i128) -> Time { tick * @period.units * @fastest / scale }
 
-// The first beat that's at this moment or after it.
-fn Timer.beat_from(self, earliest: Time) -> i128 {
-  per_beat = @period.units * @fastest
-  (earliest * scale + per_beat - 1) / per_beat
+// The first tick that's at this moment or after it.
+fn Timer.tick_from(self, earliest: Time) -> i128 {
+  per_tick = @period.units * @fastest
+  (earliest * scale + per_tick - 1) / per_tick
 }
 
-// The time of the first beat at or after this one.
+// The time of the first tick at or after this one.
 pub fn Timer.start_from(self, earliest: Time) -> Time {
   require earliest >= 0
 
   claim result >= earliest
-  claim @has_beat_at(result)
+  claim @has_tick_at(result)
 
-  // No beat is passed over.
+  // No tick is passed over.
   claim every other: Size {
     not (earliest <= other * @period.units * @fastest / scale < result)
   }
 
-  beat = @beat_from(earliest)
-  proof is_a_beat(self, beat)
-  @moment_of(beat)
+  tick = @tick_from(earliest)
+  proof is_a_tick(self, tick)
+  @moment_of(tick)
 }
 
-// Whether a beat lasts at least this many ticks.
-pub fn Timer.spans(self, step: Step, ticks: Size) -> Bool {
-  @moment_of(1) >= track.time_at(step, ticks)
+// Whether a tick lasts at least this many samples.
+pub fn Timer.spans(self, step: Step, samples: Size) -> Bool {
+  @moment_of(1) >= track.time_at(step, samples)
 }
 
-// Whether the hinge starts at this time, and that's a whole number of beats.
+// Whether the hinge starts at this time, and that's a whole number of ticks.
 pub spec fn Timer.starts_at(self, motion: Track, time: Seconds) -> Bool {
   time.units % @period.units == 0
     and motion.start is some(start)
     and start * motion.step.units * lag_units + motion.lag.units == time.units * @fastest / scale
 }
 
-pub spec fn Timer.is_on_beat(self, motion: Track) -> Bool {
+pub spec fn Timer.is_on_tick(self, motion: Track) -> Bool {
   motion.start is some(start)
-    and @has_beat_at(start * motion.step.units * lag_units + motion.lag.units)
+    and @has_tick_at(start * motion.step.units * lag_units + motion.lag.units)
 }
 
-spec fn Timer.has_beat_at(self, time: Int) -> Bool {
-  any beat: i128 {
-    beat >= 0 and time == beat * @period.units * @fastest / scale
+spec fn Timer.has_tick_at(self, time: Int) -> Bool {
+  any tick: i128 {
+    tick >= 0 and time == tick * @period.units * @fastest / scale
   }
 }
 
-proof fn is_a_beat(beats: Timer, beat: i128) {
-  require beat >= 0
+proof fn is_a_tick(clock: Timer, tick: i128) {
+  require tick >= 0
 
-  claim beats.has_beat_at(beat * beats.period.units * beats.fastest / scale)
+  claim clock.has_tick_at(tick * clock.period.units * clock.fastest / scale)
 }
 
-// The time of the beat on which the hinge starts.
+// The time of the tick on which the hinge starts.
 pub fn Timer.time_of(self, motion: Track) -> Seconds {
-  claim if @is_on_beat(motion) { @starts_at(motion, result) }
+  claim if @is_on_tick(motion) { @starts_at(motion, result) }
 
   start = motion.start_time() else panic("the hinge has a start")
-  Seconds.units(Int(@beat_from(start)) * @period.units)
+  Seconds.units(Int(@tick_from(start)) * @period.units)
 }

@@ -1,4 +1,4 @@
-// How one hinge turns over time. Angles are decimals, and time is in sampled steps, or ticks.
+// How one hinge turns over time. Angles are decimals, and time is in samples.
 import ./pace { Pace }
 
 pub type Degrees = Decimal(3)
@@ -7,7 +7,7 @@ pub type Angle = Degrees where -360 <= it <= 360
 // A slower hinge turns by a fraction of a step, so its sampled angles need more places.
 pub type FineDegrees = Decimal(12)
 
-// How far the fastest hinge turns from one tick to the next, at its stated speed.
+// How far the fastest hinge turns from one sample to the next, at its stated speed.
 pub type Step = Degrees where 0.001 <= it <= 360
 
 // A time, as the degrees that the fastest hinge turns in it. It has two places fewer than an angle,
@@ -19,22 +19,22 @@ pub const lag_units = 10_000_000  // In one unit of Degrees.
 // A time from the start of the deployment, in units of Lag.
 pub type Time = i128
 
-pub fn time_at(step: Step, tick: Int, lag: Lag = 0) -> Time {
-  i128(tick) * step.units * lag_units + lag.units
+pub fn time_at(step: Step, sample: Int, lag: Lag = 0) -> Time {
+  i128(sample) * step.units * lag_units + lag.units
 }
 
-// The last tick at or before this time, and how long after it the time is.
-pub fn tick_and_lag(step: Step, time: Time) -> (Size, Lag) {
+// The last sample at or before this time, and how long after it the time is.
+pub fn sample_and_lag(step: Step, time: Time) -> (Size, Lag) {
   require time >= 0
 
   claim time_at(step, result.0, result.1) == time
 
-  per_tick = step.units * lag_units
-  (Size(time / per_tick), Lag.units(Int(time % per_tick)))
+  per_sample = step.units * lag_units
+  (Size(time / per_sample), Lag.units(Int(time % per_sample)))
 }
 
-// A hinge with no start stays stowed. One with a lag starts that long after the tick `start`, which
-// is before the next.
+// A hinge with no start stays stowed. One with a lag starts that long after the sample `start`,
+// which is before the next.
 pub data Track {
   stowed: Angle,
   open: Angle,
@@ -52,23 +52,24 @@ pub fn fine(angle: Degrees) -> FineDegrees { FineDegrees.units(angle.units * 1_0
 
 fn Track.travel(self) -> Degrees { (@open - @stowed).abs() }
 
-// The number of ticks from `start` until the hinge is open, if it waits for this lag and then turns
-// at this percentage of its stated speed. The first and the last may be less than a whole step.
-fn Track.ticks_at(self, percent: Int, lag: Lag) -> Size {
+// The number of samples from `start` until the hinge is open, if it waits for this lag and then
+// turns at this percentage of its stated speed. The first and the last may be less than a whole
+// step.
+fn Track.samples_at(self, percent: Int, lag: Lag) -> Size {
   require 50 <= percent <= 100, 0 <= lag <= @lag
 
   spec needed =
     @pace.fastest * @travel().units * lag_units * 100 + @pace.speed * lag.units * percent
-  spec each_tick = @pace.speed * @step.units * lag_units * percent
-  claim each_tick * (result - 1) < needed <= each_tick * result
+  spec each_sample = @pace.speed * @step.units * lag_units * percent
+  claim each_sample * (result - 1) < needed <= each_sample * result
 
   distance = @pace.fastest * @travel().units * lag_units * 100 + @pace.speed * lag.units * percent
-  per_tick = @pace.speed * @step.units * lag_units * percent
-  Size((distance + per_tick - 1) / per_tick)
+  per_sample = @pace.speed * @step.units * lag_units * percent
+  Size((distance + per_sample - 1) / per_sample)
 }
 
-// The number of ticks that the move lasts, wherever it starts. That's enough at its slowest.
-pub fn Track.duration(self) -> Size { @ticks_at(100 - @pace.tolerance, 0) }
+// The number of samples that the move lasts, wherever it starts. That's enough at its slowest.
+pub fn Track.duration(self) -> Size { @samples_at(100 - @pace.tolerance, 0) }
 
 pub fn Track.start_time(self) -> Time? { time_at(@step, try @start, @lag) }
 
@@ -81,88 +82,92 @@ pub fn Track.has_motor(self, time: Time) -> Bool {
   @start_time() is some(start) and start <= time < @end_time()
 }
 
-// The first tick at or after the move's end.
+// The first sample at or after the move's end.
 pub fn Track.end(self) -> Int {
   start = @start else return 0
   start + @duration() + if @lag > 0 { 1 } else { 0 }
 }
 
-// Whether the hinge may turn between this tick and the next.
-pub fn Track.is_moving(self, tick: Int) -> Bool { @start is some(start) and start <= tick < @end() }
+// Whether the hinge may turn between this sample and the next.
+pub fn Track.is_moving(self, sample: Int) -> Bool {
+  @start is some(start) and start <= sample < @end()
+}
 
 // Whether it does turn then, at its stated speed.
-pub fn Track.is_turning(self, tick: Int) -> Bool {
-  @open != @stowed and @start is some(start) and start <= tick < start + @ticks_at(100, @lag)
+pub fn Track.is_turning(self, sample: Int) -> Bool {
+  @open != @stowed and @start is some(start) and start <= sample < start + @samples_at(100, @lag)
 }
 
-// Whether it's turning right at this tick, and not just before the next.
-pub fn Track.is_turning_at(self, tick: Int) -> Bool {
-  @is_turning(tick) and (@lag == 0 or @start != tick)
+// Whether it's turning right at this sample, and not just before the next.
+pub fn Track.is_turning_at(self, sample: Int) -> Bool {
+  @is_turning(sample) and (@lag == 0 or @start != sample)
 }
 
-// How long it has been turning, this many ticks after `start`, as the fastest hinge's turning in
+// How long it has been turning, this many samples after `start`, as the fastest hinge's turning in
 // units of FineDegrees.
-fn Track.elapsed(self, ticks: Int) -> i128 { i128(fine(@step).units) * ticks - @lag.units * 100 }
+fn Track.elapsed(self, samples: Int) -> i128 {
+  i128(fine(@step).units) * samples - @lag.units * 100
+}
 
 // The angle at the stated speed.
-pub fn Track.angle_at(self, tick: Int) -> FineDegrees {
-  claim if tick <= 0 or @start is none { result == fine(@stowed) }
-  claim if @start is not none and tick >= @end() { result == fine(@open) }
+pub fn Track.angle_at(self, sample: Int) -> FineDegrees {
+  claim if sample <= 0 or @start is none { result == fine(@stowed) }
+  claim if @start is not none and sample >= @end() { result == fine(@open) }
   claim fine(min(@stowed, @open)) <= result <= fine(max(@stowed, @open))
 
   proof turns_within_its_move(self)
   start = @start else return fine(@stowed)
-  if tick <= start { return fine(@stowed) }
-  if not @is_turning(tick) { return fine(@open) }
-  turned = FineDegrees.units(Int(@pace.speed * @elapsed(tick - start) / @pace.fastest))
+  if sample <= start { return fine(@stowed) }
+  if not @is_turning(sample) { return fine(@open) }
+  turned = FineDegrees.units(Int(@pace.speed * @elapsed(sample - start) / @pace.fastest))
   if @open > @stowed { fine(@stowed) + turned } else { fine(@stowed) - turned }
 }
 
-// The number of ticks until the hinge reaches or passes an angle on its way, at the stated speed.
-pub fn Track.ticks_to(self, angle: FineDegrees) -> Size {
+// The number of samples until the hinge reaches or passes an angle on its way, at the stated speed.
+pub fn Track.samples_to(self, angle: FineDegrees) -> Size {
   require @lag == 0
 
   distance = @pace.fastest * (angle - fine(@stowed)).abs().units
-  per_tick = @pace.speed * fine(@step).units
-  Size((distance + per_tick - 1) / per_tick)
+  per_sample = @pace.speed * fine(@step).units
+  Size((distance + per_sample - 1) / per_sample)
 }
 
 // At the stated speed.
-pub fn Track.degrees_per_tick(self) -> F64 { as_float(@step) * @pace.share() }
+pub fn Track.degrees_per_sample(self) -> F64 { as_float(@step) * @pace.share() }
 
-// When the hinge starts and stops, in ticks, if it turns at `factor` times its stated speed. It
+// When the hinge starts and stops, in samples, if it turns at `factor` times its stated speed. It
 // stops between two, if its last step is a short one.
 pub fn Track.turning_time(self, factor: F64 = 1) -> (F64, F64)? {
   start = F64(try @start) + F64(@lag.units) / F64(@step.units * lag_units)
-  (start, start + as_float(@travel()) / (@degrees_per_tick() * factor))
+  (start, start + as_float(@travel()) / (@degrees_per_sample() * factor))
 }
 
-// The angle in degrees at any time, in ticks, with the hinge turning steadily until it's open.
+// The angle in degrees at any time, in samples, with the hinge turning steadily until it's open.
 pub fn Track.steady_angle(self, time: F64, factor: F64 = 1) -> F64 {
   (start, end) = @turning_time(factor) else return as_float(@stowed)
   if time >= end { return as_float(@open) }
-  turned = @degrees_per_tick() * factor * max(time - start, 0)
+  turned = @degrees_per_sample() * factor * max(time - start, 0)
   if @open > @stowed { as_float(@stowed) + turned } else { as_float(@stowed) - turned }
 }
 
 // A hinge never jumps or turns back. Its angle changes just when it counts as turning.
-pub proof fn turns_smoothly(track: Track, tick: Size) {
-  spec before = track.angle_at(tick)
-  spec after = track.angle_at(tick + 1)
+pub proof fn turns_smoothly(track: Track, sample: Size) {
+  spec before = track.angle_at(sample)
+  spec after = track.angle_at(sample + 1)
   claim (after.units - before.units).abs() <= fine(track.step).units
   claim if track.open >= track.stowed { after >= before } else { after <= before }
-  claim (after != before) == track.is_turning(tick)
-  claim if track.is_turning(tick) { track.is_moving(tick) }
-  claim if track.is_turning_at(tick) { track.has_motor(time_at(track.step, tick)) }
+  claim (after != before) == track.is_turning(sample)
+  claim if track.is_turning(sample) { track.is_moving(sample) }
+  claim if track.is_turning_at(sample) { track.has_motor(time_at(track.step, sample)) }
   claim if track.pace.tolerance == 0 and track.lag == 0 {
-    track.is_turning(tick) == track.is_moving(tick)
+    track.is_turning(sample) == track.is_moving(sample)
   }
 
   turns_within_its_move(track)
-  if track.start is some(start) and track.is_turning(tick) {
+  if track.start is some(start) and track.is_turning(sample) {
     spec speed = track.pace.speed
-    spec time = max(track.elapsed(tick - start), 0)
-    spec more = track.elapsed(tick + 1 - start) - time
+    spec time = max(track.elapsed(sample - start), 0)
+    spec more = track.elapsed(sample + 1 - start) - time
     spec done = speed * time
     spec rate = speed * more
     spec all_units = fine(track.travel()).units
@@ -175,13 +180,13 @@ pub proof fn turns_smoothly(track: Track, tick: Size) {
 }
 
 proof fn turns_within_its_move(track: Track) {
-  claim track.ticks_at(100, track.lag) <= track.duration() + if track.lag > 0 { 1 } else { 0 }
+  claim track.samples_at(100, track.lag) <= track.duration() + if track.lag > 0 { 1 } else { 0 }
 
-  spec each_tick = track.pace.speed * track.step.units * lag_units
+  spec each_sample = track.pace.speed * track.step.units * lag_units
   spec needed = track.pace.fastest * track.travel().units * lag_units
-  prove needed <= each_tick * track.duration()
-  prove track.pace.speed * track.lag.units < each_tick
-  prove each_tick * (track.ticks_at(100, track.lag) - 1)
+  prove needed <= each_sample * track.duration()
+  prove track.pace.speed * track.lag.units < each_sample
+  prove each_sample * (track.samples_at(100, track.lag) - 1)
     < needed + track.pace.speed * track.lag.units
 }
 

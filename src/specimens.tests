@@ -55,13 +55,13 @@ fn random_panel(edit rng: random.Rng, earlier: [Panel]) -> Panel {
   }
 }
 
-pub fn stowed_tracks(satellite: Craft, step: Step) -> List<Track> {
+pub fn unstarted_tracks(satellite: Craft, step: Step) -> List<Track> {
   satellite.panels.map(panel => panel.track(step))
 }
 
 // Tries every pair of parts, apart from two fixtures.
-pub fn has_clash(satellite: Craft, tracks: [Track], tick: Int) -> Bool {
-  blocks = satellite.pose(tracks, tick)
+pub fn has_clash(satellite: Craft, tracks: [Track], sample: Int) -> Bool {
+  blocks = satellite.pose(tracks, sample)
   for a in 0..satellite.panels.size {
     for b in a + 1..blocks.size {
       if block.overlap(blocks[a], blocks[b]) { return true }
@@ -81,7 +81,7 @@ pub fn random_craft(seed: u32, panel_count: Int) -> Craft {
   while panels.size < panel_count {
     larger = Craft { panels: panels + [random_panel(edit rng, panels)], fixtures }
     open = larger.panels.map(panel => Track.held(panel.open))
-    if not has_clash(larger, stowed_tracks(larger, 1), 0) and not has_clash(larger, open, 0) {
+    if not has_clash(larger, unstarted_tracks(larger, 1), 0) and not has_clash(larger, open, 0) {
       panels = larger.panels
     }
   }
