@@ -13,7 +13,7 @@ import ./spotlight
 import ./sunlight
 import ./sweep { Clash }
 import ./timeline
-import ./track { Step }
+import ./units { Step }
 
 // The loop has 200 slots of 50 ms. The first frame takes 20 of them, and the last takes 40. The
 // percentages in `style` follow from these.
@@ -108,7 +108,7 @@ pub fn svg(
   var pages = List<Html>()
   for index, frame in frames {
     // The last sample may be a little after the last end.
-    time = min(track.time_at(step, frame.sample), timeline.last_end(shown.tracks))
+    time = min(units.time_at(step, frame.sample), timeline.last_end(shown.tracks))
     content: Html = """
       {picture(described, frame, shown.clash, lens)}
       {dashboard.readings(satellite, shown, frame.sample, lights[index], described.motors)}

@@ -1,6 +1,7 @@
 import ./answer { Answer }
 import ./timer { Timer }
 import ./block
+import ./track
 
 const kestrel: Str = embed "../examples/kestrel.json"
 const snagged: Str = embed "../examples/snagged.json"
@@ -78,7 +79,7 @@ test "each frame's gauge and clock are those of its own moment" {
 test "each frame draws the pose of its own moment" {
   described = design.parse(lone_wing)
   poses = List.filled_by(142, index => {
-    described.satellite.pose([track.Track.held(track.Degrees.units(index * 90 / 141 * 1000))], 0)
+    described.satellite.pose([track.Track.held(units.Degrees.units(index * 90 / 141 * 1000))], 0)
   })
 
   corners = poses.flat_map(parts => parts.flat_map(part => part.corners()))

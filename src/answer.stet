@@ -7,7 +7,7 @@ import ./skips
 import ./sweep { Clash, Sweeper }
 import ./timeline { Motors }
 import ./timer { Timer }
-import ./track { Step }
+import ./units { Step }
 
 // If the step `is_too_coarse`, a clear outcome may hide a clash, and has to come with a warning.
 // A `hidden_overlap` is one that a step which was asked for is known to hide.
@@ -87,7 +87,7 @@ pub fn find(sweeper: Sweeper, asked: Step?, motors: Motors, flight_timer: Timer?
     if grazes and sweep.finer_step(step) is some(finer) {
       step = finer
     } else {
-      can_jump = track.as_float(step) > sweeper.largest_safe_step(motors)
+      can_jump = units.as_float(step) > sweeper.largest_safe_step(motors)
       hidden_overlap = if asked is not none and outcome is :clear(found) {
         skips.first_hidden_overlap(sweeper, found)
       } else {

@@ -302,7 +302,7 @@ fn free_flaps(edit rng: random.Rng) -> Draft {
     length: 20,
     thickness: 5,
     stowed: 0,
-    open: track.Degrees.units(rng.between(8, 40) * 2500),
+    open: units.Degrees.units(rng.between(8, 40) * 2500),
   })
 
   Draft { motors: rng.between(1, 2), degrees_per_second: 25, body: [100.0, 200.0, 100.0], panels }

@@ -6,7 +6,8 @@
 import extra/space
 import ./block { Block, Placement, Vec, vec }
 import ./pace { Pace }
-import ./track { Angle, FineDegrees, Step, Track }
+import ./track { Track }
+import ./units { Angle, FineDegrees, Step }
 
 pub table Cells | on_front: Bool | on_back: Bool {
   front         | true           | false

@@ -1,7 +1,7 @@
 import ./design
 import ./drafts
 import ./specimens
-import ./track { Degrees }
+import ./units { Degrees }
 
 fn is_near(a: Vec, b: Vec) -> Bool { (a - b).length() < 1e-9 }
 

@@ -4,7 +4,7 @@ import ./block { Block, Vec }
 import ./craft { Cells, Craft, Fixture, Panel, Seat, Side }
 import ./pace { Pace, Speed, Tolerance }
 import ./timeline { Motors }
-import ./track { Angle }
+import ./units { Angle }
 
 // Within these ranges, rounding stays far below the tolerance for contact.
 type Length = F64 where 0.01 <= it <= 100_000, "must be 0.01 to 100000 mm"

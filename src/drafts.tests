@@ -3,7 +3,7 @@
 import json { Json }
 import random
 import ./block { Block, Vec, vec }
-import ./track { Angle, Degrees }
+import ./units { Angle, Degrees }
 
 pub data Antenna is Json { name: Text, from: [F64; 3], to: [F64; 3], thickness: F64 }
 

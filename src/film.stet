@@ -4,7 +4,8 @@ import ./craft { Craft }
 import ./plan { Outcome }
 import ./search { Attempt }
 import ./sweep { Clash }
-import ./track { Step, Track }
+import ./track { Track }
+import ./units { Step }
 
 // If there's a clash, it's at the last sample, `end`. A slower hinge may pass the angle of its
 // clash just before that sample, so the last frame's parts are kept as they were found.

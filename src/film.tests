@@ -36,6 +36,6 @@ test "at any speed, a film ends on the pose of its clash, at the first sample th
     motion.angle_at(film.end - 1),
     at_one_speed.tracks[hinge].angle_at(at_one_speed.end),
     motion.angle_at(film.end),
-  ].map(angle => (angle - track.fine(motion.stowed)).abs())
+  ].map(angle => (angle - units.fine(motion.stowed)).abs())
   expect turned[0] < turned[1] <= turned[2]
 }

@@ -3,8 +3,9 @@ import ./craft { Fixture }
 import ./design
 import ./drafts { Draft }
 import ./specimens
+import ./units
 
-const step: track.Step = 7
+const step: units.Step = 7
 
 // A drawn design, with each hinge starting at some time, so that their moves partly overlap.
 data Scene { draft: Draft, satellite: Craft, tracks: List<Track>, starts: List<F64> }

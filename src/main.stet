@@ -13,7 +13,7 @@ import ./report
 import ./sweep { Sweeper }
 import ./timeline { Motors }
 import ./timer { Period, Timer }
-import ./track { Step }
+import ./units { Step }
 
 // Finds an order for opening a satellite's panels without a clash, and animates it.
 data Options {

@@ -1023,7 +1023,7 @@ fn flaps_and_bars(edit rng: random.Rng) -> Draft {
       length: 290,
       thickness: 0.5,
       stowed: 0,
-      open: track.Degrees.units(rng.between(60, 90) * 1000),
+      open: units.Degrees.units(rng.between(60, 90) * 1000),
     })
 
     if rng.chance(0.3) { continue }

@@ -9,7 +9,8 @@ import ./search { Attempt, DeadEnd, Finding }
 import ./sweep { Clash, Sweeper }
 import ./timeline { Motors, Timeline }
 import ./timer { Timer }
-import ./track { Step, Time, Track }
+import ./track { Track }
+import ./units { Step, Time }
 
 // `order` is the one that the search found, before its moves were overlapped.
 pub type Deployment {
@@ -278,8 +279,8 @@ pub fn plan(sweeper: Sweeper, step: Step, motors: Motors, flight_timer: Timer? =
   // at its own pace.
   claim if succeeds and result is :clear(found) {
     every hinge, panel in sweeper.satellite.panels {
-      found.timeline.tracks[hinge].angle_at(0) == track.fine(panel.stowed)
-        and found.timeline.tracks[hinge].angle_at(found.timeline.end()) == track.fine(panel.open)
+      found.timeline.tracks[hinge].angle_at(0) == units.fine(panel.stowed)
+        and found.timeline.tracks[hinge].angle_at(found.timeline.end()) == units.fine(panel.open)
         and found.timeline.tracks[hinge].step == step
         and found.timeline.tracks[hinge].pace == panel.pace
     }

@@ -97,7 +97,7 @@ test "a plan keeps every rule" (seed: u32, motors: FewMotors) {
   end = found.timeline.end()
   expect end <= tracks.sum(motion => motion.duration())
   expect tracks.map(motion => motion.angle_at(end))
-    == satellite.panels.map(panel => track.fine(panel.open))
+    == satellite.panels.map(panel => units.fine(panel.open))
   for sample in 0..=end {
     expect not specimens.has_clash(satellite, tracks, sample)
     expect tracks.count(motion => motion.angle_at(sample) != motion.angle_at(sample + 1)) <= motors

@@ -8,7 +8,8 @@ import ./search { Attempt, DeadEnd }
 import ./sweep { Clash }
 import ./timeline
 import ./timer { Seconds }
-import ./track { Angle, Step, Time, Track }
+import ./track { Track }
+import ./units { Angle, Step, Time }
 
 pub fn degrees<D: Decimal>(angle: D) -> Text { "{angle.text().without_trailing_zeros()}°" }
 
@@ -34,7 +35,7 @@ pub fn Stopwatch.new(described: Design, given: Answer) -> Stopwatch {
     times += found.timeline.tracks.filter_map(motion => motion.start_time())
   }
 
-  one_sample = watch.exact(track.time_at(step, 1))
+  one_sample = watch.exact(units.time_at(step, 1))
   while times.any(time => watch.rounding(time) > one_sample / 4) { watch.places += 1 }
   if not given.covers_every_moment or found.flight_timer is not none { return watch }
 
@@ -54,16 +55,16 @@ pub fn Stopwatch.as_printed(self, tracks: [Track]) -> List<Track> {
   tracks.map(motion => {
     time = motion.start_time() else panic("every hinge of a deployment starts")
     printed = @number(time).to_float() else panic("it's a number")
-    late = (printed - @exact(time)) * @degrees_per_second * 1000 * F64(track.lag_units)
+    late = (printed - @exact(time)) * @degrees_per_second * 1000 * F64(units.lag_units)
     (start, lag) =
-      track.sample_and_lag(@step, time + (late.round().to_int() else panic("it's under a step")))
+      units.sample_and_lag(@step, time + (late.round().to_int() else panic("it's under a step")))
     Track { ..motion, start, lag }
   })
 }
 
 fn Stopwatch.exact(self, time: Time) -> F64 {
-  (samples, lag) = track.sample_and_lag(@step, time)
-  (F64(samples) * track.as_float(@step) + F64(lag)) / @degrees_per_second
+  (samples, lag) = units.sample_and_lag(@step, time)
+  (F64(samples) * units.as_float(@step) + F64(lag)) / @degrees_per_second
 }
 
 fn Stopwatch.rounding(self, time: Time) -> F64 {
@@ -124,8 +125,8 @@ fn moves(found: Deployment) -> List<Move> {
         and motion.start_time() == move.start
         and motion.end_time() == move.end
         and motion.start is some(first_sample)
-        and motion.angle_at(first_sample) == track.fine(move.from)
-        and motion.angle_at(motion.end()) == track.fine(move.to)
+        and motion.angle_at(first_sample) == units.fine(move.from)
+        and motion.angle_at(motion.end()) == units.fine(move.to)
     }
   }
 
@@ -162,7 +163,7 @@ fn deployment_lines(described: Design, watch: Stopwatch, found: Deployment) -> L
   satellite = described.satellite
   tracks = found.timeline.tracks
   alone =
-    total(described, watch, track.time_at(watch.step, tracks.sum(motion => motion.duration())))
+    total(described, watch, units.time_at(watch.step, tracks.sum(motion => motion.duration())))
   width = max(9, watch.seconds(timeline.last_end(tracks)).size)
   var lines: List<Text> = [
     "One at a time, it takes {alone}: {names(satellite, found.order)}.",

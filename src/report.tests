@@ -2,7 +2,7 @@
 import json
 import ./drafts { Draft }
 import ./sweep { Sweeper }
-import ./track { Degrees }
+import ./units { Degrees }
 
 fn planned(draft: Draft, step: Step) -> (Outcome, List<Text>) {
   described = design.parse(draft.file())

@@ -6,7 +6,8 @@ import ./spread { Depths }
 import ./sweep { Sweeper }
 import ./timeline { Motors, Timeline }
 import ./timer { Timer }
-import ./track { Degrees, Step, Time, Track }
+import ./track { Track }
+import ./units { Degrees, Step, Time }
 
 // A move may start when another ends, or at intervals of about this much of the fastest hinge's
 // turning.
@@ -74,7 +75,7 @@ fn Suspects.try_start(
   time: Time,
   edit left: Int,
 ) -> Trial {
-  (start, lag) = track.sample_and_lag(planned.tracks[hinge].step, time)
+  (start, lag) = units.sample_and_lag(planned.tracks[hinge].step, time)
   tried = planned.with_start(hinge, start, lag) else return :no_motor
 
   // After all of the others, it's the order's own move, which takes the same path at any speed.
@@ -107,7 +108,7 @@ fn add_move(
   claim if flight_timer is some(clock) { clock.is_on_tick(result.tracks[hinge]) }
 
   var suspects = Suspects { sweeper, pairs: sweeper.pairs_across[hinge] }
-  one_sample = track.time_at(step, 1)
+  one_sample = units.time_at(step, 1)
   var due: Time = 0
 
   // Long ticks are all tried. Short ones only are once the move could have started but for them.

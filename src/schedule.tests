@@ -116,7 +116,7 @@ fn timed_starts(satellite: Craft, order: [Size], motors: Motors, period: Period)
   order.map(hinge => clock.time_of(planned.tracks[hinge]))
 }
 
-fn flaps_in_a_row(angles: [track.Angle]) -> Craft {
+fn flaps_in_a_row(angles: [units.Angle]) -> Craft {
   var panels = angles.map(angle => specimens.flap(angle))
   for index in 0..panels.size { panels[index].mount.at.y = F64(index) * 100 }
   Craft { panels, fixtures: [specimens.body()] }
@@ -138,7 +138,7 @@ test "a move that no longer fits before another, once it has waited, goes after 
   // The tip has the second motor from 2 s, and the two flaps need all of the time until then.
   var satellite = east_wing(100, 100, 0)
   for index, angle in [9, 51] {
-    var flap = specimens.flap(track.Degrees.units(angle * 1000))
+    var flap = specimens.flap(units.Degrees.units(angle * 1000))
     flap.mount.at.y = F64(index + 1) * 200
     satellite.panels.push(flap)
   }

@@ -6,7 +6,8 @@
 import ./craft { Craft }
 import ./pace { Pace }
 import ./sweep { Clash, Sweeper }
-import ./track { Step, Track }
+import ./track { Track }
+import ./units { Step }
 
 // After the hinges in `opened` have moved, in that order, `hinge` clashes. The clash's sample is
 // counted from the start of its move, which was sampled at `pace`.

@@ -3,7 +3,8 @@ import random
 import ./block { Block, Vec, vec }
 import ./craft { Craft, Fixture, Panel, Seat, Side }
 import ./pace { Pace }
-import ./track { Angle, Lag, Step, Track }
+import ./track { Track }
+import ./units { Angle, Lag, Step }
 
 pub fn body() -> Fixture {
   Fixture { name: "body", block: Block.upright(vec(0, 0, 0), [100.0, 100.0, 100.0]) }
@@ -29,7 +30,7 @@ fn random_side(edit rng: random.Rng, axis: Int) -> Side {
   Side { axis, sign: if rng.below(2) == 0 { 1 } else { -1 } }
 }
 
-fn random_angle(edit rng: random.Rng) -> Angle { track.Degrees.units(rng.below(73) * 2500) }
+fn random_angle(edit rng: random.Rng) -> Angle { units.Degrees.units(rng.below(73) * 2500) }
 
 fn random_panel(edit rng: random.Rng, earlier: [Panel]) -> Panel {
   choice = rng.below(earlier.size + 2)
@@ -118,5 +119,5 @@ pub fn pace_of(speed: Hundredths, tolerance: pace.Tolerance = 0) -> Pace {
 
 // Often none at all.
 pub fn any_lag(edit rng: random.Rng, step: Step) -> Lag {
-  if rng.chance(0.5) { 0 } else { Lag.units(rng.below(step.units * track.lag_units)) }
+  if rng.chance(0.5) { 0 } else { Lag.units(rng.below(step.units * units.lag_units)) }
 }

@@ -3,6 +3,7 @@ import ./craft { Fixture }
 import ./design
 import ./drafts { Draft }
 import ./specimens
+import ./units
 
 const depths = Depths { never_found: 0.0999, always_found: 0.1 }
 
@@ -189,8 +190,8 @@ test "two parts are found to overlap whenever the model has them over 0.1 mm dee
 fn square_scene(edit rng: random.Rng) -> Scene {
   var scene = any_scene(edit rng, 4, 2)
   for edit leaf in scene.draft.panels {
-    leaf.stowed = track.Degrees.units(rng.below(3) * 90_000)
-    leaf.open = track.Degrees.units((leaf.stowed.units + rng.between(1, 2) * 90_000) % 270_000)
+    leaf.stowed = units.Degrees.units(rng.below(3) * 90_000)
+    leaf.open = units.Degrees.units((leaf.stowed.units + rng.between(1, 2) * 90_000) % 270_000)
   }
 
   scene.satellite = design.parse(scene.draft.file()).satellite

@@ -1,7 +1,8 @@
 // Finds the first sample at which two parts clash, without having to look at every step.
 import ./block { Block }
 import ./craft { Craft }
-import ./track { Step, Track }
+import ./track { Track }
+import ./units { Step }
 
 // Planning is stricter than the final check, so that rounding can't make that refuse a plan.
 const tolerance = block.contact_tolerance / 2
@@ -145,7 +146,7 @@ pub const round_steps: List<Step> = [1, 0.5, 0.25, 0.1, 0.05, 0.025, 0.01, 0.005
 // The first step to try: the largest round one that's safe, or else the finest that there is.
 pub fn Sweeper.starting_step(self, motors: Int) -> Step {
   safe = @largest_safe_step(motors)
-  round_steps.first_where(step => track.as_float(step) <= safe) else 0.001
+  round_steps.first_where(step => units.as_float(step) <= safe) else 0.001
 }
 
 // The next round step after this one, unless it's the finest.

@@ -77,7 +77,7 @@ test "the coarsest safe step finds a wire, even halfway between two samples" (se
   thickness = 0.01 * F64(100).pow(rng.float())
   wire_thickness = 0.01 * F64(100).pow(rng.float())
   safe = strip_and_wire(length, thickness, wire_thickness, 45).largest_safe_step(1)
-  step = Step(track.Degrees.units((safe * 1000).floor().to_int() else panic("it's finite")))
+  step = Step(units.Degrees.units((safe * 1000).floor().to_int() else panic("it's finite")))
 
   angle = (F64(rng.between(5, 30)) + 0.5) * drafts.as_float(step)
   expect hits_wire(strip_and_wire(length, thickness, wire_thickness, angle), step)

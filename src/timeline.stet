@@ -1,6 +1,7 @@
 // When each hinge moves. A Timeline that breaks the motor limit can't be made.
 import ./craft { Panel }
-import ./track { Lag, Step, Time, Track }
+import ./track { Track }
+import ./units { Lag, Step, Time }
 
 pub type Motors = Int where it >= 1, "must be at least 1"
 
@@ -87,7 +88,7 @@ pub proof fn few_angles_change_at_once(timeline: Timeline, step: Step, sample: S
       and (motion.start != sample or motion.lag == 0)
   }) <= timeline.motors
 
-  spec time = track.time_at(step, sample)
+  spec time = units.time_at(step, sample)
   prove every motion in timeline.tracks {
     if motion.angle_at(sample + 1) != motion.angle_at(sample)
         and (motion.start != sample or motion.lag == 0) {

@@ -1,6 +1,7 @@
 // The flight computer's timer. A tick may fall anywhere between two samples.
 import ./pace { Speed }
-import ./track { Step, Time, Track, lag_units }
+import ./track { Track }
+import ./units { Step, Time, lag_units }
 
 pub type Seconds = Decimal(2)
 pub type Period = Seconds where 0.01 <= it <= 10, "must be 0.01 to 10"
@@ -47,7 +48,7 @@ pub fn Timer.start_from(self, earliest: Time) -> Time {
 
 // Whether a tick lasts at least this many samples.
 pub fn Timer.spans(self, step: Step, samples: Size) -> Bool {
-  @moment_of(1) >= track.time_at(step, samples)
+  @moment_of(1) >= units.time_at(step, samples)
 }
 
 // Whether the hinge starts at this time, and that's a whole number of ticks.

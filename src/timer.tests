@@ -1,8 +1,8 @@
-import ./track { Lag }
+import ./units { Lag }
 
 // The first tick from this sample, as a hinge's start and its lag.
 fn Timer.first_tick(self, step: Step, sample: Size) -> (Size, Lag) {
-  track.sample_and_lag(step, @start_from(track.time_at(step, sample)))
+  units.sample_and_lag(step, @start_from(units.time_at(step, sample)))
 }
 
 test "a start that's between two ticks waits for the next, and one that's on a tick doesn't" {

@@ -50,7 +50,7 @@ test "a hinge is open by its end at its slowest, and not a sample before, wherev
   paced = Track { ..motion, pace: specimens.pace_of(speed, tolerance), start: 0 }
   slowest = i128(speed * (100 - tolerance))
   per_sample = slowest * motion.step.units * 10_000_000
-  (samples, lag) = sample_and_lag(motion.step, paced.end_time())
+  (samples, lag) = units.sample_and_lag(motion.step, paced.end_time())
   travel = i128((motion.open - motion.stowed).abs().units) * 10_000_000 * 10_000
   expect lag == motion.lag and per_sample * (samples - 1) < travel <= per_sample * samples
   expect time_at(motion.step, paced.end() - 1)
