@@ -1,4 +1,5 @@
 import ./answer { Answer }
+import ./specimens
 import ./timer { Timer }
 import ./block
 import ./track
@@ -220,12 +221,12 @@ test "the clock, the hinges and their bars all wait for a timer's tick" {
 
 test "a hinge that takes over a motor between two samples isn't counted beside the last one" {
   tracks = [
-    track.Track { stowed: 0, open: 100, step: 1, start: 87, lag: 0.5 },
-    track.Track { stowed: 0, open: 100, step: 1, start: 187, lag: 0.5 },
+    track.Track { stowed: 0, open: 100, step: 1, start: specimens.time_of(87.5) },
+    track.Track { stowed: 0, open: 100, step: 1, start: specimens.time_of(187.5) },
   ]
 
   satellite = design.parse(two_wings).satellite
-  shown = Film { tracks, end: 288, last_parts: satellite.pose(tracks, 288), clash: none }
+  shown = Film { tracks, last_sample: 288, last_parts: satellite.pose(tracks, 288), clash: none }
   light = sunlight.measure(satellite, shown.last_parts, block.vec(0, 0, 1))
   expect dashboard.readings(satellite, shown, each(186..190), light, 1)
     .text()

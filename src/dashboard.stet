@@ -7,6 +7,7 @@ import ./craft { Craft }
 import ./film { Film }
 import ./scene { coordinates, number }
 import ./sunlight { Sunlight }
+import ./units { Samples }
 
 // The history and the moves share an axis of time.
 const time_left: F64 = 812
@@ -22,8 +23,8 @@ const move_color = "#5b8cff"
 const pale_color = "#d3e0ff"
 
 // A move that's cut short by a clash stops at the end of the axis.
-fn time_x(film: Film, samples: F64) -> F64 {
-  time_left + time_width * min(samples, F64(film.end)) / F64(max(film.end, 1))
+fn time_x(film: Film, time: Samples) -> F64 {
+  time_left + time_width * min(time, F64(film.last_sample)) / F64(max(film.last_sample, 1))
 }
 
 fn area_text(square_mm: F64) -> Text {
@@ -68,13 +69,13 @@ fn moves(satellite: Craft, film: Film) -> List<Html> {
       shapes.push("<text class='small' x='732' y='{number(middle + 4)}'>{name}</text>")
     }
 
-    (start, first_open) = motion.turning_time(motion.pace.most_factor()) else continue
-    end = start + F64(motion.duration())
+    (start, first_open) = motion.turning_span(motion.pace.most_factor()) else continue
+    end = start + F64(motion.duration_in_samples())
     solid_end = if motion.pace.tolerance > 0 { first_open } else { end }
     width = number(row * 0.55, 2)
     solid = "M{number(time_x(film, start))} {y}H{number(time_x(film, solid_end))}"
     shapes.push("<path d='{solid}' stroke='{move_color}' stroke-width='{width}'/>")
-    if solid_end < min(end, F64(film.end)) {
+    if solid_end < min(end, F64(film.last_sample)) {
       pale = "M{number(time_x(film, solid_end))} {y}H{number(time_x(film, end))}"
       shapes.push("<path d='{pale}' stroke='{pale_color}' stroke-width='{width}' opacity='0.8'/>")
     }
@@ -106,7 +107,7 @@ pub fn backdrop(satellite: Craft, film: Film, lights: [Sunlight]) -> Html {
 pub fn readings(satellite: Craft, film: Film, sample: Int, light: Sunlight, motors: Int) -> Html {
   whole = sunlight.panel_area(satellite)
   x = number(time_x(film, F64(sample)))
-  turning = film.tracks.count(motion => motion.is_turning_at(sample))
+  turning = film.tracks.count(motion => motion.is_turning(units.time_at(motion.step, sample)))
   """
     {arc(96, light.lit / whole, 16, lit_color)}{arc(81, light.facing / whole, 6, facing_color)}
     <text class='share' x='850' y='168'>{(100 * light.lit / whole).to_fixed(0)}%</text>

@@ -7,29 +7,29 @@ import ./sweep { Clash }
 import ./track { Track }
 import ./units { Step }
 
-// If there's a clash, it's at the last sample, `end`. A slower hinge may pass the angle of its
+// If there's a clash, it's at the last sample. A slower hinge may pass the angle of its
 // clash just before that sample, so the last frame's parts are kept as they were found.
-pub data Film { tracks: List<Track>, end: Size, last_parts: List<Block>, clash: Clash? }
+pub data Film { tracks: List<Track>, last_sample: Size, last_parts: List<Block>, clash: Clash? }
 
 pub data Frame { sample: Int, parts: List<Block> }
 
 fn replay(satellite: Craft, step: Step, attempt: Attempt) -> Film {
   tracks = plan.one_at_a_time(satellite, step, attempt.opened + [attempt.hinge])
-  start = tracks[attempt.hinge].start else panic("it's last in the order")
+  start = tracks[attempt.hinge].first_sample() else panic("it's last in the order")
   tried = plan.attempt_tracks(satellite, step, attempt)
-  end = start
-    + tracks[attempt.hinge].samples_to(tried[attempt.hinge].angle_at(attempt.clash.sample))
+  last_sample =
+    start + tracks[attempt.hinge].samples_to(tried[attempt.hinge].angle_at(attempt.clash.sample))
   last_parts = satellite.pose(tried, attempt.clash.sample)
-  Film { tracks, end, last_parts, clash: Clash { ..attempt.clash, sample: end } }
+  Film { tracks, last_sample, last_parts, clash: Clash { ..attempt.clash, sample: last_sample } }
 }
 
-fn follow(satellite: Craft, tracks: [Track], end: Size, clash: Clash?) -> Film {
-  Film { tracks, end, last_parts: satellite.pose(tracks, end), clash }
+fn follow(satellite: Craft, tracks: [Track], last_sample: Size, clash: Clash?) -> Film {
+  Film { tracks, last_sample, last_parts: satellite.pose(tracks, last_sample), clash }
 }
 
 pub fn Film.new(satellite: Craft, step: Step, outcome: Outcome) -> Film {
   match outcome {
-    :clear(found) => follow(satellite, found.timeline.tracks, found.timeline.end(), none)
+    :clear(found) => follow(satellite, found.timeline.tracks, found.timeline.last_sample(), none)
     :stowed_overlap(clash) => follow(satellite, plan.stowed_tracks(satellite), 0, clash)
     :open_overlap(clash) => follow(satellite, plan.open_tracks(satellite), 0, clash)
     :blocked(dead_end) => replay(satellite, step, dead_end.furthest)
@@ -40,11 +40,11 @@ pub fn Film.new(satellite: Craft, step: Step, outcome: Outcome) -> Film {
 pub fn Film.frames(self, satellite: Craft, count: Size) -> List<Frame> {
   require count >= 2
 
-  List.filled_by(if @end == 0 { 1 } else { count }, index => {
-    sample = index * @end / (count - 1)
+  List.filled_by(if @last_sample == 0 { 1 } else { count }, index => {
+    sample = index * @last_sample / (count - 1)
     Frame {
       sample,
-      parts: if sample == @end { @last_parts } else { satellite.pose(@tracks, sample) },
+      parts: if sample == @last_sample { @last_parts } else { satellite.pose(@tracks, sample) },
     }
   })
 }

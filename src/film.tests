@@ -7,7 +7,7 @@ test "a film runs from stowed to open, or to its clash and no further" (seed: u3
   frames = film.frames(satellite, 10)
   last = frames[frames.size - 1]
   expect frames[0].parts == satellite.pose(plan.stowed_tracks(satellite), 0)
-  for sample in 0..film.end {
+  for sample in 0..film.last_sample {
     expect not specimens.has_clash(satellite, film.tracks, sample)
   }
 
@@ -29,13 +29,14 @@ test "at any speed, a film ends on the pose of its clash, at the first sample th
   hinge = dead_end.furthest.hinge
   satellite.panels[hinge].pace = specimens.pace_of(speed)
   film = Film(satellite, 3, outcome)
-  expect film.frames(satellite, 2)[1].parts == satellite.pose(at_one_speed.tracks, at_one_speed.end)
+  expect film.frames(satellite, 2)[1].parts
+    == satellite.pose(at_one_speed.tracks, at_one_speed.last_sample)
 
   motion = film.tracks[hinge]
   turned = [
-    motion.angle_at(film.end - 1),
-    at_one_speed.tracks[hinge].angle_at(at_one_speed.end),
-    motion.angle_at(film.end),
+    motion.angle_at(film.last_sample - 1),
+    at_one_speed.tracks[hinge].angle_at(at_one_speed.last_sample),
+    motion.angle_at(film.last_sample),
   ].map(angle => (angle - units.fine(motion.stowed)).abs())
   expect turned[0] < turned[1] <= turned[2]
 }

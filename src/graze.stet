@@ -1,17 +1,18 @@
 // Looks at the whole of a motion, between its samples too, for a graze: one part going further
-// into another than is allowed. Times are in samples, and may be any fraction of one.
+// into another than is allowed.
 import ./block { Block, Parting, Vec }
 import ./craft { Craft }
 import ./spread { Depths }
 import ./sweep { Pair }
 import ./track { Track }
+import ./units { Samples }
 
 // Moves that are made together may go 0.1 mm deep. One at a time, parts may only touch.
 pub const together = Depths { never_found: 0.0999, always_found: 0.1 }
 pub const alone = Depths { never_found: 0.0009, always_found: block.contact_tolerance }
 
 // Where two parts are at one time.
-data Moment { time: F64, a: Block, b: Block, gap: F64 }
+data Moment { time: Samples, a: Block, b: Block, gap: F64 }
 
 // A hinge between two parts, while it's turning.
 data Turn {
@@ -24,7 +25,7 @@ data Turn {
 // one part moves by `millimeters` relative to a point of the other.
 data Travel { radians: F64, millimeters: F64 }
 
-fn Travel.new(turns: [Turn], samples: F64) -> Travel {
+fn Travel.new(turns: [Turn], samples: Samples) -> Travel {
   Travel {
     radians: samples * turns.sum(turn => turn.radians_per_sample),
     millimeters: samples * turns.sum(turn => turn.radians_per_sample * turn.reach),
@@ -34,7 +35,7 @@ fn Travel.new(turns: [Turn], samples: F64) -> Travel {
 // Two parts, in the frame of the nearest part that carries both.
 data Encounter { satellite: read Craft, tracks: [Track], pair: Pair }
 
-fn Encounter.place(self, part: Size, hinges: [Size], time: F64) -> Block {
+fn Encounter.place(self, part: Size, hinges: [Size], time: Samples) -> Block {
   var placed = @satellite.shape(part)
   for hinge in hinges {
     placed = placed.moved(@satellite.panels[hinge].turned_to(@tracks[hinge].steady_angle(time)))
@@ -43,21 +44,21 @@ fn Encounter.place(self, part: Size, hinges: [Size], time: F64) -> Block {
   placed
 }
 
-fn Encounter.at(self, time: F64) -> Moment {
+fn Encounter.at(self, time: Samples) -> Moment {
   a = @place(@pair.a, @pair.above_a, time)
   b = @place(@pair.b, @pair.above_b, time)
   Moment { time, a, b, gap: block.gap(a, b) }
 }
 
 // The hinges between the parts that are turning just after this time.
-fn Encounter.turns(self, time: F64) -> List<Turn> {
+fn Encounter.turns(self, time: Samples) -> List<Turn> {
   @turns_above(@pair.a, @pair.above_a, time) + @turns_above(@pair.b, @pair.above_b, time)
 }
 
-fn Encounter.turns_above(self, part: Size, hinges: [Size], time: F64) -> List<Turn> {
+fn Encounter.turns_above(self, part: Size, hinges: [Size], time: Samples) -> List<Turn> {
   var turns = List<Turn>(), reach = @satellite.shape(part).radius()
   for index, hinge in hinges {
-    if @tracks[hinge].turning_time() is some((start, end)) and start <= time < end {
+    if @tracks[hinge].turning_span() is some((start, end)) and start <= time < end {
       turns.push(Turn {
         line: @place(hinge, hinges[index..], time).axes[0],
         radians_per_sample: @tracks[hinge].degrees_per_sample().to_radians(),
@@ -122,7 +123,7 @@ pub fn parts_graze(satellite: Craft, tracks: [Track], a: Size, b: Size, depths: 
   pair = Pair(satellite, a, b)
   encounter = Encounter { satellite, tracks, pair }
   starts_and_stops = pair.hinges()
-    .filter_map(hinge => tracks[hinge].turning_time())
+    .filter_map(hinge => tracks[hinge].turning_span())
     .flat_map(((start, end)) => [start, end])
 
   var from = encounter.at(0)

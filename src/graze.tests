@@ -16,7 +16,7 @@ fn any_scene(seed: u32, scale: F64) -> Scene {
   satellite = design.parse(draft.file()).satellite
   var tracks = specimens.unstarted_tracks(satellite, step)
   samples = tracks.map(_ => rng.below(3) * rng.below(10))
-  for hinge, sample in samples { tracks[hinge].start = sample }
+  for hinge, sample in samples { tracks[hinge].start = units.time_at(step, sample) }
   Scene { draft, satellite, tracks, starts: samples.map(sample => drafts.as_float(step * sample)) }
 }
 

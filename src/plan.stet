@@ -22,7 +22,7 @@ pub type Deployment {
   claim search.is_order_of(@order, @timeline.tracks.size)
   claim every motion in @timeline.tracks { motion.start is not none }
   claim if @flight_timer is some(clock) {
-    every motion in @timeline.tracks { clock.is_on_tick(motion) }
+    every motion in @timeline.tracks { clock.starts_on_tick(motion) }
   }
 
 pub type Outcome =
@@ -68,19 +68,19 @@ spec fn is_checked(satellite: Craft, tracks: [Track], sample: Int) -> Bool {
     and no_panel_overlaps(satellite, satellite.pose(tracks, sample))
 }
 
-// The steps are shared among the cores in batches, since a slow hinge can make millions of them.
+// The samples are shared among the cores in batches, since a slow hinge can make millions of them.
 const batch_size = 1000
 
 fn batch_is_clear(satellite: Craft, planned: Timeline, batch: Size) -> Bool {
   require planned.tracks.size == satellite.panels.size
 
   claim if result {
-    every sample in 0..=planned.end() {
+    every sample in 0..=planned.last_sample() {
       if sample / batch_size == batch { is_checked(satellite, planned.tracks, sample) }
     }
   }
 
-  for sample in batch * batch_size..min((batch + 1) * batch_size, planned.end() + 1) {
+  for sample in batch * batch_size..min((batch + 1) * batch_size, planned.last_sample() + 1) {
     if not is_clear_at(satellite, planned.tracks, sample) { return false }
   }
 
@@ -88,12 +88,12 @@ fn batch_is_clear(satellite: Craft, planned: Timeline, batch: Size) -> Bool {
 }
 
 spec fn covers_move(batches: Set<Size>, motion: Track) -> Bool {
-  motion.start is not some(start)
-    or every batch in start / batch_size..=motion.end() / batch_size { batches.has(batch) }
+  motion.first_sample() is not some(start)
+    or every batch in start / batch_size..=motion.last_sample() / batch_size { batches.has(batch) }
 }
 
-// The first batch, and each in which a hinge may turn. A timer can leave billions of steps between
-// them, which all have the pose of the last that was checked.
+// The first batch, and each in which a hinge may turn. A timer can leave billions of samples
+// between them, which all have the pose of the last that was checked.
 fn busy_batches(tracks: [Track]) -> Set<Size> {
   claim result.has(0)
   claim every motion in tracks { covers_move(result, motion) }
@@ -102,10 +102,10 @@ fn busy_batches(tracks: [Track]) -> Set<Size> {
   for done, motion in tracks {
     invariant every earlier in tracks[..done] { covers_move(batches, earlier) }
 
-    start = motion.start else continue
+    start = motion.first_sample() else continue
     first = start / batch_size
     spec before = batches
-    for batch in first..motion.end() / batch_size + 1 {
+    for batch in first..motion.last_sample() / batch_size + 1 {
       invariant every other: Size {
         if before.has(other) or first <= other < batch { batches.has(other) }
       }
@@ -117,22 +117,22 @@ fn busy_batches(tracks: [Track]) -> Set<Size> {
   batches
 }
 
-// The last step so far that some hinge may have turned to reach, or else the first.
+// The last sample so far that some hinge may have turned to reach, or else the first.
 spec fn last_busy(tracks: [Track], sample: Int) -> Int {
   require sample >= 0
 
   claim 0 <= result <= sample
-  claim result == 0 or any motion in tracks { motion.is_moving(result - 1) }
+  claim result == 0 or any motion in tracks { motion.may_turn_after(result - 1) }
   claim every motion in tracks { motion.angle_at(result) == motion.angle_at(sample) }
   decreases sample
 
-  if sample == 0 or any motion in tracks { motion.is_moving(sample - 1) } { return sample }
+  if sample == 0 or any motion in tracks { motion.may_turn_after(sample - 1) } { return sample }
   last_busy(tracks, sample - 1)
 }
 
 proof fn is_in_a_busy_batch(tracks: [Track], batches: Set<Size>, sample: Int) {
   require batches.has(0), every motion in tracks { covers_move(batches, motion) }
-  require sample == 0 or any motion in tracks { motion.is_moving(sample - 1) }
+  require sample == 0 or any motion in tracks { motion.may_turn_after(sample - 1) }
 
   claim batches.has(sample / batch_size)
 }
@@ -141,7 +141,7 @@ fn is_clear(satellite: Craft, planned: Timeline) -> Bool {
   require planned.tracks.size == satellite.panels.size
 
   claim if result {
-    every sample in 0..=planned.end() {
+    every sample in 0..=planned.last_sample() {
       no_panel_overlaps(satellite, satellite.pose(planned.tracks, sample))
     }
   }
@@ -152,7 +152,7 @@ fn is_clear(satellite: Craft, planned: Timeline) -> Bool {
     parallel.filled_by(batches.size, at => batch_is_clear(satellite, planned, batches[at]))
   if are_clear.has(false) { return false }
 
-  prove every sample in 0..=planned.end() {
+  prove every sample in 0..=planned.last_sample() {
     no_panel_overlaps(satellite, satellite.pose(planned.tracks, sample))
   } by {
     spec checked = last_busy(planned.tracks, sample)
@@ -188,7 +188,7 @@ pub fn one_at_a_time(satellite: Craft, step: Step, order: [Size]) -> List<Track>
   claim if is_whole { follow_in_turn(result, order) }
 
   var tracks = satellite.panels.map(panel => panel.track(step))
-  var start = 0
+  var start: Time = 0
   for done, hinge in order {
     invariant start == if done == 0 { 0 } else { tracks[order[done - 1]].end() }
 
@@ -220,7 +220,8 @@ spec fn is_real(clash: Clash, satellite: Craft, parts: [Block]) -> Bool {
     and block.gap(parts[clash.a], parts[clash.b]) < -0.0004
 }
 
-// The search skips steps and reuses old answers, so its clash is looked for again in a whole pose.
+// The search skips samples and reuses old answers, so its clash is looked for again in a whole
+// pose.
 fn confirm_clash(satellite: Craft, tracks: [Track], clash: Clash) {
   parts = satellite.pose(tracks, clash.sample)
   is_pair = clash.a < min(clash.b, satellite.panels.size)
@@ -270,7 +271,7 @@ fn find_order(sweeper: Sweeper, step: Step) -> Finding {
 pub fn plan(sweeper: Sweeper, step: Step, motors: Motors, flight_timer: Timer? = none) -> Outcome {
   // Nothing overlaps at any sample.
   claim if succeeds and result is :clear(found) {
-    every sample in 0..=found.timeline.end() {
+    every sample in 0..=found.timeline.last_sample() {
       no_panel_overlaps(sweeper.satellite, sweeper.satellite.pose(found.timeline.tracks, sample))
     }
   }
@@ -280,7 +281,8 @@ pub fn plan(sweeper: Sweeper, step: Step, motors: Motors, flight_timer: Timer? =
   claim if succeeds and result is :clear(found) {
     every hinge, panel in sweeper.satellite.panels {
       found.timeline.tracks[hinge].angle_at(0) == units.fine(panel.stowed)
-        and found.timeline.tracks[hinge].angle_at(found.timeline.end()) == units.fine(panel.open)
+        and found.timeline.tracks[hinge].angle_at(found.timeline.last_sample())
+          == units.fine(panel.open)
         and found.timeline.tracks[hinge].step == step
         and found.timeline.tracks[hinge].pace == panel.pace
     }
@@ -289,7 +291,9 @@ pub fn plan(sweeper: Sweeper, step: Step, motors: Motors, flight_timer: Timer? =
   // The motor limit is never exceeded.
   claim if succeeds and result is :clear(found) { found.timeline.motors == motors }
   claim if succeeds and result is :clear(found) {
-    every time: Time { timeline.moving_at(found.timeline.tracks, time) <= motors }
+    every time: Time {
+      timeline.motors_in_use(found.timeline.tracks, time) <= motors
+    }
   }
 
   // The starts are on the ticks of the timer that was asked for.

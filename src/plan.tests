@@ -15,7 +15,7 @@ test "each way of being blocked is told apart" {
   expect plan(Sweeper(twins), 1, 1) is :stowed_overlap(Clash { a: 0, b: 1, .. })
 }
 
-test "the final check refuses a clash partway, or at the very last step" {
+test "the final check refuses a clash partway, or at the very last sample" {
   satellite = flap_and_cube(each(0.0, 53.5))
   swing = Timeline(satellite.panels, 5, 1).with_start(0, 0) else panic("the motor is free")
   expect not is_clear(satellite, swing)
@@ -23,14 +23,14 @@ test "the final check refuses a clash partway, or at the very last step" {
 
 test "the final check refuses a clash on either side of the end of a batch" {
   satellite = flap_and_cube(50)
-  start = each(batch_size - 2..batch_size + 1)
+  start = units.time_at(90, each(batch_size - 2..batch_size + 1))
   jump = Timeline(satellite.panels, 90, 1).with_start(0, start) else panic("the motor is free")
   expect not is_clear(satellite, jump) and is_clear(flap_and_cube(60), jump)
 }
 
 test "the final check passes over a long wait, and refuses a clash after it" {
   satellite = flap_and_cube(each(0.0, 50.0))
-  start = 1_000_000_000_000 - each(0, 1, 9, 18)
+  start = units.time_at(5, 1_000_000_000_000 - each(0, 1, 9, 18))
   late = Timeline(satellite.panels, 5, 1).with_start(0, start) else panic("the motor is free")
   expect not is_clear(satellite, late) and is_clear(flap_and_cube(60), late)
 }
@@ -94,8 +94,8 @@ test "a plan keeps every rule" (seed: u32, motors: FewMotors) {
   satellite = specimens.random_craft(seed, 6)
   :clear(found) = plan(Sweeper(satellite), 2, motors) else return
   tracks = found.timeline.tracks
-  end = found.timeline.end()
-  expect end <= tracks.sum(motion => motion.duration())
+  end = found.timeline.last_sample()
+  expect end <= tracks.sum(motion => motion.duration_in_samples())
   expect tracks.map(motion => motion.angle_at(end))
     == satellite.panels.map(panel => units.fine(panel.open))
   for sample in 0..=end {
@@ -150,5 +150,5 @@ test "a move that a tick would put in an overlap at a sample waits for the first
   (period, start): (timer.Period, timer.Seconds) = each((0.05, 3.1), (0.61, 3.66), (3.05, 6.1))
   clock = Timer(period, 30)
   :clear(found) = plan(Sweeper(satellite), 1, 1, clock) else panic("it's clear without a timer")
-  expect clock.time_of(found.timeline.tracks[1]) == start
+  expect found.timeline.tracks[1].start is some(time) and clock.seconds_at(time) == start
 }

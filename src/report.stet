@@ -30,9 +30,9 @@ pub fn Stopwatch.new(described: Design, given: Answer) -> Stopwatch {
   step = given.step
   var watch = Stopwatch { step, degrees_per_second: described.degrees_per_second, places: 2 }
   :clear(found) = given.outcome else return watch
-  var times = found.timeline.tracks.map(motion => motion.end_time())
+  var times = found.timeline.tracks.map(motion => motion.end())
   if found.flight_timer is none {
-    times += found.timeline.tracks.filter_map(motion => motion.start_time())
+    times += found.timeline.tracks.filter_map(motion => motion.start)
   }
 
   one_sample = watch.exact(units.time_at(step, 1))
@@ -53,19 +53,14 @@ pub fn Stopwatch.new(described: Design, given: Answer) -> Stopwatch {
 // The moves, if each starts at the time that's read from its row.
 pub fn Stopwatch.as_printed(self, tracks: [Track]) -> List<Track> {
   tracks.map(motion => {
-    time = motion.start_time() else panic("every hinge of a deployment starts")
+    time = motion.start else panic("every hinge of a deployment starts")
     printed = @number(time).to_float() else panic("it's a number")
-    late = (printed - @exact(time)) * @degrees_per_second * 1000 * F64(units.lag_units)
-    (start, lag) =
-      units.sample_and_lag(@step, time + (late.round().to_int() else panic("it's under a step")))
-    Track { ..motion, start, lag }
+    late = units.rounded_time_to_turn((printed - @exact(time)) * @degrees_per_second)
+    Track { ..motion, start: time + late }
   })
 }
 
-fn Stopwatch.exact(self, time: Time) -> F64 {
-  (samples, lag) = units.sample_and_lag(@step, time)
-  (F64(samples) * units.as_float(@step) + F64(lag)) / @degrees_per_second
-}
+fn Stopwatch.exact(self, time: Time) -> F64 { units.in_degrees(@step, time) / @degrees_per_second }
 
 fn Stopwatch.rounding(self, time: Time) -> F64 {
   (@exact(time).round_to(@places) - @exact(time)).abs()
@@ -122,11 +117,11 @@ fn moves(found: Deployment) -> List<Move> {
   claim every hinge, motion in tracks {
     any move in result {
       move.hinge == hinge
-        and motion.start_time() == move.start
-        and motion.end_time() == move.end
-        and motion.start is some(first_sample)
+        and motion.start == move.start
+        and motion.end() == move.end
+        and motion.first_sample() is some(first_sample)
         and motion.angle_at(first_sample) == units.fine(move.from)
-        and motion.angle_at(motion.end()) == units.fine(move.to)
+        and motion.angle_at(motion.last_sample()) == units.fine(move.to)
     }
   }
 
@@ -134,13 +129,15 @@ fn moves(found: Deployment) -> List<Move> {
 
   // A row lasts as long as the move would from time 0, wherever it starts.
   claim every move in result {
-    move.end - move.start == Track { ..tracks[move.hinge], start: 0, lag: 0 }.end_time()
+    move.end - move.start == Track { ..tracks[move.hinge], start: 0 }.end()
   }
 
   // With a timer, a row starts at a whole number of ticks, and that's the start that was checked.
   claim if found.flight_timer is some(clock) {
     every move in result {
-      move.tick is some(time) and clock.starts_at(tracks[move.hinge], time)
+      move.tick is some(time)
+        and tracks[move.hinge].start is some(start)
+        and clock.is_tick(time, start)
     }
   }
 
@@ -151,9 +148,9 @@ fn moves(found: Deployment) -> List<Move> {
 
   by_hinge = List.filled_by(found.timeline.tracks.size, hinge => {
     motion = found.timeline.tracks[hinge]
-    start = motion.start_time() else panic("every hinge of a deployment starts")
-    tick = found.flight_timer?.time_of(motion)
-    Move { hinge, start, tick, end: motion.end_time(), from: motion.stowed, to: motion.open }
+    start = motion.start else panic("every hinge of a deployment starts")
+    tick = found.flight_timer?.seconds_at(start)
+    Move { hinge, start, tick, end: motion.end(), from: motion.stowed, to: motion.open }
   })
 
   by_hinge.sorted_by(move => (move.start, found.order.find(move.hinge) else panic("it's there")))
@@ -162,8 +159,7 @@ fn moves(found: Deployment) -> List<Move> {
 fn deployment_lines(described: Design, watch: Stopwatch, found: Deployment) -> List<Text> {
   satellite = described.satellite
   tracks = found.timeline.tracks
-  alone =
-    total(described, watch, units.time_at(watch.step, tracks.sum(motion => motion.duration())))
+  alone = total(described, watch, tracks.sum(motion => motion.duration()))
   width = max(9, watch.seconds(timeline.last_end(tracks)).size)
   var lines: List<Text> = [
     "One at a time, it takes {alone}: {names(satellite, found.order)}.",
@@ -184,7 +180,7 @@ fn deployment_lines(described: Design, watch: Stopwatch, found: Deployment) -> L
     )
   }
 
-  samples = (found.timeline.end() + 1).with_noun("step", "steps")
+  samples = (found.timeline.last_sample() + 1).with_noun("step", "steps")
   lines + ["", "Nothing overlaps at any of {samples}, {degrees(watch.step)} apart."]
 }
 

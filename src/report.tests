@@ -108,9 +108,9 @@ fn expect_true_schedule(draft: Draft, step: Step, found: Deployment, lines: [Tex
   expect rows.size == draft.panels.size
   for hinge, leaf in draft.panels {
     motion = found.timeline.tracks[hinge]
-    start = motion.start else panic("every hinge starts")
+    start = motion.first_sample() else panic("every hinge starts")
     expect rows[hinge]
-      == Printed { hinge, start, end: motion.end(), from: leaf.stowed, to: leaf.open }
+      == Printed { hinge, start, end: motion.last_sample(), from: leaf.stowed, to: leaf.open }
   }
 
   end = rows.map(move => move.end).max() else panic("there are panels")

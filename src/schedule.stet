@@ -31,7 +31,7 @@ fn round_up(time: Time, interval: Time) -> Time { (time + interval - 1) / interv
 fn next_start(planned: Timeline, interval: Time, after: Time) -> Time {
   var next = round_up(after + 1, interval)
   for motion in planned.tracks {
-    if motion.end_time() > after { next = min(next, motion.end_time()) }
+    if motion.end() > after { next = min(next, motion.end()) }
   }
 
   next
@@ -75,8 +75,8 @@ fn Suspects.try_start(
   time: Time,
   edit left: Int,
 ) -> Trial {
-  (start, lag) = units.sample_and_lag(planned.tracks[hinge].step, time)
-  tried = planned.with_start(hinge, start, lag) else return :no_motor
+  tried = planned.with_start(hinge, time) else return :no_motor
+  start = units.sample_until(planned.tracks[hinge].step, time)
 
   // After all of the others, it's the order's own move, which takes the same path at any speed.
   has_one_path = @sweeper.satellite.has_exact_speed() or time >= timeline.last_end(planned.tracks)
@@ -102,17 +102,17 @@ fn add_move(
   claim result.tracks == planned.tracks.with_item_at(hinge, Track {
     ..planned.tracks[hinge],
     start: result.tracks[hinge].start,
-    lag: result.tracks[hinge].lag,
   })
 
-  claim if flight_timer is some(clock) { clock.is_on_tick(result.tracks[hinge]) }
+  claim if flight_timer is some(clock) { clock.starts_on_tick(result.tracks[hinge]) }
 
   var suspects = Suspects { sweeper, pairs: sweeper.pairs_across[hinge] }
   one_sample = units.time_at(step, 1)
   var due: Time = 0
 
   // Long ticks are all tried. Short ones only are once the move could have started but for them.
-  var tries_each_tick = flight_timer is some(clock) and clock.spans(step, interval_samples(step))
+  var tries_each_tick =
+    flight_timer is some(clock) and clock.interval() >= units.time_at(step, interval_samples(step))
   loop {
     start = flight_timer?.start_from(due) else due
     match take suspects.try_start(planned, hinge, start, edit left) {
@@ -121,7 +121,8 @@ fn add_move(
       :clashes(motion) => if flight_timer is not none { skips.push(motion) }
     }
 
-    // With a lag, the move is sampled at angles that the search skipped. Some tick has none.
+    // From between two samples, the move is sampled at angles that the search skipped. But some
+    // tick is on a sample.
     if start >= timeline.last_end(planned.tracks) and start % one_sample == 0 {
       panic("the search found this move clear after the earlier ones")
     }
@@ -153,7 +154,7 @@ pub fn overlap_moves(
   claim result.timeline.motors == motors
   claim every hinge in order { result.timeline.tracks[hinge].start is not none }
   claim if flight_timer is some(clock) {
-    every hinge in order { clock.is_on_tick(result.timeline.tracks[hinge]) }
+    every hinge in order { clock.starts_on_tick(result.timeline.tracks[hinge]) }
   }
 
   var planned = Timeline(sweeper.satellite.panels, step, motors), left = schedule_allowance

@@ -2,12 +2,14 @@ import ./craft { Craft }
 import ./design
 import ./drafts { Draft, Leaf }
 import ./graze
-import ./specimens
+import ./specimens { time_of }
 import ./timer { Period, Seconds }
 
-fn starts(satellite: Craft, order: [Size], motors: Motors) -> List<Size> {
+// In samples, which are 1° apart.
+fn starts(satellite: Craft, order: [Size], motors: Motors) -> List<F64> {
   overlap_moves(Sweeper(satellite), order, 1, motors).timeline.tracks
     .filter_map(motion => motion.start)
+    .map(time => units.in_samples(1, time))
 }
 
 test "moves that are out of each other's way share the motors" {
@@ -28,7 +30,7 @@ test "a move waits only until there's room, and not until the one in its way has
   samples = List.filled_by(270, sample => sample)
   var tracks = overlap_moves(Sweeper(satellite), [0, 1, 2], 1, 3).timeline.tracks
   expect tracks[0].start == 0 and tracks[2].start == 0
-  expect tracks[1].start is some(tip) and 0 < tip < 90
+  expect tracks[1].start is some(tip) and 0 < tip < time_of(90)
   expect samples.all(sample => not specimens.has_clash(satellite, tracks, sample))
 
   tracks[1].start = 0
@@ -40,8 +42,9 @@ test "a move starts at the first multiple of 5° that's clear" {
   satellite = design.parse(kestrel.replace(`"length": 280`, "\"length\": {length}")).satellite
   var tracks = overlap_moves(Sweeper(satellite), [0, 1], 1, 2).timeline.tracks
   found = tracks[1].start else panic("it was given a start")
-  expect found % 5 == 0
-  for start in 0..=found by 5 {
+  expect found % time_of(5) == 0
+  for first_sample in 0..=units.sample_until(1, found) by 5 {
+    start = units.time_at(1, first_sample)
     tracks[1].start = start
     clashes = List.filled_by(270, sample => specimens.has_clash(satellite, tracks, sample))
     expect clashes.has(true) == (start < found)
@@ -72,7 +75,7 @@ test "the final check refuses a schedule that's only clear at the stated speeds"
   satellite = east_wing(100, 100, 2)
   var tracks = overlap_moves(Sweeper(satellite), [0, 1], 1, 2).timeline.tracks
   expect not graze.may_graze(satellite, tracks)
-  tracks[1].start = 60
+  tracks[1].start = time_of(60)
   expect graze.may_graze(satellite, tracks)
     and not graze.has_graze(satellite, tracks, graze.together)
 }
@@ -106,14 +109,14 @@ test "a start that takes too much work to settle is passed over for a later one"
     tracks[7].start else panic("it was given a start")
   })
 
-  expect found[0] < found[1] < planned.end()
+  expect found[0] < found[1] < timeline.last_end(planned.tracks)
 }
 
 // At 30° a second, with a step of 1°.
 fn timed_starts(satellite: Craft, order: [Size], motors: Motors, period: Period) -> List<Seconds> {
   clock = Timer(period, 30)
   planned = overlap_moves(Sweeper(satellite), order, 1, motors, clock).timeline
-  order.map(hinge => clock.time_of(planned.tracks[hinge]))
+  order.map(hinge => clock.seconds_at(planned.tracks[hinge].start else panic("it has a start")))
 }
 
 fn flaps_in_a_row(angles: [units.Angle]) -> Craft {

@@ -9,7 +9,7 @@ fn model_clash(satellite: Craft, opened: [Size], hinge: Size) -> Int? {
   var tracks = specimens.unstarted_tracks(satellite, step)
   for done in opened { tracks[done] = Track.held(satellite.panels[done].open) }
   tracks[hinge].start = 0
-  for sample in 0..=tracks[hinge].end() {
+  for sample in 0..=tracks[hinge].last_sample() {
     if specimens.has_clash(satellite, tracks, sample) { return sample }
   }
 

@@ -15,7 +15,7 @@ pub fn first_hidden_overlap(sweeper: Sweeper, found: Deployment) -> Clash? {
   for hinge in found.order {
     motion = found.timeline.tracks[hinge]
     if not found.skips[hinge].is_empty() {
-      alone[hinge] = Track { ..motion, start: 0, lag: 0 }
+      alone[hinge] = Track { ..motion, start: 0 }
       pairs = sweeper.pairs_across[hinge]
         .map(index => sweeper.pairs[index])
         .filter(pair => graze.parts_graze(satellite, alone, pair.a, pair.b, graze.alone))

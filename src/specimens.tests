@@ -4,7 +4,7 @@ import ./block { Block, Vec, vec }
 import ./craft { Craft, Fixture, Panel, Seat, Side }
 import ./pace { Pace }
 import ./track { Track }
-import ./units { Angle, Lag, Step }
+import ./units { Angle, Degrees, Step, Time }
 
 pub fn body() -> Fixture {
   Fixture { name: "body", block: Block.upright(vec(0, 0, 0), [100.0, 100.0, 100.0]) }
@@ -30,7 +30,7 @@ fn random_side(edit rng: random.Rng, axis: Int) -> Side {
   Side { axis, sign: if rng.below(2) == 0 { 1 } else { -1 } }
 }
 
-fn random_angle(edit rng: random.Rng) -> Angle { units.Degrees.units(rng.below(73) * 2500) }
+fn random_angle(edit rng: random.Rng) -> Angle { Degrees.units(rng.below(73) * 2500) }
 
 fn random_panel(edit rng: random.Rng, earlier: [Panel]) -> Panel {
   choice = rng.below(earlier.size + 2)
@@ -117,7 +117,11 @@ pub fn pace_of(speed: Hundredths, tolerance: pace.Tolerance = 0) -> Pace {
   Pace { speed, fastest: 100, tolerance }
 }
 
-// Often none at all.
-pub fn any_lag(edit rng: random.Rng, step: Step) -> Lag {
-  if rng.chance(0.5) { 0 } else { Lag.units(rng.below(step.units * units.lag_units)) }
+// Often right on the sample, and otherwise some time before the next.
+pub fn any_time_from(edit rng: random.Rng, step: Step, sample: Size) -> Time {
+  delay = if rng.chance(0.5) { 0 } else { rng.below(Int(units.time_to_turn(step))) }
+  units.time_at(step, sample) + delay
 }
+
+// The time in which the fastest hinge turns this far.
+pub fn time_of(degrees: Degrees) -> Time { i128(degrees.units) * 10_000_000 }

@@ -85,7 +85,7 @@ test "the place where two parts meet is in view, if it is from any side" {
     satellite = design.parse(draft.file()).satellite
     shown = Film(satellite, 1, plan.plan(Sweeper(satellite), 1, 1))
     clash = shown.clash else continue
-    parts = satellite.pose(shown.tracks, shown.end)
+    parts = satellite.pose(shown.tracks, shown.last_sample)
     if not sides.any(view => can_see_contact(parts, clash, view)) { continue }
     expect can_see_contact(parts, clash, best_view(parts, clash))
     if not can_see_contact(parts, clash, View {}) { hidden_at_first += 1 }

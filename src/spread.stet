@@ -7,6 +7,7 @@ import ./block { Block, Placement, Vec }
 import ./craft { Craft }
 import ./sweep { Pair }
 import ./track { Track }
+import ./units { Samples }
 
 // An overlap that's deeper than `always_found` is, and one that's shallower than `never_found`
 // isn't. Without a margin between them, a cell could be halved forever.
@@ -249,14 +250,14 @@ fn settle(
   :clear
 }
 
-fn span_at(motion: Track, time: F64) -> Span {
+fn span_at(motion: Track, time: Samples) -> Span {
   Span(
     motion.steady_angle(time, motion.pace.least_factor()),
     motion.steady_angle(time, motion.pace.most_factor()),
   )
 }
 
-fn whole_cell(motions: [Track], from: F64, to: F64) -> Cell {
+fn whole_cell(motions: [Track], from: Samples, to: Samples) -> Cell {
   cell = motions.map(motion => Range { first: span_at(motion, from), last: span_at(motion, to) })
   if cell.count(range => range.first != range.last) > 1 { return cell }
 
@@ -283,10 +284,10 @@ pub fn examine(
   motions = pair.hinges().map(hinge => tracks[hinge])
 
   // From each of these times to the next, every span changes at a steady rate.
-  var times: List<F64> = [F64(from)]
+  var times: List<Samples> = [F64(from)]
   for motion in motions {
     for factor in [motion.pace.least_factor(), motion.pace.most_factor()] {
-      (start, end) = motion.turning_time(factor) else continue
+      (start, end) = motion.turning_span(factor) else continue
       times += [start, end].filter(time => time > F64(from))
     }
   }

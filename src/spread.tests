@@ -16,7 +16,7 @@ fn any_scene(edit rng: random.Rng, panel_count: Int, scale: F64) -> Scene {
   tolerance = [0, 1, 10, 50][rng.below(4)]
   var tracks = specimens.unstarted_tracks(satellite, 7)
   for edit motion in tracks {
-    motion.start = rng.below(3) * rng.below(10)
+    motion.start = units.time_at(7, rng.below(3) * rng.below(10))
     motion.pace = specimens.pace_of(rng.between(30, 100), tolerance)
   }
 
@@ -38,7 +38,7 @@ fn Scene.parts(self, time: F64, shares: [F64]) -> List<Block> {
   @draft.parts(List.filled_by(@tracks.size, hinge => {
     motion = @tracks[hinge]
     percent = 100 + F64(motion.pace.tolerance) * (2 * shares[hinge] - 1)
-    elapsed = max(time - F64(motion.start else panic("they all start")), 0)
+    elapsed = max(time - F64(motion.first_sample() else panic("they all start")), 0)
     turned = min(elapsed * 7 * F64(motion.pace.speed) * percent / 10_000, @draft.travel(hinge))
     F64(motion.stowed) + if motion.open > motion.stowed { turned } else { -turned }
   }))

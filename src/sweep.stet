@@ -1,4 +1,4 @@
-// Finds the first sample at which two parts clash, without having to look at every step.
+// Finds the first sample at which two parts clash, without having to look at every one.
 import ./block { Block }
 import ./craft { Craft }
 import ./track { Track }
@@ -94,10 +94,10 @@ pub fn Sweeper.first_clash(self, pair: Pair, tracks: [Track], from: Int) -> Clas
     var next_start: Int? = none
     for hinge in hinges {
       motion = tracks[hinge]
-      if motion.is_turning(sample) {
+      if motion.angle_changes_after(sample) {
         speed += @reaches[hinge] * motion.degrees_per_sample().to_radians()
-      } else if motion.start is some(start) and start > sample {
-        next_start = min(start, next_start else start)
+      } else if motion.first_sample() is some(first) and first > sample {
+        next_start = min(first, next_start else first)
       }
     }
 

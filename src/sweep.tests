@@ -10,13 +10,15 @@ test "skipping ahead finds the same clash as trying every sample" (seed: u32, st
   satellite = specimens.random_craft(seed, 5)
   var tracks = specimens.unstarted_tracks(satellite, 2), rng = random.new(seed)
   for hinge, start in starts {
-    tracks[hinge].start = start
+    if start is some(sample) {
+      tracks[hinge].start = specimens.any_time_from(edit rng, 2, sample)
+    }
+
     if rng.chance(0.5) {
       tracks[hinge].pace = specimens.pace_of(rng.between(30, 100), 20)
     }
   }
 
-  for edit motion in tracks { motion.lag = specimens.any_lag(edit rng, 2) }
   poses = List.filled_by(120 + 300 + 2, sample => satellite.pose(tracks, sample))
   sweeper = Sweeper(satellite)
   for pair in sweeper.pairs {

@@ -1,7 +1,7 @@
 // The flight computer's timer. A tick may fall anywhere between two samples.
 import ./pace { Speed }
 import ./track { Track }
-import ./units { Step, Time, lag_units }
+import ./units { Time }
 
 pub type Seconds = Decimal(2)
 pub type Period = Seconds where 0.01 <= it <= 10, "must be 0.01 to 10"
@@ -10,7 +10,7 @@ pub type Period = Seconds where 0.01 <= it <= 10, "must be 0.01 to 10"
 const speed_places = 19
 type SpeedUnits = i128 where 10_000_000_000_000_000 <= it <= 1_000_000_000_000_000_000_000_000
 
-// Units of Seconds times SpeedUnits, in one unit of Lag.
+// Units of Seconds times SpeedUnits, in one unit of Time.
 const scale = 100_000_000_000
 
 pub data Timer { period: Period, fastest: SpeedUnits }
@@ -21,9 +21,9 @@ pub fn Timer.new(period: Period, fastest: Speed) -> Timer {
   Timer { period, fastest: pace.in_units(fastest, speed_places) }
 }
 
-fn Timer.moment_of(self, tick: i128) -> Time { tick * @period.units * @fastest / scale }
+fn Timer.time_of(self, tick: i128) -> Time { tick * @period.units * @fastest / scale }
 
-// The first tick that's at this moment or after it.
+// The number of the first tick at or after this time.
 fn Timer.tick_from(self, earliest: Time) -> i128 {
   per_tick = @period.units * @fastest
   (earliest * scale + per_tick - 1) / per_tick
@@ -43,30 +43,25 @@ pub fn Timer.start_from(self, earliest: Time) -> Time {
 
   tick = @tick_from(earliest)
   proof is_a_tick(self, tick)
-  @moment_of(tick)
+  @time_of(tick)
 }
 
-// Whether a tick lasts at least this many samples.
-pub fn Timer.spans(self, step: Step, samples: Size) -> Bool {
-  @moment_of(1) >= units.time_at(step, samples)
+// The time from one tick to the next, rounded down.
+pub fn Timer.interval(self) -> Time { @time_of(1) }
+
+// Whether these seconds are a whole number of ticks, and are the same moment as this time.
+pub spec fn Timer.is_tick(self, seconds: Seconds, time: Time) -> Bool {
+  seconds.units % @period.units == 0 and time == seconds.units * @fastest / scale
 }
 
-// Whether the hinge starts at this time, and that's a whole number of ticks.
-pub spec fn Timer.starts_at(self, motion: Track, time: Seconds) -> Bool {
-  time.units % @period.units == 0
-    and motion.start is some(start)
-    and start * motion.step.units * lag_units + motion.lag.units == time.units * @fastest / scale
-}
-
-pub spec fn Timer.is_on_tick(self, motion: Track) -> Bool {
-  motion.start is some(start)
-    and @has_tick_at(start * motion.step.units * lag_units + motion.lag.units)
-}
-
-spec fn Timer.has_tick_at(self, time: Int) -> Bool {
+pub spec fn Timer.has_tick_at(self, time: Int) -> Bool {
   any tick: i128 {
     tick >= 0 and time == tick * @period.units * @fastest / scale
   }
+}
+
+pub spec fn Timer.starts_on_tick(self, motion: Track) -> Bool {
+  motion.start is some(start) and @has_tick_at(start)
 }
 
 proof fn is_a_tick(clock: Timer, tick: i128) {
@@ -75,10 +70,9 @@ proof fn is_a_tick(clock: Timer, tick: i128) {
   claim clock.has_tick_at(tick * clock.period.units * clock.fastest / scale)
 }
 
-// The time of the tick on which the hinge starts.
-pub fn Timer.time_of(self, motion: Track) -> Seconds {
-  claim if @is_on_tick(motion) { @starts_at(motion, result) }
+// The tick that's at this time, in exact seconds.
+pub fn Timer.seconds_at(self, time: Time) -> Seconds {
+  claim if @has_tick_at(time) { @is_tick(result, time) }
 
-  start = motion.start_time() else panic("the hinge has a start")
-  Seconds.units(Int(@tick_from(start)) * @period.units)
+  Seconds.units(Int(@tick_from(time)) * @period.units)
 }

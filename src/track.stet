@@ -1,97 +1,88 @@
-// How one hinge turns over time. Angles are decimals, and time is in samples.
+// How one hinge turns over time.
+//
+// A move holds a motor from its start to its end, which is long enough at the hinge's slowest. At
+// its stated speed it's only turning for the first part of that, until it's open.
 import ./pace { Pace }
-import ./units { Angle, Degrees, FineDegrees, Lag, Step, Time, as_float, fine, lag_units, time_at }
+import ./units { Angle, Degrees, FineDegrees, Samples, Step, Time, as_float, fine, time_at }
 
-// A hinge with no start stays stowed. One with a lag starts that long after the sample `start`,
-// which is before the next.
-pub data Track {
-  stowed: Angle,
-  open: Angle,
-  step: Step,
-  pace: Pace = Pace {},
-  start: Size? = none,
-  lag: Lag = 0,
-} where 0 <= lag.units < step.units * lag_units
+// A hinge with no start stays stowed. A start needn't be on a sample, but the sample before it has
+// to be a Size.
+pub data Track { stowed: Angle, open: Angle, step: Step, pace: Pace = Pace {}, start: Time? = none }
+  where start is not some(time) or 0 <= time < time_at(step, 1 << 56)
 
 pub fn Track.held(angle: Angle) -> Track { Track { stowed: angle, open: angle, step: 1 } }
 
 fn Track.travel(self) -> Degrees { (@open - @stowed).abs() }
 
-// The number of samples from `start` until the hinge is open, if it waits for this lag and then
-// turns at this percentage of its stated speed. The first and the last may be less than a whole
-// step.
-fn Track.samples_at(self, percent: Int, lag: Lag) -> Size {
-  require 50 <= percent <= 100, 0 <= lag <= @lag
+// How long the hinge takes to open at its stated speed, rounded up.
+fn Track.time_to_open(self) -> Time {
+  claim @pace.speed * (result - 1)
+    < @pace.fastest * units.time_to_turn(@travel())
+    <= @pace.speed * result
 
-  spec needed =
-    @pace.fastest * @travel().units * lag_units * 100 + @pace.speed * lag.units * percent
-  spec each_sample = @pace.speed * @step.units * lag_units * percent
+  (@pace.fastest * units.time_to_turn(@travel()) + @pace.speed - 1) / @pace.speed
+}
+
+// How long the move lasts, wherever it starts: the fewest whole samples in which the hinge would
+// open at its slowest.
+pub fn Track.duration_in_samples(self) -> Size {
+  spec needed = @pace.fastest * units.time_to_turn(@travel()) * 100
+  spec each_sample = @pace.speed * units.time_to_turn(@step) * (100 - @pace.tolerance)
   claim each_sample * (result - 1) < needed <= each_sample * result
 
-  distance = @pace.fastest * @travel().units * lag_units * 100 + @pace.speed * lag.units * percent
-  per_sample = @pace.speed * @step.units * lag_units * percent
+  distance = @pace.fastest * units.time_to_turn(@travel()) * 100
+  per_sample = @pace.speed * units.time_to_turn(@step) * (100 - @pace.tolerance)
   Size((distance + per_sample - 1) / per_sample)
 }
 
-// The number of samples that the move lasts, wherever it starts. That's enough at its slowest.
-pub fn Track.duration(self) -> Size { @samples_at(100 - @pace.tolerance, 0) }
-
-pub fn Track.start_time(self) -> Time? { time_at(@step, try @start, @lag) }
+pub fn Track.duration(self) -> Time { time_at(@step, @duration_in_samples()) }
 
 // When the move ends. The hinge has come to rest by then, whatever its speed.
-pub fn Track.end_time(self) -> Time {
-  if @start is some(start) { time_at(@step, start + @duration(), @lag) } else { 0 }
+pub fn Track.end(self) -> Time {
+  if @start is some(start) { start + @duration() } else { 0 }
 }
 
-pub fn Track.has_motor(self, time: Time) -> Bool {
-  @start_time() is some(start) and start <= time < @end_time()
-}
+// The last sample at or before the move's start.
+pub fn Track.first_sample(self) -> Size? { units.sample_until(@step, try @start) }
 
 // The first sample at or after the move's end.
-pub fn Track.end(self) -> Int {
-  start = @start else return 0
-  start + @duration() + if @lag > 0 { 1 } else { 0 }
+pub fn Track.last_sample(self) -> Int { units.sample_from(@step, @end()) }
+
+pub fn Track.holds_motor(self, time: Time) -> Bool {
+  @start is some(start) and start <= time < @end()
 }
 
-// Whether the hinge may turn between this sample and the next.
-pub fn Track.is_moving(self, sample: Int) -> Bool {
-  @start is some(start) and start <= sample < @end()
+// At the stated speed.
+pub fn Track.is_turning(self, time: Time) -> Bool {
+  @start is some(start) and start <= time < start + @time_to_open()
 }
 
-// Whether it does turn then, at its stated speed.
-pub fn Track.is_turning(self, sample: Int) -> Bool {
-  @open != @stowed and @start is some(start) and start <= sample < start + @samples_at(100, @lag)
-}
-
-// Whether it's turning right at this sample, and not just before the next.
-pub fn Track.is_turning_at(self, sample: Int) -> Bool {
-  @is_turning(sample) and (@lag == 0 or @start != sample)
-}
-
-// How long it has been turning, this many samples after `start`, as the fastest hinge's turning in
-// units of FineDegrees.
-fn Track.elapsed(self, samples: Int) -> i128 {
-  i128(fine(@step).units) * samples - @lag.units * 100
+// Whether the angle at the next sample is different from the one at this.
+pub fn Track.angle_changes_after(self, sample: Int) -> Bool {
+  @open != @stowed
+    and @start is some(start)
+    and start < time_at(@step, sample + 1)
+    and time_at(@step, sample) < start + @time_to_open()
 }
 
 // The angle at the stated speed.
 pub fn Track.angle_at(self, sample: Int) -> FineDegrees {
   claim if sample <= 0 or @start is none { result == fine(@stowed) }
-  claim if @start is not none and sample >= @end() { result == fine(@open) }
+  claim if @start is not none and sample >= @last_sample() { result == fine(@open) }
   claim fine(min(@stowed, @open)) <= result <= fine(max(@stowed, @open))
 
-  proof turns_within_its_move(self)
+  proof opens_within_its_move(self)
   start = @start else return fine(@stowed)
-  if sample <= start { return fine(@stowed) }
-  if not @is_turning(sample) { return fine(@open) }
-  turned = FineDegrees.units(Int(@pace.speed * @elapsed(sample - start) / @pace.fastest))
+  elapsed = time_at(@step, sample) - start
+  if elapsed <= 0 { return fine(@stowed) }
+  if elapsed >= @time_to_open() { return fine(@open) }
+  turned = FineDegrees.units(Int(@pace.speed * elapsed * units.fine_units_per_time / @pace.fastest))
   if @open > @stowed { fine(@stowed) + turned } else { fine(@stowed) - turned }
 }
 
-// The number of samples until the hinge reaches or passes an angle on its way, at the stated speed.
+// How many samples after its start the hinge reaches or passes an angle on its way, at the stated
+// speed.
 pub fn Track.samples_to(self, angle: FineDegrees) -> Size {
-  require @lag == 0
-
   distance = @pace.fastest * (angle - fine(@stowed)).abs().units
   per_sample = @pace.speed * fine(@step).units
   Size((distance + per_sample - 1) / per_sample)
@@ -100,43 +91,51 @@ pub fn Track.samples_to(self, angle: FineDegrees) -> Size {
 // At the stated speed.
 pub fn Track.degrees_per_sample(self) -> F64 { as_float(@step) * @pace.share() }
 
-// When the hinge starts and stops, in samples, if it turns at `factor` times its stated speed. It
-// stops between two, if its last step is a short one.
-pub fn Track.turning_time(self, factor: F64 = 1) -> (F64, F64)? {
-  start = F64(try @start) + F64(@lag.units) / F64(@step.units * lag_units)
+// When the hinge starts and stops turning, at `factor` times its stated speed. It stops between two
+// samples, if its last step is a short one.
+pub fn Track.turning_span(self, factor: F64 = 1) -> (Samples, Samples)? {
+  start = units.in_samples(@step, try @start)
   (start, start + as_float(@travel()) / (@degrees_per_sample() * factor))
 }
 
-// The angle in degrees at any time, in samples, with the hinge turning steadily until it's open.
-pub fn Track.steady_angle(self, time: F64, factor: F64 = 1) -> F64 {
-  (start, end) = @turning_time(factor) else return as_float(@stowed)
-  if time >= end { return as_float(@open) }
+// The angle in degrees at any time, with the hinge turning steadily until it's open.
+pub fn Track.steady_angle(self, time: Samples, factor: F64 = 1) -> F64 {
+  (start, stop) = @turning_span(factor) else return as_float(@stowed)
+  if time >= stop { return as_float(@open) }
   turned = @degrees_per_sample() * factor * max(time - start, 0)
   if @open > @stowed { as_float(@stowed) + turned } else { as_float(@stowed) - turned }
 }
 
-// A hinge never jumps or turns back. Its angle changes just when it counts as turning.
+// Whether this sample and the next are both among the move's, from its first to its last.
+pub spec fn Track.may_turn_after(self, sample: Int) -> Bool {
+  @first_sample() is some(first) and first <= sample < @last_sample()
+}
+
+// A hinge never jumps or turns back, and only turns within its move.
 pub proof fn turns_smoothly(track: Track, sample: Size) {
+  spec time = time_at(track.step, sample)
   spec before = track.angle_at(sample)
   spec after = track.angle_at(sample + 1)
   claim (after.units - before.units).abs() <= fine(track.step).units
   claim if track.open >= track.stowed { after >= before } else { after <= before }
-  claim (after != before) == track.is_turning(sample)
-  claim if track.is_turning(sample) { track.is_moving(sample) }
-  claim if track.is_turning_at(sample) { track.has_motor(time_at(track.step, sample)) }
-  claim if track.pace.tolerance == 0 and track.lag == 0 {
-    track.is_turning(sample) == track.is_moving(sample)
+  claim (after != before) == track.angle_changes_after(sample)
+  claim if track.angle_changes_after(sample) { track.may_turn_after(sample) }
+  claim if track.is_turning(time) { track.holds_motor(time) }
+  claim if track.pace.tolerance == 0
+      and track.start is some(start)
+      and start % units.time_to_turn(track.step) == 0 {
+    track.angle_changes_after(sample) == track.may_turn_after(sample)
   }
 
-  turns_within_its_move(track)
-  if track.start is some(start) and track.is_turning(sample) {
+  opens_within_its_move(track)
+  if track.start is some(start) and track.angle_changes_after(sample) {
     spec speed = track.pace.speed
-    spec time = max(track.elapsed(sample - start), 0)
-    spec more = track.elapsed(sample + 1 - start) - time
-    spec done = speed * time
+    spec elapsed = max(time - start, 0) * units.fine_units_per_time
+    spec more = (time_at(track.step, sample + 1) - start) * units.fine_units_per_time - elapsed
+    spec done = speed * elapsed
     spec rate = speed * more
     spec all_units = fine(track.travel()).units
-    mul_monotonic(100, more, speed)
+    mul_monotonic(units.fine_units_per_time, more, speed)
     mul_monotonic(more, fine(track.step).units, speed)
     quotient_steps(done, rate, track.pace.fastest, fine(track.step).units)
     quotient_bound(done, track.pace.fastest, all_units)
@@ -144,15 +143,11 @@ pub proof fn turns_smoothly(track: Track, sample: Size) {
   }
 }
 
-proof fn turns_within_its_move(track: Track) {
-  claim track.samples_at(100, track.lag) <= track.duration() + if track.lag > 0 { 1 } else { 0 }
+proof fn opens_within_its_move(track: Track) {
+  claim track.time_to_open() <= track.duration()
 
-  spec each_sample = track.pace.speed * track.step.units * lag_units
-  spec needed = track.pace.fastest * track.travel().units * lag_units
-  prove needed <= each_sample * track.duration()
-  prove track.pace.speed * track.lag.units < each_sample
-  prove each_sample * (track.samples_at(100, track.lag) - 1)
-    < needed + track.pace.speed * track.lag.units
+  prove track.pace.fastest * units.time_to_turn(track.travel())
+    <= track.pace.speed * track.duration()
 }
 
 proof fn quotient_steps(total: Int, added: Int, divisor: Int, most: Int) {
@@ -162,19 +157,19 @@ proof fn quotient_steps(total: Int, added: Int, divisor: Int, most: Int) {
 }
 
 // Take any speed that's in range, or faster: `parts` out of `whole` of the stated one. From its end
-// on, the hinge has had time to turn all the way. So it only ever turns while it has a motor.
+// on, the hinge has had time to turn all the way. So it only ever turns while it holds a motor.
 pub proof fn is_open_by_its_end(track: Track, parts: Size, whole: Size, time: Time) {
   require 100 * parts >= (100 - track.pace.tolerance) * whole
 
-  claim if track.start_time() is some(start) and start <= time and not track.has_motor(time) {
+  claim if track.start is some(start) and start <= time and not track.holds_motor(time) {
     track.pace.speed * parts * (time - start)
-      >= (track.open - track.stowed).abs().units * lag_units * track.pace.fastest * whole
+      >= units.time_to_turn((track.open - track.stowed).abs()) * track.pace.fastest * whole
   }
 
-  if track.start_time() is some(start) and start <= time and not track.has_motor(time) {
+  if track.start is some(start) and start <= time and not track.holds_motor(time) {
     spec slowest = 100 - track.pace.tolerance
-    spec needed = track.travel().units * lag_units * track.pace.fastest
-    prove time - start >= track.step.units * lag_units * track.duration()
+    spec needed = units.time_to_turn(track.travel()) * track.pace.fastest
+    prove time - start >= track.duration()
     faster_goes_further(track.pace.speed * (time - start), needed, slowest, parts, whole)
   }
 }
