@@ -1,4 +1,5 @@
 import ./answer { Answer }
+import ./motions
 import ./specimens
 import ./timer { Timer }
 import ./block
@@ -114,7 +115,7 @@ test "both parts of a clash are tinted, and no others" {
   described = design.parse(snagged)
   frame = Frame {
     sample: 0,
-    parts: described.satellite.pose(plan.open_tracks(described.satellite), 0),
+    parts: described.satellite.pose(motions.all_open(described.satellite), 0),
   }
 
   lens = Camera.fit(View {}, frame.parts[3].corners(), vectors.vec2(0, 0), vectors.vec2(99, 99))

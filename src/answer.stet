@@ -2,6 +2,7 @@
 // called clear is clear between the samples too.
 import ./craft { Craft }
 import ./graze
+import ./motions
 import ./plan { Outcome }
 import ./skips
 import ./sweep { Clash, Sweeper }
@@ -26,7 +27,7 @@ pub spec fn is_falsely_clear(satellite: Craft, step: Step, outcome: Outcome) -> 
     and not (graze.is_safe_to_follow(satellite, found.timeline.tracks)
       and graze.no_panel_grazes(
         satellite,
-        plan.one_at_a_time(satellite, step, found.order),
+        motions.one_at_a_time(satellite, step, found.order),
         graze.alone,
       ))
 }
@@ -35,7 +36,7 @@ fn hides_graze(satellite: Craft, step: Step, outcome: Outcome) -> Bool {
   claim result == is_falsely_clear(satellite, step, outcome)
 
   :clear(found) = outcome else return false
-  graze.has_graze(satellite, plan.one_at_a_time(satellite, step, found.order), graze.alone)
+  graze.has_graze(satellite, motions.one_at_a_time(satellite, step, found.order), graze.alone)
     or graze.schedule_grazes(satellite, found.timeline.tracks)
 }
 

@@ -1,6 +1,7 @@
 // The motion that the animation shows: a whole deployment, or an attempt as far as its clash.
 import ./block { Block }
 import ./craft { Craft }
+import ./motions
 import ./plan { Outcome }
 import ./search { Attempt }
 import ./sweep { Clash }
@@ -14,9 +15,9 @@ pub data Film { tracks: List<Track>, last_sample: Size, last_parts: List<Block>,
 pub data Frame { sample: Int, parts: List<Block> }
 
 fn replay(satellite: Craft, step: Step, attempt: Attempt) -> Film {
-  tracks = plan.one_at_a_time(satellite, step, attempt.opened + [attempt.hinge])
+  tracks = motions.one_at_a_time(satellite, step, attempt.opened + [attempt.hinge])
   start = tracks[attempt.hinge].first_sample() else panic("it's last in the order")
-  tried = plan.attempt_tracks(satellite, step, attempt)
+  tried = motions.last_move_of(satellite, step, attempt)
   last_sample =
     start + tracks[attempt.hinge].samples_to(tried[attempt.hinge].angle_at(attempt.clash.sample))
   last_parts = satellite.pose(tried, attempt.clash.sample)
@@ -30,8 +31,8 @@ fn follow(satellite: Craft, tracks: [Track], last_sample: Size, clash: Clash?) -
 pub fn Film.new(satellite: Craft, step: Step, outcome: Outcome) -> Film {
   match outcome {
     :clear(found) => follow(satellite, found.timeline.tracks, found.timeline.last_sample(), none)
-    :stowed_overlap(clash) => follow(satellite, plan.stowed_tracks(satellite), 0, clash)
-    :open_overlap(clash) => follow(satellite, plan.open_tracks(satellite), 0, clash)
+    :stowed_overlap(clash) => follow(satellite, motions.all_stowed(satellite), 0, clash)
+    :open_overlap(clash) => follow(satellite, motions.all_open(satellite), 0, clash)
     :blocked(dead_end) => replay(satellite, step, dead_end.furthest)
   }
 }

@@ -6,7 +6,7 @@ test "a film runs from stowed to open, or to its clash and no further" (seed: u3
   film = Film(satellite, 3, plan.plan(Sweeper(satellite), 3, 2))
   frames = film.frames(satellite, 10)
   last = frames[frames.size - 1]
-  expect frames[0].parts == satellite.pose(plan.stowed_tracks(satellite), 0)
+  expect frames[0].parts == satellite.pose(motions.all_stowed(satellite), 0)
   for sample in 0..film.last_sample {
     expect not specimens.has_clash(satellite, film.tracks, sample)
   }
@@ -14,7 +14,7 @@ test "a film runs from stowed to open, or to its clash and no further" (seed: u3
   if film.clash is some(clash) {
     expect block.gap(last.parts[clash.a], last.parts[clash.b]) < 0
   } else {
-    expect last.parts == satellite.pose(plan.open_tracks(satellite), 0)
+    expect last.parts == satellite.pose(motions.all_open(satellite), 0)
   }
 }
 

@@ -1,6 +1,7 @@
 // With a step that was asked for, only the samples are looked at. A move may then skip a timer's
 // tick for an overlap that it has anyway, and so just put that between two samples.
 import ./graze
+import ./motions
 import ./plan { Deployment }
 import ./sweep { Clash, Sweeper }
 import ./track { Track }
@@ -11,7 +12,7 @@ pub fn first_hidden_overlap(sweeper: Sweeper, found: Deployment) -> Clash? {
   satellite = sweeper.satellite
 
   // Each move was tried with just the ones that come before it in the order.
-  var tried = plan.stowed_tracks(satellite), alone = plan.stowed_tracks(satellite)
+  var tried = motions.all_stowed(satellite), alone = motions.all_stowed(satellite)
   for hinge in found.order {
     motion = found.timeline.tracks[hinge]
     if not found.skips[hinge].is_empty() {

@@ -125,3 +125,16 @@ pub fn any_time_from(edit rng: random.Rng, step: Step, sample: Size) -> Time {
 
 // The time in which the fastest hinge turns this far.
 pub fn time_of(degrees: Degrees) -> Time { i128(degrees.units) * 10_000_000 }
+
+// A flap, with a small cube at this height, halfway out along where the flap opens to.
+pub fn flap_and_cube(height: F64) -> Craft {
+  cube = Fixture { name: "cube", block: Block.upright(block.vec(100, 0, height), [4.0, 4.0, 4.0]) }
+  Craft { panels: [flap(90)], fixtures: [body(), cube] }
+}
+
+// The flap is pressed this far into the body while it's stowed.
+pub fn pressed_flap(depth: F64) -> Craft {
+  var panel = flap(90)
+  panel.mount.at.x -= depth
+  Craft { panels: [panel], fixtures: [body()] }
+}
