@@ -2,18 +2,18 @@
 import markup
 import random
 import vectors
+import ./answer { Answer }
 import ./camera { Camera, View }
 import ./dashboard
 import ./design { Design }
 import ./film { Film, Frame }
-import ./plan { Outcome }
-import ./report { Stopwatch }
+import ./report
 import ./scene
 import ./spotlight
 import ./sunlight
 import ./sweep { Clash }
 import ./timeline
-import ./units { Step }
+import ./units
 
 // The loop has 200 slots of 50 ms. The first frame takes 20 of them, and the last takes 40. The
 // percentages in `style` follow from these.
@@ -91,15 +91,9 @@ fn picture(described: Design, frame: Frame, clash: Clash?, lens: Camera) -> Html
   scene.draw(described.satellite, frame.parts, described.sun, lens)
 }
 
-pub fn svg(
-  described: Design,
-  step: Step,
-  outcome: Outcome,
-  watch: Stopwatch,
-  choice: ViewChoice,
-) -> Text {
+pub fn svg(described: Design, given: Answer, choice: ViewChoice) -> Text {
   satellite = described.satellite
-  shown = Film(satellite, step, outcome)
+  shown = Film(satellite, given.step, given.outcome)
   frames = shown.frames(satellite, frame_count)
   lights = frames.map(frame => sunlight.measure(satellite, frame.parts, described.sun))
   corners = frames.flat_map(frame => frame.parts.flat_map(part => part.corners()))
@@ -108,16 +102,16 @@ pub fn svg(
   var pages = List<Html>()
   for index, frame in frames {
     // The last sample may be a little after the last end.
-    time = min(units.time_at(step, frame.sample), timeline.last_end(shown.tracks))
+    time = min(units.time_at(given.step, frame.sample), timeline.last_end(shown.tracks))
     content: Html = """
       {picture(described, frame, shown.clash, lens)}
       {dashboard.readings(satellite, shown, frame.sample, lights[index], described.motors)}
-      <text x='28' y='598'>{watch.seconds(time)}</text>
+      <text x='28' y='598'>{given.watch.seconds(time)}</text>
       """
     pages.push(shown_in_turn(index, frames.size, content))
   }
 
-  verdict = report.verdict(described, step, outcome, watch)
+  verdict = report.verdict(described, given)
   tone: Literal = if shown.clash is none { "clear" } else { "blocked" }
   page: Html = """
     <svg xmlns='http://www.w3.org/2000/svg' viewBox='0 0 1000 620'>

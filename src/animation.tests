@@ -1,6 +1,7 @@
-import ./answer { Answer }
 import ./motions
+import ./plan
 import ./specimens
+import ./stopwatch { Stopwatch }
 import ./timer { Timer }
 import ./block
 import ./track
@@ -8,10 +9,11 @@ import ./track
 const kestrel: Str = embed "../examples/kestrel.json"
 const snagged: Str = embed "../examples/snagged.json"
 
-fn drawn(source: Str, flight_timer: Timer? = none) -> Text {
+fn drawn(source: Str, flight_timer: Timer? = none, choice: ViewChoice = ViewChoice {}) -> Text {
   described = design.parse(source)
   outcome = plan.plan(sweep.Sweeper(described.satellite), 1, described.motors, flight_timer)
-  svg(described, 1, outcome, Stopwatch(described, Answer { step: 1, outcome }), ViewChoice {})
+  watch = Stopwatch(1, described.degrees_per_second, outcome)
+  svg(described, Answer { step: 1, outcome, watch }, choice)
 }
 
 test "the frames follow each other, from 10% of the loop to 80%" {
@@ -136,11 +138,8 @@ test "a clash is tinted and ringed, in the last frame alone" {
 
 test "a clash that's under a wing is drawn from below" {
   post = `"antennas": [{"name": "post", "from": [200, 0, 0], "to": [200, 0, 101], "thickness": 4}],`
-  described = design.parse(lone_wing.replace(`"panels"`, "{post} \"panels\""))
-  outcome = plan.plan(sweep.Sweeper(described.satellite), 1, 1)
-  watch = Stopwatch(described, Answer { step: 1, outcome })
-  expect svg(described, 1, outcome, watch, ViewChoice {})
-    == svg(described, 1, outcome, watch, ViewChoice { azimuth: -55, elevation: -28 })
+  source = lone_wing.replace(`"panels"`, "{post} \"panels\"")
+  expect drawn(source) == drawn(source, choice: ViewChoice { azimuth: -55, elevation: -28 })
 }
 
 test "long names get smaller type" {

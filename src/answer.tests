@@ -5,6 +5,7 @@ import random
 import ./design
 import ./drafts { Draft }
 import ./report
+import ./specimens { flap_and_corner }
 import ./timer { Period, Seconds }
 
 // A clear report. The times are in seconds, for each panel in the file's order. Apart from
@@ -16,8 +17,7 @@ fn number(word: Str) -> F64 { word.trim_suffix("°").to_float() else panic("it's
 fn report_lines(draft: Draft, period: Period? = none) -> List<Text> {
   described = design.parse(draft.file())
   clock = period.map(seconds => Timer(seconds, described.degrees_per_second))
-  found = find(Sweeper(described.satellite), none, described.motors, clock)
-  report.text(described, found, report.Stopwatch(described, found)).lines().map(x => "{x}")
+  report.text(described, find(described, none, clock)).lines().map(x => "{x}")
 }
 
 fn read_clear_report(draft: Draft, lines: [Text]) -> Told? {
@@ -401,4 +401,18 @@ test "a start can be followed just as it's printed, and has no more places than 
 
   // Otherwise the drawn designs would be too easy to show anything.
   expect short >= 5 and lengthened >= 5
+}
+
+test "an overlap that may count as touching only needs a finer step if a hinge is sampled in it" {
+  expect try_step(flap_and_corner(43.5, 100, 0.0007), 1, 1, none) is some(:clear(_))
+  expect try_step(flap_and_corner(43.5, 40, 0.0007), 1, 1, none) is some(:clear(_))
+  expect try_step(flap_and_corner(43.5, 50, 0.0007), 1, 1, none) is none
+  expect choose_step(flap_and_corner(43.5, 50, 0.0007), 1, none).step == 0.5
+  expect try_step(flap_and_corner(43.5, 50, 0.0007), 0.5, 1, none) is some(:blocked(:dead_end(_)))
+}
+
+test "a deeper one needs a finer step, wherever a slower hinge is sampled" {
+  sweeper = flap_and_corner(43.5, each(40, 50), each(0.0011, 0.05))
+  expect try_step(sweeper, 1, 1, none) is none and choose_step(sweeper, 1, none).step == 0.5
+  expect try_step(sweeper, 0.5, 1, none) is some(:blocked(:dead_end(_)))
 }

@@ -31,9 +31,9 @@ fn follow(satellite: Craft, tracks: [Track], last_sample: Size, clash: Clash?) -
 pub fn Film.new(satellite: Craft, step: Step, outcome: Outcome) -> Film {
   match outcome {
     :clear(found) => follow(satellite, found.timeline.tracks, found.timeline.last_sample(), none)
-    :stowed_overlap(clash) => follow(satellite, motions.all_stowed(satellite), 0, clash)
-    :open_overlap(clash) => follow(satellite, motions.all_open(satellite), 0, clash)
-    :blocked(dead_end) => replay(satellite, step, dead_end.furthest)
+    :blocked(:stowed_overlap(clash)) => follow(satellite, motions.all_stowed(satellite), 0, clash)
+    :blocked(:open_overlap(clash)) => follow(satellite, motions.all_open(satellite), 0, clash)
+    :blocked(:dead_end(dead_end)) => replay(satellite, step, dead_end.furthest)
   }
 }
 

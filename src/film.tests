@@ -24,7 +24,7 @@ test "at any speed, a film ends on the pose of its clash, at the first sample th
 ) {
   var satellite = specimens.random_craft(seed, 5)
   outcome = plan.plan(Sweeper(satellite), 3, 2)
-  :blocked(dead_end) = outcome else return
+  :blocked(:dead_end(dead_end)) = outcome else return
   at_one_speed = Film(satellite, 3, outcome)
   hinge = dead_end.furthest.hinge
   satellite.panels[hinge].pace = specimens.pace_of(speed)

@@ -142,9 +142,10 @@ pub fn is_clear(satellite: Craft, planned: Timeline) -> Bool {
   true
 }
 
-// Whether the clash is of a panel and another part, which do more than touch. The limit for
-// touching is 0.0005 mm, and this leaves room for rounding.
-pub spec fn is_real(clash: Clash, satellite: Craft, parts: [Block]) -> Bool {
+// Whether the clash is of a panel and another part, which do more than touch at its sample. The
+// limit for touching is 0.0005 mm, and this leaves room for rounding.
+pub spec fn is_real(clash: Clash, satellite: Craft, tracks: [Track]) -> Bool {
+  parts = satellite.pose(tracks, clash.sample)
   clash.a < satellite.panels.size
     and clash.a < clash.b < parts.size
     and block.gap(parts[clash.a], parts[clash.b]) < -0.0004

@@ -60,12 +60,12 @@ test "the final check refuses a clash between any panel and any other part" {
 test "up to 0.0005 mm of overlap is touching, and over 0.001 mm is never accepted" {
   expect plan.plan(Sweeper(pressed_flap(0.00049)), 1, 1) is :clear(_)
   pressed = pressed_flap(0.00101)
-  expect plan.plan(Sweeper(pressed), 1, 1) is :stowed_overlap(_)
+  expect plan.plan(Sweeper(pressed), 1, 1) is :blocked(:stowed_overlap(_))
   expect not is_clear_at(pressed, motions.all_stowed(pressed), 0)
 }
 
 test "planning is stricter than the final check, which leaves room for rounding" {
   pressed = pressed_flap(each(0.00051, 0.00099))
-  expect plan.plan(Sweeper(pressed), 1, 1) is :stowed_overlap(_)
+  expect plan.plan(Sweeper(pressed), 1, 1) is :blocked(:stowed_overlap(_))
   expect is_clear_at(pressed, motions.all_stowed(pressed), 0)
 }

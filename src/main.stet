@@ -4,13 +4,11 @@ import file_details
 import io
 import system
 import ./animation
-import ./answer
+import ./answer { Answer }
 import ./design { Design }
 import ./graze
 import ./pace { Tolerance }
-import ./plan
 import ./report
-import ./sweep { Sweeper }
 import ./timeline { Motors }
 import ./timer { Period, Timer }
 import ./units { Step }
@@ -59,13 +57,10 @@ fn refuse_json_name(design_path: Path, name: Path) {
   )
 }
 
-// Whether the outcome is the planner's, for the design that was read and for this step.
-spec fn was_planned(described: Design, step: Step, outcome: plan.Outcome) -> Bool {
-  any plan.plan(sweeper, planned_step, motors, _) returned planned {
-    identical(described.satellite, sweeper.satellite)
-      and described.motors == motors
-      and step == planned_step
-      and identical(outcome, planned)
+// Whether this is the answer that was found for the design that was read.
+spec fn was_found(described: Design, given: Answer) -> Bool {
+  any answer.find(planned, _, _) returned found {
+    identical(planned, described) and identical(found, given)
   }
     and any design.parse(_, _) returned parsed {
       identical(described, Design { ..parsed, motors: described.motors })
@@ -81,61 +76,51 @@ fn run(options: Options) -> u8 {
 
   // What's planned is the satellite in the file, with the limit, step and timer that were asked
   // for.
-  claim before answer.find(sweeper, asked, motors, flight_timer) {
+  claim before answer.find(described, asked, flight_timer) {
     any design.parse(_, _) returned parsed {
-      identical(sweeper.satellite, parsed.satellite)
-        and motors == (options.motors else parsed.motors)
+      identical(described, Design { ..parsed, motors: options.motors else parsed.motors })
         and asked == options.step
         and flight_timer == options.timer.map(period => Timer(period, parsed.degrees_per_second))
     }
   }
 
   // A step that was asked for turns off the check between samples, which other speeds depend on.
-  claim before answer.find(sweeper, asked, _, _) {
-    asked is none or every panel in sweeper.satellite.panels {
+  claim before answer.find(described, asked, _) {
+    asked is none or every panel in described.satellite.panels {
       panel.pace.speed == panel.pace.fastest and panel.pace.tolerance == 0
     }
   }
 
   // The report and the picture are of that plan.
-  claim before report.text(described, given, _) {
-    was_planned(described, given.step, given.outcome)
-  }
-
-  claim before animation.svg(described, step, outcome, _, _) {
-    was_planned(described, step, outcome)
-  }
-
-  claim before report.text(_, given, _) {
-    any answer.find(_, _, _, _) returned found { identical(found, given) }
-  }
+  claim before report.text(described, given) { was_found(described, given) }
+  claim before animation.svg(described, given, _) { was_found(described, given) }
 
   // Unless the user chose the step or is warned, what's called clear has no graze.
-  claim before report.text(described, given, _) {
+  claim before report.text(described, given) {
     options.step is not none
-      or given.is_too_coarse
+      or given.ends_with_thin_part_warning()
       or not answer.is_falsely_clear(described.satellite, given.step, given.outcome)
   }
 
   // Nor has it from its starts as they're printed. A timer's aren't rounded.
-  claim before report.text(described, given, watch) {
+  claim before report.text(described, given) {
     if options.step is none
-        and not given.is_too_coarse
+        and not given.ends_with_thin_part_warning()
         and given.outcome is :clear(planned)
         and planned.flight_timer is none {
-      graze.is_safe_to_follow(described.satellite, watch.as_printed(planned.timeline.tracks))
+      graze.is_safe_to_follow(described.satellite, given.watch.as_printed(planned.timeline.tracks))
     }
   }
 
   // It only succeeds once they've both been written, and 0 means that the plan is clear.
   claim if succeeds {
-    any report.text(_, given, _) returned summary {
+    any report.text(_, given) returned summary {
       io.printed() == summary.bytes and (result == 0) == (given.outcome is :clear(_))
     }
   }
 
   claim if succeeds {
-    any animation.svg(_, _, _, _, _) returned drawn {
+    any animation.svg(_, _, _) returned drawn {
       any io.save(path, saved, _) returned _ {
         path == options.picture.path() and saved == drawn.bytes
       }
@@ -176,18 +161,14 @@ fn run(options: Options) -> u8 {
 
   if options.motors is some(motors) { described.motors = motors }
   flight_timer = options.timer.map(period => Timer(period, described.degrees_per_second))
-  found = answer.find(Sweeper(described.satellite), options.step, described.motors, flight_timer)
+  found = answer.find(described, options.step, flight_timer)
 
-  watch = report.Stopwatch(described, found)
   view = animation.ViewChoice { azimuth: options.azimuth, elevation: options.elevation }
-  io.save(
-    options.picture.path(),
-    animation.svg(described, found.step, found.outcome, watch, view),
-  ) catch e {
+  io.save(options.picture.path(), animation.svg(described, found, view)) catch e {
     fail Failure.write_failed(e.unquoted())
   }
 
-  summary = report.text(described, found, watch)
+  summary = report.text(described, found)
   io.write_stdout(summary) catch e { fail Failure.write_failed(e.unquoted()) }
 
   if found.outcome is :clear(_) { 0 } else { 1 }

@@ -3,6 +3,7 @@ import file_details
 import random
 import server/scenarios { CommandResult, read_file, run_command, write_file }
 import ./drafts { Draft }
+import ./sweep { Sweeper }
 
 const kestrel: Str = embed "../examples/kestrel.json"
 const snagged: Str = embed "../examples/snagged.json"

@@ -1,10 +1,10 @@
 // What the command prints.
-import ./answer { Answer }
+import ./answer { Answer, Warning }
 import ./craft { Craft }
 import ./design { Design }
-import ./graze
-import ./plan { Deployment, Outcome }
+import ./plan { Deployment, Obstacle }
 import ./search { Attempt, DeadEnd }
+import ./stopwatch { Stopwatch }
 import ./sweep { Clash }
 import ./timeline
 import ./timer { Seconds }
@@ -12,65 +12,6 @@ import ./track { Track }
 import ./units { Angle, Step, Time }
 
 pub fn degrees<D: Decimal>(angle: D) -> Text { "{angle.text().without_trailing_zeros()}°" }
-
-// Writes times as seconds, all with the same number of decimal places.
-pub type Stopwatch { step: Step, degrees_per_second: F64, places: Size }
-
-// A team starts each hinge at its printed time. So this has the fewest places, from two up, that
-// keep every start and end within a quarter of a step, and keep what was promised of the schedule.
-// A start that's on a timer's tick is exact with two.
-pub fn Stopwatch.new(described: Design, given: Answer) -> Stopwatch {
-  claim if given.covers_every_moment
-      and given.outcome is :clear(found)
-      and found.flight_timer is none {
-    result.as_printed(found.timeline.tracks) == found.timeline.tracks
-      or graze.is_safe_to_follow(described.satellite, result.as_printed(found.timeline.tracks))
-  }
-
-  step = given.step
-  var watch = Stopwatch { step, degrees_per_second: described.degrees_per_second, places: 2 }
-  :clear(found) = given.outcome else return watch
-  var times = found.timeline.tracks.map(motion => motion.end())
-  if found.flight_timer is none {
-    times += found.timeline.tracks.filter_map(motion => motion.start)
-  }
-
-  one_sample = watch.exact(units.time_at(step, 1))
-  while times.any(time => watch.rounding(time) > one_sample / 4) { watch.places += 1 }
-  if not given.covers_every_moment or found.flight_timer is not none { return watch }
-
-  // With enough places, the starts are the ones that have been checked already.
-  loop {
-    printed = watch.as_printed(found.timeline.tracks)
-    if printed == found.timeline.tracks or not graze.schedule_grazes(described.satellite, printed) {
-      return watch
-    }
-
-    watch.places += 1
-  }
-}
-
-// The moves, if each starts at the time that's read from its row.
-pub fn Stopwatch.as_printed(self, tracks: [Track]) -> List<Track> {
-  tracks.map(motion => {
-    time = motion.start else panic("every hinge of a deployment starts")
-    printed = @number(time).to_float() else panic("it's a number")
-    late = units.rounded_time_to_turn((printed - @exact(time)) * @degrees_per_second)
-    Track { ..motion, start: time + late }
-  })
-}
-
-fn Stopwatch.exact(self, time: Time) -> F64 { units.in_degrees(@step, time) / @degrees_per_second }
-
-fn Stopwatch.rounding(self, time: Time) -> F64 {
-  (@exact(time).round_to(@places) - @exact(time)).abs()
-}
-
-fn Stopwatch.number(self, time: Time) -> Text { @exact(time).to_fixed(@places) }
-
-pub fn Stopwatch.seconds(self, time: Time) -> Text { "{@number(time)} s" }
-
-fn Stopwatch.unrounded(self, time: Seconds) -> Text { "{time}{"0".repeat(@places - 2)} s" }
 
 fn names(satellite: Craft, parts: [Size]) -> Text {
   parts.map(part => satellite.name(part)).join(", ")
@@ -91,17 +32,22 @@ fn total(described: Design, watch: Stopwatch, time: Time) -> Text {
   if described.tolerance > 0 { "at most {watch.seconds(time)}" } else { watch.seconds(time) }
 }
 
+fn obstacle_text(satellite: Craft, step: Step, obstacle: Obstacle) -> Text {
+  match obstacle {
+    :stowed_overlap(clash) => "{both_names(satellite, clash)} overlap while stowed"
+    :open_overlap(clash) => "{both_names(satellite, clash)} overlap when fully open"
+    :dead_end(dead_end) => attempt_clash(satellite, step, dead_end.furthest)
+  }
+}
+
 // The outcome in one sentence.
-pub fn verdict(described: Design, step: Step, outcome: Outcome, watch: Stopwatch) -> Text {
-  satellite = described.satellite
-  match outcome {
+pub fn verdict(described: Design, given: Answer) -> Text {
+  match given.outcome {
     :clear(found) => {
-      time = total(described, watch, timeline.last_end(found.timeline.tracks))
+      time = total(described, given.watch, timeline.last_end(found.timeline.tracks))
       "Clear: it opens in {time} with {described.motors.with_noun("motor", "motors")}."
     }
-    :stowed_overlap(clash) => "Blocked: {both_names(satellite, clash)} overlap while stowed."
-    :open_overlap(clash) => "Blocked: {both_names(satellite, clash)} overlap when fully open."
-    :blocked(dead_end) => "Blocked: {attempt_clash(satellite, step, dead_end.furthest)}."
+    :blocked(obstacle) => "Blocked: {obstacle_text(described.satellite, given.step, obstacle)}."
   }
 }
 
@@ -156,8 +102,9 @@ fn moves(found: Deployment) -> List<Move> {
   by_hinge.sorted_by(move => (move.start, found.order.find(move.hinge) else panic("it's there")))
 }
 
-fn deployment_lines(described: Design, watch: Stopwatch, found: Deployment) -> List<Text> {
+fn deployment_lines(described: Design, given: Answer, found: Deployment) -> List<Text> {
   satellite = described.satellite
+  watch = given.watch
   tracks = found.timeline.tracks
   alone = total(described, watch, tracks.sum(motion => motion.duration()))
   width = max(9, watch.seconds(timeline.last_end(tracks)).size)
@@ -181,7 +128,17 @@ fn deployment_lines(described: Design, watch: Stopwatch, found: Deployment) -> L
   }
 
   samples = (found.timeline.last_sample() + 1).with_noun("step", "steps")
-  lines + ["", "Nothing overlaps at any of {samples}, {degrees(watch.step)} apart."]
+  lines += ["", "Nothing overlaps at any of {samples}, {degrees(given.step)} apart."]
+  if described.tolerance > 0 {
+    lines.push("That holds with each hinge up to {described.tolerance}% fast or slow.")
+  }
+
+  if found.flight_timer is some(clock) {
+    period = clock.period.text().without_trailing_zeros()
+    lines.push("Every start is on a tick of the {period} s timer.")
+  }
+
+  lines
 }
 
 fn row(time_width: Size, start: Str, end: Str, from: Str, to: Str, hinge: Str) -> Text {
@@ -200,36 +157,28 @@ fn dead_end_lines(satellite: Craft, dead_end: DeadEnd) -> List<Text> {
   ]
 }
 
-const warning: Str =
+const thin_part_warning: Str =
   "Careful: at this step, a thin part could pass through another between samples."
 
-pub fn text(described: Design, given: Answer, watch: Stopwatch) -> Text {
-  claim if given.is_too_coarse and given.outcome is :clear(_) { result.ends_with("{warning}\n") }
-
-  Answer { step, outcome, is_too_coarse, hidden_overlap, covers_every_moment: _ } = given
-  var lines: List<Text> = [described.name, verdict(described, step, outcome, watch)]
-  match outcome {
-    :clear(found) => {
-      lines += deployment_lines(described, watch, found)
-      if described.tolerance > 0 {
-        lines.push("That holds with each hinge up to {described.tolerance}% fast or slow.")
-      }
-
-      if found.flight_timer is some(clock) {
-        period = clock.period.text().without_trailing_zeros()
-        lines.push("Every start is on a tick of the {period} s timer.")
-      }
-
-      if hidden_overlap is some(clash) {
-        parts = both_names(described.satellite, clash)
-        lines.push("Careful: {parts} overlap between samples. Try it without --step.")
-      }
-
-      if is_too_coarse { lines.push(warning) }
+fn warning_line(satellite: Craft, warning: Warning) -> Text {
+  match warning {
+    :hidden_overlap(clash) => {
+      "Careful: {both_names(satellite, clash)} overlap between samples. Try it without --step."
     }
-    :blocked(dead_end) => lines += dead_end_lines(described.satellite, dead_end)
-    :stowed_overlap(_) | :open_overlap(_) => {}
+    :thin_part => thin_part_warning
+  }
+}
+
+pub fn text(described: Design, given: Answer) -> Text {
+  claim if given.ends_with_thin_part_warning() { result.ends_with("{thin_part_warning}\n") }
+
+  var lines: List<Text> = [described.name, verdict(described, given)]
+  match given.outcome {
+    :clear(found) => lines += deployment_lines(described, given, found)
+    :blocked(:dead_end(dead_end)) => lines += dead_end_lines(described.satellite, dead_end)
+    :blocked(:stowed_overlap(_) | :open_overlap(_)) => {}
   }
 
+  lines += given.warnings.map(warning => warning_line(described.satellite, warning))
   lines.join("\n") + "\n"
 }

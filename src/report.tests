@@ -4,11 +4,11 @@ import ./drafts { Draft }
 import ./sweep { Sweeper }
 import ./units { Degrees }
 
-fn planned(draft: Draft, step: Step) -> (Outcome, List<Text>) {
+fn planned(draft: Draft, step: Step) -> (plan.Outcome, List<Text>) {
   described = design.parse(draft.file())
   outcome = plan.plan(Sweeper(described.satellite), step, described.motors)
-  given = Answer { step, outcome }
-  (outcome, text(described, given, Stopwatch(described, given)).lines().map(line => "{line}"))
+  given = Answer { step, outcome, watch: Stopwatch(step, described.degrees_per_second, outcome) }
+  (outcome, text(described, given).lines().map(line => "{line}"))
 }
 
 // One row of the schedule. Its times are turned back into samples.
@@ -183,7 +183,7 @@ test "a printed clash happens as it's told, and no order opens all of the hinges
   var at_first = 0, later = 0
   for seed in 0..100 {
     draft = drafts.crowded_draft(u32(seed), 5)
-    (:blocked(_), lines) = planned(draft, 7) else continue
+    (:blocked(:dead_end(_)), lines) = planned(draft, 7) else continue
     ["Blocked:", a, "and", b, "clash", "as", moving, "reaches", angle] =
       lines[1].words().list() else panic("it names a clash")
     var opened = List<Size>()

@@ -3,6 +3,7 @@ import random
 import ./block { Block, Vec, vec }
 import ./craft { Craft, Fixture, Panel, Seat, Side }
 import ./pace { Pace }
+import ./sweep { Sweeper }
 import ./track { Track }
 import ./units { Angle, Degrees, Step, Time }
 
@@ -137,4 +138,19 @@ pub fn pressed_flap(depth: F64) -> Craft {
   var panel = flap(90)
   panel.mount.at.x -= depth
   Craft { panels: [panel], fixtures: [body()] }
+}
+
+// The flap's tip goes about this far into the corner of a bar, for a short way around this angle.
+pub fn flap_and_corner(angle: F64, speed: Hundredths, depth: F64 = 0.05) -> Sweeper {
+  flap = Panel { ..flap(90), shape: craft.panel_shape(100, 100, 0.01, false), pace: pace_of(speed) }
+
+  tip = flap.shape.moved(flap.turned_to(angle))
+  [right, out, front] = tip.axes
+  bar = Block {
+    center: tip.point(0, 1, 0) + out * (F64(2).sqrt() - depth),
+    axes: [right, (out + front) / F64(2).sqrt(), (front - out) / F64(2).sqrt()],
+    half: [10.0, 1.0, 1.0],
+  }
+
+  Sweeper(Craft { panels: [flap], fixtures: [body(), Fixture { name: "bar", block: bar }] })
 }
