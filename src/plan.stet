@@ -6,10 +6,10 @@ import ./final_check { confirm_clash, is_real }
 import ./motions
 import ./schedule { Schedule }
 import ./search { DeadEnd, Sampling }
+import ./skips { SkippedTick }
 import ./sweep { Clash, Sweeper }
 import ./timeline { Motors, Timeline }
 import ./timer { Timer }
-import ./track { Track }
 import ./units { Step, Time }
 
 // `order` is the one that the search found, before its moves were overlapped.
@@ -17,7 +17,7 @@ pub type Deployment {
   pub readonly order: List<Size>,
   pub readonly timeline: Timeline,
   pub readonly flight_timer: Timer?,
-  pub readonly skips: List<List<Track>>,  // As in a Schedule.
+  pub readonly skipped_ticks: List<SkippedTick>,  // Only for the hidden-overlap warning.
 }
   claim search.is_order_of(@order, @timeline.tracks.size)
   claim every motion in @timeline.tracks { motion.start is not none }
@@ -83,13 +83,13 @@ pub fn deploy(
 ) -> Deployment {
   proved require search.is_order_of(order, sweeper.satellite.panels.size)
 
-  Schedule { timeline: planned, skips } =
+  Schedule { timeline: planned, skipped_ticks } =
     schedule.overlap_moves(sweeper, order, step, motors, flight_timer)
   if not final_check.is_clear(sweeper.satellite, planned) {
     panic("the schedule let two parts overlap")
   }
 
-  Deployment { order, timeline: planned, flight_timer, skips }
+  Deployment { order, timeline: planned, flight_timer, skipped_ticks }
 }
 
 // The best that can be done at this step.

@@ -1,33 +1,25 @@
 // Overlaps the moves of a clear order. Each in turn gets the earliest start at which a motor is
-// free and nothing clashes, which may be before moves that came earlier in the order. With a timer,
-// each start that's tried is put off to a tick.
-import ./block
-import ./spread { Depths }
+// free and nothing clashes, which may be before moves that came earlier in the order. The hinges
+// that have no start yet stay stowed, so the timeline is clear after each addition.
+import ./skips { SkippedTick }
 import ./sweep { Sweeper }
 import ./timeline { Motors, Timeline }
 import ./timer { Timer }
-import ./track { Track }
+import ./trials { Trials }
 import ./units { Degrees, Step, Time }
 
 // A move may start when another ends, or at intervals of about this much of the fastest hinge's
 // turning.
 const start_interval: Degrees = 5
 
-// Planning is stricter than the final check, so that a start which is accepted here passes that. A
-// wide margin is also quicker to settle.
-const depths = Depths { never_found: block.contact_tolerance, always_found: 0.09 }
-
-// The work that a whole schedule may spend on settling starts, as `spread.examine` counts it.
-const schedule_allowance = 40_000_000
-
-// A start that needs more than this is passed over. Hard ones can't use up all that's left, and
-// easy ones are settled even when there's none.
-fn start_allowance(left: Int) -> Int { max(left / 16, 30_000) }
-
-fn interval_samples(step: Step) -> Size { start_interval.units.ceil_div(step.units) }
-
 fn round_up(time: Time, interval: Time) -> Time { (time + interval - 1) / interval * interval }
 
+// `start_interval`, rounded up to whole samples.
+fn usual_interval(step: Step) -> Time {
+  round_up(units.time_to_turn(start_interval), units.time_to_turn(step))
+}
+
+// The next multiple of the interval, or the next end of a move if that's sooner.
 fn next_start(planned: Timeline, interval: Time, after: Time) -> Time {
   var next = round_up(after + 1, interval)
   for motion in planned.tracks {
@@ -37,111 +29,74 @@ fn next_start(planned: Timeline, interval: Time, after: Time) -> Time {
   next
 }
 
-// The pairs that this hinge's move could bring together. The last that was in its way is likely to
-// be in the way of the next start too, so it's kept first.
-type Suspects { sweeper: read Sweeper, pairs: List<Size> }
-
-fn Suspects.are_clear_at_samples(self, tracks: [Track], start: Size) -> Bool {
-  @pairs.all(pair => @sweeper.first_clash(@sweeper.pairs[pair], tracks, start) is none)
-}
-
-fn Suspects.are_clear_at_any_speeds(
-  edit self,
-  tracks: [Track],
-  start: Size,
-  edit left: Int,
-) -> Bool {
-  var allowance = start_allowance(left)
-  for place in 0..@pairs.size {
-    pair = @sweeper.pairs[@pairs[place]]
-    before = allowance
-    finding = spread.examine(@sweeper.satellite, tracks, pair, start, depths, edit allowance)
-    left -= before - allowance
-    if finding != :clear {
-      @pairs.insert(0, @pairs.remove(place))
-      return false
-    }
+// Without a timer.
+fn first_start(edit move: Trials, step: Step) -> Time {
+  var start: Time = 0
+  while move.try_start(start) != :works {
+    start = next_start(move.planned, usual_interval(step), start)
   }
 
-  true
+  start
 }
 
-type Trial = works(Timeline) | no_motor | clashes(Track)
-
-fn Suspects.try_start(
-  edit self,
-  planned: Timeline,
-  hinge: Size,
-  time: Time,
-  edit left: Int,
-) -> Trial {
-  tried = planned.with_start(hinge, time) else return :no_motor
-  start = units.sample_until(planned.tracks[hinge].step, time)
-
-  // After all of the others, it's the order's own move, which takes the same path at any speed.
-  has_one_path = @sweeper.satellite.has_exact_speed() or time >= timeline.last_end(planned.tracks)
-  is_clear = (has_one_path or @are_clear_at_any_speeds(tried.tracks, start, edit left))
-    and @are_clear_at_samples(tried.tracks, start)
-  if is_clear { :works(tried) } else { :clashes(tried.tracks[hinge]) }
+// Whether the move can start on this tick. If only a clash stops it, that's noted.
+fn try_tick(edit move: Trials, tick: Time, edit skipped: List<SkippedTick>) -> Bool {
+  trial = move.try_start(tick)
+  if trial == :clashes { skipped.push(SkippedTick { hinge: move.hinge, tick }) }
+  trial == :works
 }
 
-// The hinges that have no start yet stay stowed, so the timeline is clear after each addition.
-fn add_move(
-  sweeper: Sweeper,
-  planned: Timeline,
+// Tries the ticks in turn, from this time on. Where several come between two samples, that's only
+// the first, and the first from the end of any other move.
+fn first_tick_from(
+  edit move: Trials,
   step: Step,
-  hinge: Size,
-  edit left: Int,
-  edit skips: List<Track>,
-  flight_timer: Timer? = none,
-) -> Timeline {
-  require planned.tracks[hinge].step == step
+  clock: Timer,
+  earliest: Time,
+  edit skipped: List<SkippedTick>,
+) -> Time {
+  claim clock.has_tick_at(result)
 
-  claim result.motors == planned.motors
-  claim result.tracks[hinge].start is not none
-  claim result.tracks == planned.tracks.with_item_at(hinge, Track {
-    ..planned.tracks[hinge],
-    start: result.tracks[hinge].start,
-  })
+  var tick = clock.start_from(earliest)
+  while not try_tick(edit move, tick, edit skipped) {
+    tick = clock.start_from(next_start(move.planned, units.time_to_turn(step), tick))
+  }
 
-  claim if flight_timer is some(clock) { clock.starts_on_tick(result.tracks[hinge]) }
+  tick
+}
 
-  var suspects = Suspects { sweeper, pairs: sweeper.pairs_across[hinge] }
-  one_sample = units.time_at(step, 1)
+// With a timer. Ticks that are close together would be slow to try in turn. So the usual starts are
+// tried, each put off to a tick, until one would have worked but for that.
+fn first_tick(
+  edit move: Trials,
+  step: Step,
+  clock: Timer,
+  edit skipped: List<SkippedTick>,
+) -> Time {
+  claim clock.has_tick_at(result)
+
+  if clock.interval() >= usual_interval(step) {
+    return first_tick_from(edit move, step, clock, 0, edit skipped)
+  }
+
+  one_sample = units.time_to_turn(step)
   var due: Time = 0
-
-  // Long ticks are all tried. Short ones only are once the move could have started but for them.
-  var tries_each_tick =
-    flight_timer is some(clock) and clock.interval() >= units.time_at(step, interval_samples(step))
   loop {
-    start = flight_timer?.start_from(due) else due
-    match take suspects.try_start(planned, hinge, start, edit left) {
-      :works(tried) => return tried
-      :no_motor => {}
-      :clashes(motion) => if flight_timer is not none { skips.push(motion) }
-    }
-
-    // From between two samples, the move is sampled at angles that the search skipped. But some
-    // tick is on a sample.
-    if start >= timeline.last_end(planned.tracks) and start % one_sample == 0 {
-      panic("the search found this move clear after the earlier ones")
-    }
+    tick = clock.start_from(due)
+    if try_tick(edit move, tick, edit skipped) { return tick }
 
     untimed = round_up(due, one_sample)
-    if not tries_each_tick and start != untimed {
-      tries_each_tick = suspects.try_start(planned, hinge, untimed, edit left) is :works(_)
+    if untimed != tick and move.try_start(untimed) == :works {
+      next = next_start(move.planned, one_sample, tick)
+      return first_tick_from(edit move, step, clock, next, edit skipped)
     }
 
-    due = if tries_each_tick {
-      next_start(planned, one_sample, start)
-    } else {
-      next_start(planned, one_sample * interval_samples(step), due)
-    }
+    due = next_start(move.planned, usual_interval(step), due)
   }
 }
 
-// For each hinge, `skips` has its move from each tick that had a motor free, but wasn't clear.
-pub data Schedule { timeline: Timeline, skips: List<List<Track>> }
+// Only the hidden-overlap warning, for `--step`, reads `skipped_ticks`. They're in the order tried.
+pub data Schedule { timeline: Timeline, skipped_ticks: List<SkippedTick> }
 
 pub fn overlap_moves(
   sweeper: Sweeper,
@@ -157,15 +112,22 @@ pub fn overlap_moves(
     every hinge in order { clock.starts_on_tick(result.timeline.tracks[hinge]) }
   }
 
-  var planned = Timeline(sweeper.satellite.panels, step, motors), left = schedule_allowance
-  var skips = List.filled(planned.tracks.size, List<Track>())
+  var planned = Timeline(sweeper.satellite.panels, step, motors)
+  var work_left = trials.schedule_allowance, skipped_ticks = List<SkippedTick>()
   for done, hinge in order {
     invariant every earlier in order[..done] {
       earlier < planned.tracks.size and planned.tracks[earlier].start is not none
     }
 
-    planned = add_move(sweeper, planned, step, hinge, edit left, edit skips[hinge], flight_timer)
+    var move = Trials(sweeper, planned, hinge, work_left)
+    start = match flight_timer {
+      none => first_start(edit move, step)
+      some(clock) => first_tick(edit move, step, clock, edit skipped_ticks)
+    }
+
+    work_left = move.work_left
+    planned = planned.with_start(hinge, start) else panic("a start that works has a motor")
   }
 
-  Schedule { timeline: planned, skips }
+  Schedule { timeline: planned, skipped_ticks }
 }

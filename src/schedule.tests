@@ -102,11 +102,12 @@ test "a start that takes too much work to settle is passed over for a later one"
   set_time_limit(120s)
   sweeper = Sweeper(loose_accordion(8))
   planned = overlap_moves(sweeper, [0, 1, 2, 3, 4, 5, 6], 1, 8).timeline
-  found = [schedule_allowance, 0].map(allowance => {
-    var left = allowance, skips = List<Track>()
-    tracks = add_move(sweeper, planned, 1, 7, edit left, edit skips).tracks
-    expect not graze.may_graze(sweeper.satellite, tracks)
-    tracks[7].start else panic("it was given a start")
+  found = [trials.schedule_allowance, 0].map(work_left => {
+    var move = Trials(sweeper, planned, 7, work_left)
+    start = first_start(edit move, 1)
+    whole = planned.with_start(7, start) else panic("it has a motor")
+    expect not graze.may_graze(sweeper.satellite, whole.tracks)
+    start
   })
 
   expect found[0] < found[1] < timeline.last_end(planned.tracks)
