@@ -4,6 +4,7 @@
 // and the schedule are clear between the samples too, and the starts are printed with enough places
 // to keep them so.
 import ./craft { Craft }
+import ./depths
 import ./design { Design }
 import ./graze
 import ./motions
@@ -30,22 +31,18 @@ pub spec fn Answer.ends_with_thin_part_warning(self) -> Bool { @warnings.last() 
 pub spec fn is_falsely_clear(satellite: Craft, step: Step, outcome: Outcome) -> Bool {
   outcome is :clear(found)
     and not (graze.is_safe_to_follow(satellite, found.timeline.tracks)
-      and graze.no_panel_grazes(
+      and graze.none_at_stated_speeds(
         satellite,
         motions.one_at_a_time(satellite, step, found.order),
-        graze.alone,
+        depths.in_order,
       ))
-}
-
-fn order_grazes(satellite: Craft, step: Step, order: [Size]) -> Bool {
-  graze.has_graze(satellite, motions.one_at_a_time(satellite, step, order), graze.alone)
 }
 
 // Whether the order that's found at this step has a graze, or overlaps at a slower hinge's sample.
 spec fn has_flawed_order(sweeper: Sweeper, step: Step) -> Bool {
   plan.find_order(sweeper, step) is :order(order)
     and (plan.clashes_at_own_speeds(sweeper, step, order)
-      or order_grazes(sweeper.satellite, step, order))
+      or graze.any_in_order(sweeper.satellite, step, order))
 }
 
 // Returns the plan at this step, or none if a finer one is needed. A schedule can be slow to make,
@@ -57,12 +54,13 @@ fn try_step(sweeper: Sweeper, step: Step, motors: Motors, flight_timer: Timer?) 
   }
 
   satellite = sweeper.satellite
-  if plan.clashes_at_own_speeds(sweeper, step, order) or order_grazes(satellite, step, order) {
+  if plan.clashes_at_own_speeds(sweeper, step, order)
+      or graze.any_in_order(satellite, step, order) {
     return none
   }
 
   found = plan.deploy(sweeper, order, step, motors, flight_timer)
-  if graze.schedule_grazes(satellite, found.timeline.tracks) { none } else { :clear(found) }
+  if graze.any_in_schedule(satellite, found.timeline.tracks) { none } else { :clear(found) }
 }
 
 // A step and its plan, which `grazes` if the check between samples failed.
@@ -94,8 +92,8 @@ fn choose_step(sweeper: Sweeper, motors: Motors, flight_timer: Timer?) -> Choice
   // There's no finer step, so this plan stands even with a graze.
   outcome = plan.plan(sweeper, step, motors, flight_timer)
   grazes = outcome is :clear(found)
-    and (order_grazes(sweeper.satellite, step, found.order)
-      or graze.schedule_grazes(sweeper.satellite, found.timeline.tracks))
+    and (graze.any_in_order(sweeper.satellite, step, found.order)
+      or graze.any_in_schedule(sweeper.satellite, found.timeline.tracks))
   Choice { step, outcome, grazes }
 }
 
@@ -107,7 +105,7 @@ fn with_safe_starts(take watch: Stopwatch, satellite: Craft, tracks: [Track]) ->
 
   loop {
     printed = watch.as_printed(tracks)
-    if printed == tracks or not graze.schedule_grazes(satellite, printed) { return watch }
+    if printed == tracks or not graze.any_in_schedule(satellite, printed) { return watch }
     watch.add_place()
   }
 }

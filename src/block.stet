@@ -1,6 +1,7 @@
 // The one shape that everything is made of: a box at any orientation. Lengths are in millimeters.
 import vectors
 import extra/space
+import ./depths
 
 pub type Vec = vectors.Vec3<F64>
 
@@ -9,9 +10,6 @@ pub type Placement = space.Affine<F64>
 
 // The axes are unit vectors at right angles, and `half` is half of the size along each.
 pub data Block { center: Vec, axes: [Vec; 3], half: [F64; 3] }
-
-// Parts may touch, as folded panels do. They overlap when one is more than this far into the other.
-pub const contact_tolerance: F64 = 0.001
 
 pub fn vec(x: F64, y: F64, z: F64) -> Vec { vectors.vec3(x, y, z) }
 
@@ -120,5 +118,6 @@ pub fn parting(a: Block, b: Block, way: Size) -> Parting? {
 
 pub fn overlap(a: Block, b: Block) -> Bool {
   // One of a's own axes separates most pairs, which saves trying all fifteen.
-  a.axes.all(axis => gap_along(a, b, axis) < -contact_tolerance) and gap(a, b) < -contact_tolerance
+  a.axes.all(axis => gap_along(a, b, axis) < -depths.overlapping)
+    and gap(a, b) < -depths.overlapping
 }

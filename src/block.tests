@@ -62,7 +62,7 @@ test "two blocks overlap just when an edge of one enters the other" (seed: u32) 
     a = random_block(edit rng)
     b = random_block(edit rng)
     expect (gap(a, b) < 0) == (chord_enters(a, b) or chord_enters(b, a))
-    expect overlap(a, b) == (gap(a, b) < -contact_tolerance)
+    expect overlap(a, b) == (gap(a, b) < -depths.overlapping)
     expect a.corners().all(p => b.corners().all(q => (p - q).length() >= gap(a, b)))
   }
 }

@@ -93,7 +93,7 @@ test "panels from a design file stay rigid and joined" (seed: u32, angles: [Angl
   expect_rigid_and_joined(drafts.any_draft(seed, 8), angles, 1e-9)
 }
 
-test "rounding stays far below the tolerance for touching, along a chain of 100 m panels" {
+test "rounding stays far below the depth of touching, along a chain of 100 m panels" {
   var draft = drafts.any_draft(u32(each(0..3)), 300, scale: 800)
   draft.antennas = []  // At this scale they'd reach past the 100 m that a design allows.
   for index in 1..300 {

@@ -6,7 +6,7 @@ import ./pace { Pace, Speed, Tolerance }
 import ./timeline { Motors }
 import ./units { Angle }
 
-// Within these ranges, rounding stays far below the tolerance for contact.
+// Within these ranges, rounding stays far below the depth that counts as touching.
 type Length = F64 where 0.01 <= it <= 100_000, "must be 0.01 to 100000 mm"
 type Offset = F64 where -100_000 <= it <= 100_000, "must be -100000 to 100000 mm"
 

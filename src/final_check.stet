@@ -3,6 +3,7 @@
 import parallel
 import ./block { Block }
 import ./craft { Craft }
+import ./depths
 import ./sweep { Clash }
 import ./timeline { Timeline }
 import ./track { Track }
@@ -143,7 +144,7 @@ pub fn is_clear(satellite: Craft, planned: Timeline) -> Bool {
 }
 
 // Whether the clash is of a panel and another part, which do more than touch at its sample. The
-// limit for touching is 0.0005 mm, and this leaves room for rounding.
+// depth is README.md's, and is written out so that a slip in depths.stet can't change it too.
 pub spec fn is_real(clash: Clash, satellite: Craft, tracks: [Track]) -> Bool {
   parts = satellite.pose(tracks, clash.sample)
   clash.a < satellite.panels.size
@@ -156,7 +157,7 @@ pub spec fn is_real(clash: Clash, satellite: Craft, tracks: [Track]) -> Bool {
 pub fn confirm_clash(satellite: Craft, tracks: [Track], clash: Clash) {
   parts = satellite.pose(tracks, clash.sample)
   is_pair = clash.a < min(clash.b, satellite.panels.size)
-  if not (is_pair and block.gap(parts[clash.a], parts[clash.b]) < -0.0004) {
+  if not (is_pair and block.gap(parts[clash.a], parts[clash.b]) < -depths.confirmed_clash) {
     panic("the search found a clash that isn't there")
   }
 }

@@ -1,15 +1,13 @@
 // Looks at the whole of a motion, between its samples too, for a graze: one part going further
-// into another than is allowed.
+// into another than is allowed. `any_in_order` and `any_in_schedule` are the two whole checks.
 import ./block { Block, Parting, Vec }
 import ./craft { Craft }
-import ./spread { Depths }
+import ./depths { Depths }
+import ./motions
+import ./spread
 import ./sweep { Pair }
 import ./track { Track }
-import ./units { Samples }
-
-// Moves that are made together may go 0.1 mm deep. One at a time, parts may only touch.
-pub const together = Depths { never_found: 0.0999, always_found: 0.1 }
-pub const alone = Depths { never_found: 0.0009, always_found: block.contact_tolerance }
+import ./units { Samples, Step }
 
 // Where two parts are at one time.
 data Moment { time: Samples, a: Block, b: Block, gap: F64 }
@@ -77,7 +75,7 @@ fn Encounter.turns_above(self, part: Size, hinges: [Size], time: Samples) -> Lis
 fn only_slide(from: Moment, turns: [Turn]) -> Bool {
   line = turns.first()?.line else return false
   turns.all(turn => turn.line.cross(line).length() <= block.parallel)
-    and block.gap_along(from.a, from.b, line) > -block.contact_tolerance
+    and block.gap_along(from.a, from.b, line) > -depths.overlapping
 }
 
 // How far a gap can dip below the straight line between its values at two moments, if the direction
@@ -97,7 +95,8 @@ fn stays_parted(first: Parting, last: Parting, travel: Travel, depth_limit: F64)
 fn is_surely_clear(from: Moment, to: Moment, travel: Travel, depth_limit: F64) -> Bool {
   if (from.gap + to.gap - travel.millimeters) / 2 > -depth_limit { return true }
 
-  // That alone would take parts that touch 0.2 mm at a time, and a panel always touches its parent.
+  // For parts that touch, that bound only clears a travel of twice the limit at a time. A panel
+  // always touches its parent, so look for a direction in which they stay apart instead.
   needed = travel.dip(0) - depth_limit
   if min(from.gap, to.gap) < needed { return false }
   for way in 0..block.parting_count {
@@ -111,15 +110,16 @@ fn is_surely_clear(from: Moment, to: Moment, travel: Travel, depth_limit: F64) -
 }
 
 // The same hinges have to be turning for all of the time between the two moments.
-fn Encounter.grazes_between(self, from: Moment, to: Moment, turns: [Turn], depths: Depths) -> Bool {
-  if min(from.gap, to.gap) < -depths.never_found { return true }
+fn Encounter.grazes_between(self, from: Moment, to: Moment, turns: [Turn], limits: Depths) -> Bool {
+  if min(from.gap, to.gap) < -limits.never_found { return true }
   samples = to.time - from.time
-  if is_surely_clear(from, to, Travel(turns, samples), depths.always_found) { return false }
+  if is_surely_clear(from, to, Travel(turns, samples), limits.always_found) { return false }
   middle = @at(from.time + samples / 2)
-  @grazes_between(from, middle, turns, depths) or @grazes_between(middle, to, turns, depths)
+  @grazes_between(from, middle, turns, limits) or @grazes_between(middle, to, turns, limits)
 }
 
-pub fn parts_graze(satellite: Craft, tracks: [Track], a: Size, b: Size, depths: Depths) -> Bool {
+// At the stated speeds.
+pub fn parts_graze(satellite: Craft, tracks: [Track], a: Size, b: Size, limits: Depths) -> Bool {
   pair = Pair(satellite, a, b)
   encounter = Encounter { satellite, tracks, pair }
   starts_and_stops = pair.hinges()
@@ -127,14 +127,14 @@ pub fn parts_graze(satellite: Craft, tracks: [Track], a: Size, b: Size, depths: 
     .flat_map(((start, end)) => [start, end])
 
   var from = encounter.at(0)
-  if from.gap < -depths.never_found { return true }
+  if from.gap < -limits.never_found { return true }
 
   // From each of those times to the next, every angle changes at a steady rate.
   for time in starts_and_stops.sorted_by(time => time) {
     if time == from.time { continue }
     to = encounter.at(time)
     turns = encounter.turns(from.time)
-    if not only_slide(from, turns) and encounter.grazes_between(from, to, turns, depths) {
+    if not only_slide(from, turns) and encounter.grazes_between(from, to, turns, limits) {
       return true
     }
 
@@ -145,63 +145,69 @@ pub fn parts_graze(satellite: Craft, tracks: [Track], a: Size, b: Size, depths: 
 }
 
 // Panels come first among the parts. Two fixtures may overlap, as an antenna's foot does the body.
-pub spec fn no_panel_grazes(satellite: Craft, tracks: [Track], depths: Depths) -> Bool {
+pub spec fn none_at_stated_speeds(satellite: Craft, tracks: [Track], limits: Depths) -> Bool {
   every panel in 0..satellite.panels.size {
     every other in panel + 1..satellite.panels.size + satellite.fixtures.size {
-      not parts_graze(satellite, tracks, panel, other, depths)
+      not parts_graze(satellite, tracks, panel, other, limits)
     }
   }
 }
 
-pub fn has_graze(satellite: Craft, tracks: [Track], depths: Depths) -> Bool {
-  claim result == not no_panel_grazes(satellite, tracks, depths)
+pub fn any_at_stated_speeds(satellite: Craft, tracks: [Track], limits: Depths) -> Bool {
+  claim result == not none_at_stated_speeds(satellite, tracks, limits)
 
   for a in 0..satellite.panels.size {
     for b in a + 1..satellite.part_count() {
-      if parts_graze(satellite, tracks, a, b, depths) { return true }
+      if parts_graze(satellite, tracks, a, b, limits) { return true }
     }
   }
 
   false
 }
 
-fn parts_may_graze(satellite: Craft, tracks: [Track], a: Size, b: Size) -> Bool {
+fn parts_graze_in_speed_range(satellite: Craft, tracks: [Track], a: Size, b: Size) -> Bool {
   var allowance = Int.max_value()
-  spread.examine(satellite, tracks, Pair(satellite, a, b), 0, together, edit allowance) != :clear
+  spread.examine(satellite, tracks, Pair(satellite, a, b), 0, depths.in_schedule, edit allowance)
+    != :clear
 }
 
-// The checks above are at the stated speeds, and these are at every mix of speeds in range. That
-// only matters for moves that are made together.
-pub spec fn no_panel_may_graze(satellite: Craft, tracks: [Track]) -> Bool {
+// This is at every mix of speeds within the tolerance, which only matters in a schedule.
+pub spec fn none_in_speed_range(satellite: Craft, tracks: [Track]) -> Bool {
   every panel in 0..satellite.panels.size {
     every other in panel + 1..satellite.panels.size + satellite.fixtures.size {
-      not parts_may_graze(satellite, tracks, panel, other)
+      not parts_graze_in_speed_range(satellite, tracks, panel, other)
     }
   }
 }
 
-pub fn may_graze(satellite: Craft, tracks: [Track]) -> Bool {
-  claim result == not no_panel_may_graze(satellite, tracks)
+pub fn any_in_speed_range(satellite: Craft, tracks: [Track]) -> Bool {
+  claim result == not none_in_speed_range(satellite, tracks)
 
   for a in 0..satellite.panels.size {
     for b in a + 1..satellite.part_count() {
-      if parts_may_graze(satellite, tracks, a, b) { return true }
+      if parts_graze_in_speed_range(satellite, tracks, a, b) { return true }
     }
   }
 
   false
 }
 
-// What "Clear" promises of a schedule.
-pub spec fn is_safe_to_follow(satellite: Craft, tracks: [Track]) -> Bool {
-  no_panel_grazes(satellite, tracks, together)
-    and (satellite.panels.all(panel => panel.pace.tolerance == 0)
-      or no_panel_may_graze(satellite, tracks))
+// An order's moves take the same path at any speeds, so the stated ones stand for all.
+pub fn any_in_order(satellite: Craft, step: Step, order: [Size]) -> Bool {
+  any_at_stated_speeds(satellite, motions.one_at_a_time(satellite, step, order), depths.in_order)
 }
 
-pub fn schedule_grazes(satellite: Craft, tracks: [Track]) -> Bool {
+// What "Clear" promises of a schedule: no graze at the stated speeds, or at any others in range.
+pub spec fn is_safe_to_follow(satellite: Craft, tracks: [Track]) -> Bool {
+  none_at_stated_speeds(satellite, tracks, depths.in_schedule)
+    and (satellite.panels.all(panel => panel.pace.tolerance == 0)
+      or none_in_speed_range(satellite, tracks))
+}
+
+pub fn any_in_schedule(satellite: Craft, tracks: [Track]) -> Bool {
   claim result == not is_safe_to_follow(satellite, tracks)
 
-  has_graze(satellite, tracks, together)
-    or (satellite.panels.any(panel => panel.pace.tolerance > 0) and may_graze(satellite, tracks))
+  any_at_stated_speeds(satellite, tracks, depths.in_schedule)
+    or (satellite.panels.any(panel => panel.pace.tolerance > 0)
+      and any_in_speed_range(satellite, tracks))
 }

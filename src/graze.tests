@@ -52,8 +52,8 @@ test "a panel that goes just too far into a wall is found, and one that stops ju
       wall = Block.rod(direction * (furthest - depth), direction * (furthest + 1000), 50_000)
         else panic("its ends are apart")
       walled = Craft { ..scene.satellite, fixtures: [Fixture { name: "wall", block: wall }] }
-      expect parts_graze(walled, scene.tracks, panel, 4, together) == (depth > 0.1)
-      expect parts_graze(walled, scene.tracks, panel, 4, alone) == (depth > 0.001)
+      expect parts_graze(walled, scene.tracks, panel, 4, depths.in_schedule) == (depth > 0.1)
+      expect parts_graze(walled, scene.tracks, panel, 4, depths.in_order) == (depth > 0.001)
     }
   }
 }
@@ -94,7 +94,7 @@ test "any two parts graze just when the model has them overlap by that much" {
       for b in a + 1..scene.satellite.part_count() {
         least =
           poses.map(parts => block.gap(parts[a], parts[b])).min() else panic("there are poses")
-        if parts_graze(scene.satellite, scene.tracks, a, b, together) {
+        if parts_graze(scene.satellite, scene.tracks, a, b, depths.in_schedule) {
           expect least < -0.08
           grazing += 1
         } else {

@@ -1,4 +1,5 @@
 import ./craft { Craft }
+import ./depths
 import ./design
 import ./drafts { Draft, Leaf }
 import ./graze
@@ -74,10 +75,10 @@ test "a motor is held until its hinge would be open at its slowest" {
 test "the final check refuses a schedule that's only clear at the stated speeds" {
   satellite = east_wing(100, 100, 2)
   var tracks = overlap_moves(Sweeper(satellite), [0, 1], 1, 2).timeline.tracks
-  expect not graze.may_graze(satellite, tracks)
+  expect not graze.any_in_speed_range(satellite, tracks)
   tracks[1].start = time_of(60)
-  expect graze.may_graze(satellite, tracks)
-    and not graze.has_graze(satellite, tracks, graze.together)
+  expect graze.any_in_speed_range(satellite, tracks)
+    and not graze.any_at_stated_speeds(satellite, tracks, depths.in_schedule)
 }
 
 // Panels that are folded like an accordion. With such a tolerance, they could curl in many ways.
@@ -106,7 +107,7 @@ test "a start that takes too much work to settle is passed over for a later one"
     var move = Trials(sweeper, planned, 7, work_left)
     start = first_start(edit move, 1)
     whole = planned.with_start(7, start) else panic("it has a motor")
-    expect not graze.may_graze(sweeper.satellite, whole.tracks)
+    expect not graze.any_in_speed_range(sweeper.satellite, whole.tracks)
     start
   })
 

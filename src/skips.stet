@@ -1,5 +1,6 @@
 // With a step that was asked for, only the samples are looked at. A move may then skip a timer's
 // tick for an overlap that it has anyway, and so just put that between two samples.
+import ./depths
 import ./graze
 import ./motions
 import ./plan { Deployment }
@@ -24,7 +25,7 @@ pub fn first_hidden_overlap(sweeper: Sweeper, found: Deployment) -> Clash? {
       alone[hinge] = Track { ..motion, start: 0 }
       pairs = sweeper.pairs_across[hinge]
         .map(index => sweeper.pairs[index])
-        .filter(pair => graze.parts_graze(satellite, alone, pair.a, pair.b, graze.alone))
+        .filter(pair => graze.parts_graze(satellite, alone, pair.a, pair.b, depths.in_order))
 
       for skip in skips {
         tried[hinge] = Track { ..motion, start: skip.tick }

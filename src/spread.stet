@@ -5,13 +5,10 @@
 // parts are found to overlap in its middle, or a bound shows that they don't anywhere in it.
 import ./block { Block, Placement, Vec }
 import ./craft { Craft }
+import ./depths { Depths }
 import ./sweep { Pair }
 import ./track { Track }
 import ./units { Samples }
-
-// An overlap that's deeper than `always_found` is, and one that's shallower than `never_found`
-// isn't. Without a margin between them, a cell could be halved forever.
-pub data Depths { never_found: F64, always_found: F64 } where never_found < always_found
 
 pub type Finding = clear | overlap | unsettled
 
@@ -182,17 +179,24 @@ data Doubt { direction: Vec, pivot: Size, least: F64 }
 
 type Verdict = clear | overlap | in_doubt(Doubt)
 
-// A doubt says how to halve the cell. Its direction has at least `room_share` of the room that the
-// parts have in their widest gap.
-fn Middle.verdict(self, depths: Depths, room_share: F64) -> Verdict {
-  room = if room_share > 0 { room_share * (block.gap(@a, @b) + depths.always_found) } else { 0 }
+// The link that one of `block.parting`'s directions turns with. The first three are square to a's
+// faces and the next three to b's. Fixed to its own part, such a direction leaves that part's reach
+// exact. The rest are across an edge of each, so they share the swings evenly between the two.
+fn Middle.own_pivot(self, way: Size) -> Size {
+  if way < 3 { 0 } else if way < 6 { @swings.size } else { @swings.size / 2 }
+}
+
+// Any pivot gives a true bound, so two likely ones are tried: the direction's own, and the part
+// that carries both. A doubt says how to halve the cell. Its direction has at least `room_share` of
+// the room that the parts have in their widest gap.
+fn Middle.verdict(self, limits: Depths, room_share: F64) -> Verdict {
+  room = if room_share > 0 { room_share * (block.gap(@a, @b) + limits.always_found) } else { 0 }
   var verdict: Verdict = :overlap, best_gap = -F64.infinity()
   var tried = List<(Vec, Size)>()
   for way in 0..block.parting_count {
     parting = block.parting(@a, @b, way) else continue
-    if parting.gap < -depths.never_found { continue }
-    own = if way < 3 { 0 } else if way < 6 { @swings.size } else { @swings.size / 2 }
-    for pivot in [own, @a_side] {
+    if parting.gap < -limits.never_found { continue }
+    for pivot in [@own_pivot(way), @a_side] {
       // Parallel edges give the same direction several times over.
       if tried.any(((other, link)) => link == pivot and other.dot(parting.direction) > 1 - 1e-15) {
         continue
@@ -200,8 +204,8 @@ fn Middle.verdict(self, depths: Depths, room_share: F64) -> Verdict {
 
       tried.push((parting.direction, pivot))
       least = @least_gap(parting.direction, pivot)
-      if least > -depths.always_found { return :clear }
-      if least > best_gap and parting.gap + depths.always_found >= room {
+      if least > -limits.always_found { return :clear }
+      if least > best_gap and parting.gap + limits.always_found >= room {
         verdict = :in_doubt(Doubt { direction: parting.direction, pivot, least })
         best_gap = least
       }
@@ -216,6 +220,11 @@ fn Middle.verdict(self, depths: Depths, room_share: F64) -> Verdict {
 // the edge of where they miss. So after this many halvings, only one with room is followed.
 const shortcut_halvings = 2000
 
+// Having room means having this share of the widest gap's. Any share between 0 and 1 rules out a
+// bare miss and keeps the widest gap, so the exact figure can't make a finding wrong. It only
+// changes how many halvings one takes, and so which starts are left unsettled.
+const least_room_share = 0.25
+
 // A cell that's yet to be looked at, and the `least_gap` of the one that it's half of.
 data Pending { cell: Cell, least: F64 }
 
@@ -226,14 +235,14 @@ fn settle(
   satellite: Craft,
   pair: Pair,
   take whole: Cell,
-  depths: Depths,
+  limits: Depths,
   edit allowance: Int,
 ) -> Finding {
   var cells = Heap<Pending>(), halvings = 0
   cells.push(Pending { cell: whole, least: 0 }, is_worse)
   while cells.pop(is_worse) is some(Pending { cell, .. }) {
     middle = Middle(satellite, pair, cell)
-    match middle.verdict(depths, if halvings < shortcut_halvings { 0 } else { 0.25 }) {
+    match middle.verdict(limits, if halvings < shortcut_halvings { 0 } else { least_room_share }) {
       :clear => {}
       :overlap => return :overlap
       :in_doubt(Doubt { direction, pivot, least }) => {
@@ -278,7 +287,7 @@ pub fn examine(
   tracks: [Track],
   pair: Pair,
   from: Int,
-  depths: Depths,
+  limits: Depths,
   edit allowance: Int,
 ) -> Finding {
   motions = pair.hinges().map(hinge => tracks[hinge])
@@ -296,7 +305,7 @@ pub fn examine(
   times.dedup()
   var before = times[0]
   for time in times {
-    finding = settle(satellite, pair, whole_cell(motions, before, time), depths, edit allowance)
+    finding = settle(satellite, pair, whole_cell(motions, before, time), limits, edit allowance)
     if finding is not :clear { return finding }
     before = time
   }

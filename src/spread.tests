@@ -5,7 +5,7 @@ import ./drafts { Draft }
 import ./specimens
 import ./units
 
-const depths = Depths { never_found: 0.0999, always_found: 0.1 }
+const limits = Depths { never_found: 0.0999, always_found: 0.1 }
 
 // A drawn design whose hinges have their own speeds and starts, so that their moves partly overlap.
 data Scene { draft: Draft, satellite: Craft, tracks: List<Track> }
@@ -25,7 +25,7 @@ fn any_scene(edit rng: random.Rng, panel_count: Int, scale: F64) -> Scene {
 
 fn finding(satellite: Craft, tracks: [Track], a: Size, b: Size) -> Finding {
   var allowance = 1_000_000
-  examine(satellite, tracks, Pair(satellite, a, b), 0, depths, edit allowance)
+  examine(satellite, tracks, Pair(satellite, a, b), 0, limits, edit allowance)
 }
 
 fn between(edit rng: random.Rng, low: F64, high: F64) -> F64 { low + rng.float() * (high - low) }
@@ -210,7 +210,7 @@ test "two parts only take long to settle if they come within 2 mm of just touchi
     scene = square_scene(edit rng)
     for pair in sweep.Sweeper(scene.satellite).pairs {
       var allowance = 100_000
-      match examine(scene.satellite, scene.tracks, pair, 0, depths, edit allowance) {
+      match examine(scene.satellite, scene.tracks, pair, 0, limits, edit allowance) {
         :clear => clear += 1
         :overlap => {}
         :unsettled => {
@@ -228,6 +228,6 @@ test "a pair that needs more halvings than are allowed is unsettled, and not cle
   satellite = Craft { panels: [specimens.flap(180)], fixtures: [specimens.body()] }
   tracks = [Track { stowed: 0, open: 180, step: 1, pace: specimens.pace_of(100, 10), start: 0 }]
   var allowance = 1
-  expect examine(satellite, tracks, Pair(satellite, 0, 1), 0, depths, edit allowance) == :unsettled
+  expect examine(satellite, tracks, Pair(satellite, 0, 1), 0, limits, edit allowance) == :unsettled
   expect allowance == 0 and finding(satellite, tracks, 0, 1) == :clear
 }

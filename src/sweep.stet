@@ -1,11 +1,9 @@
 // Finds the first sample at which two parts clash, without having to look at every one.
 import ./block { Block }
 import ./craft { Craft }
+import ./depths
 import ./track { Track }
 import ./units { Step }
-
-// Planning is stricter than the final check, so that rounding can't make that refuse a plan.
-const tolerance = block.contact_tolerance / 2
 
 pub data Clash { sample: Int, a: Size, b: Size }
 
@@ -88,7 +86,7 @@ pub fn Sweeper.first_clash(self, pair: Pair, tracks: [Track], from: Int) -> Clas
       @place(pair.a, pair.above_a, tracks, sample),
       @place(pair.b, pair.above_b, tracks, sample),
     )
-    if gap < -tolerance { return Clash { sample, a: pair.a, b: pair.b } }
+    if gap < -depths.touching { return Clash { sample, a: pair.a, b: pair.b } }
 
     var speed = 0.0  // In millimeters a sample, until another hinge starts.
     var next_start: Int? = none
@@ -134,7 +132,7 @@ pub fn Sweeper.largest_safe_step(self, motors: Int) -> F64 {
     speed = reaches.first_items(min(motors, reaches.size)).sum()
 
     // Going in and coming out, there's a stretch in which they only count as touching.
-    crossing = thicknesses[pair.a] + thicknesses[pair.b] - 2 * block.contact_tolerance
+    crossing = thicknesses[pair.a] + thicknesses[pair.b] - 2 * depths.overlapping
     largest = min(largest, (crossing / speed).to_degrees())
   }
 

@@ -22,7 +22,8 @@ test "skipping ahead finds the same clash as trying every sample" (seed: u32, st
   poses = List.filled_by(120 + 300 + 2, sample => satellite.pose(tracks, sample))
   sweeper = Sweeper(satellite)
   for pair in sweeper.pairs {
-    expected = poses.find_where(blocks => block.gap(blocks[pair.a], blocks[pair.b]) < -tolerance)
+    expected =
+      poses.find_where(blocks => block.gap(blocks[pair.a], blocks[pair.b]) < -depths.touching)
     expect sweeper.first_clash(pair, tracks, 0)?.sample == expected
   }
 }

@@ -1,15 +1,11 @@
 // Tries starts for one move, among the moves that have been given theirs. Which starts to try is up
 // to schedule.stet.
-import ./block
-import ./spread { Depths }
+import ./depths
+import ./spread
 import ./sweep { Sweeper }
 import ./timeline { Timeline }
 import ./track { Track }
 import ./units { Time }
-
-// Planning is stricter than the final check, so that a start which is accepted here passes that. A
-// wide margin is also quicker to settle.
-const depths = Depths { never_found: block.contact_tolerance, always_found: 0.09 }
 
 // The work that a whole schedule may spend on settling starts, as `spread.examine` counts it.
 pub const schedule_allowance = 40_000_000
@@ -47,7 +43,8 @@ fn Trials.is_clear_at_any_speeds(edit self, tracks: [Track], from: Size) -> Bool
   for place in 0..@suspects.size {
     pair = @sweeper.pairs[@suspects[place]]
     before = allowance
-    finding = spread.examine(@sweeper.satellite, tracks, pair, from, depths, edit allowance)
+    finding =
+      spread.examine(@sweeper.satellite, tracks, pair, from, depths.in_trial, edit allowance)
     @work_left -= before - allowance
     if finding != :clear {
       @suspects.insert(0, @suspects.remove(place))
