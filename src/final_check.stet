@@ -104,6 +104,10 @@ spec fn last_busy(tracks: [Track], sample: Int) -> Int {
   decreases sample
 
   if sample == 0 or any motion in tracks { motion.may_turn_after(sample - 1) } { return sample }
+  prove every motion in tracks { motion.angle_at(sample - 1) == motion.angle_at(sample) } by {
+    track.turns_smoothly(motion, sample - 1)
+  }
+
   last_busy(tracks, sample - 1)
 }
 

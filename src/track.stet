@@ -67,8 +67,10 @@ pub fn Track.angle_changes_after(self, sample: Int) -> Bool {
 
 // The angle at the stated speed.
 pub fn Track.angle_at(self, sample: Int) -> FineDegrees {
+  claim never panics
   claim if sample <= 0 or @start is none { result == fine(@stowed) }
   claim if @start is not none and sample >= @last_sample() { result == fine(@open) }
+  claim if @first_sample() is some(first) and sample <= first { result == fine(@stowed) }
   claim fine(min(@stowed, @open)) <= result <= fine(max(@stowed, @open))
 
   proof opens_within_its_move(self)
@@ -76,6 +78,11 @@ pub fn Track.angle_at(self, sample: Int) -> FineDegrees {
   elapsed = time_at(@step, sample) - start
   if elapsed <= 0 { return fine(@stowed) }
   if elapsed >= @time_to_open() { return fine(@open) }
+  proof quotient_bound(
+    @pace.speed * elapsed * units.fine_units_per_time,
+    @pace.fastest,
+    fine(@travel()).units,
+  )
   turned = FineDegrees.units(Int(@pace.speed * elapsed * units.fine_units_per_time / @pace.fastest))
   if @open > @stowed { fine(@stowed) + turned } else { fine(@stowed) - turned }
 }
@@ -128,6 +135,7 @@ pub proof fn turns_smoothly(track: Track, sample: Size) {
   }
 
   opens_within_its_move(track)
+  fills_its_samples(track, sample)
   if track.start is some(start) and track.angle_changes_after(sample) {
     spec speed = track.pace.speed
     spec elapsed = max(time - start, 0) * units.fine_units_per_time
@@ -148,6 +156,29 @@ proof fn opens_within_its_move(track: Track) {
 
   prove track.pace.fastest * units.time_to_turn(track.travel())
     <= track.pace.speed * track.duration()
+}
+
+// With no tolerance, a hinge that starts on a sample is still turning at each until its last.
+proof fn fills_its_samples(track: Track, sample: Size) {
+  claim if track.pace.tolerance == 0
+      and track.start is some(start)
+      and start % units.time_to_turn(track.step) == 0
+      and track.may_turn_after(sample) {
+    track.angle_changes_after(sample)
+  }
+
+  if track.pace.tolerance == 0
+      and track.start is some(start)
+      and start % units.time_to_turn(track.step) == 0
+      and track.may_turn_after(sample) {
+    spec first = units.sample_until(track.step, start)
+    spec samples = track.duration_in_samples()
+    prove start == time_at(track.step, first)
+    prove track.end() == time_at(track.step, first + samples)
+    prove sample < first + samples
+    prove time_at(track.step, samples - 1) < track.time_to_open()
+    prove time_at(track.step, sample) <= start + time_at(track.step, samples - 1)
+  }
 }
 
 proof fn quotient_steps(total: Int, added: Int, divisor: Int, most: Int) {
