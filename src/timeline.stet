@@ -89,6 +89,7 @@ pub proof fn few_angles_change_at_once(timeline: Timeline, step: Step, sample: S
       and start <= units.time_at(step, sample)
   }) <= timeline.motors
 
+  // Each hinge that's counted holds a motor at this sample, so the timeline's own claim applies.
   spec time = units.time_at(step, sample)
   prove every motion in timeline.tracks {
     if motion.angle_at(sample + 1) != motion.angle_at(sample)

@@ -151,12 +151,7 @@ pub proof fn turns_smoothly(track: Track, sample: Size) {
   }
 }
 
-proof fn opens_within_its_move(track: Track) {
-  claim track.time_to_open() <= track.duration()
-
-  prove track.pace.fastest * units.time_to_turn(track.travel())
-    <= track.pace.speed * track.duration()
-}
+proof fn opens_within_its_move(track: Track) { claim track.time_to_open() <= track.duration() }
 
 // With no tolerance, a hinge that starts on a sample is still turning at each until its last.
 proof fn fills_its_samples(track: Track, sample: Size) {
@@ -177,7 +172,6 @@ proof fn fills_its_samples(track: Track, sample: Size) {
     prove track.end() == time_at(track.step, first + samples)
     prove sample < first + samples
     prove time_at(track.step, samples - 1) < track.time_to_open()
-    prove time_at(track.step, sample) <= start + time_at(track.step, samples - 1)
   }
 }
 
