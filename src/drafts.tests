@@ -111,7 +111,9 @@ pub fn Draft.overlaps(self, angles: [F64], depth: F64 = 0.001) -> List<(Text, Te
   pairs
 }
 
-fn between(edit rng: random.Rng, low: F64, high: F64) -> F64 { low + rng.float() * (high - low) }
+pub fn between(edit rng: random.Rng, low: F64, high: F64) -> F64 {
+  low + rng.float() * (high - low)
+}
 
 fn pick(edit rng: random.Rng, words: [Text]) -> Text { words[rng.below(words.size)] }
 

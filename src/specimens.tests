@@ -2,6 +2,7 @@
 import random
 import ./block { Block, Vec, vec }
 import ./craft { Craft, Fixture, Panel, Seat, Side }
+import ./drafts { between }
 import ./pace { Pace }
 import ./sweep { Sweeper }
 import ./track { Track }
@@ -24,8 +25,6 @@ pub fn flap(open: Angle) -> Panel {
     cells: :front,
   }
 }
-
-fn between(edit rng: random.Rng, low: F64, high: F64) -> F64 { low + rng.float() * (high - low) }
 
 fn random_side(edit rng: random.Rng, axis: Int) -> Side {
   Side { axis, sign: if rng.below(2) == 0 { 1 } else { -1 } }
