@@ -4,37 +4,31 @@ import json
 import random
 import ./design
 import ./drafts { Draft }
+import ./printout { Printout, Row }
 import ./report
 import ./specimens { flap_and_corner }
 import ./timer { Period, Seconds }
 
-// A clear report. The times are in seconds, for each panel in the file's order. Apart from
-// `printed_starts`, their rounding has been undone.
-data Told { sample_seconds: F64, printed_starts: List<F64>, starts: List<F64>, ends: List<F64> }
-
-fn number(word: Str) -> F64 { word.trim_suffix("°").to_float() else panic("it's a number") }
-
-fn report_lines(draft: Draft, period: Period? = none) -> List<Text> {
+fn report_of(draft: Draft, period: Period? = none) -> Text {
   described = design.parse(draft.file())
   clock = period.map(seconds => Timer(seconds, described.degrees_per_second))
-  report.text(described, find(described, none, clock)).lines().map(x => "{x}")
+  report.text(described, find(described, none, clock))
 }
 
-fn read_clear_report(draft: Draft, lines: [Text]) -> Told? {
-  if not lines[1].starts_with("Clear:") { return none }
-  step = number(lines[6 + draft.panels.size].words().list()[7])
-  sample_seconds = step / (draft.speeds().max() else panic("there are panels"))
-  rows = draft.panels.map(leaf => {
-    row = lines[5..].first_where(line => line.ends_with(leaf.name)) else panic("it has a row")
-    words = row.words().list()
-    [0, 2].map(column => number(words[column]))
-  })
+// Returns none if the design is blocked.
+fn printout_of(draft: Draft, period: Period? = none) -> Printout? {
+  told = try printout.read_clear(draft, report_of(draft, period))
+  if period is some(seconds) { expect_timed(draft, seconds, told) }
+  told
+}
 
-  Told {
-    sample_seconds,
-    printed_starts: rows.map(row => row[0]),
-    starts: rows.map(row => (row[0] / sample_seconds).round() * sample_seconds),
-    ends: rows.map(row => (row[1] / sample_seconds).round() * sample_seconds),
+// Each start is taken just as it's printed. It has to be a whole number of ticks, with a motor
+// free.
+fn expect_timed(draft: Draft, period: Period, told: Printout) {
+  expect told.timer == period
+  for row in told.rows {
+    expect Seconds.read("{row.start}") is some(start) and start.units % period.units == 0
+    expect told.rows.count(other => other.start <= row.start < other.end) <= draft.motors
   }
 }
 
@@ -45,28 +39,31 @@ fn any_speeds(edit rng: random.Rng, draft: Draft) -> List<F64> {
   })
 }
 
-fn expect_safe_to_follow(edit rng: random.Rng, draft: Draft, told: Told) {
-  last_end = told.ends.max() else panic("there are panels")
+fn expect_safe_to_follow(edit rng: random.Rng, draft: Draft, told: Printout) {
+  starts = told.exact_starts()
+  printed_starts = told.printed_starts()
+  ends = told.exact_ends()
+  last_end = ends.max() else panic("there are panels")
   for hinge, speed in draft.speeds() {
     slowest = speed * F64(100 - draft.speed_tolerance) / 100
-    spare = told.ends[hinge] - told.starts[hinge] - draft.travel(hinge) / slowest
+    spare = ends[hinge] - starts[hinge] - draft.travel(hinge) / slowest
     expect -1e-9 < spare < told.sample_seconds - 1e-9
   }
 
   var seconds = 0.0
   while seconds < last_end {
-    expect draft.overlaps(draft.angles_after(told.starts, draft.speeds(), seconds)) == []
+    expect draft.overlaps(draft.angles_after(starts, draft.speeds(), seconds)) == []
     seconds += told.sample_seconds
   }
 
   for _ in 0..1500 {
     speeds = any_speeds(edit rng, draft)
     moment = rng.float() * last_end
-    angles = draft.angles_after(told.starts, speeds, moment)
+    angles = draft.angles_after(starts, speeds, moment)
     expect draft.overlaps(angles, 0.1) == []
-    expect draft.overlaps(draft.angles_after(told.printed_starts, speeds, moment), 0.1) == []
+    expect draft.overlaps(draft.angles_after(printed_starts, speeds, moment), 0.1) == []
 
-    later = draft.angles_after(told.starts, speeds, moment + 1e-7)
+    later = draft.angles_after(starts, speeds, moment + 1e-7)
     turns = List.filled_by(angles.size, hinge => (later[hinge] - angles[hinge]).abs())
     expect turns.count(turn => turn > 0) <= draft.motors
   }
@@ -88,12 +85,11 @@ test "at any speeds in range, a schedule keeps every rule, and a blocked design 
     var rng = random.new(u32(seed))
     exact = drafts.crowded_draft(u32(seed), 4)
     draft = with_any_speeds(edit rng, exact)
-    lines = report_lines(draft)
-    if read_clear_report(draft, lines) is some(told) {
+    if printout_of(draft) is some(told) {
       expect_safe_to_follow(edit rng, draft, told)
       clear += 1
     } else {
-      expect lines == report_lines(exact)
+      expect report_of(draft) == report_of(exact)
       blocked += 1
     }
   }
@@ -109,7 +105,7 @@ test "the example can be followed at any speeds in range" {
   set_time_limit(120s)
   var rng = random.new(u32(each(0..4)))
   draft = with_any_speeds(edit rng, Draft { ..json.decode<Draft>(kestrel), motors: 8 })
-  told = read_clear_report(draft, report_lines(draft)) else panic("the example is clear")
+  told = printout_of(draft) else panic("the example is clear")
   expect_safe_to_follow(edit rng, draft, told)
 }
 
@@ -119,7 +115,7 @@ test "a tip starts at the first 5° of the fastest hinge that's clear at the wor
   draft.panels.truncate(2)
   draft.speed_tolerance = each(0, 2, 25)
   draft.panels[1].degrees_per_second = each(18.0, 29.0, 50.0)
-  told = read_clear_report(draft, report_lines(draft)) else panic("it's clear")
+  told = printout_of(draft) else panic("it's clear")
 
   [wing, tip] = draft.speeds()[..] else panic("there are two")
   worst = [
@@ -127,47 +123,17 @@ test "a tip starts at the first 5° of the fastest hinge that's clear at the wor
     tip * F64(100 + draft.speed_tolerance) / 100,
   ]
   interval = 5 / max(wing, tip)
-  expect (told.starts[1] / interval).is_near((told.starts[1] / interval).round(), 1e-9)
-  for (start, depth) in [(told.starts[1], 0.1), (told.starts[1] - interval, 0.0005)] {
+  found = told.exact_starts()[1]
+  expect (found / interval).is_near((found / interval).round(), 1e-9)
+  for (start, depth) in [(found, 0.1), (found - interval, 0.0005)] {
     poses = List.filled_by(2000, ms => draft.angles_after([0, start], worst, start + F64(ms) / 500))
-    expect poses.any(angles => not draft.overlaps(angles, depth).is_empty())
-      == (start < told.starts[1])
+    expect poses.any(angles => not draft.overlaps(angles, depth).is_empty()) == (start < found)
   }
-}
-
-// Each start is taken just as it's printed, and has to be a whole number of ticks.
-fn read_timed_report(draft: Draft, period: Period, lines: [Text]) -> Told? {
-  told = try read_clear_report(draft, lines)
-  starts = draft.panels.map(leaf => {
-    row = lines[5..].first_where(line => line.ends_with(leaf.name)) else panic("it has a row")
-    start = Seconds.read(row.words().list()[0]) else panic("it's in hundredths")
-    expect start.units % period.units == 0
-    F64(start)
-  })
-
-  expect lines[5..5 + draft.panels.size].map(row => number(row.words().list()[0]))
-    == starts.sorted_by(start => start)
-  rows = printed_rows(draft, lines)
-  for (start, _) in rows {
-    expect rows.count(((from, to)) => from <= start < to) <= draft.motors
-  }
-
-  // A row lasts a whole number of samples, apart from the rounding of its end.
-  ends = List.filled_by(starts.size, hinge => {
-    name = draft.panels[hinge].name
-    (start, end) =
-      rows[lines[5..].find_where(line => line.ends_with(name)) else panic("it's there")]
-    samples = (end - start) / told.sample_seconds
-    expect samples.is_near(samples.round(), 0.2501)
-    start + samples.round() * told.sample_seconds
-  })
-
-  Told { ..told, starts, ends }
 }
 
 const periods: List<Period> = [0.01, 0.07, 0.25, 0.33, 1, 1.21, 3.33]
 
-fn is_between_samples(told: Told, start: F64) -> Bool {
+fn is_between_samples(told: Printout, start: F64) -> Bool {
   not (start / told.sample_seconds).is_near((start / told.sample_seconds).round(), 1e-6)
 }
 
@@ -179,13 +145,13 @@ test "with a timer, a schedule keeps every rule as it's printed, and a blocked d
     var draft = Draft { ..drafts.crowded_draft(u32(seed), 4), degrees_per_second: 23 }
     if seed % 2 == 0 { draft = with_any_speeds(edit rng, draft) }
     period = periods[seed % periods.size]
-    lines = report_lines(draft, period)
-    if read_timed_report(draft, period, lines) is some(told) {
+    if printout_of(draft, period) is some(told) {
       expect_safe_to_follow(edit rng, draft, told)
-      expect total_alone(lines).is_near(total_alone(report_lines(draft)), 0.01)
-      if told.starts.any(start => is_between_samples(told, start)) { between += 1 }
+      expect printout_of(draft) is some(untimed)
+        and told.one_at_a_time.is_near(untimed.one_at_a_time, 0.01)
+      if told.exact_starts().any(start => is_between_samples(told, start)) { between += 1 }
     } else {
-      expect lines == report_lines(draft)
+      expect report_of(draft, period) == report_of(draft)
       blocked += 1
     }
   }
@@ -194,17 +160,12 @@ test "with a timer, a schedule keeps every rule as it's printed, and a blocked d
   expect between >= 10 and blocked >= 15
 }
 
-fn total_alone(lines: [Text]) -> F64 {
-  number(lines[2].cut_text(" s: ").0.cut_last(' ').1 else panic("there's a time"))
-}
-
 test "with a timer, the example can be followed at any speeds in range" {
   set_time_limit(120s)
   seed = each(0..4)
   var rng = random.new(u32(seed))
   draft = with_any_speeds(edit rng, Draft { ..json.decode<Draft>(kestrel), motors: 3 + seed })
-  lines = report_lines(draft, periods[seed])
-  told = read_timed_report(draft, periods[seed], lines) else panic("the example is clear")
+  told = printout_of(draft, periods[seed]) else panic("the example is clear")
   expect_safe_to_follow(edit rng, draft, told)
 }
 
@@ -213,11 +174,11 @@ test "a tip starts on the first tick that's clear, or the first after its start 
   draft.panels.truncate(2)
   draft.panels[1].degrees_per_second = each(23.0, 30.0, 47.0)
   period = each(periods)
-  untimed = read_clear_report(draft, report_lines(draft)) else panic("it's clear")
-  told = read_timed_report(draft, period, report_lines(draft, period)) else panic("it's clear")
+  untimed = printout_of(draft) else panic("it's clear")
+  told = printout_of(draft, period) else panic("it's clear")
 
-  earlier = told.starts[1] - F64(period)
-  expect earlier < untimed.starts[1] - 1e-9
+  earlier = told.exact_starts()[1] - F64(period)
+  expect earlier < untimed.exact_starts()[1] - 1e-9
   if F64(period) * draft.speeds()[0] >= 5 {
     poses = List.filled_by(
       2000,
@@ -228,12 +189,10 @@ test "a tip starts on the first tick that's clear, or the first after its start 
 }
 
 // The order that's printed, unless the design is blocked.
-fn read_order(draft: Draft, lines: [Text]) -> List<Size>? {
-  if not lines[1].starts_with("Clear:") { return none }
-  expect not lines.any(line => line.starts_with("Careful"))
-  List
-    .filled_by(draft.panels.size, hinge => Size(hinge))
-    .sorted_by(hinge => lines[2].find_bytes(draft.panels[hinge].name) else panic("it's listed"))
+fn order_of(draft: Draft, period: Period? = none) -> List<Size>? {
+  told = try printout_of(draft, period)
+  expect told.warnings == []
+  told.order
 }
 
 // A wing, and a bar that its last panel brushes by 0.002 to 0.1 mm in the first order, or misses by
@@ -250,7 +209,7 @@ fn brushed_wing(edit rng: random.Rng) -> Draft {
     }
   }
 
-  order = read_order(draft, report_lines(draft)) else panic("nothing is in its way")
+  order = order_of(draft) else panic("nothing is in its way")
   starts = draft.in_turn(order)
   panel = draft.parts(draft.angles_at(starts, starts[last] + 20 + 35 * rng.float()))[last]
   depth = 0.002 * F64(50).pow(rng.float()) * if rng.chance(0.75) { 1 } else { -1 }
@@ -265,11 +224,11 @@ test "no motor limit, speed, tolerance or timer changes a verdict, and a clear o
     var rng = random.new(u32(seed))
     draft = brushed_wing(edit rng)
     orders = [
-      report_lines(draft),
-      report_lines(Draft { ..draft, motors: 1 }),
-      report_lines(with_any_speeds(edit rng, draft)),
-      report_lines(Draft { ..draft, degrees_per_second: 23 }, periods[seed % periods.size]),
-    ].map(lines => read_order(draft, lines))
+      order_of(draft),
+      order_of(Draft { ..draft, motors: 1 }),
+      order_of(with_any_speeds(edit rng, draft)),
+      order_of(Draft { ..draft, degrees_per_second: 23 }, periods[seed % periods.size]),
+    ]
 
     expect orders.all(order => (order is none) == (orders[0] is none))
     for order in orders {
@@ -281,14 +240,6 @@ test "no motor limit, speed, tolerance or timer changes a verdict, and a clear o
 
   // Otherwise the drawn designs would be too easy to show anything.
   expect clear >= 10 and blocked >= 10
-}
-
-// Each row's start and end, in seconds, just as they're printed.
-fn printed_rows(draft: Draft, lines: [Text]) -> List<(F64, F64)> {
-  lines[5..5 + draft.panels.size].map(row => {
-    words = row.words().list()
-    (number(words[0]), number(words[2]))
-  })
 }
 
 // Small flaps side by side, which only ever wait for a motor.
@@ -315,21 +266,20 @@ test "with a timer, a move lasts as long as without, and waits only until a moto
   var draft = free_flaps(edit rng)
   if rng.chance(0.5) { draft = with_any_speeds(edit rng, draft) }
   period = Period(Seconds.units([1, 2, 7, 10, 25, 50, 100][rng.below(7)]))
-  untimed = read_clear_report(draft, report_lines(draft)) else panic("nothing is in the way")
-  lines = report_lines(draft, period)
+  untimed = printout_of(draft) else panic("nothing is in the way")
+  told = printout_of(draft, period) else panic("it's clear without a timer")
 
   var free_from = List.filled(draft.motors, 0.0)
-  for hinge, (start, end) in printed_rows(draft, lines) {
+  for hinge, Row { start, end, .. } in told.rows {
     expect start.is_near((free_from[0] / F64(period) - 1e-6).ceil() * F64(period), 1e-9)
-    free_from[0] = start + untimed.ends[hinge] - untimed.starts[hinge]
+    free_from[0] = start + untimed.exact_ends()[hinge] - untimed.exact_starts()[hinge]
     expect end.is_near(free_from[0], min(0.005, untimed.sample_seconds / 4) + 1e-9)
     free_from = free_from.sorted_by(time => time)
   }
 
   last_end = free_from[draft.motors - 1]
-  expect number(lines[1].cut_text(" s with").0.cut_last(' ').1 else "").is_near(last_end, 0.00501)
-  samples = lines[11].words().list()[5].replace(",", "")
-  expect number(samples) == (last_end / untimed.sample_seconds - 1e-6).ceil() + 1
+  expect told.opens_in.is_near(last_end, 0.00501)
+  expect F64(told.sample_count) == (last_end / untimed.sample_seconds - 1e-6).ceil() + 1
 }
 
 // A tip that's trapped behind its wing, and is as long as it can be without having to start later.
@@ -359,8 +309,8 @@ fn tight_wing(edit rng: random.Rng) -> Draft {
 }
 
 fn tip_start(draft: Draft) -> F64 {
-  told = read_clear_report(draft, report_lines(draft)) else panic("it's clear")
-  told.starts[1]
+  told = printout_of(draft) else panic("it's clear")
+  told.exact_starts()[1]
 }
 
 // Whether a tip that starts then goes this far into something, with a slow wing and a fast tip.
@@ -382,19 +332,17 @@ test "a start can be followed just as it's printed, and has no more places than 
   for seed in 0..40 {
     var rng = random.new(u32(seed))
     draft = tight_wing(edit rng)
-    lines = report_lines(draft)
-    told = read_clear_report(draft, lines) else panic("it's clear")
-    expect not tip_cuts(draft, told.printed_starts[1], 0.1)
+    told = printout_of(draft) else panic("it's clear")
+    expect not tip_cuts(draft, told.printed_starts()[1], 0.1)
 
-    places = lines[6].words().list()[0].cut('.').1?.size else panic("it has a point")
-    if places == 2 { short += 1 }
-    for fewer in 2..places {
-      times = told.starts + told.ends
+    if told.places == 2 { short += 1 }
+    for fewer in 2..told.places {
+      times = told.exact_starts() + told.exact_ends()
       if times.any(time => (time.round_to(fewer) - time).abs() > told.sample_seconds * 0.2499) {
         continue
       }
 
-      expect tip_cuts(draft, told.starts[1].round_to(fewer), 0.09)
+      expect tip_cuts(draft, told.exact_starts()[1].round_to(fewer), 0.09)
       lengthened += 1
     }
   }

@@ -3,6 +3,7 @@ import file_details
 import random
 import server/scenarios { CommandResult, read_file, run_command, write_file }
 import ./drafts { Draft }
+import ./printout { Printout }
 import ./sweep { Sweeper }
 
 const kestrel: Str = embed "../examples/kestrel.json"
@@ -322,25 +323,21 @@ test "if a corner is cut even at the finest step, the report warns of it" with s
   })
 }
 
-// A clear report, read back as motions of the model.
-data Told { step: F64, as_printed: List<F64>, schedule: List<F64>, one_at_a_time: List<F64> }
+// Returns none if the design is blocked. None of these designs is warned of.
+fn read_unwarned(draft: Draft, ran: CommandResult) -> Printout? {
+  told = try printout.read_clear(draft, ran.stdout)
+  expect told.warnings == []
+  told
+}
 
-fn read_clear_report(draft: Draft, printed: Str) -> Told? {
-  lines = printed.lines()
-  if not lines[1].starts_with("Clear:") { return none }
-  number = lines[lines.size - 1].words().list()[7].trim_suffix("°")
-  step = number.to_float() else panic("the last line has the step, and isn't a warning")
-  as_printed = draft.panels.map(leaf => {
-    row = lines[5..].first_where(line => line.ends_with(leaf.name)) else panic("it has a row")
-    seconds = row.words().list()[0].to_float() else panic("it's a time")
-    seconds * draft.degrees_per_second
-  })
+// The model counts time in the degrees that a hinge turns in it.
+fn in_degrees(draft: Draft, times: [F64]) -> List<F64> {
+  times.map(seconds => seconds * draft.degrees_per_second)
+}
 
-  schedule = as_printed.map(start => (start / step).round() * step)
-  order: List<Size> = List
-    .filled_by(draft.panels.size, hinge => Size(hinge))
-    .sorted_by(hinge => lines[2].find_bytes(draft.panels[hinge].name) else panic("it's listed"))
-  Told { step, as_printed, schedule, one_at_a_time: draft.in_turn(order) }
+// The starts of the schedule, and then those of the order.
+fn both_motions(draft: Draft, told: Printout) -> [List<F64>; 2] {
+  [in_degrees(draft, told.exact_starts()), draft.in_turn(told.order)]
 }
 
 fn run_draft(draft: Draft, flags: Str = "") -> (CommandResult, Text?) {
@@ -353,10 +350,12 @@ fn run_draft(draft: Draft, flags: Str = "") -> (CommandResult, Text?) {
 fn wing_and_close_bar(seed: Int) -> Draft {
   var rng = random.new(u32(seed))
   var draft = drafts.folded_wing(edit rng)
-  told = read_clear_report(draft, run_draft(draft).0.stdout) else panic("nothing is in its way")
-  starts = if rng.chance(0.5) { told.schedule[..] } else { told.one_at_a_time[..] }
+  told = read_unwarned(draft, run_draft(draft).0) else panic("nothing is in its way")
+  motions = both_motions(draft, told)
+  starts = motions[if rng.chance(0.5) { 0 } else { 1 }]
+  step = F64(told.step)
   last = draft.panels.size - 1
-  time = starts[last] + (F64(rng.between(20, 55)) / told.step).round() * told.step + told.step / 2
+  time = starts[last] + (F64(rng.between(20, 55)) / step).round() * step + step / 2
   panel = draft.parts(draft.angles_at(starts, time))[last]
   draft.antennas.push(drafts.bar_at_tip(edit rng, panel, rng.float() * 0.5 - 0.1))
   draft
@@ -377,18 +376,17 @@ test "the default is the first round step at which a design is blocked, or clear
       for step in round_steps.filter(step => step <= first) {
         asked = run_draft(draft, "--step {step}")
         is_found = asked == chosen
-        told = read_clear_report(draft, asked.0.stdout) else break
+        told = read_unwarned(draft, asked.0) else break
 
         // Unlike `--step`, the default prints more places where a rounded start would cut too deep.
-        if read_clear_report(draft, chosen.0.stdout) is some(default)
-            and default.step == told.step {
-          expect default.schedule == told.schedule and default.one_at_a_time == told.one_at_a_time
-          expect draft.deepest_cut(default.as_printed) <= 0.1
-          expect is_found or draft.deepest_cut(told.as_printed) > 0.08
+        if read_unwarned(draft, chosen.0) is some(default) and default.step == told.step {
+          expect default.exact_starts() == told.exact_starts() and default.order == told.order
+          expect draft.deepest_cut(in_degrees(draft, default.printed_starts())) <= 0.1
+          expect is_found or draft.deepest_cut(in_degrees(draft, told.printed_starts())) > 0.08
           is_found = true
         }
 
-        cuts = [draft.deepest_cut(told.schedule), draft.deepest_cut(told.one_at_a_time)]
+        cuts = both_motions(draft, told).map(starts => draft.deepest_cut(starts))
         if is_found {
           expect cuts[0] <= 0.1 and cuts[1] <= 0.001
           if step == first { kept += 1 }
@@ -1047,10 +1045,10 @@ test "with --step, the first overlap that cost a tick is warned of, and no other
       period = [0.25, 0.3, 0.5][seed % 3]
       ran = run_draft(draft, "--step 1 --timer {period}").0
       if ran.exit_code == 1 { continue }
+      told = printout.read_clear(draft, ran.stdout) else panic("it isn't blocked")
 
       var free_from = 0.0, expected = List<Text>()
-      for hinge, row in ran.stdout.lines()[5..5 + draft.panels.size] {
-        start = row.words().list()[0].to_float() else panic("it's a time")
+      for hinge, start in told.printed_starts() {
         if start - period > free_from - 1e-9 and expected.is_empty() {
           expected.push(
             "Careful: p{hinge} and bar{hinge} overlap between samples. Try it without --step."
@@ -1060,8 +1058,8 @@ test "with --step, the first overlap that cost a tick is warned of, and no other
         free_from = start + draft.travel(hinge) / 25
       }
 
-      thin = "Careful: at this step, a thin part could pass through another between samples."
-      expect ran.exit_code == 0 and warnings(ran.stdout) == expected + [thin]
+      expect ran.exit_code == 0 and told.timer is not none
+      expect told.warnings == expected + [thin_part_warning]
       if not expected.is_empty() { warned += 1 } else if draft.antennas.size > 0 { unseen += 1 }
     }
   })
