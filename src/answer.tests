@@ -1,7 +1,7 @@
 // These tests follow the printed schedule on the model, at speeds that are off by up to the
 // tolerance.
-import json
 import random
+import ./catalog { kestrel }
 import ./design
 import ./drafts { Draft }
 import ./printout { Printout, Row }
@@ -98,20 +98,18 @@ test "at any speeds in range, a schedule keeps every rule, and a blocked design 
   expect clear >= 15 and blocked >= 15
 }
 
-const kestrel: Str = embed "../examples/kestrel.json"
-
 // Its tips and flaps start as soon as there's room, so a margin that's too small would be a clash.
 test "the example can be followed at any speeds in range" {
   set_time_limit(120s)
   var rng = random.new(u32(each(0..4)))
-  draft = with_any_speeds(edit rng, Draft { ..json.decode<Draft>(kestrel), motors: 8 })
+  draft = with_any_speeds(edit rng, Draft { ..kestrel(), motors: 8 })
   told = printout_of(draft) else panic("the example is clear")
   expect_safe_to_follow(edit rng, draft, told)
 }
 
 // The tip is trapped behind its wing, so the worst mix is a slow wing and a fast tip.
 test "a tip starts at the first 5° of the fastest hinge that's clear at the worst speeds" {
-  var draft = json.decode<Draft>(kestrel)
+  var draft = kestrel()
   draft.panels.truncate(2)
   draft.speed_tolerance = each(0, 2, 25)
   draft.panels[1].degrees_per_second = each(18.0, 29.0, 50.0)
@@ -164,13 +162,13 @@ test "with a timer, the example can be followed at any speeds in range" {
   set_time_limit(120s)
   seed = each(0..4)
   var rng = random.new(u32(seed))
-  draft = with_any_speeds(edit rng, Draft { ..json.decode<Draft>(kestrel), motors: 3 + seed })
+  draft = with_any_speeds(edit rng, Draft { ..kestrel(), motors: 3 + seed })
   told = printout_of(draft, periods[seed]) else panic("the example is clear")
   expect_safe_to_follow(edit rng, draft, told)
 }
 
 test "a tip starts on the first tick that's clear, or the first after its start without a timer" {
-  var draft = json.decode<Draft>(kestrel)
+  var draft = kestrel()
   draft.panels.truncate(2)
   draft.panels[1].degrees_per_second = each(23.0, 30.0, 47.0)
   period = each(periods)
@@ -284,7 +282,7 @@ test "with a timer, a move lasts as long as without, and waits only until a moto
 
 // A tip that's trapped behind its wing, and is as long as it can be without having to start later.
 fn tight_wing(edit rng: random.Rng) -> Draft {
-  var draft = json.decode<Draft>(kestrel)
+  var draft = kestrel()
   draft.panels.truncate(2)
   draft.antennas.clear()
   draft.degrees_per_second = F64(rng.between(20, 48))

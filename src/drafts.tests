@@ -25,6 +25,7 @@ pub data Leaf {
 }
 
 pub data Draft {
+  name: Text = "Satellite",
   motors: Int,
   degrees_per_second: F64 = 30,
   speed_tolerance: Int = 0,

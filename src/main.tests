@@ -2,36 +2,41 @@
 import file_details
 import random
 import server/scenarios { CommandResult, read_file, run_command, write_file }
-import ./drafts { Draft }
+import ./catalog {
+  bar_and_post, crossbar, kestrel, kestrel_file, kestrel_report, loose_pair, loosely_snagged,
+  one_unit, one_wing, one_wing_report, pair, side_panel, snagged, snagged_file, snagged_report,
+  thin_part_warning, three_units, tip_panel, tucked, two_units,
+}
+import ./drafts { Antenna, Draft, Leaf }
 import ./printout { Printout }
 import ./sweep { Sweeper }
 
-const kestrel: Str = embed "../examples/kestrel.json"
-const snagged: Str = embed "../examples/snagged.json"
-
-fn with_tool(scene: fn()) {
-  files = [("kestrel.json", kestrel), ("snagged.json", snagged)]
-  scenarios.run(main, autostart: false, files: files.map(x => (x.0, x.1.bytes)), scene)
+pub fn with_tool(scene: fn()) {
+  files = [("kestrel.json", kestrel_file.bytes), ("snagged.json", snagged_file.bytes)]
+  scenarios.run(main, autostart: false, files: files, scene)
 }
 
-const kestrel_report = """
-  Kestrel 3U
-  Clear: it opens in 14.00 s with 3 motors.
-  One at a time, it takes 36.00 s: east, east tip, east flap, west, west tip, west flap, north, south.
+pub fn run_draft(draft: Draft, flags: Str = "") -> CommandResult {
+  write_file("d.json", draft.file())
+  run_command("d.json d.svg {flags}")
+}
 
-      start       end    from      to  hinge
-     0.00 s    3.00 s      0°     90°  east
-     0.00 s    6.00 s      0°    180°  east flap
-     2.00 s    8.00 s      0°    180°  east tip
-     3.00 s    6.00 s      0°     90°  west
-     6.00 s   12.00 s      0°    180°  west tip
-     6.00 s   12.00 s      0°    180°  west flap
-     8.00 s   11.00 s      0°     90°  north
-    11.00 s   14.00 s      0°     90°  south
+// The same, with the picture that this run saved.
+pub fn run_and_draw(draft: Draft, flags: Str = "") -> (CommandResult, Text) {
+  write_file("d.svg", "")
+  ran = run_draft(draft, flags)
+  picture = read_file("d.svg") else panic("it's still there")
+  expect picture.starts_with("<svg")
+  (ran, picture)
+}
 
-  Nothing overlaps at any of 4,201 steps, 0.1° apart.
+pub fn all_files() -> Map<Text, List<u8>> {
+  scenarios.main_host().edit_disk(disk => copy disk.files)
+}
 
-  """
+pub fn refusal(message: Str) -> CommandResult {
+  CommandResult { exit_code: 2, stderr: "wings: {message}\n" }
+}
 
 test "a clear design prints its order and its schedule" with scenarios {
   with_tool(() => {
@@ -59,12 +64,11 @@ test "a step is warned of just when it's too coarse for the motors in use" with 
 
 test "fast hinges get as many decimal places as it takes to tell their steps apart" with scenarios {
   with_tool(() => {
-    write_file("fast.json", kestrel.replace(`"motors"`, `"degrees_per_second": 100000, "motors"`))
-    printed = run_command("fast.json out.svg").stdout
+    printed = run_draft(Draft { ..kestrel(), degrees_per_second: 100_000 }).stdout
     expect printed.contains("Clear: it opens in 0.0042 s with 3 motors.")
     expect printed.contains("One at a time, it takes 0.0108 s:")
     expect printed.contains("\n 0.0006 s  0.0024 s      0°    180°  east tip\n")
-    expect read_file("out.svg") is some(picture) and picture.contains(">0.0042 s<")
+    expect read_file("d.svg") is some(picture) and picture.contains(">0.0042 s<")
   })
 }
 
@@ -80,27 +84,21 @@ test "the view can be chosen, and doesn't change the plan" with scenarios {
   })
 }
 
-const snagged_report = """
-  Snagged 2U
-  Blocked: tip and boom clash as tip reaches 10°.
-  That's after opening wing.
-  No order is clear. The hinges involved: wing, tip.
-
-  """
-
 test "a blocked design names the clash, and exits with 1" with scenarios {
   with_tool(() => {
     expect run_command("snagged.json out.svg")
       == CommandResult { exit_code: 1, stdout: snagged_report }
 
-    write_file("stowed.json", kestrel.replace(`"lift": 4`, `"lift": 2`))
-    expect run_command("stowed.json out.svg") == CommandResult {
+    var too_low = kestrel()
+    for wing in [0, 3] { too_low.panels[wing].lift = 2 }
+    expect run_draft(too_low) == CommandResult {
       exit_code: 1,
       stdout: "Kestrel 3U\nBlocked: east tip and body overlap while stowed.\n",
     }
 
-    write_file("open.json", snagged.replace(`"open": 180`, `"open": 10`))
-    expect run_command("open.json out.svg") == CommandResult {
+    var open_in_boom = snagged()
+    open_in_boom.panels[1].open = 10
+    expect run_draft(open_in_boom) == CommandResult {
       exit_code: 1,
       stdout: "Snagged 2U\nBlocked: tip and boom overlap when fully open.\n",
     }
@@ -122,11 +120,11 @@ test "the design is never overwritten, and an animation that's lost exits with 3
   with_tool(() => {
     expect run_command("snagged.json ./snagged.json")
       == CommandResult { exit_code: 2, stderr: "wings: the animation would overwrite the design\n" }
-    expect read_file("snagged.json") == snagged
-    write_file("plain", snagged)
+    expect read_file("snagged.json") == snagged_file
+    write_file("plain", snagged_file)
     expect run_command("plain ./plain").stderr
       == "wings: the animation would overwrite the design\n"
-    expect read_file("plain") == snagged
+    expect read_file("plain") == snagged_file
     expect run_command("snagged.json nowhere/out.svg").exit_code == 3
   })
 }
@@ -136,27 +134,16 @@ const json_refusal = CommandResult {
   stderr: "wings: the animation's name can't end in .json\n",
 }
 
-fn one_wing(name: Str) -> Text {
-  """
-    \{"name": "{name}", "motors": 1, "body": [100, 100, 200],
-     "panels": [\{"name": "wing", "face": "+x", "edge": "+z",
-       "width": 96, "length": 196, "thickness": 2, "stowed": 0, "open": 90}]}
-    """
-}
-
 test "a second design isn't replaced by the first one's animation" with scenarios {
   with_tool(() => {
-    write_file("a.json", one_wing("First"))
-    write_file("b.json", one_wing("Second"))
+    write_file("a.json", one_wing("First").file())
+    write_file("b.json", one_wing("Second").file())
     expect run_command("a.json b.json") == json_refusal
-    expect run_command("b.json b.json.svg")
-      == CommandResult { stdout: graze_report.replace("Graze", "Second") }
+    expect run_command("b.json b.json.svg") == CommandResult { stdout: one_wing_report("Second") }
     expect run_command("a.json NEW.Json") == json_refusal
-    expect read_file("b.json") == one_wing("Second") and read_file("NEW.Json") is none
+    expect read_file("b.json") == one_wing("Second").file() and read_file("NEW.Json") is none
   })
 }
-
-fn all_files() -> Map<Text, List<u8>> { scenarios.main_host().edit_disk(disk => copy disk.files) }
 
 test "a run writes the file that its name leads to, unless that ends in .json" with scenarios {
   (name, is_refused) = each(
@@ -172,7 +159,7 @@ test "a run writes the file that its name leads to, unless that ends in .json" w
   exists = each(true, false)
   links = each(0..3)
   with_tool(() => {
-    write_file("a.json", one_wing("First"))
+    write_file("a.json", one_wing("First").file())
     if exists { write_file(name, "a design") }
     var given: Text = name
     for index in 0..links {
@@ -211,35 +198,38 @@ test "a name that ends in .json is refused as that, whatever else is wrong" with
 
 // The wire is halfway between two samples that are 0.001° apart, and the panel only touches it at
 // each of them.
-const foil_and_wire = """
-  \{"motors": 1, "body": [100, 100, 100],
-   "antennas": [\{"name": "wire", "thickness": 0.01,
-     "from": [859.294309, 0, -759.273113], "to": [865.658325, 0, -765.637019]}],
-   "panels": [\{"name": "foil", "face": "+x", "edge": "+z",
-     "width": 10, "length": 1145, "thickness": 0.01, "stowed": 0, "open": 90}]}
-  """
+fn foil_and_wire() -> Draft {
+  wire = Antenna {
+    name: "wire",
+    from: [859.294309, 0, -759.273113],
+    to: [865.658325, 0, -765.637019],
+    thickness: 0.01,
+  }
+
+  foil = Leaf { ..side_panel("foil", "+x", 1145, 0.01), width: 10 }
+  Draft { motors: 1, body: one_unit, antennas: [wire], panels: [foil] }
+}
 
 test "if even the finest step lets a panel through a wire, the report warns of it" with scenarios {
   with_tool(() => {
-    write_file("foil.json", foil_and_wire)
-    expect run_command("foil.json out.svg").stdout.contains("0.001° apart.\nCareful:")
+    expect run_draft(foil_and_wire()).stdout.contains("0.001° apart.\nCareful:")
   })
 }
 
 // A wing that's 300 mm long, and a bar across its way.
-fn wing_and_bar(x: Int, z: Int) -> Text {
-  """
-    \{"name": "Graze", "motors": 1, "body": [100, 100, 300],
-     "antennas": [\{"name": "bar", "from": [{x}, -80, {z}], "to": [{x}, 80, {z}], "thickness": 6}],
-     "panels": [\{"name": "wing", "face": "+x", "edge": "+z",
-       "width": 96, "length": 300, "thickness": 1.6, "stowed": 0, "open": 90}]}
-    """
+fn wing_and_bar(x: F64, z: F64) -> Draft {
+  Draft {
+    name: "Graze",
+    motors: 1,
+    body: three_units,
+    antennas: [crossbar("bar", x, z, 6)],
+    panels: [side_panel("wing", "+x", 300, 1.6)],
+  }
 }
 
 test "a wing that cuts into a bar between two samples is blocked" with scenarios {
   with_tool(() => {
-    for (x, z, angle) in [(259, -69, "43.5"), (253, -76, "41.75")] {
-      write_file("d.json", wing_and_bar(x, z))
+    for (x, z, angle) in [(259.0, -69.0, "43.5"), (253.0, -76.0, "41.75")] {
       stdout = """
         Graze
         Blocked: wing and bar clash as wing reaches {angle}°.
@@ -247,41 +237,28 @@ test "a wing that cuts into a bar between two samples is blocked" with scenarios
         No order is clear. The hinges involved: wing.
 
         """
-      expect run_command("d.json d.svg") == CommandResult { exit_code: 1, stdout }
+      expect run_draft(wing_and_bar(x, z)) == CommandResult { exit_code: 1, stdout }
     }
   })
 }
 
-const graze_report = """
-  Graze
-  Clear: it opens in 3.00 s with 1 motor.
-  One at a time, it takes 3.00 s: wing.
-
-      start       end    from      to  hinge
-     0.00 s    3.00 s      0°     90°  wing
-
-  Nothing overlaps at any of 91 steps, 1° apart.
-
-  """
-
 test "the step isn't made finer for a near miss, or if it was asked for" with scenarios {
   with_tool(() => {
-    write_file("miss.json", wing_and_bar(261, -70))
-    expect run_command("miss.json d.svg") == CommandResult { stdout: graze_report }
-    write_file("hit.json", wing_and_bar(259, -69))
-    expect run_command("hit.json d.svg --step 1") == CommandResult { stdout: graze_report }
+    clear = CommandResult { stdout: one_wing_report("Graze") }
+    expect run_draft(wing_and_bar(261, -70)) == clear
+    expect run_draft(wing_and_bar(259, -69), "--step 1") == clear
   })
 }
 
-const detour = """
-  \{"name": "Detour", "motors": 2, "body": [100, 100, 300],
-   "antennas": [\{"name": "bar", "from": [137, -80, 354], "to": [137, 80, 354], "thickness": 10}],
-   "panels": [
-     \{"name": "wing", "face": "+x", "edge": "+z",
-      "width": 96, "length": 290, "thickness": 1.6, "stowed": 0, "open": 90},
-     \{"name": "tip", "parent": "wing", "face": "front", "edge": "tip",
-      "width": 96, "length": 280, "thickness": 1.6, "stowed": 0, "open": 180}]}
-  """
+fn detour() -> Draft {
+  Draft {
+    name: "Detour",
+    motors: 2,
+    body: three_units,
+    antennas: [crossbar("bar", 137, 354, 10)],
+    panels: [side_panel("wing", "+x", 290, 1.6), tip_panel("front", 280, 1.6)],
+  }
+}
 
 const detour_report = """
   Detour
@@ -298,28 +275,27 @@ const detour_report = """
 
 test "an order that cuts into a bar gives way to one that's clear" with scenarios {
   with_tool(() => {
-    write_file("d.json", detour)
-    expect run_command("d.json d.svg") == CommandResult { stdout: detour_report }
+    expect run_draft(detour()) == CommandResult { stdout: detour_report }
   })
 }
 
 // The bar's corner is 0.4 mm inside the tip's path, halfway between two samples that are 0.001°
 // apart. The parts are thick enough for that step to count as safe.
-const boom_and_bar = """
-  \{"motors": 1, "body": [100, 100, 100],
-   "antennas": [\{"name": "bar", "thickness": 10,
-     "from": [70766.012, -80, -70664.778], "to": [70766.012, 80, -70664.778]}],
-   "panels": [\{"name": "boom", "face": "+x", "edge": "+z",
-     "width": 10, "length": 100000, "thickness": 0.1, "stowed": 44, "open": 46}]}
-  """
+fn boom_and_bar() -> Draft {
+  Draft {
+    name: "Long boom",
+    motors: 1,
+    body: one_unit,
+    antennas: [crossbar("bar", 70766.012, -70664.778, 10)],
+    panels: [Leaf { ..side_panel("boom", "+x", 100_000, 0.1), width: 10, stowed: 44, open: 46 }],
+  }
+}
 
 test "if a corner is cut even at the finest step, the report warns of it" with scenarios {
   with_tool(() => {
-    write_file("d.json", boom_and_bar)
-    asked = run_command("d.json d.svg --step 0.001").stdout
+    asked = run_draft(boom_and_bar(), "--step 0.001").stdout
     expect asked.ends_with("Nothing overlaps at any of 2,001 steps, 0.001° apart.\n")
-    warning = "Careful: at this step, a thin part could pass through another between samples.\n"
-    expect run_command("d.json d.svg") == CommandResult { stdout: asked + warning }
+    expect run_draft(boom_and_bar()) == CommandResult { stdout: "{asked}{thin_part_warning}\n" }
   })
 }
 
@@ -340,17 +316,12 @@ fn both_motions(draft: Draft, told: Printout) -> [List<F64>; 2] {
   [in_degrees(draft, told.exact_starts()), draft.in_turn(told.order)]
 }
 
-fn run_draft(draft: Draft, flags: Str = "") -> (CommandResult, Text?) {
-  write_file("d.json", draft.file())
-  (run_command("d.json d.svg {flags}"), read_file("d.svg"))
-}
-
 // A wing, and a bar that its last panel just misses or just hits, halfway between two samples of
 // either the schedule or the order.
 fn wing_and_close_bar(seed: Int) -> Draft {
   var rng = random.new(u32(seed))
   var draft = drafts.folded_wing(edit rng)
-  told = read_unwarned(draft, run_draft(draft).0) else panic("nothing is in its way")
+  told = read_unwarned(draft, run_draft(draft)) else panic("nothing is in its way")
   motions = both_motions(draft, told)
   starts = motions[if rng.chance(0.5) { 0 } else { 1 }]
   step = F64(told.step)
@@ -370,11 +341,11 @@ test "the default is the first round step at which a design is blocked, or clear
   with_tool(() => {
     for seed in 0..60 {
       draft = wing_and_close_bar(seed)
-      chosen = run_draft(draft)
+      chosen = run_and_draw(draft)
       first = Sweeper(design.parse(draft.file()).satellite).starting_step(draft.motors)
       var is_found = false
       for step in round_steps.filter(step => step <= first) {
-        asked = run_draft(draft, "--step {step}")
+        asked = run_and_draw(draft, "--step {step}")
         is_found = asked == chosen
         told = read_unwarned(draft, asked.0) else break
 
@@ -433,30 +404,14 @@ test "a tolerance leaves a margin, and the report says so" with scenarios {
   })
 }
 
-// The design, with more fields at its top level.
-fn with_fields(source: Str, fields: Str) -> Text {
-  source.replace(`"motors"`, "{fields}, \"motors\"")
-}
-
 test "--tolerance replaces the design's tolerance" with scenarios {
   with_tool(() => {
-    write_file("d.json", with_fields(kestrel, `"speed_tolerance": 10`))
-    expect run_command("d.json d.svg").stdout == loose_kestrel_report
-    expect run_command("d.json d.svg --tolerance 0").stdout == kestrel_report
-    write_file("d.json", with_fields(kestrel, `"speed_tolerance": 50`))
-    expect run_command("d.json d.svg --tolerance 10").stdout == loose_kestrel_report
+    loose = Draft { ..kestrel(), speed_tolerance: 10 }
+    expect run_draft(loose).stdout == loose_kestrel_report
+    expect run_draft(loose, "--tolerance 0").stdout == kestrel_report
+    expect run_draft(Draft { ..loose, speed_tolerance: 50 }, "--tolerance 10").stdout
+      == loose_kestrel_report
   })
-}
-
-fn tucked(wing_speed: F64, tip_speed: F64) -> Text {
-  """
-    \{"name": "Tucked", "motors": 2, "body": [100, 100, 300], "panels": [
-      \{"name": "wing", "face": "+x", "edge": "+z", "lift": 4, "degrees_per_second": {wing_speed},
-       "width": 96, "length": 290, "thickness": 3, "stowed": 0, "open": 90},
-      \{"name": "tip", "parent": "wing", "face": "back", "edge": "tip",
-       "degrees_per_second": {tip_speed},
-       "width": 96, "length": 280, "thickness": 3, "stowed": 0, "open": 180}]}
-    """
 }
 
 const tucked_report = """
@@ -474,19 +429,8 @@ const tucked_report = """
 
 test "each hinge may have its own speed" with scenarios {
   with_tool(() => {
-    write_file("d.json", tucked(15, 25))
-    expect run_command("d.json d.svg") == CommandResult { stdout: tucked_report }
+    expect run_draft(tucked(15, 25)) == CommandResult { stdout: tucked_report }
   })
-}
-
-fn pair(west_speed: F64) -> Text {
-  """
-    \{"name": "Pair", "motors": 1, "speed_tolerance": 10, "body": [100, 100, 200], "panels": [
-      \{"name": "east", "face": "+x", "edge": "+z",
-       "width": 96, "length": 196, "thickness": 3, "stowed": 0, "open": 90},
-      \{"name": "west", "face": "-x", "edge": "+z", "degrees_per_second": {west_speed},
-       "width": 96, "length": 196, "thickness": 3, "stowed": 0, "open": 90}]}
-    """
 }
 
 const pair_report = """
@@ -505,20 +449,21 @@ const pair_report = """
 
 test "a move holds its motor until it would be open at its slowest" with scenarios {
   with_tool(() => {
-    write_file("d.json", pair(7))
-    expect run_command("d.json d.svg") == CommandResult { stdout: pair_report }
+    expect run_draft(loose_pair(7)) == CommandResult { stdout: pair_report }
   })
 }
 
-const boom = """
-  \{"name": "Boom", "motors": 2, "speed_tolerance": 50, "body": [100, 100, 300],
-   "antennas": [\{"name": "bar", "from": [353, -80, -244], "to": [353, 80, -244], "thickness": 4}],
-   "panels": [
-     \{"name": "wing", "face": "+x", "edge": "+z",
-      "width": 96, "length": 290, "thickness": 3, "stowed": 0, "open": 90},
-     \{"name": "tip", "parent": "wing", "face": "front", "edge": "tip", "inset": -5,
-      "width": 96, "length": 200, "thickness": 3, "stowed": 90, "open": 270}]}
-  """
+fn boom() -> Draft {
+  tip = Leaf { ..tip_panel("front", 200, 3), inset: -5, stowed: 90, open: 270 }
+  Draft {
+    name: "Boom",
+    motors: 2,
+    speed_tolerance: 50,
+    body: three_units,
+    antennas: [crossbar("bar", 353, -244, 4)],
+    panels: [side_panel("wing", "+x", 290, 3), tip],
+  }
+}
 
 const boom_report = """
   Boom
@@ -536,8 +481,7 @@ const boom_report = """
 
 test "a start that only clashes at speeds between the extremes is passed over" with scenarios {
   with_tool(() => {
-    write_file("d.json", boom)
-    expect run_command("d.json d.svg") == CommandResult { stdout: boom_report }
+    expect run_draft(boom()) == CommandResult { stdout: boom_report }
   })
 }
 
@@ -557,36 +501,26 @@ const stepped_report = """
 
 test "one speed on every panel, with no tolerance, is as if it were the design's" with scenarios {
   with_tool(() => {
-    write_file("d.json", with_fields(tucked(15, 15), `"speed_tolerance": 10`))
-    expect run_command("d.json d.svg --tolerance 0 --step 2")
-      == CommandResult { stdout: stepped_report }
-
-    shared_speed = tucked(15, 15).replace(`"degrees_per_second": 15,`, "")
-    write_file("e.json", with_fields(shared_speed, `"degrees_per_second": 15`))
-    expect run_command("e.json e.svg --step 2").stdout == stepped_report
-    expect read_file("d.svg") == read_file("e.svg")
+    own_speeds = Draft { ..tucked(15, 15), speed_tolerance: 10 }
+    ran = run_and_draw(own_speeds, "--tolerance 0 --step 2")
+    expect ran.0 == CommandResult { stdout: stepped_report }
+    expect run_and_draw(Draft { ..tucked(none, none), degrees_per_second: 15 }, "--step 2") == ran
   })
 }
 
 test "a blocked report is the same whatever the speeds" with scenarios {
   with_tool(() => {
-    slow_tip = snagged.replace(`"open": 180`, `"open": 180, "degrees_per_second": 12`)
-    write_file("d.json", with_fields(slow_tip, `"speed_tolerance": 20`))
-    expect run_command("d.json d.svg") == CommandResult { exit_code: 1, stdout: snagged_report }
+    expect run_draft(loosely_snagged()) == CommandResult { exit_code: 1, stdout: snagged_report }
   })
-}
-
-fn refusal(message: Str) -> CommandResult {
-  CommandResult { exit_code: 2, stderr: "wings: {message}\n" }
 }
 
 test "speeds and tolerances that can't be planned for are refused, and nothing is written"
     with scenarios {
   with_tool(() => {
-    write_file("uneven.json", tucked(15, 25))
-    write_file("loose.json", pair(30))
-    write_file("apart.json", pair(0.29))
-    write_file("stopped.json", pair(0))
+    write_file("uneven.json", tucked(15, 25).file())
+    write_file("loose.json", loose_pair(30).file())
+    write_file("apart.json", loose_pair(0.29).file())
+    write_file("stopped.json", loose_pair(0).file())
     before = all_files()
     for arguments in ["uneven.json", "loose.json", "kestrel.json --tolerance 1"] {
       expect run_command("{arguments} d.svg --step 1")
@@ -602,26 +536,22 @@ test "speeds and tolerances that can't be planned for are refused, and nothing i
     }
 
     expect all_files() == before
-    write_file("d.json", tucked(0.29, 29))
-    expect run_command("d.json d.svg --tolerance 50").exit_code == 0
+    expect run_draft(tucked(0.29, 29), "--tolerance 50").exit_code == 0
   })
 }
 
 // The design, with a small panel that's out of the way, and turns at this speed.
-fn with_petal(source: Str, speed: F64) -> Text {
-  petal = """
-    \{"name": "petal", "face": "-x", "edge": "+z", "degrees_per_second": {speed},
-     "width": 10, "length": 10, "thickness": 3, "stowed": 0, "open": 1}
-    """
-  source.replace("}]}", "}, {petal}]}")
+fn with_petal(take draft: Draft, speed: F64) -> Draft {
+  petal = side_panel("petal", "-x", 10, 3, open: 1)
+  draft.panels.push(Leaf { ..petal, width: 10, degrees_per_second: speed })
+  draft
 }
 
 test "the step gets finer for an order that cuts into a bar, whatever the speeds" with scenarios {
   with_tool(() => {
-    write_file("d.json", with_petal(wing_and_bar(259, -69), 70))
-    expect run_command("d.json d.svg --tolerance 5").stdout.contains("as wing reaches 43.5°.")
-    write_file("d.json", detour)
-    printed = run_command("d.json d.svg --tolerance 5").stdout
+    expect run_draft(with_petal(wing_and_bar(259, -69), 70), "--tolerance 5").stdout
+      .contains("as wing reaches 43.5°.")
+    printed = run_draft(detour(), "--tolerance 5").stdout
     expect printed.contains(" s: tip, wing.") and printed.contains(" steps, 0.25° apart.")
   })
 }
@@ -629,23 +559,14 @@ test "the step gets finer for an order that cuts into a bar, whatever the speeds
 test "a cut at the finest step is warned of, unless a slower hinge is sampled in it"
     with scenarios {
   with_tool(() => {
-    write_file("d.json", boom_and_bar)
-    expect run_command("d.json d.svg --tolerance 20").stdout.contains(
+    expect run_draft(boom_and_bar(), "--tolerance 20").stdout.contains(
       "2,501 steps, 0.001° apart.\nThat holds with each hinge up to 20% fast or slow.\nCareful:"
     )
 
-    write_file("d.json", with_petal(boom_and_bar, 60))
-    ran = run_command("d.json d.svg")
+    ran = run_draft(with_petal(boom_and_bar(), 60))
     expect ran.exit_code == 1
       and ran.stdout.contains("boom and bar clash as boom reaches 45.0005°.")
   })
-}
-
-// With no tolerance, and an east panel that opens to 100°, at this speed.
-fn wide_pair(speed: F64 = 30) -> Text {
-  pair(speed)
-    .replace(`"speed_tolerance": 10`, "\"degrees_per_second\": {speed}")
-    .replace(`"open": 90},`, `"open": 100},`)
 }
 
 const timed_pair_report = """
@@ -708,18 +629,17 @@ const timed_stepped_report = """
 
 test "with a timer, each move waits for a tick, and the report says so" with scenarios {
   with_tool(() => {
-    for (source, flags, stdout) in [
-      (wide_pair(), "--timer 1", timed_pair_report),
-      (pair(7), "--timer 0.5", timed_loose_pair_report),
+    for (draft, flags, stdout) in [
+      (pair(east_open: 100), "--timer 1", timed_pair_report),
+      (loose_pair(7), "--timer 0.5", timed_loose_pair_report),
       (tucked(15, 25), "--timer 1", timed_tucked_report),
       (
-        with_fields(tucked(15, 15), `"speed_tolerance": 10`),
+        Draft { ..tucked(15, 15), speed_tolerance: 10 },
         "--tolerance 0 --step 2 --timer 1.2",
         timed_stepped_report,
       ),
     ] {
-      write_file("d.json", source)
-      expect run_command("d.json d.svg {flags}") == CommandResult { stdout }
+      expect run_draft(draft, flags) == CommandResult { stdout }
     }
 
     expect run_command("kestrel.json d.svg --timer 1")
@@ -744,8 +664,7 @@ const between_samples_report = """
 
 test "a move starts right on a tick that's between two samples" with scenarios {
   with_tool(() => {
-    write_file("d.json", wide_pair(25))
-    expect run_command("d.json d.svg --timer 2.05")
+    expect run_draft(Draft { ..pair(100, 25), degrees_per_second: 25 }, "--timer 2.05")
       == CommandResult { stdout: between_samples_report }
   })
 }
@@ -759,7 +678,7 @@ test "a start on a tick has as many places as the other times" with scenarios {
 
 test "a timer is 0.01 to 10 s, with at most two places, or else nothing is written" with scenarios {
   with_tool(() => {
-    write_file("d.json", wide_pair())
+    write_file("d.json", pair(east_open: 100).file())
     before = all_files()
     for seconds in ["0", "0.125", "0.009", "10.01", "-1", "1s", "nan", ""] {
       ran = run_command("d.json d.svg --timer {seconds}")
@@ -773,38 +692,19 @@ test "a timer is 0.01 to 10 s, with at most two places, or else nothing is writt
   })
 }
 
-// The schedule cuts into the bar, unless the tip waits for a timer. Whatever the schedule, the
-// petal goes a little way into the post.
-const bar_and_post = """
-  \{"motors": 2, "body": [100, 100, 300],
-   "antennas": [\{"name": "bar", "from": [295, -80, -29], "to": [295, 80, -29], "thickness": 10},
-     \{"name": "post", "from": [-263, -80, -57], "to": [-263, 80, -57], "thickness": 10}],
-   "panels": [
-     \{"name": "wing", "face": "+x", "edge": "+z",
-      "width": 96, "length": 290, "thickness": 10, "stowed": 0, "open": 90},
-     \{"name": "tip", "parent": "wing", "face": "front", "edge": "tip",
-      "width": 96, "length": 280, "thickness": 10, "stowed": 0, "open": 180},
-     \{"name": "petal", "face": "-x", "edge": "+z",
-      "width": 96, "length": 290, "thickness": 1, "stowed": 0, "open": 90}]}
-  """
-
 test "a timer doesn't clear a design that only a finer step shows to be blocked" with scenarios {
   with_tool(() => {
-    write_file("d.json", bar_and_post)
-    blocked = run_command("d.json e.svg")
-    expect blocked.stdout.contains("Blocked: petal and post clash as petal reaches 45.75°.")
-    expect run_command("d.json d.svg --timer 1") == blocked
-    expect read_file("d.svg") == read_file("e.svg")
+    blocked = run_and_draw(bar_and_post())
+    expect blocked.0.stdout.contains("Blocked: petal and post clash as petal reaches 45.75°.")
+    expect run_and_draw(bar_and_post(), "--timer 1") == blocked
   })
 }
 
 test "a blocked design's report and picture are the same with a timer" with scenarios {
   with_tool(() => {
-    slow_tip = snagged.replace(`"open": 180`, `"open": 180, "degrees_per_second": 12`)
-    write_file("d.json", with_fields(slow_tip, `"speed_tolerance": 20`))
-    blocked = CommandResult { exit_code: 1, stdout: snagged_report }
-    expect run_command("d.json d.svg --timer 0.5") == blocked
-    expect run_command("d.json e.svg") == blocked and read_file("d.svg") == read_file("e.svg")
+    blocked = run_and_draw(loosely_snagged())
+    expect blocked.0 == CommandResult { exit_code: 1, stdout: snagged_report }
+    expect run_and_draw(loosely_snagged(), "--timer 0.5") == blocked
   })
 }
 
@@ -900,16 +800,16 @@ const brush_report = """
 
   """
 
-const rod = """
-  \{"name": "Rod", "motors": 1, "degrees_per_second": 25, "body": [100, 100, 200],
-   "antennas": [
-     \{"name": "rod", "from": [190.837, -80, -40.353], "to": [190.837, 80, -40.353], "thickness": 4}],
-   "panels": [
-     \{"name": "a", "face": "-x", "edge": "+z",
-      "width": 96, "length": 196, "thickness": 3, "stowed": 0, "open": 85},
-     \{"name": "b", "face": "+x", "edge": "+z",
-      "width": 96, "length": 196, "thickness": 3, "stowed": 0, "open": 90}]}
-  """
+fn rod() -> Draft {
+  Draft {
+    name: "Rod",
+    motors: 1,
+    degrees_per_second: 25,
+    body: two_units,
+    antennas: [crossbar("rod", 190.837, -40.353, 4)],
+    panels: [side_panel("a", "-x", 196, 3, open: 85), side_panel("b", "+x", 196, 3)],
+  }
+}
 
 const rod_report = """
   Rod
@@ -921,11 +821,8 @@ const rod_report = """
 
 test "a panel that goes 0.02 to 0.06 mm into an antenna is blocked, whatever the options"
     with scenarios {
-  (source, stdout) = each(
-    (with_fields(bar_and_post, `"name": "Petal"`), petal_report),
-    (brush, brush_report),
-    (rod, rod_report),
-  )
+  (source, stdout) =
+    each((bar_and_post().file(), petal_report), (brush, brush_report), (rod().file(), rod_report))
 
   flags = each("", "--tolerance 10", "--timer 0.5", "--motors 1")
   with_tool(() => {
@@ -934,16 +831,19 @@ test "a panel that goes 0.02 to 0.06 mm into an antenna is blocked, whatever the
   })
 }
 
-const three = """
-  \{"name": "Three", "motors": 1, "degrees_per_second": 25, "body": [100, 100, 200],
-   "panels": [
-     \{"name": "a", "face": "+x", "edge": "+z",
-      "width": 96, "length": 196, "thickness": 2, "stowed": 0, "open": 80},
-     \{"name": "b", "face": "-x", "edge": "+z",
-      "width": 96, "length": 196, "thickness": 2, "stowed": 0, "open": 100},
-     \{"name": "c", "face": "+y", "edge": "+z",
-      "width": 96, "length": 196, "thickness": 2, "stowed": 0, "open": 100}]}
-  """
+fn three() -> Draft {
+  Draft {
+    name: "Three",
+    motors: 1,
+    degrees_per_second: 25,
+    body: two_units,
+    panels: [
+      side_panel("a", "+x", 196, 2, open: 80),
+      side_panel("b", "-x", 196, 2, open: 100),
+      side_panel("c", "+y", 196, 2, open: 100),
+    ],
+  }
+}
 
 const three_report = """
   Three
@@ -963,21 +863,21 @@ const three_report = """
 test "a move that starts between samples frees its motor for the tick on which it ends"
     with scenarios {
   with_tool(() => {
-    write_file("d.json", three)
-    expect run_command("d.json d.svg --timer 0.5") == CommandResult { stdout: three_report }
+    expect run_draft(three(), "--timer 0.5") == CommandResult { stdout: three_report }
   })
 }
 
-const post = """
-  \{"name": "Post", "motors": 1, "degrees_per_second": 25, "body": [100, 100, 300],
-   "antennas": [
-     \{"name": "post", "from": [-261.1, -80, -56.9], "to": [-261.1, 80, -56.9], "thickness": 10}],
-   "panels": [
-     \{"name": "a", "face": "+x", "edge": "+z",
-      "width": 96, "length": 290, "thickness": 10, "stowed": 0, "open": 85},
-     \{"name": "b", "face": "-x", "edge": "+z",
-      "width": 96, "length": 290, "thickness": 1, "stowed": 0, "open": 90}]}
-  """
+// At a step of 1°, b passes through the post between two samples.
+fn post() -> Draft {
+  Draft {
+    name: "Post",
+    motors: 1,
+    degrees_per_second: 25,
+    body: three_units,
+    antennas: [crossbar("post", -261.1, -56.9, 10)],
+    panels: [side_panel("a", "+x", 290, 10, open: 85), side_panel("b", "-x", 290, 1)],
+  }
+}
 
 const post_report = """
   Post
@@ -997,15 +897,8 @@ const post_report = """
 test "with --step, an overlap that a move skips a tick for but can't avoid is warned of"
     with scenarios {
   with_tool(() => {
-    write_file("d.json", post)
-    expect run_command("d.json d.svg --step 1 --timer 0.5") == CommandResult { stdout: post_report }
+    expect run_draft(post(), "--step 1 --timer 0.5") == CommandResult { stdout: post_report }
   })
-}
-
-// The lines after the timer's.
-fn warnings(printed: Str) -> List<Text> {
-  (_, some(rest)) = printed.cut_text(" s timer.\n") else panic("it's clear, with a timer")
-  rest.lines().map(line => "{line}")
 }
 
 // Thin flaps in a row. Each may have a bar that it hits between two samples, though not always
@@ -1013,7 +906,7 @@ fn warnings(printed: Str) -> List<Text> {
 fn flaps_and_bars(edit rng: random.Rng) -> Draft {
   var draft = Draft { motors: 1, degrees_per_second: 25, body: [100.0, 1000.0, 300.0] }
   for index in 0..rng.between(2, 4) {
-    draft.panels.push(drafts.Leaf {
+    draft.panels.push(Leaf {
       name: "p{index}",
       face: "+x",
       edge: "+z",
@@ -1028,7 +921,7 @@ fn flaps_and_bars(edit rng: random.Rng) -> Draft {
     if rng.chance(0.3) { continue }
     panel = draft.parts(draft.panels.map(_ => 45.3 + 0.4 * rng.float()))[index]
     bar = drafts.bar_at_tip(edit rng, panel, 0.3 * rng.float())
-    draft.antennas.push(drafts.Antenna { ..bar, name: "bar{index}" })
+    draft.antennas.push(Antenna { ..bar, name: "bar{index}" })
   }
 
   draft
@@ -1043,7 +936,7 @@ test "with --step, the first overlap that cost a tick is warned of, and no other
       var rng = random.new(u32(seed))
       draft = flaps_and_bars(edit rng)
       period = [0.25, 0.3, 0.5][seed % 3]
-      ran = run_draft(draft, "--step 1 --timer {period}").0
+      ran = run_draft(draft, "--step 1 --timer {period}")
       if ran.exit_code == 1 { continue }
       told = printout.read_clear(draft, ran.stdout) else panic("it isn't blocked")
 
@@ -1068,39 +961,43 @@ test "with --step, the first overlap that cost a tick is warned of, and no other
   expect warned >= 5 and unseen >= 5
 }
 
+fn timed_printout(draft: Draft, flags: Str) -> Printout {
+  told = printout.read_clear(draft, run_draft(draft, flags).stdout) else panic("it's clear")
+  expect told.timer is not none
+  told
+}
+
 test "a tick that's skipped for another move, or for a motor, isn't warned of" with scenarios {
   with_tool(() => {
     // The tips wait for their wings to get out of the way.
-    printed = run_command("kestrel.json d.svg --step 0.1 --timer 0.33").stdout
-    expect printed.contains(" 2.31 s    8.31 s") and warnings(printed) == []
+    told = timed_printout(kestrel(), "--step 0.1 --timer 0.33")
+    expect told.rows.any(row => row.start == 2.31 and row.end == 8.31) and told.warnings == []
 
     // The ticks before 4 s would put a sample in the post, but a has the motor then.
-    write_file("d.json", post.replace(`"open": 85`, `"open": 99`))
-    expect warnings(run_command("d.json d.svg --step 1 --timer 0.5").stdout) == []
+    var later = post()
+    later.panels[0].open = 99
+    expect timed_printout(later, "--step 1 --timer 0.5").warnings == []
   })
 }
 
 test "an overlap that costs a tick is warned of while another hinge is moving too" with scenarios {
-  slow_flap = """
-    \{"name": "c", "face": "+y", "edge": "+z",
-     "width": 96, "length": 100, "thickness": 10, "stowed": 0, "open": 180}
-    """
+  var busy = Draft { ..post(), motors: 2 }
+  busy.panels.insert(0, side_panel("c", "+y", 100, 10, open: 180))
   with_tool(() => {
-    two_motors = post.replace(`"motors": 1`, `"motors": 2`)
-    write_file("d.json", two_motors.replace(`"panels": [`, "\"panels\": [{slow_flap}, "))
-    expect warnings(run_command("d.json d.svg --step 1 --timer 0.5").stdout)
-      == warnings(post_report)
+    expect timed_printout(busy, "--step 1 --timer 0.5").warnings
+      == ["Careful: b and post overlap between samples. Try it without --step."]
   })
 }
 
-const close = """
-  \{"name": "Close", "motors": 2, "degrees_per_second": 45, "body": [100, 100, 300],
-   "panels": [
-     \{"name": "wing", "face": "+x", "edge": "+z", "lift": 8,
-      "width": 96, "length": 290, "thickness": 8, "stowed": 0, "open": 90},
-     \{"name": "tip", "parent": "wing", "face": "back", "edge": "tip",
-      "width": 96, "length": 207, "thickness": 8, "stowed": 0, "open": 180}]}
-  """
+fn close() -> Draft {
+  Draft {
+    name: "Close",
+    motors: 2,
+    degrees_per_second: 45,
+    body: three_units,
+    panels: [Leaf { ..side_panel("wing", "+x", 290, 8), lift: 8 }, tip_panel("back", 207, 8)],
+  }
+}
 
 const close_report = """
   Close
@@ -1117,57 +1014,54 @@ const close_report = """
 
 test "a start gets another decimal place if its rounding would cause a collision" with scenarios {
   with_tool(() => {
-    write_file("d.json", close)
-    expect run_command("d.json d.svg") == CommandResult { stdout: close_report }
+    expect run_draft(close()) == CommandResult { stdout: close_report }
     expect read_file("d.svg") is some(picture)
       and picture.contains("Clear: it opens in 4.333 s")
       and picture.contains(">4.333 s<")
 
-    expect run_command("d.json d.svg --step 1").stdout.contains("\n   0.33 s    4.33 s ")
+    expect run_draft(close(), "--step 1").stdout.contains("\n   0.33 s    4.33 s ")
   })
 }
 
-const pinched = """
-  \{"name": "Pinched", "motors": 2, "body": [100, 100, 200], "panels": [
-    \{"name": "wing", "face": "+x", "edge": "+z", "lift": 2,
-     "width": 96, "length": 196, "thickness": 2, "stowed": 0, "open": 90},
-    \{"name": "tip", "parent": "wing", "face": "back", "edge": "tip",
-     "width": 96, "length": 190, "thickness": 3, "stowed": 0, "open": 180}]}
-  """
+fn pinched() -> Draft {
+  Draft {
+    name: "Pinched",
+    motors: 2,
+    body: two_units,
+    panels: [Leaf { ..side_panel("wing", "+x", 196, 2), lift: 2 }, tip_panel("back", 190, 3)],
+  }
+}
 
-const crossed = """
-  \{"name": "Crossed", "motors": 1, "body": [100, 100, 200],
-   "antennas": [\{"name": "post", "from": [200, 0, 90], "to": [200, 0, 150], "thickness": 4}],
-   "panels": [\{"name": "wing", "face": "+x", "edge": "+z",
-     "width": 96, "length": 196, "thickness": 2, "stowed": 0, "open": 90}]}
-  """
+fn crossed() -> Draft {
+  mast = Antenna { name: "post", from: [200, 0, 90], to: [200, 0, 150], thickness: 4 }
+  Draft { ..one_wing("Crossed"), antennas: [mast] }
+}
 
 test "parts that overlap at rest are shown in a still picture" with scenarios {
-  (source, flags, stdout) = each(
-    (pinched, "", "Pinched\nBlocked: tip and body overlap while stowed.\n"),
-    (crossed, "--timer 1", "Crossed\nBlocked: wing and post overlap when fully open.\n"),
+  (draft, flags, stdout) = each(
+    (pinched(), "", "Pinched\nBlocked: tip and body overlap while stowed.\n"),
+    (crossed(), "--timer 1", "Crossed\nBlocked: wing and post overlap when fully open.\n"),
   )
 
   with_tool(() => {
-    write_file("d.json", source)
-    expect run_command("d.json d.svg {flags}") == CommandResult { exit_code: 1, stdout }
-    expect read_file("d.svg") is some(picture)
-      and picture.contains("r='17'")
-      and not picture.contains("<g class=")
+    (ran, picture) = run_and_draw(draft, flags)
+    expect ran == CommandResult { exit_code: 1, stdout }
+    expect picture.contains("r='17'") and not picture.contains("<g class=")
   })
 }
 
-const with_fixed_panel = """
-  \{"motors": 1, "body": [100, 100, 200], "panels": [
-    \{"name": "east", "face": "+x", "edge": "+z",
-     "width": 96, "length": 196, "thickness": 3, "stowed": 135, "open": 47.5},
-    \{"name": "fixed", "face": "+y", "edge": "+z",
-     "width": 96, "length": 196, "thickness": 3, "stowed": 90, "open": 90},
-    \{"name": "west", "face": "-x", "edge": "+z",
-     "width": 96, "length": 196, "thickness": 3, "stowed": 0, "open": 90},
-    \{"name": "south", "face": "-y", "edge": "+z",
-     "width": 96, "length": 196, "thickness": 3, "stowed": 0, "open": 60}]}
-  """
+fn with_fixed_panel() -> Draft {
+  Draft {
+    motors: 1,
+    body: two_units,
+    panels: [
+      Leaf { ..side_panel("east", "+x", 196, 3), stowed: 135, open: 47.5 },
+      Leaf { ..side_panel("fixed", "+y", 196, 3), stowed: 90, open: 90 },
+      side_panel("west", "-x", 196, 3),
+      side_panel("south", "-y", 196, 3, open: 60),
+    ],
+  }
+}
 
 const fixed_panel_report = """
   Satellite
@@ -1186,18 +1080,10 @@ const fixed_panel_report = """
 
 test "a hinge with nowhere to go has a row, but takes no time and no motor" with scenarios {
   with_tool(() => {
-    write_file("d.json", with_fixed_panel)
-    expect run_command("d.json d.svg --motors 2") == CommandResult { stdout: fixed_panel_report }
+    expect run_draft(with_fixed_panel(), "--motors 2")
+      == CommandResult { stdout: fixed_panel_report }
   })
 }
-
-const snap = """
-  \{"name": "Snap", "motors": 1, "degrees_per_second": 7000, "body": [100, 100, 200], "panels": [
-    \{"name": "east", "face": "+x", "edge": "+z",
-     "width": 96, "length": 196, "thickness": 3, "stowed": 0, "open": 100},
-    \{"name": "west", "face": "-x", "edge": "+z",
-     "width": 96, "length": 196, "thickness": 3, "stowed": 0, "open": 90}]}
-  """
 
 const snap_report = """
   Snap
@@ -1214,13 +1100,10 @@ const snap_report = """
 
 test "times with five decimal places still line up with their headings" with scenarios {
   with_tool(() => {
-    write_file("d.json", snap)
-    expect run_command("d.json d.svg") == CommandResult { stdout: snap_report }
+    expect run_draft(Draft { ..pair(east_open: 100), name: "Snap", degrees_per_second: 7000 })
+      == CommandResult { stdout: snap_report }
   })
 }
-
-const thin_part_warning =
-  "Careful: at this step, a thin part could pass through another between samples."
 
 const long_boom_report = """
   Long boom
@@ -1237,41 +1120,23 @@ const long_boom_report = """
 
 test "a design that's warned of at the finest step still gets its schedule" with scenarios {
   with_tool(() => {
-    write_file("d.json", with_fields(boom_and_bar, `"name": "Long boom"`))
-    expect run_command("d.json d.svg") == CommandResult { stdout: long_boom_report }
+    expect run_draft(boom_and_bar()) == CommandResult { stdout: long_boom_report }
   })
 }
-
-const thin_post = """
-  \{"name": "Thin post", "motors": 1, "degrees_per_second": 25, "body": [100, 100, 300],
-   "antennas": [
-     \{"name": "post", "from": [-255.8, -80, -51.7], "to": [-255.8, 80, -51.7], "thickness": 1}],
-   "panels": [
-     \{"name": "a", "face": "+x", "edge": "+z",
-      "width": 96, "length": 290, "thickness": 10, "stowed": 0, "open": 85},
-     \{"name": "b", "face": "-x", "edge": "+z",
-      "width": 96, "length": 290, "thickness": 1, "stowed": 0, "open": 90}]}
-  """
 
 test "if both warnings are due, the one about a thin part comes last" with scenarios {
   with_tool(() => {
-    write_file("d.json", thin_post)
+    thin = Draft { ..post(), name: "Thin post", antennas: [crossbar("post", -255.8, -51.7, 1)] }
     stdout = "Thin post{post_report.trim_prefix("Post")}{thin_part_warning}\n"
-    expect run_command("d.json d.svg --step 1 --timer 0.5") == CommandResult { stdout }
+    expect run_draft(thin, "--step 1 --timer 0.5") == CommandResult { stdout }
   })
 }
 
-const tip_first = """
-  \{"motors": 1, "body": [100, 100, 200], "panels": [
-    \{"name": "tip", "parent": "wing", "face": "front", "edge": "tip",
-     "width": 96, "length": 190, "thickness": 2, "stowed": 0, "open": 180},
-    \{"name": "wing", "face": "+x", "edge": "+z",
-     "width": 96, "length": 196, "thickness": 2, "stowed": 0, "open": 90}]}
-  """
-
 test "a panel that's listed before its parent is refused, and nothing is written" with scenarios {
   with_tool(() => {
-    write_file("d.json", tip_first)
+    var tip_first = one_wing("Satellite")
+    tip_first.panels.insert(0, tip_panel("front", 190, 2))
+    write_file("d.json", tip_first.file())
     before = all_files()
     expect run_command("d.json d.svg")
       == refusal("panel tip: its parent, wing, must be the body or a panel that's listed before it")
@@ -1281,7 +1146,7 @@ test "a panel that's listed before its parent is refused, and nothing is written
 
 test "if the animation's folder is missing, nothing is printed or written" with scenarios {
   with_tool(() => {
-    write_file("d.json", one_wing("Satellite"))
+    write_file("d.json", one_wing("Satellite").file())
     before = all_files()
     ran = run_command("d.json nowhere/d.svg")
     expect ran.exit_code == 3 and ran.stdout == "" and ran.stderr.contains("no such file or folder")

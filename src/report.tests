@@ -1,5 +1,5 @@
 // These tests read the report back as a team would, and follow it on the model of their design.
-import json
+import ./catalog { kestrel }
 import ./drafts { Draft }
 import ./printout { Printout, hinge_named, read_angle, read_hinges }
 import ./sweep { Sweeper }
@@ -107,16 +107,10 @@ test "the printed schedule is the plan that was checked, and following it keeps 
   expect clear >= 20 and delayed >= 2
 }
 
-const kestrel: Str = embed "../examples/kestrel.json"
-
 // Its tips start as soon as there's room, so a start that's printed too early would be a clash.
 test "the example's schedule can be followed at any speed, step and motor limit" {
   index = each(0..10)
-  draft = Draft {
-    ..json.decode<Draft>(kestrel),
-    degrees_per_second: speeds[index % 5],
-    motors: [1, 3, 8][index % 3],
-  }
+  draft = Draft { ..kestrel(), degrees_per_second: speeds[index % 5], motors: [1, 3, 8][index % 3] }
 
   step = steps[index % 4]
   (:clear(found), printed) = planned(draft, step) else panic("the example is clear")

@@ -1,3 +1,4 @@
+import ./catalog { kestrel, kestrel_file }
 import ./craft { Craft }
 import ./depths
 import ./design
@@ -22,12 +23,10 @@ test "moves that are out of each other's way share the motors" {
   expect starts(satellite, [0, 1, 2], 3) == [0, 0, 0]
 }
 
-const kestrel: Str = embed "../examples/kestrel.json"
-
 test "a move waits only until there's room, and not until the one in its way has ended" {
   // The tip is trapped behind the east panel. The flap would hit a whip if it went alone, but the
   // east panel lifts it clear in time.
-  satellite = design.parse(kestrel).satellite
+  satellite = design.parse(kestrel_file).satellite
   samples = List.filled_by(270, sample => sample)
   var tracks = overlap_moves(Sweeper(satellite), [0, 1, 2], 1, 3).timeline.tracks
   expect tracks[0].start == 0 and tracks[2].start == 0
@@ -39,8 +38,9 @@ test "a move waits only until there's room, and not until the one in its way has
 }
 
 test "a move starts at the first multiple of 5° that's clear" {
-  length = each("200", "230", "260", "280")
-  satellite = design.parse(kestrel.replace(`"length": 280`, "\"length\": {length}")).satellite
+  var draft = kestrel()
+  draft.panels[1].length = each(200.0, 230.0, 260.0, 280.0)
+  satellite = design.parse(draft.file()).satellite
   var tracks = overlap_moves(Sweeper(satellite), [0, 1], 1, 2).timeline.tracks
   found = tracks[1].start else panic("it was given a start")
   expect found % time_of(5) == 0
@@ -54,7 +54,7 @@ test "a move starts at the first multiple of 5° that's clear" {
 
 // The example's east panel and its tip, with these speeds out of 100.
 fn east_wing(east: Int, tip: Int, tolerance: Int) -> Craft {
-  satellite = design.parse(kestrel).satellite
+  satellite = design.parse(kestrel_file).satellite
   var panels = copy satellite.panels[..2]
   panels[0].pace = specimens.pace_of(east, tolerance)
   panels[1].pace = specimens.pace_of(tip, tolerance)
