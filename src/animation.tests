@@ -1,23 +1,22 @@
+import ./block
+import ./catalog { kestrel, side_panel, snagged, two_units }
+import ./drafts { Antenna, Draft, Leaf }
 import ./motions
 import ./plan
 import ./specimens
 import ./stopwatch { Stopwatch }
 import ./timer { Timer }
-import ./block
 import ./track
 
-const kestrel: Str = embed "../examples/kestrel.json"
-const snagged: Str = embed "../examples/snagged.json"
-
-fn drawn(source: Str, flight_timer: Timer? = none, choice: ViewChoice = ViewChoice {}) -> Text {
-  described = design.parse(source)
+fn drawn(draft: Draft, flight_timer: Timer? = none, choice: ViewChoice = ViewChoice {}) -> Text {
+  described = design.parse(draft.file())
   outcome = plan.plan(sweep.Sweeper(described.satellite), 1, described.motors, flight_timer)
   watch = Stopwatch(1, described.degrees_per_second, outcome)
   svg(described, Answer { step: 1, outcome, watch }, choice)
 }
 
 test "the frames follow each other, from 10% of the loop to 80%" {
-  picture = drawn(kestrel)
+  picture = drawn(kestrel())
   expect picture.count("class='first'") == 1 and picture.count("class='last'") == 1
   expect picture.count("class='middle'") == 140
   for slot in 20..160 { expect picture.contains("animation-delay:{slot * 50 - 5}ms") }
@@ -25,17 +24,20 @@ test "the frames follow each other, from 10% of the loop to 80%" {
 }
 
 test "if nothing moves, the picture is a still" {
-  picture = drawn(kestrel.replace(`"lift": 4`, `"lift": 2`))
+  var too_low = kestrel()
+  for wing in [0, 3] { too_low.panels[wing].lift = 2 }
+  picture = drawn(too_low)
   expect picture.contains("url(#cells)") and not picture.contains("class='middle'")
 }
 
 test "a name can't add markup" {
-  expect not drawn(kestrel.replace("Kestrel", "<script>").replace("north", "<script>"))
-    .contains("<script>")
+  var draft = Draft { ..kestrel(), name: "<script> 3U" }
+  draft.panels[6].name = "<script>"
+  expect not drawn(draft).contains("<script>")
 }
 
 test "the gauge goes from nothing to all of the area, under a sun that's straight overhead" {
-  (early, some(last)) = drawn(kestrel.replace("0.35, -0.25, 1", "0, 0, 1")).cut_text("class='last'")
+  (early, some(last)) = drawn(Draft { ..kestrel(), sun: [0, 0, 1] }).cut_text("class='last'")
     else panic("there's a last frame")
   expect early.contains(">0%<") and early.contains(">3 moving, limit 3<")
 
@@ -45,19 +47,17 @@ test "the gauge goes from nothing to all of the area, under a sun that's straigh
 }
 
 test "the gauge goes by the sun's direction, however small the numbers that give it" {
-  (_, some(last)) = drawn(kestrel.replace("0.35, -0.25, 1", "0, 0, 2.7e-162"))
-      .cut_text("class='last'")
+  (_, some(last)) = drawn(Draft { ..kestrel(), sun: [0, 0, 2.7e-162] }).cut_text("class='last'")
     else panic("there's a last frame")
   expect last.count(">2178 cm²<") == 2
 }
 
 // The wing swings 90° in 3 s, from under the body's top to level with it. The sun is 30° from
 // overhead, so it only lights the front once the wing has passed 30°.
-const lone_wing = """
-  \{"motors": 1, "body": [100, 100, 200], "sun": [-1, 0, 1.7320508075688772],
-   "panels": [\{"name": "wing", "face": "+x", "edge": "+z",
-     "width": 100, "length": 200, "thickness": 2, "stowed": 0, "open": 90}]}
-  """
+fn lone_wing() -> Draft {
+  wing = Leaf { ..side_panel("wing", "+x", 200, 2), width: 100 }
+  Draft { motors: 1, sun: [-1, 0, 1.7320508075688772], body: two_units, panels: [wing] }
+}
 
 // The text of the first element whose tag ends like this.
 fn text_after(frame: Str, tag_end: Str) -> Text {
@@ -66,7 +66,7 @@ fn text_after(frame: Str, tag_end: Str) -> Text {
 }
 
 test "each frame's gauge and clock are those of its own moment" {
-  frames = drawn(lone_wing).split_text("<g class=").list()[1..]
+  frames = drawn(lone_wing()).split_text("<g class=").list()[1..]
   expect frames.size == 142
   for index, frame in frames {
     angle = index * 90 / 141
@@ -81,20 +81,20 @@ test "each frame's gauge and clock are those of its own moment" {
 }
 
 test "each frame draws the pose of its own moment" {
-  described = design.parse(lone_wing)
+  described = design.parse(lone_wing().file())
   poses = List.filled_by(142, index => {
     described.satellite.pose([track.Track.held(units.Degrees.units(index * 90 / 141 * 1000))], 0)
   })
 
   corners = poses.flat_map(parts => parts.flat_map(part => part.corners()))
   lens = Camera.fit(View {}, corners, vectors.vec2(360, 336), vectors.vec2(660, 480))
-  for index, frame in drawn(lone_wing).split_text("<g class=").list()[1..] {
+  for index, frame in drawn(lone_wing()).split_text("<g class=").list()[1..] {
     expect frame.contains(scene.draw(described.satellite, poses[index], described.sun, lens).text())
   }
 }
 
 test "the dials and the history show the lit area in yellow, and the face-on one in orange" {
-  (backdrop, some(frames)) = drawn(lone_wing).cut_text("<g class=") else panic("there are frames")
+  (backdrop, some(frames)) = drawn(lone_wing()).cut_text("<g class=") else panic("there are frames")
   (_, some(last)) = frames.cut_text("'last'") else panic("there's a last frame")
 
   // At the end it's all lit, at a cosine of 0.866. That's 156° around the inner dial.
@@ -107,14 +107,14 @@ test "the dials and the history show the lit area in yellow, and the face-on one
 
 test "the chart has a bar from each move's start to its end" {
   // Its 14 s run from x = 812 to 968. These are the east panel, its tip, and the south panel.
-  picture = drawn(kestrel)
+  picture = drawn(kestrel())
   for bar in ["M812 370H845.4", "M834.3 394H901.1", "M934.6 538H968"] {
     expect picture.contains("'{bar}' stroke='#5b8cff'")
   }
 }
 
 test "both parts of a clash are tinted, and no others" {
-  described = design.parse(snagged)
+  described = design.parse(snagged().file())
   frame = Frame {
     sample: 0,
     parts: described.satellite.pose(motions.all_open(described.satellite), 0),
@@ -129,37 +129,36 @@ test "both parts of a clash are tinted, and no others" {
 }
 
 test "a clash is tinted and ringed, in the last frame alone" {
-  (early, some(last)) = drawn(snagged).cut_text("class='last'") else panic("there's a last frame")
+  (early, some(last)) = drawn(snagged()).cut_text("class='last'") else panic("there's a last frame")
   expect early.contains(">Blocked: tip and boom clash as tip reaches 10°.<")
   expect not early.contains("#ff2d3d") and not early.contains("r='17'")
   expect last.contains("#ff2d3d") and last.contains("r='17'")
-  expect not drawn(kestrel).contains("#ff2d3d")
+  expect not drawn(kestrel()).contains("#ff2d3d")
 }
 
 test "a clash that's under a wing is drawn from below" {
-  post = `"antennas": [{"name": "post", "from": [200, 0, 0], "to": [200, 0, 101], "thickness": 4}],`
-  source = lone_wing.replace(`"panels"`, "{post} \"panels\"")
-  expect drawn(source) == drawn(source, choice: ViewChoice { azimuth: -55, elevation: -28 })
+  post = Antenna { name: "post", from: [200, 0, 0], to: [200, 0, 101], thickness: 4 }
+  draft = Draft { ..lone_wing(), antennas: [post] }
+  expect drawn(draft) == drawn(draft, choice: ViewChoice { azimuth: -55, elevation: -28 })
 }
 
 test "long names get smaller type" {
-  expect drawn(snagged).contains("font-size:15px'>Blocked")
-  expect drawn(snagged.replace(`"name": "tip"`, `"name": "the outer panel on the starboard wing"`))
-    .contains("font-size:10px'>Blocked")
+  expect drawn(snagged()).contains("font-size:15px'>Blocked")
+  var wordy = snagged()
+  wordy.panels[1].name = "the outer panel on the starboard wing"
+  expect drawn(wordy).contains("font-size:10px'>Blocked")
 }
 
 // At 20%, the first wing could be open after 2.5 s, and has ended at 3.75 s, or 113 samples. The
 // second turns half as fast, so it could be open 5 s later, and ends at 338 samples.
-const two_wings = """
-  \{"motors": 1, "speed_tolerance": 20, "body": [100, 100, 200], "sun": [0, 0, 1], "panels": [
-    \{"name": "east", "face": "+x", "edge": "+z",
-     "width": 100, "length": 200, "thickness": 2, "stowed": 0, "open": 90},
-    \{"name": "west", "face": "-x", "edge": "+z", "degrees_per_second": 15,
-     "width": 100, "length": 200, "thickness": 2, "stowed": 0, "open": 90}]}
-  """
+fn two_wings(speed_tolerance: Int = 20) -> Draft {
+  east = Leaf { ..lone_wing().panels[0], name: "east" }
+  west = Leaf { ..east, name: "west", face: "-x", degrees_per_second: 15 }
+  Draft { motors: 1, speed_tolerance, body: two_units, panels: [east, west] }
+}
 
 test "hinges are shown at their stated speeds, and the clock runs to the last end" {
-  frames = drawn(two_wings).split_text("<g class=").list()[1..]
+  frames = drawn(two_wings()).split_text("<g class=").list()[1..]
   expect frames.size == 142
   for index, frame in frames {
     sample = index * 338 / 141
@@ -177,7 +176,7 @@ test "hinges are shown at their stated speeds, and the clock runs to the last en
 }
 
 test "with a tolerance, a bar is paler from when its hinge could first be open" {
-  picture = drawn(two_wings)
+  picture = drawn(two_wings())
   for solid in ["M812 370H846.6", "M864.2 394H933.4"] {
     expect picture.contains("'{solid}' stroke='#5b8cff' stroke-width='13.2'/>")
   }
@@ -186,14 +185,15 @@ test "with a tolerance, a bar is paler from when its hinge could first be open" 
     expect picture.contains("'{pale}' stroke='#d3e0ff' stroke-width='13.2' opacity='0.8'/>")
   }
 
-  exact = drawn(two_wings.replace(`"speed_tolerance": 20,`, ""))
+  exact = drawn(two_wings(speed_tolerance: 0))
   expect not exact.contains("#d3e0ff")
   expect exact.count("stroke='#5b8cff'") == 2 and exact.contains("'M864 394H968' stroke='#5b8cff'")
 }
 
 test "a blocked design is shown at its stated speeds too, and ends on its clash" {
-  slow_tip = snagged.replace(`"open": 180`, `"open": 180, "degrees_per_second": 7`)
-  picture = drawn(slow_tip.replace(`"motors"`, `"speed_tolerance": 20, "motors"`))
+  var slow_tip = Draft { ..snagged(), speed_tolerance: 20 }
+  slow_tip.panels[1].degrees_per_second = 7
+  picture = drawn(slow_tip)
   (_, some(last)) = picture.cut_text("class='last'") else panic("there's a last frame")
 
   // The wing ends after 113 samples, and the tip has turned 10° after 43 more.
@@ -203,7 +203,7 @@ test "a blocked design is shown at its stated speeds too, and ends on its clash"
 
 // The east wing ends at 3 s, and the west one waits until 4.05 s, or 121.5 samples. It takes 180.
 test "the clock, the hinges and their bars all wait for a timer's tick" {
-  picture = drawn(two_wings.replace(`"speed_tolerance": 20,`, ""), Timer(4.05, 30))
+  picture = drawn(two_wings(speed_tolerance: 0), Timer(4.05, 30))
   (backdrop, some(rest)) = picture.cut_text("<g class=") else panic("there are frames")
   expect backdrop.contains("'M812 370H858.5'") and backdrop.contains("'M874.8 394H967.7'")
   for index, frame in rest.split_text("<g class=").list() {
@@ -225,7 +225,7 @@ test "a hinge that takes over a motor between two samples isn't counted beside t
     track.Track { stowed: 0, open: 100, step: 1, start: specimens.time_of(187.5) },
   ]
 
-  satellite = design.parse(two_wings).satellite
+  satellite = design.parse(two_wings().file()).satellite
   shown = Film { tracks, last_sample: 288, last_parts: satellite.pose(tracks, 288), clash: none }
   light = sunlight.measure(satellite, shown.last_parts, block.vec(0, 0, 1))
   expect dashboard.readings(satellite, shown, each(186..190), light, 1)

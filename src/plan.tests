@@ -1,4 +1,3 @@
-import ./craft { Fixture }
 import ./specimens { flap_and_corner, flap_and_cube }
 
 test "each way of being blocked is told apart" {
