@@ -32,7 +32,11 @@ pub fn fine(angle: Degrees) -> FineDegrees {
 }
 
 // How long the fastest hinge takes to turn this far.
-pub fn time_to_turn(angle: Degrees) -> Time { i128(angle.units) * time_per_angle_unit }
+pub fn time_to_turn(angle: Degrees) -> Time {
+  claim result * 1000 == angle.units * 10_000_000_000
+
+  i128(angle.units) * time_per_angle_unit
+}
 
 // The same for any angle, to the nearest unit.
 pub fn rounded_time_to_turn(degrees: F64) -> Time {
@@ -40,7 +44,11 @@ pub fn rounded_time_to_turn(degrees: F64) -> Time {
   time.round().to_int() else panic("the angle is too large")
 }
 
-pub fn time_at(step: Step, sample: Int) -> Time { time_to_turn(step) * sample }
+pub fn time_at(step: Step, sample: Int) -> Time {
+  claim result == sample * time_to_turn(step)
+
+  time_to_turn(step) * sample
+}
 
 // The last sample at or before this time.
 pub fn sample_until(step: Step, time: Time) -> Size {
