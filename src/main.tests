@@ -42,6 +42,19 @@ test "a clear design prints its order and its schedule" with scenarios {
   })
 }
 
+const readme: Str = embed "../README.md"
+const wing_file: Str = embed "../examples/wing.json"
+
+test "the examples in README.md print what it shows" with scenarios {
+  with_tool(() => {
+    write_file("wing.json", wing_file)
+    expect readme.contains("```json\n{wing_file}```")
+    for name in ["wing", "snagged"] {
+      expect readme.contains("```text\n{run_command("{name}.json out.svg").stdout}```")
+    }
+  })
+}
+
 test "the motor limit and the step can be chosen" with scenarios {
   with_tool(() => {
     printed = run_command("kestrel.json out.svg --motors 1 --step 5").stdout
